@@ -1,0 +1,25 @@
+test "capitals, spacing and punctuation don't make words different" {
+  expect key("Don’t  CLOSE\nthe café!!") == "dont close the café"
+  expect key("don't close the cafe\u{301}") == "dont close the café"
+}
+
+test "numbers, signs and emoji do" {
+  expect of("£3.50, or 5% 😡") == ["£", "3", "50", "or", "5", "%", "😡"]
+  expect key("The plan 👍") != key("The plan 👎")
+  expect key(":)") != key(":(")
+}
+
+expect of("请保留 parking") == ["请", "保", "留", "parking"]
+
+test "a phrase is three words in a row" {
+  expect phrases("we want more trees") == Set.of<Text>(["we want more", "want more trees"])
+  expect phrases("no no no no").size == 1
+  expect phrases("no thanks") == Set.of<Text>(["no thanks"])
+  expect phrases("").size == 0
+}
+
+test "likeness is the share that two sets have in common" {
+  expect percent_alike(phrases("a b c d"), phrases("a b c e")) == 50
+  expect percent_alike(phrases("a b c"), phrases("a b c")) == 100
+  expect percent_alike(phrases(""), phrases("")) == 0
+}
