@@ -1,0 +1,57 @@
+// One response to the consultation, as it arrived.
+import time
+import unicode
+import ./words
+
+// The stance that the sender stated. It's never guessed from the letter.
+pub table Stance | label: Str {
+  support        | "Support"
+  mixed          | "Mixed"
+  unstated       | "Not stated"
+  oppose         | "Oppose"
+}
+
+pub data Submission {
+  name: Text = "",
+  email: Text = "",
+  neighborhood: Text = "",
+  date: time.Date? = none,
+  time_of_day: time.TimeOfDay? = none,
+  stance: Stance,
+  text: Text,
+}
+
+// Two submissions come from the same person if their Persons are equal.
+pub type Person = by_email(Text) | by_name(Text, neighborhood: Text) | anonymous(row: Int)
+
+// Letters that state different stances are different texts, even if every word is the same.
+pub data Wording { stance: Stance, key: Text }
+
+const names_for_nobody: List<Text> = ["", "anon", "anonymous", "n/a", "redacted", "withheld"]
+
+// `row` is where the submission is among the others, which tells anonymous senders apart.
+pub fn Submission.person(self, row: Int) -> Person {
+  if @email.has('@') { return :by_email(unicode.name_key(@email)) }
+  name = unicode.name_key(@name)
+  if names_for_nobody.has(name) { return :anonymous(row) }
+  :by_name(name, unicode.name_key(@neighborhood))
+}
+
+pub fn Submission.wording(self) -> Wording { Wording { stance: @stance, key: words.key(@body()) } }
+
+// Returns the letter without the sender's name at its end, since signing a form letter doesn't make
+// it a new text.
+pub fn Submission.body(self) -> Str {
+  claim @text.starts_with(result)
+
+  name = unicode.trim(@name)
+  if name.is_empty() { return @text }
+  unsigned = @text.trim_end().strip_suffix(name) else return @text
+  if ends_at_a_pause(unsigned) { unsigned } else { @text }
+}
+
+// Without this, someone called Park who wrote "Keep the Park" would lose a word.
+fn ends_at_a_pause(text: Str) -> Bool {
+  last = text.trim_end_chars(ascii_set(" \t")).last_bytes(3)
+  ["\n", ",", ".", "!", "?", "-", "–", "—"].any(mark => last.ends_with(mark))
+}
