@@ -1,0 +1,98 @@
+const form = "Please keep the parking on Alder Street. Our shops depend on people who drive here. "
+  + "Older residents cannot walk far with their bags. Think again before you sign this plan."
+
+const other_form =
+  "Build the bike lanes now. Children deserve a safe way to get to school each day."
+
+fn letters(texts: [Text], stance: Stance = :oppose) -> List<Submission> {
+  texts.map(text => Submission { stance, text })
+}
+
+fn homes(texts: [Text], likeness: Likeness = 50) -> List<Int?> {
+  group(letters(texts), likeness).campaign_of
+}
+
+expect homes([]).is_empty()
+
+test "edited copies join their campaign, the largest comes first, and the rest stand alone" {
+  texts: List<Text> = [
+    other_form,
+    form,
+    "{form} My knees are bad.",
+    other_form,
+    "Trees drop leaves.",
+    form.replace("Our shops", "Local traders"),
+    other_form,
+    form.upper_ascii(),
+  ]
+  expect homes(texts) == [1, 0, 0, 1, none, 0, 1, 0]
+}
+
+test "the same letter with opposite stances makes two campaigns" {
+  sent = letters([form, form, form, form]) + letters([form, form, form], stance: :support)
+  grouping = group(sent, 50)
+  expect grouping.campaign_of == [0, 0, 0, 0, 1, 1, 1]
+  expect grouping.stances == [:oppose, :support]
+}
+
+test "two people aren't a campaign, however often they write" {
+  sent =
+    List.filled_by(9, i => Submission { email: "{i % 2}@example.org", stance: :oppose, text: form })
+  expect group(sent, 50).members(none).size == 9
+}
+
+test "a campaign is found even if every sender added to it" {
+  texts: List<Text> = ["{form} I am a baker.", "My mother is ill. {form}", "{form} Thank you all."]
+  expect homes(texts) == [0, 0, 0]
+}
+
+test "a long addition doesn't hide a form letter, but quoting a slogan isn't sending one" {
+  essay = List.filled_by(200, i => "word{i}").join(" ")
+  slogan = "Save our street from this plan."
+  texts: List<Text> = [
+    form,
+    form,
+    form,
+    "{form} {essay}",
+    slogan,
+    slogan,
+    slogan,
+    "{slogan} {essay}",
+  ]
+  expect homes(texts) == [0, 0, 0, 0, 1, 1, 1, none]
+}
+
+test "a stricter likeness leaves out a letter that kept less" {
+  shortened = form.replace(" Think again before you sign this plan.", "")
+  expect homes([form, form, form, shortened], likeness: 50) == [0, 0, 0, 0]
+  expect homes([form, form, form, shortened], likeness: 80) == [0, 0, 0, none]
+}
+
+test "blank letters stand alone" { expect homes(["", " ", "", ""]) == [none, none, none, none] }
+
+data Sent { sender: u8, stance: Stance, parts: List<u8> }
+
+test "every campaign has enough senders, and identical letters stay together" (
+  sent: List<Sent>,
+  likeness: Likeness,
+) {
+  parts = form.split_text(". ")
+  submissions = sent.map(letter => Submission {
+    email: "{letter.sender % 6}@example.org",
+    stance: letter.stance,
+    text: letter.parts.map(part => "{parts[part % 4]}.").join(" "),
+  })
+
+  grouping = group(submissions, likeness)
+  for campaign in 0..grouping.stances.size {
+    expect Set.of(grouping.members(campaign).map(row => submissions[row].person(row))).size >= 3
+  }
+
+  for a, first in submissions {
+    for b, second in submissions {
+      if first.stance == second.stance and first.text == second.text {
+        expect grouping.campaign_of[a] == grouping.campaign_of[b]
+      }
+    }
+  }
+}
