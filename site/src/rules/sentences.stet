@@ -61,3 +61,6 @@ fn ends_with_stop(text: Str) -> Bool {
   (_, last_word) = unicode.split_suffix_where(before_stop, c => not c.is_space())
   not abbreviations.has(last_word.lower_ascii())
 }
+
+// Whether a piece is one of those between sentences.
+pub fn is_spacing(piece: Str) -> Bool { unicode.trim(piece).is_empty() }

@@ -1,4 +1,4 @@
-fn sentences(text: Str) -> List<Text> { pieces(text).filter(piece => not piece.is_blank()) }
+fn sentences(text: Str) -> List<Text> { pieces(text).filter(piece => not is_spacing(piece)) }
 
 expect pieces(" Stop it.  Why? Please! ") == [" ", "Stop it.", "  ", "Why?", " ", "Please!", " "]
 expect pieces("").is_empty()

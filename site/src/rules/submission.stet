@@ -43,6 +43,7 @@ pub fn Submission.wording(self) -> Wording { Wording { stance: @stance, key: wor
 // it a new text.
 pub fn Submission.body(self) -> Str {
   claim @text.starts_with(result)
+  claim result == @text or @text.trim_end() == result + unicode.trim(@name)
 
   name = unicode.trim(@name)
   if name.is_empty() { return @text }

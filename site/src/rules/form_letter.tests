@@ -1,0 +1,31 @@
+fn from(email: Str, text: Str) -> Submission { Submission { email, stance: :oppose, text } }
+
+fn common(texts: [Text]) -> List<Text> {
+  recover(texts.map(text => from("", text))).map(sentence => copy sentence.text)
+}
+
+test "the wording is recovered even though nobody sent it unchanged" {
+  texts: List<Text> = [
+    "I am a baker. KEEP THE TREES! They give shade.",
+    "Keep the trees. They give shade. Birds nest there.",
+    "Birds nest there. Keep the trees. I love them.",
+    "Keep the trees. They give shade. I am ten. Birds nest there.",
+  ]
+  expect common(texts) == ["Keep the trees.", "They give shade.", "Birds nest there."]
+}
+
+test "half of the senders isn't enough" {
+  expect common(["Stop. Now.", "Stop. Now.", "Stop.", "Stop."]) == ["Stop."]
+}
+
+test "one person's sentence isn't common, however often they send it" {
+  repeats = List.filled(20, from("ann@example.org", "Keep the trees. I planted them."))
+  others: List<Submission> = [from("", "Keep the trees."), from("", "Keep the trees.")]
+  expect recover(repeats + others).map(sentence => copy sentence.text) == ["Keep the trees."]
+}
+
+test "a campaign is called by its first sentence after the greeting" {
+  expect headline(recover([from("", "Dear Council\nKeep the trees. Please.")])) == "Keep the trees."
+  expect headline(recover([from("", "Dear Council,")])) == "Dear Council,"
+  expect headline([]) is none
+}

@@ -1,0 +1,73 @@
+// Marks which parts of a letter came from its campaign, and which are the sender's own.
+import ./form_letter { Sentence }
+import ./sentences
+import ./submission { Submission }
+import ./words
+
+// A sentence is a rewrite of a common one if this percentage of their words is the same.
+const least_likeness_of_rewrite = 50
+
+// The numbers are places in the campaign's common wording.
+pub type Role = spacing | signature | common(Int) | changed(Int) | added
+
+pub data Passage { text: Text, role: Role }
+
+pub fn Passage.is_personal(self) -> Bool { @role is :changed(_) | :added }
+
+// Cuts a letter into passages. `form` is its campaign's common wording.
+pub fn mark(letter: Submission, form: [Sentence]) -> List<Passage> {
+  // Laid end to end, the passages are the letter exactly as it was written.
+  claim result.flat_map(passage => passage.text.bytes) == letter.text.bytes
+
+  // Nothing personal is passed off as the campaign's, and nothing of the campaign's as personal.
+  claim every passage in result { is_fair(passage, form) }
+
+  body = letter.body()
+  pieces = sentences.pieces(body)
+  missing = left_out(pieces.map(text => Passage { text, role: role_of(text, form, []) }), form)
+  var passages = pieces.map(text => Passage { text, role: role_of(text, form, missing) })
+  proof flat_map_same(pieces, piece => piece.bytes.list(), passages, it => it.text.bytes.list())
+  if body.size < letter.text.size {
+    passages.push(Passage { text: letter.text[body.size..], role: :signature })
+  }
+
+  passages
+}
+
+spec fn is_fair(passage: Passage, form: [Sentence]) -> Bool {
+  match passage.role {
+    :spacing => sentences.is_spacing(passage.text)
+    :common(at) => 0 <= at < form.size and form[at].key == words.key(passage.text)
+    :changed(_) | :added => every sentence in form { sentence.key != words.key(passage.text) }
+    :signature => true
+  }
+}
+
+// A sentence can only be a rewrite of one that's `missing` from its letter.
+fn role_of(text: Str, form: [Sentence], missing: [Int]) -> Role {
+  claim is_fair(Passage { text, role: result }, form)
+
+  if sentences.is_spacing(text) { return :spacing }
+  key = words.key(text)
+  if form.find_where(sentence => sentence.key == key) is some(at) { return :common(at) }
+  if closest(text, form, missing) is some(at) { :changed(at) } else { :added }
+}
+
+// Returns the places of the common sentences that a letter neither keeps nor rewrites.
+pub fn left_out(passages: [Passage], form: [Sentence]) -> List<Int> {
+  var missing = List<Int>()
+  for at in 0..form.size {
+    if not passages.any(it => it.role == :common(at) or it.role == :changed(at)) {
+      missing.push(at)
+    }
+  }
+
+  missing
+}
+
+fn closest(text: Str, form: [Sentence], candidates: [Int]) -> Int? {
+  own = Set.of(words.of(text))
+  scores = candidates.map(at => (words.percent_alike(own, Set.of(words.of(form[at].text))), at))
+  (likeness, at) = try scores.max()
+  if likeness >= least_likeness_of_rewrite { at } else { none }
+}

@@ -1,0 +1,34 @@
+fn form() -> List<Sentence> {
+  text = "Keep the trees. They give shade to the whole street. Birds nest there."
+  form_letter.recover([Submission { stance: :oppose, text }])
+}
+
+fn marked(text: Str, name: Str = "") -> List<Passage> {
+  mark(Submission { name, stance: :oppose, text }, form())
+}
+
+fn roles(text: Str, name: Str = "") -> List<Role> {
+  marked(text, name).map(passage => passage.role).filter(role => role != :spacing)
+}
+
+test "sentences are kept, changed, added or left out" {
+  text = "KEEP THE TREES!! They give shade to my whole house. i  planted one, <b>myself</b> 🌳"
+  expect roles(text) == [:common(0), :changed(1), :added]
+  expect left_out(marked(text), form()) == [2]
+  expect marked(text).filter(it => it.is_personal()).map(it => copy it.text)
+    == ["They give shade to my whole house.", "i  planted one, <b>myself</b> 🌳"]
+}
+
+test "a sentence like one that was kept is an addition" {
+  expect roles("Birds nest there. Bats nest there.") == [:common(2), :added]
+}
+
+test "one word that turns a sentence round is a change" {
+  expect roles("Never keep the trees.") == [:changed(0)]
+}
+
+test "a signature isn't a personal addition, but what follows one is" {
+  expect roles("Keep the trees.\n\nAnn Lee", name: "Ann Lee") == [:common(0), :signature]
+  expect roles("Keep the trees.\nAnn Lee\nPS Hurry", name: "Ann Lee")
+    == [:common(0), :added, :added]
+}
