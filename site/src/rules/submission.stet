@@ -56,3 +56,9 @@ fn ends_at_a_pause(text: Str) -> Bool {
   last = text.trim_end_chars(ascii_set(" \t")).last_bytes(3)
   ["\n", ",", ".", "!", "?", "-", "–", "—"].any(mark => last.ends_with(mark))
 }
+
+// Returns a number that's greater for a submission that arrived later, or none if it has no date.
+pub fn Submission.seconds(self) -> Int? {
+  day = try @date
+  day.day_number() * 86_400 + (@time_of_day?.ms_since_midnight() else 0) / 1000
+}

@@ -1,0 +1,156 @@
+// The numbers behind the charts, and the filters by which the charts narrow one another.
+import ./submission { Stance }
+import ./voices { Voice }
+
+// Each chart splits the voices along one of these, into bins that are numbered from 0.
+pub type Dimension = stance | neighborhood | period | group
+
+// All that the charts need to know about a submission.
+pub data Entry {
+  stance: Stance,
+  neighborhood: Int,
+  period: Int,
+  group: Int,
+  speaks_for_person: Bool,
+  speaks_for_text: Bool,
+}
+
+pub fn Entry.bin(self, dimension: Dimension) -> Int {
+  match dimension {
+    :stance => Int(@stance)
+    :neighborhood => @neighborhood
+    :period => @period
+    :group => @group
+  }
+}
+
+pub fn Entry.is_counted(self, voice: Voice) -> Bool {
+  match voice {
+    :submissions => true
+    :people => @speaks_for_person
+    :texts => @speaks_for_text
+  }
+}
+
+// The bins that are chosen in each chart. A chart with none chosen lets everything through.
+pub data Filters {
+  stances: List<Int> = [],
+  neighborhoods: List<Int> = [],
+  periods: List<Int> = [],
+  groups: List<Int> = [],
+}
+
+pub fn Filters.chosen(self, dimension: Dimension) -> [Int] {
+  match dimension {
+    :stance => @stances
+    :neighborhood => @neighborhoods
+    :period => @periods
+    :group => @groups
+  }
+}
+
+pub fn Filters.choosing(self, dimension: Dimension, bins: [Int]) -> Filters {
+  match dimension {
+    :stance => Filters { ..self, stances: bins }
+    :neighborhood => Filters { ..self, neighborhoods: bins }
+    :period => Filters { ..self, periods: bins }
+    :group => Filters { ..self, groups: bins }
+  }
+}
+
+pub fn Filters.allows(self, dimension: Dimension, bin: Int) -> Bool {
+  @chosen(dimension).is_empty() or @chosen(dimension).has(bin)
+}
+
+pub fn Filters.admits(self, entry: Entry) -> Bool {
+  claim result == every dimension: Dimension { @allows(dimension, entry.bin(dimension)) }
+
+  @allows(:stance, Int(entry.stance))
+    and @allows(:neighborhood, entry.neighborhood)
+    and @allows(:period, entry.period)
+    and @allows(:group, entry.group)
+}
+
+// How many voices take each stance.
+pub data Split { support: Int = 0, mixed: Int = 0, unstated: Int = 0, oppose: Int = 0 }
+
+pub fn Split.total(self) -> Int { @support + @mixed + @unstated + @oppose }
+
+pub fn Split.of(self, stance: Stance) -> Int {
+  match stance {
+    :support => @support
+    :mixed => @mixed
+    :unstated => @unstated
+    :oppose => @oppose
+  }
+}
+
+fn Split.add(edit self, stance: Stance) {
+  match stance {
+    :support => @support += 1
+    :mixed => @mixed += 1
+    :unstated => @unstated += 1
+    :oppose => @oppose += 1
+  }
+}
+
+// Counts the voices that pass the filters.
+pub fn split(entries: [Entry], voice: Voice, filters: Filters) -> Split {
+  claim every stance: Stance {
+    result.of(stance) == entries.count(it => is_heard(it, voice, filters) and it.stance == stance)
+  }
+
+  claim result.total() == entries.count(it => is_heard(it, voice, filters))
+
+  var counted = Split {}
+  for entry in entries {
+    if is_heard(entry, voice, filters) { counted.add(entry.stance) }
+  }
+
+  counted
+}
+
+fn is_heard(entry: Entry, voice: Voice, filters: Filters) -> Bool {
+  entry.is_counted(voice) and filters.admits(entry)
+}
+
+// Returns a chart's bars. A chart ignores its own filter, so that the bars that aren't chosen stay
+// there to compare with.
+pub fn bars(
+  entries: [Entry],
+  voice: Voice,
+  filters: Filters,
+  dimension: Dimension,
+  bins: Size,
+) -> List<Split> {
+  require every entry in entries { 0 <= entry.bin(dimension) < bins }
+  claim result.size == bins
+
+  // Each part of a bar is the number of voices that you'd get by choosing just that bar.
+  claim every bin in 0..bins {
+    every stance: Stance {
+      result[bin].of(stance) == entries.count(it => {
+        is_heard(it, voice, filters.choosing(dimension, [bin])) and it.stance == stance
+      })
+    }
+  }
+
+  // No voice is missing from the chart, or is in it twice.
+  claim result.sum(bar => bar.total())
+    == entries.count(it => is_heard(it, voice, filters.choosing(dimension, [])))
+
+  others = filters.choosing(dimension, [])
+  var counted = List.filled(bins, Split {})
+  for entry in entries {
+    if is_heard(entry, voice, others) { counted[entry.bin(dimension)].add(entry.stance) }
+  }
+
+  counted
+}
+
+// Writes a share as a whole percentage, which is only 0% or 100% if that's exact.
+pub fn percent(part: Int, whole: Int) -> Text {
+  if part == 0 { return "0%" }
+  rounded = (200 * part + whole) / (2 * whole)
+  if rounded == 0 { "<1%" } else if rounded == 100 and part < whole { ">99%" } else { "{rounded}%" }
+}
