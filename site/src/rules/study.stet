@@ -1,0 +1,134 @@
+// Everything that's worked out once from the submissions, before any filter is applied.
+import unicode
+import ./calendar { Calendar }
+import ./form_letter { Sentence }
+import ./grouping { Grouping }
+import ./matching { Likeness }
+import ./passages { Passage }
+import ./submission { Stance, Submission }
+import ./tally { Dimension, Entry, Filters, Split }
+import ./voices { Voice }
+
+// A submission, and what was found out about it. The speakers are rows.
+pub data Letter {
+  submission: Submission,
+  passages: List<Passage>,
+  person_speaker: Int,
+  text_speaker: Int,
+}
+
+pub data Campaign { stance: Stance, form: List<Sentence> }
+
+// `letters` and `entries` have a row for each submission. The groups are the campaigns, and then
+// one more for the single voices.
+pub data Study {
+  letters: List<Letter>,
+  entries: List<Entry>,
+  campaigns: List<Campaign>,
+  neighborhoods: List<Text>,
+  calendar: Calendar,
+}
+
+pub fn Study.new(submissions: [Submission], likeness: Likeness) -> Study {
+  // Every submission is there, unchanged, and the charts count it under the stance that it stated.
+  claim result.letters.size == submissions.size and result.entries.size == submissions.size
+  claim every row in 0..submissions.size {
+    result.letters[row].submission == submissions[row]
+      and result.entries[row].stance == submissions[row].stance
+  }
+
+  // It's either a single voice or in one campaign, whose stance it shares.
+  claim every entry in result.entries {
+    entry.group == result.singles() or result.campaigns.get(entry.group)?.stance == entry.stance
+  }
+
+  // What the page quotes from is the letter exactly as it was written.
+  claim every letter in result.letters {
+    letter.passages.flat_map(passage => passage.text.bytes) == letter.submission.text.bytes
+  }
+
+  grouping = matching.group(submissions, likeness)
+  campaigns = List.filled_by(grouping.stances.size, at => campaign_at(grouping, at))
+  people = voices.speakers_for_people(submissions)
+  texts = voices.speakers_for_texts(submissions)
+  (neighborhoods, neighborhood_of) = number_neighborhoods(submissions)
+  calendar = Calendar.covering(submissions.filter_map(submission => submission.date))
+  letters = List.filled_by(submissions.size, row => Letter {
+    submission: submissions[row],
+    passages: passages.mark(submissions[row], form_of(campaigns, grouping.campaign_of[row])),
+    person_speaker: people[row],
+    text_speaker: texts[row],
+  })
+
+  entries = List.filled_by(submissions.size, row => Entry {
+    stance: submissions[row].stance,
+    neighborhood: neighborhood_of[row],
+    period: calendar.period_of(submissions[row].date),
+    group: grouping.campaign_of[row] else campaigns.size,
+    speaks_for_person: people[row] == row,
+    speaks_for_text: texts[row] == row,
+  })
+
+  Study { letters, entries, campaigns, neighborhoods, calendar }
+}
+
+fn campaign_at(grouping: Grouping, at: Int) -> Campaign {
+  claim result.stance == grouping.stances[at]
+
+  letters = grouping.members(at).map(row => copy grouping.submissions[row])
+  Campaign { stance: grouping.stances[at], form: form_letter.recover(letters) }
+}
+
+fn form_of(campaigns: [Campaign], campaign: Int?) -> [Sentence] {
+  if campaign is some(at) { campaigns[at].form } else { [] }
+}
+
+// Returns the neighborhoods' names, with the busiest first, and each submission's place among them.
+fn number_neighborhoods(submissions: [Submission]) -> (List<Text>, List<Int>) {
+  claim result.1.size == submissions.size
+
+  names = submissions.map(submission => {
+    name = unicode.trim(submission.neighborhood)
+    if name.is_empty() { "Not given" } else { name }
+  })
+
+  spellings = names.group_by(name => unicode.name_key(name))
+  keys = spellings.keys().sorted_by(key => -spellings[key].size)
+  var places = Map<Text, Int>()
+  for at, key in keys { places[key] = at }
+  (keys.map(key => Text(spellings[key][0])), names.map(name => places[unicode.name_key(name)]))
+}
+
+// Returns the group of those who stand alone.
+pub fn Study.singles(self) -> Int { @campaigns.size }
+
+pub fn Study.bins(self, dimension: Dimension) -> Int {
+  match dimension {
+    :stance => Stance.all.size
+    :neighborhood => @neighborhoods.size
+    :period => @calendar.undated() + 1
+    :group => @singles() + 1
+  }
+}
+
+pub fn Study.bars(self, voice: Voice, filters: Filters, dimension: Dimension) -> List<Split> {
+  tally.bars(@entries, voice, filters, dimension, @bins(dimension))
+}
+
+// Returns the rows that pass the filters, whether or not they're counted as a voice.
+pub fn Study.rows(self, filters: Filters) -> List<Int> {
+  claim every row in result { 0 <= row < @entries.size and filters.admits(@entries[row]) }
+  claim every row in 0..@entries.size {
+    if filters.admits(@entries[row]) { result.has(row) }
+  }
+
+  var rows = List<Int>()
+  for row, entry in @entries {
+    if filters.admits(entry) { rows.push(row) }
+  }
+
+  rows
+}
+
+// Whether a letter has a sentence that isn't in its campaign's common wording.
+pub fn Letter.has_own_words(self) -> Bool { @passages.any(passage => passage.is_personal()) }

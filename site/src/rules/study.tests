@@ -1,0 +1,42 @@
+import time
+
+const form = "Keep the trees on Alder Street. They give shade to everyone who walks there."
+
+fn sent(email: Str, neighborhood: Str, date: Str, text: Str) -> Submission {
+  Submission { email, neighborhood, date: time.Date.parse(date), stance: :oppose, text }
+}
+
+fn totals(study: Study, voice: Voice, dimension: Dimension) -> List<Int> {
+  study.bars(voice, Filters {}, dimension).map(bar => bar.total())
+}
+
+test "a small consultation is grouped, placed and counted" {
+  study = Study(
+    [
+      sent("a@x", "Hill", "2026-03-01", form),
+      sent("b@x", "Docks", "2026-03-03", form),
+      sent("c@x", " docks", "2026-03-03", "{form} I planted one."),
+      sent("a@x", "", "", "Please fix the drains."),
+    ],
+    50,
+  )
+  expect study.neighborhoods == ["Docks", "Hill", "Not given"]
+  expect totals(study, :submissions, :neighborhood) == [2, 1, 1]
+  expect totals(study, :submissions, :period) == [1, 0, 2, 1]
+  expect totals(study, :submissions, :group) == [3, 1]
+  expect totals(study, :people, :group) == [3, 0]
+  expect totals(study, :texts, :group) == [2, 1]
+  expect study.letters.map(letter => letter.has_own_words()) == [false, false, true, true]
+  expect study.rows(Filters { neighborhoods: [0, 2] }) == [1, 2, 3]
+}
+
+test "every chart adds up to the same total, whatever arrives" (submissions: List<Submission>) {
+  study = Study(submissions + submissions + submissions, 50)
+  expect totals(study, :submissions, :group).sum() == submissions.size * 3
+  for voice in Voice.all {
+    for dimension in Dimension.all {
+      expect totals(study, voice, dimension).sum()
+        == tally.split(study.entries, voice, Filters {}).total()
+    }
+  }
+}
