@@ -11,22 +11,19 @@ import ./words
 pub const fewest_senders = 3
 
 // A letter that shares this many phrases with a pattern can add any amount of its own. One that
-// shares fewer has to be largely made of them, or quoting a slogan would be joining a campaign.
+// shares fewer has to be half made of them, or quoting a slogan would be joining a campaign.
 const long_passage = 20
-
-// How much of a pattern's phrases a letter has to keep, as a percentage.
-pub type Likeness = Int where 1 <= it <= 100
 
 // All the submissions that have one wording.
 data Variant { phrases: Set<Text>, rows: List<Int> = [], senders: Set<Person> = Set() }
 
 // Groups the submissions into campaigns, with the largest first.
-pub fn group(take submissions: List<Submission>, likeness: Likeness) -> Grouping {
+pub fn group(take submissions: List<Submission>) -> Grouping {
   claim identical(result.submissions, old submissions)
 
   var proposals = List<Proposal>()
   for stance in Stance.all {
-    for rows in find_campaigns(variants_of(submissions, stance), likeness) {
+    for rows in find_campaigns(variants_of(submissions, stance)) {
       proposals.push(Proposal { stance, rows })
     }
   }
@@ -52,11 +49,11 @@ fn variants_of(submissions: [Submission], stance: Stance) -> List<Variant> {
 }
 
 // Returns the rows of each campaign.
-fn find_campaigns(variants: [Variant], likeness: Likeness) -> List<List<Int>> {
-  candidates = choose_patterns(variants, likeness)
+fn find_campaigns(variants: [Variant]) -> List<List<Int>> {
+  candidates = choose_patterns(variants)
 
   // A pattern that too few people follow is dropped, and its letters get another chance to match.
-  var patterns = Patterns { likeness }
+  var patterns = Patterns {}
   for at, followers in candidates.followers(variants) {
     senders = Set.of(followers.flat_map(follower => variants[follower].senders.keys()))
     if senders.size >= fewest_senders { patterns.add(candidates.phrases[at]) }
@@ -65,7 +62,7 @@ fn find_campaigns(variants: [Variant], likeness: Likeness) -> List<List<Int>> {
   patterns.followers(variants).map(followers => followers.flat_map(at => copy variants[at].rows))
 }
 
-fn choose_patterns(variants: [Variant], likeness: Likeness) -> Patterns {
+fn choose_patterns(variants: [Variant]) -> Patterns {
   var uses = Map<Text, Int>()
   for variant in variants {
     for phrase in variant.phrases { uses.get_or_insert(phrase, 0) += variant.senders.size }
@@ -76,18 +73,17 @@ fn choose_patterns(variants: [Variant], likeness: Likeness) -> Patterns {
     (-variant.senders.size, -variant.phrases.map(phrase => uses[phrase]).sum())
   })
 
-  var patterns = Patterns { likeness }
+  var patterns = Patterns {}
   for variant in ranked {
     if patterns.best_match(variant.phrases) is not none { continue }
     shared = variant.phrases.filter(phrase => uses[phrase] >= fewest_senders)
-    if patterns.is_match(shared.size, shared.size, variant.phrases.size) { patterns.add(shared) }
+    if is_match(shared.size, shared.size, variant.phrases.size) { patterns.add(shared) }
   }
 
   patterns
 }
 
 type Patterns {
-  likeness: Likeness,
   phrases: List<Set<Text>> = [],
 
   // For each phrase, these are the patterns that have it.
@@ -99,9 +95,10 @@ fn Patterns.add(edit self, phrases: Set<Text>) {
   @phrases.push(phrases)
 }
 
-fn Patterns.is_match(self, shared: Int, in_pattern: Int, in_letter: Int) -> Bool {
-  keeps_enough = shared > 0 and shared * 100 >= in_pattern * @likeness
-  keeps_enough and (shared >= long_passage or shared * 100 >= in_letter * @likeness)
+// A letter has to keep at least half of a pattern's phrases.
+fn is_match(shared: Int, in_pattern: Int, in_letter: Int) -> Bool {
+  keeps_enough = shared > 0 and shared * 2 >= in_pattern
+  keeps_enough and (shared >= long_passage or shared * 2 >= in_letter)
 }
 
 // Returns the matching pattern that a letter shares most phrases with, or the earliest of those.
@@ -112,7 +109,7 @@ fn Patterns.best_match(self, letter: Set<Text>) -> Int? {
     for pattern in holders { shared.get_or_insert(pattern, 0) += 1 }
   }
 
-  matches = shared.keys().filter(at => @is_match(shared[at], @phrases[at].size, letter.size))
+  matches = shared.keys().filter(at => is_match(shared[at], @phrases[at].size, letter.size))
   matches.min_by(at => (-shared[at], at))
 }
 

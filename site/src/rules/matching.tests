@@ -8,9 +8,7 @@ fn letters(texts: [Text], stance: Stance = :oppose) -> List<Submission> {
   texts.map(text => Submission { stance, text })
 }
 
-fn homes(texts: [Text], likeness: Likeness = 50) -> List<Int?> {
-  group(letters(texts), likeness).campaign_of
-}
+fn homes(texts: [Text]) -> List<Int?> { group(letters(texts)).campaign_of }
 
 expect homes([]).is_empty()
 
@@ -30,7 +28,7 @@ test "edited copies join their campaign, the largest comes first, and the rest s
 
 test "the same letter with opposite stances makes two campaigns" {
   sent = letters([form, form, form, form]) + letters([form, form, form], stance: :support)
-  grouping = group(sent, 50)
+  grouping = group(sent)
   expect grouping.campaign_of == [0, 0, 0, 0, 1, 1, 1]
   expect grouping.stances == [:oppose, :support]
 }
@@ -38,7 +36,7 @@ test "the same letter with opposite stances makes two campaigns" {
 test "two people aren't a campaign, however often they write" {
   sent =
     List.filled_by(9, i => Submission { email: "{i % 2}@example.org", stance: :oppose, text: form })
-  expect group(sent, 50).members(none).size == 9
+  expect group(sent).members(none).size == 9
 }
 
 test "a campaign is found even if every sender added to it" {
@@ -62,20 +60,16 @@ test "a long addition doesn't hide a form letter, but quoting a slogan isn't sen
   expect homes(texts) == [0, 0, 0, 0, 1, 1, 1, none]
 }
 
-test "a stricter likeness leaves out a letter that kept less" {
-  shortened = form.replace(" Think again before you sign this plan.", "")
-  expect homes([form, form, form, shortened], likeness: 50) == [0, 0, 0, 0]
-  expect homes([form, form, form, shortened], likeness: 80) == [0, 0, 0, none]
+test "a letter has to keep half of the phrases" {
+  whole = "a b c d e f g h i j"
+  expect homes([whole, whole, whole, "a b c d e f", "a b c d e"]) == [0, 0, 0, 0, none]
 }
 
 test "blank letters stand alone" { expect homes(["", " ", "", ""]) == [none, none, none, none] }
 
 data Sent { sender: u8, stance: Stance, parts: List<u8> }
 
-test "every campaign has enough senders, and identical letters stay together" (
-  sent: List<Sent>,
-  likeness: Likeness,
-) {
+test "every campaign has enough senders, and identical letters stay together" (sent: List<Sent>) {
   parts = form.split_text(". ")
   submissions = sent.map(letter => Submission {
     email: "{letter.sender % 6}@example.org",
@@ -83,7 +77,7 @@ test "every campaign has enough senders, and identical letters stay together" (
     text: letter.parts.map(part => "{parts[part % 4]}.").join(" "),
   })
 
-  grouping = group(submissions, likeness)
+  grouping = group(submissions)
   for campaign in 0..grouping.stances.size {
     expect Set.of(grouping.members(campaign).map(row => submissions[row].person(row))).size >= 3
   }

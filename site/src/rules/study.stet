@@ -3,7 +3,7 @@ import unicode
 import ./calendar { Calendar }
 import ./form_letter { Sentence }
 import ./grouping { Grouping }
-import ./matching { Likeness }
+import ./matching
 import ./passages { Passage }
 import ./submission { Stance, Submission }
 import ./tally { Dimension, Entry, Filters, Split }
@@ -29,7 +29,7 @@ pub data Study {
   calendar: Calendar,
 }
 
-pub fn Study.new(submissions: [Submission], likeness: Likeness) -> Study {
+pub fn Study.new(submissions: [Submission]) -> Study {
   // Every submission is there, unchanged, and the charts count it under the stance that it stated.
   claim result.letters.size == submissions.size and result.entries.size == submissions.size
   claim every row in 0..submissions.size {
@@ -47,7 +47,7 @@ pub fn Study.new(submissions: [Submission], likeness: Likeness) -> Study {
     letter.passages.flat_map(passage => passage.text.bytes) == letter.submission.text.bytes
   }
 
-  grouping = matching.group(submissions, likeness)
+  grouping = matching.group(submissions)
   campaigns = List.filled_by(grouping.stances.size, at => campaign_at(grouping, at))
   people = voices.speakers_for_people(submissions)
   texts = voices.speakers_for_texts(submissions)

@@ -11,15 +11,12 @@ fn totals(study: Study, voice: Voice, dimension: Dimension) -> List<Int> {
 }
 
 test "a small consultation is grouped, placed and counted" {
-  study = Study(
-    [
-      sent("a@x", "Hill", "2026-03-01", form),
-      sent("b@x", "Docks", "2026-03-03", form),
-      sent("c@x", " docks", "2026-03-03", "{form} I planted one."),
-      sent("a@x", "", "", "Please fix the drains."),
-    ],
-    50,
-  )
+  study = Study([
+    sent("a@x", "Hill", "2026-03-01", form),
+    sent("b@x", "Docks", "2026-03-03", form),
+    sent("c@x", " docks", "2026-03-03", "{form} I planted one."),
+    sent("a@x", "", "", "Please fix the drains."),
+  ])
   expect study.neighborhoods == ["Docks", "Hill", "Not given"]
   expect totals(study, :submissions, :neighborhood) == [2, 1, 1]
   expect totals(study, :submissions, :period) == [1, 0, 2, 1]
@@ -31,7 +28,7 @@ test "a small consultation is grouped, placed and counted" {
 }
 
 test "every chart adds up to the same total, whatever arrives" (submissions: List<Submission>) {
-  study = Study(submissions + submissions + submissions, 50)
+  study = Study(submissions + submissions + submissions)
   expect totals(study, :submissions, :group).sum() == submissions.size * 3
   for voice in Voice.all {
     for dimension in Dimension.all {

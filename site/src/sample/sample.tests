@@ -1,7 +1,7 @@
 import ../rules/study { Study }
 
 test "the form letters that were planted are the ones that are found, word for word" {
-  study = Study(submissions(), 50)
+  study = Study(submissions())
   expect study.campaigns.size == campaigns.plans.size
   for plan in campaigns.plans {
     planted = plan.lines.map(line => copy line.text)
