@@ -1,0 +1,22 @@
+// What the page knows: the consultation, what counts as a voice, and what's been chosen.
+import ./rules/study { Study }
+import ./rules/tally { Dimension, Filters }
+import ./rules/voices { Voice }
+import ./sample/sample
+
+pub var title = sample.title
+pub var study = Study(sample.submissions())
+pub var voice = Voice.submissions
+pub var filters = Filters {}
+
+pub fn count_by(chosen: Voice) { @voice = chosen }
+
+pub fn choose(dimension: Dimension, bins: [Int]) { @filters = @filters.choosing(dimension, bins) }
+
+// Adds a bin to those that are chosen, or takes it out again.
+pub fn toggle(dimension: Dimension, bin: Int) {
+  chosen = @filters.chosen(dimension).list()
+  choose(dimension, if chosen.has(bin) { chosen.filter(it => it != bin) } else { chosen + [bin] })
+}
+
+pub fn clear_filters() { @filters = Filters {} }

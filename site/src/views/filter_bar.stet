@@ -1,0 +1,39 @@
+// Says what's being counted, and stays in view with a button to take off each filter.
+import icons { Icon }
+import ../dashboard
+import ../rules/submission { Stance }
+import ../rules/tally { Filters }
+import ./marks
+
+pub view FilterBar() {
+  live shown = tally.split(dashboard.study.entries, dashboard.voice, dashboard.filters).total()
+  live all = tally.split(dashboard.study.entries, dashboard.voice, Filters {}).total()
+
+  <div class="filter-bar" tabindex="-1">
+    if dashboard.filters == Filters {} {
+      <p role="status">"Counting " <b>"all {marks.counted(@all, dashboard.voice)}"</b></p>
+      <p class="muted">"Press any part of a chart to filter the others."</p>
+    } else {
+      <p role="status">
+        "Counting " <b>"{@shown.with_commas()} of {marks.counted(@all, dashboard.voice)}"</b>
+      </p>
+      for bin in dashboard.filters.stances {
+        <Chip label={Stance.all[bin].label} on.remove={dashboard.toggle(:stance, bin)}/>
+      }
+      for bin in dashboard.filters.neighborhoods {
+        <Chip
+          label={dashboard.study.neighborhoods[bin]}
+          on.remove={dashboard.toggle(:neighborhood, bin)}
+        />
+      }
+      <button class="link" on.click={dashboard.clear_filters()}>"Clear filters"</button>
+    }
+  </div>
+}
+
+view Chip(label: Str, on.remove) {
+  <button class="small filter" aria-label="Remove filter: {label}" on.click={on.remove()}>
+    {label}
+    <Icon name={icons.x}/>
+  </button>
+}

@@ -1,0 +1,37 @@
+// The small pieces that several charts are drawn with.
+import ../rules/submission { Stance }
+import ../rules/tally { Split }
+import ../rules/voices { Voice }
+
+// Returns words such as "1 person" or "2,385 people".
+pub fn counted(count: Int, voice: Voice) -> Text {
+  "{count.with_commas()} {if count == 1 { voice.one } else { voice.many }}"
+}
+
+// Returns words such as "7 people: 5 support, 2 oppose".
+pub fn describe(split: Split, voice: Voice) -> Text {
+  stances = Stance.all.filter(stance => split.of(stance) > 0)
+  parts = stances.map(stance => "{split.of(stance).with_commas()} {stance.label.lower_ascii()}")
+  if parts.is_empty() {
+    counted(0, voice)
+  } else {
+    "{counted(split.total(), voice)}: {parts.join(", ")}"
+  }
+}
+
+// Returns a length as a percentage of its chart's, to two decimal places.
+pub fn length(count: Int, longest: Int) -> F64 { F64(count * 10_000 / max(longest, 1)) / 100.0 }
+
+// A bar with a part for each stance, which would fill its box at `longest`. The pale bar behind it
+// is the number of submissions, so that it shows how many have been folded into other voices.
+pub view Bar(split: Split, submissions: Int, longest: Int) {
+  <span class="bar" aria-hidden="true" style.--ghost="{length(submissions, longest)}%">
+    for stance in Stance.all {
+      <span data-stance={stance.name} style.--length="{length(split.of(stance), longest)}%"></span>
+    }
+  </span>
+}
+
+pub view StanceTag(stance: Stance) {
+  <span class="stance-tag" data-stance={stance.name}>{stance.label}</span>
+}
