@@ -7,6 +7,8 @@
   --radius: 10px;
   --paper: light-dark(#f6f3ec, #161513);
   --ghost-color: light-dark(#e7e2d7, #393631);
+  --folded: light-dark(#bdb6a8, #625d55);
+  --own-words: light-dark(#fce694, #6e5812);
   --highlight: light-dark(#fdeaa0, #5c4a10);
 }
 
@@ -43,7 +45,7 @@ body { background: var(--paper); }
 }
 
 .panel > header { display: flex; flex-wrap: wrap; align-items: baseline; gap: 0.1rem 0.6rem; margin-bottom: 0.4rem; }
-.panel > header h2 { margin: 0; font-size: 1.15rem; }
+.panel > header h2 { margin: 0; font: 600 1.15rem var(--font-heading); }
 .panel > header small { color: var(--muted-foreground); }
 
 .workspace { display: grid; grid-template-columns: minmax(22rem, 1fr) 2fr; gap: 0.75rem; margin-block: 0.75rem; }

@@ -3,6 +3,7 @@ import icons { Icon }
 import widgets/tooltips
 import ./dashboard
 import ./views/bar_chart { NeighborhoodChart, StanceChart }
+import ./views/campaign_chart { CampaignChart }
 import ./views/filter_bar { FilterBar }
 import ./views/voice_switch { VoiceSwitch }
 
@@ -17,6 +18,7 @@ view Page() {
     <main>
       <VoiceSwitch/>
       <FilterBar/>
+      <CampaignChart/>
       <div class="workspace">
         <div class="charts">
           <StanceChart/>

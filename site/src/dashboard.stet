@@ -20,3 +20,8 @@ pub fn toggle(dimension: Dimension, bin: Int) {
 }
 
 pub fn clear_filters() { @filters = Filters {} }
+
+// Makes a bin the only one that's chosen, or clears the chart's filter if it already is.
+pub fn toggle_only(dimension: Dimension, bin: Int) {
+  choose(dimension, if @filters.chosen(dimension) == [bin] { [] } else { [bin] })
+}

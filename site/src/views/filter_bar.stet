@@ -17,6 +17,12 @@ pub view FilterBar() {
       <p role="status">
         "Counting " <b>"{@shown.with_commas()} of {marks.counted(@all, dashboard.voice)}"</b>
       </p>
+      for bin in dashboard.filters.groups {
+        <Chip
+          label={marks.group_name(dashboard.study, bin)}
+          on.remove={dashboard.toggle(:group, bin)}
+        />
+      }
       for bin in dashboard.filters.stances {
         <Chip label={Stance.all[bin].label} on.remove={dashboard.toggle(:stance, bin)}/>
       }

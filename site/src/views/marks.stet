@@ -1,4 +1,6 @@
 // The small pieces that several charts are drawn with.
+import ../rules/form_letter
+import ../rules/study { Study }
 import ../rules/submission { Stance }
 import ../rules/tally { Split }
 import ../rules/voices { Voice }
@@ -34,4 +36,14 @@ pub view Bar(split: Split, submissions: Int, longest: Int) {
 
 pub view StanceTag(stance: Stance) {
   <span class="stance-tag" data-stance={stance.name}>{stance.label}</span>
+}
+
+pub fn group_name(study: Study, group: Int) -> Text {
+  if group == study.singles() { "Single voices" } else { "Campaign {group + 1}" }
+}
+
+pub fn group_headline(study: Study, group: Int) -> Text {
+  campaign = study.campaigns.get(group) else return "Letters that belong to no campaign"
+  headline = form_letter.headline(campaign.form) else return "Alike, but with no sentence in common"
+  "“{headline}”"
 }

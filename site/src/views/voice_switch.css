@@ -2,7 +2,7 @@
   display: grid;
   grid-template-columns: repeat(3, minmax(0, 1fr));
   gap: 0.75rem;
-  margin: 0;
+  margin: 0 0 2px;
   padding: 0;
   border: 0;
 }
@@ -27,7 +27,6 @@ legend { margin-bottom: 0.5rem; padding: 0; font: 600 1.1rem var(--font-heading)
 .voice:has(:checked) { background: var(--card); box-shadow: 0 0 0 2px var(--foreground); }
 .voice > :global(:nth-child(n + 3)) { grid-column: 1 / -1; }
 .voice :global(.bar) { height: 0.75rem; margin-top: 0.35rem; }
-input { accent-color: var(--foreground); }
 small { color: var(--muted-foreground); }
 .total { font: 1.1rem var(--font-heading); }
 .total strong { font-size: 1.6rem; }

@@ -1,0 +1,95 @@
+// The chart of campaigns, in which every submission is a dot. Pressing a disc selects its campaign.
+import ../dashboard
+import ../rules/tally { Split }
+import ./discs
+import ./marks
+
+const campaigns_at_first = 7
+
+// The largest disc has this radius in pixels, unless that would make its dots huge.
+const largest_radius = 84.0
+const largest_scale = 9.0
+
+pub view CampaignChart() {
+  var shows_all = false
+  live bars = dashboard.study.bars(dashboard.voice, dashboard.filters, :group)
+  live sizes = dashboard.study.bars(:submissions, tally.Filters {}, :group).map(bar => bar.total())
+  live scale = min(largest_radius / discs.radius(@sizes.max() else 0), largest_scale)
+  live campaigns = dashboard.study.campaigns.size
+
+  <section class="panel" data-chart="group">
+    <header>
+      <h2>"{@campaigns.with_noun("campaign", "campaigns")}, and those who wrote alone"</h2>
+      <Legend/>
+    </header>
+    <div class="discs">
+      for group, split in @bars key group {
+        is_listed = group < campaigns_at_first or group == dashboard.study.singles() or @shows_all
+        if is_listed or dashboard.filters.groups.has(group) {
+          <Disc group={group} split={split} scale={@scale}/>
+        }
+      }
+    </div>
+    if @campaigns > campaigns_at_first {
+      <button class="link" on.click={@shows_all = not @shows_all}>
+        if @shows_all {
+          "Show only the largest"
+        } else {
+          "Show all {@campaigns.with_commas()} campaigns"
+        }
+      </button>
+    }
+  </section>
+}
+
+view Legend() {
+  <ul class="legend" aria-label="Each dot is a submission">
+    <li><i class="counted"></i>"A submission that counts"</li>
+    if dashboard.voice != :submissions { <li><i class="folded"></i>"Counted with another"</li> }
+    <li><i class="counted own"></i>"A form letter with words of its own"</li>
+  </ul>
+}
+
+view Disc(group: Int, split: Split, scale: F64) {
+  <button
+    class="plain disc"
+    class.faded={not dashboard.filters.allows(:group, group)}
+    aria-label={marks.group_name(dashboard.study, group)}
+    aria-description={marks.describe(split, dashboard.voice)}
+    aria-pressed={dashboard.filters.groups.has(group)}
+    data-tip={marks.describe(split, dashboard.voice)}
+    on.click={dashboard.toggle_only(:group, group)}
+  >
+    <Dots group={group} scale={scale}/>
+    <span class="caption">
+      <b class="count">{split.total().with_commas()}</b>
+      <small>{marks.group_name(dashboard.study, group)}</small>
+    </span>
+    <span class="headline">{marks.group_headline(dashboard.study, group)}</span>
+  </button>
+}
+
+view Dots(group: Int, scale: F64) {
+  live dots = discs.place(dashboard.study, group)
+  live others = dashboard.filters.choosing(:group, [])
+  live shown = @dots.filter(dot => @others.admits(dashboard.study.entries[dot.row]))
+  live personal = @shown.filter(dot => dashboard.study.letters[dot.row].has_own_words())
+  live layers = discs.layers(dashboard.study, @shown)
+  live radius = discs.radius(@dots.size)
+
+  <svg
+    viewBox="{-@radius} {-@radius} {2.0 * @radius} {2.0 * @radius}"
+    style.--size="{2.0 * @radius * scale}px"
+    aria-hidden="true"
+  >
+    <circle r={@radius - 0.2}/>
+    if group != dashboard.study.singles() { <path class="own" d={discs.path(@personal)}/> }
+    for layer in @layers key layer.kind {
+      <path
+        class={if layer.kind.is_counted(dashboard.voice) { "counted" } else { "folded" }}
+        data-stance={layer.kind.stance.name}
+        d={layer.path}
+      />
+    }
+  </svg>
+}
