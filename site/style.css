@@ -65,3 +65,7 @@ body { background: var(--paper); }
 
 .stance-tag { color: var(--stance-text); font-weight: 600; white-space: nowrap; }
 .stance-tag::before { content: ""; display: inline-block; width: 0.6em; height: 0.6em; margin-inline-end: 0.35em; border-radius: 50%; background: var(--stance); }
+
+.masthead .badge { font: 500 0.75rem var(--font-sans); letter-spacing: 0; vertical-align: middle; }
+.alert { margin-bottom: 0.75rem; }
+.loading { display: flex; align-items: center; justify-content: center; gap: 0.75rem; min-height: 60vh; color: var(--muted-foreground); }

@@ -1,31 +1,41 @@
 // A dashboard that shows a consultation's opinion by submissions, by people or by distinct texts.
-import icons { Icon }
+import uploads
+import widgets/toasts
 import widgets/tooltips
-import ./dashboard
+import ./source
 import ./views/bar_chart { NeighborhoodChart, StanceChart }
 import ./views/campaign_chart { CampaignChart }
 import ./views/filter_bar { FilterBar }
+import ./views/masthead { Masthead }
 import ./views/voice_switch { VoiceSwitch }
 
 view Page() {
-  <div class="page">
-    <header class="masthead">
-      <hgroup>
-        <p class="eyebrow"><Icon name={icons.mails}/>"Campaign Letters and Single Voices"</p>
-        <h1>{dashboard.title}</h1>
-      </hgroup>
-    </header>
+  <uploads.DropZone class="page" on.files={if value.first() is some(file) { source.open(file) }}>
+    <Masthead/>
     <main>
-      <VoiceSwitch/>
-      <FilterBar/>
-      <CampaignChart/>
-      <div class="workspace">
-        <div class="charts">
-          <StanceChart/>
-          <NeighborhoodChart/>
-        </div>
-      </div>
+      // The dashboard starts over with each file, so nothing half done carries across.
+      if source.open.running {
+        <p class="loading" role="status">
+          <span class="spinner"></span>
+          "Reading the letters, and finding the phrases that they share…"
+        </p>
+      } else {
+        <Dashboard/>
+      }
     </main>
-    <tooltips.Tooltips/>
+  </uploads.DropZone>
+  <toasts.ToastList/>
+  <tooltips.Tooltips/>
+}
+
+view Dashboard() {
+  <VoiceSwitch/>
+  <FilterBar/>
+  <CampaignChart/>
+  <div class="workspace">
+    <div class="charts">
+      <StanceChart/>
+      <NeighborhoodChart/>
+    </div>
   </div>
 }

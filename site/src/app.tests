@@ -1,9 +1,10 @@
-import test_tabs { css, open_tab }
+import test_tabs { BrowserTab, css }
+import ./fixture { counts, open_example, open_file, open_ten_letters, status, wait_for_charts }
 
 with test_tabs
 
 test "the made-up consultation opposes by submissions, and supports by distinct texts" {
-  tab = open_tab("/")
+  tab = open_example()
   expect tab.texts(css(".voice .total"))
     == ["3,060 submissions", "2,385 people", "1,083 distinct texts"]
   expect tab.texts(css(".shares span"))
@@ -15,10 +16,101 @@ test "the made-up consultation opposes by submissions, and supports by distinct 
 }
 
 test "a campaign's disc shrinks to its distinct texts, and pressing it filters the rest" {
-  tab = open_tab("/")
+  tab = open_example()
   expect tab.texts(css(".disc .count")) == ["1,086", "409", "349", "230", "119", "95", "57", "715"]
   tab.click("Count distinct texts")
   expect tab.texts(css(".disc .count")) == ["52", "37", "140", "56", "34", "43", "6", "715"]
   tab.click("Campaign 3")
   expect tab.texts(css("[data-chart=stance] .count")) == ["140", "0", "0", "0"]
+}
+
+test "a dropped file takes the example's place, and filters don't carry over in either direction" {
+  tab = open_example()
+  tab.click("Campaign 7")
+  tab.add_file("ten.csv", "text/csv", fixture.ten_letters().bytes)
+  tab.drop_files(css("h1"), ["ten.csv"])
+  wait_for_charts(tab)
+  expect tab.texts(css("h1")) == ["ten.csv"]
+  expect status(tab) == "Counting all 10 submissions"
+  tab.click("Campaign 1")
+  tab.click("Back to the example")
+  wait_for_charts(tab)
+  expect status(tab) == "Counting all 3,060 submissions"
+}
+
+test "a file that's refused says why, and leaves everything as it was" {
+  tab = open_ten_letters()
+  tab.click("Campaign 1")
+  open_file(tab, "french.csv", "stance,comment\ncontre,Non")
+  expect tab.texts(css(".alert span")) == [
+    "french.csv wasn't opened. Row 2 gives its stance as “contre”. Use support, oppose or mixed, or leave it blank.",
+  ]
+  expect tab.texts(css("h1")) == ["ten.csv"] and status(tab) == "Counting 5 of 10 submissions"
+  open_file(tab, "latin.csv", [0x89, 0xff, 0xfe])
+  expect tab.has_text(css(".alert"), "It isn't UTF-8 text.")
+  tab.click("Dismiss")
+  expect tab.count(css(".alert")) == 0
+}
+
+test "rows whose dates can't be read are kept, and the page says so" {
+  tab = open_example()
+  open_file(tab, "us.csv", "stance,comment,date\nfor,Yes,3/4/26\nno,No,4/3/26")
+  expect status(tab) == "Counting all 2 submissions"
+  expect tab.has_text(css(".toast"), "2 dates aren't written like 2026-03-09.")
+}
+
+test "each way of counting redraws every chart" {
+  tab = open_ten_letters()
+  expect tab.texts(css(".voice .total")) == ["10 submissions", "8 people", "6 distinct texts"]
+  expect charts(tab) == ["4 1 0 5", "5 4 1", "5 3 2"]
+  tab.click("Count people")
+  expect charts(tab) == ["4 1 0 3", "3 4 1", "3 3 2"]
+  expect tab.texts(css("[data-chart=stance] .share")) == ["50%", "13%", "0%", "38%"]
+  tab.click("Count distinct texts")
+  expect charts(tab) == ["2 1 0 3", "2 3 1", "3 1 2"]
+}
+
+test "the charts filter one another, and each keeps its own bars" {
+  tab = open_ten_letters()
+  tab.click(css(".label", text: "Docks"))
+  expect charts(tab) == ["2 0 0 2", "5 4 1", "2 2 0"]
+  tab.click(css(".label", text: "Not given"))
+  tab.click(css(".label", text: "Oppose"))
+  expect charts(tab) == ["2 1 0 2", "3 2 0", "2 0 0"]
+  tab.click("Campaign 2")
+  expect status(tab) == "Counting 0 of 10 submissions"
+  tab.click("Remove filter: Oppose")
+  expect tab.texts(css(".voice .total")) == ["2 submissions", "2 people", "1 distinct text"]
+  tab.click("Campaign 2")
+  expect status(tab) == "Counting 5 of 10 submissions"
+  tab.click("Clear filters")
+  expect status(tab) == "Counting all 10 submissions"
+}
+
+test "the dots and bars are drawn from the same numbers as the figures" {
+  tab = open_ten_letters()
+  tab.click("Count distinct texts")
+  expect [dots(tab, 1, "counted"), dots(tab, 1, "folded"), dots(tab, 1, "own")] == [3, 2, 2]
+  expect [dots(tab, 2, "counted"), dots(tab, 2, "folded"), dots(tab, 2, "own")] == [1, 2, 0]
+
+  // Hill has five submissions, which is the most. Docks has four, of which two texts oppose.
+  docks = "[data-chart=neighborhood] .bar-row:nth-of-type(2) .bar"
+  expect (tab.attribute(css(docks), "style") else "").contains("80%")
+  expect (tab.attribute(css("{docks} [data-stance=oppose]"), "style") else "").contains("40%")
+  tab.click(css(".label", text: "Docks"))
+  expect [dots(tab, 1, "counted"), dots(tab, 1, "folded")] == [2, 0]
+}
+
+fn charts(tab: BrowserTab) -> List<Text> {
+  [counts(tab, "stance"), counts(tab, "neighborhood"), counts(tab, "group")]
+}
+
+fn dots(tab: BrowserTab, disc: Int, kind: Str) -> Int {
+  var total = 0
+  for nth in 1..=tab.count(css(".disc:nth-child({disc}) path")) {
+    path = css(".disc:nth-child({disc}) path.{kind}:nth-of-type({nth})")
+    if tab.count(path) == 1 { total += (tab.attribute(path, "d") else "").count("M") }
+  }
+
+  total
 }

@@ -2,12 +2,16 @@
 import ./rules/study { Study }
 import ./rules/tally { Dimension, Filters }
 import ./rules/voices { Voice }
-import ./sample/sample
 
-pub var title = sample.title
-pub var study = Study(sample.submissions())
+pub var study = Study([])
 pub var voice = Voice.submissions
 pub var filters = Filters {}
+
+// Filters are numbers of bins, which would mean something else in another consultation.
+pub fn show(take next: Study) {
+  @study = next
+  @filters = Filters {}
+}
 
 pub fn count_by(chosen: Voice) { @voice = chosen }
 

@@ -1,0 +1,72 @@
+// A consultation that's small enough to count by hand, for the page's tests.
+//
+//   #   Sender  Where  March  Stance   Letter                       Speaks for
+//   1   Ann     Hill   1      oppose   the form                     its text
+//   2   Bo      Hill   1      oppose   the form, signed             Bo
+//   3   Cy      Docks  2      oppose   the form, and an addition    Cy, its text
+//   4   Di      Docks  2      oppose   one changed, one left out    Di, its text
+//   5   Ann     Hill   4      oppose   the form again               nothing
+//   6   Ed      Docks  2      support  the form                     Ed, its text
+//   7   Flo     Docks  3      support  the form                     Flo
+//   8   Gus     Hill   3      support  the form                     Gus
+//   9   Ann     Hill   5      support  a change of heart            Ann, its text
+//   10  nobody  none   none   mixed    a question                   nobody's sender, its text
+import csv
+import test_tabs { BrowserTab, becomes_true, css, open_tab }
+
+pub const form = "Save our parking on Alder Street. The shops depend on people who drive here. "
+  + "Not everyone can ride a bike. Think again."
+
+pub const addition = "my  MOTHER is 91 & can't walk <b>far</b> 😡"
+pub const change = "Not everyone can ride a bike in January."
+
+pub fn ten_letters() -> Text {
+  rewritten = form.replace("Not everyone can ride a bike. Think again.", change)
+  rows: List<List<Text>> = [
+    ["Name", "Email", "Neighborhood", "Date", "Stance", "Comment"],
+    ["Ann", "ann@example.org", "Hill", "2026-03-01", "oppose", form],
+    ["Bo", "bo@example.org", "Hill", "2026-03-01", "oppose", "{form}\nBo"],
+    ["Cy", "cy@example.org", "Docks", "2026-03-02", "oppose", "{form} {addition}"],
+    ["Di", "di@example.org", "Docks", "2026-03-02", "oppose", rewritten],
+    ["Ann", "ANN@example.org", "Hill", "2026-03-04", "oppose", form],
+    ["Ed", "ed@example.org", "Docks", "2026-03-02", "support", form],
+    ["Flo", "flo@example.org", "Docks", "2026-03-03", "support", form],
+    ["Gus", "gus@example.org", "Hill", "2026-03-03", "support", form],
+    ["Ann", "ann@example.org", "Hill", "2026-03-05", "support", "I was wrong. Plant the trees."],
+    ["", "", "", "", "mixed", "What will it cost?"],
+  ]
+  var writer = csv.Writer.for_programs(',')
+  for row in rows { writer.write_row(row) }
+  writer.take_text()
+}
+
+// The letters are grouped in a worker, which takes a moment.
+pub fn wait_for_charts(tab: BrowserTab) {
+  expect becomes_true(60s, () => tab.count(css(".loading")) == 0)
+}
+
+pub fn open_example() -> BrowserTab {
+  tab = open_tab("/")
+  wait_for_charts(tab)
+  tab
+}
+
+pub fn open_file(tab: BrowserTab, name: Str, bytes: [u8]) {
+  tab.add_file(name, "text/csv", bytes)
+  tab.type(css("input[type=file]"), name)
+  wait_for_charts(tab)
+}
+
+// This doesn't wait for the example, so the file also has to win against it.
+pub fn open_ten_letters() -> BrowserTab {
+  tab = open_tab("/")
+  open_file(tab, "ten.csv", ten_letters())
+  tab
+}
+
+// Returns the figures that a chart prints beside its bars or under its discs.
+pub fn counts(tab: BrowserTab, chart: Str) -> Text {
+  tab.texts(css("[data-chart={chart}] .count")).join(" ")
+}
+
+pub fn status(tab: BrowserTab) -> Text { tab.texts(css(".filter-bar [role=status]")).join("") }

@@ -1,0 +1,39 @@
+// The page's title, and the buttons that change which responses it shows.
+import icons { Icon }
+import uploads
+import ../sample/sample
+import ../source
+
+pub view Masthead() {
+  <header class="masthead">
+    <hgroup>
+      <p class="eyebrow"><Icon name={icons.mails}/>"Campaign Letters and Single Voices"</p>
+      <h1>
+        if source.file_name is some(name) {
+          {name}
+        } else {
+          "{sample.title} " <span class="badge">"Made-up responses"</span>
+        }
+      </h1>
+    </hgroup>
+    <div class="row">
+      if source.file_name is not none {
+        <button class="ghost" on.click={source.open(none)}>"Back to the example"</button>
+      }
+      <uploads.FileButton
+        accept=".csv,.tsv,.txt,text/csv"
+        multiple={false}
+        on.files={if value.first() is some(file) { source.open(file) }}
+      >
+        <Icon name={icons.folder_open}/>
+        "Open a CSV"
+      </uploads.FileButton>
+    </div>
+  </header>
+  if source.problem is some(problem) {
+    <div class="alert danger row" role="alert">
+      <span>{problem}</span>
+      <button class="small end" on.click={source.dismiss_problem()}>"Dismiss"</button>
+    </div>
+  }
+}
