@@ -5,6 +5,7 @@ import widgets/tooltips
 import ./source
 import ./views/bar_chart { NeighborhoodChart, StanceChart }
 import ./views/campaign_chart { CampaignChart }
+import ./views/date_chart { DateChart }
 import ./views/filter_bar { FilterBar }
 import ./views/masthead { Masthead }
 import ./views/voice_switch { VoiceSwitch }
@@ -36,6 +37,7 @@ view Dashboard() {
     <div class="charts">
       <StanceChart/>
       <NeighborhoodChart/>
+      <DateChart/>
     </div>
   </div>
 }

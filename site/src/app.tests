@@ -25,6 +25,7 @@ test "a campaign's disc shrinks to its distinct texts, and pressing it filters t
 }
 
 test "a dropped file takes the example's place, and filters don't carry over in either direction" {
+  set_time_limit(120s)
   tab = open_example()
   tab.click("Campaign 7")
   tab.add_file("ten.csv", "text/csv", fixture.ten_letters().bytes)

@@ -32,6 +32,12 @@ pub view FilterBar() {
           on.remove={dashboard.toggle(:neighborhood, bin)}
         />
       }
+      if not dashboard.filters.periods.is_empty() {
+        <Chip
+          label={marks.periods_name(dashboard.study.calendar, dashboard.filters.periods)}
+          on.remove={dashboard.choose(:period, [])}
+        />
+      }
       <button class="link" on.click={dashboard.clear_filters()}>"Clear filters"</button>
     }
   </div>

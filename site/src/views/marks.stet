@@ -1,4 +1,7 @@
 // The small pieces that several charts are drawn with.
+import locale
+import time { Date }
+import ../rules/calendar { Calendar }
 import ../rules/form_letter
 import ../rules/study { Study }
 import ../rules/submission { Stance }
@@ -46,4 +49,15 @@ pub fn group_headline(study: Study, group: Int) -> Text {
   campaign = study.campaigns.get(group) else return "Letters that belong to no campaign"
   headline = form_letter.headline(campaign.form) else return "Alike, but with no sentence in common"
   "“{headline}”"
+}
+
+pub fn day(date: Date?) -> Text {
+  if date is some(known) { locale.date(known) } else { "No date" }
+}
+
+// Names a run of the date chart's periods, which has to have at least one.
+pub fn periods_name(calendar: Calendar, periods: [Int]) -> Text {
+  if periods.has(calendar.undated()) { return day(none) }
+  (start, end) = (calendar.start_of(periods[0]), calendar.end_of(periods[periods.size - 1]))
+  if start == end { day(start) } else { "{day(start)} to {day(end)}" }
 }

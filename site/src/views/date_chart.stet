@@ -1,0 +1,101 @@
+// The chart of dates. Pressing a column chooses it, and the slider under them chooses a range.
+import widgets/range_slider { Range }
+import ../dashboard
+import ../rules/tally { Split }
+import ./marks { Bar }
+
+pub view DateChart() {
+  live calendar = dashboard.study.calendar
+  live bars = dashboard.study.bars(dashboard.voice, dashboard.filters, :period)
+  live sent = dashboard.study.bars(:submissions, dashboard.filters, :period).map(bar => bar.total())
+  live tallest = @sent[..@calendar.periods].max() else 0
+  live has_undated = dashboard.study.entries.any(entry => entry.period == @calendar.undated())
+  live unit = if @calendar.days_each == 1 {
+    "a day"
+  } else {
+    "every {@calendar.days_each.with_commas()} days"
+  }
+
+  <section class="panel" data-chart="period">
+    <header><h2>"Date"</h2><small>"in {dashboard.voice.many} {@unit}"</small></header>
+    if @calendar.periods > 0 {
+      <div class="plot">
+        <small class="top">{@tallest.with_commas()}</small>
+        for period in 0..@calendar.periods {
+          <Column period={period} split={@bars[period]} sent={@sent[period]} tallest={@tallest}/>
+        }
+      </div>
+      <PeriodSlider periods={@calendar.periods}/>
+      <div class="axis">
+        <small>{marks.day(@calendar.start_of(0))}</small>
+        <small>{marks.day(@calendar.end_of(@calendar.periods - 1))}</small>
+      </div>
+    }
+    if @has_undated {
+      <button
+        class="small undated"
+        aria-pressed={dashboard.filters.periods.has(@calendar.undated())}
+        on.click={dashboard.toggle_only(:period, @calendar.undated())}
+      >
+        "No date: {@bars[@calendar.undated()].total().with_commas()}"
+      </button>
+    }
+  </section>
+}
+
+// The Tab key skips the columns, since there are dozens and the slider does all that they do.
+view Column(period: Int, split: Split, sent: Int, tallest: Int) {
+  live dates = marks.periods_name(dashboard.study.calendar, [period])
+
+  <button
+    class="plain column"
+    class.faded={not dashboard.filters.allows(:period, period)}
+    tabindex="-1"
+    aria-label={@dates}
+    aria-description={marks.describe(split, dashboard.voice)}
+    aria-pressed={dashboard.filters.periods.has(period)}
+    data-tip="{@dates} · {marks.describe(split, dashboard.voice)}"
+    on.click={dashboard.toggle_only(:period, period)}
+  >
+    <Bar split={split} submissions={sent} longest={tallest}/>
+  </button>
+}
+
+// The thumbs stand between columns, so the range leaves out the column after the higher one.
+view PeriodSlider(periods: Int) {
+  var thumbs = Range { low: 0, high: periods }
+
+  task follow_filter {
+    restart on dashboard.filters.periods
+
+    dated = dashboard.filters.periods.filter(period => period < periods)
+    @thumbs = Range { low: dated.min() else 0, high: (dated.max() else periods - 1) + 1 }
+  }
+
+  fn apply() {
+    // Thumbs that meet would choose nothing, so they're kept a column apart.
+    if @thumbs.low == @thumbs.high {
+      was_low = dashboard.filters.periods.min() else 0
+      low = (if @thumbs.low > was_low { @thumbs.low - 1 } else { @thumbs.low }).clamp(
+        0,
+        periods - 1,
+      )
+      @thumbs = Range { low, high: low + 1 }
+    }
+
+    (low, count) = (@thumbs.low, @thumbs.high - @thumbs.low)
+    dashboard.choose(
+      :period,
+      if count == periods { [] } else { List.filled_by(count, at => low + at) },
+    )
+  }
+
+  <range_slider.Slider
+    aria-label="Dates"
+    low_label="From"
+    high_label="Until"
+    max={periods}
+    value={edit @thumbs}
+    on.input={apply()}
+  />
+}
