@@ -36,6 +36,8 @@ body { background: var(--paper); }
   text-transform: uppercase;
 }
 
+h3.eyebrow { margin-block: 1.25rem 0.4rem; }
+
 .panel {
   min-width: 0;
   padding: 0.8rem 1rem;
@@ -45,7 +47,7 @@ body { background: var(--paper); }
 }
 
 .panel > header { display: flex; flex-wrap: wrap; align-items: baseline; gap: 0.1rem 0.6rem; margin-bottom: 0.4rem; }
-.panel > header h2 { margin: 0; font: 600 1.15rem var(--font-heading); }
+.panel h2 { margin: 0; font: 600 1.15rem var(--font-heading); }
 .panel > header small { color: var(--muted-foreground); }
 
 .workspace { display: grid; grid-template-columns: minmax(22rem, 1fr) 2fr; gap: 0.75rem; margin-block: 0.75rem; }
@@ -69,3 +71,16 @@ body { background: var(--paper); }
 .masthead .badge { font: 500 0.75rem var(--font-sans); letter-spacing: 0; vertical-align: middle; }
 .alert { margin-bottom: 0.75rem; }
 .loading { display: flex; align-items: center; justify-content: center; gap: 0.75rem; min-height: 60vh; color: var(--muted-foreground); }
+
+/* What a sender wrote keeps its own spaces and line breaks. */
+.written {
+  margin: 0;
+  padding: 0;
+  border: 0;
+  color: var(--foreground);
+  font: 1.05rem / 1.4 var(--font-heading);
+  white-space: pre-wrap;
+  overflow-wrap: anywhere;
+}
+
+mark { padding: 0.05em 0.1em; border-radius: 2px; background: var(--highlight); color: inherit; }

@@ -8,6 +8,7 @@ import ./views/campaign_chart { CampaignChart }
 import ./views/date_chart { DateChart }
 import ./views/filter_bar { FilterBar }
 import ./views/masthead { Masthead }
+import ./views/reader { Reader }
 import ./views/voice_switch { VoiceSwitch }
 
 view Page() {
@@ -39,5 +40,6 @@ view Dashboard() {
       <NeighborhoodChart/>
       <DateChart/>
     </div>
+    <Reader/>
   </div>
 }

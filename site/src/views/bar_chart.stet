@@ -21,7 +21,7 @@ view BarChart(title: Str, dimension: Dimension, labels: [Text]) {
   live total = @bars.sum(bar => bar.total())
 
   <section class="panel" data-chart={dimension.name}>
-    <header><h2>{title}</h2><small>"in {dashboard.voice.many}"</small></header>
+    <header><h2>{title}</h2><small>{marks.unit(dashboard.voice)}</small></header>
     for bin, bar in @bars key bin {
       is_chosen = dashboard.filters.chosen(dimension).has(bin)
       if bin >= rows_at_first and not @shows_all and not is_chosen { continue }

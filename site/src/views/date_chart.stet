@@ -10,14 +10,14 @@ pub view DateChart() {
   live sent = dashboard.study.bars(:submissions, dashboard.filters, :period).map(bar => bar.total())
   live tallest = @sent[..@calendar.periods].max() else 0
   live has_undated = dashboard.study.entries.any(entry => entry.period == @calendar.undated())
-  live unit = if @calendar.days_each == 1 {
-    "a day"
+  live per = if @calendar.days_each == 1 {
+    " a day"
   } else {
-    "every {@calendar.days_each.with_commas()} days"
+    " every {@calendar.days_each.with_commas()} days"
   }
 
   <section class="panel" data-chart="period">
-    <header><h2>"Date"</h2><small>"in {dashboard.voice.many} {@unit}"</small></header>
+    <header><h2>"Date"</h2><small>{marks.unit(dashboard.voice, per: @per)}</small></header>
     if @calendar.periods > 0 {
       <div class="plot">
         <small class="top">{@tallest.with_commas()}</small>

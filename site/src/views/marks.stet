@@ -4,7 +4,7 @@ import time { Date }
 import ../rules/calendar { Calendar }
 import ../rules/form_letter
 import ../rules/study { Study }
-import ../rules/submission { Stance }
+import ../rules/submission { Stance, Submission }
 import ../rules/tally { Split }
 import ../rules/voices { Voice }
 
@@ -22,6 +22,11 @@ pub fn describe(split: Split, voice: Voice) -> Text {
   } else {
     "{counted(split.total(), voice)}: {parts.join(", ")}"
   }
+}
+
+// Says what a chart's bars measure.
+pub fn unit(voice: Voice, per: Str = "") -> Text {
+  "{voice.many}{per}{if voice == :submissions { "" } else { ", with submissions in gray" }}"
 }
 
 // Returns a length as a percentage of its chart's, to two decimal places.
@@ -60,4 +65,9 @@ pub fn periods_name(calendar: Calendar, periods: [Int]) -> Text {
   if periods.has(calendar.undated()) { return day(none) }
   (start, end) = (calendar.start_of(periods[0]), calendar.end_of(periods[periods.size - 1]))
   if start == end { day(start) } else { "{day(start)} to {day(end)}" }
+}
+
+pub fn sender(submission: Submission) -> Text {
+  if not submission.name.is_blank() { return submission.name }
+  if submission.email.has('@') { submission.email } else { "Anonymous" }
 }

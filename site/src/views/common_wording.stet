@@ -1,0 +1,46 @@
+// A campaign's common wording, with what became of each sentence in the letters that are showing.
+import ../dashboard
+import ../rules/form_letter { Sentence }
+import ../rules/reading { Focus }
+import ../rules/tally
+import ./marks
+
+pub view CommonWording(form: [Sentence], rows: [Int], edit focus: Focus) {
+  live makeup = reading.makeup(dashboard.study, rows)
+
+  <p class="summary">
+    "Of {marks.counted(rows.size, :submissions)}, "
+    <mark>"{@makeup.personal.with_commas()} added or changed something"</mark>
+    "."
+  </p>
+  <h3 class="eyebrow">"The common wording"</h3>
+  if form.is_empty() {
+    <p class="muted">
+      "No whole sentence is shared by most of the senders, so each letter is quoted in full."
+    </p>
+  }
+  <ol class="wording">
+    for at, sentence in form key at {
+      fate = reading.fate(dashboard.study, rows, at)
+      is_focused = @focus == :rewrites_of(at)
+      <li class.focused={is_focused}>
+        <p class="written">{sentence.text}</p>
+        if fate.kept < rows.size {
+          <small class="fate">
+            <span>"{tally.percent(fate.kept, rows.size)} kept it"</span>
+            if fate.left_out > 0 { <span>"{fate.left_out.with_commas()} left it out"</span> }
+            if fate.changed > 0 {
+              <button
+                class="link"
+                aria-pressed={is_focused}
+                on.click={@focus = if is_focused { :everything } else { :rewrites_of(at) }}
+              >
+                "{fate.changed.with_commas()} changed it"
+              </button>
+            }
+          </small>
+        }
+      </li>
+    }
+  </ol>
+}

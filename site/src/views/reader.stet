@@ -1,0 +1,96 @@
+// The reading pane. It quotes what senders wrote themselves, beside the common wording if a
+// campaign is selected.
+import icons { Icon }
+import ../dashboard
+import ../rules/matching
+import ../rules/reading { Focus }
+import ./common_wording { CommonWording }
+import ./marks { StanceTag }
+import ./remark_list { RemarkList }
+
+pub view Reader() {
+  live group = dashboard.filters.groups.first().map(it => it)
+
+  <section class="panel reader" aria-label="Reading pane" tabindex="-1">
+    <Pane key={@group else -1} group={@group}/>
+  </section>
+}
+
+view Pane(group: Int?) {
+  var focus = Focus.everything
+  live rows = dashboard.study.rows(dashboard.filters)
+
+  <div class="about">
+    if group is some(at) and dashboard.study.campaigns.get(at) is some(campaign) {
+      <header>
+        <h2>{marks.group_name(dashboard.study, at)}</h2>
+        <StanceTag stance={campaign.stance}/>
+      </header>
+      <Twins group={at}/>
+      <CommonWording form={campaign.form} rows={@rows} focus={edit @focus}/>
+    } else if group is not none {
+      <header><h2>"Single voices"</h2></header>
+      <p class="lead">"These letters belong to no campaign, so each is quoted whole."</p>
+      <Method/>
+    } else {
+      <header><h2>"What was sent"</h2></header>
+      <Makeup rows={@rows}/>
+      <Method/>
+    }
+  </div>
+  <RemarkList rows={@rows} group={group} focus={edit @focus}/>
+}
+
+view Makeup(rows: [Int]) {
+  live makeup = reading.makeup(dashboard.study, rows)
+
+  <dl class="makeup">
+    <div><dt>"Form letters with nothing added"</dt><dd>{@makeup.plain.with_commas()}</dd></div>
+    <div>
+      <dt><mark>"Form letters with words of their own"</mark></dt>
+      <dd>{@makeup.personal.with_commas()}</dd>
+    </div>
+    <div><dt>"Letters that stand alone"</dt><dd>{@makeup.single.with_commas()}</dd></div>
+  </dl>
+  if not dashboard.study.campaigns.is_empty() {
+    <p class="lead">
+      "Select a campaign to see its common wording, and the sentences that its senders added or changed."
+    </p>
+    <button on.click={dashboard.choose(:group, [0])}>
+      "Read the largest campaign"
+      <Icon name={icons.arrow_right}/>
+    </button>
+  }
+}
+
+view Twins(group: Int) {
+  for twin in reading.twins(dashboard.study, group) {
+    <p class="twin">
+      <button class="link" on.click={dashboard.choose(:group, [twin])}>
+        "See {marks.group_name(dashboard.study, twin)}"
+      </button>
+      ", which has much the same wording but states another stance ("
+      <StanceTag stance={dashboard.study.campaigns[twin].stance}/>
+      "), so it's kept apart."
+    </p>
+  }
+}
+
+view Method() {
+  <h3 class="eyebrow">"How the letters are grouped"</h3>
+  <ol class="method">
+    <li>
+      "A letter joins a campaign if it keeps half of the form letter's three-word phrases. It takes "
+      "{matching.fewest_senders} different people to make a campaign."
+    </li>
+    <li>"Letters that state different stances are never merged, however alike they are."</li>
+    <li>
+      "The common wording is the sentences that most of the senders used. Anything else is theirs, "
+      "and is quoted exactly as written."
+    </li>
+    <li>
+      "Nothing is discarded. A person is charted at their latest submission, and a distinct text at "
+      "its first."
+    </li>
+  </ol>
+}

@@ -1,0 +1,85 @@
+import test_tabs { BrowserTab, css }
+import ../fixture { change, open_file, open_ten_letters }
+
+with test_tabs
+
+// A tab reads each run of spaces as one, so the last test here measures that spacing is drawn.
+const addition = fixture.addition.replace("  ", " ")
+
+fn quoted(tab: BrowserTab) -> List<Text> { tab.texts(css(".remark blockquote")) }
+
+test "before a campaign is selected, everyone's own words are there, newest first" {
+  tab = open_ten_letters()
+  expect tab.texts(css(".makeup dd")) == ["6", "2", "2"]
+  expect quoted(tab) == ["I was wrong. Plant the trees.", change, addition, "What will it cost?"]
+  tab.click("Single voices")
+  expect quoted(tab) == ["I was wrong. Plant the trees.", "What will it cost?"]
+}
+
+test "a campaign shows its common wording, and what became of each sentence" {
+  tab = open_ten_letters()
+  tab.click("Read the largest campaign")
+  expect tab.texts(css(".summary")) == ["Of 5 submissions, 2 added or changed something."]
+  expect tab.texts(css(".wording .written")).join(" ") == fixture.form
+  expect tab.texts(css(".fate > *"))
+    == ["80% kept it", "1 changed it", "80% kept it", "1 left it out"]
+  expect quoted(tab) == [change, addition]
+  expect tab.texts(css(".remark mark")) == ["in January", addition]
+  expect tab.texts(css(".original")) == ["In place of “Not everyone can ride a bike.”"]
+}
+
+test "the quotations can be narrowed, and that's forgotten with the campaign" {
+  tab = open_ten_letters()
+  tab.click("Campaign 1")
+  tab.click("Added")
+  expect quoted(tab) == [addition]
+  tab.click("Changed")
+  expect quoted(tab) == [change]
+  tab.click("All")
+  tab.click("1 changed it")
+  expect quoted(tab) == [change]
+  tab.click("Single voices")
+  expect quoted(tab).size == 2
+}
+
+test "the filters narrow the quotations, but the switch never hides one" {
+  tab = open_ten_letters()
+  everything = quoted(tab)
+  for voice in ["Count people", "Count distinct texts"] {
+    tab.click(voice)
+    expect quoted(tab) == everything
+  }
+
+  tab.click(css(".label", text: "Hill"))
+  expect quoted(tab) == ["I was wrong. Plant the trees."]
+  tab.click("Campaign 1")
+  expect tab.is_visible("There's nothing of that kind to quote in these letters.")
+  tab.click(css(".label", text: "Mixed"))
+  expect tab.is_visible("No submission passes these filters.")
+}
+
+test "the same letter with the opposite stance is pointed out, and not merged" {
+  tab = open_ten_letters()
+  tab.click("Campaign 1")
+  expect tab.texts(css(".about .stance-tag")) == ["Oppose", "Support"]
+  tab.click("See Campaign 2")
+  expect tab.texts(css(".summary")) == ["Of 3 submissions, 0 added or changed something."]
+}
+
+test "a letter that one person sent twice is quoted once, and two people's are both quoted" {
+  tab = open_ten_letters()
+  open_file(
+    tab,
+    "twice.csv",
+    "name,stance,comment\nAnn,for,Yes please\nAnn,for,Yes please\nBo,for,Yes please",
+  )
+  expect tab.texts(css("figcaption > :first-child")) == ["Bo", "Ann"]
+  expect tab.is_visible("Sent 2 times") and tab.texts(css(".tally")) == ["2 letters, sent 3 times"]
+}
+
+test "a quotation keeps its sender's spaces and line breaks" {
+  tab = open_ten_letters()
+  open_file(tab, "poem.csv", "stance,comment\nfor,\"Slow\n\ncars\"\nfor,Slow cars")
+  heights = tab.bounding_boxes(css(".remark blockquote")).map(box => box.height)
+  expect heights[1] > 2.5 * heights[0]
+}

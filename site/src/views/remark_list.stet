@@ -1,0 +1,98 @@
+// The sentences that senders wrote themselves, quoted exactly.
+import diff
+import ../dashboard
+import ../rules/passages { Passage }
+import ../rules/reading { Focus, Remark }
+import ./marks { StanceTag }
+
+const tabs: List<(Focus, Text)> = [
+  (:everything, "All"), (:additions, "Added"), (:changes, "Changed"),
+]
+
+pub view RemarkList(rows: [Int], group: Int?, edit focus: Focus) {
+  live remarks = reading.remarks(dashboard.study, rows, @focus)
+  live times_sent = @remarks.sum(remark => remark.times_sent)
+  live is_campaign = (group else dashboard.study.singles()) != dashboard.study.singles()
+
+  task back_to_top {
+    restart on dashboard.filters, @focus
+
+    Window.scroll("remarks", 0, 0)
+  }
+
+  <div class="own-words">
+    <header>
+      <h2>"In their own words"</h2>
+      <small class="tally">
+        {@remarks.size.with_noun("letter", "letters")}
+        if @times_sent > @remarks.size { ", sent {@times_sent.with_commas()} times" }
+      </small>
+      if @is_campaign {
+        <div class="segmented end" role="group" aria-label="Sentences to quote">
+          for (choice, label) in tabs key label {
+            <button class="small" aria-pressed={@focus == choice} on.click={@focus = choice}>
+              {label}
+            </button>
+          }
+        </div>
+      }
+    </header>
+    <div class="scroller" id="remarks" tabindex="0" role="region" aria-label="Quotations">
+      if @remarks.is_empty() {
+        <p class="empty">
+          if rows.is_empty() {
+            "No submission passes these filters."
+          } else {
+            "There's nothing of that kind to quote in these letters."
+          }
+        </p>
+      }
+      for remark in @remarks row_height 100 {
+        <RemarkCard remark={remark} focus={@focus} names_group={group is none}/>
+      }
+    </div>
+  </div>
+}
+
+view RemarkCard(remark: Remark, focus: Focus, names_group: Bool) {
+  letter = dashboard.study.letters[remark.row]
+  entry = dashboard.study.entries[remark.row]
+
+  <figure class="remark">
+    if entry.group == dashboard.study.singles() {
+      <blockquote class="written">{letter.submission.text}</blockquote>
+    } else {
+      for at, quote in reading.quotes(letter, focus) key at {
+        <Quote quote={quote} group={entry.group}/>
+      }
+    }
+    <figcaption>
+      <b>{marks.sender(letter.submission)}</b>
+      <span>{dashboard.study.neighborhoods[entry.neighborhood]}</span>
+      <span>{marks.day(letter.submission.date)}</span>
+      if remark.times_sent > 1 { <span>"Sent {remark.times_sent.with_commas()} times"</span> }
+      if names_group or entry.group == dashboard.study.singles() {
+        <StanceTag stance={entry.stance}/>
+      }
+      if names_group and entry.group != dashboard.study.singles() {
+        <span>{marks.group_name(dashboard.study, entry.group)}</span>
+      }
+    </figcaption>
+  </figure>
+}
+
+// An added sentence is highlighted whole, and a changed one only where it differs.
+view Quote(quote: Passage, group: Int) {
+  if quote.role is :changed(at) {
+    original = dashboard.study.campaigns[group].form[at].text
+    <blockquote class="written">
+      for index, part in diff.words(original, quote.text) key index {
+        if part.kind == :added { <mark>{part.text}</mark> }
+        if part.kind == :same { {part.text} }
+      }
+    </blockquote>
+    <p class="original">"In place of “{original}”"</p>
+  } else {
+    <blockquote class="written"><mark>{quote.text}</mark></blockquote>
+  }
+}
