@@ -2,13 +2,16 @@
 import uploads
 import widgets/toasts
 import widgets/tooltips
+import ./dashboard
 import ./source
 import ./views/bar_chart { NeighborhoodChart, StanceChart }
 import ./views/campaign_chart { CampaignChart }
 import ./views/date_chart { DateChart }
 import ./views/filter_bar { FilterBar }
+import ./views/letter_dialog { LetterDialog }
 import ./views/masthead { Masthead }
 import ./views/reader { Reader }
+import ./views/register { Register }
 import ./views/voice_switch { VoiceSwitch }
 
 view Page() {
@@ -42,4 +45,6 @@ view Dashboard() {
     </div>
     <Reader/>
   </div>
+  <Register/>
+  if dashboard.open_row is some(row) { <LetterDialog row={row}/> }
 }

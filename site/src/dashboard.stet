@@ -7,11 +7,19 @@ pub var study = Study([])
 pub var voice = Voice.submissions
 pub var filters = Filters {}
 
-// Filters are numbers of bins, which would mean something else in another consultation.
+// The row of the submission that's being read in full.
+pub var open_row: Int? = none
+
+// The numbers of bins and rows would mean something else in another consultation.
 pub fn show(take next: Study) {
   @study = next
   @filters = Filters {}
+  @open_row = none
 }
+
+pub fn open_letter(row: Int) { @open_row = row }
+
+pub fn close_letter() { @open_row = none }
 
 pub fn count_by(chosen: Voice) { @voice = chosen }
 

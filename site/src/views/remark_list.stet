@@ -67,7 +67,9 @@ view RemarkCard(remark: Remark, focus: Focus, names_group: Bool) {
       }
     }
     <figcaption>
-      <b>{marks.sender(letter.submission)}</b>
+      <button class="link" data-tip="Read the whole letter" on.click={dashboard.open_letter(remark.row)}>
+        {marks.sender(letter.submission)}
+      </button>
       <span>{dashboard.study.neighborhoods[entry.neighborhood]}</span>
       <span>{marks.day(letter.submission.date)}</span>
       if remark.times_sent > 1 { <span>"Sent {remark.times_sent.with_commas()} times"</span> }

@@ -1,0 +1,92 @@
+// One whole submission, as it was written, and how it's counted.
+import extra/diff_view
+import extra/prose_diff
+import icons { Icon }
+import widgets/dialog
+import widgets/tabs
+import ../dashboard
+import ../rules/study { Campaign, Letter }
+import ./marks { StanceTag }
+
+table Showing | label: Str {
+  written     | "As written"
+  compared    | "Compared with the common wording"
+}
+
+pub view LetterDialog(row: Int) {
+  live letter = dashboard.study.letters[row]
+  live entry = dashboard.study.entries[row]
+
+  <dialog.Dialog class="letter" aria-label="Submission {row + 1}" on.close={dashboard.close_letter()}>
+    <div class="heading">
+      <div>
+        <p class="eyebrow">"Submission {row + 1} · {marks.group_name(dashboard.study, @entry.group)}"</p>
+        <h2>{marks.sender(@letter.submission)}</h2>
+      </div>
+      <button class="ghost icon" aria-label="Close" on.click={dashboard.close_letter()}>
+        <Icon name={icons.x}/>
+      </button>
+    </div>
+    <p class="facts">
+      <StanceTag stance={@entry.stance}/>
+      <span>{dashboard.study.neighborhoods[@entry.neighborhood]}</span>
+      <span>{marks.day(@letter.submission.date)}</span>
+    </p>
+    if dashboard.study.campaigns.get(@entry.group) is some(campaign) {
+      <CampaignLetter letter={@letter} campaign={campaign}/>
+    } else if @letter.submission.text.is_blank() {
+      <p class="empty">"This submission has no comment."</p>
+    } else {
+      <p class="written sheet">{@letter.submission.text}</p>
+    }
+    <dl class="counting">
+      <Counting label="By people" row={row} speaker={@letter.person_speaker} other="the sender's latest"/>
+      <Counting label="By distinct texts" row={row} speaker={@letter.text_speaker} other="the first with these words"/>
+    </dl>
+  </dialog.Dialog>
+}
+
+view CampaignLetter(letter: Letter, campaign: Campaign) {
+  var showing = Showing.written
+
+  <tabs.Tabs id="letter" aria-label="How to show it" items={Showing.all} selected={@showing} on.select={@showing = value}>
+    view label(tab) { {tab.label} }
+  </tabs.Tabs>
+  <tabs.Panel id="letter">
+    if @showing == :written {
+      <p class="written sheet">
+        for at, passage in letter.passages key at {
+          if passage.is_personal() { <mark>{passage.text}</mark> } else { {passage.text} }
+        }
+      </p>
+    } else {
+      <div class="sheet">
+        <diff_view.Prose
+          before={paragraphs(campaign.form.map(sentence => copy sentence.text))}
+          after={paragraphs(sentences_of(letter))}
+          whole_text={true}
+        />
+      </div>
+    }
+  </tabs.Panel>
+}
+
+fn sentences_of(letter: Letter) -> List<Text> {
+  sentences = letter.passages.filter(it => it.role is not :spacing | :signature)
+  sentences.map(passage => copy passage.text)
+}
+
+fn paragraphs(sentences: [Text]) -> List<prose_diff.Paragraph> {
+  sentences.map(text => prose_diff.Paragraph { spans: [prose_diff.Span { text }] })
+}
+
+view Counting(label: Str, row: Int, speaker: Int, other: Str) {
+  <dt>{label}</dt>
+  <dd>
+    if speaker == row { "It counts as one voice." } else {
+      "It's counted with "
+      <button class="link" on.click={dashboard.open_letter(speaker)}>"submission {speaker + 1}"</button>
+      ", {other}."
+    }
+  </dd>
+}

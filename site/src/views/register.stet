@@ -1,0 +1,77 @@
+// The table of every submission that passes the filters, including those that don't count as a
+// voice of their own.
+import fields
+import time { Date }
+import extra/data_table { DataTable }
+import ../dashboard
+import ../rules/study { Study }
+import ../rules/submission { Stance }
+import ../rules/voices { Voice }
+import ./marks { StanceTag }
+
+data Row {
+  number: Int,
+  sender: Text,
+  date: Date?,
+  neighborhood: Text,
+  stance: Stance,
+  group: Text,
+  counted: Text,
+  letter: Text,
+}
+
+Row is fields.Fields
+
+pub view Register() {
+  live columns = [
+    data_table.column("number", "No.", width: 72),
+    data_table.column("sender", "Sender", width: 170),
+    data_table.column("date", "Date", width: 125),
+    data_table.column("neighborhood", "Neighborhood", width: 140),
+    data_table.column("stance", "Stance", width: 115),
+    data_table.column("group", "Belongs to", width: 130),
+    data_table.column("counted", "Counted", width: 130, searchable: false),
+    data_table.column("letter", "Letter", sortable: false, width: 440),
+  ]
+  live rows = dashboard.study.rows(dashboard.filters)
+    .map(row => row_at(dashboard.study, dashboard.voice, row))
+  live table = data_table.table(@rows, row => "{row.number}", @columns)
+
+  <section class="panel" id="register">
+    <header>
+      <h2>"Every submission"</h2>
+      <small>"that passes the filters, whether or not it counts as a voice of its own"</small>
+    </header>
+    <DataTable table={@table} label="Submissions" empty="No submission passes these filters.">
+      view cell(row, field) {
+        match field {
+          "sender" => <button
+            class="link"
+            aria-label="Read submission {row.number}, from {row.sender}"
+            on.click={dashboard.open_letter(row.number - 1)}
+          >
+            {row.sender}
+          </button>
+          "stance" => <StanceTag stance={row.stance}/>
+          else => "{@table.cell_text(row, field)}"
+        }
+      }
+    </DataTable>
+  </section>
+}
+
+fn row_at(study: Study, voice: Voice, row: Int) -> Row {
+  letter = study.letters[row]
+  entry = study.entries[row]
+  speaker = if voice == :people { letter.person_speaker } else { letter.text_speaker }
+  Row {
+    number: row + 1,
+    sender: marks.sender(letter.submission),
+    date: letter.submission.date,
+    neighborhood: study.neighborhoods[entry.neighborhood],
+    stance: entry.stance,
+    group: marks.group_name(study, entry.group),
+    counted: if entry.is_counted(voice) { "Yes" } else { "With no. {speaker + 1}" },
+    letter: letter.submission.text,
+  }
+}

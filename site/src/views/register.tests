@@ -1,0 +1,56 @@
+import test_tabs { BrowserTab, css, role, wait }
+import ../fixture { open_ten_letters }
+
+with test_tabs
+
+fn column(tab: BrowserTab, nth: Int) -> List<Text> {
+  tab.texts(css("#register tbody tr > :nth-child({nth})"))
+}
+
+test "every submission is listed once, with its home and how it's counted" {
+  tab = open_ten_letters()
+  tab.click("Count people")
+  expect column(tab, 2).join(" ") == "Ann Bo Cy Di Ann Ed Flo Gus Ann Anonymous"
+  homes = List.filled(5, Text("Campaign 1")) + List.filled(3, Text("Campaign 2"))
+  expect column(tab, 6) == homes + ["Single voices", "Single voices"]
+  expect column(tab, 7).join(",") == "With no. 9,Yes,Yes,Yes,With no. 9,Yes,Yes,Yes,Yes,Yes"
+  tab.click("Count distinct texts")
+  tab.click(css(".label", text: "Hill"))
+  expect column(tab, 1) == ["1", "2", "5", "8", "9"]
+  expect column(tab, 7) == ["Yes", "With no. 1", "With no. 1", "With no. 6", "Yes"]
+}
+
+test "the table finds a word anywhere in a letter" {
+  tab = open_ten_letters()
+  tab.type(css("#register input[type=search]"), "mother")
+  wait(1s)
+  expect column(tab, 2) == ["Cy"]
+}
+
+test "a letter opens whole, with its own words marked, and can be compared with the form" {
+  tab = open_ten_letters()
+  tab.click(css("figcaption button", text: "Di"))
+  expect tab.texts(css("dialog .sheet")) == [
+    "Save our parking on Alder Street. The shops depend on people who drive here. {fixture.change}",
+  ]
+  expect tab.texts(css("dialog mark")) == [fixture.change]
+  tab.click("Compared with the common wording")
+  expect tab.has_text(css("dialog del"), "Think again.")
+    and tab.has_text(css("dialog ins"), "January")
+  tab.press("escape")
+  expect tab.count(role(:dialog)) == 0
+}
+
+test "a letter that isn't counted leads to the one that is" {
+  tab = open_ten_letters()
+  tab.click("Read submission 5, from Ann")
+  expect tab.texts(css(".counting dd")) == [
+    "It's counted with submission 9, the sender's latest.",
+    "It's counted with submission 1, the first with these words.",
+  ]
+  tab.click("submission 9")
+  expect tab.texts(css("dialog .sheet")) == ["I was wrong. Plant the trees."]
+  expect tab.texts(css(".counting dd")) == ["It counts as one voice.", "It counts as one voice."]
+  tab.click("Close")
+  expect tab.count(role(:dialog)) == 0
+}
