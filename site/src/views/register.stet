@@ -1,9 +1,12 @@
 // The table of every submission that passes the filters, including those that don't count as a
 // voice of their own.
+import browser
 import fields
+import icons { Icon }
 import time { Date }
-import extra/data_table { DataTable }
+import extra/data_table { DataTable, Query }
 import ../dashboard
+import ../rules/report
 import ../rules/study { Study }
 import ../rules/submission { Stance }
 import ../rules/voices { Voice }
@@ -35,7 +38,14 @@ pub view Register() {
   ]
   live rows = dashboard.study.rows(dashboard.filters)
     .map(row => row_at(dashboard.study, dashboard.voice, row))
-  live table = data_table.table(@rows, row => "{row.number}", @columns)
+  var query = Query { page_size: 10 }
+  live table =
+    data_table.table(@rows, row => "{row.number}", @columns, @query, on.query: @query = value)
+
+  fn download() {
+    text = report.write(dashboard.study, @table.matching_rows().map(row => row.number - 1))
+    Files.download(File([text], "submissions.csv"))
+  }
 
   <section class="panel" id="register">
     <header>
@@ -43,6 +53,12 @@ pub view Register() {
       <small>"that passes the filters, whether or not it counts as a voice of its own"</small>
     </header>
     <DataTable table={@table} label="Submissions" empty="No submission passes these filters.">
+      view buttons() {
+        <button disabled={@table.total == 0} on.click={download()}>
+          <Icon name={icons.download}/>
+          "Download these"
+        </button>
+      }
       view cell(row, field) {
         match field {
           "sender" => <button
@@ -52,6 +68,7 @@ pub view Register() {
           >
             {row.sender}
           </button>
+          "date" => "{marks.day(row.date)}"
           "stance" => <StanceTag stance={row.stance}/>
           else => "{@table.cell_text(row, field)}"
         }

@@ -1,3 +1,4 @@
+import csv
 import test_tabs { BrowserTab, css, role, wait }
 import ../fixture { open_ten_letters }
 
@@ -53,4 +54,17 @@ test "a letter that isn't counted leads to the one that is" {
   expect tab.texts(css(".counting dd")) == ["It counts as one voice.", "It counts as one voice."]
   tab.click("Close")
   expect tab.count(role(:dialog)) == 0
+}
+
+test "the download has the rows that the filters and the search leave" {
+  tab = open_ten_letters()
+  tab.click("Campaign 1")
+  tab.type(css("#register input[type=search]"), "docks")
+  wait(1s)
+  tab.click("Download these")
+  rows = csv.rows(tab.downloads()[0].text(), ',')
+  expect rows[1..].map(row => row[..6].join(",")) == [
+    "3,Cy,cy@example.org,Docks,2026-03-02,Oppose", "4,Di,di@example.org,Docks,2026-03-02,Oppose",
+  ]
+  expect rows[1][7..] == ["1", "yes", "yes", fixture.addition]
 }
