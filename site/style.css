@@ -22,7 +22,9 @@ body { background: var(--paper); }
 .page { max-width: 90rem; margin-inline: auto; padding: 1rem clamp(0.75rem, 2.5vw, 2rem) 3rem; }
 
 .masthead { display: flex; flex-wrap: wrap; align-items: end; justify-content: space-between; gap: 0.5rem 1rem; margin-bottom: 0.75rem; }
-.masthead hgroup { min-width: 0; }
+.masthead hgroup { display: flex; flex: 1 1 20rem; flex-flow: row wrap; align-items: baseline; gap: 0 1rem; min-width: 0; }
+.masthead .eyebrow { width: 100%; }
+.subtitle { margin: 0; color: var(--muted-foreground); }
 .masthead h1 { margin: 0; font-size: 2rem; line-height: 1.15; overflow-wrap: anywhere; }
 
 .eyebrow {
@@ -68,8 +70,8 @@ h3.eyebrow { margin-block: 1.25rem 0.4rem; }
 .stance-tag { color: var(--stance-text); font-weight: 600; white-space: nowrap; }
 .stance-tag::before { content: ""; display: inline-block; width: 0.6em; height: 0.6em; margin-inline-end: 0.35em; border-radius: 50%; background: var(--stance); }
 
-.masthead .badge { font: 500 0.75rem var(--font-sans); letter-spacing: 0; vertical-align: middle; }
 .alert { margin-bottom: 0.75rem; }
+#register { --row-background: var(--card); }
 .loading { display: flex; align-items: center; justify-content: center; gap: 0.75rem; min-height: 60vh; color: var(--muted-foreground); }
 
 /* What a sender wrote keeps its own spaces and line breaks. */

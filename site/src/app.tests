@@ -102,6 +102,45 @@ test "the dots and bars are drawn from the same numbers as the figures" {
   expect [dots(tab, 1, "counted"), dots(tab, 1, "folded")] == [2, 0]
 }
 
+test "the two switches agree" {
+  tab = open_ten_letters()
+  tab.type("Count by", "By people")
+  expect tab.is_checked("Count people") and status(tab) == "Counting all 8 people"
+  tab.click("Count distinct texts")
+  expect tab.value("Count by") == "texts"
+}
+
+test "a long list of campaigns or neighborhoods is folded, but what's chosen stays in view" {
+  rows = List.filled_by(30, i => "for,Ward {i / 3},Plan {i / 3} please")
+  tab = open_ten_letters()
+  open_file(tab, "many.csv", "stance,ward,comment\n{rows.join("\n")}")
+  expect counts(tab, "group") == "3 3 3 3 3 3 3 0"
+    and counts(tab, "neighborhood") == "3 3 3 3 3 3 3 3"
+  tab.click("Show all 10 campaigns")
+  tab.click("Campaign 10")
+  tab.click("Show only the largest")
+  tab.click("Show all 10")
+  tab.click(css(".label", text: "Ward 9"))
+  tab.click("Show fewer")
+  expect counts(tab, "group") == "0 0 0 0 0 0 0 3 0"
+    and counts(tab, "neighborhood") == "0 0 0 0 0 0 0 0 3"
+}
+
+test "the page fits a phone" {
+  set_time_limit(120s)
+  tab = open_example()
+  tab.resize(360, 740)
+  expect not tab.overflows_horizontally(css("html"))
+  tab.click("Campaign 1")
+  tab.click("Count distinct texts")
+  expect not tab.overflows_horizontally(css("html"))
+}
+
+test "nothing that someone does at random breaks the page" {
+  set_time_limit(120s)
+  open_ten_letters().run_random_steps(40)
+}
+
 fn charts(tab: BrowserTab) -> List<Text> {
   [counts(tab, "stance"), counts(tab, "neighborhood"), counts(tab, "group")]
 }

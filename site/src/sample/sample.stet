@@ -7,6 +7,7 @@ import ./campaigns { Line, Plan }
 import ./remarks
 
 pub const title = "Alder Street redesign"
+pub const summary = "Made-up responses to a plan that swaps 84 parking spaces for bike lanes, trees and wider sidewalks."
 
 const opening_day = Date { year: 2026, month: 9, day: 14 }
 const days_open = 42

@@ -15,6 +15,7 @@
 }
 
 .filter-bar > * { flex: none; margin: 0; }
+.filter-bar > select { width: auto; min-height: 0; height: 1.9rem; margin-inline-start: auto; padding-block: 0; }
 .filter { border-radius: 1rem; }
 
 @media (max-width: 46rem) {

@@ -3,6 +3,7 @@ import icons { Icon }
 import ../dashboard
 import ../rules/submission { Stance }
 import ../rules/tally { Filters }
+import ../rules/voices { Voice }
 import ./marks
 
 pub view FilterBar() {
@@ -40,6 +41,10 @@ pub view FilterBar() {
       }
       <button class="link" on.click={dashboard.clear_filters()}>"Clear filters"</button>
     }
+    // The big switch scrolls out of view, so this one stays beside the charts further down.
+    <select aria-label="Count by" value={dashboard.voice} on.change={dashboard.count_by(value)}>
+      for voice in Voice.all { <option value={voice.name}>"By {voice.many}"</option> }
+    </select>
   </div>
 }
 

@@ -1,7 +1,7 @@
 // One whole submission, as it was written, and how it's counted.
+import icons { Icon }
 import extra/diff_view
 import extra/prose_diff
-import icons { Icon }
 import widgets/dialog
 import widgets/tabs
 import ../dashboard
@@ -17,10 +17,16 @@ pub view LetterDialog(row: Int) {
   live letter = dashboard.study.letters[row]
   live entry = dashboard.study.entries[row]
 
-  <dialog.Dialog class="letter" aria-label="Submission {row + 1}" on.close={dashboard.close_letter()}>
+  <dialog.Dialog
+    class="letter"
+    aria-label="Submission {row + 1}"
+    on.close={dashboard.close_letter()}
+  >
     <div class="heading">
       <div>
-        <p class="eyebrow">"Submission {row + 1} · {marks.group_name(dashboard.study, @entry.group)}"</p>
+        <p class="eyebrow">
+          "Submission {row + 1} · {marks.group_name(dashboard.study, @entry.group)}"
+        </p>
         <h2>{marks.sender(@letter.submission)}</h2>
       </div>
       <button class="ghost icon" aria-label="Close" on.click={dashboard.close_letter()}>
@@ -40,8 +46,18 @@ pub view LetterDialog(row: Int) {
       <p class="written sheet">{@letter.submission.text}</p>
     }
     <dl class="counting">
-      <Counting label="By people" row={row} speaker={@letter.person_speaker} other="the sender's latest"/>
-      <Counting label="By distinct texts" row={row} speaker={@letter.text_speaker} other="the first with these words"/>
+      <Counting
+        label="By people"
+        row={row}
+        speaker={@letter.person_speaker}
+        other="the sender's latest"
+      />
+      <Counting
+        label="By distinct texts"
+        row={row}
+        speaker={@letter.text_speaker}
+        other="the first with these words"
+      />
     </dl>
   </dialog.Dialog>
 }
@@ -49,7 +65,13 @@ pub view LetterDialog(row: Int) {
 view CampaignLetter(letter: Letter, campaign: Campaign) {
   var showing = Showing.written
 
-  <tabs.Tabs id="letter" aria-label="How to show it" items={Showing.all} selected={@showing} on.select={@showing = value}>
+  <tabs.Tabs
+    id="letter"
+    aria-label="How to show it"
+    items={Showing.all}
+    selected={@showing}
+    on.select={@showing = value}
+  >
     view label(tab) { {tab.label} }
   </tabs.Tabs>
   <tabs.Panel id="letter">
@@ -62,8 +84,8 @@ view CampaignLetter(letter: Letter, campaign: Campaign) {
     } else {
       <div class="sheet">
         <diff_view.Prose
-          before={paragraphs(campaign.form.map(sentence => copy sentence.text))}
-          after={paragraphs(sentences_of(letter))}
+          before={as_prose(campaign.form.map(sentence => copy sentence.text).join(" "))}
+          after={as_prose(letter.submission.body())}
           whole_text={true}
         />
       </div>
@@ -71,21 +93,21 @@ view CampaignLetter(letter: Letter, campaign: Campaign) {
   </tabs.Panel>
 }
 
-fn sentences_of(letter: Letter) -> List<Text> {
-  sentences = letter.passages.filter(it => it.role is not :spacing | :signature)
-  sentences.map(passage => copy passage.text)
-}
-
-fn paragraphs(sentences: [Text]) -> List<prose_diff.Paragraph> {
-  sentences.map(text => prose_diff.Paragraph { spans: [prose_diff.Span { text }] })
+// The common wording has no line breaks, so both sides are compared without them.
+fn as_prose(text: Str) -> List<prose_diff.Paragraph> {
+  prose_diff.from_text(text.words().list().join(" "))
 }
 
 view Counting(label: Str, row: Int, speaker: Int, other: Str) {
   <dt>{label}</dt>
   <dd>
-    if speaker == row { "It counts as one voice." } else {
+    if speaker == row {
+      "It counts as one voice."
+    } else {
       "It's counted with "
-      <button class="link" on.click={dashboard.open_letter(speaker)}>"submission {speaker + 1}"</button>
+      <button class="link" on.click={dashboard.open_letter(speaker)}>
+        "submission {speaker + 1}"
+      </button>
       ", {other}."
     }
   </dd>

@@ -8,13 +8,14 @@ pub view Masthead() {
   <header class="masthead">
     <hgroup>
       <p class="eyebrow"><Icon name={icons.mails}/>"Campaign Letters and Single Voices"</p>
-      <h1>
-        if source.file_name is some(name) {
-          {name}
+      <h1>{source.file_name else sample.title}</h1>
+      <p class="subtitle">
+        if source.file_name is none {
+          {sample.summary}
         } else {
-          "{sample.title} " <span class="badge">"Made-up responses"</span>
+          "This file is read in your browser, and isn't sent anywhere."
         }
-      </h1>
+      </p>
     </hgroup>
     <div class="row">
       if source.file_name is not none {
@@ -23,6 +24,7 @@ pub view Masthead() {
       <uploads.FileButton
         accept=".csv,.tsv,.txt,text/csv"
         multiple={false}
+        data-tip="It needs columns headed Comment and Stance, and can have Name, Email, Neighborhood and Date."
         on.files={if value.first() is some(file) { source.open(file) }}
       >
         <Icon name={icons.folder_open}/>

@@ -1,7 +1,7 @@
 /* The pane takes its height from the charts beside it, and scrolls inside. */
 .reader {
   display: grid;
-  grid-template: minmax(0, 1fr) / minmax(0, 5fr) minmax(0, 6fr);
+  grid-template: minmax(0, 1fr) / minmax(0, 4fr) minmax(0, 5fr);
   min-height: 36rem;
   padding: 0;
   overflow: hidden;

@@ -58,8 +58,10 @@ view RemarkCard(remark: Remark, focus: Focus, names_group: Bool) {
   letter = dashboard.study.letters[remark.row]
   entry = dashboard.study.entries[remark.row]
 
+  is_single = entry.group == dashboard.study.singles()
+
   <figure class="remark">
-    if entry.group == dashboard.study.singles() {
+    if is_single {
       <blockquote class="written">{letter.submission.text}</blockquote>
     } else {
       for at, quote in reading.quotes(letter, focus) key at {
@@ -67,16 +69,18 @@ view RemarkCard(remark: Remark, focus: Focus, names_group: Bool) {
       }
     }
     <figcaption>
-      <button class="link" data-tip="Read the whole letter" on.click={dashboard.open_letter(remark.row)}>
+      <button
+        class="link"
+        data-tip="Read the whole letter"
+        on.click={dashboard.open_letter(remark.row)}
+      >
         {marks.sender(letter.submission)}
       </button>
       <span>{dashboard.study.neighborhoods[entry.neighborhood]}</span>
       <span>{marks.day(letter.submission.date)}</span>
       if remark.times_sent > 1 { <span>"Sent {remark.times_sent.with_commas()} times"</span> }
-      if names_group or entry.group == dashboard.study.singles() {
-        <StanceTag stance={entry.stance}/>
-      }
-      if names_group and entry.group != dashboard.study.singles() {
+      if is_single or names_group { <StanceTag stance={entry.stance}/> }
+      if names_group and not is_single {
         <span>{marks.group_name(dashboard.study, entry.group)}</span>
       }
     </figcaption>
