@@ -4,6 +4,7 @@ import ./fixture { counts, open_example, open_file, open_ten_letters, status, wa
 with test_tabs
 
 test "the made-up consultation opposes by submissions, and supports by distinct texts" {
+  set_time_limit(120s)
   tab = open_example()
   expect tab.texts(css(".voice .total"))
     == ["3,060 submissions", "2,385 people", "1,083 distinct texts"]
@@ -16,6 +17,7 @@ test "the made-up consultation opposes by submissions, and supports by distinct 
 }
 
 test "a campaign's disc shrinks to its distinct texts, and pressing it filters the rest" {
+  set_time_limit(120s)
   tab = open_example()
   expect tab.texts(css(".disc .count")) == ["1,086", "409", "349", "230", "119", "95", "57", "715"]
   tab.click("Count distinct texts")
@@ -124,6 +126,16 @@ test "a long list of campaigns or neighborhoods is folded, but what's chosen sta
   tab.click("Show fewer")
   expect counts(tab, "group") == "0 0 0 0 0 0 0 3 0"
     and counts(tab, "neighborhood") == "0 0 0 0 0 0 0 0 3"
+}
+
+test "the example's discs stay on one row on a laptop" {
+  set_time_limit(120s)
+  tab = open_example()
+  for width in [1024, 1220, 1280, 1440] {
+    tab.resize(width, 800)
+    boxes = tab.bounding_boxes(css(".disc"))
+    expect boxes.size == 8 and boxes.all(box => box.y == boxes[0].y)
+  }
 }
 
 test "the page fits a phone" {

@@ -41,7 +41,7 @@ fn open_file(file: File) {
   if sheet.unread_dates > 0 {
     dates = sheet.unread_dates.with_noun("date isn't", "dates aren't")
     toasts.show(
-      "{dates} written like 2026-03-09. Those rows are kept, under “No date”.",
+      "{dates} written like 2026-03-09. Look under “No date”.",
       kind: :warning,
       duration: 0s,
     )

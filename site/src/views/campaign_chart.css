@@ -1,4 +1,12 @@
-.discs { display: flex; flex-wrap: wrap; justify-content: space-evenly; gap: 0.25rem; }
+/* Everything shrinks with the window, so that eight discs stay on one row. */
+.discs {
+  --unit: clamp(0.68px, 100vw / 1480, 1px);
+
+  display: flex;
+  flex-wrap: wrap;
+  justify-content: space-evenly;
+  gap: calc(4 * var(--unit));
+}
 
 .disc {
   display: grid;
@@ -10,21 +18,21 @@
   gap: 0.1rem;
   width: auto;
   max-width: 15rem;
-  padding: 0.4rem;
+  padding: 0.4rem calc(5 * var(--unit));
   border-radius: var(--radius);
   text-align: center;
 }
 
 .disc:hover { background: var(--muted); }
 .disc[aria-pressed="true"] { box-shadow: 0 0 0 2px var(--foreground); }
-.faded:not(:hover) svg { opacity: 0.4; }
+.faded:not(:hover) svg { opacity: 0.55; }
 .caption { display: flex; align-items: baseline; gap: 0.4rem; }
 .caption small { color: var(--muted-foreground); }
 .count { font: 700 1.15rem var(--font-heading); }
 
 .headline {
   display: -webkit-box;
-  width: 8.5rem;
+  width: calc(136 * var(--unit));
   height: 2.5em;
   overflow: hidden;
   font: italic 0.9rem / 1.25 var(--font-heading);
@@ -33,7 +41,7 @@
   -webkit-line-clamp: 2;
 }
 
-svg { width: var(--size); height: var(--size); transition: opacity 0.2s; }
+svg { width: calc(var(--size) * var(--unit)); aspect-ratio: 1; transition: opacity 0.2s; }
 circle { fill: var(--paper); }
 path { fill: none; stroke-linecap: round; }
 path.own { stroke: var(--own-words); stroke-width: 2.8; }
@@ -59,9 +67,21 @@ i { width: 7px; height: 7px; border-radius: 50%; background: var(--muted-foregro
 i.folded { width: 4px; height: 4px; background: var(--folded); }
 i.own { box-shadow: 0 0 0 3px var(--own-words); }
 
-@media (max-width: 46rem) {
+@media (max-width: 89rem) {
+  .headline { height: 3.75em; -webkit-line-clamp: 3; }
+}
+
+@media (max-width: 76rem) {
+  .caption { flex-direction: column; align-items: center; gap: 0; }
+}
+
+@media (max-width: 62rem) {
   .discs { flex-wrap: nowrap; justify-content: start; padding: 2px; overflow-x: auto; }
-  .disc { flex: none; }
-  svg { width: calc(var(--size) * 0.8); height: calc(var(--size) * 0.8); }
+  .disc { flex-shrink: 0; }
   .legend { margin: 0; }
+}
+
+/* A disc that's cut by the edge shows that the row scrolls. */
+@media (max-width: 30rem) {
+  .disc { flex-basis: 38%; }
 }

@@ -79,7 +79,7 @@ view Dots(group: Int, scale: F64) {
 
   <svg
     viewBox="{-@radius} {-@radius} {2.0 * @radius} {2.0 * @radius}"
-    style.--size="{2.0 * @radius * scale}px"
+    style.--size={2.0 * @radius * scale}
     aria-hidden="true"
   >
     <circle r={@radius - 0.2}/>

@@ -10,7 +10,7 @@ import ./marks { StanceTag }
 
 table Showing | label: Str {
   written     | "As written"
-  compared    | "Compared with the common wording"
+  compared    | "Compared with the form"
 }
 
 pub view LetterDialog(row: Int) {

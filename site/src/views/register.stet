@@ -34,7 +34,7 @@ pub view Register() {
     data_table.column("stance", "Stance", width: 115),
     data_table.column("group", "Belongs to", width: 130),
     data_table.column("counted", "Counted", width: 130, searchable: false),
-    data_table.column("letter", "Letter", sortable: false, width: 440),
+    data_table.column("letter", "Letter", sortable: false, width: 280),
   ]
   live rows = dashboard.study.rows(dashboard.filters)
     .map(row => row_at(dashboard.study, dashboard.voice, row))

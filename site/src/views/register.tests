@@ -35,7 +35,7 @@ test "a letter opens whole, with its own words marked, and can be compared with 
     "Save our parking on Alder Street. The shops depend on people who drive here. {fixture.change}",
   ]
   expect tab.texts(css("dialog mark")) == [fixture.change]
-  tab.click("Compared with the common wording")
+  tab.click("Compared with the form")
   expect tab.has_text(css("dialog del"), "Think again.")
     and tab.has_text(css("dialog ins"), "January")
   tab.press("escape")

@@ -13,7 +13,7 @@ legend { margin-bottom: 0.5rem; padding: 0; font: 600 1.1rem var(--font-heading)
   display: grid;
   grid-template-columns: auto 1fr;
   align-items: center;
-  align-content: space-between;
+  grid-template-rows: auto 1fr auto auto;
   gap: 0.15rem 0.6rem;
   padding: 0.7rem 1rem;
   border: 1px solid var(--border);
@@ -27,7 +27,7 @@ legend { margin-bottom: 0.5rem; padding: 0; font: 600 1.1rem var(--font-heading)
 .voice:has(:checked) { background: var(--card); box-shadow: 0 0 0 2px var(--foreground); }
 .voice > :global(:nth-child(n + 3)) { grid-column: 1 / -1; }
 .voice :global(.bar) { height: 0.75rem; margin-top: 0.35rem; }
-small { color: var(--muted-foreground); }
+small { align-self: start; color: var(--muted-foreground); }
 .total { font: 1.1rem var(--font-heading); }
 .total strong { font-size: 1.6rem; }
 .shares { display: flex; justify-content: space-between; }
