@@ -21,6 +21,9 @@ pub fn mark(letter: Submission, form: [Sentence]) -> List<Passage> {
 
   // Nothing personal is passed off as the campaign's, and nothing of the campaign's as personal.
   claim every passage in result { is_fair(passage, form) }
+  claim every passage in result {
+    if passage.role == :signature { letter.body() + passage.text == letter.text }
+  }
 
   body = letter.body()
   pieces = sentences.pieces(body)
@@ -45,7 +48,7 @@ spec fn is_fair(passage: Passage, form: [Sentence]) -> Bool {
 
 // A sentence can only be a rewrite of one that's `missing` from its letter.
 fn role_of(text: Str, form: [Sentence], missing: [Int]) -> Role {
-  claim is_fair(Passage { text, role: result }, form)
+  claim is_fair(Passage { text, role: result }, form) and result != :signature
 
   if sentences.is_spacing(text) { return :spacing }
   key = words.key(text)

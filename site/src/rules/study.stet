@@ -47,6 +47,9 @@ pub fn Study.new(submissions: [Submission]) -> Study {
     letter.passages.flat_map(passage => passage.text.bytes) == letter.submission.text.bytes
   }
 
+  claim counts_each_sender_once(result, submissions)
+  claim counts_each_wording_once(result, submissions)
+
   grouping = matching.group(submissions)
   campaigns = List.filled_by(grouping.stances.size, at => campaign_at(grouping, at))
   people = voices.speakers_for_people(submissions)
@@ -70,6 +73,37 @@ pub fn Study.new(submissions: [Submission]) -> Study {
   })
 
   Study { letters, entries, campaigns, neighborhoods, calendar }
+}
+
+// Every sender is counted as a person, and none is counted twice.
+spec fn counts_each_sender_once(study: Study, sent: [Submission]) -> Bool {
+  every row in 0..sent.size {
+    speaker = study.letters[row].person_speaker
+    0 <= speaker < sent.size
+      and study.entries[speaker].speaks_for_person
+      and sent[speaker].person(speaker) == sent[row].person(row)
+      and every other in 0..sent.size {
+        if study.entries[other].speaks_for_person
+            and sent[other].person(other) == sent[row].person(row) {
+          other == speaker
+        }
+      }
+  }
+}
+
+// Every wording is counted as a text, and none is counted twice.
+spec fn counts_each_wording_once(study: Study, sent: [Submission]) -> Bool {
+  every row in 0..sent.size {
+    speaker = study.letters[row].text_speaker
+    0 <= speaker < sent.size
+      and study.entries[speaker].speaks_for_text
+      and sent[speaker].wording() == sent[row].wording()
+      and every other in 0..sent.size {
+        if study.entries[other].speaks_for_text and sent[other].wording() == sent[row].wording() {
+          other == speaker
+        }
+      }
+  }
 }
 
 fn campaign_at(grouping: Grouping, at: Int) -> Campaign {
