@@ -15,11 +15,14 @@ import ./views/register { Register }
 import ./views/voice_switch { VoiceSwitch }
 
 view Page() {
-  <uploads.DropZone class="page" on.files={if value.first() is some(file) { source.open(file) }}>
+  <uploads.DropZone
+    class="page"
+    on.files={if value.first() is some(file) { source.open_file(file) }}
+  >
     <Masthead/>
     <main>
       // The dashboard starts over with each file, so nothing half done carries across.
-      if source.open.running {
+      if source.is_loading {
         <p class="loading" role="status">
           <span class="spinner"></span>
           "Reading the letters, and finding the phrases that they share…"

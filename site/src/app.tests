@@ -1,4 +1,4 @@
-import test_tabs { BrowserTab, css }
+import test_tabs { BrowserTab, css, open_tab }
 import ./fixture { counts, open_example, open_file, open_ten_letters, status, wait_for_charts }
 
 with test_tabs
@@ -44,15 +44,26 @@ test "a dropped file takes the example's place, and filters don't carry over in 
 test "a file that's refused says why, and leaves everything as it was" {
   tab = open_ten_letters()
   tab.click("Campaign 1")
+  tab.click("Added")
   open_file(tab, "french.csv", "stance,comment\ncontre,Non")
   expect tab.texts(css(".alert span")) == [
     "french.csv wasn't opened. Row 2 gives its stance as “contre”. Use support, oppose or mixed, or leave it blank.",
   ]
   expect tab.texts(css("h1")) == ["ten.csv"] and status(tab) == "Counting 5 of 10 submissions"
+  expect tab.attribute("Added", "aria-pressed") == "true"
   open_file(tab, "latin.csv", [0x89, 0xff, 0xfe])
   expect tab.has_text(css(".alert"), "It isn't UTF-8 text.")
   tab.click("Dismiss")
   expect tab.count(css(".alert")) == 0
+}
+
+test "a file that's refused while the example is loading doesn't stop it" {
+  set_time_limit(120s)
+  tab = open_tab("/")
+  expect tab.count(css(".loading")) == 1
+  open_file(tab, "empty.csv", "")
+  expect tab.has_text(css(".alert"), "It has no responses in it.")
+  expect status(tab) == "Counting all 3,060 submissions"
 }
 
 test "rows whose dates can't be read are kept, and the page says so" {

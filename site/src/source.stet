@@ -1,6 +1,6 @@
 // Where the responses come from: the made-up consultation, or a file that's opened in its place.
-import worker
 import widgets/toasts
+import worker
 import ./dashboard
 import ./rules/spreadsheet
 import ./rules/study { Study }
@@ -10,22 +10,21 @@ import ./sample/sample
 // This is none while the made-up responses are showing.
 pub var file_name: Text? = none
 pub var problem: Text? = none
+pub live is_loading = load.running
 
-task begin { open(none) }
+task begin { open_example() }
 
-// Opens a file, or for none, the made-up responses. A file that's refused changes nothing.
-pub action open(file: File?) {
+pub fn open_example() {
+  open_file.stop()
+  @problem = none
+  load(sample.submissions(), none)
+}
+
+// A file that's refused changes nothing but the message.
+pub action open_file(file: File) {
   restart if running
 
   @problem = none
-  if file is some(chosen) {
-    await open_file(chosen)
-  } else {
-    await show(sample.submissions(), none)
-  }
-}
-
-fn open_file(file: File) {
   name = Files.name(file)
   text = await Files.read_text(file) else {
     @problem = "{name} wasn't opened. It isn't UTF-8 text. In Excel, save it as “CSV UTF-8”."
@@ -37,18 +36,18 @@ fn open_file(file: File) {
     return
   }
 
-  await show(sheet.submissions, name)
-  if sheet.unread_dates > 0 {
-    dates = sheet.unread_dates.with_noun("date isn't", "dates aren't")
-    toasts.show(
-      "{dates} written like 2026-03-09. Look under “No date”.",
-      kind: :warning,
-      duration: 0s,
-    )
-  }
+  if sheet.unread_dates > 0 { warn_of_dates(sheet.unread_dates) }
+  load(sheet.submissions, name)
 }
 
-fn show(submissions: List<Submission>, file_name: Text?) {
+fn warn_of_dates(count: Int) {
+  dates = count.with_noun("date isn't", "dates aren't")
+  toasts.show("{dates} written like 2026-03-09. Look under “No date”.", kind: :warning, duration: 0s)
+}
+
+action load(submissions: List<Submission>, file_name: Text?) {
+  restart if running
+
   // Grouping a large file takes seconds, so it's done off the page's thread where that's possible.
   study = await worker.run(() => Study(submissions)) else Study(submissions)
   dashboard.show(study)

@@ -19,13 +19,13 @@ pub view Masthead() {
     </hgroup>
     <div class="row">
       if source.file_name is not none {
-        <button class="ghost" on.click={source.open(none)}>"Back to the example"</button>
+        <button class="ghost" on.click={source.open_example()}>"Back to the example"</button>
       }
       <uploads.FileButton
         accept=".csv,.tsv,.txt,text/csv"
         multiple={false}
         data-tip="It needs columns headed Comment and Stance, and can have Name, Email, Neighborhood and Date."
-        on.files={if value.first() is some(file) { source.open(file) }}
+        on.files={if value.first() is some(file) { source.open_file(file) }}
       >
         <Icon name={icons.folder_open}/>
         "Open a CSV"
