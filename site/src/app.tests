@@ -22,6 +22,7 @@ test "a campaign's disc shrinks to its distinct texts, and pressing it filters t
   expect tab.texts(css(".disc .count")) == ["1,086", "409", "349", "230", "119", "95", "57", "715"]
   tab.click("Count distinct texts")
   expect tab.texts(css(".disc .count")) == ["52", "37", "140", "56", "34", "43", "6", "715"]
+  expect tab.texts(css(".headline"))[2] == "“Give our kids a safe walk to school.”"
   tab.click("Campaign 3")
   expect tab.texts(css("[data-chart=stance] .count")) == ["140", "0", "0", "0"]
 }
@@ -106,6 +107,9 @@ test "the dots and bars are drawn from the same numbers as the figures" {
   tab.click("Count distinct texts")
   expect [dots(tab, 1, "counted"), dots(tab, 1, "folded"), dots(tab, 1, "own")] == [3, 2, 2]
   expect [dots(tab, 2, "counted"), dots(tab, 2, "folded"), dots(tab, 2, "own")] == [1, 2, 0]
+  expect dots(tab, 3, "counted[data-stance=mixed]") == 1
+  expect (tab.attribute(css(".voice:last-child .bar [data-stance=support]"), "style")
+    else "").contains("33.33%")
 
   // Hill has five submissions, which is the most. Docks has four, of which two texts oppose.
   docks = "[data-chart=neighborhood] .bar-row:nth-of-type(2) .bar"

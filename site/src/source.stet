@@ -1,6 +1,6 @@
 // Where the responses come from: the made-up consultation, or a file that's opened in its place.
-import widgets/toasts
 import worker
+import widgets/toasts
 import ./dashboard
 import ./rules/spreadsheet
 import ./rules/study { Study }
@@ -42,7 +42,11 @@ pub action open_file(file: File) {
 
 fn warn_of_dates(count: Int) {
   dates = count.with_noun("date isn't", "dates aren't")
-  toasts.show("{dates} written like 2026-03-09. Look under “No date”.", kind: :warning, duration: 0s)
+  toasts.show(
+    "{dates} written like 2026-03-09. Look under “No date”.",
+    kind: :warning,
+    duration: 0s,
+  )
 }
 
 action load(submissions: List<Submission>, file_name: Text?) {

@@ -20,6 +20,7 @@ test "there's a column for each day, which follows the switch and the other char
     "1 person: 1 support",
   ]
   expect tab.is_visible("No date: 1")
+  expect tab.texts(css(".top, .axis small")) == ["3", "Mar 1, 2026", "Mar 5, 2026"]
   expect (tab.attribute(css(".column:nth-of-type(3) [data-stance=support]"), "style")
     else "").contains("66.66%")
   tab.click("Campaign 2")

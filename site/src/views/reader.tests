@@ -12,6 +12,8 @@ test "before a campaign is selected, everyone's own words are there, newest firs
   tab = open_ten_letters()
   expect tab.texts(css(".makeup dd")) == ["6", "2", "2"]
   expect quoted(tab) == ["I was wrong. Plant the trees.", change, addition, "What will it cost?"]
+  expect tab.texts(css("figcaption > *"))[4..9]
+    == ["Di", "Docks", "Mar 2, 2026", "Oppose", "Campaign 1"]
   tab.click("Single voices")
   expect quoted(tab) == ["I was wrong. Plant the trees.", "What will it cost?"]
 }

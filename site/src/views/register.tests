@@ -18,6 +18,16 @@ test "every submission is listed once, with its home and how it's counted" {
   tab.click("Count distinct texts")
   tab.click(css(".label", text: "Hill"))
   expect column(tab, 1) == ["1", "2", "5", "8", "9"]
+  expect tab.texts(css("#register tbody tr:last-child > *")) == [
+    "9",
+    "Ann",
+    "Mar 5, 2026",
+    "Hill",
+    "Support",
+    "Single voices",
+    "Yes",
+    "I was wrong. Plant the trees.",
+  ]
   expect column(tab, 7) == ["Yes", "With no. 1", "With no. 1", "With no. 6", "Yes"]
 }
 
@@ -34,6 +44,7 @@ test "a letter opens whole, with its own words marked, and can be compared with 
   expect tab.texts(css("dialog .sheet")) == [
     "Save our parking on Alder Street. The shops depend on people who drive here. {fixture.change}",
   ]
+  expect tab.texts(css("dialog .facts > *")) == ["Oppose", "Docks", "Mar 2, 2026"]
   expect tab.texts(css("dialog mark")) == [fixture.change]
   tab.click("Compared with the form")
   expect tab.has_text(css("dialog del"), "Think again.")
