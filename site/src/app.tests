@@ -117,6 +117,8 @@ test "the dots and bars are drawn from the same numbers as the figures" {
   expect (tab.attribute(css("{docks} [data-stance=oppose]"), "style") else "").contains("40%")
   tab.click(css(".label", text: "Docks"))
   expect [dots(tab, 1, "counted"), dots(tab, 1, "folded")] == [2, 0]
+  tab.click("Campaign 2")
+  expect dots(tab, 1, "counted") == 2
 }
 
 test "the two switches agree" {

@@ -14,6 +14,10 @@ test "the wording is recovered even though nobody sent it unchanged" {
   expect common(texts) == ["Keep the trees.", "They give shade.", "Birds nest there."]
 }
 
+test "the sentences are in their usual order, even if the first sender moved them" {
+  expect common(["Now. Stop.", "Stop. Now.", "Stop. Now."]) == ["Stop.", "Now."]
+}
+
 test "half of the senders isn't enough" {
   expect common(["Stop. Now.", "Stop. Now.", "Stop.", "Stop."]) == ["Stop."]
 }

@@ -65,6 +65,11 @@ test "a letter has to keep half of the phrases" {
   expect homes([whole, whole, whole, "a b c d e f", "a b c d e"]) == [0, 0, 0, 0, none]
 }
 
+test "a letter that matches two campaigns joins the one that it shares more with" {
+  rival = "{other_form} Every street should be one where a child can cycle alone."
+  expect homes([rival, rival, rival, form, form, form, "{rival} {form}"]) == [1, 1, 1, 0, 0, 0, 0]
+}
+
 test "blank letters stand alone" { expect homes(["", " ", "", ""]) == [none, none, none, none] }
 
 data Sent { sender: u8, stance: Stance, parts: List<u8> }
