@@ -47,6 +47,13 @@ pub fn Study.new(submissions: [Submission]) -> Study {
     letter.passages.flat_map(passage => passage.text.bytes) == letter.submission.text.bytes
   }
 
+  // Each letter is marked against its own campaign's wording, and a single voice against none.
+  claim every row in 0..submissions.size {
+    group = result.entries[row].group
+    form = if group == result.singles() { [] } else { result.campaigns[group].form[..] }
+    result.letters[row].passages == passages.mark(submissions[row], form)
+  }
+
   claim counts_each_sender_once(result, submissions)
   claim counts_each_wording_once(result, submissions)
 
