@@ -1,4 +1,6 @@
+import ../rules/reading
 import ../rules/study { Study }
+import ../rules/tally { Filters }
 
 test "the form letters that were planted are the ones that are found, word for word" {
   study = Study(submissions())
@@ -12,4 +14,22 @@ test "the form letters that were planted are the ones that are found, word for w
   }
 
   expect study.entries.count(entry => entry.group == study.singles()) == 715
+}
+
+test "signing every letter with a name and a street changes none of the example's figures" {
+  set_time_limit(120s)
+  var letters = submissions()
+  unsigned = Study(letters)
+  for row, edit letter in letters {
+    if not letter.text.ends_with("\n{letter.name}") { letter.text.add("\n{letter.name}") }
+    letter.text.add("\n{row + 1} Elm Road")
+  }
+
+  study = Study(letters)
+  expect study.entries.size == 3060 and study.entries.count(it => it.speaks_for_person) == 2385
+  expect study.entries.count(it => it.speaks_for_text) == 1083
+  expect study.entries == unsigned.entries and study.campaigns == unsigned.campaigns
+  rows = study.rows(Filters {})
+  expect reading.makeup(study, rows) == reading.Makeup { plain: 1913, personal: 432, single: 715 }
+  expect reading.remarks(study, rows, :everything) == reading.remarks(unsigned, rows, :everything)
 }

@@ -1,6 +1,6 @@
 import csv
 import test_tabs { BrowserTab, css, role, wait }
-import ../fixture { open_ten_letters }
+import ../fixture { form, open_file, open_ten_letters }
 
 with test_tabs
 
@@ -78,4 +78,23 @@ test "the download has the rows that the filters and the search leave" {
     "3,Cy,cy@example.org,Docks,2026-03-02,Oppose", "4,Di,di@example.org,Docks,2026-03-02,Oppose",
   ]
   expect rows[1][7..] == ["1", "yes", "yes", fixture.addition]
+}
+
+test "a signature isn't quoted, but the whole letter, the table and the download show it" {
+  signed = "{form}\nDi Eze\n4 Elm Road\nDocks\nSpringfield, IL 62704"
+  var file = "name,neighborhood,stance,comment\n"
+  for name in ["Ann Lee", "Bo Chan", "Cy Diaz"] { file.add("{name},Docks,oppose,{form}\n") }
+  file.add("Di Eze,Docks,oppose,\"{signed}\"")
+  tab = open_ten_letters()
+  open_file(tab, "signed.csv", file)
+  expect tab.texts(css(".voice .total")) == ["4 submissions", "4 people", "1 distinct text"]
+  expect tab.texts(css(".makeup dd")) == ["4", "0", "0"] and tab.count(css(".remark")) == 0
+
+  // A tab reads a line break as a space.
+  expect column(tab, 8)[3] == signed.replace("\n", " ")
+  tab.click("Download these")
+  expect csv.rows(tab.downloads()[0].text(), ',')[4][6..] == [signed, "1", "yes", "no", ""]
+  tab.click("Read submission 4, from Di Eze")
+  expect tab.texts(css("dialog .sheet")) == [signed.replace("\n", " ")]
+  expect tab.count(css("dialog mark")) == 0
 }
