@@ -1,7 +1,9 @@
+import unicode
 import ../fixture { form }
 import ./reading
 import ./study { Study }
 import ./submission { Submission }
+import ./tally { Filters }
 
 // Returns the form letter with these lines after it.
 fn sent(name: Str, lines: [Text]) -> Submission {
@@ -56,4 +58,107 @@ test "a name that's followed by a sentence isn't a signature" {
 test "someone else's name isn't a signature" {
   lines: List<Text> = ["Ann Lee", "4 Elm Road"]
   expect_one_campaign(three_and_di(lines), texts: 2, quoted: lines)
+}
+
+// Hill lives in a neighborhood of that name, so one of Hill's address lines is also a first name.
+table Sender | whole: Str          | first: Str | home: Str {
+  ann        | "Ann Lee"           | "Ann"      | "Docks"
+  zoe        | " Zoë-Jo  Strauß"   | "Zoë-Jo"   | "Old Town"
+  hill       | "Hill O'Brien, Jr." | "Hill"     | "Hill"
+  yang       | "Yang Yang"         | "Yang"     | "Docks"
+  bo         | "Bo"                | "Bo"       | "Old Town"
+}
+
+// None of these is signed, though some come close.
+table Draft | before: Str  | has_form: Bool | after: Str {
+  plain     | ""           | true           | ""
+  padded    | ""           | true           | " \n"
+  closed    | ""           | true           | "\nSincerely,"
+  added     | ""           | true           | "\nmy MOTHER is 91"
+  numbered  | ""           | true           | "\n3 children were hurt"
+  thanked   | ""           | true           | " Thanks, Yang"
+  single    | "Fix drains" | false          | ""
+  wordless  | ":("         | false          | ""
+}
+
+table Line | written: Str {
+  street   | "17 Elm Road,"
+  longest  | "12-14 St. Mary's Road, Flat 3"
+  town     | "Springfield, IL 62704"
+  home     | ""
+}
+
+table Stop  | mark: Str {
+  unmarked  | ""
+  full_stop | "."
+  comma     | ","
+}
+
+table Gap | between: Str {
+  single  | "\n"
+  windows | "\r\n"
+  blank   | " \n\t\n\n  "
+}
+
+type Typing = as_given | upper | lower | spaced | decomposed
+type Address = List<Line> where it.size <= 3
+
+data Signing { is_whole: Bool, typing: Typing, stop: Stop, address: Address, gap: Gap, end: Gap? }
+
+fn typed(text: Str, typing: Typing) -> Text {
+  match typing {
+    :as_given => text
+    :upper => unicode.upper(text)
+    :lower => unicode.lower(text)
+    :spaced => text.replace(" ", " \u{a0}\t")
+    :decomposed => unicode.nfd(text)
+  }
+}
+
+fn signature_of(sender: Sender, how: Signing) -> Text {
+  name = Text(if how.is_whole { sender.whole } else { sender.first }) + how.stop.mark
+  address = how.address.map(line => Text(if line == :home { sender.home } else { line.written }))
+  lines = ([name] + address).map(line => "{how.gap.between}{typed(line, how.typing)}")
+  lines.join("") + (how.end?.between else "")
+}
+
+fn drafted(sender: Sender, draft: Draft, ending: Str = "") -> Submission {
+  text = "{draft.before}{if draft.has_form { form } else { "" }}{draft.after}{ending}"
+  Submission { name: sender.whole, neighborhood: sender.home, stance: :oppose, text }
+}
+
+type Post = List<(Sender, Draft, Signing)> where it.size <= 8
+
+test "signing letters changes no campaign, count or quotation" (post: Post) {
+  // Everyone sends the form, and then each of these letters comes twice, and is signed once.
+  others = Sender.all.map(sender => drafted(sender, :plain)) + post.map(it => drafted(it.0, it.1))
+  unsigned = Study(others + post.map(it => drafted(it.0, it.1)))
+  signed = Study(others + post.map(it => drafted(it.0, it.1, signature_of(it.0, it.2))))
+  rows = signed.rows(Filters {})
+  expect signed.entries == unsigned.entries and signed.campaigns == unsigned.campaigns
+  expect reading.makeup(signed, rows) == reading.makeup(unsigned, rows)
+  expect signed.letters.map(letter => reading.quotes(letter, :everything))
+    == unsigned.letters.map(letter => reading.quotes(letter, :everything))
+  expect reading.remarks(signed, rows, :everything) == reading.remarks(unsigned, rows, :everything)
+}
+
+// Each of these just misses being an address.
+table Postscript | written: Str {
+  stopped        | "3 children were hurt here. "
+  exclaimed      | "20 is plenty!"
+  asked          | "84 spaces?"
+  seven_words    | "3 of my children were hurt here"
+  four_digits    | "Resident since 1984"
+  elsewhere      | "Riverside"
+  four_lines     | "1 Elm House\n4 Elm Road\n5th Ward\nSpringfield, IL 62704"
+}
+
+test "a signature that anything else follows hides nothing" (
+  sender: Sender,
+  draft: Draft,
+  how: Signing,
+  postscript: Postscript,
+) {
+  letter = drafted(sender, draft, "{signature_of(sender, how)}\n{postscript.written}")
+  expect letter.body() == letter.text
 }
