@@ -31,9 +31,12 @@ These are proved for any list of submissions, in site/src/rules/:
   proposes. How well it finds campaigns is only tested.
 - **Personal additions are exact.** A letter is cut into passages that, laid end to end, are the
   letter byte for byte, and every quotation is one of those passages. A passage is left unquoted
-  only if it's blank, is the sender's name at the end, or has the same words as a sentence of the
+  only if it's blank, is the [signature](#signatures), or has the same words as a sentence of the
   common wording. Where sentences end, what "the same words" are, and which sentences are common are
   only tested.
+- **A signature hides only the sender's name and address lines,** at the end of a letter, and is
+  never the whole letter. Which spellings are the same name, what an address line is and how many
+  there may be, and that a signature is always found, are only tested.
 - **Each sender counts as one person, and each wording as one text.** Telling who a sender is, and
   which of their submissions speaks for them, is only tested.
 - **The charts agree.** Each bar is the number of voices that you'd get by choosing just that bar,
@@ -43,7 +46,38 @@ These are proved for any list of submissions, in site/src/rules/:
 Also only tested are reading and writing CSV, the list of letters to quote, and all that the page
 draws. Page tests read the figures, dots, bars and quotations back, and compare them with ten
 letters that were counted by hand. Another test checks that the seven form letters planted in the
-example are recovered word for word.
+example are recovered word for word. That signing a letter changes no campaign, count or quoted
+addition is tested on generated signatures, and on the whole example.
+
+## Signatures
+
+Where a signature starts is a guess, so the page goes by one rule:
+
+- **A signature** is the sender's name, then up to three address lines, then the end of the letter.
+  Blank lines don't count. Some of the letter must come before it.
+- **The name** is the sender's whole name, at the start of a line or after a comma, a dash, ".", "!"
+  or "?". Or it's the name's first word, alone on a line. Capitals, spacing and a final full stop or
+  comma make no difference.
+- **An address line** has at most six words and doesn't end in ".", "!" or "?". It starts with a
+  digit, or ends in five digits, or is the sender's neighborhood, ignoring capitals and spacing.
+- **If anything else follows the name,** none of it is a signature.
+
+Words here are what spaces separate, so "Mary-Jo" and "12-14" are one each. Spacing is ignored
+altogether, so "J.R. Ray" is "J. R. Ray", even if it's wrapped over two lines.
+
+A signature plays no part in grouping, common wording or distinct texts, or in how many times someone
+sent a letter, and isn't quoted as an addition. The table, the download's Comment column and the
+whole letter still show it, as does the quotation of a single voice, which is their whole letter.
+
+The rule has its limits:
+
+- **These count as the sender's words:** a closing such as "Sincerely," or a dash before the name
+  (unless it's common wording); a nickname, initials or a title that the Name column doesn't have;
+  and any sign-off if that column is blank.
+- **So does the whole sign-off** if the address is on the name's line, or if it has a line such as
+  "4 Elm St.", "Flat 2", "Springfield, IL 62704-1234" or an email address.
+- **A short remark under the name can pass for an address,** as "3 children were hurt" does without
+  a full stop. It then isn't quoted as an addition.
 
 ## What the brief left open
 

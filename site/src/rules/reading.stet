@@ -2,6 +2,7 @@
 // voice, so that the switch can never hide someone's own words.
 import ./form_letter
 import ./passages { Passage }
+import ./sentences { trim_end }
 import ./study { Letter, Study }
 import ./words
 
@@ -30,7 +31,7 @@ pub fn quotes(letter: Letter, focus: Focus) -> List<Passage> {
   letter.passages.filter(passage => focus.includes(passage))
 }
 
-// A letter with something to quote, and how many times its sender sent just that letter.
+// A letter with something to quote, and how many times its sender sent it, however it was signed.
 pub data Remark { key row: Int, times_sent: Int }
 
 // Returns the letters that have something to quote, with the newest first.
@@ -41,7 +42,7 @@ pub fn remarks(study: Study, rows: [Int], focus: Focus) -> List<Remark> {
     .reversed()
   repeats = newest_first.group_by(row => {
     letter = study.letters[row]
-    (letter.person_speaker, letter.submission.stance, copy letter.submission.text)
+    (letter.person_speaker, letter.submission.stance, Text(trim_end(letter.submission.body())))
   })
 
   repeats.map((_, same) => Remark { row: same[0], times_sent: same.size })

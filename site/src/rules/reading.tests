@@ -21,3 +21,10 @@ test "campaigns of opposite stances aren't twins unless their wording is alike" 
   study = Study(List.filled(3, Submission { stance: :oppose, text: form }) + List.filled(3, other))
   expect study.campaigns.size == 2 and twins(study, 0).is_empty()
 }
+
+test "a letter that was sent again with another signature is still quoted once" {
+  endings: List<Text> = ["", "\nAnn", "\n\nAnn Lee\n4 Elm Road", " Now.\nAnn"]
+  study = Study(endings.map(it => Submission { name: "Ann Lee", stance: :oppose, text: "No.{it}" }))
+  expect remarks(study, [0, 1, 2, 3], :everything)
+    == [Remark { row: 3, times_sent: 1 }, Remark { row: 2, times_sent: 3 }]
+}

@@ -64,3 +64,8 @@ fn ends_with_stop(text: Str) -> Bool {
 
 // Whether a piece is one of those between sentences.
 pub fn is_spacing(piece: Str) -> Bool { unicode.trim(piece).is_empty() }
+
+// Removes what `unicode.trim` does, but only at the end.
+pub fn trim_end(text: Str) -> Str {
+  unicode.split_suffix_where(text, c => c.is_space() or c == '\u{feff}').0
+}

@@ -1,4 +1,3 @@
-import unicode
 import ../fixture { form }
 import ./reading
 import ./study { Study }
@@ -58,6 +57,42 @@ test "a name that's followed by a sentence isn't a signature" {
 test "someone else's name isn't a signature" {
   lines: List<Text> = ["Ann Lee", "4 Elm Road"]
   expect_one_campaign(three_and_di(lines), texts: 2, quoted: lines)
+}
+
+fn hidden(text: Str, name: Str = "Ann Lee", neighborhood: Str = "Old Town") -> Text {
+  text[strip(text, name, neighborhood).size..]
+}
+
+test "a whole name can follow a pause, but a first name has to be alone on its line" {
+  before = each("No. ", "No!", "No? ", "Yours,\t", "No - ", "No – ", "No\n—")
+  expect hidden("{before}ANN  lee,\n4 Elm Road") == "ANN  lee,\n4 Elm Road"
+  expect hidden("{before}Ann\n4 Elm Road") == ""
+}
+
+test "no other part of a name is a signature, and nor is a name inside a sentence" {
+  ending =
+    each("Lee", "Joann", "Joann Lee", "Ask Ann Lee", "Ann!", "Ann Lee...", "Ann Lee, 4 Elm Road")
+  expect hidden("No.\n{ending}") == ""
+}
+
+test "some of the letter has to come before a signature" {
+  expect hidden(each("", "Ann Lee", " \n\nAnn Lee", "Ann\n4 Elm Road")) == ""
+  expect hidden("Ann\nAnn Lee") == "Ann Lee"
+}
+
+test "without a name, an address isn't a signature" {
+  expect hidden("No.\n4 Elm Road", name: each("Ann Lee", "", " ", ".")) == ""
+  expect hidden("No..", name: ".") == ""
+}
+
+test "a name's own spaces and full stop can be left out" {
+  signed = each("J. R. Ray Jr.", "J.R. Ray Jr", "J. R. Ray Jr.,", "J. R.\nRay Jr.\nOldtown")
+  expect hidden("No.\n{signed}", name: "J. R. Ray Jr.") == signed
+}
+
+test "a neighborhood has to keep the limits on any address line" {
+  neighborhood = each("Elm St.", "The streets to the north of Alder")
+  expect hidden("No.\nAnn Lee\n{neighborhood}", neighborhood: neighborhood) == ""
 }
 
 // Hill lives in a neighborhood of that name, so one of Hill's address lines is also a first name.

@@ -1,6 +1,7 @@
 // One response to the consultation, as it arrived.
 import time
 import unicode
+import ./signature
 import ./words
 
 // The stance that the sender stated. It's never guessed from the letter.
@@ -39,22 +40,11 @@ pub fn Submission.person(self, row: Int) -> Person {
 
 pub fn Submission.wording(self) -> Wording { Wording { stance: @stance, key: words.key(@body()) } }
 
-// Returns the letter without the sender's name at its end, since signing a form letter doesn't make
-// it a new text.
+// Returns the letter without its signature, since signing a form letter doesn't make it a new text.
 pub fn Submission.body(self) -> Str {
   claim @text.starts_with(result)
-  claim result == @text or @text.trim_end() == result + unicode.trim(@name)
 
-  name = unicode.trim(@name)
-  if name.is_empty() { return @text }
-  unsigned = @text.trim_end().strip_suffix(name) else return @text
-  if ends_at_a_pause(unsigned) { unsigned } else { @text }
-}
-
-// Without this, someone called Park who wrote "Keep the Park" would lose a word.
-fn ends_at_a_pause(text: Str) -> Bool {
-  last = text.trim_end_chars(ascii_set(" \t")).last_bytes(3)
-  ["\n", ",", ".", "!", "?", "-", "–", "—"].any(mark => last.ends_with(mark))
+  signature.strip(@text, @name, @neighborhood)
 }
 
 // Returns a number that's greater for a submission that arrived later, or none if it has no date.
