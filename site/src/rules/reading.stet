@@ -42,7 +42,7 @@ pub fn remarks(study: Study, rows: [Int], focus: Focus) -> List<Remark> {
     .reversed()
   repeats = newest_first.group_by(row => {
     letter = study.letters[row]
-    (letter.person_speaker, letter.submission.stance, Text(trim_end(letter.submission.body())))
+    (letter.person_speaker, letter.submission.stance, Text(trim_end(letter.body())))
   })
 
   repeats.map((_, same) => Remark { row: same[0], times_sent: same.size })

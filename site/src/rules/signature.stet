@@ -87,7 +87,9 @@ fn strip_name(text: Str, name: Str) -> Str? {
   }
 
   written = without_stop(text)
-  strip_ending(written, key(name)) else try strip_ending(written, key(without_stop(name)))
+  if strip_ending(written, key(name)) is some(before) { return before }
+  if without_stop(name) == name { return none }
+  strip_ending(written, key(without_stop(name)))
 }
 
 // Removes the ending that has this key. It reads no more of a long letter than it has to.
@@ -99,10 +101,10 @@ fn strip_ending(text: Str, wanted: Str) -> Str? {
       and key(ending) == wanted
   }
 
-  var start = text.size, key_size = 0
-  while start > 0 and key_size < wanted.size {
+  var start = text.size, unmatched = wanted
+  while start > 0 and not unmatched.is_empty() {
     previous = unicode.grapheme_start(text, start - 1)
-    key_size += key(text[previous..start]).size
+    unmatched = try unmatched.strip_suffix(key(text[previous..start]))
     start = previous
   }
 

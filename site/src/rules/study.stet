@@ -173,3 +173,10 @@ pub fn Study.rows(self, filters: Filters) -> List<Int> {
 
 // Whether a letter has a sentence that isn't in its campaign's common wording.
 pub fn Letter.has_own_words(self) -> Bool { @passages.any(passage => passage.is_personal()) }
+
+// Returns the submission's body, without searching for its signature again.
+pub fn Letter.body(self) -> Str {
+  signature =
+    @passages.last_where(passage => passage.role == :signature) else return @submission.text
+  @submission.text.trim_suffix(signature.text)
+}
