@@ -12,7 +12,12 @@ pub type Role = spacing | signature | common(Int) | changed(Int) | added
 
 pub data Passage { text: Text, role: Role }
 
-pub fn Passage.is_personal(self) -> Bool { @role is :changed(_) | :added }
+pub fn Passage.is_personal(self) -> Bool {
+  // Whatever isn't accounted for is the sender's own.
+  claim result == (@role is not :spacing | :signature | :common(_))
+
+  @role is :changed(_) | :added
+}
 
 // Cuts a letter into passages. `form` is its campaign's common wording.
 pub fn mark(letter: Submission, form: [Sentence]) -> List<Passage> {
@@ -24,6 +29,16 @@ pub fn mark(letter: Submission, form: [Sentence]) -> List<Passage> {
   claim every passage in result {
     if passage.role == :signature { letter.body() + passage.text == letter.text }
   }
+
+  // This doesn't go by `body`, so a mistake there can't hide anything.
+  claim every at, passage in result {
+    if passage.role == :signature {
+      at == result.size - 1 and letter.has_signature_at(letter.text.size - passage.text.size)
+    }
+  }
+
+  // The signature is always marked as one.
+  claim letter.body() == letter.text or result.last()?.role == :signature
 
   body = letter.body()
   pieces = sentences.pieces(body)

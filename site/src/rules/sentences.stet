@@ -63,9 +63,19 @@ fn ends_with_stop(text: Str) -> Bool {
 }
 
 // Whether a piece is one of those between sentences.
-pub fn is_spacing(piece: Str) -> Bool { unicode.trim(piece).is_empty() }
+pub fn is_spacing(piece: Str) -> Bool {
+  claim result == is_invisible(piece)
+
+  piece.chars.all(c => c.is_space() or c == '\u{feff}')
+}
+
+spec fn is_invisible(text: Str) -> Bool {
+  every c in text.chars { c.is_space() or c == '\u{feff}' }
+}
 
 // Removes what `unicode.trim` does, but only at the end.
 pub fn trim_end(text: Str) -> Str {
+  claim text.strip_prefix(result) is some(removed) and is_invisible(removed)
+
   unicode.split_suffix_where(text, c => c.is_space() or c == '\u{feff}').0
 }

@@ -21,3 +21,8 @@ test "no sentence has a space at either end" (text: Text) {
     expect is_trimmed or chars.all(c => c.is_space())
   }
 }
+
+test "a piece is spacing just if it has nothing to see" {
+  expect is_spacing(each("", " \t\r\n", "\u{a0}\u{3000}", "\u{feff} "))
+  expect not is_spacing(each(".", " - ", "😡\n", "\u{feff}a"))
+}

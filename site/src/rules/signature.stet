@@ -32,7 +32,7 @@ pub fn strip(text: Str, name: Str, neighborhood: Str) -> Str {
 }
 
 // Whether the text from `start` on is the sender's name and address, and nothing else.
-spec fn is_signature(text: Str, start: Int, name: Str, neighborhood: Str) -> Bool {
+pub spec fn is_signature(text: Str, start: Int, name: Str, neighborhood: Str) -> Bool {
   any lines in 0..=most_address_lines {
     any end in 0..=text.size {
       text.slice(0, end) is some(signed)
@@ -133,6 +133,7 @@ fn key(name: Str) -> Text { unicode.name_key(unicode.words(name).join("")) }
 
 fn without_stop(text: Str) -> Str {
   claim text.starts_with(result)
+  claim ["", ".", ","].any(stop => result + stop == trim_end(text))
 
   trimmed = trim_end(text)
   trimmed.strip_suffix(".") else trimmed.trim_suffix(",")

@@ -54,6 +54,9 @@ pub fn Study.new(submissions: [Submission]) -> Study {
     result.letters[row].passages == passages.mark(submissions[row], form)
   }
 
+  // Repeats are folded together by the same body that was cut into passages.
+  claim every letter in result.letters { letter.body() == letter.submission.body() }
+
   claim counts_each_sender_once(result, submissions)
   claim counts_each_wording_once(result, submissions)
 
@@ -175,6 +178,7 @@ pub fn Study.rows(self, filters: Filters) -> List<Int> {
 pub fn Letter.has_own_words(self) -> Bool { @passages.any(passage => passage.is_personal()) }
 
 // Returns the submission's body, without searching for its signature again.
+// `Study.new` claims that it's the same.
 pub fn Letter.body(self) -> Str {
   signature =
     @passages.last_where(passage => passage.role == :signature) else return @submission.text

@@ -1,6 +1,7 @@
 // One response to the consultation, as it arrived.
 import time
 import unicode
+import ./sentences
 import ./signature
 import ./words
 
@@ -43,8 +44,17 @@ pub fn Submission.wording(self) -> Wording { Wording { stance: @stance, key: wor
 // Returns the letter without its signature, since signing a form letter doesn't make it a new text.
 pub fn Submission.body(self) -> Str {
   claim @text.starts_with(result)
+  claim result == @text or @has_signature_at(result.size)
 
   signature.strip(@text, @name, @neighborhood)
+}
+
+// Whether the letter has something before `start`, and from there on only its sender's name and
+// address.
+pub spec fn Submission.has_signature_at(self, start: Int) -> Bool {
+  @text.slice(0, start) is some(before)
+    and not sentences.is_spacing(before)
+    and signature.is_signature(@text, start, @name, @neighborhood)
 }
 
 // Returns a number that's greater for a submission that arrived later, or none if it has no date.
