@@ -4,6 +4,7 @@ import ./form_letter
 import ./passages { Passage }
 import ./sentences { trim_end }
 import ./study { Letter, Study }
+import ./submission { Stance }
 import ./words
 
 // Campaigns are twins if this percentage of their phrases is the same.
@@ -13,6 +14,9 @@ const least_likeness_of_twins = 50
 pub type Focus = everything | additions | changes | rewrites_of(Int)
 
 pub fn Focus.includes(self, passage: Passage) -> Bool {
+  claim if result { passage.is_personal() }
+  claim if self == :everything and passage.is_personal() { result }
+
   match self {
     :everything => passage.is_personal()
     :additions => passage.role == :added
@@ -36,16 +40,80 @@ pub data Remark { key row: Int, times_sent: Int }
 
 // Returns the letters that have something to quote, with the newest first.
 pub fn remarks(study: Study, rows: [Int], focus: Focus) -> List<Remark> {
+  require every row in rows { 0 <= row < study.letters.size }
+  spec wanted = rows.filter(row => has_quote(study.letters[row], focus))
+
+  // Every letter with something to quote is listed, itself or as a repeat of one that is.
+  claim every row in wanted {
+    any remark in result { are_repeats(study, row, remark.row) }
+  }
+
+  // No other letter is listed, and none is listed twice.
+  claim every remark in result { wanted.has(remark.row) }
+  claim every later in 0..result.size {
+    every earlier in 0..later {
+      not are_repeats(study, result[earlier].row, result[later].row)
+    }
+  }
+
+  claim every remark in result {
+    remark.times_sent == wanted.count(row => are_repeats(study, row, remark.row))
+  }
+
   quoted = rows.filter(row => study.letters[row].passages.any(passage => focus.includes(passage)))
+  prove quoted == wanted
   newest_first = quoted
     .sorted_by(row => (study.letters[row].submission.seconds() else Int.min_value(), row))
     .reversed()
-  repeats = newest_first.group_by(row => {
-    letter = study.letters[row]
-    (letter.person_speaker, letter.submission.stance, Text(trim_end(letter.body())))
-  })
+  prove is_permutation(newest_first, wanted)
+  fold_repeats(study, newest_first)
+}
+
+// Of the letters that repeat one another, the first in `rows` stands for all.
+fn fold_repeats(study: Study, rows: [Int]) -> List<Remark> {
+  require every row in rows { 0 <= row < study.letters.size }
+  claim every remark in result { rows.has(remark.row) }
+  claim every row in rows {
+    any remark in result { are_repeats(study, row, remark.row) }
+  }
+
+  claim every later in 0..result.size {
+    every earlier in 0..later {
+      not are_repeats(study, result[earlier].row, result[later].row)
+    }
+  }
+
+  claim every remark in result {
+    remark.times_sent == rows.count(row => are_repeats(study, row, remark.row))
+  }
+
+  repeats = rows.group_by(row => repeat_key(study.letters[row]))
+  prove every key, same in repeats {
+    same.size > 0 and rows.has(same[0]) and repeat_key(study.letters[same[0]]) == key
+  }
+
+  prove every _, same in repeats {
+    same.size == rows.count(row => are_repeats(study, row, same[0]))
+  }
 
   repeats.map((_, same) => Remark { row: same[0], times_sent: same.size })
+}
+
+fn repeat_key(letter: Letter) -> (Int, Stance, Text) {
+  (letter.person_speaker, letter.submission.stance, Text(trim_end(letter.body())))
+}
+
+spec fn has_quote(letter: Letter, focus: Focus) -> Bool {
+  any passage in letter.passages { focus.includes(passage) }
+}
+
+// Whether one person sent both, with one stance and the same characters before any signature.
+spec fn are_repeats(study: Study, row: Int, other: Int) -> Bool {
+  study.letters.get(row) is some(a)
+    and study.letters.get(other) is some(b)
+    and a.person_speaker == b.person_speaker
+    and a.submission.stance == b.submission.stance
+    and trim_end(a.body()) == trim_end(b.body())
 }
 
 // What became of one sentence of the common wording, in a number of letters.

@@ -1,4 +1,6 @@
+import time
 import ./submission { Submission }
+import ./tally { Filters }
 
 const form =
   "Keep the old trees. They give shade to the whole street. Birds nest in them each year."
@@ -27,4 +29,72 @@ test "a letter that was sent again with another signature is still quoted once" 
   study = Study(endings.map(it => Submission { name: "Ann Lee", stance: :oppose, text: "No.{it}" }))
   expect remarks(study, [0, 1, 2, 3], :everything)
     == [Remark { row: 3, times_sent: 1 }, Remark { row: 2, times_sent: 3 }]
+}
+
+type Sender = ann | bo | cy
+
+// What a sender did with the form letter, and the sentence that has to be quoted for it.
+table Draft | from: Str                        | to: Str          | quote: Str {
+  plain     | "year."                          | "year."          | ""
+  shouted   | "trees."                         | "TREES!"         | ""
+  shortened | " Birds nest in them each year." | ""               | ""
+  added     | "year."                          | "year. I am 91." | "I am 91."
+  stressed  | "year."                          | "year. I AM 91!" | "I AM 91!"
+  changed   | "old"                            | "oak"            | "Keep the oak trees."
+}
+
+table Day | written: Str {
+  undated | ""
+  first   | "2026-03-01"
+  second  | "2026-03-02"
+  last    | "9999-12-31"
+}
+
+data Sent { sender: Sender, is_for: Bool, draft: Draft, day: Day }
+type Post = List<Sent> where it.size <= 12
+
+// Thirty others send the form unchanged, after these letters, so it stays the common wording.
+fn study_with(post: [Sent]) -> Study {
+  letters = post.map(sent => Submission {
+    email: "{sent.sender.name}@example.org",
+    date: time.Date.parse(sent.day.written),
+    stance: if sent.is_for { :support } else { :oppose },
+    text: form.replace(sent.draft.from, sent.draft.to),
+  })
+
+  stances: List<Stance> = [:support, :oppose]
+  Study(letters + List.filled_by(30, at => Submission { stance: stances[at % 2], text: form }))
+}
+
+test "the list has each sender's own words once, newest first" (post: Post) {
+  var expected = List<Remark>(), listed = List<Sent>()
+  for day in reverse Day.all {
+    for row, sent in reverse post {
+      if sent.day != day or sent.draft.quote == "" { continue }
+      undated = Sent { ..sent, day: :undated }
+      if listed.has(undated) { continue }
+      listed.push(undated)
+      times_sent = post.count(other => Sent { ..other, day: :undated } == undated)
+      expected.push(Remark { row, times_sent })
+    }
+  }
+
+  study = study_with(post)
+  expect remarks(study, study.rows(Filters {}), :everything) == expected
+  for row, sent in post {
+    expect quotes(study.letters[row], :everything).map(it => copy it.text).join("|")
+      == sent.draft.quote
+  }
+}
+
+test "the figures beside the common wording count every letter once" (post: Post) {
+  study = study_with(post)
+  rows = List.filled_by(post.size, row => row)
+  changed = post.count(sent => sent.draft == :changed)
+  shortened = post.count(sent => sent.draft == :shortened)
+  personal = post.count(sent => sent.draft.quote != "")
+  expect fate(study, rows, 0) == Fate { kept: post.size - changed, changed, left_out: 0 }
+  expect fate(study, rows, 2)
+    == Fate { kept: post.size - shortened, changed: 0, left_out: shortened }
+  expect makeup(study, rows) == Makeup { plain: post.size - personal, personal, single: 0 }
 }

@@ -166,6 +166,8 @@ pub fn Study.rows(self, filters: Filters) -> List<Int> {
     if filters.admits(@entries[row]) { result.has(row) }
   }
 
+  claim every at in 1..result.size { result[at - 1] < result[at] }
+
   var rows = List<Int>()
   for row, entry in @entries {
     if filters.admits(entry) { rows.push(row) }
