@@ -30,6 +30,17 @@ test "a campaign shows its common wording, and what became of each sentence" {
   expect tab.texts(css(".original")) == ["In place of “Not everyone can ride a bike.”"]
 }
 
+test "a changed sentence is drawn as it was written, with none of the words that it replaced" {
+  changed = "The SHOPS depend on cyclists, who <b>ride</b> here?!"
+  letter = fixture.form.replace("The shops depend on people who drive here.", changed)
+  var file = "stance,comment\n" + "no,{fixture.form}\n".repeat(3)
+  file.add("no,\"{letter}\"")
+  tab = open_ten_letters()
+  open_file(tab, "changed.csv", file)
+  expect quoted(tab) == [changed]
+  expect tab.texts(css(".original")) == ["In place of “The shops depend on people who drive here.”"]
+}
+
 test "the quotations can be narrowed, and that's forgotten with the campaign" {
   tab = open_ten_letters()
   tab.click("Campaign 1")

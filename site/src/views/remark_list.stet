@@ -1,8 +1,8 @@
 // The sentences that senders wrote themselves, quoted exactly.
-import diff
 import ../dashboard
 import ../rules/passages { Passage }
 import ../rules/reading { Focus, Remark }
+import ../rules/rewrite
 import ./marks { StanceTag }
 
 const tabs: List<(Focus, Text)> = [
@@ -92,9 +92,8 @@ view Quote(quote: Passage, group: Int) {
   if quote.role is :changed(at) {
     original = dashboard.study.campaigns[group].form[at].text
     <blockquote class="written">
-      for index, part in diff.words(original, quote.text) key index {
-        if part.kind == :added { <mark>{part.text}</mark> }
-        if part.kind == :same { {part.text} }
+      for index, part in rewrite.parts(quote.text, original) key index {
+        if part.is_new { <mark>{part.text}</mark> } else { {part.text} }
       }
     </blockquote>
     <p class="original">"In place of “{original}”"</p>
