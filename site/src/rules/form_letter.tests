@@ -1,7 +1,11 @@
 fn from(email: Str, text: Str) -> Submission { Submission { email, stance: :oppose, text } }
 
+fn form_of(letters: [Submission]) -> List<Sentence> {
+  recover(letters, List.filled_by(letters.size, row => row))
+}
+
 fn common(texts: [Text]) -> List<Text> {
-  recover(texts.map(text => from("", text))).map(sentence => copy sentence.text)
+  form_of(texts.map(text => from("", text))).map(sentence => copy sentence.text)
 }
 
 test "the wording is recovered even though nobody sent it unchanged" {
@@ -25,11 +29,24 @@ test "half of the senders isn't enough" {
 test "one person's sentence isn't common, however often they send it" {
   repeats = List.filled(20, from("ann@example.org", "Keep the trees. I planted them."))
   others: List<Submission> = [from("", "Keep the trees."), from("", "Keep the trees.")]
-  expect recover(repeats + others).map(sentence => copy sentence.text) == ["Keep the trees."]
+  expect form_of(repeats + others).map(sentence => copy sentence.text) == ["Keep the trees."]
+}
+
+test "a person who used a sentence in any of their letters counts for it, and an outsider doesn't" {
+  sent: List<Submission> = [
+    from("", "Wait. Now."),
+    from("ann@example.org", "Stop. Now."),
+    from("ann@example.org", "Stop."),
+    from("ANN@example.org", "Stop. Wait. Wait."),
+    from("", "Stop. Now."),
+    from("", "Stop."),
+  ]
+  expect recover(sent, [1, 2, 3, 4, 5]).map(sentence => copy sentence.text) == ["Stop.", "Now."]
+  expect recover(sent, []).is_empty()
 }
 
 test "a campaign is called by its first sentence after the greeting" {
-  expect headline(recover([from("", "Dear Council\nKeep the trees. Please.")])) == "Keep the trees."
-  expect headline(recover([from("", "Dear Council,")])) == "Dear Council,"
+  expect headline(form_of([from("", "Dear Council\nKeep the trees. Please.")])) == "Keep the trees."
+  expect headline(form_of([from("", "Dear Council,")])) == "Dear Council,"
   expect headline([]) is none
 }

@@ -49,6 +49,7 @@ pub fn Grouping.members(self, campaign: Int?) -> List<Int> {
   }
 
   claim every at in 1..result.size { result[at - 1] < result[at] }
+  claim result == range_list(0, @submissions.size).filter(row => @campaign_of[row] == campaign)
 
   var rows = List<Int>()
   for row, home in @campaign_of {

@@ -1,6 +1,6 @@
 fn form() -> List<Sentence> {
   text = "Keep the trees. They give shade to the whole street. Birds nest there."
-  form_letter.recover([Submission { stance: :oppose, text }])
+  form_letter.recover([Submission { stance: :oppose, text }], [0])
 }
 
 fn marked(text: Str, name: Str = "") -> List<Passage> {

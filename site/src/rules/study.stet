@@ -57,6 +57,11 @@ pub fn Study.new(submissions: [Submission]) -> Study {
   // Repeats are folded together by the same body that was cut into passages.
   claim every letter in result.letters { letter.body() == letter.submission.body() }
 
+  // A campaign's common wording is the sentences that most of its own senders used.
+  claim every group, campaign in result.campaigns {
+    form_letter.is_common_wording(campaign.form, submissions, members(result.entries, group))
+  }
+
   claim counts_each_sender_once(result, submissions)
   claim counts_each_wording_once(result, submissions)
 
@@ -83,6 +88,10 @@ pub fn Study.new(submissions: [Submission]) -> Study {
   })
 
   Study { letters, entries, campaigns, neighborhoods, calendar }
+}
+
+spec fn members(entries: [Entry], group: Int) -> [Int] {
+  range_list(0, entries.size).filter(row => entries[row].group == group)
 }
 
 // Every sender is counted as a person, and none is counted twice.
@@ -118,9 +127,14 @@ spec fn counts_each_wording_once(study: Study, sent: [Submission]) -> Bool {
 
 fn campaign_at(grouping: Grouping, at: Int) -> Campaign {
   claim result.stance == grouping.stances[at]
+  claim form_letter.is_common_wording(
+    result.form,
+    grouping.submissions,
+    range_list(0, grouping.submissions.size).filter(row => grouping.campaign_of[row] == at),
+  )
 
-  letters = grouping.members(at).map(row => copy grouping.submissions[row])
-  Campaign { stance: grouping.stances[at], form: form_letter.recover(letters) }
+  form = form_letter.recover(grouping.submissions, grouping.members(at))
+  Campaign { stance: grouping.stances[at], form }
 }
 
 fn form_of(campaigns: [Campaign], campaign: Int?) -> [Sentence] {
