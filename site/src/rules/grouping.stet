@@ -26,6 +26,17 @@ pub fn Grouping.new(take submissions: List<Submission>, proposals: [Proposal]) -
   claim identical(result.submissions, old submissions)
   claim result.stances.size == proposals.size
 
+  // A submission stands alone just if no campaign of its stance asks for it.
+  claim every row, home in result.campaign_of {
+    if home is some(campaign) {
+      proposals[campaign].rows.has(row)
+    } else {
+      every proposal in proposals {
+        not (proposal.stance == result.submissions[row].stance and proposal.rows.has(row))
+      }
+    }
+  }
+
   var campaign_of = List<Int?>.filled(submissions.size, none)
   for campaign, proposal in proposals {
     for row in proposal.rows {
@@ -49,7 +60,7 @@ pub fn Grouping.members(self, campaign: Int?) -> List<Int> {
   }
 
   claim every at in 1..result.size { result[at - 1] < result[at] }
-  claim result == range_list(0, @submissions.size).filter(row => @campaign_of[row] == campaign)
+  claim result == @rows_in(campaign)
 
   var rows = List<Int>()
   for row, home in @campaign_of {
@@ -57,6 +68,11 @@ pub fn Grouping.members(self, campaign: Int?) -> List<Int> {
   }
 
   rows
+}
+
+// This is `members`, for claims.
+pub spec fn Grouping.rows_in(self, campaign: Int?) -> [Int] {
+  range_list(0, @submissions.size).filter(row => @campaign_of[row] == campaign)
 }
 
 // Every submission belongs to exactly one campaign or stands alone.

@@ -7,6 +7,8 @@ import ./grouping { Grouping, Proposal }
 import ./submission { Person, Stance, Submission, Wording }
 import ./words
 
+part proofs/matching
+
 // It takes this many different people to make a campaign.
 pub const fewest_senders = 3
 
@@ -20,21 +22,111 @@ data Variant { phrases: Set<Text>, rows: List<Int> = [], senders: Set<Person> = 
 // Groups the submissions into campaigns, with the largest first.
 pub fn group(take submissions: List<Submission>) -> Grouping {
   claim identical(result.submissions, old submissions)
+  claim every campaign in 0..result.stances.size {
+    has_three_senders(result.submissions, result.rows_in(campaign))
+  }
 
-  var proposals = List<Proposal>()
-  for stance in Stance.all {
-    for rows in find_campaigns(variants_of(submissions, stance)) {
-      proposals.push(Proposal { stance, rows })
+  // Letters with one wording are all in one campaign, or all stand alone.
+  claim every a, first in result.submissions {
+    every b, second in result.submissions {
+      if first.wording() returns this and second.wording() returns that and this == that {
+        result.campaign_of[a] == result.campaign_of[b]
+      }
     }
   }
 
+  var proposals = List<Proposal>()
+  for done, stance in Stance.all {
+    invariant every proposal in proposals {
+      is_sound(proposal, submissions) and Int(proposal.stance) < done
+    }
+
+    invariant are_apart(proposals)
+
+    proposals.extend(propose(submissions, stance))
+  }
+
   proposals.sort_by(proposal => -proposal.rows.size)
-  Grouping(submissions, proposals)
+  prove every proposal in proposals { is_sound(proposal, submissions) }
+  prove are_apart(proposals)
+  grouping = Grouping(submissions, proposals)
+  prove every campaign, proposal in proposals {
+    every row in proposal.rows { grouping.campaign_of[row] == campaign }
+  }
+
+  proof granting_keeps_rules(grouping, proposals)
+  grouping
+}
+
+// The number is written out, so that the claim doesn't follow a slip in `fewest_senders`.
+pub spec fn has_three_senders(sent: [Submission], rows: [Int]) -> Bool {
+  any senders: Set<Person> { senders.size >= 3 and are_among_senders(senders, sent, rows) }
+}
+
+spec fn are_among_senders(people: Set<Person>, sent: [Submission], rows: [Int]) -> Bool {
+  opaque
+
+  every person in people {
+    any row in rows {
+      sent.get(row) is some(letter) and letter.person(row) == person
+    }
+  }
+}
+
+fn propose(submissions: [Submission], stance: Stance) -> List<Proposal> {
+  claim every proposal in result {
+    proposal.stance == stance and is_sound(proposal, submissions)
+  }
+
+  claim are_apart(result)
+
+  variants = variants_of(submissions, stance)
+  campaigns = find_campaigns(variants)
+  proposals = campaigns.map(followers => Proposal { stance, rows: rows_of(variants, followers) })
+  prove every at, proposal in proposals { has_three_senders(submissions, proposal.rows) } by {
+    followers_are_senders(submissions, variants, campaigns[at], proposal.rows)
+  }
+
+  proposals
+}
+
+fn rows_of(variants: [Variant], followers: [Int]) -> List<Int> {
+  claim every row: Int {
+    result.has(row)
+      == any at in followers { variants.get(at) is some(variant) and variant.rows.has(row) }
+  }
+
+  followers.flat_map(at => copy variants[at].rows)
 }
 
 fn variants_of(submissions: [Submission], stance: Stance) -> List<Variant> {
+  claim every variant in result {
+    is_whole(variant.rows, stance, submissions)
+      and are_among_senders(variant.senders, submissions, variant.rows)
+  }
+
+  claim every a, first in result {
+    every b, second in result { a == b or have_no_overlap(first.rows, second.rows) }
+  }
+
   var variants = Map<Wording, Variant>()
   for row, submission in submissions {
+    invariant every wording, variant in variants {
+      every it in variant.rows {
+        0 <= it < row and submissions[it].stance == stance and submissions[it].wording() == wording
+      }
+    }
+
+    invariant every done in 0..row {
+      if submissions[done].stance == stance {
+        variants.get(submissions[done].wording()) is some(variant) and variant.rows.has(done)
+      }
+    }
+
+    invariant every _, variant in variants {
+      are_among_senders(variant.senders, submissions, variant.rows)
+    }
+
     if submission.stance != stance { continue }
     wording = submission.wording()
     if not variants.has(wording) {
@@ -48,18 +140,54 @@ fn variants_of(submissions: [Submission], stance: Stance) -> List<Variant> {
   variants.values()
 }
 
-// Returns the rows of each campaign.
+// Returns the variants in each campaign.
 fn find_campaigns(variants: [Variant]) -> List<List<Int>> {
-  candidates = choose_patterns(variants)
-
-  // A pattern that too few people follow is dropped, and its letters get another chance to match.
-  var patterns = Patterns {}
-  for at, followers in candidates.followers(variants) {
-    senders = Set.of(followers.flat_map(follower => variants[follower].senders.keys()))
-    if senders.size >= fewest_senders { patterns.add(candidates.phrases[at]) }
+  claim every followers in result { has_enough_senders(variants, followers) }
+  claim every followers in result {
+    every at in followers { 0 <= at < variants.size }
   }
 
-  patterns.followers(variants).map(followers => followers.flat_map(at => copy variants[at].rows))
+  claim are_disjoint(result)
+
+  candidates = choose_patterns(variants)
+  following = candidates.followers(variants)
+
+  // A pattern that too few people follow is dropped, and its letters get another chance to match.
+  var patterns = Patterns {}, campaigns = List<List<Int>>()
+  for at, followers in following {
+    invariant are_disjoint(campaigns)
+    invariant every campaign in campaigns {
+      every later in at..following.size { have_no_overlap(campaign, following[later]) }
+    }
+
+    if senders_of(variants, followers).size < fewest_senders { continue }
+    patterns.add(candidates.phrases[at])
+    campaigns.push(followers)
+  }
+
+  place_strays(edit campaigns, patterns, variants)
+  campaigns
+}
+
+// Adds each variant that isn't in a campaign to the one that it matches best, if there's any.
+fn place_strays(edit campaigns: List<List<Int>>, patterns: Patterns, variants: [Variant]) {
+  proved require are_disjoint(campaigns)
+  claim are_disjoint(campaigns) and have_grown(old campaigns, campaigns, variants.size)
+
+  placed = Set.of(campaigns.flat_map(followers => copy followers))
+  for at, variant in variants {
+    invariant are_disjoint(campaigns) and have_grown(old campaigns, campaigns, at)
+
+    if not placed.has(at) and patterns.best_match(variant.phrases) is some(campaign) {
+      campaigns[campaign].push(at)
+    }
+  }
+}
+
+fn senders_of(variants: [Variant], followers: [Int]) -> Set<Person> {
+  claim every person in result { follows(person, variants, followers) }
+
+  Set.of(followers.flat_map(follower => variants[follower].senders.keys()))
 }
 
 fn choose_patterns(variants: [Variant]) -> Patterns {
@@ -115,6 +243,12 @@ fn Patterns.best_match(self, letter: Set<Text>) -> Int? {
 
 // Returns, for each pattern, the variants that match it best.
 fn Patterns.followers(self, variants: [Variant]) -> List<List<Int>> {
+  claim every followers in result {
+    every at in followers { 0 <= at < variants.size }
+  }
+
+  claim are_disjoint(result)
+
   var found = List.filled(@phrases.size, List<Int>())
   for at, variant in variants {
     if @best_match(variant.phrases) is some(pattern) { found[pattern].push(at) }

@@ -70,6 +70,16 @@ test "a letter that matches two campaigns joins the one that it shares more with
   expect homes([rival, rival, rival, form, form, form, "{rival} {form}"]) == [1, 1, 1, 0, 0, 0, 0]
 }
 
+test "a letter that best matches what only two people sent still joins a campaign that it matches" {
+  essay = List.filled_by(60, i => "word{i}").join(" ")
+  sent = letters([form, form, form]) + [
+    Submission { email: "ann@example.org", stance: :oppose, text: essay },
+    Submission { email: "ann@example.org", stance: :oppose, text: "{essay} Again." },
+    Submission { email: "bo@example.org", stance: :oppose, text: "{form} {essay}" },
+  ]
+  expect group(sent).campaign_of == [0, 0, 0, none, none, 0]
+}
+
 test "blank letters stand alone" { expect homes(["", " ", "", ""]) == [none, none, none, none] }
 
 data Sent { sender: u8, stance: Stance, parts: List<u8> }

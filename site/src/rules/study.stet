@@ -42,6 +42,17 @@ pub fn Study.new(submissions: [Submission]) -> Study {
     entry.group == result.singles() or result.campaigns.get(entry.group)?.stance == entry.stance
   }
 
+  // A campaign has at least three people, and one wording has one home.
+  claim every group in 0..result.campaigns.size {
+    matching.has_three_senders(submissions, members(result.entries, group))
+  }
+
+  claim every a, first in submissions {
+    every b, second in submissions {
+      if first.wording() == second.wording() { result.entries[a].group == result.entries[b].group }
+    }
+  }
+
   // What the page quotes from is the letter exactly as it was written.
   claim every letter in result.letters {
     letter.passages.flat_map(passage => passage.text.bytes) == letter.submission.text.bytes
@@ -127,11 +138,7 @@ spec fn counts_each_wording_once(study: Study, sent: [Submission]) -> Bool {
 
 fn campaign_at(grouping: Grouping, at: Int) -> Campaign {
   claim result.stance == grouping.stances[at]
-  claim form_letter.is_common_wording(
-    result.form,
-    grouping.submissions,
-    range_list(0, grouping.submissions.size).filter(row => grouping.campaign_of[row] == at),
-  )
+  claim form_letter.is_common_wording(result.form, grouping.submissions, grouping.rows_in(at))
 
   form = form_letter.recover(grouping.submissions, grouping.members(at))
   Campaign { stance: grouping.stances[at], form }
