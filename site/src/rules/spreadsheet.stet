@@ -23,20 +23,43 @@ pub table Column | headings: Str {
   date           | "date, received, submitted, timestamp"
 }
 
+const needed_columns = [Column.text, Column.stance]
+
 // `unread_dates` is how many rows had a date that couldn't be read. They're kept, as undated.
 pub data Sheet { submissions: List<Submission> = [], unread_dates: Int = 0 }
 
+// The csv package reads rows of up to this many cells, which is the most that a size can be.
+const any_number_of_cells = 1 << 56
+
+data Row { number: Int, cells: List<Text> }
+
 pub fn read(file: Str) -> Sheet fails Problem {
-  rows = rows_of(file)
-  (_, headings) = rows.first() else fail Problem.no_rows
+  // Only a row with nothing in it is passed over.
+  claim if succeeds {
+    rows_of(file) returns rows and is_sheet_of(result, filled(rows))
+  }
+
+  // A file is refused only for a fault of its own.
+  claim if rows_of(file) returns rows and is_readable(filled(rows)) { never fails }
+
+  var rows = rows_of(file)
+  spec all = rows
+  rows.retain(row => not row.cells.all(cell => cell.is_blank()))
+  prove identical(rows, filled(all))
+  headings = rows.first()?.cells else fail Problem.no_rows
   places = Column.all.map(column => place_of(column, headings))
-  for column in [Column.text, Column.stance] {
+  for column in needed_columns {
     if places[Int(column)] is none { fail Problem.no_column(column) }
   }
 
   if rows.size == 1 { fail Problem.no_rows }
   var sheet = Sheet {}
-  for (number, cells) in rows[1..] {
+  for at, Row { number, cells } in rows[1..] {
+    invariant sheet.submissions.size == at
+    invariant every done, submission in sheet.submissions {
+      is_read_from(submission, headings, rows[done + 1].cells)
+    }
+
     // A comma outside quotes would otherwise cut a comment short.
     if not cells[min(headings.size, cells.size)..].all(cell => cell.is_blank()) {
       fail Problem.extra_cells(number)
@@ -48,15 +71,85 @@ pub fn read(file: Str) -> Sheet fails Problem {
   sheet
 }
 
-// Returns each row that has anything in it, with its number.
-fn rows_of(file: Str) -> List<(Int, List<Text>)> fails Problem {
-  var reader = csv.reader(file, csv.guess_separator(file))
-  var rows = List<(Int, List<Text>)>()
+// Whether each row under the headings became one submission, in the same order.
+spec fn is_sheet_of(sheet: Sheet, rows: [Row]) -> Bool {
+  sheet.submissions.size == rows.size - 1 and every at, submission in sheet.submissions {
+    is_read_from(submission, rows[0].cells, rows[at + 1].cells)
+  }
+}
+
+spec fn is_read_from(submission: Submission, headings: [Text], cells: [Text]) -> Bool {
+  submission.text == cell_in(:text, headings, cells)
+    and submission.name == cell_in(:sender, headings, cells)
+    and submission.email == cell_in(:email, headings, cells)
+    and submission.neighborhood == cell_in(:neighborhood, headings, cells)
+    and submission.stance == stance_from(cell_in(:stance, headings, cells))
+    and fits(headings, cells)
+}
+
+spec fn is_readable(rows: [Row]) -> Bool {
+  rows.size > 1
+    and place_of(:text, rows[0].cells) is not none
+    and place_of(:stance, rows[0].cells) is not none
+    and every at in 1..rows.size {
+      fits(rows[0].cells, rows[at].cells)
+        and stance_from(cell_in(:stance, rows[0].cells, rows[at].cells)) is not none
+    }
+}
+
+spec fn cell_in(column: Column, headings: [Text], cells: [Text]) -> Str {
+  if place_of(column, headings) is some(at) and 0 <= at < cells.size { cells[at] } else { "" }
+}
+
+spec fn fits(headings: [Text], cells: [Text]) -> Bool {
+  every at in headings.size..cells.size { cells[at].is_blank() }
+}
+
+spec fn filled(rows: [Row]) -> [Row] {
+  rows.filter(row => any cell in row.cells { not cell.is_blank() })
+}
+
+fn rows_of(file: Str) -> List<Row> fails Problem {
+  // These are the csv package's definitions of a CSV file, and of the cells in it.
+  spec content = csv.without_bom(file, true)
+  spec table = csv.table_of(content, separator_of(file))
+  claim if succeeds { csv.has_same_cells(result.map(row => row.cells), table) }
+  claim if csv.is_table(content, separator_of(file), any_number_of_cells) { never fails }
+
+  var reader = csv.reader(file, separator_of(file))
+  var rows = List<Row>()
   while reader.next() catch error { fail Problem.not_csv(error.line) } {
-    if not reader.row.all(cell => cell.is_blank()) { rows.push((reader.row_number, reader.row)) }
+    invariant not reader.has_failed()
+      and reader.names.size == 0
+      and reader.max_cells == any_number_of_cells
+    invariant rows.size <= table.size
+      and csv.has_same_cells(rows.map(row => row.cells), table[..rows.size])
+    invariant table[rows.size..] == csv.table_of(reader.remaining(), reader.separator_byte())
+    invariant if csv.is_table(content, separator_of(file), any_number_of_cells) {
+      csv.is_table(reader.remaining(), reader.separator_byte(), any_number_of_cells)
+    }
+
+    rows.push(Row { number: reader.row_number, cells: reader.row })
   }
 
   rows
+}
+
+// Punctuation in the comments can mislead a guess, so the headings have the last word.
+fn separator_of(file: Str) -> csv.Separator {
+  guess = csv.guess_separator(file)
+  choices: List<csv.Separator> = [guess, ',', ';', '\t', '|']
+  choices.first_where(separator => has_needed_columns(file, separator)) else guess
+}
+
+fn has_needed_columns(file: Str, separator: csv.Separator) -> Bool {
+  var reader = csv.reader(file, separator)
+  while reader.next() catch _ { return false } {
+    if reader.row.all(cell => cell.is_blank()) { continue }
+    return needed_columns.all(column => place_of(column, reader.row) is not none)
+  }
+
+  false
 }
 
 fn place_of(column: Column, headings: [Text]) -> Int? {

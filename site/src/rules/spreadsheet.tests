@@ -39,3 +39,71 @@ test "every comment is read exactly as it was written" (comments: List<Text>) {
   for comment in comments + ["The last one"] { writer.write_row(["oppose", comment]) }
   expect read(writer.take_text()).submissions.map(it => copy it.text) == comments + ["The last one"]
 }
+
+test "every word for a stance is read as that stance, and never as its opposite" {
+  (stance, spellings) = each(
+    (Stance.support, "Support|supports|FOR|Yes!|agree|Strongly agree|in favor|In favour"),
+    (Stance.oppose, "Oppose|opposes|opposed|AGAINST|No.|disagree|Strongly disagree|object"),
+    (Stance.mixed, "Mixed|neutral|unsure|Not sure|undecided"),
+    (Stance.unstated, "| |Not stated|unstated|N/A"),
+  )
+  for written in spellings.split('|') {
+    expect read("comment,stance\nHello,{written}").submissions[0].stance == stance
+  }
+}
+
+test "a stance that only has a known word in it is refused" {
+  written = each("not for", "no objection", "for and against", "don't agree", "yes 👎", "?")
+  expect read("comment,stance\nHello,{written}") fails Problem.unknown_stance(2, _)
+}
+
+test "each refusal says what to mend" {
+  expect Problem.no_column(:text).explain() == "Its first row needs a column headed “comment”."
+  expect Problem.not_csv(7).explain().starts_with("Line 7 isn't valid CSV.")
+  expect Problem.extra_cells(3).explain().starts_with("Row 3 has more cells")
+}
+
+test "commas in a file that's separated by semicolons don't get it refused" {
+  file = "Stance;Comment;Name;Email;Ward\nmixed;,;;;\nfor;;\",\n\";\",\n\";\",;\"\nmixed;,;;;\n"
+  expect csv.guess_separator(file) == ','
+  expect read(each("", ";;\n") + file).submissions.map(it => copy it.text) == [",", "", ","]
+}
+
+// The claims take `place_of` and `separator_of` on trust, so this tries those.
+table Scrap | text: Str {
+  word      | "Trees"
+  space     | " "
+  comma     | ","
+  semicolon | ";"
+  tab       | "\t"
+  bar       | "|"
+  quote     | "\""
+  new_line  | "\r\n"
+}
+
+type Cell = List<Scrap> where it.size <= 6
+
+data Typed { name: Cell, email: Cell, neighborhood: Cell, stance: Stance, comment: Cell }
+
+fn spelled(cell: [Scrap]) -> Text { cell.map(scrap => Text(scrap.text)).join("") }
+
+test "every row comes back as it was typed, whatever the separator and the order of the columns" (
+  first: Typed,
+  others: List<Typed>,
+  shift: u8,
+) {
+  sent = ([first] + others + [first]).map(typed => Submission {
+    name: spelled(typed.name),
+    email: spelled(typed.email),
+    neighborhood: spelled(typed.neighborhood),
+    stance: typed.stance,
+    text: spelled(typed.comment),
+  })
+
+  headings: List<Text> = ["Name", "Email", "Neighborhood", "Stance", "Comment", "Message"]
+  rows =
+    sent.map(it => [it.name, it.email, it.neighborhood, it.stance.label, it.text, "Ignored"].list())
+  var writer = csv.Writer.for_programs(each(',', ';', '\t'))
+  for row in [headings] + rows { writer.write_row(row[shift % 6..] + row[..shift % 6]) }
+  expect read(writer.take_text()).submissions == sent
+}
