@@ -9,17 +9,58 @@ const headings: List<Text> = [
   "Counts as a person", "Counts as a text", "Added or changed",
 ]
 
+// Excel needs this to show accents.
+const byte_order_mark = "\u{feff}"
+
 pub fn write(study: Study, rows: [Int]) -> Text {
+  // The file has a line for each row of the table, which reads back as that row's cells once any
+  // marks against formulas are taken out.
+  claim result.strip_prefix(byte_order_mark) is some(file)
+    and csv.is_written_table(file, table_of(study, rows), ',', true)
+
   // This kind of writer stops a spreadsheet from running a stranger's comment as a formula.
   var writer = csv.Writer.for_people(',')
-  writer.write_row(headings)
-  for row in rows { writer.write_row(cells(study, row)) }
+  table = table_of(study, rows)
+  for at, line in table {
+    invariant writer.escapes_formulas() and writer.separator_byte() == ','
+    invariant csv.is_written_table(writer.pending_text(), table[..at], ',', true)
 
-  // Excel needs the byte-order mark to show accents.
-  "\u{feff}{writer.take_text()}"
+    spec before = writer.pending_text()
+    writer.write_row(line)
+    proof csv.written_table_grows(writer.pending_text(), before, table, at, writer)
+  }
+
+  "{byte_order_mark}{writer.take_text()}"
+}
+
+fn table_of(study: Study, rows: [Int]) -> List<List<Text>> {
+  // Under the headings, each submission that's asked for is there once, as it was sent.
+  claim result.size == rows.size + 1 and result[0] == headings
+  claim every line in result { line.size == headings.size }
+  claim every at, row in rows {
+    study.letters.get(row) is some(letter) and lists(result[at + 1], row, letter.submission)
+  }
+
+  [headings].list() + rows.map(row => cells(study, row))
+}
+
+spec fn lists(line: [Text], row: Int, sent: Submission) -> Bool {
+  has_cell(line, "Number", signed_decimal(row + 1))
+    and has_cell(line, "Name", sent.name)
+    and has_cell(line, "Email", sent.email)
+    and has_cell(line, "Neighborhood", sent.neighborhood)
+    and has_cell(line, "Stance", sent.stance.label)
+    and has_cell(line, "Comment", sent.text)
+}
+
+spec fn has_cell(line: [Text], heading: Str, value: [u8]) -> Bool {
+  any at in 0..min(line.size, headings.size) { headings[at] == heading and line[at].bytes == value }
 }
 
 fn cells(study: Study, row: Int) -> List<Text> {
+  claim result.size == headings.size
+  claim study.letters.get(row) is some(letter) and lists(result, row, letter.submission)
+
   letter = study.letters[row]
   entry = study.entries[row]
   sent = letter.submission

@@ -1,3 +1,4 @@
+import ../fixture
 import ../sample/sample
 import ./spreadsheet
 
@@ -13,4 +14,31 @@ test "a time of day is kept, and a comment can't run as a formula" {
   again = spreadsheet.read(write(Study(sheet.submissions), [0])).submissions[0]
   expect again.seconds() == sheet.submissions[0].seconds()
   expect again.text == "'=1+1"
+}
+
+test "a sign that could start a formula is marked inside a cell too, and the mark can be undone" {
+  text = "Two things:\n- trees\n- lights"
+  file = write(Study([Submission { stance: :support, text }]), [0])
+  comment = spreadsheet.read(file).submissions[0].text
+  expect comment == "Two things:\n'- trees\n'- lights" and csv.unescape_formula(comment) == text
+}
+
+test "each line says where its submission belongs, how it's counted and what it added" {
+  study = Study(spreadsheet.read(fixture.ten_letters()).submissions)
+  lines = csv.rows(write(study, [9, 0, 1, 3, 4, 6]), ',')
+  expect lines.map(line => "{line[0]}|{line[4]}|{line[7..].join("|")}") == [
+    "Number|Date|Campaign|Counts as a person|Counts as a text|Added or changed",
+    "10|||yes|yes|",
+    "1|2026-03-01|1|no|yes|",
+    "2|2026-03-01|1|yes|no|",
+    "4|2026-03-02|1|yes|yes|{fixture.change}",
+    "5|2026-03-04|1|no|no|",
+    "7|2026-03-03|2|yes|no|",
+  ]
+}
+
+test "a letter's additions are all in its line, one under another" {
+  sent = List.filled(4, Submission { stance: :oppose, text: fixture.form })
+    + [Submission { stance: :oppose, text: "I am 91. {fixture.form} I can't walk." }]
+  expect csv.rows(write(Study(sent), [4]), ',')[1][10] == "I am 91.\nI can't walk."
 }

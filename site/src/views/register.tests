@@ -80,6 +80,19 @@ test "the download has the rows that the filters and the search leave" {
   expect rows[1][7..] == ["1", "yes", "yes", fixture.addition]
 }
 
+test "the download has every submission once, whichever page of the table is showing" {
+  comments = List.filled_by(25, at => "Plan {at / 4} please")
+  tab = open_ten_letters()
+  open_file(tab, "many.csv", "stance,comment\n" + comments.map(it => "for,{it}\n").join(""))
+  tab.click("Count distinct texts")
+  tab.click("Next page")
+  expect column(tab, 1)[0] == "11"
+  tab.click("Download these")
+  rows = csv.rows(tab.downloads()[0].text(), ',')[1..].list()
+  expect rows.map(row => copy row[0]) == List.filled_by(25, at => "{at + 1}")
+  expect rows.map(row => copy row[6]) == comments
+}
+
 test "a signature isn't quoted, but the whole letter, the table and the download show it" {
   signed = "{form}\nDi Eze\n4 Elm Road\nDocks\nSpringfield, IL 62704"
   var file = "name,neighborhood,stance,comment\n"
