@@ -24,6 +24,11 @@ pub fn open_example() {
 pub action open_file(file: File) {
   restart if running
 
+  // What's studied is all that was read from the file.
+  claim before load(submissions, _) {
+    any spreadsheet.read(_) returned sheet { sheet.submissions == submissions }
+  }
+
   @problem = none
   name = Files.name(file)
   text = await Files.read_text(file) else {

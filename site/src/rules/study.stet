@@ -76,6 +76,15 @@ pub fn Study.new(submissions: [Submission]) -> Study {
   claim counts_each_sender_once(result, submissions)
   claim counts_each_wording_once(result, submissions)
 
+  // A person is charted at their latest submission, and a text at its first.
+  claim every letter in result.letters {
+    if letter.submission.seconds() is some(sent) {
+      submissions[letter.person_speaker].seconds() is some(latest)
+        and submissions[letter.text_speaker].seconds() is some(first)
+        and first <= sent <= latest
+    }
+  }
+
   grouping = matching.group(submissions)
   campaigns = List.filled_by(grouping.stances.size, at => campaign_at(grouping, at))
   people = voices.speakers_for_people(submissions)
@@ -177,6 +186,14 @@ pub fn Study.bins(self, dimension: Dimension) -> Int {
 }
 
 pub fn Study.bars(self, voice: Voice, filters: Filters, dimension: Dimension) -> List<Split> {
+  // Each bar is what the page would count if just that bar were chosen.
+  claim result.size == @bins(dimension)
+  claim every bin, bar in result {
+    every stance: Stance {
+      bar.of(stance) == tally.split(@entries, voice, filters.choosing(dimension, [bin])).of(stance)
+    }
+  }
+
   tally.bars(@entries, voice, filters, dimension, @bins(dimension))
 }
 

@@ -50,6 +50,10 @@ pub fn Filters.chosen(self, dimension: Dimension) -> [Int] {
 }
 
 pub fn Filters.choosing(self, dimension: Dimension, bins: [Int]) -> Filters {
+  claim every other: Dimension {
+    result.chosen(other) == if other == dimension { bins } else { @chosen(other) }
+  }
+
   match dimension {
     :stance => Filters { ..self, stances: bins }
     :neighborhood => Filters { ..self, neighborhoods: bins }
@@ -141,11 +145,45 @@ pub fn bars(
 
   others = filters.choosing(dimension, [])
   var counted = List.filled(bins, Split {})
-  for entry in entries {
+  for at, entry in entries {
+    invariant every bin in 0..bins {
+      every stance: Stance {
+        counted[bin].of(stance) == entries[..at].count(it => {
+          is_heard(it, voice, filters.choosing(dimension, [bin])) and it.stance == stance
+        })
+      }
+    }
+
+    prove every bin in 0..bins {
+      is_heard(entry, voice, filters.choosing(dimension, [bin]))
+        == (is_heard(entry, voice, others) and entry.bin(dimension) == bin)
+    } by {
+      choosing_narrows(entry, voice, filters, dimension, bin)
+    }
+
     if is_heard(entry, voice, others) { counted[entry.bin(dimension)].add(entry.stance) }
   }
 
   counted
+}
+
+// The claims above go by `is_heard`. This says that it leaves nobody out if nothing is chosen.
+pub proof fn everyone_is_heard(entry: Entry) {
+  claim is_heard(entry, :submissions, Filters {})
+  claim is_heard(entry, :people, Filters {}) == entry.speaks_for_person
+  claim is_heard(entry, :texts, Filters {}) == entry.speaks_for_text
+}
+
+// Choosing a bar leaves just those of the voices that are in it.
+pub proof fn choosing_narrows(
+  entry: Entry,
+  voice: Voice,
+  filters: Filters,
+  dimension: Dimension,
+  bin: Int,
+) {
+  claim is_heard(entry, voice, filters.choosing(dimension, [bin]))
+    == (is_heard(entry, voice, filters.choosing(dimension, [])) and entry.bin(dimension) == bin)
 }
 
 // Writes a share as a whole percentage, which is only 0% or 100% if that's exact.

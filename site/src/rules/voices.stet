@@ -22,6 +22,13 @@ pub fn speakers_for_people(submissions: [Submission]) -> List<Int> {
 
   claim every speaker in result { result.get(speaker) == speaker }
 
+  // Nobody is counted by a stance that they've since changed.
+  claim every row, speaker in result {
+    if submissions[row].seconds() is some(sent) {
+      submissions[speaker].seconds() is some(spoken) and spoken >= sent
+    }
+  }
+
   keys = List.filled_by(submissions.size, row => submissions[row].person(row))
   ranks = submissions.map(submission => submission.seconds() else Int.min_value())
   speakers(keys, ranks, later_wins_ties: true)
@@ -39,6 +46,12 @@ pub fn speakers_for_texts(submissions: [Submission]) -> List<Int> {
   }
 
   claim every speaker in result { result.get(speaker) == speaker }
+
+  claim every row, speaker in result {
+    if submissions[row].seconds() is some(sent) {
+      submissions[speaker].seconds() is some(spoken) and spoken <= sent
+    }
+  }
 
   keys = submissions.map(submission => submission.wording())
   ranks = submissions.map(submission => submission.seconds().map(at => -at) else Int.min_value())
