@@ -65,6 +65,15 @@ test "a letter has to keep half of the phrases" {
   expect homes([whole, whole, whole, "a b c d e f", "a b c d e"]) == [0, 0, 0, 0, none]
 }
 
+fn run_of(word: Str, count: Int) -> Text { List.filled_by(count, i => "{word}{i}").join(" ") }
+
+test "the phrases that a letter keeps have to be twenty, or half of its own" {
+  // A run of words has two fewer phrases than words.
+  (kept, added, home) = each((22, 100, some(0)), (21, 100, none), (12, 10, some(0)), (12, 11, none))
+  slogan = run_of("slogan", kept)
+  expect homes([slogan, slogan, slogan, "{slogan} {run_of("own", added)}"]) == [0, 0, 0, home]
+}
+
 test "a letter that matches two campaigns joins the one that it shares more with" {
   rival = "{other_form} Every street should be one where a child can cycle alone."
   expect homes([rival, rival, rival, form, form, form, "{rival} {form}"]) == [1, 1, 1, 0, 0, 0, 0]

@@ -27,6 +27,11 @@ test "one word that turns a sentence round is a change" {
   expect roles("Never keep the trees.") == [:changed(0)]
 }
 
+test "a rewrite shares half of its words with the sentence that it replaces" {
+  expect roles("Keep the lanes for buses.") == [:changed(0)]
+  expect roles("Keep the lanes for school buses.") == [:added]
+}
+
 test "a signature isn't a personal addition, but what follows one is" {
   expect roles("Keep the trees.\n\nAnn Lee", name: "Ann Lee") == [:common(0), :signature]
   expect roles("Keep the trees.\nAnn Lee\nPS Hurry", name: "Ann Lee")

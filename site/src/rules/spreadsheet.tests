@@ -13,6 +13,26 @@ test "columns are found by their headings, in any order" {
   ]
 }
 
+test "a column can go by any of its usual headings" {
+  text = each("Comment", "Comments", "Text", "Letter", "Message", "Response")
+  others = each(
+    "Stance,Name,Email,Neighborhood,Date",
+    "Position,Full name,E-mail,Neighbourhood,Received",
+    "Opinion,Sender,Email address,Area,Submitted",
+    "STANCE, name ,email,District,Timestamp",
+  )
+  expect read("{text},{others}\nHello,no,Ann,a@x,Hill,2026-03-09 noon").submissions == [
+    Submission {
+      name: "Ann",
+      email: "a@x",
+      neighborhood: "Hill",
+      date: Date.parse("2026-03-09"),
+      stance: :oppose,
+      text: "Hello",
+    },
+  ]
+}
+
 test "a row is kept even with no comment, no stance or a date that can't be read" {
   sheet =
     read("comment,stance,date\n,oppose,3/4/26\nHello\n,,\nNo,against,2026-03-09T10:00:59+01:00\n")

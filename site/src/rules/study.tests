@@ -37,3 +37,30 @@ test "every chart adds up to the same total, whatever arrives" (submissions: Lis
     }
   }
 }
+
+table Place | typed: Str                      | shown: Str {
+  north     | "The streets off Alder, north"  | "the streets off alder, north"
+  shouted   | " THE STREETS OFF ALDER, NORTH" | "the streets off alder, north"
+  south     | "The streets off Alder, south"  | "the streets off alder, south"
+  blank     | " "                             | "not given"
+}
+
+test "each submission is charted in its own neighborhood, and on its own day" (
+  post: List<(Place, time.Date?)>,
+) {
+  study = Study(post.map(((place, date)) => {
+    Submission { neighborhood: place.typed, date, stance: :oppose, text: "No." }
+  }))
+
+  expect study.neighborhoods.size == Set.of(post.map(it => Text(it.0.shown))).size
+  for row, (place, date) in post {
+    entry = study.entries[row]
+    expect study.neighborhoods[entry.neighborhood].lower_ascii() == place.shown
+    if date is some(day) {
+      expect entry.period < study.calendar.undated()
+      expect study.calendar.start_of(entry.period) <= day <= study.calendar.end_of(entry.period)
+    } else {
+      expect entry.period == study.calendar.undated()
+    }
+  }
+}

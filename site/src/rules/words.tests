@@ -23,3 +23,35 @@ test "likeness is the share that two sets have in common" {
   expect percent_alike(phrases("a b c"), phrases("a b c")) == 100
   expect percent_alike(phrases(""), phrases("")) == 0
 }
+
+// A sentence with the key of a common one isn't quoted, so a word that a key loses can hide one.
+table Word | typed: Str           | plain: Str {
+  article  | "A"                  | "a"
+  negation | "NOT"                | "not"
+  short    | "Don’t"              | "dont"
+  long     | "Pedestrianisations" | "pedestrianisations"
+  number   | "007"                | "007"
+  accented | "Cafe\u{301}"        | "café"
+  russian  | "Нет"                | "нет"
+  arabic   | "لا"                 | "لا"
+  hindi    | "नहीं"                | "नहीं"
+  chinese  | "不"                 | "不"
+  thumb    | "👎"                 | "👎"
+  euro     | "€"                  | "€"
+}
+
+table Gap | between: Str {
+  space   | " "
+  comma   | ", "
+  dash    | "—"
+  line    | "\r\n"
+  bracket | "\u{a0}("
+}
+
+test "a key keeps every word whole and in order, in any script and at any length" (
+  drawn: List<(Word, Gap)>,
+) {
+  parts = drawn.list().repeat(each(1, 200)) + [(Word.negation, Gap.space)]
+  text = parts.map(((word, gap)) => "{word.typed}{gap.between}").join("")
+  expect key(text) == parts.map(part => Text(part.0.plain)).join(" ")
+}

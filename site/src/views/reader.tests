@@ -41,6 +41,16 @@ test "a changed sentence is drawn as it was written, with none of the words that
   expect tab.texts(css(".original")) == ["In place of “The shops depend on people who drive here.”"]
 }
 
+test "a campaign with no sentence in common has each of its letters quoted in full" {
+  letters =
+    ["baker", "nurse", "pupil"].map(job => "Please keep all the old trees here, says a {job}")
+  tab = open_ten_letters()
+  open_file(tab, "alike.csv", "stance,comment\n" + letters.map(it => "no,\"{it}\"\n").join(""))
+  tab.click("Campaign 1")
+  expect tab.has_text(css(".about"), "No whole sentence is shared by most of the senders")
+  expect quoted(tab) == letters.reversed()
+}
+
 test "the quotations can be narrowed, and that's forgotten with the campaign" {
   tab = open_ten_letters()
   tab.click("Campaign 1")

@@ -31,6 +31,14 @@ test "every submission is listed once, with its home and how it's counted" {
   expect column(tab, 7) == ["Yes", "With no. 1", "With no. 1", "With no. 6", "Yes"]
 }
 
+test "a submission with no comment is still counted and listed" {
+  tab = open_ten_letters()
+  open_file(tab, "blank.csv", "email,stance,comment\nann@example.org,no,")
+  expect fixture.counts(tab, "stance") == "0 0 0 1"
+  tab.click("Read submission 1, from ann@example.org")
+  expect tab.is_visible("This submission has no comment.")
+}
+
 test "the table finds a word anywhere in a letter" {
   tab = open_ten_letters()
   tab.type(css("#register input[type=search]"), "mother")
