@@ -24,30 +24,59 @@ It's a web page with no server, written in Stet. Stet's pages are experimental.
 
 ## The rules that it keeps
 
-These are proved for any list of submissions, in site/src/rules/:
+These are proved for any file or list of submissions, in site/src/rules/. Each says where its proof
+stops.
 
+- **Each row of a file becomes one submission,** in order, with its comment, name, email and
+  neighborhood unchanged. Only blank rows are passed over. Valid CSV is never refused if it has the
+  two columns, a response, known stances and no extra cells. Finding the separator and the columns,
+  which word is which stance, and reading dates are only tested.
 - **No submission is discarded or changed.** Each is in exactly one campaign, or stands alone.
 - **Stances are never merged.** Everyone in a campaign stated the same stance, whatever the matching
-  proposes. How well it finds campaigns is only tested.
+  proposes.
+- **A campaign has at least three people, and one wording has one home.** Letters with the same
+  stance and words are all in one campaign, or all stand alone. That campaigns are found at all, and
+  which letters are alike enough to join one, are only tested.
+- **The common wording is just the sentences that more than half of the campaign's senders used.**
+  Their order, and which spelling is shown, are only tested.
 - **Personal additions are exact.** A letter is cut into passages that, laid end to end, are the
-  letter byte for byte, and every quotation is one of those passages. A passage is left unquoted
-  only if it's blank, is the [signature](#signatures), or has the same words as a sentence of the
-  common wording. Where sentences end, what "the same words" are, and which sentences are common are
-  only tested.
+  letter byte for byte, and every quotation is one of those passages. The parts that a changed
+  sentence is drawn from are that passage, byte for byte. Which parts are highlighted, and whether a
+  sentence is called added or changed, are only tested.
+- **No addition is hidden.** A passage is left unquoted only if it's blank, is the
+  [signature](#signatures), or has the same words as a sentence of the common wording. Of the
+  letters that pass the filters, each one with something to quote is listed once. Only repeats are
+  folded together, which have one sender, one stance and the same text, apart from a signature and
+  spacing at the end. "Sent N times" counts them. The list's order, and what its Added and Changed
+  buttons leave, are only tested.
 - **A signature hides only the sender's name and address lines,** at the end of a letter, and is
-  never the whole letter. Which spellings are the same name, what an address line is and how many
-  there may be, and that a signature is always found, are only tested.
-- **Each sender counts as one person, and each wording as one text.** Telling who a sender is, and
-  which of their submissions speaks for them, is only tested.
+  never the whole letter. That holds for the passages that the page leaves unquoted. Which spellings
+  are the same name, what an address line is and how many there may be, and that a signature is
+  always found, are only tested.
+- **Each sender counts as one person, and each wording as one text.** If they have dates, a person
+  is charted at their latest submission and a text at its first. Comparing dates and times, and
+  breaking ties, are only tested.
 - **The charts agree.** Each bar is the number of voices that you'd get by choosing just that bar,
   and a chart's bars add up to the voices that pass the other charts' filters. Putting a submission
-  in the right neighborhood and day is only tested.
+  in the right neighborhood and day is only tested, and that it has a bar is checked on every call.
+- **A download has one line for each submission that's asked for,** which reads back as its number,
+  name, email, neighborhood, stance and comment, apart from the marks against formulas. The other
+  columns, and that the table asks for the right rows, are only tested.
 
-Also only tested are reading and writing CSV, the list of letters to quote, and all that the page
-draws. Page tests read the figures, dots, bars and quotations back, and compare them with ten
-letters that were counted by hand. Another test checks that the seven form letters planted in the
-example are recovered word for word. That signing a letter changes no campaign, count or quoted
-addition is tested on generated signatures, and on the whole example.
+Several of those rest on three judgments that are only tested: who a sender is, where a sentence
+ends, and what "the same words" are. A mistake in the last could hide an addition, so a test checks
+on generated text in several scripts that no word is lost. Punctuation is ignored on purpose, so
+"No, more cars" has the same words as "No more cars".
+
+The proofs don't rule out a panic, or running out of memory. They rely on the claims of Stet's own
+libraries, such as its definition of CSV.
+
+On the page itself, it's proved only that all that's read from a file is handed on to be studied.
+Getting the study back from its worker, and all that the page draws, are only tested. Page tests
+read the figures, dots, bars and quotations back, and compare them with ten letters that were
+counted by hand. Another test checks that the seven form letters planted in the example are
+recovered word for word. That signing a letter changes no campaign, count or quoted addition is
+tested on generated signatures, and on the whole example.
 
 ## Signatures
 
@@ -93,15 +122,19 @@ The rule has its limits:
   charts have the same total. The quotations and the table follow the filters, but the switch never
   removes anything from them.
 - **A file is opened whole or refused whole,** with the row at fault. An unknown stance is refused
-  and not guessed. A row whose date can't be read is kept, as undated.
-- **In a download,** a cell that a spreadsheet would run as a formula gets a `'` before it.
+  and not guessed. A row whose date can't be read is kept, as undated. Other columns are ignored,
+  and so is a second column of comments.
+- **In a download,** a cell that a spreadsheet would run as a formula gets a `'` before it. So does
+  a sign such as `-` or `=` after a comma or a line break inside a cell. The marks stay if the
+  download is opened here again.
 
 A file of 30,000 letters (15 MB) took about ten seconds to open when tried by hand.
 
 ## The code
 
-site/src/rules/ has the rules, as plain functions, and study.stet there puts them together.
-sample/ makes up the responses, dashboard.stet and source.stet hold the state, and views/ draws it.
+site/src/rules/ has the rules, as plain functions, and study.stet there puts them together. Their
+lemmas are in site/src/rules/proofs/. sample/ makes up the responses, dashboard.stet and source.stet
+hold the state, and views/ draws it.
 
 The page uses Stet's look, data table, diff view, dialog, tabs, toasts, tooltips, range slider,
 uploads and icons. Three parts that might have fitted were left:
