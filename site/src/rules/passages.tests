@@ -37,3 +37,17 @@ test "a signature isn't a personal addition, but what follows one is" {
   expect roles("Keep the trees.\nAnn Lee\nPS Hurry", name: "Ann Lee")
     == [:common(0), :added, :added]
 }
+
+test "a mark that turns a sentence round is a change" {
+  (common, changed) = each(
+    ("No more cars.", "No, more cars."),
+    ("We need this plan.", "We need this plan?"),
+    ("The plan is safe.", "The plan is “safe”."),
+    ("It costs 1.5 million.", "It costs 1-5 million."),
+    ("People > cars.", "People < cars."),
+    ("Keep the spaces.", "Keep ½ the spaces."),
+  )
+  wording = form_letter.recover([Submission { stance: :oppose, text: common }], [0])
+  expect mark(Submission { stance: :oppose, text: changed }, wording)
+    == [Passage { text: changed, role: :changed(0) }]
+}

@@ -7,6 +7,8 @@ test "numbers, signs and emoji do" {
   expect of("£3.50, or 5% 😡") == ["£", "3", "50", "or", "5", "%", "😡"]
   expect key("The plan 👍") != key("The plan 👎")
   expect key(":)") != key(":(")
+  expect key("People > cars") != key("People < cars")
+  expect key("Keep ½ the spaces") != key("Keep the spaces")
 }
 
 expect of("请保留 parking") == ["请", "保", "留", "parking"]
