@@ -1,3 +1,5 @@
+import unicode
+
 fn form() -> List<Sentence> {
   text = "Keep the trees. They give shade to the whole street. Birds nest there."
   form_letter.recover([Submission { stance: :oppose, text }], [0])
@@ -50,4 +52,34 @@ test "a mark that turns a sentence round is a change" {
   wording = form_letter.recover([Submission { stance: :oppose, text: common }], [0])
   expect mark(Submission { stance: :oppose, text: changed }, wording)
     == [Passage { text: changed, role: :changed(0) }]
+}
+
+// The claims take it on trust that two sentences are the same, so this tries that from outside.
+test "any character that can be seen is quoted, wherever it's put into a sentence" (drawn: Char) {
+  before = each("Ke", "Keep", "Keep ", "Keep the tree")
+  for c in "{drawn}!\"#%&'()*,-./:;<=>?@[\\]^_`|~½²‰‽“—…".chars {
+    if c.is_space() or unicode.category(c) is :control | :format { continue }
+    typed = "{before}{c}{"Keep the trees."[before.size..]}"
+    quoted = marked("{typed} Birds nest there.").filter(passage => passage.is_personal())
+    expect quoted.map(passage => copy passage.text).join(" ") == typed
+  }
+}
+
+test "the way that a sentence is typed or laid out isn't a change" {
+  common =
+    "Don't close the so-called \"high street\", or any of the roads that lead to it, for a trial."
+  (from, to) = each(
+    ("close", "CLOSE"),
+    ("Don't", "Don’t"),
+    ("\"high street\"", "“high street”"),
+    ("so-called", "so – called"),
+    (", or", " ,or"),
+    ("that ", "that\r\n"),
+    ("that ", "that\n> > "),
+    ("Don't", each("> Don't", "- Don't", "•\tDon't")),
+    ("trial.", each("trial", "trial!!", "trial…", "trial,", "trial.\u{200b}")),
+  )
+  wording = form_letter.recover([Submission { stance: :oppose, text: common }], [0])
+  letter = Submission { stance: :oppose, text: common.replace(from, to) }
+  expect mark(letter, wording) == [Passage { text: letter.text, role: :common(0) }]
 }
