@@ -44,7 +44,7 @@ stops.
   sentence is drawn from are that passage, byte for byte. Which parts are highlighted, and whether a
   sentence is called added or changed, are only tested.
 - **No addition is hidden.** A passage is left unquoted only if it's blank, is the
-  [signature](#signatures), or has the same words as a sentence of the common wording. Of the
+  [signature](#signatures), or is the same sentence as one in the common wording. Of the
   letters that pass the filters, each one with something to quote is listed once. Only repeats are
   folded together, which have one sender, one stance and the same text, apart from a signature and
   spacing at the end. "Sent N times" counts them. The list's order, and what its Added and Changed
@@ -64,9 +64,9 @@ stops.
   columns, and that the table asks for the right rows, are only tested.
 
 Several of those rest on three judgments that are only tested: who a sender is, where a sentence
-ends, and what "the same words" are. A mistake in the last could hide an addition, so a test checks
-on generated text in several scripts that no word is lost. Punctuation is ignored on purpose, so
-"No, more cars" has the same words as "No more cars".
+ends, and when two sentences or texts are the same. A mistake in the last could hide an addition, so
+tests check on generated text that no word is lost, in several scripts, and that any visible
+character that's put into a sentence gets it quoted.
 
 The proofs don't rule out a panic, or running out of memory. They rely on the claims of Stet's own
 libraries, such as its definition of CSV.
@@ -114,6 +114,9 @@ The rule has its limits:
   letter's three-word phrases, and those are either 20 or more, or half of its own. "Mixed" and "Not
   stated" are kept apart just as support and opposition are.
 - **The common wording** is the sentences that more than half of the campaign's senders used.
+- **Two sentences are the same** if they differ only in capitals, spacing, a bullet, a ">" in the
+  margin, the style of quotation marks and dashes, or stops at the end other than "?". So "No, more
+  cars" is quoted as a change to "No more cars".
 - **A person** is an email address, or else a name in a neighborhood. So a couple who share an
   address are one person. Each anonymous submission is a person of its own.
 - **A distinct text** is a stance and a run of words, ignoring capitals, spacing, punctuation and

@@ -47,7 +47,7 @@ pub fn recover(sent: [Submission], rows: [Int]) -> List<Sentence> {
   prove every key, _ in seen { keys.has(key) }
   form = keys.map(key => Sentence { text: seen[key].usual_spelling(), key })
   prove every sentence in form { seen.has(sentence.key) }
-  prove every sentence in form { words.key(sentence.text) == sentence.key }
+  prove every sentence in form { words.sentence_key(sentence.text) == sentence.key }
   prove every key in keys {
     any sentence in form { sentence.key == key }
   }
@@ -60,7 +60,7 @@ pub spec fn is_common_wording(form: [Sentence], sent: [Submission], rows: [Int])
 
   // A sentence that's wrongly called common would hide someone's addition.
   has_only_common = every sentence in form {
-    is_used_by_most(sentence.key, sent, rows) and words.key(sentence.text) == sentence.key
+    is_used_by_most(sentence.key, sent, rows) and words.sentence_key(sentence.text) == sentence.key
   }
 
   // One that's wrongly left out would be quoted as everyone's own.
@@ -108,7 +108,7 @@ spec fn is_user(person: Person, key: Str, sent: [Submission], rows: [Int]) -> Bo
 
 spec fn uses(letter: Submission, key: Str) -> Bool {
   any piece in sentences.pieces(letter.body()) {
-    not sentences.is_spacing(piece) and words.key(piece) == key
+    not sentences.is_spacing(piece) and words.sentence_key(piece) == key
   }
 }
 
@@ -125,14 +125,14 @@ fn note_sentences(edit seen: Map<Text, Sightings>, letter: Submission, sender: P
   for at, text in written {
     invariant if is_filed_by_key(old seen) { is_filed_by_key(seen) }
     invariant every key: Text {
-      is_used = any piece in written[..at] { words.key(piece) == key }
+      is_used = any piece in written[..at] { words.sentence_key(piece) == key }
       every person: Person {
         has_seen(seen, key, person)
           == (has_seen(old seen, key, person) or (person == sender and is_used))
       }
     }
 
-    edit sightings = seen.get_or_insert(words.key(text), Sightings {})
+    edit sightings = seen.get_or_insert(words.sentence_key(text), Sightings {})
     _ = sightings.senders.add(sender)
     sightings.spellings.get_or_insert(text, 0) += 1
     sightings.positions.push(F64(at) / F64(written.size))
@@ -156,10 +156,11 @@ pub fn headline(form: [Sentence]) -> Text? {
 
 fn is_greeting(sentence: Sentence) -> Bool {
   openings = ["dear ", "hello", "hi ", "to the ", "to whom "]
-  sentence.text.ends_with(",") or openings.any(opening => sentence.key.starts_with(opening))
+  key = words.key(sentence.text)
+  sentence.text.ends_with(",") or openings.any(opening => key.starts_with(opening))
 }
 
 // Returns the phrases in a common wording, for comparing it with another.
 pub fn phrases(form: [Sentence]) -> Set<Text> {
-  words.phrases(form.map(sentence => copy sentence.key).join(" "))
+  words.phrases(form.map(sentence => words.key(sentence.text)).join(" "))
 }

@@ -55,8 +55,10 @@ pub fn mark(letter: Submission, form: [Sentence]) -> List<Passage> {
 spec fn is_fair(passage: Passage, form: [Sentence]) -> Bool {
   match passage.role {
     :spacing => sentences.is_spacing(passage.text)
-    :common(at) => 0 <= at < form.size and form[at].key == words.key(passage.text)
-    :changed(_) | :added => every sentence in form { sentence.key != words.key(passage.text) }
+    :common(at) => 0 <= at < form.size and form[at].key == words.sentence_key(passage.text)
+    :changed(_) | :added => every sentence in form {
+      sentence.key != words.sentence_key(passage.text)
+    }
     :signature => true
   }
 }
@@ -66,7 +68,7 @@ fn role_of(text: Str, form: [Sentence], missing: [Int]) -> Role {
   claim is_fair(Passage { text, role: result }, form) and result != :signature
 
   if sentences.is_spacing(text) { return :spacing }
-  key = words.key(text)
+  key = words.sentence_key(text)
   if form.find_where(sentence => sentence.key == key) is some(at) { return :common(at) }
   if closest(text, form, missing) is some(at) { :changed(at) } else { :added }
 }

@@ -14,7 +14,7 @@ spec fn has_seen_all(seen: Map<Text, Sightings>, sent: [Submission], rows: [Int]
 
 spec fn is_filed_by_key(seen: Map<Text, Sightings>) -> Bool {
   every key, sightings in seen {
-    every text, _ in sightings.spellings { words.key(text) == key }
+    every text, _ in sightings.spellings { words.sentence_key(text) == key }
   }
 }
 
