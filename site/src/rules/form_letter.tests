@@ -50,3 +50,10 @@ test "a campaign is called by its first sentence after the greeting" {
   expect headline(form_of([from("", "Dear Council,")])) == "Dear Council,"
   expect headline([]) is none
 }
+
+test "one person's spelling and order aren't the campaign's, however often they send them" {
+  repeats = List.filled(20, from("ann@example.org", "NOW!!! KEEP THE TREES!!!"))
+  others = List.filled(3, from("", "Keep the trees. Now."))
+  expect form_of(repeats + others).map(sentence => copy sentence.text)
+    == ["Keep the trees.", "Now."]
+}
