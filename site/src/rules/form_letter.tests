@@ -57,3 +57,24 @@ test "one person's spelling and order aren't the campaign's, however often they 
   expect form_of(repeats + others).map(sentence => copy sentence.text)
     == ["Keep the trees.", "Now."]
 }
+
+table Typed | text: Str {
+  plain     | "Keep the trees. "
+  shouted   | "KEEP THE TREES!!! "
+  urged     | "Now. "
+  hurried   | "now! "
+  own       | "I am 91. "
+}
+
+test "sending a letter again changes nothing in the common wording" (
+  post: List<(List<Typed>, u8)>,
+) {
+  var once = List<Submission>(), again = List<Submission>()
+  for sender, (typed, times) in post {
+    letter = from("{sender}@example.org", typed.map(it => Text(it.text)).join(""))
+    once.push(letter)
+    again.extend(List.filled(1 + times % 5, letter))
+  }
+
+  expect form_of(again) == form_of(once)
+}
