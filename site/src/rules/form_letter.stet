@@ -7,7 +7,7 @@ part proofs/form_letter
 
 pub data Sentence { text: Text, key: Text }
 
-// What's known about one sentence, from all the letters that have it.
+// What's known about one sentence, from the first time that each sender used it.
 data Sightings {
   senders: Set<Person> = Set(),
   spellings: Map<Text, Int> = Map(),
@@ -133,7 +133,7 @@ fn note_sentences(edit seen: Map<Text, Sightings>, letter: Submission, sender: P
     }
 
     edit sightings = seen.get_or_insert(words.sentence_key(text), Sightings {})
-    _ = sightings.senders.add(sender)
+    if not sightings.senders.add(sender) { continue }
     sightings.spellings.get_or_insert(text, 0) += 1
     sightings.positions.push(F64(at) / F64(written.size))
   }
