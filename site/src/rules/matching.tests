@@ -114,3 +114,21 @@ test "every campaign has enough senders, and identical letters stay together" (s
     }
   }
 }
+
+fn from(sender: Int, text: Str) -> Submission {
+  Submission { email: "{sender}@example.org", stance: :oppose, text }
+}
+
+test "a sender who revises a long addition doesn't break up the campaign" {
+  drafts = List.filled_by(3, draft => from(0, "{form} {run_of("own", 60)} Draft {draft}."))
+  sent = drafts + [from(1, "{form} I am a baker."), from(2, "{form} My mother is ill.")]
+  expect group(sent).campaign_of == [0, 0, 0, 0, 0]
+}
+
+test "a paragraph that a few senders share doesn't split their campaign in two" {
+  // A reference number makes each letter a wording of its own.
+  texts = List.filled(10, Text(form))
+    + List.filled(3, "{form} {run_of("shared", 24)}")
+    + List.filled(3, Text(form.first_bytes(112)))
+  expect homes(List.filled_by(16, at => "{texts[at]} Ref{at}")) == List<Int?>.filled(16, 0)
+}

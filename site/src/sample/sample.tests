@@ -1,3 +1,4 @@
+import ../rules/matching
 import ../rules/reading
 import ../rules/study { Study }
 import ../rules/tally { Filters }
@@ -32,4 +33,12 @@ test "signing every letter with a name and a street changes none of the example'
   rows = study.rows(Filters {})
   expect reading.makeup(study, rows) == reading.Makeup { plain: 1913, personal: 432, single: 715 }
   expect reading.remarks(study, rows, :everything) == reading.remarks(unsigned, rows, :everything)
+}
+
+test "a reference number on every letter moves none of them to another home" {
+  set_time_limit(120s)
+  var letters = submissions()
+  plain = matching.group(letters)
+  for row, edit letter in letters { letter.text = "Ref {row}. {letter.text}" }
+  expect matching.group(letters).campaign_of == plain.campaign_of
 }
