@@ -132,3 +132,35 @@ test "a paragraph that a few senders share doesn't split their campaign in two" 
     + List.filled(3, Text(form.first_bytes(112)))
   expect homes(List.filled_by(16, at => "{texts[at]} Ref{at}")) == List<Int?>.filled(16, 0)
 }
+
+type Drafts = Int where 1 <= it <= 4
+
+test "three people who send one form are a campaign, whatever each adds and revises" (
+  senders: [(u8, Drafts); 3],
+) {
+  var sent = List<Submission>()
+  for sender, (added, drafts) in senders {
+    own = run_of("own{sender}x", added)
+    sent.extend(List.filled_by(drafts, draft => from(sender, "{form} {own} Ref{sender}x{draft}")))
+  }
+
+  expect group(sent).campaign_of == List<Int?>.filled(sent.size, 0)
+}
+
+// These count words. `shared` is how many came from a paragraph that others may have added too.
+data Copied { cut: Int where 0 <= it <= 18, shared: Int where 0 <= it <= 36, own: u8 }
+type Copies = List<Copied> where it.size <= 8
+
+test "all who keep half of a form are in its one campaign, though no two copies are the same" (
+  copies: Copies,
+) {
+  // Most senders keep the whole form, and add only a reference number.
+  edited = List.filled_by(copies.size, at => {
+    Copied { cut, shared, own } = copies[at]
+    "{run_of("form", 40 - cut)} {run_of("shared", shared)} {run_of("own{at}x", own)}"
+  })
+
+  texts = edited + List.filled(copies.size + 3, run_of("form", 40))
+  expect homes(List.filled_by(texts.size, at => "{texts[at]} Ref{at}"))
+    == List<Int?>.filled(texts.size, 0)
+}
