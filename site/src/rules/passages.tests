@@ -57,11 +57,11 @@ test "a mark that turns a sentence round is a change" {
 // The claims take it on trust that two sentences are the same, so this tries that from outside.
 test "any character that can be seen is quoted, wherever it's put into a sentence" (drawn: Char) {
   before = each("Ke", "Keep", "Keep ", "Keep the tree")
-  for c in "{drawn}!\"#%&'()*,-./:;<=>?@[\\]^_`|~½²‰‽“—…".chars {
+  for c in "{drawn}!\"#%&'()*,-./:;<=>?@[\\]^_`|~½²‰‽“—…。".chars {
     if c.is_space() or unicode.category(c) is :control | :format { continue }
     typed = "{before}{c}{"Keep the trees."[before.size..]}"
-    quoted = marked("{typed} Birds nest there.").filter(passage => passage.is_personal())
-    expect quoted.map(passage => copy passage.text).join(" ") == typed
+    own = marked("{typed} Birds nest there.").filter(it => it.role is not :common(_))
+    expect own.map(passage => copy passage.text).join("") == "{typed} "
   }
 }
 
