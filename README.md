@@ -111,8 +111,9 @@ The rule has its limits:
 ## What the brief left open
 
 - **A campaign** takes three different people. A letter joins one if it keeps half of the form
-  letter's three-word phrases, and those are either 20 or more, or half of its own. "Mixed" and "Not
-  stated" are kept apart just as support and opposition are.
+  letter's three-word phrases, and those are either 20 or more, or half of its own. Where no two
+  copies are the same, the form letter is the phrases that most of its senders used. "Mixed" and
+  "Not stated" are kept apart just as support and opposition are.
 - **The common wording** is the sentences that more than half of the campaign's senders used.
 - **Two sentences are the same** if they differ only in capitals, spacing, a bullet, a ">" in the
   margin, the style of quotation marks and dashes, or stops at the end other than "?". So "No, more

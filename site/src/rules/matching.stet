@@ -149,24 +149,61 @@ fn find_campaigns(variants: [Variant]) -> List<List<Int>> {
 
   claim are_disjoint(result)
 
-  candidates = choose_patterns(variants)
-  following = candidates.followers(variants)
+  var following = choose_patterns(variants).followers(variants)
+  following.sort_by(followers => -senders_of(variants, followers).size)
+  prove are_disjoint(following)
 
-  // A pattern that too few people follow is dropped, and its letters get another chance to match.
+  // A pattern was a guess from one letter, additions and all. So each campaign now goes by what
+  // most of its senders wrote, and the letters that are left over get another chance to match.
   var patterns = Patterns {}, campaigns = List<List<Int>>()
-  for at, followers in following {
+  for at, guessed in following {
     invariant are_disjoint(campaigns)
     invariant every campaign in campaigns {
       every later in at..following.size { have_no_overlap(campaign, following[later]) }
     }
 
+    if senders_of(variants, guessed).size < fewest_senders { break }
+    followers = not_taken_by(patterns, variants, guessed)
     if senders_of(variants, followers).size < fewest_senders { continue }
-    patterns.add(candidates.phrases[at])
+    patterns.add(usual_phrases(variants, followers))
     campaigns.push(followers)
   }
 
   place_strays(edit campaigns, patterns, variants)
   campaigns
+}
+
+// If these followers' form letter turns out to be a larger campaign's, that takes all that it can.
+fn not_taken_by(larger: Patterns, variants: [Variant], followers: [Int]) -> List<Int> {
+  claim every at in result { followers.has(at) }
+
+  if larger.best_match(usual_phrases(variants, followers)) is none { return followers }
+  followers.filter(at => larger.best_match(variants[at].phrases) is none)
+}
+
+// Returns the phrases that more than half of these variants' senders used.
+fn usual_phrases(variants: [Variant], followers: [Int]) -> Set<Text> {
+  senders = senders_of(variants, followers).size
+  var uses = people_using(variants, followers)
+  uses.retain((_, people) => people * 2 > senders)
+  Set.of(uses.keys())
+}
+
+// Counts the people who used each phrase in these variants, however many each of them sent.
+fn people_using(variants: [Variant], among: [Int]) -> Map<Text, Int> {
+  var sent_by = Map<Person, List<Int>>()
+  for at in among {
+    for sender in variants[at].senders { sent_by.get_or_insert(sender, []).push(at) }
+  }
+
+  // Those who sent the same variants are counted together, since most of a campaign did.
+  var uses = Map<Text, Int>()
+  for sent, people in sent_by.values().group_by(sent => copy sent) {
+    phrases = Set.of(sent.flat_map(at => variants[at].phrases.keys()))
+    for phrase in phrases { uses.get_or_insert(phrase, 0) += people.size }
+  }
+
+  uses
 }
 
 // Adds each variant that isn't in a campaign to the one that it matches best, if there's any.
@@ -191,10 +228,7 @@ fn senders_of(variants: [Variant], followers: [Int]) -> Set<Person> {
 }
 
 fn choose_patterns(variants: [Variant]) -> Patterns {
-  var uses = Map<Text, Int>()
-  for variant in variants {
-    for phrase in variant.phrases { uses.get_or_insert(phrase, 0) += variant.senders.size }
-  }
+  uses = people_using(variants, List.filled_by(variants.size, at => at))
 
   // Where nobody sent a form letter unchanged, the copy with most of its phrases stands in for it.
   ranked = variants.sorted_by(variant => {

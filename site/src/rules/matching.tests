@@ -107,6 +107,12 @@ test "every campaign has enough senders, and identical letters stay together" (s
   }
 
   for a, first in submissions {
+    // Three people who sent the same words never stand alone.
+    copies = submissions.filter(it => it.stance == first.stance and it.text == first.text)
+    if not first.text.is_empty() and Set.of(copies.map(it => copy it.email)).size >= 3 {
+      expect grouping.campaign_of[a] is not none
+    }
+
     for b, second in submissions {
       if first.stance == second.stance and first.text == second.text {
         expect grouping.campaign_of[a] == grouping.campaign_of[b]
