@@ -127,3 +127,13 @@ test "every row comes back as it was typed, whatever the separator and the order
   for row in [headings] + rows { writer.write_row(row[shift % 6..] + row[..shift % 6]) }
   expect read(writer.take_text()).submissions == sent
 }
+
+test "a comma outside quotes doesn't cut a comment short, even if the row ends in blank cells" {
+  file = "stance,comment,name,email\nfor,Fine,Ann,a@x\nno,Well, I never,,"
+  expect read(file) fails Problem.extra_cells(3)
+}
+
+test "a file can have a separator at the end of every response" {
+  sheet = read("stance,comment,name\nfor,Fine,Ann,\nno,Never,,\n")
+  expect sheet.submissions.map(it => copy it.text) == ["Fine", "Never"]
+}
