@@ -39,6 +39,9 @@ pub fn read(file: Str) -> Sheet fails Problem {
     rows_of(file) returns rows and is_sheet_of(result, filled(rows))
   }
 
+  // No row is read if a stray separator has pushed its cells along.
+  claim if succeeds { rows_of(file) returns rows and are_in_line(filled(rows)) }
+
   // A file is refused only for a fault of its own.
   claim if rows_of(file) returns rows and is_readable(filled(rows)) { never fails }
 
@@ -89,6 +92,7 @@ spec fn is_read_from(submission: Submission, headings: [Text], cells: [Text]) ->
 
 spec fn is_readable(rows: [Row]) -> Bool {
   rows.size > 1
+    and are_in_line(rows)
     and place_of(:text, rows[0].cells) is not none
     and place_of(:stance, rows[0].cells) is not none
     and every at in 1..rows.size {
@@ -103,6 +107,14 @@ spec fn cell_in(column: Column, headings: [Text], cells: [Text]) -> Str {
 
 spec fn fits(headings: [Text], cells: [Text]) -> Bool {
   every at in headings.size..cells.size { cells[at].is_blank() }
+}
+
+// Whether every response that has more cells than the headings is no longer than any other.
+spec fn are_in_line(rows: [Row]) -> Bool {
+  every at in 1..rows.size {
+    rows[at].cells.size <= rows[0].cells.size
+      or every other in 1..rows.size { rows[at].cells.size <= rows[other].cells.size }
+  }
 }
 
 spec fn filled(rows: [Row]) -> [Row] {
