@@ -29,7 +29,8 @@ stops.
 
 - **Each row of a file becomes one submission,** in order, with its comment, name, email and
   neighborhood unchanged. Only blank rows are passed over. Valid CSV is never refused if it has the
-  two columns, a response, known stances and no extra cells. Finding the separator and the columns,
+  two columns, a response, known stances and no extra cells, apart from blank ones that every
+  response ends with. Any other row with extra cells gets the file refused. Finding the separator and the columns,
   which word is which stance, and reading dates are only tested.
 - **No submission is discarded or changed.** Each is in exactly one campaign, or stands alone.
 - **Stances are never merged.** Everyone in a campaign stated the same stance, whatever the matching

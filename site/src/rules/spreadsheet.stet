@@ -56,6 +56,7 @@ pub fn read(file: Str) -> Sheet fails Problem {
   }
 
   if rows.size == 1 { fail Problem.no_rows }
+  shortest = rows[1..].map(row => row.cells.size).min() else panic("there's a response")
   var sheet = Sheet {}
   for at, Row { number, cells } in rows[1..] {
     invariant sheet.submissions.size == at
@@ -63,8 +64,12 @@ pub fn read(file: Str) -> Sheet fails Problem {
       is_read_from(submission, headings, rows[done + 1].cells)
     }
 
-    // A comma outside quotes would otherwise cut a comment short.
-    if not cells[min(headings.size, cells.size)..].all(cell => cell.is_blank()) {
+    invariant every done in 0..at { rows[done + 1].cells.size <= max(headings.size, shortest) }
+
+    // A comma outside quotes would otherwise cut a comment short. Blank cells at the end are let
+    // pass only if every response has them.
+    extra = cells[min(headings.size, cells.size)..]
+    if cells.size > max(headings.size, shortest) or not extra.all(cell => cell.is_blank()) {
       fail Problem.extra_cells(number)
     }
 
