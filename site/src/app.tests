@@ -74,6 +74,21 @@ test "rows whose dates can't be read are kept, and the page says so" {
   expect tab.has_text(css(".toast"), "2 dates aren't written like 2026-03-09.")
 }
 
+test "the page names each column that it didn't read" {
+  tab = open_tab("/")
+  open_file(tab, "two.csv", "stance,comment,Message,Phone,\nno,Save it.,I am 91.,,and I walk")
+  expect tab.screen().contains("These columns weren't read: “Message”, column 5.")
+}
+
+test "a warning goes when its file does" {
+  tab = open_tab("/")
+  open_file(tab, "us.csv", "stance,comment,date\nfor,Yes,3/4/26")
+  open_file(tab, "empty.csv", "")
+  expect tab.screen().contains("1 date isn't written")
+  open_file(tab, "iso.csv", "stance,comment,date\nfor,Yes,2026-03-04")
+  expect not tab.screen().contains("1 date isn't written")
+}
+
 test "each way of counting redraws every chart" {
   tab = open_ten_letters()
   expect tab.texts(css(".voice .total")) == ["10 submissions", "8 people", "6 distinct texts"]

@@ -20,6 +20,7 @@ test "a column can go by any of its usual headings" {
     "Position,Full name,E-mail,Neighbourhood,Received",
     "Opinion,Sender,Email address,Area,Submitted",
     "STANCE, name ,email,District,Timestamp",
+    "Stance,Name,E-mail address,Ward,Date",
   )
   expect read("{text},{others}\nHello,no,Ann,a@x,Hill,2026-03-09 noon").submissions == [
     Submission {
