@@ -26,7 +26,14 @@ pub table Column | headings: Str {
 const needed_columns = [Column.text, Column.stance]
 
 // `unread_dates` is how many rows had a date that couldn't be read. They're kept, as undated.
-pub data Sheet { submissions: List<Submission> = [], unread_dates: Int = 0 }
+pub data Sheet {
+  submissions: List<Submission> = [],
+  unread_dates: Int = 0,
+  unread_columns: List<UnreadColumn> = [],
+}
+
+// A column that has something in it, but plays no part. Places are numbered from 0.
+pub data UnreadColumn { place: Int, heading: Text }
 
 // The csv package reads rows of up to this many cells, which is the most that a size can be.
 const any_number_of_cells = 1 << 56
@@ -37,6 +44,11 @@ pub fn read(file: Str) -> Sheet fails Problem {
   // Only a row with nothing in it is passed over.
   claim if succeeds {
     rows_of(file) returns rows and is_sheet_of(result, filled(rows))
+  }
+
+  // Whatever is written in a response is either read, or in a column that's listed as unread.
+  claim if succeeds {
+    rows_of(file) returns rows and is_all_accounted_for(filled(rows), result.unread_columns)
   }
 
   // No row is read if a stray separator has pushed its cells along.
@@ -93,6 +105,16 @@ spec fn is_read_from(submission: Submission, headings: [Text], cells: [Text]) ->
     and submission.neighborhood == cell_in(:neighborhood, headings, cells)
     and submission.stance == stance_from(cell_in(:stance, headings, cells))
     and fits(headings, cells)
+}
+
+spec fn is_all_accounted_for(rows: [Row], unread: [UnreadColumn]) -> Bool {
+  every at in 1..rows.size {
+    every place, cell in rows[at].cells {
+      cell.is_blank()
+        or (any column: Column { place_of(column, rows[0].cells) == place })
+        or any column in unread { column.place == place }
+    }
+  }
 }
 
 spec fn is_readable(rows: [Row]) -> Bool {
