@@ -32,6 +32,8 @@ stops.
   two columns, a response, known stances and no extra cells, apart from blank ones that every
   response ends with. Any other row with extra cells gets the file refused. Finding the separator and the columns,
   which word is which stance, and reading dates are only tested.
+- **No column is passed over unnoticed.** Whatever is written in a response is in one of the six
+  columns that are read, or in one that's listed as unread. Showing that list is only tested.
 - **No submission is discarded or changed.** Each is in exactly one campaign, or stands alone.
 - **Stances are never merged.** Everyone in a campaign stated the same stance, whatever the matching
   proposes.
@@ -127,8 +129,8 @@ The rule has its limits:
   charts have the same total. The quotations and the table follow the filters, but the switch never
   removes anything from them.
 - **A file is opened whole or refused whole,** with the row at fault. An unknown stance is refused
-  and not guessed. A row whose date can't be read is kept, as undated. Other columns are ignored,
-  and so is a second column of comments.
+  and not guessed. A row whose date can't be read is kept, as undated. Other columns aren't
+  read, and nor is a second column of comments. The page names each one that has something in it.
 - **In a download,** a cell that a spreadsheet would run as a formula gets a `'` before it. So does
   a sign such as `-` or `=` after a comma or a line break inside a cell. The marks stay if the
   download is opened here again.
@@ -141,10 +143,11 @@ site/src/rules/ has the rules, as plain functions, and study.stet there puts the
 lemmas are in site/src/rules/proofs/. sample/ makes up the responses, dashboard.stet and source.stet
 hold the state, and views/ draws it.
 
-The page uses Stet's look, data table, diff view, dialog, tabs, toasts, tooltips, range slider,
-uploads and icons. Three parts that might have fitted were left:
+The page uses Stet's look, data table, diff view, dialog, tabs, tooltips, range slider,
+uploads and icons. Four parts that might have fitted were left:
 
 - The list of quotations doesn't use extra/diff_view, which mixes the removed words in with the
   sender's. A quotation has to be only what they wrote. The whole letter's dialog does use it.
+- widgets/toasts can't take a warning back, and a file's warnings have to go when it does.
 - extra/panes fills a parent of fixed size, and this page scrolls and restacks on a phone.
 - widgets/menus isn't needed for the one select, whose options are plain text.

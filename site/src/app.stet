@@ -1,6 +1,5 @@
 // A dashboard that shows a consultation's opinion by submissions, by people or by distinct texts.
 import uploads
-import widgets/toasts
 import widgets/tooltips
 import ./dashboard
 import ./source
@@ -32,7 +31,6 @@ view Page() {
       }
     </main>
   </uploads.DropZone>
-  <toasts.ToastList/>
   <tooltips.Tooltips/>
 }
 

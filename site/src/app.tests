@@ -71,7 +71,7 @@ test "rows whose dates can't be read are kept, and the page says so" {
   tab = open_example()
   open_file(tab, "us.csv", "stance,comment,date\nfor,Yes,3/4/26\nno,No,4/3/26")
   expect status(tab) == "Counting all 2 submissions"
-  expect tab.has_text(css(".toast"), "2 dates aren't written like 2026-03-09.")
+  expect tab.has_text(css(".alert.warning"), "2 dates aren't written like 2026-03-09.")
 }
 
 test "the page names each column that it didn't read" {

@@ -1,6 +1,5 @@
 // Where the responses come from: the made-up consultation, or a file that's opened in its place.
 import worker
-import widgets/toasts
 import ./dashboard
 import ./rules/spreadsheet
 import ./rules/study { Study }
@@ -9,6 +8,9 @@ import ./sample/sample
 
 // This is none while the made-up responses are showing.
 pub var file_name: Text? = none
+
+// These say what wasn't read from the file that's showing, and stay as long as it does.
+pub var warnings: List<Text> = []
 pub var problem: Text? = none
 pub live is_loading = load.running
 
@@ -17,7 +19,7 @@ task begin { open_example() }
 pub fn open_example() {
   open_file.stop()
   @problem = none
-  load(sample.submissions(), none)
+  load(sample.submissions(), none, [])
 }
 
 // A file that's refused changes nothing but the message.
@@ -25,7 +27,7 @@ pub action open_file(file: File) {
   restart if running
 
   // What's studied is all that was read from the file.
-  claim before load(submissions, _) {
+  claim before load(submissions, _, _) {
     any spreadsheet.read(_) returned sheet { sheet.submissions == submissions }
   }
 
@@ -41,26 +43,17 @@ pub action open_file(file: File) {
     return
   }
 
-  if sheet.unread_dates > 0 { warn_of_dates(sheet.unread_dates) }
-  load(sheet.submissions, name)
+  load(sheet.submissions, name, sheet.warnings())
 }
 
-fn warn_of_dates(count: Int) {
-  dates = count.with_noun("date isn't", "dates aren't")
-  toasts.show(
-    "{dates} written like 2026-03-09. Look under “No date”.",
-    kind: :warning,
-    duration: 0s,
-  )
-}
-
-action load(submissions: List<Submission>, file_name: Text?) {
+action load(submissions: List<Submission>, file_name: Text?, warnings: List<Text>) {
   restart if running
 
   // Grouping a large file takes seconds, so it's done off the page's thread where that's possible.
   study = await worker.run(() => Study(submissions)) else Study(submissions)
   dashboard.show(study)
   @file_name = file_name
+  @warnings = warnings
 }
 
 pub fn dismiss_problem() { @problem = none }

@@ -18,7 +18,7 @@ pub table Column | headings: Str {
   text           | "comment, comments, text, letter, message, response"
   stance         | "stance, position, opinion"
   sender         | "name, full name, sender"
-  email          | "email, e mail, email address"
+  email          | "email, e mail, email address, e mail address"
   neighborhood   | "neighborhood, neighbourhood, area, ward, district"
   date           | "date, received, submitted, timestamp"
 }
@@ -69,9 +69,9 @@ pub fn read(file: Str) -> Sheet fails Problem {
 
   if rows.size == 1 { fail Problem.no_rows }
   shortest = rows[1..].map(row => row.cells.size).min() else panic("there's a response")
-  var sheet = Sheet {}
+  var sheet = Sheet { unread_columns: unread_columns(rows) }
   for at, Row { number, cells } in rows[1..] {
-    invariant sheet.submissions.size == at
+    invariant sheet.submissions.size == at and sheet.unread_columns == unread_columns(rows)
     invariant every done, submission in sheet.submissions {
       is_read_from(submission, headings, rows[done + 1].cells)
     }
@@ -196,6 +196,28 @@ fn place_of(column: Column, headings: [Text]) -> Int? {
   column.headings.split_text(", ").filter_map(heading => keys.find(heading)).first()
 }
 
+// `rows` start with the headings.
+fn unread_columns(rows: [Row]) -> List<UnreadColumn> {
+  require rows.size > 0
+  claim every at in 1..rows.size {
+    every place, cell in rows[at].cells {
+      cell.is_blank()
+        or place >= rows[0].cells.size
+        or (any column: Column { place_of(column, rows[0].cells) == place })
+        or any column in result { column.place == place }
+    }
+  }
+
+  headings = rows[0].cells
+  places = Column.all.map(column => place_of(column, headings))
+  List.filled_by(headings.size, place => UnreadColumn { place, heading: headings[place] })
+    .filter(column => not places.has(column.place) and is_filled(rows[1..], column.place))
+}
+
+fn is_filled(rows: [Row], place: Int) -> Bool {
+  rows.any(row => row.cells.get(place) is some(cell) and not cell.is_blank())
+}
+
 // `cells` are in the order of Column.
 fn Sheet.add(edit self, row: Int, cells: [Text]) fails Problem {
   stated = cells[Int(Column.stance)]
@@ -229,6 +251,26 @@ fn stance_from(written: Str) -> Stance? {
     "" | "not stated" | "unstated" | "n a" => :unstated
     else => none
   }
+}
+
+// Returns a sentence for each kind of thing in the file that wasn't read.
+pub fn Sheet.warnings(self) -> List<Text> {
+  var found = List<Text>()
+  if not @unread_columns.is_empty() {
+    these = if @unread_columns.size == 1 { "This column wasn't" } else { "These columns weren't" }
+    found.push("{these} read: {@unread_columns.map(column => column.name()).join(", ")}.")
+  }
+
+  if @unread_dates > 0 {
+    dates = @unread_dates.with_noun("date isn't", "dates aren't")
+    found.push("{dates} written like 2026-03-09. Look under “No date”.")
+  }
+
+  found
+}
+
+fn UnreadColumn.name(self) -> Text {
+  if @heading.is_blank() { "column {@place + 1}" } else { "“{@heading.first_chars(40)}”" }
 }
 
 pub fn Problem.explain(self) -> Text {

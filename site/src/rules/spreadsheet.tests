@@ -138,3 +138,9 @@ test "a file can have a separator at the end of every response" {
   sheet = read("stance,comment,name\nfor,Fine,Ann,\nno,Never,,\n")
   expect sheet.submissions.map(it => copy it.text) == ["Fine", "Never"]
 }
+
+test "only a column that has something in it, and isn't read, is warned of" {
+  expect read("comment,stance,Phone,\nNo,no, ,").warnings().is_empty()
+  expect read("comment,stance,comment\nNo,no,\nNo,no,I am 91").warnings()
+    == ["This column wasn't read: “comment”."]
+}

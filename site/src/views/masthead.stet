@@ -38,4 +38,7 @@ pub view Masthead() {
       <button class="small end" on.click={source.dismiss_problem()}>"Dismiss"</button>
     </div>
   }
+  <div role="status">
+    for warning in source.warnings { <p class="alert warning">{warning}</p> }
+  </div>
 }
