@@ -11,16 +11,20 @@ test "a report opens again as the same submissions" {
 
 test "a time of day is kept, and a comment can't run as a formula" {
   sheet = spreadsheet.read("stance,comment,date\nfor,=1+1,2026-03-09 14:05")
-  again = spreadsheet.read(write(Study(sheet.submissions), [0])).submissions[0]
-  expect again.seconds() == sheet.submissions[0].seconds()
-  expect again.text == "'=1+1"
+  file = write(Study(sheet.submissions), [0])
+  expect csv.rows(file, ',')[1][6] == "'=1+1"
+  expect spreadsheet.read(file).submissions == sheet.submissions
 }
 
-test "a sign that could start a formula is marked inside a cell too, and the mark can be undone" {
+test "a sign that could start a formula is marked inside a cell too, but not when it's opened here" {
   text = "Two things:\n- trees\n- lights"
   file = write(Study([Submission { stance: :support, text }]), [0])
-  comment = spreadsheet.read(file).submissions[0].text
-  expect comment == "Two things:\n'- trees\n'- lights" and csv.unescape_formula(comment) == text
+  expect csv.rows(file, ',')[1][6] == "Two things:\n'- trees\n'- lights"
+  expect spreadsheet.read(file).submissions[0].text == text
+}
+
+test "an apostrophe in any other file is the sender's own" {
+  expect spreadsheet.read("stance,comment\nfor,'=1+1").submissions[0].text == "'=1+1"
 }
 
 test "each line says where its submission belongs, how it's counted and what it added" {
