@@ -46,3 +46,36 @@ test "a letter's additions are all in its line, one under another" {
     + [Submission { stance: :oppose, text: "I am 91. {fixture.form} I can't walk." }]
   expect csv.rows(write(Study(sent), [4]), ',')[1][10] == "I am 91.\nI can't walk."
 }
+
+table Scrap | text: Str {
+  word      | "Trees"
+  number    | "007"
+  equals    | "="
+  dash      | "-"
+  plus      | "+"
+  at        | "@"
+  mark      | "'"
+  quote     | "\""
+  comma     | ","
+  semicolon | ";"
+  space     | " "
+  tab       | "\t"
+  new_line  | "\r\n"
+}
+
+test "whatever was sent, a download opens again as just that" (
+  drawn: Submission,
+  cells: [List<Scrap>; 4],
+) {
+  typed = cells.map(cell => cell.map(scrap => Text(scrap.text)).join(""))
+  dated = Submission {
+    ..drawn,
+    time_of_day: if drawn.date is none { none } else { drawn.time_of_day },
+  }
+
+  sent: List<Submission> = [
+    dated,
+    Submission { ..dated, name: typed[0], email: typed[1], neighborhood: typed[2], text: typed[3] },
+  ]
+  expect spreadsheet.read(write(Study(sent), [0, 1])).submissions == sent
+}
