@@ -28,7 +28,8 @@ These are proved for any file or list of submissions, in site/src/rules/. Each s
 stops.
 
 - **Each row of a file becomes one submission,** in order, with its comment, name, email and
-  neighborhood unchanged. Only blank rows are passed over. Valid CSV is never refused if it has the
+  neighborhood unchanged, except that this page's own download loses its marks against formulas.
+  Only blank rows are passed over. Valid CSV is never refused if it has the
   two columns, a response, known stances and no extra cells, apart from blank ones that every
   response ends with. Any other row with extra cells gets the file refused. Finding the separator and the columns,
   which word is which stance, and reading dates are only tested.
@@ -132,8 +133,8 @@ The rule has its limits:
   and not guessed. A row whose date can't be read is kept, as undated. Other columns aren't
   read, and nor is a second column of comments. The page names each one that has something in it.
 - **In a download,** a cell that a spreadsheet would run as a formula gets a `'` before it. So does
-  a sign such as `-` or `=` after a comma or a line break inside a cell. The marks stay if the
-  download is opened here again.
+  a sign such as `-` or `=` after a comma or a line break inside a cell. The marks are taken out
+  if the download is opened here again, which is known by its column "Counts as a text".
 
 A file of 30,000 letters (15 MB) took about ten seconds to open when tried by hand.
 

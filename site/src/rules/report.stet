@@ -4,9 +4,12 @@ import ./reading
 import ./study { Study }
 import ./submission { Submission }
 
+// A file that has this heading is taken to be one of these.
+pub const own_heading = "Counts as a text"
+
 const headings: List<Text> = [
   "Number", "Name", "Email", "Neighborhood", "Date", "Stance", "Comment", "Campaign",
-  "Counts as a person", "Counts as a text", "Added or changed",
+  "Counts as a person", own_heading, "Added or changed",
 ]
 
 // Excel needs this to show accents.

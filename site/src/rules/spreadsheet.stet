@@ -2,6 +2,7 @@
 // dropped or misread without anyone knowing.
 import csv
 import time { Date, TimeOfDay }
+import ./report
 import ./submission { Stance, Submission }
 import ./words
 
@@ -85,7 +86,7 @@ pub fn read(file: Str) -> Sheet fails Problem {
       fail Problem.extra_cells(number)
     }
 
-    sheet.add(number, places.map(place => cells.get(place else cells.size) else ""))
+    sheet.add(number, places.map(place => as_sent(cells.get(place else cells.size) else "", headings)))
   }
 
   sheet
@@ -129,7 +130,8 @@ spec fn is_readable(rows: [Row]) -> Bool {
 }
 
 spec fn cell_in(column: Column, headings: [Text], cells: [Text]) -> Str {
-  if place_of(column, headings) is some(at) and 0 <= at < cells.size { cells[at] } else { "" }
+  cell = if place_of(column, headings) is some(at) and 0 <= at < cells.size { cells[at][..] } else { "" }
+  if headings.has(report.own_heading) { csv.unescape_formula(cell) } else { cell }
 }
 
 spec fn fits(headings: [Text], cells: [Text]) -> Bool {
@@ -196,6 +198,11 @@ fn place_of(column: Column, headings: [Text]) -> Int? {
   column.headings.split_text(", ").filter_map(heading => keys.find(heading)).first()
 }
 
+// A file that was downloaded from this page has marks against formulas, which no sender wrote.
+fn as_sent(cell: Str, headings: [Text]) -> Text {
+  if headings.has(report.own_heading) { csv.unescape_formula(cell) } else { cell }
+}
+
 // `rows` start with the headings.
 fn unread_columns(rows: [Row]) -> List<UnreadColumn> {
   require rows.size > 0
@@ -238,7 +245,7 @@ fn Sheet.add(edit self, row: Int, cells: [Text]) fails Problem {
 // Reads the time in "2026-03-09 14:05" or "2026-03-09T14:05:59Z", and ignores any zone.
 fn time_in(written: Str) -> TimeOfDay? {
   clock = try written.slice(11, written.size)
-  TimeOfDay.parse(clock.first_bytes(8)) else try TimeOfDay.parse(clock.first_bytes(5))
+  [12, 8, 5].filter_map(size => TimeOfDay.parse(clock.first_bytes(size))).first().map(it => it)
 }
 
 // A word that isn't known here is never taken as "not stated". If it were, "pour" and "contre"
