@@ -86,7 +86,10 @@ pub fn read(file: Str) -> Sheet fails Problem {
       fail Problem.extra_cells(number)
     }
 
-    sheet.add(number, places.map(place => as_sent(cells.get(place else cells.size) else "", headings)))
+    sheet.add(
+      number,
+      places.map(place => as_sent(cells.get(place else cells.size) else "", headings)),
+    )
   }
 
   sheet
@@ -130,7 +133,12 @@ spec fn is_readable(rows: [Row]) -> Bool {
 }
 
 spec fn cell_in(column: Column, headings: [Text], cells: [Text]) -> Str {
-  cell = if place_of(column, headings) is some(at) and 0 <= at < cells.size { cells[at][..] } else { "" }
+  cell = if place_of(column, headings) is some(at) and 0 <= at < cells.size {
+    cells[at][..]
+  } else {
+    ""
+  }
+
   if headings.has(report.own_heading) { csv.unescape_formula(cell) } else { cell }
 }
 
@@ -217,7 +225,8 @@ fn unread_columns(rows: [Row]) -> List<UnreadColumn> {
 
   headings = rows[0].cells
   places = Column.all.map(column => place_of(column, headings))
-  List.filled_by(headings.size, place => UnreadColumn { place, heading: headings[place] })
+  List
+    .filled_by(headings.size, place => UnreadColumn { place, heading: headings[place] })
     .filter(column => not places.has(column.place) and is_filled(rows[1..], column.place))
 }
 

@@ -1,3 +1,5 @@
+import ./voices
+
 test "columns are found by their headings, in any order" {
   sheet =
     read("Ward;E-mail;Position;Comments;Received\nHill;a@x;Strongly agree;Yes, do;2026-03-09 14:05")
@@ -143,4 +145,15 @@ test "only a column that has something in it, and isn't read, is warned of" {
   expect read("comment,stance,Phone,\nNo,no, ,").warnings().is_empty()
   expect read("comment,stance,comment\nNo,no,\nNo,no,I am 91").warnings()
     == ["This column wasn't read: “comment”."]
+}
+
+test "someone who changed their mind is counted by their later letter, however times are written" {
+  (earlier, later) = each(
+    ("2026-03-09 8:05", "2026-03-09 9:05"),
+    ("2026-03-09 09:05 AM", "2026-03-09 02:05 PM"),
+    ("2026-03-09 12:30 AM", "2026-03-09 01:30 AM"),
+    ("2026-03-10T01:00:00Z", "2026-03-09T23:00:00-05:00"),
+  )
+  sheet = read("name,comment,stance,date\nAnn,Yes,for,{later}\nAnn,No,against,{earlier}")
+  expect voices.speakers_for_people(sheet.submissions) == [0, 0]
 }
