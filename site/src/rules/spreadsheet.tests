@@ -157,3 +157,31 @@ test "someone who changed their mind is counted by their later letter, however t
   sheet = read("name,comment,stance,date\nAnn,Yes,for,{later}\nAnn,No,against,{earlier}")
   expect voices.speakers_for_people(sheet.submissions) == [0, 0]
 }
+
+type Notation = iso | utc | zoned | spreadsheet | twelve_hour | dotted | named_zone
+
+test "an arrival is read as the moment that it was, in any usual notation" (
+  date: Date,
+  drawn: TimeOfDay,
+  offset: time.Offset,
+  notation: Notation,
+) {
+  at = TimeOfDay { ..drawn, ms: 0 }
+  rest = "{at.minute.zero_pad(2)}:{at.second.zero_pad(2)}"
+  hour_of_twelve = (at.hour + 11) % 12 + 1
+  ahead = "{if offset < 0 { "-" } else { "+" }}{(offset.abs() / 60).zero_pad(2)}:{(offset.abs() % 60).zero_pad(2)}"
+  written = match notation {
+    :iso => "T{at}"
+    :utc => "T{at.hour.zero_pad(2)}:{rest}.000Z"
+    :zoned => "T{at}{ahead}"
+    :spreadsheet => " {at.hour}:{rest}"
+    :twelve_hour => " {hour_of_twelve.zero_pad(2)}:{rest} {if at.hour < 12 { "AM" } else { "PM" }}"
+    :dotted => " {hour_of_twelve}:{rest} {if at.hour < 12 { "a.m." } else { "p.m." }}"
+    :named_zone => " {at} EST"
+  }
+
+  sent = read("comment,stance,date\nNo,no,{date}{written}").submissions[0]
+  expect sent.date == date and sent.time_of_day == at
+  expect sent.seconds()
+    == date.at(at).ms() / 1000 - if notation == :zoned { offset * 60 } else { 0 }
+}
