@@ -130,7 +130,9 @@ The rule has its limits:
   charts have the same total. The quotations and the table follow the filters, but the switch never
   removes anything from them.
 - **A file is opened whole or refused whole,** with the row at fault. An unknown stance is refused
-  and not guessed. A row whose date can't be read is kept, as undated. Other columns aren't
+  and not guessed. A row whose date can't be read is kept, as undated. A time can follow the
+  date, as 14:05, 2:05 PM or 14:05+01:00. An offset decides which letter came later, but a letter is
+  charted on the day that's written. A zone's name, such as EST, is ignored. Other columns aren't
   read, and nor is a second column of comments. The page names each one that has something in it.
 - **In a download,** a cell that a spreadsheet would run as a formula gets a `'` before it. So does
   a sign such as `-` or `=` after a comma or a line break inside a cell. The marks are taken out

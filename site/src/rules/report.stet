@@ -86,5 +86,8 @@ fn cells(study: Study, row: Int) -> List<Text> {
 
 fn arrival(submission: Submission) -> Text {
   date = submission.date else return ""
-  if submission.time_of_day is some(time) { "{date} {time}" } else { "{date}" }
+  time = submission.time_of_day else return "{date}"
+  if submission.utc_offset == 0 { return "{date} {time}" }
+  (sign, minutes) = (if submission.utc_offset < 0 { "-" } else { "+" }, submission.utc_offset.abs())
+  "{date} {time}{sign}{(minutes / 60).zero_pad(2)}:{(minutes % 60).zero_pad(2)}"
 }

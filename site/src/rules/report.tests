@@ -68,11 +68,10 @@ test "whatever was sent, a download opens again as just that" (
   cells: [List<Scrap>; 4],
 ) {
   typed = cells.map(cell => cell.map(scrap => Text(scrap.text)).join(""))
-  dated = Submission {
-    ..drawn,
-    time_of_day: if drawn.date is none { none } else { drawn.time_of_day },
-  }
 
+  // No file gives a time without a date, or an offset without a time.
+  has_time = drawn.date is not none and drawn.time_of_day is not none
+  dated = if has_time { drawn } else { Submission { ..drawn, time_of_day: none, utc_offset: 0 } }
   sent: List<Submission> = [
     dated,
     Submission { ..dated, name: typed[0], email: typed[1], neighborhood: typed[2], text: typed[3] },

@@ -2,6 +2,7 @@
 // dropped or misread without anyone knowing.
 import csv
 import time { Date, TimeOfDay }
+import zone
 import ./report
 import ./submission { Stance, Submission }
 import ./words
@@ -26,10 +27,15 @@ pub table Column | headings: Str {
 
 const needed_columns = [Column.text, Column.stance]
 
-// `unread_dates` is how many rows had a date that couldn't be read. They're kept, as undated.
+const timestamp_patterns: List<Text> = [
+  "%F %H:%M", "%F %H:%M:%S%.f", "%F %H:%M %p", "%F %H:%M:%S%.f %p",
+]
+
+// A row whose date or time of day can't be read is kept without it, and is counted here.
 pub data Sheet {
   submissions: List<Submission> = [],
   unread_dates: Int = 0,
+  unread_times: Int = 0,
   unread_columns: List<UnreadColumn> = [],
 }
 
@@ -240,21 +246,34 @@ fn Sheet.add(edit self, row: Int, cells: [Text]) fails Problem {
   written_date = cells[Int(Column.date)].trim()
   date = Date.parse(written_date.first_bytes(10))
   if date is none and not written_date.is_empty() { @unread_dates += 1 }
+  has_time = date is not none and written_date.size > 10
+  timestamp = if has_time { parse_timestamp(written_date) } else { none }
+  if has_time and timestamp is none { @unread_times += 1 }
   @submissions.push(Submission {
     name: cells[Int(Column.sender)],
     email: cells[Int(Column.email)],
     neighborhood: cells[Int(Column.neighborhood)],
-    date,
-    time_of_day: time_in(written_date),
+    date: if timestamp is some(parsed) { parsed.local_time().date } else { date },
+    time_of_day: timestamp.map(parsed => parsed.local_time().time),
+    utc_offset: if timestamp is some(parsed) { (parsed.offset else 0) / 60 } else { 0 },
     stance: stance_from(stated) else fail Problem.unknown_stance(row, stated),
     text: cells[Int(Column.text)],
   })
 }
 
-// Reads the time in "2026-03-09 14:05" or "2026-03-09T14:05:59Z", and ignores any zone.
-fn time_in(written: Str) -> TimeOfDay? {
-  clock = try written.slice(11, written.size)
-  [12, 8, 5].filter_map(size => TimeOfDay.parse(clock.first_bytes(size))).first().map(it => it)
+// Reads "2026-03-09T14:05:59+01:00" or "2026-03-09 2:05 PM". A zone's name, such as "EST", can mean
+// several offsets, so it's passed over.
+fn parse_timestamp(written: Str) -> zone.ParsedTime? {
+  if zone.parse_iso8601(written) is some(parsed) { return parsed }
+  plain = written.upper_ascii().replace(".M.", "M").replace(".M", "M")
+  for text in [plain[..], plain.cut_last(' ').0] {
+    for pattern in timestamp_patterns {
+      if zone.parse(pattern, text) is some(parsed) { return parsed }
+      if zone.parse("{pattern} %z", text) is some(parsed) { return parsed }
+    }
+  }
+
+  none
 }
 
 // A word that isn't known here is never taken as "not stated". If it were, "pour" and "contre"
@@ -280,6 +299,11 @@ pub fn Sheet.warnings(self) -> List<Text> {
   if @unread_dates > 0 {
     dates = @unread_dates.with_noun("date isn't", "dates aren't")
     found.push("{dates} written like 2026-03-09. Look under “No date”.")
+  }
+
+  if @unread_times > 0 {
+    times = @unread_times.with_noun("time of day isn't", "times of day aren't")
+    found.push("{times} written like 14:05 or 2:05 PM, so only the date was read.")
   }
 
   found

@@ -153,6 +153,7 @@ test "someone who changed their mind is counted by their later letter, however t
     ("2026-03-09 09:05 AM", "2026-03-09 02:05 PM"),
     ("2026-03-09 12:30 AM", "2026-03-09 01:30 AM"),
     ("2026-03-10T01:00:00Z", "2026-03-09T23:00:00-05:00"),
+    ("2026-03-09 12:00", "2026-03-09 9:05 -05:00"),
   )
   sheet = read("name,comment,stance,date\nAnn,Yes,for,{later}\nAnn,No,against,{earlier}")
   expect voices.speakers_for_people(sheet.submissions) == [0, 0]
@@ -184,4 +185,18 @@ test "an arrival is read as the moment that it was, in any usual notation" (
   expect sent.date == date and sent.time_of_day == at
   expect sent.seconds()
     == date.at(at).ms() / 1000 - if notation == :zoned { offset * 60 } else { 0 }
+}
+
+test "a time of day that can't be read isn't guessed, and the date is kept" {
+  written = each(" noon", " 25:00", " 14.05", "T14:05+99:00", "T14:05+24:00", " 9:05-2400", "1")
+  sheet = read("comment,stance,date\nNo,no,2026-03-09{written}\nNo,no,2026-03-09")
+  expect sheet.submissions[0] == sheet.submissions[1]
+  expect sheet.warnings()
+    == ["1 time of day isn't written like 14:05 or 2:05 PM, so only the date was read."]
+}
+
+test "the end of a day is the start of the next, and the last day doesn't overflow" {
+  sheet = read("comment,stance,date\nNo,no,2026-03-09T24:00\nNo,no,9999-12-31T24:00")
+  expect sheet.submissions.map(it => it.date)
+    == [Date.parse("2026-03-10"), Date.parse("9999-12-31")]
 }

@@ -19,6 +19,7 @@ pub data Submission {
   neighborhood: Text = "",
   date: time.Date? = none,
   time_of_day: time.TimeOfDay? = none,
+  utc_offset: time.Offset = 0,  // The date and time are as written, this many minutes ahead of UTC.
   stance: Stance,
   text: Text,
 }
@@ -60,5 +61,5 @@ pub spec fn Submission.has_signature_at(self, start: Int) -> Bool {
 // Returns a number that's greater for a submission that arrived later, or none if it has no date.
 pub fn Submission.seconds(self) -> Int? {
   day = try @date
-  day.day_number() * 86_400 + (@time_of_day?.ms_since_midnight() else 0) / 1000
+  day.day_number() * 86_400 + (@time_of_day?.ms_since_midnight() else 0) / 1000 - @utc_offset * 60
 }
