@@ -21,6 +21,17 @@ test "anonymous senders are never taken for one person" {
   expect sent_by(name).person(0) != sent_by(name).person(1)
 }
 
+test "nor are those whose name or address is only a stand-in" {
+  (name, email) =
+    each(("[Redacted]", ""), ("Name withheld", ""), ("-", ""), ("", "anonymous@example.org"))
+  expect sent_by(name, email: email).person(0) != sent_by(name, email: email).person(1)
+}
+
+test "those who write through one website aren't one person" {
+  expect sent_by("Ann Lee", email: "noreply@example.org").person(0)
+    != sent_by("Bo Ray", email: "noreply@example.org").person(1)
+}
+
 test "a signature isn't part of the wording" {
   expect sent_by("Ann Lee", text: "Build it.\nYours, Ann Lee\n").body() == "Build it.\nYours, "
   expect sent_by("Bo", text: "Build it.\nBo").wording() == sent_by("", text: "build it").wording()
