@@ -32,6 +32,54 @@ test "those who write through one website aren't one person" {
     != sent_by("Bo Ray", email: "noreply@example.org").person(1)
 }
 
+table Wrapping | before: Str | after: Str {
+  bare         | ""          | ""
+  padded       | " "         | "\u{a0}"
+  bracketed    | "["         | "]"
+  stopped      | ""          | "."
+  starred      | "**"        | "**"
+}
+
+table Nobody | name: Str               | email: Str {
+  blank      | ""                      | ""
+  dash       | "—"                     | "@"
+  short      | "Anon"                  | "No-Reply@example.org"
+  resident   | "An anonymous resident" | "do_not_reply@example.org"
+  withheld   | "Name withheld"         | "none@example.org"
+  redacted   | "REDACTED"              | "redacted@redacted"
+  unknown    | "Unknown"               | "noemail@example.org"
+  not_given  | "Not given"             | "n/a"
+}
+
+// Each of these is close to a stand-in.
+table Somebody | name: Str    | email: Str {
+  anon         | "Anon Nampa" | "anonymous.cyclist@example.org"
+  na           | "Na"         | "n.a@example.org"
+  li           | "李"         | "reply@none.example.org"
+}
+
+type Identity =
+  | nobody(Nobody, Nobody, Wrapping)
+  | named(Somebody, Nobody)
+  | mailed(Nobody, Somebody)
+
+test "two submissions are one person's just if a real name or address says so" (
+  first: Identity,
+  second: Identity,
+) {
+  people = [first, first, second].list().map(identity => match identity {
+    :nobody(name, email, it) => sent_by("{it.before}{name.name}{it.after}", email: email.email)
+    :named(name, email) => sent_by(name.name, email: email.email)
+    :mailed(name, email) => sent_by(name.name, email: email.email)
+  })
+
+  expect (people[0].person(0) == people[1].person(1)) == (first is not :nobody(..))
+  expect (people[0].person(0) == people[2].person(2)) == match (first, second) {
+    (:named(a, _), :named(b, _)) | (:mailed(_, a), :mailed(_, b)) => a == b
+    else => false
+  }
+}
+
 test "a signature isn't part of the wording" {
   expect sent_by("Ann Lee", text: "Build it.\nYours, Ann Lee\n").body() == "Build it.\nYours, "
   expect sent_by("Bo", text: "Build it.\nBo").wording() == sent_by("", text: "build it").wording()
