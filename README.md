@@ -123,7 +123,8 @@ The rule has its limits:
   margin, the style of quotation marks and dashes, or stops at the end other than "?". So "No, more
   cars" is quoted as a change to "No more cars".
 - **A person** is an email address, or else a name in a neighborhood. So a couple who share an
-  address are one person. Each anonymous submission is a person of its own.
+  address are one person. Each anonymous submission is a person of its own. A stand-in such as
+  "[Redacted]", "Name withheld" or a noreply address counts as no name or no address.
 - **A distinct text** is a stance and a run of words, ignoring capitals, spacing, punctuation and
   the sender's signature. So a form letter with an addition is a text of its own.
 - **A voice is charted at one submission:** a person's latest, or a text's first. That's why all the

@@ -30,14 +30,30 @@ pub type Person = by_email(Text) | by_name(Text, neighborhood: Text) | anonymous
 // Letters that state different stances are different texts, even if every word is the same.
 pub data Wording { stance: Stance, key: Text }
 
-const names_for_nobody: List<Text> = ["", "anon", "anonymous", "n/a", "redacted", "withheld"]
+// A name with one of these words in it is nobody's, and so is one that's just one of the others.
+const words_for_nobody: List<Text> = ["anonymous", "redacted", "withheld"]
+const names_for_nobody: List<Text> = ["", "anon", "n a", "none", "not given", "unknown"]
+
+// These come before the "@" of an address that any number of senders may be given.
+const mailboxes_for_nobody: List<Text> = [
+  "", "anonymous", "donotreply", "noemail", "none", "noreply", "redacted", "withheld",
+]
 
 // `row` is where the submission is among the others, which tells anonymous senders apart.
 pub fn Submission.person(self, row: Int) -> Person {
-  if @email.has('@') { return :by_email(unicode.name_key(@email)) }
-  name = unicode.name_key(@name)
-  if names_for_nobody.has(name) { return :anonymous(row) }
-  :by_name(name, unicode.name_key(@neighborhood))
+  if is_own_address(@email) { return :by_email(unicode.name_key(@email)) }
+  if not is_own_name(@name) { return :anonymous(row) }
+  :by_name(unicode.name_key(@name), unicode.name_key(@neighborhood))
+}
+
+fn is_own_address(email: Str) -> Bool {
+  (mailbox, some(_)) = email.cut('@') else return false
+  not mailboxes_for_nobody.has(words.of(mailbox).join(""))
+}
+
+fn is_own_name(name: Str) -> Bool {
+  parts = words.of(name)
+  not names_for_nobody.has(parts.join(" ")) and not parts.any(word => words_for_nobody.has(word))
 }
 
 pub fn Submission.wording(self) -> Wording { Wording { stance: @stance, key: words.key(@body()) } }
