@@ -40,6 +40,10 @@ test "a signature isn't a personal addition, but what follows one is" {
     == [:common(0), :added, :added]
 }
 
+test "a dash that leads into a signature doesn't change the sentence before it" {
+  expect roles("Keep the trees – Ann Lee", name: "Ann Lee") == [:common(0), :signature]
+}
+
 test "a mark that turns a sentence round is a change" {
   (common, changed) = each(
     ("No more cars.", "No, more cars."),

@@ -7,7 +7,7 @@ const phrase_length = 3
 const bullets: List<Text> = ["-", "*", "•"]
 
 // Ending a sentence with one of these, in place of another, doesn't change what it says.
-const stops: List<Text> = [".", "!", ",", ";", ":", "…", "。", "！"]
+const stops: List<Text> = [".", "!", ",", ";", ":", "-", "…", "。", "！"]
 
 // Returns the words in lower case, without punctuation. An emoji or a sign such as "£" or "<" can
 // change what a sentence says, so it's a word too.
