@@ -11,6 +11,25 @@ It's a web page with no server, written in Stet. Stet's pages are experimental.
     stet test           # most page tests need Chromium
     stet prove
 
+## Questions for the owner
+
+The brief doesn't settle these, or the owner's own rule does. Each says what the page does today.
+
+1. **Should a line that passes for an address be shown?** Under a sender's name, "3 children were
+   hurt" is a [signature](#signatures), so it's never quoted. The page could list such lines apart,
+   or ask for a word such as "Road", which would quote more real addresses.
+2. **Are two names at one email address one person?** They are, so if a couple disagree, only the
+   later counts by people. Going by the name too would let one sender count often by changing it.
+3. **Should punctuation make a distinct text?** "No, more cars" is quoted as a change, but is
+   counted as the same text as "No more cars".
+4. **Should the download be safe in a spreadsheet, or exact?** It's safe, so Excel shows a `'`
+   before each "-" of a bulleted list. An xlsx file could be both.
+5. **Should sentences be cut more eagerly?** None ends at "St.", "Rd.", "Ave.", "…", "।" or "؟", or
+   after a line of 50 bytes or more with no stop. An addition there is quoted together with the
+   form's sentence. Cutting there would also cut "St. Mary's", and wrapped lines.
+6. **Should one mistyped year stretch the date chart?** It does, so the real dates can share one
+   column. Far-off dates could have a column of their own.
+
 ## Using it
 
 - **Choose what counts as one voice** at the top, and every chart is redrawn.
@@ -29,10 +48,10 @@ stops.
 
 - **Each row of a file becomes one submission,** in order, with its comment, name, email and
   neighborhood unchanged, except that this page's own download loses its marks against formulas.
-  Only blank rows are passed over. Valid CSV is never refused if it has the
-  two columns, a response, known stances and no extra cells, apart from blank ones that every
-  response ends with. Any other row with extra cells gets the file refused. Finding the separator and the columns,
-  which word is which stance, and reading dates are only tested.
+  Only blank rows are passed over. A row with more cells than the headings gets the file refused,
+  unless those are blank and every response has as many. Otherwise, valid CSV is never refused if it
+  has the two columns, a response and known stances. Finding the separator and the columns, which
+  word is which stance, and reading dates and times are only tested.
 - **No column is passed over unnoticed.** Whatever is written in a response is in one of the six
   columns that are read, or in one that's listed as unread. Showing that list is only tested.
 - **No submission is discarded or changed.** Each is in exactly one campaign, or stands alone.
@@ -65,7 +84,8 @@ stops.
   in the right neighborhood and day is only tested, and that it has a bar is checked on every call.
 - **A download has one line for each submission that's asked for,** which reads back as its number,
   name, email, neighborhood, stance and comment, apart from the marks against formulas. The other
-  columns, and that the table asks for the right rows, are only tested.
+  columns, that the table asks for the right rows, and that the file opens here again as the same
+  submissions, are only tested.
 
 Several of those rest on three judgments that are only tested: who a sender is, where a sentence
 ends, and when two sentences or texts are the same. A mistake in the last could hide an addition, so
@@ -75,12 +95,12 @@ character that's put into a sentence gets it quoted.
 The proofs don't rule out a panic, or running out of memory. They rely on the claims of Stet's own
 libraries, such as its definition of CSV.
 
-On the page itself, it's proved only that all that's read from a file is handed on to be studied.
-Getting the study back from its worker, and all that the page draws, are only tested. Page tests
-read the figures, dots, bars and quotations back, and compare them with ten letters that were
-counted by hand. Another test checks that the seven form letters planted in the example are
-recovered word for word. That signing a letter changes no campaign, count or quoted addition is
-tested on generated signatures, and on the whole example.
+On the page itself, it's proved only that if a file's submissions are handed on to be studied, all
+of them are. That they're handed on, getting the study back from its worker, and all that the page
+draws, are only tested. Page tests read the figures, dots, bars and quotations back, and compare
+them with ten letters that were counted by hand. Another test checks that the seven form letters
+planted in the example are recovered word for word. That signing a letter changes no campaign, count
+or quoted addition is tested on generated signatures, and on the whole example.
 
 ## Signatures
 
@@ -98,9 +118,10 @@ Where a signature starts is a guess, so the page goes by one rule:
 Words here are what spaces separate, so "Mary-Jo" and "12-14" are one each. Spacing is ignored
 altogether, so "J.R. Ray" is "J. R. Ray", even if it's wrapped over two lines.
 
-A signature plays no part in grouping, common wording or distinct texts, or in how many times someone
-sent a letter, and isn't quoted as an addition. The table, the download's Comment column and the
-whole letter still show it, as does the quotation of a single voice, which is their whole letter.
+A signature plays no part in grouping, common wording or distinct texts, or in how many times
+someone sent a letter, and isn't quoted as an addition. The table, the download's Comment column and
+the whole letter still show it, as does the quotation of a single voice, which is their whole
+letter.
 
 The rule has its limits:
 
@@ -131,10 +152,13 @@ The rule has its limits:
   charts have the same total. The quotations and the table follow the filters, but the switch never
   removes anything from them.
 - **A file is opened whole or refused whole,** with the row at fault. An unknown stance is refused
-  and not guessed. A row whose date can't be read is kept, as undated. A time can follow the
-  date, as 14:05, 2:05 PM or 14:05+01:00. An offset decides which letter came later, but a letter is
-  charted on the day that's written. A zone's name, such as EST, is ignored. Other columns aren't
-  read, and nor is a second column of comments. The page names each one that has something in it.
+  and not guessed. A comma outside quotes can't be noticed if it leaves its row no longer than the
+  headings, or than every other response.
+- **Other columns aren't read,** and nor is a second column of comments. The page names each one
+  that has something in it.
+- **A date or a time that can't be read is left out,** with a warning, and its row is kept. A time
+  can follow the date, as 14:05, 2:05 PM or 14:05+01:00. An offset decides which letter came later,
+  but a letter is charted on the day that's written. A zone's name, such as EST, is ignored.
 - **In a download,** a cell that a spreadsheet would run as a formula gets a `'` before it. So does
   a sign such as `-` or `=` after a comma or a line break inside a cell. The marks are taken out
   if the download is opened here again, which is known by its column "Counts as a text".

@@ -58,7 +58,7 @@ pub fn read(file: Str) -> Sheet fails Problem {
     rows_of(file) returns rows and is_all_accounted_for(filled(rows), result.unread_columns)
   }
 
-  // No row is read if a stray separator has pushed its cells along.
+  // No row is read that a stray separator has made longer than the headings and another response.
   claim if succeeds { rows_of(file) returns rows and are_in_line(filled(rows)) }
 
   // A file is refused only for a fault of its own.
