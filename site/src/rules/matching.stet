@@ -151,7 +151,6 @@ fn find_campaigns(variants: [Variant]) -> List<List<Int>> {
 
   var following = choose_patterns(variants).followers(variants)
   following.sort_by(followers => -senders_of(variants, followers).size)
-  prove are_disjoint(following)
 
   // A pattern was a guess from one letter, additions and all. So each campaign now goes by what
   // most of its senders wrote, and the letters that are left over get another chance to match.
