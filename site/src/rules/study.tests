@@ -64,3 +64,60 @@ test "each submission is charted in its own neighborhood, and on its own day" (
     }
   }
 }
+
+table Sender | name: Str       | email: Str      | home: Str {
+  ann        | "Ann Lee"       | "ann@x.org"     | "Old Town"
+  zoe        | "Zoë de Strauß" | "zoë@x.org"     | "St. Mary's Hill"
+  bo         | "Bo Chan"       | ""              | "Old Town"
+  moved      | "Bo Chan"       | ""              | "New Town"
+  cy         | "Cy Diaz"       | "noreply@x.org" | "Not given"
+  nameless   | "Name withheld" | "desk@x.org"    | ""
+  nobody     | "Not given"     | "no-reply@x"    | "Old Town"
+}
+
+table Spacing | between: Str {
+  single      | " "
+  doubled     | "  "
+  unbreakable | "\u{a0}"
+  wrapped     | "\t\r\n"
+}
+
+table Brackets | before: Str              | after: Str {
+  bare         | ""                       | ""
+  plain        | "<"                      | ">"
+  padded       | " < "                    | " > "
+  doubled      | "<<"                     | ">>"
+  named        | "Save Our Street <"      | ">"
+  no_reply     | "No Reply <"             | "> (home)"
+  misleading   | "\"ann@x.org\" <work> <" | ">"
+}
+
+data Typing { is_upper: Bool, spacing: Spacing }
+data Retyping { name: Typing, home: Typing, email: Typing, brackets: Brackets }
+
+fn Typing.of(self, cell: Str) -> Text {
+  (if @is_upper { unicode.upper(cell) } else { Text(cell) }).replace(" ", @spacing.between)
+}
+
+fn Sender.letter(self) -> Submission {
+  Submission { ..sent(@email, @home, "", "{form}\n{@name}\n{@home}"), name: @name }
+}
+
+fn Retyping.of(self, letter: Submission) -> Submission {
+  address = @email.of(letter.email)
+  Submission {
+    ..letter,
+    name: @name.of(letter.name),
+    email: if address == "" { "" } else { "{@brackets.before}{address}{@brackets.after}" },
+    neighborhood: @home.of(letter.neighborhood),
+  }
+}
+
+test "capitals, spacing and angle brackets in a sender's cells never change a count" (
+  post: List<(Sender, Retyping)>,
+) {
+  // Each letter comes twice, and is retyped once.
+  letters = post.map(it => it.0.letter())
+  retyped = Study(letters + post.map(it => it.1.of(it.0.letter())))
+  expect retyped.entries == Study(letters + letters).entries
+}
