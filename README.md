@@ -146,6 +146,11 @@ The rule has its limits:
 - **A person** is an email address, or else a name in a neighborhood. So a couple who share an
   address are one person. Each anonymous submission is a person of its own. A stand-in such as
   "[Redacted]", "Name withheld" or a noreply address counts as no name or no address.
+- **Names and neighborhoods are compared ignoring capitals and spacing,** as in signatures. Capitals
+  are paired as in English, so the Turkish "IŞIK" isn't "Işık". A bar has its neighborhood's first
+  spelling. The table and the download have each sender's own.
+- **An email address** is the first one in angle brackets, if the cell has any, as in
+  `Ann Lee <ann@x.org>`. Otherwise it's the whole cell. Capitals make no difference.
 - **A distinct text** is a stance and a run of words, ignoring capitals, spacing, punctuation and
   the sender's signature. So a form letter with an addition is a text of its own.
 - **A voice is charted at one submission:** a person's latest, or a text's first. That's why all the

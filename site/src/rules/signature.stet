@@ -1,6 +1,7 @@
 // Finds the signature at the end of a letter: the sender's name, and then any address lines.
 import unicode
 import ./sentences { is_spacing, trim_end }
+import ./words { name_key }
 
 const most_address_lines = 3
 const most_words_in_address_line = 6
@@ -51,7 +52,7 @@ spec fn is_name(text: Str, start: Int, name: Str) -> Bool {
 spec fn is_spelling(text: Str, start: Int, name: Str) -> Bool {
   written = without_stop(text)
   written.slice(start, written.size) is some(signed)
-    and (key(signed) == key(name) or key(signed) == key(without_stop(name)))
+    and (name_key(signed) == name_key(name) or name_key(signed) == name_key(without_stop(name)))
 }
 
 // Whether the text from `start` on is all address lines, and at most this many.
@@ -87,9 +88,9 @@ fn strip_name(text: Str, name: Str) -> Str? {
   }
 
   written = without_stop(text)
-  if strip_ending(written, key(name)) is some(before) { return before }
+  if strip_ending(written, name_key(name)) is some(before) { return before }
   if without_stop(name) == name { return none }
-  strip_ending(written, key(without_stop(name)))
+  strip_ending(written, name_key(without_stop(name)))
 }
 
 // Removes the ending that has this key. It reads no more of a long letter than it has to.
@@ -98,17 +99,17 @@ fn strip_ending(text: Str, wanted: Str) -> Str? {
   claim if result is some(before) {
     text.starts_with(before)
       and text.slice(before.size, text.size) is some(ending)
-      and key(ending) == wanted
+      and name_key(ending) == wanted
   }
 
   var start = text.size, unmatched = wanted
   while start > 0 and not unmatched.is_empty() {
     previous = unicode.grapheme_start(text, start - 1)
-    unmatched = try unmatched.strip_suffix(key(text[previous..start]))
+    unmatched = try unmatched.strip_suffix(name_key(text[previous..start]))
     start = previous
   }
 
-  if not wanted.is_empty() and key(text[start..]) == wanted { text[..start] } else { none }
+  if not wanted.is_empty() and name_key(text[start..]) == wanted { text[..start] } else { none }
 }
 
 // Without this, someone called Park who wrote "Keep the Park" would lose a word.
@@ -125,11 +126,8 @@ fn is_address_line(written: Str, neighborhood: Str) -> Bool {
   (_, postal_code) = unicode.split_suffix_where(line, unicode.is_digit)
   not house_number.is_empty()
     or postal_code.char_count() >= postal_code_digits
-    or key(line) == key(neighborhood)
+    or name_key(line) == name_key(neighborhood)
 }
-
-// Two names have the same key if they differ only in capitals and spacing.
-fn key(name: Str) -> Text { unicode.name_key(unicode.words(name).join("")) }
 
 fn without_stop(text: Str) -> Str {
   claim text.starts_with(result)

@@ -8,6 +8,7 @@ import ./passages { Passage }
 import ./submission { Stance, Submission }
 import ./tally { Dimension, Entry, Filters, Split }
 import ./voices { Voice }
+import ./words
 
 // A submission, and what was found out about it. The speakers are rows.
 pub data Letter {
@@ -166,11 +167,11 @@ fn number_neighborhoods(submissions: [Submission]) -> (List<Text>, List<Int>) {
     if name.is_empty() { "Not given" } else { name }
   })
 
-  spellings = names.group_by(name => unicode.name_key(name))
+  spellings = names.group_by(name => words.name_key(name))
   keys = spellings.keys().sorted_by(key => -spellings[key].size)
   var places = Map<Text, Int>()
   for at, key in keys { places[key] = at }
-  (keys.map(key => Text(spellings[key][0])), names.map(name => places[unicode.name_key(name)]))
+  (keys.map(key => Text(spellings[key][0])), names.map(name => places[words.name_key(name)]))
 }
 
 // Returns the group of those who stand alone.

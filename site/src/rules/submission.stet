@@ -41,14 +41,26 @@ const mailboxes_for_nobody: List<Text> = [
 
 // `row` is where the submission is among the others, which tells anonymous senders apart.
 pub fn Submission.person(self, row: Int) -> Person {
-  if is_own_address(@email) { return :by_email(unicode.name_key(@email)) }
+  if @own_address() is some(address) { return :by_email(unicode.name_key(address)) }
   if not is_own_name(@name) { return :anonymous(row) }
-  :by_name(unicode.name_key(@name), unicode.name_key(@neighborhood))
+  :by_name(words.name_key(@name), words.name_key(@neighborhood))
 }
 
-fn is_own_address(email: Str) -> Bool {
-  (mailbox, some(_)) = email.cut('@') else return false
-  not mailboxes_for_nobody.has(words.of(mailbox).join(""))
+// Returns the sender's email address, unless there's none or it's a stand-in.
+fn Submission.own_address(self) -> Str? {
+  address = unicode.trim(bracketed_address(@email) else @email)
+  (mailbox, some(_)) = address.cut('@') else return none
+  if mailboxes_for_nobody.has(words.of(mailbox).join("")) { none } else { address }
+}
+
+// Finds the address in a cell such as "Ann Lee <ann@x.org>".
+fn bracketed_address(cell: Str) -> Str? {
+  (_, some(rest)) = cell.cut('<') else return none
+  for part in rest.split('<') {
+    if part.cut('>') is (inside, some(_)) and inside.has('@') { return inside }
+  }
+
+  none
 }
 
 fn is_own_name(name: Str) -> Bool {

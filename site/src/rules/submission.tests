@@ -16,6 +16,13 @@ test "without an address, it's the name and the neighborhood" {
   expect ann != sent_by("Bo Ray", email: "none", neighborhood: "Docks").person(1)
 }
 
+test "angle brackets count only if they close, and have an address in them" {
+  email = each("ann@x.org <Ann>", "ann@x.org <>", "Ann <ann@x.org")
+  expect sent_by("", email: email).own_address() == email
+  expect sent_by("", email: "Ann <none>").own_address() is none
+  expect sent_by("", email: "ann@x.org <noreply@x.org>").own_address() is none
+}
+
 test "anonymous senders are never taken for one person" {
   name = each("", " ", "Anonymous", "anon", "N/A", "Redacted", "WITHHELD")
   expect sent_by(name).person(0) != sent_by(name).person(1)

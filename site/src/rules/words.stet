@@ -72,6 +72,9 @@ pub fn sentence_key(sentence: Str) -> Text {
   parts[..last + 1].join(" ")
 }
 
+// Two names, of people or of places, have the same key if they differ only in capitals and spacing.
+pub fn name_key(name: Str) -> Text { unicode.name_key(unicode.words(name).join("")) }
+
 // Returns each different phrase in a key. A key that's shorter than a phrase is one phrase.
 pub fn phrases(key: Str) -> Set<Text> {
   parts = key.words().list()

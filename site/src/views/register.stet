@@ -4,6 +4,7 @@ import browser
 import fields
 import icons { Icon }
 import time { Date }
+import unicode
 import extra/data_table { DataTable, Query }
 import ../dashboard
 import ../rules/report
@@ -81,11 +82,16 @@ fn row_at(study: Study, voice: Voice, row: Int) -> Row {
   letter = study.letters[row]
   entry = study.entries[row]
   speaker = if voice == :people { letter.person_speaker } else { letter.text_speaker }
+  written = unicode.trim(letter.submission.neighborhood)
   Row {
     number: row + 1,
     sender: marks.sender(letter.submission),
     date: letter.submission.date,
-    neighborhood: study.neighborhoods[entry.neighborhood],
+    neighborhood: if written.is_empty() {
+      study.neighborhoods[entry.neighborhood]
+    } else {
+      written
+    },
     stance: entry.stance,
     group: marks.group_name(study, entry.group),
     counted: if entry.is_counted(voice) { "Yes" } else { "With no. {speaker + 1}" },
