@@ -35,6 +35,10 @@ pub fn ten_letters() -> Text {
     ["Ann", "ann@example.org", "Hill", "2026-03-05", "support", "I was wrong. Plant the trees."],
     ["", "", "", "", "mixed", "What will it cost?"],
   ]
+  csv_of(rows)
+}
+
+pub fn csv_of(rows: [List<Text>]) -> Text {
   var writer = csv.Writer.for_programs(',')
   for row in rows { writer.write_row(row) }
   writer.take_text()
@@ -62,6 +66,11 @@ pub fn open_ten_letters() -> BrowserTab {
   tab = open_tab("/")
   open_file(tab, "ten.csv", ten_letters())
   tab
+}
+
+pub fn download(tab: BrowserTab) -> List<List<Text>> {
+  tab.click("Download these")
+  csv.rows(tab.downloads()[0].text(), ',')
 }
 
 // Returns the figures that a chart prints beside its bars or under its discs.

@@ -1,9 +1,10 @@
 // Who the page counts as one person.
-import csv
 import test_tabs { BrowserTab, css, open_tab }
-import ./fixture { counts, form, open_file }
+import ./fixture { counts, download, form, open_file }
 
 with test_tabs
+
+const website = "action@saveourstreet.example"
 
 fn open_rows(rows: [Text]) -> BrowserTab {
   tab = open_tab("/")
@@ -15,10 +16,7 @@ fn totals(tab: BrowserTab) -> Text { tab.texts(css(".voice .total")).join(", ") 
 
 fn warnings(tab: BrowserTab) -> List<Text> { tab.texts(css(".alert.warning")) }
 
-fn download(tab: BrowserTab) -> List<List<Text>> {
-  tab.click("Download these")
-  csv.rows(tab.downloads()[0].text(), ',')
-}
+fn shares_of_people(tab: BrowserTab) -> Text { tab.texts(css(".shares span"))[2..4].join(", ") }
 
 test "one sender can't make a campaign by typing her name and address in several ways" {
   tab = open_rows([
@@ -51,4 +49,48 @@ test "spacing makes no new person or bar, and nor does a stand-in in angle brack
   expect tab.texts(css("#register tbody tr > :nth-child(4)"))
     == ["Old Town", "old town", "Old Town"]
   expect download(tab)[1..].map(row => copy row[3]) == ["Old Town", "old  town", "Old Town"]
+}
+
+test "a couple at one address are two people, and the page says so while their file is open" {
+  set_time_limit(120s)
+  tab = open_rows([
+    "name,email,neighborhood,date,stance,comment",
+    "Ann Lee,lees@x.org,Docks,2026-03-02,support,Build it.",
+    "Bo Lee,lees@x.org,Docks,2026-03-03,oppose,Keep the parking.",
+    "ANN LEE,lees@x.org,Hill,2026-03-04,support,Build it soon.",
+  ])
+  expect totals(tab) == "3 submissions, 2 people, 3 distinct texts"
+  expect shares_of_people(tab) == "50% support, 50% oppose"
+  tab.click("Count people")
+  expect tab.texts(css("[data-chart=neighborhood] .label")) == ["Docks", "Hill"]
+  expect counts(tab, "neighborhood") == "1 1"
+  expect warnings(tab) == ["1 email address is shared: lees@x.org, by 2 people."]
+  tab.click("Back to the example")
+  fixture.wait_for_charts(tab)
+  expect warnings(tab).is_empty()
+}
+
+test "those who write from a campaign's address are people, and the nameless there are one more" {
+  names = ["Ann Lee", "Bo Chan", "Cy Diaz", "", "Anonymous"]
+  letters = names.map(name => "{name},{website},Docks,oppose,{form}")
+  tab = open_rows(["name,email,neighborhood,stance,comment", letters.join("\n")])
+  expect totals(tab) == "5 submissions, 4 people, 1 distinct text"
+  expect counts(tab, "group") == "5 0"
+  expect warnings(tab) == ["1 email address is shared: {website}, by 4 people."]
+}
+
+test "the example's largest campaign is still there if all of it comes from one address" {
+  set_time_limit(120s)
+  tab = fixture.open_example()
+  var rows = download(tab)
+  expect rows.count(row => row[7] == "1") == 1086
+  for edit row in rows {
+    if row[7] == "1" { row[2] = website }
+  }
+
+  open_file(tab, "website.csv", fixture.csv_of(rows))
+  expect totals(tab) == "3,060 submissions, 2,318 people, 1,083 distinct texts"
+  expect shares_of_people(tab) == "43% support, 47% oppose"
+  expect counts(tab, "group") == "1,086 409 349 230 119 95 57 715"
+  expect warnings(tab).last() == "1 email address is shared: {website}, by 493 people."
 }
