@@ -77,6 +77,15 @@ pub fn Study.new(submissions: [Submission]) -> Study {
   claim counts_each_sender_once(result, submissions)
   claim counts_each_wording_once(result, submissions)
 
+  // Senders with different names are never counted as one person, whatever else they share.
+  claim every first in result.letters {
+    every second in result.letters {
+      if first.submission.is_named_apart_from(second.submission) {
+        first.person_speaker != second.person_speaker
+      }
+    }
+  }
+
   // A person is charted at their latest submission, and a text at its first.
   claim every letter in result.letters {
     if letter.submission.seconds() is some(sent) {

@@ -68,6 +68,13 @@ fn is_own_name(name: Str) -> Bool {
   not names_for_nobody.has(parts.join(" ")) and not parts.any(word => words_for_nobody.has(word))
 }
 
+// Whether two senders gave different names, neither of which is a stand-in.
+pub spec fn Submission.is_named_apart_from(self, other: Submission) -> Bool {
+  is_own_name(@name)
+    and is_own_name(other.name)
+    and words.name_key(@name) != words.name_key(other.name)
+}
+
 pub fn Submission.wording(self) -> Wording { Wording { stance: @stance, key: words.key(@body()) } }
 
 // Returns the letter without its signature, since signing a form letter doesn't make it a new text.

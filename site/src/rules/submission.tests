@@ -69,6 +69,7 @@ type Identity =
   | nobody(Nobody, Nobody, Wrapping)
   | named(Somebody, Nobody)
   | mailed(Nobody, Somebody)
+  | signed(Somebody, Somebody, neighborhood: Text)
 
 test "two submissions are one person's just if a real name or address says so" (
   first: Identity,
@@ -78,11 +79,13 @@ test "two submissions are one person's just if a real name or address says so" (
     :nobody(name, email, it) => sent_by("{it.before}{name.name}{it.after}", email: email.email)
     :named(name, email) => sent_by(name.name, email: email.email)
     :mailed(name, email) => sent_by(name.name, email: email.email)
+    :signed(name, email, home) => sent_by(name.name, email: email.email, neighborhood: home)
   })
 
   expect (people[0].person(0) == people[1].person(1)) == (first is not :nobody(..))
   expect (people[0].person(0) == people[2].person(2)) == match (first, second) {
     (:named(a, _), :named(b, _)) | (:mailed(_, a), :mailed(_, b)) => a == b
+    (:signed(a, at, _), :signed(b, other, _)) => a == b and at == other
     else => false
   }
 }
