@@ -79,6 +79,9 @@ stops.
 - **Each sender counts as one person, and each wording as one text.** If they have dates, a person
   is charted at their latest submission and a text at its first. Comparing dates and times, and
   breaking ties, are only tested.
+- **Senders with different names are never counted as one person,** unless one of the names is a
+  stand-in. Which names are stand-ins, which spellings are the same name, and the warning about
+  shared addresses are only tested.
 - **The charts agree.** Each bar is the number of voices that you'd get by choosing just that bar,
   and a chart's bars add up to the voices that pass the other charts' filters. Putting a submission
   in the right neighborhood and day is only tested, and that it has a bar is checked on every call.
@@ -143,9 +146,13 @@ The rule has its limits:
 - **Two sentences are the same** if they differ only in capitals, spacing, a bullet, a ">" in the
   margin, the style of quotation marks and dashes, or stops at the end other than "?". So "No, more
   cars" is quoted as a change to "No more cars".
-- **A person** is an email address, or else a name in a neighborhood. So a couple who share an
-  address are one person. Each anonymous submission is a person of its own. A stand-in such as
+- **A person** is an email address and a name together, whatever the neighborhood. So a couple who
+  share an address are two people, but so are "Ann Lee" and "A. Lee" at one address. An address's
+  letters that have no name are together one person. Without an address, a person is a name in a
+  neighborhood, and each anonymous submission is a person of its own. A stand-in such as
   "[Redacted]", "Name withheld" or a noreply address counts as no name or no address.
+- **If several people share an address,** a warning stays with the file. It says how many addresses
+  are shared, and names the one with most people, or on a tie the first in the file.
 - **Names and neighborhoods are compared ignoring capitals and spacing,** as in signatures. Capitals
   are paired as in English, so the Turkish "IŞIK" isn't "Işık". A bar has its neighborhood's first
   spelling. The table and the download have each sender's own.

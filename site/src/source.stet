@@ -9,7 +9,7 @@ import ./sample/sample
 // This is none while the made-up responses are showing.
 pub var file_name: Text? = none
 
-// These say what wasn't read from the file that's showing, and stay as long as it does.
+// These are about the file that's showing, and stay as long as it does.
 pub var warnings: List<Text> = []
 pub var problem: Text? = none
 pub live is_loading = load.running

@@ -288,7 +288,7 @@ fn stance_from(written: Str) -> Stance? {
   }
 }
 
-// Returns a sentence for each kind of thing in the file that wasn't read.
+// Returns a warning for each kind of thing in the file that wasn't read, and for shared addresses.
 pub fn Sheet.warnings(self) -> List<Text> {
   var found = List<Text>()
   if not @unread_columns.is_empty() {
@@ -304,6 +304,14 @@ pub fn Sheet.warnings(self) -> List<Text> {
   if @unread_times > 0 {
     times = @unread_times.with_noun("time of day isn't", "times of day aren't")
     found.push("{times} written like 14:05 or 2:05 PM, so only the date was read.")
+  }
+
+  shared = submission.shared_addresses(@submissions)
+  if shared.max_by(it => it.people.size) is some(most) {
+    addresses = shared.size.with_noun("email address is", "email addresses are")
+    which = if shared.size == 1 { ":" } else { ". The most shared is" }
+    people = most.people.size.with_noun("person", "people")
+    found.push("{addresses} shared{which} {most.address}, by {people}.")
   }
 
   found

@@ -24,8 +24,12 @@ pub data Submission {
   text: Text,
 }
 
-// Two submissions come from the same person if their Persons are equal.
-pub type Person = by_email(Text) | by_name(Text, neighborhood: Text) | anonymous(row: Int)
+// Two submissions come from the same person if their Persons are equal. An address's letters that
+// have no name are one person's.
+pub type Person =
+  | by_email(Text, name: Text?)
+  | by_name(Text, neighborhood: Text)
+  | anonymous(row: Int)
 
 // Letters that state different stances are different texts, even if every word is the same.
 pub data Wording { stance: Stance, key: Text }
@@ -41,9 +45,24 @@ const mailboxes_for_nobody: List<Text> = [
 
 // `row` is where the submission is among the others, which tells anonymous senders apart.
 pub fn Submission.person(self, row: Int) -> Person {
-  if @own_address() is some(address) { return :by_email(unicode.name_key(address)) }
-  if not is_own_name(@name) { return :anonymous(row) }
-  :by_name(words.name_key(@name), words.name_key(@neighborhood))
+  name = if is_own_name(@name) { some(words.name_key(@name)) } else { none }
+  if @own_address() is some(address) { return :by_email(unicode.name_key(address), name) }
+  if name is some(known) { :by_name(known, words.name_key(@neighborhood)) } else { :anonymous(row) }
+}
+
+// `address` is as the first of its senders wrote it.
+pub data SharedAddress { address: Text, people: Set<Person> = Set() }
+
+// Returns the addresses that several people wrote from, in the order in which they first appear.
+pub fn shared_addresses(submissions: [Submission]) -> List<SharedAddress> {
+  var found = Map<Text, SharedAddress>()
+  for row, submission in submissions {
+    address = submission.own_address() else continue
+    edit shared = found.get_or_insert(unicode.name_key(address), SharedAddress { address })
+    _ = shared.people.add(submission.person(row))
+  }
+
+  found.values().filter(shared => shared.people.size > 1)
 }
 
 // Returns the sender's email address, unless there's none or it's a stand-in.

@@ -2,9 +2,10 @@ fn sent_by(name: Str, email: Str = "", neighborhood: Str = "", text: Str = "") -
   Submission { name, email, neighborhood, stance: :support, text }
 }
 
-test "an email address says who someone is, however it's typed" {
+test "an email address and a name say who someone is, however they're typed" {
   ann = sent_by("Ann Lee", email: "ann@example.org").person(0)
-  expect ann == sent_by("A. Lee", email: " ANN@example.org").person(1)
+  expect ann == sent_by("ANNLEE", email: " ANN@example.org", neighborhood: "Hill").person(1)
+  expect ann != sent_by("A. Lee", email: "ann@example.org").person(1)
   expect ann != sent_by("Ann Lee", email: "lee@example.org").person(1)
   expect ann != sent_by("Ann Lee", email: "ann@example.com").person(1)
 }
