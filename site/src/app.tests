@@ -42,6 +42,22 @@ test "a dropped file takes the example's place, and filters don't carry over in 
   expect status(tab) == "Counting all 3,060 submissions"
 }
 
+test "two files that are dropped together are refused, and then one of them opens alone" {
+  set_time_limit(120s)
+  tab = open_example()
+  tab.add_file("ten.csv", "text/csv", fixture.ten_letters().bytes)
+  tab.add_file("late.csv", "text/csv", "stance,comment\nfor,Yes")
+  tab.drop_files(css("h1"), ["ten.csv", "late.csv"])
+  wait_for_charts(tab)
+  expect status(tab) == "Counting all 3,060 submissions"
+  expect tab.texts(css(".alert span")) == [
+    "Those 2 files weren't opened. This page opens one file at a time. To count them together, put their rows in one file.",
+  ]
+  tab.drop_files(css("h1"), ["late.csv"])
+  wait_for_charts(tab)
+  expect status(tab) == "Counting all 1 submission" and tab.count(css(".alert")) == 0
+}
+
 test "a file that's refused says why, and leaves everything as it was" {
   tab = open_ten_letters()
   tab.click("Campaign 1")
