@@ -14,10 +14,7 @@ import ./views/register { Register }
 import ./views/voice_switch { VoiceSwitch }
 
 view Page() {
-  <uploads.DropZone
-    class="page"
-    on.files={if value.first() is some(file) { source.open_file(file) }}
-  >
+  <uploads.DropZone class="page" on.files={source.open_files(value)}>
     <Masthead/>
     <main>
       // The dashboard starts over with each file, so nothing half done carries across.

@@ -17,13 +17,13 @@ pub live is_loading = load.running
 task begin { open_example() }
 
 pub fn open_example() {
-  open_file.stop()
+  open_files.stop()
   @problem = none
   load(sample.submissions(), none, [])
 }
 
-// A file that's refused changes nothing but the message.
-pub action open_file(file: File) {
+// Takes all that was dropped or chosen. Whatever is refused changes nothing but the message.
+pub action open_files(files: List<File>) {
   restart if running
 
   // What's studied is all that was read from the file.
@@ -31,6 +31,10 @@ pub action open_file(file: File) {
     any spreadsheet.read(_) returned sheet { sheet.submissions == submissions }
   }
 
+  // No other file came with it, so the charts never show just a part of what was handed over.
+  claim before load(_, _, _) { files.size == 1 }
+
+  file = files.first() else return
   @problem = none
   name = Files.name(file)
   text = await Files.read_text(file) else {

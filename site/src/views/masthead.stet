@@ -25,7 +25,7 @@ pub view Masthead() {
         accept=".csv,.tsv,.txt,text/csv"
         multiple={false}
         data-tip="It needs columns headed Comment and Stance, and can have Name, Email, Neighborhood and Date."
-        on.files={if value.first() is some(file) { source.open_file(file) }}
+        on.files={source.open_files(value)}
       >
         <Icon name={icons.folder_open}/>
         "Open a CSV"
