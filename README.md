@@ -39,7 +39,7 @@ The brief doesn't settle these, or the owner's own rule does. Each says what the
 - **Search or download** the submissions in the table at the bottom.
 - **Open or drop your own CSV.** It needs columns headed Comment and Stance (support, oppose, mixed
   or blank), and can have Name, Email, Neighborhood and Date (as 2026-03-09). It stays in the
-  browser, and isn't kept after a reload.
+  browser, and isn't kept after a reload. Files open one at a time, so a drop of several is refused.
 
 ## The rules that it keeps
 
@@ -99,11 +99,13 @@ The proofs don't rule out a panic, or running out of memory. They rely on the cl
 libraries, such as its definition of CSV.
 
 On the page itself, it's proved only that if a file's submissions are handed on to be studied, all
-of them are. That they're handed on, getting the study back from its worker, and all that the page
-draws, are only tested. Page tests read the figures, dots, bars and quotations back, and compare
-them with ten letters that were counted by hand. Another test checks that the seven form letters
-planted in the example are recovered word for word. That signing a letter changes no campaign, count
-or quoted addition is tested on generated signatures, and on the whole example.
+of them are, and no other file came with it. That they're handed on, that a drop passes on all its
+files, getting the study back from its worker, and all that the page draws, are only tested. Page
+tests read the figures, dots, bars and quotations back, and compare them with ten letters that were
+counted by hand. Another test checks that the seven form letters planted in the example are
+recovered word for word. That signing a letter changes no campaign, count or quoted addition is
+tested on generated signatures, and on the whole example. That capitals or spacing in a name or a
+neighborhood, or angle brackets around an address, change no count is tested on generated senders.
 
 ## Signatures
 

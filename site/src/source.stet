@@ -34,6 +34,12 @@ pub action open_files(files: List<File>) {
   // No other file came with it, so the charts never show just a part of what was handed over.
   claim before load(_, _, _) { files.size == 1 }
 
+  if files.size > 1 {
+    @problem = "Those {files.size.with_commas()} files weren't opened. This page opens one file at "
+      + "a time. To count them together, put their rows in one file."
+    return
+  }
+
   file = files.first() else return
   @problem = none
   name = Files.name(file)
