@@ -1,4 +1,4 @@
-import test_tabs { BrowserTab, css }
+import test_tabs { BrowserTab, css, open_tab }
 import ../fixture { counts, open_file, open_ten_letters, status }
 
 with test_tabs
@@ -64,4 +64,64 @@ test "a file with no dates, or with dates centuries apart, still has a chart" {
   expect tab.count(css(".column")) == 0 and tab.is_visible("No date: 1")
   open_file(tab, "typo.csv", "stance,comment,date\nfor,Yes,2026-03-01\nno,No,9999-12-31")
   expect tab.count(css(".column")) == 70 and not tab.is_visible("No date: 0")
+}
+
+// Some write on March 1, one gives no date, and Di writes on her own day.
+fn open_with_di(on_march_1: Int, day_of_di: Str) -> BrowserTab {
+  rows = List.filled_by(on_march_1, at => "Sender {at},Docks,2026-03-01,oppose,No.\n").join("")
+  file = "name,neighborhood,date,stance,comment\n{rows}"
+    + "Ed Fox,Docks,,oppose,No.\nDi Eze,Docks,{day_of_di},oppose,Never."
+  tab = open_tab("/")
+  open_file(tab, "dates.csv", file)
+  tab
+}
+
+fn axis(tab: BrowserTab) -> Text { tab.texts(css(".axis small")).join(" to ") }
+
+fn beside_columns(tab: BrowserTab) -> List<Text> { tab.texts(css("[data-chart=period] .small")) }
+
+test "a date that's far off is charted under “Other dates”, which filters as “No date” does" {
+  tab = open_with_di(9, "2026-08-29")
+  expect tab.count(css(".column")) == 1
+  expect tab.attribute("Mar 1, 2026", "aria-description") == "9 submissions: 9 oppose"
+  expect beside_columns(tab) == ["Other dates: 1", "No date: 1"]
+  tab.click("Other dates: 1")
+  expect tab.texts(css("#register tbody tr > *"))[..3] == ["11", "Di Eze", "Aug 29, 2026"]
+  expect tab.count(css("#register tbody tr")) == 1 and tab.is_visible("Remove filter: Other dates")
+  expect tab.attribute("Other dates: 1", "aria-pressed") == "true"
+  expect tab.attribute("No date: 1", "aria-pressed") == "false"
+  tab.click("No date: 1")
+  expect tab.texts(css("#register tbody tr > *"))[..3] == ["10", "Ed Fox", "No date"]
+  tab.click("Other dates: 1")
+  tab.click("Other dates: 1")
+  expect status(tab) == "Counting all 11 submissions"
+}
+
+test "the filters and the switch change how many are under “Other dates”, but not which" {
+  // By distinct texts, Di is one of two.
+  tab = open_with_di(9, "2026-08-29")
+  tab.click("Count distinct texts")
+  expect tab.count(css(".column")) == 1 and beside_columns(tab) == ["Other dates: 1", "No date: 0"]
+  tab.click("Campaign 1")
+  expect tab.count(css(".column")) == 1 and beside_columns(tab) == ["Other dates: 0", "No date: 0"]
+  tab.click("Single voices")
+  expect tab.count(css(".column")) == 1 and beside_columns(tab) == ["Other dates: 1", "No date: 0"]
+}
+
+test "the columns reach a date that's just 180 days off, or that's more than a tenth of them" {
+  (on_march_1, day) = each((9, 28), (8, 29))
+  tab = open_with_di(on_march_1, "2026-08-{day}")
+  expect axis(tab) == "Mar 1, 2026 to Aug {day}, 2026" and beside_columns(tab) == ["No date: 1"]
+}
+
+test "one mistyped year leaves the example with a column for each day" {
+  set_time_limit(120s)
+  tab = fixture.open_example()
+  expect beside_columns(tab).is_empty()
+  var rows = fixture.download(tab)
+  rows[1][4] = rows[1][4].replace("2026", "2062")
+  open_file(tab, "typo.csv", fixture.csv_of(rows))
+  expect tab.count(css(".column")) == 42 and axis(tab) == "Sep 14, 2026 to Oct 25, 2026"
+  expect (tab.attribute("Sep 14, 2026", "aria-description") else "").starts_with("13 submissions:")
+  expect beside_columns(tab) == ["Other dates: 1"]
 }
