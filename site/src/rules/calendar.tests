@@ -18,3 +18,40 @@ test "every date is inside its period, however far apart the dates are" (dates: 
     expect calendar.start_of(period) <= date <= calendar.end_of(period)
   }
 }
+
+// These are days from March 1, 2026. Many pairs of them are 180 or 181 days apart.
+table Arrival | offset: Int {
+  ancient     | -700_000
+  too_early   | -181
+  early       | -180
+  opening     | 0
+  next        | 1
+  late        | 180
+  too_late    | 181
+  later       | 361
+  mistyped    | 13_149
+}
+
+data Batch { arrival: Arrival, letters: Int where 1 <= it <= 20 }
+
+// This is the rule, worked out slowly: the dates that are to have a column.
+fn charted(dates: [Date]) -> List<Date> {
+  middle =
+    dates.filter(date => dates.count(it => it <= date) * 2 >= dates.size).min() else return []
+  near = dates.filter(date => -180 <= date.day_number() - middle.day_number() <= 180)
+  if near.size * 10 >= dates.size * 9 { near } else { dates }
+}
+
+test "the columns span just the dates near the middle one, unless over a tenth are far off" (
+  batches: List<Batch>,
+  strays: List<Arrival>,
+) {
+  arrivals = strays + batches.flat_map(batch => List.filled(batch.letters, batch.arrival))
+  dates = arrivals.map(it => Date.from_day_number(day("2026-03-01").day_number() + it.offset))
+  calendar = Calendar.covering(dates)
+  expected = charted(dates)
+  expect dates.filter(date => 0 <= calendar.period_of(date) < calendar.periods) == expected
+  if dates.is_empty() { return }
+  expect calendar.start_of(0) == expected.min()
+  expect calendar.end_of(calendar.periods - 1) == expected.max()
+}
