@@ -84,7 +84,10 @@ stops.
   shared addresses are only tested.
 - **The charts agree.** Each bar is the number of voices that you'd get by choosing just that bar,
   and a chart's bars add up to the voices that pass the other charts' filters. Putting a submission
-  in the right neighborhood and day is only tested, and that it has a bar is checked on every call.
+  in the right neighborhood is only tested, and that it has a bar there is checked on every call.
+- **Each submission has one place in the date chart:** the column that has its day, "Other dates" if
+  no column has, or "No date". Which days the columns cover, and so which dates are far off, and the
+  columns' labels, are only tested.
 - **A download has one line for each submission that's asked for,** which reads back as its number,
   name, email, neighborhood, stance and comment, apart from the marks against formulas. The other
   columns, that the table asks for the right rows, and that the file opens here again as the same
@@ -165,6 +168,13 @@ The rule has its limits:
 - **A voice is charted at one submission:** a person's latest, or a text's first. That's why all the
   charts have the same total. The quotations and the table follow the filters, but the switch never
   removes anything from them.
+- **A few far-off dates are charted under "Other dates".** Take the middle date of all the file's
+  dated submissions, or the earlier of two. A submission is far off if its day is more than 180 days
+  from that. If at most a tenth of the dated submissions are far off, they're left out of the
+  columns. Otherwise the columns cover every date, so a mistyped year still stretches the chart of a
+  file with fewer than ten dates. "Other dates" counts and filters as "No date" does, and shows only
+  if the file has any. The filters and the switch never change which are far off. Their dates stay
+  as written everywhere else, and still decide a person's latest letter and a text's first.
 - **A file is opened whole or refused whole,** with the row at fault. An unknown stance is refused
   and not guessed. A comma outside quotes can't be noticed if it leaves its row no longer than the
   headings, or than every other response.

@@ -9,14 +9,33 @@ test "a short consultation has a period for each day" {
 
 expect Calendar.covering([]).periods == 0
 
-test "every date is inside its period, however far apart the dates are" (dates: List<Date>) {
+test "every date is inside its period or is far off, however far apart the dates are" (
+  drawn: List<Date>,
+  busy_day: Date?,
+) {
+  // Drawn dates are scattered, so it takes a busy day to make them a tenth.
+  dates = drawn + if busy_day is some(busy) { List.filled(drawn.size * 9, busy) } else { [] }
   calendar = Calendar.covering(dates)
   expect calendar.periods <= most_periods
+  expected = charted(dates)
   for date in dates {
     period = calendar.period_of(date)
+    if not expected.has(date) {
+      expect period == calendar.other_dates()
+      continue
+    }
+
     expect 0 <= period < calendar.periods
     expect calendar.start_of(period) <= date <= calendar.end_of(period)
   }
+}
+
+test "of two middle dates, it's the earlier that the others are measured from" {
+  // The last is 181 days from March 1, and 180 from March 2.
+  dates = [day("2026-08-29")].list()
+    + List.filled(4, day("2026-03-02"))
+    + List.filled(5, day("2026-03-01"))
+  expect Calendar.covering(dates).periods == 2
 }
 
 // These are days from March 1, 2026. Many pairs of them are 180 or 181 days apart.
@@ -35,7 +54,7 @@ table Arrival | offset: Int {
 data Batch { arrival: Arrival, letters: Int where 1 <= it <= 20 }
 
 // This is the rule, worked out slowly: the dates that are to have a column.
-fn charted(dates: [Date]) -> List<Date> {
+pub fn charted(dates: [Date]) -> List<Date> {
   middle =
     dates.filter(date => dates.count(it => it <= date) * 2 >= dates.size).min() else return []
   near = dates.filter(date => -180 <= date.day_number() - middle.day_number() <= 180)

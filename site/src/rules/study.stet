@@ -43,6 +43,12 @@ pub fn Study.new(submissions: [Submission]) -> Study {
     entry.group == result.singles() or result.campaigns.get(entry.group)?.stance == entry.stance
   }
 
+  // The date chart has it in its day's column, or under "Other dates" or "No date".
+  claim every row, entry in result.entries {
+    result.calendar.is_place_for(submissions[row].date, entry.period)
+      and 0 <= entry.period < result.bins(:period)
+  }
+
   // A campaign has at least three people, and one wording has one home.
   claim every group in 0..result.campaigns.size {
     matching.has_three_senders(submissions, members(result.entries, group))
@@ -190,7 +196,7 @@ pub fn Study.bins(self, dimension: Dimension) -> Int {
   match dimension {
     :stance => Stance.all.size
     :neighborhood => @neighborhoods.size
-    :period => @calendar.undated() + 1
+    :period => @calendar.other_dates() + 1
     :group => @singles() + 1
   }
 }

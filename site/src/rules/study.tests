@@ -19,7 +19,7 @@ test "a small consultation is grouped, placed and counted" {
   ])
   expect study.neighborhoods == ["Docks", "Hill", "Not given"]
   expect totals(study, :submissions, :neighborhood) == [2, 1, 1]
-  expect totals(study, :submissions, :period) == [1, 0, 2, 1]
+  expect totals(study, :submissions, :period) == [1, 0, 2, 1, 0]
   expect totals(study, :submissions, :group) == [3, 1]
   expect totals(study, :people, :group) == [3, 0]
   expect totals(study, :texts, :group) == [2, 1]
@@ -46,17 +46,24 @@ table Place | typed: Str                      | shown: Str {
 }
 
 test "each submission is charted in its own neighborhood, and on its own day" (
-  post: List<(Place, time.Date?)>,
+  drawn: List<(Place, time.Date?)>,
+  busy_day: time.Date?,
 ) {
+  // Drawn dates are scattered, so it takes a busy day to make them a tenth.
+  post =
+    drawn + List.filled(if busy_day is none { 0 } else { drawn.size * 9 }, (Place.north, busy_day))
   study = Study(post.map(((place, date)) => {
     Submission { neighborhood: place.typed, date, stance: :oppose, text: "No." }
   }))
 
   expect study.neighborhoods.size == Set.of(post.map(it => Text(it.0.shown))).size
+  charted = calendar.charted(post.filter_map(it => it.1))
   for row, (place, date) in post {
     entry = study.entries[row]
     expect study.neighborhoods[entry.neighborhood].lower_ascii() == place.shown
-    if date is some(day) {
+    if date is some(day) and not charted.has(day) {
+      expect entry.period == study.calendar.other_dates()
+    } else if date is some(day) {
       expect entry.period < study.calendar.undated()
       expect study.calendar.start_of(entry.period) <= day <= study.calendar.end_of(entry.period)
     } else {

@@ -10,8 +10,8 @@
 .top { position: absolute; bottom: 100%; }
 small { color: var(--muted-foreground); font-size: 0.75rem; }
 .axis { display: flex; justify-content: space-between; }
-.undated { margin-top: 0.4rem; }
-.undated[aria-pressed="true"] { box-shadow: 0 0 0 2px var(--foreground); }
+.outside { margin-top: 0.4rem; margin-inline-end: 0.5rem; }
+.outside[aria-pressed="true"] { box-shadow: 0 0 0 2px var(--foreground); }
 
 .column { display: block; flex: 1; min-width: 0; height: 100%; min-height: 0; padding: 0 0.5px; border-radius: 0; }
 .column:hover { background: var(--secondary); }

@@ -9,7 +9,6 @@ pub view DateChart() {
   live bars = dashboard.study.bars(dashboard.voice, dashboard.filters, :period)
   live sent = dashboard.study.bars(:submissions, dashboard.filters, :period).map(bar => bar.total())
   live tallest = @sent[..@calendar.periods].max() else 0
-  live has_undated = dashboard.study.entries.any(entry => entry.period == @calendar.undated())
   live per = if @calendar.days_each == 1 {
     " a day"
   } else {
@@ -31,16 +30,25 @@ pub view DateChart() {
         <small>{marks.day(@calendar.end_of(@calendar.periods - 1))}</small>
       </div>
     }
-    if @has_undated {
-      <button
-        class="small undated"
-        aria-pressed={dashboard.filters.periods.has(@calendar.undated())}
-        on.click={dashboard.toggle_only(:period, @calendar.undated())}
-      >
-        "No date: {@bars[@calendar.undated()].total().with_commas()}"
-      </button>
+    for period in [@calendar.other_dates(), @calendar.undated()] {
+      <OutsideColumns period={period} split={@bars[period]}/>
     }
   </section>
+}
+
+// "Other dates" or "No date", which shows if the file has any, whatever the filters leave.
+view OutsideColumns(period: Int, split: Split) {
+  live has_any = dashboard.study.entries.any(entry => entry.period == period)
+
+  if @has_any {
+    <button
+      class="small outside"
+      aria-pressed={dashboard.filters.periods.has(period)}
+      on.click={dashboard.toggle_only(:period, period)}
+    >
+      "{marks.periods_name(dashboard.study.calendar, [period])}: {split.total().with_commas()}"
+    </button>
+  }
 }
 
 // The Tab key skips the columns, since there are dozens and the slider does all that they do.

@@ -63,6 +63,7 @@ pub fn day(date: Date?) -> Text {
 // Names a run of the date chart's periods, which has to have at least one.
 pub fn periods_name(calendar: Calendar, periods: [Int]) -> Text {
   if periods.has(calendar.undated()) { return day(none) }
+  if periods.has(calendar.other_dates()) { return "Other dates" }
   (start, end) = (calendar.start_of(periods[0]), calendar.end_of(periods[periods.size - 1]))
   if start == end { day(start) } else { "{day(start)} to {day(end)}" }
 }
