@@ -9,6 +9,13 @@ fn columns(tab: BrowserTab) -> List<Text> {
 
 fn thumbs(tab: BrowserTab) -> Text { "{tab.value("From")} to {tab.value("Until")}" }
 
+// Returns what a screen reader says for the thumbs, which is their number if they have no text.
+fn announced(tab: BrowserTab) -> Text {
+  ["From", "Until"]
+    .map(thumb => tab.attribute(thumb, "aria-valuetext") else tab.value(thumb))
+    .join(" to ")
+}
+
 test "there's a column for each day, which follows the switch and the other charts" {
   tab = open_ten_letters()
   tab.click("Count people")
@@ -114,7 +121,7 @@ test "the columns reach a date that's just 180 days off, or that's more than a t
   expect axis(tab) == "Mar 1, 2026 to Aug {day}, 2026" and beside_columns(tab) == ["No date: 1"]
 }
 
-test "one mistyped year leaves the example with a column for each day" {
+test "one mistyped year leaves the example with a column for each day, which the slider announces" {
   set_time_limit(120s)
   tab = fixture.open_example()
   expect beside_columns(tab).is_empty()
@@ -124,4 +131,8 @@ test "one mistyped year leaves the example with a column for each day" {
   expect tab.count(css(".column")) == 42 and axis(tab) == "Sep 14, 2026 to Oct 25, 2026"
   expect (tab.attribute("Sep 14, 2026", "aria-description") else "").starts_with("13 submissions:")
   expect beside_columns(tab) == ["Other dates: 1"]
+  expect announced(tab) == "Sep 14, 2026 to Oct 25, 2026"
+  tab.press_in("From", "right")
+  tab.press_in("Until", "left")
+  expect announced(tab) == "Sep 15, 2026 to Oct 24, 2026"
 }
