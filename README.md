@@ -33,7 +33,8 @@ The brief doesn't settle these, or the owner's own rule does. Each says what the
 ## Using it
 
 - **Choose what counts as one voice** at the top, and every chart is redrawn.
-- **Press a disc, a bar or a day,** or drag the date slider, to filter the other charts.
+- **Press a disc, a bar or a day,** or drag the date slider, to filter the other charts. The
+  slider's thumbs tell a screen reader the first and the last day that's chosen.
 - **Select a campaign** to read its common wording beside the sentences that its senders added or
   changed. A sender's name opens the whole letter.
 - **Search or download** the submissions in the table at the bottom.

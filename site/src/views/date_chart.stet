@@ -1,4 +1,5 @@
 // The chart of dates. Pressing a column chooses it, and the slider under them chooses a range.
+import browser
 import widgets/range_slider { Range }
 import ../dashboard
 import ../rules/tally { Split }
@@ -72,12 +73,26 @@ view Column(period: Int, split: Split, sent: Int, tallest: Int) {
 // The thumbs stand between columns, so the range leaves out the column after the higher one.
 view PeriodSlider(periods: Int) {
   var thumbs = Range { low: 0, high: periods }
+  var inputs: List<HTMLInputElement> = []
+  live dated = dashboard.filters.periods.filter(period => period < periods)
+  live first = @dated.min() else 0
+  live last = @dated.max() else periods - 1
+  live first_day = marks.day(dashboard.study.calendar.start_of(@first))
+  live last_day = marks.day(dashboard.study.calendar.end_of(@last))
 
   task follow_filter {
     restart on dashboard.filters.periods
 
-    dated = dashboard.filters.periods.filter(period => period < periods)
-    @thumbs = Range { low: dated.min() else 0, high: (dated.max() else periods - 1) + 1 }
+    @thumbs = Range { low: @first, high: @last + 1 }
+  }
+
+  // The widget has no way to give a thumb's value in words, so that's set on its two inputs.
+  task announce_days {
+    restart on @inputs, @first_day, @last_day
+
+    [from, until] = @inputs else return
+    from.aria_value_text = @first_day
+    until.aria_value_text = @last_day
   }
 
   fn apply() {
@@ -105,5 +120,6 @@ view PeriodSlider(periods: Int) {
     max={periods}
     value={edit @thumbs}
     on.input={apply()}
+    on.mount={@inputs = element.query_selector_all("input")}
   />
 }

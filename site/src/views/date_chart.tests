@@ -1,3 +1,4 @@
+import random
 import test_tabs { BrowserTab, css, open_tab }
 import ../fixture { counts, open_file, open_ten_letters, status }
 
@@ -137,32 +138,33 @@ test "one mistyped year leaves the example with a column for each day, which the
   expect announced(tab) == "Sep 15, 2026 to Oct 24, 2026"
 }
 
-type Place = Int where 0 <= it <= 48
-type Move = from(Place) | until(Place) | column(Place) | no_date | clear
-type Moves = List<Move> where it.size <= 6
+type Move = from | until | column | no_date | clear
 
-test "however days are chosen, the thumbs announce the first and the last of them" (moves: Moves) {
+// The moves are drawn here, and made in one tab, since opening one takes seconds.
+test "however days are chosen, the thumbs announce the first and the last of them" {
   set_time_limit(120s)
 
   // There are three days to a column, apart from the 48th, which has only two.
   tab = open_tab("/")
   open_file(tab, "long.csv", "stance,comment,date\nno,No,2026-03-01\nno,No,2026-07-21\nno,No,")
-  for move in [Move.clear].list() + moves {
+  var rng = random.new(1)
+  for _ in 0..80 {
+    // The filter bar names the days that are chosen, as one day or as a range.
+    chip = tab.texts(css(".filter-bar .filter")).first() else "No date"
+    chosen = if chip == "No date" { "Mar 1, 2026 to Jul 21, 2026" } else { chip }
+    (first, last) = chosen.cut_text(" to ")
+    expect announced(tab) == "{first} to {last else first}"
+    expect tab.count(css("input[type=range]:not([aria-valuetext])")) == 0
+
     [low, high] = ["From", "Until"].filter_map(thumb => tab.value(thumb).to_int())
       else panic("both thumbs have numbers")
-    match move {
-      :from(at) => tab.type("From", "{min(at, high)}")
-      :until(at) => tab.type("Until", "{max(at, low)}")
-      :column(at) => tab.click(css(".column:nth-of-type({max(at, 1)})"))
+    at = [0, 48, rng.below(49), rng.below(49)][rng.below(4)]
+    match Move.all[rng.below(Move.all.size)] {
+      :from => tab.type("From", "{min(at, high)}")
+      :until => tab.type("Until", "{max(at, low)}")
+      :column => tab.click(css(".column:nth-of-type({max(at, 1)})"))
       :no_date => tab.click("No date: 1")
       :clear => if tab.is_visible("Clear filters") { tab.click("Clear filters") }
     }
-
-    // The filter bar names the days that are chosen, as one day or as a range.
-    chip = tab.texts(css(".filter-bar .filter")).first() else "No date"
-    (first, last) =
-      (if chip == "No date" { "Mar 1, 2026 to Jul 21, 2026" } else { chip }).cut_text(" to ")
-    expect announced(tab) == "{first} to {last else first}"
-    expect tab.count(css("input[type=range]:not([aria-valuetext])")) == 0
   }
 }
