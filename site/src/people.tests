@@ -94,3 +94,10 @@ test "the example's largest campaign is still there if all of it comes from one 
   expect counts(tab, "group") == "1,086 409 349 230 119 95 57 715"
   expect warnings(tab).last() == "1 email address is shared: {website}, by 493 people."
 }
+
+test "the warning about a long address fits a phone" {
+  address = "action.for.alder.street@saveourstreetandallitsparking.example"
+  tab = open_rows(["name,email,stance,comment", "Ann,{address},no,No", "Bo,{address},no,No"])
+  tab.resize(360, 740)
+  expect warnings(tab).size == 1 and not tab.overflows_horizontally(css("html"))
+}
