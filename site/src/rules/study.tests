@@ -27,6 +27,19 @@ test "a small consultation is grouped, placed and counted" {
   expect study.rows(Filters { neighborhoods: [0, 2] }) == [1, 2, 3]
 }
 
+test "a far-off date still decides a person's latest letter and a text's first" {
+  far_off: List<Submission> = [
+    sent("a@x", "Hill", "2062-03-01", "No."),
+    sent("b@x", "Hill", "2006-03-01", form),
+  ]
+  study = Study(far_off + List.filled(18, sent("a@x", "Hill", "2026-03-01", form)))
+
+  // These are March 1, "No date" and "Other dates".
+  expect totals(study, :submissions, :period) == [18, 0, 2]
+  expect totals(study, :people, :period) == [0, 0, 2]
+  expect totals(study, :texts, :period) == [0, 0, 2]
+}
+
 test "every chart adds up to the same total, whatever arrives" (submissions: List<Submission>) {
   study = Study(submissions + submissions + submissions)
   expect totals(study, :submissions, :group).sum() == submissions.size * 3
