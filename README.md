@@ -11,25 +11,6 @@ It's a web page with no server, written in Stet. Stet's pages are experimental.
     stet test           # most page tests need Chromium
     stet prove
 
-## Questions for the owner
-
-The brief doesn't settle these, or the owner's own rule does. Each says what the page does today.
-
-1. **Should a line that passes for an address be shown?** Under a sender's name, "3 children were
-   hurt" is a [signature](#signatures), so it's never quoted. The page could list such lines apart,
-   or ask for a word such as "Road", which would quote more real addresses.
-2. **Are two names at one email address one person?** They are, so if a couple disagree, only the
-   later counts by people. Going by the name too would let one sender count often by changing it.
-3. **Should punctuation make a distinct text?** "No, more cars" is quoted as a change, but is
-   counted as the same text as "No more cars".
-4. **Should the download be safe in a spreadsheet, or exact?** It's safe, so Excel shows a `'`
-   before each "-" of a bulleted list. An xlsx file could be both.
-5. **Should sentences be cut more eagerly?** None ends at "St.", "Rd.", "Ave.", "…", "।" or "؟", or
-   after a line of 50 bytes or more with no stop. An addition there is quoted together with the
-   form's sentence. Cutting there would also cut "St. Mary's", and wrapped lines.
-6. **Should one mistyped year stretch the date chart?** It does, so the real dates can share one
-   column. Far-off dates could have a column of their own.
-
 ## Using it
 
 - **Choose what counts as one voice** at the top, and every chart is redrawn.
@@ -149,6 +130,9 @@ The rule has its limits:
   copies are the same, the form letter is the phrases that most of its senders used. "Mixed" and
   "Not stated" are kept apart just as support and opposition are.
 - **The common wording** is the sentences that more than half of the campaign's senders used.
+- **No sentence ends** at "St.", "Rd.", "Ave.", "…", "।" or "؟", or after a line of 50 bytes or more
+  with no stop, so that "St. Mary's" and wrapped lines stay whole. An addition there is quoted
+  together with the form's sentence.
 - **Two sentences are the same** if they differ only in capitals, spacing, a bullet, a ">" in the
   margin, the style of quotation marks and dashes, or stops at the end other than "?". So "No, more
   cars" is quoted as a change to "No more cars".
@@ -165,7 +149,8 @@ The rule has its limits:
 - **An email address** is the first one in angle brackets, if the cell has any, as in
   `Ann Lee <ann@x.org>`. Otherwise it's the whole cell. Capitals make no difference.
 - **A distinct text** is a stance and a run of words, ignoring capitals, spacing, punctuation and
-  the sender's signature. So a form letter with an addition is a text of its own.
+  the sender's signature. So a form letter with an addition is a text of its own. Punctuation alone
+  makes none: "No, more cars" is quoted as a change, but is the same text as "No more cars".
 - **A voice is charted at one submission:** a person's latest, or a text's first. That's why all the
   charts have the same total. The quotations and the table follow the filters, but the switch never
   removes anything from them.
@@ -185,8 +170,9 @@ The rule has its limits:
   can follow the date, as 14:05, 2:05 PM or 14:05+01:00. An offset decides which letter came later,
   but a letter is charted on the day that's written. A zone's name, such as EST, is ignored.
 - **In a download,** a cell that a spreadsheet would run as a formula gets a `'` before it. So does
-  a sign such as `-` or `=` after a comma or a line break inside a cell. The marks are taken out
-  if the download is opened here again, which is known by its column "Counts as a text".
+  a sign such as `-` or `=` after a comma or a line break inside a cell, so Excel shows a `'` before
+  each "-" of a bulleted list. The marks are taken out if the download is opened here again, which
+  is known by its column "Counts as a text".
 
 A file of 30,000 letters (15 MB) took about ten seconds to open when tried by hand.
 
@@ -197,7 +183,8 @@ lemmas are in site/src/rules/proofs/. sample/ makes up the responses, dashboard.
 hold the state, and views/ draws it.
 
 The page uses Stet's look, data table, diff view, dialog, tabs, tooltips, range slider,
-uploads and icons. Four parts that might have fitted were left:
+uploads and icons. The slider can't give a thumb's value in words, so views/date_chart.stet sets
+that on its two inputs. Four parts that might have fitted were left:
 
 - The list of quotations doesn't use extra/diff_view, which mixes the removed words in with the
   sender's. A quotation has to be only what they wrote. The whole letter's dialog does use it.
