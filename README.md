@@ -123,6 +123,40 @@ The rule has its limits:
 - **A short remark under the name can pass for an address,** as "3 children were hurt" does without
   a full stop. It then isn't quoted as an addition.
 
+## Themes
+
+- **A theme's name** is kept as typed, without the spaces at its ends. It can't be blank, be another
+  theme's or "No theme", or have a semicolon. Names are compared ignoring capitals and spacing.
+  Deleting a theme asks first, and takes its tags and its filter with it.
+- **A tag belongs to a sentence,** so it's on every submission that has the same sentence, whatever
+  its campaign or stance. A sender who changed that sentence or left it out doesn't get it. A
+  signature can't be tagged, and gives no theme even if its words are tagged in another letter.
+- **A submission has its sentences' themes.** A person or a distinct text has the themes of all its
+  submissions, whatever the filters, and is otherwise charted as before. The table, the quotations,
+  the download and the gray bars go by each submission's own. So under a theme's filter, a bar can
+  have more people than submissions.
+- **The Themes chart** has a bar for each theme, in the order made, and then "No theme". Its bars
+  overlap, and choosing several means any of them. A percentage is of the voices that pass the other
+  filters.
+- **Finding** lists each different sentence in the file that has a phrase's whole words in a row,
+  ignoring capitals, punctuation and the filters. The one in most submissions comes first, and each
+  is spelled as it first appears. Words are those of a distinct text, so "dont" finds "don't", but
+  "child" doesn't find "child's". "Tag all" tags just the sentences that are listed then.
+- **"Untagged"** leaves the letters that have a quoted sentence with no theme. With Added or Changed,
+  it has to be a sentence of that kind. It stays on from one campaign to the next.
+- **The download's last column, Themes,** has the submission's own, in the chart's order, joined by
+  "; ".
+- **"Save themes"** writes a row for each tag, and one with a blank sentence for a theme that has
+  none, with the same marks against formulas as the other download.
+- **"Load themes"** adds a file's themes and tags, and removes nothing. A name that's already there
+  means that theme, which keeps its spelling. A file is refused whole for a missing column, or for a
+  row that isn't valid CSV, has more cells than the headings, or has a name that no theme may have.
+  Other columns are ignored. A cell is taken as one sentence, so a cell with two matches no letter.
+- **Themes and tags stay when another file is opened,** though filters don't. Tagged sentences that
+  aren't in the open file are kept, saved and counted on the page.
+- **Leaving asks first** if the themes or tags differ from those last saved. A load that leaves just
+  what's in its file counts as a save.
+
 ## What the brief left open
 
 - **A campaign** takes three different people. A letter joins one if it keeps half of the form
