@@ -19,6 +19,9 @@ pub fn Passage.is_personal(self) -> Bool {
   @role is :changed(_) | :added
 }
 
+// Whether it can be tagged.
+pub fn Passage.is_sentence(self) -> Bool { @role is not :spacing | :signature }
+
 // Cuts a letter into passages. `form` is its campaign's common wording.
 pub fn mark(letter: Submission, form: [Sentence]) -> List<Passage> {
   // Laid end to end, the passages are the letter exactly as it was written.

@@ -1,6 +1,7 @@
 // Everything that's worked out once from the submissions, before any filter is applied.
 import unicode
 import ./calendar { Calendar }
+import ./concordance { Concordance }
 import ./form_letter { Sentence }
 import ./grouping { Grouping }
 import ./matching
@@ -28,6 +29,7 @@ pub data Study {
   campaigns: List<Campaign>,
   neighborhoods: List<Text>,
   calendar: Calendar,
+  concordance: Concordance,
 }
 
 pub fn Study.new(submissions: [Submission]) -> Study {
@@ -123,7 +125,8 @@ pub fn Study.new(submissions: [Submission]) -> Study {
     speaks_for_text: texts[row] == row,
   })
 
-  Study { letters, entries, campaigns, neighborhoods, calendar }
+  concordance = Concordance(letters)
+  Study { letters, entries, campaigns, neighborhoods, calendar, concordance }
 }
 
 spec fn members(entries: [Entry], group: Int) -> [Int] {
