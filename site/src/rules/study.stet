@@ -22,7 +22,7 @@ pub data Letter {
 pub data Campaign { stance: Stance, form: List<Sentence> }
 
 // `letters` and `entries` have a row for each submission. The groups are the campaigns, and then
-// one more for the single voices.
+// one more for the single voices. The entries have no themes until `tagging.apply` gives them some.
 pub data Study {
   letters: List<Letter>,
   entries: List<Entry>,
@@ -216,18 +216,22 @@ pub fn Study.bars(self, voice: Voice, filters: Filters, dimension: Dimension) ->
   tally.bars(@entries, voice, filters, dimension, @bins(dimension))
 }
 
-// Returns the rows that pass the filters, whether or not they're counted as a voice.
+// Returns the rows that pass the filters by their own themes, whether or not they're counted as a
+// voice.
 pub fn Study.rows(self, filters: Filters) -> List<Int> {
-  claim every row in result { 0 <= row < @entries.size and filters.admits(@entries[row]) }
+  claim every row in result {
+    0 <= row < @entries.size and filters.admits(@entries[row], :submissions)
+  }
+
   claim every row in 0..@entries.size {
-    if filters.admits(@entries[row]) { result.has(row) }
+    if filters.admits(@entries[row], :submissions) { result.has(row) }
   }
 
   claim every at in 1..result.size { result[at - 1] < result[at] }
 
   var rows = List<Int>()
   for row, entry in @entries {
-    if filters.admits(entry) { rows.push(row) }
+    if filters.admits(entry, :submissions) { rows.push(row) }
   }
 
   rows

@@ -1,8 +1,10 @@
 // The numbers behind the charts, and the filters by which the charts narrow one another.
 import ./submission { Stance }
+import ./themes { no_theme }
 import ./voices { Voice }
 
-// Each chart splits the voices along one of these, into bins that are numbered from 0.
+// Each chart splits the voices along one of these, into bins that are numbered from 0. The Themes
+// chart is the exception, since a voice can be in several of its bars.
 pub type Dimension = stance | neighborhood | period | group
 
 // All that the charts need to know about a submission.
@@ -13,6 +15,23 @@ pub data Entry {
   group: Int,
   speaks_for_person: Bool,
   speaks_for_text: Bool,
+  themes: Raised = Raised {},
+}
+
+// The ids of a submission's own themes, of its sender's, and of its text's.
+pub data Raised { own: List<Int> = [], person: List<Int> = [], text: List<Int> = [] }
+
+pub fn Raised.by(self, voice: Voice) -> [Int] {
+  match voice {
+    :submissions => @own
+    :people => @person
+    :texts => @text
+  }
+}
+
+// Whether the voice is in this bar of the Themes chart.
+pub fn Entry.has_theme(self, voice: Voice, id: Int) -> Bool {
+  if id == no_theme { @themes.by(voice).is_empty() } else { @themes.by(voice).has(id) }
 }
 
 pub fn Entry.bin(self, dimension: Dimension) -> Int {
@@ -38,6 +57,7 @@ pub data Filters {
   neighborhoods: List<Int> = [],
   periods: List<Int> = [],
   groups: List<Int> = [],
+  themes: List<Int> = [],
 }
 
 pub fn Filters.chosen(self, dimension: Dimension) -> [Int] {
@@ -54,6 +74,8 @@ pub fn Filters.choosing(self, dimension: Dimension, bins: [Int]) -> Filters {
     result.chosen(other) == if other == dimension { bins } else { @chosen(other) }
   }
 
+  claim result.themes == @themes
+
   match dimension {
     :stance => Filters { ..self, stances: bins }
     :neighborhood => Filters { ..self, neighborhoods: bins }
@@ -66,13 +88,17 @@ pub fn Filters.allows(self, dimension: Dimension, bin: Int) -> Bool {
   @chosen(dimension).is_empty() or @chosen(dimension).has(bin)
 }
 
-pub fn Filters.admits(self, entry: Entry) -> Bool {
-  claim result == every dimension: Dimension { @allows(dimension, entry.bin(dimension)) }
+// `voice` says whose themes to go by: the submission's own, its sender's or its text's.
+pub fn Filters.admits(self, entry: Entry, voice: Voice) -> Bool {
+  spec has_a_chosen_theme = any id in @themes { entry.has_theme(voice, id) }
+  spec is_in_chosen_bins = every dimension: Dimension { @allows(dimension, entry.bin(dimension)) }
+  claim result == (is_in_chosen_bins and (@themes.is_empty() or has_a_chosen_theme))
 
   @allows(:stance, Int(entry.stance))
     and @allows(:neighborhood, entry.neighborhood)
     and @allows(:period, entry.period)
     and @allows(:group, entry.group)
+    and (@themes.is_empty() or @themes.any(id => entry.has_theme(voice, id)))
 }
 
 // How many voices take each stance.
@@ -115,7 +141,7 @@ pub fn split(entries: [Entry], voice: Voice, filters: Filters) -> Split {
 }
 
 fn is_heard(entry: Entry, voice: Voice, filters: Filters) -> Bool {
-  entry.is_counted(voice) and filters.admits(entry)
+  entry.is_counted(voice) and filters.admits(entry, voice)
 }
 
 // Returns a chart's bars. A chart ignores its own filter, so that the bars that aren't chosen stay
@@ -162,6 +188,31 @@ pub fn bars(
     }
 
     if is_heard(entry, voice, others) { counted[entry.bin(dimension)].add(entry.stance) }
+  }
+
+  counted
+}
+
+// Returns the Themes chart's bars for these ids. It too ignores its own filter.
+pub fn theme_bars(entries: [Entry], voice: Voice, filters: Filters, ids: [Int]) -> List<Split> {
+  // Each part of a bar is the number of voices that you'd get by choosing just that bar.
+  claim result.size == ids.size
+  claim every at, id in ids {
+    every stance: Stance {
+      result[at].of(stance) == entries.count(it => {
+        is_heard(it, voice, Filters { ..filters, themes: [id] }) and it.stance == stance
+      })
+    }
+  }
+
+  others = Filters { ..filters, themes: [] }
+  ids.map(id => theme_bar(entries, voice, others, id))
+}
+
+fn theme_bar(entries: [Entry], voice: Voice, others: Filters, id: Int) -> Split {
+  var counted = Split {}
+  for entry in entries {
+    if entry.has_theme(voice, id) and is_heard(entry, voice, others) { counted.add(entry.stance) }
   }
 
   counted

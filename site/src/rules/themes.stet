@@ -111,6 +111,16 @@ spec fn has_same_themes(a: Themes, b: Themes) -> Bool {
     and every at, theme in a.list { theme.id == b.list[at].id and theme.name == b.list[at].name }
 }
 
+// Returns the ids of each tagged sentence's themes, by the sentence's key.
+pub fn Themes.by_sentence(self) -> Map<Text, List<Int>> {
+  var found = Map<Text, List<Int>>()
+  for theme in @list {
+    for key, _ in theme.tags { found.get_or_insert(key, []).push(theme.id) }
+  }
+
+  found
+}
+
 // Returns the name of one of the chart's bars.
 pub fn Themes.name_of(self, id: Int) -> Text {
   if id == no_theme { return no_theme_name }
