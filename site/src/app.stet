@@ -1,6 +1,8 @@
 // A dashboard that shows a consultation's opinion by submissions, by people or by distinct texts.
 import uploads
+import widgets/dialog
 import widgets/tooltips
+import ./codebook
 import ./dashboard
 import ./source
 import ./views/bar_chart { NeighborhoodChart, StanceChart }
@@ -11,7 +13,11 @@ import ./views/letter_dialog { LetterDialog }
 import ./views/masthead { Masthead }
 import ./views/reader { Reader }
 import ./views/register { Register }
+import ./views/theme_chart { ThemeChart }
 import ./views/voice_switch { VoiceSwitch }
+
+// Deleting a theme asks first.
+claim before codebook.delete(_) { dialog.confirm returned true }
 
 view Page() {
   <uploads.DropZone class="page" on.files={source.open_files(value)}>
@@ -28,6 +34,7 @@ view Page() {
       }
     </main>
   </uploads.DropZone>
+  <dialog.ConfirmDialog/>
   <tooltips.Tooltips/>
 }
 
@@ -42,6 +49,9 @@ view Dashboard() {
       <DateChart/>
     </div>
     <Reader/>
+  </div>
+  <div class="workspace">
+    <ThemeChart/>
   </div>
   <Register/>
   if dashboard.open_row is some(row) { <LetterDialog row={row}/> }

@@ -1,9 +1,12 @@
 // What the page knows: the consultation, what counts as a voice, and what's been chosen.
+import ./codebook
 import ./rules/study { Study }
+import ./rules/tagging
 import ./rules/tally { Dimension, Filters }
 import ./rules/voices { Voice }
 
-pub var study = Study([])
+var untagged = Study([])
+pub live study = tagging.apply(@untagged, codebook.themes)
 pub var voice = Voice.submissions
 pub var filters = Filters {}
 
@@ -12,7 +15,7 @@ pub var open_row: Int? = none
 
 // The numbers of bins and rows would mean something else in another consultation.
 pub fn show(take next: Study) {
-  @study = next
+  @untagged = next
   @filters = Filters {}
   @open_row = none
 }
@@ -27,8 +30,18 @@ pub fn choose(dimension: Dimension, bins: [Int]) { @filters = @filters.choosing(
 
 // Adds a bin to those that are chosen, or takes it out again.
 pub fn toggle(dimension: Dimension, bin: Int) {
-  chosen = @filters.chosen(dimension).list()
-  choose(dimension, if chosen.has(bin) { chosen.filter(it => it != bin) } else { chosen + [bin] })
+  choose(dimension, toggled(@filters.chosen(dimension), bin))
+}
+
+pub fn toggle_theme(id: Int) { @filters.themes = toggled(@filters.themes, id) }
+
+fn toggled(chosen: [Int], bin: Int) -> List<Int> {
+  if chosen.has(bin) { chosen.filter(it => it != bin) } else { chosen.list() + [bin] }
+}
+
+pub fn delete_theme(id: Int) {
+  @filters.themes.retain(it => it != id)
+  codebook.delete(id)
 }
 
 pub fn clear_filters() { @filters = Filters {} }

@@ -79,3 +79,56 @@ pub fn counts(tab: BrowserTab, chart: Str) -> Text {
 }
 
 pub fn status(tab: BrowserTab) -> Text { tab.texts(css(".filter-bar [role=status]")).join("") }
+
+// The letters of the ticket that asked for themes. Everyone lives in Docks.
+//
+//   #  Sender    March  Stance   Letter
+//   1  Ann Lee   1      oppose   the bus is late
+//   2  Ann Lee   2      oppose   the form
+//   3  Bo Chan   2      oppose   the form
+//   4  Cy Diaz   3      oppose   the form, and an addition
+//   5  Di Eze    3      oppose   the form, with "bus" for "bike"
+//   6  Ed Fox    4      support  one of the form's sentences, and one of his own
+//   7  Flo Gray  4      mixed    a bullet, signed
+pub fn seven_letters() -> Text {
+  sent: List<List<Text>> = [
+    ["Name", "Date", "Stance", "Comment"],
+    ["Ann Lee", "2026-03-01", "oppose", "The bus is always late."],
+    ["Ann Lee", "2026-03-02", "oppose", form],
+    ["Bo Chan", "2026-03-02", "oppose", form],
+    ["Cy Diaz", "2026-03-03", "oppose", "{form} My business needs a loading bay."],
+    ["Di Eze", "2026-03-03", "oppose", form.replace("bike", "bus")],
+    ["Ed Fox", "2026-03-04", "support", "NOT EVERYONE CAN RIDE A BIKE! So widen the sidewalks."],
+    ["Flo Gray", "2026-03-04", "mixed", "- Plant more trees.\nFlo Gray"],
+  ]
+  csv_of(sent.map(row => row + [if row[0] == "Name" { "Neighborhood" } else { "Docks" }]))
+}
+
+pub fn open_seven_letters() -> BrowserTab {
+  tab = open_tab("/")
+  open_file(tab, "seven.csv", seven_letters())
+  tab
+}
+
+pub fn make_theme(tab: BrowserTab, name: Str) {
+  tab.type("New theme", name)
+  tab.press_in("New theme", "enter")
+}
+
+pub fn press_theme(tab: BrowserTab, name: Str) {
+  tab.click(css("[data-chart=theme] .label", text: name))
+}
+
+// Returns each bar of the Themes chart by submissions, people and distinct texts, as "Trees 4/4/3".
+pub fn theme_figures(tab: BrowserTab) -> List<Text> {
+  var by_voice = List<List<Text>>()
+  for voice in ["people", "distinct texts", "submissions"] {
+    tab.type("Count by", "By {voice}")
+    by_voice.push(tab.texts(css("[data-chart=theme] .count")))
+  }
+
+  names = tab.texts(css("[data-chart=theme] .label"))
+  List.filled_by(names.size, at => {
+    "{names[at]} {by_voice[2][at]}/{by_voice[0][at]}/{by_voice[1][at]}"
+  })
+}

@@ -1,7 +1,7 @@
 // The charts of stance and neighborhood. Pressing a bar filters the other charts by it.
 import ../dashboard
 import ../rules/submission { Stance }
-import ../rules/tally { Dimension }
+import ../rules/tally { Dimension, Split }
 import ./marks { Bar }
 
 const rows_at_first = 8
@@ -17,7 +17,8 @@ pub view NeighborhoodChart() {
 view BarChart(title: Str, dimension: Dimension, labels: [Text]) {
   var shows_all = false
   live bars = dashboard.study.bars(dashboard.voice, dashboard.filters, dimension)
-  live sent = dashboard.study.bars(:submissions, dashboard.filters, dimension).map(it => it.total())
+  live sent = dashboard.study.bars(:submissions, dashboard.filters, dimension)
+  live longest = marks.longest(@bars, @sent)
   live total = @bars.sum(bar => bar.total())
 
   <section class="panel" data-chart={dimension.name}>
@@ -25,18 +26,16 @@ view BarChart(title: Str, dimension: Dimension, labels: [Text]) {
     for bin, bar in @bars key bin {
       is_chosen = dashboard.filters.chosen(dimension).has(bin)
       if bin >= rows_at_first and not @shows_all and not is_chosen { continue }
-      <button
-        class="plain bar-row"
-        class.faded={not dashboard.filters.allows(dimension, bin)}
-        aria-pressed={is_chosen}
-        data-tip={marks.describe(bar, dashboard.voice)}
-        on.click={dashboard.toggle(dimension, bin)}
-      >
-        <span class="label">{labels[bin]}</span>
-        <Bar split={bar} submissions={@sent[bin]} longest={@sent.max() else 0}/>
-        <b class="count">{bar.total().with_commas()}</b>
-        <small class="share">{tally.percent(bar.total(), @total)}</small>
-      </button>
+      <BarRow
+        label={labels[bin]}
+        split={bar}
+        submissions={@sent[bin].total()}
+        longest={@longest}
+        total={@total}
+        is_chosen={is_chosen}
+        is_faded={not dashboard.filters.allows(dimension, bin)}
+        on.press={dashboard.toggle(dimension, bin)}
+      />
     }
     if labels.size > rows_at_first {
       <button class="link" on.click={@shows_all = not @shows_all}>
@@ -44,4 +43,29 @@ view BarChart(title: Str, dimension: Dimension, labels: [Text]) {
       </button>
     }
   </section>
+}
+
+// The percentage is of `total`.
+pub view BarRow(
+  label: Str,
+  split: Split,
+  submissions: Int,
+  longest: Int,
+  total: Int,
+  is_chosen: Bool,
+  is_faded: Bool,
+  on.press,
+) {
+  <button
+    class="plain bar-row"
+    class.faded={is_faded}
+    aria-pressed={is_chosen}
+    data-tip={marks.describe(split, dashboard.voice)}
+    on.click={on.press()}
+  >
+    <span class="label">{label}</span>
+    <Bar split={split} submissions={submissions} longest={longest}/>
+    <b class="count">{split.total().with_commas()}</b>
+    <small class="share">{tally.percent(split.total(), total)}</small>
+  </button>
 }

@@ -72,7 +72,7 @@ view Disc(group: Int, split: Split, scale: F64) {
 view Dots(group: Int, scale: F64) {
   live dots = discs.place(dashboard.study, group)
   live others = dashboard.filters.choosing(:group, [])
-  live shown = @dots.filter(dot => @others.admits(dashboard.study.entries[dot.row], :submissions))
+  live shown = discs.passing(dashboard.study, @dots, dashboard.voice, @others)
   live personal = @shown.filter(dot => dashboard.study.letters[dot.row].has_own_words())
   live layers = discs.layers(dashboard.study, @shown)
   live radius = discs.radius(@dots.size)

@@ -8,8 +8,8 @@ import ./marks { Bar }
 pub view DateChart() {
   live calendar = dashboard.study.calendar
   live bars = dashboard.study.bars(dashboard.voice, dashboard.filters, :period)
-  live sent = dashboard.study.bars(:submissions, dashboard.filters, :period).map(bar => bar.total())
-  live tallest = @sent[..@calendar.periods].max() else 0
+  live sent = dashboard.study.bars(:submissions, dashboard.filters, :period)
+  live tallest = marks.longest(@bars[..@calendar.periods], @sent[..@calendar.periods])
   live per = if @calendar.days_each == 1 {
     " a day"
   } else {
@@ -22,7 +22,12 @@ pub view DateChart() {
       <div class="plot">
         <small class="top">{@tallest.with_commas()}</small>
         for period in 0..@calendar.periods {
-          <Column period={period} split={@bars[period]} sent={@sent[period]} tallest={@tallest}/>
+          <Column
+            period={period}
+            split={@bars[period]}
+            sent={@sent[period].total()}
+            tallest={@tallest}
+          />
         }
       </div>
       <PeriodSlider periods={@calendar.periods}/>

@@ -1,6 +1,7 @@
 // Lays out a group as a disc, with a dot for each submission. Dots are about 1.7 units apart.
 import ../rules/study { Study }
-import ../rules/tally { Entry, Filters }
+import ../rules/tally { Entry, Filters, Raised }
+import ../rules/voices { Voice }
 
 // Turning by this angle from one dot to the next packs them as evenly as a sunflower's seeds.
 const golden_angle = 2.399963229728653
@@ -35,8 +36,23 @@ fn spot(at: Int) -> (F64, F64) {
   (distance * angle.cos(), distance * angle.sin())
 }
 
+// A dot that counts goes by its voice's themes, as the figure under the disc does. One that's
+// counted with another goes by its own, as the gray bars do.
+pub fn passing(study: Study, dots: [Dot], voice: Voice, filters: Filters) -> List<Dot> {
+  dots.filter(dot => {
+    entry = study.entries[dot.row]
+    filters.admits(entry, if entry.is_counted(voice) { voice } else { :submissions })
+  })
+}
+
 pub fn layers(study: Study, dots: [Dot]) -> List<Layer> {
-  by_kind = dots.group_by(dot => Entry { ..study.entries[dot.row], neighborhood: 0, period: 0 })
+  by_kind = dots.group_by(dot => Entry {
+    ..study.entries[dot.row],
+    neighborhood: 0,
+    period: 0,
+    themes: Raised {},
+  })
+
   by_kind.map((kind, alike) => Layer { kind, path: path(alike) })
 }
 

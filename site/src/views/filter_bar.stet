@@ -1,5 +1,6 @@
 // Says what's being counted, and stays in view with a button to take off each filter.
 import icons { Icon }
+import ../codebook
 import ../dashboard
 import ../rules/submission { Stance }
 import ../rules/tally { Filters }
@@ -38,6 +39,9 @@ pub view FilterBar() {
           label={marks.periods_name(dashboard.study.calendar, dashboard.filters.periods)}
           on.remove={dashboard.choose(:period, [])}
         />
+      }
+      for id in dashboard.filters.themes {
+        <Chip label={codebook.themes.name_of(id)} on.remove={dashboard.toggle_theme(id)}/>
       }
       <button class="link" on.click={dashboard.clear_filters()}>"Clear filters"</button>
     }

@@ -32,6 +32,12 @@ pub fn unit(voice: Voice, per: Str = "") -> Text {
 // Returns a length as a percentage of its chart's, to two decimal places.
 pub fn length(count: Int, longest: Int) -> F64 { F64(count * 10_000 / max(longest, 1)) / 100.0 }
 
+// Returns the length that fills a chart. A person has the themes of letters that are charted
+// elsewhere, so where themes count, a bar can have more voices than submissions.
+pub fn longest(bars: [Split], sent: [Split]) -> Int {
+  (bars.list() + sent).map(bar => bar.total()).max() else 0
+}
+
 // A bar with a part for each stance, which would fill its box at `longest`. The pale bar behind it
 // is the number of submissions, so that it shows how many have been folded into other voices.
 pub view Bar(split: Split, submissions: Int, longest: Int) {
