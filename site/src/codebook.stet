@@ -8,3 +8,9 @@ pub fn make(name: Str) -> Int fails BadName { @themes.make(name) }
 pub fn rename(id: Int, name: Str) fails BadName { @themes.rename(id, name) }
 
 pub fn delete(id: Int) { @themes.delete(id) }
+
+pub fn tag(id: Int, sentences: [Str]) {
+  for sentence in sentences { @themes.tag(id, sentence) }
+}
+
+pub fn untag(id: Int, sentence: Str) { @themes.untag(id, sentence) }

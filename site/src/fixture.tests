@@ -12,7 +12,7 @@
 //   9   Ann     Hill   5      support  a change of heart            Ann, its text
 //   10  nobody  none   none   mixed    a question                   nobody's sender, its text
 import csv
-import test_tabs { BrowserTab, becomes_true, css, open_tab }
+import test_tabs { BoundingBox, BrowserTab, becomes_true, css, open_tab, role, wait }
 
 pub const form = "Save our parking on Alder Street. The shops depend on people who drive here. "
   + "Not everyone can ride a bike. Think again."
@@ -131,4 +131,39 @@ pub fn theme_figures(tab: BrowserTab) -> List<Text> {
   List.filled_by(names.size, at => {
     "{names[at]} {by_voice[2][at]}/{by_voice[0][at]}/{by_voice[1][at]}"
   })
+}
+
+// Ticks or unticks a theme for a sentence, in the part of the page that `within` selects.
+pub fn toggle_tag(tab: BrowserTab, within: Str, sentence: Str, theme: Str) {
+  tab.click(css("{within} [aria-label=\"Tag “{sentence}”\"]"))
+  tab.click(role(:checkbox, theme))
+  if tab.count(css(".tag-picker")) > 0 { tab.press("escape") }
+}
+
+// The ticket's first case: the form's first two sentences are Parking, and its third is Access.
+pub fn open_with_form_tagged() -> BrowserTab {
+  tab = open_seven_letters()
+  for name in ["Parking", "Access", "Buses"] { make_theme(tab, name) }
+  tab.click("Campaign 1")
+  toggle_tag(tab, ".wording", "Save our parking on Alder Street.", "Parking")
+  toggle_tag(tab, ".wording", "The shops depend on people who drive here.", "Parking")
+  toggle_tag(tab, ".wording", "Not everyone can ride a bike.", "Access")
+  tab.click("Clear filters")
+  tab
+}
+
+// Scrolls far down the example's quotations, presses a sentence's tag button there, and returns
+// where that is.
+pub fn open_picker_far_down(tab: BrowserTab) -> BoundingBox {
+  tab.focus("Quotations")
+  tab.scroll_by("Quotations", 0.0, 40_000.0)
+  wait(1s)
+  expect not tab.has_text("Quotations", "Kwame Thorne")
+  list = tab.bounding_box("Quotations")
+  button = tab.bounding_boxes(css(".remark .tag-button")).first_where(box => box.y > list.y + 150.0)
+    else panic("the list is full of sentences")
+  tab.point_at("Quotations", button.x - list.x + 5.0, button.y - list.y + 5.0)
+  tab.pointer_down()
+  tab.pointer_up()
+  button
 }

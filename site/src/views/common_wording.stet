@@ -4,6 +4,7 @@ import ../rules/form_letter { Sentence }
 import ../rules/reading { Focus }
 import ../rules/tally
 import ./marks
+import ./tags { Tags }
 
 pub view CommonWording(form: [Sentence], rows: [Int], edit focus: Focus) {
   live makeup = reading.makeup(dashboard.study, rows)
@@ -24,7 +25,7 @@ pub view CommonWording(form: [Sentence], rows: [Int], edit focus: Focus) {
       fate = reading.fate(dashboard.study, rows, at)
       is_focused = @focus == :rewrites_of(at)
       <li class.focused={is_focused}>
-        <p class="written">{sentence.text}</p>
+        <p class="written"><span>{sentence.text}</span><Tags sentence={sentence.text}/></p>
         if fate.kept < rows.size {
           <small class="fate">
             <span>"{tally.percent(fate.kept, rows.size)} kept it"</span>

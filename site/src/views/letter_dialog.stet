@@ -7,6 +7,7 @@ import widgets/tabs
 import ../dashboard
 import ../rules/study { Campaign, Letter }
 import ./marks { StanceTag }
+import ./tags { TaggedLetter }
 
 table Showing | label: Str {
   written     | "As written"
@@ -43,7 +44,9 @@ pub view LetterDialog(row: Int) {
     } else if @letter.submission.text.is_blank() {
       <p class="empty">"This submission has no comment."</p>
     } else {
-      <p class="written sheet">{@letter.submission.text}</p>
+      <p class="written sheet">
+        <TaggedLetter passages={@letter.passages} marks_own_words={false}/>
+      </p>
     }
     <dl class="counting">
       <Counting
@@ -76,11 +79,7 @@ view CampaignLetter(letter: Letter, campaign: Campaign) {
   </tabs.Tabs>
   <tabs.Panel id="letter">
     if @showing == :written {
-      <p class="written sheet">
-        for at, passage in letter.passages key at {
-          if passage.is_personal() { <mark>{passage.text}</mark> } else { {passage.text} }
-        }
-      </p>
+      <p class="written sheet"><TaggedLetter passages={letter.passages} marks_own_words={true}/></p>
     } else {
       <div class="sheet">
         <diff_view.Prose

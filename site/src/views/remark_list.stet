@@ -4,6 +4,7 @@ import ../rules/passages { Passage }
 import ../rules/reading { Focus, Remark }
 import ../rules/rewrite
 import ./marks { StanceTag }
+import ./tags { TaggedLetter, Tags }
 
 const tabs: List<(Focus, Text)> = [
   (:everything, "All"), (:additions, "Added"), (:changes, "Changed"),
@@ -62,7 +63,9 @@ view RemarkCard(remark: Remark, focus: Focus, names_group: Bool) {
 
   <figure class="remark">
     if is_single {
-      <blockquote class="written">{letter.submission.text}</blockquote>
+      <blockquote class="written">
+        <TaggedLetter passages={letter.passages} marks_own_words={false}/>
+      </blockquote>
     } else {
       for at, quote in reading.quotes(letter, focus) key at {
         <Quote quote={quote} group={entry.group}/>
@@ -93,11 +96,12 @@ view Quote(quote: Passage, group: Int) {
     original = dashboard.study.campaigns[group].form[at].text
     <blockquote class="written">
       for index, part in rewrite.parts(quote.text, original) key index {
-        if part.is_new { <mark>{part.text}</mark> } else { {part.text} }
+        if part.is_new { <mark>{part.text}</mark> } else { <span>{part.text}</span> }
       }
+      <Tags sentence={quote.text}/>
     </blockquote>
     <p class="original">"In place of “{original}”"</p>
   } else {
-    <blockquote class="written"><mark>{quote.text}</mark></blockquote>
+    <blockquote class="written"><mark>{quote.text}</mark><Tags sentence={quote.text}/></blockquote>
   }
 }

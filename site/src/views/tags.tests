@@ -1,0 +1,87 @@
+import test_tabs { BrowserTab, css, role }
+import ../fixture { make_theme, open_with_form_tagged, theme_figures, toggle_tag }
+
+with test_tabs
+
+// Returns a text's sentences and their themes, in the order in which they're drawn.
+fn drawn(tab: BrowserTab, within: Str) -> Text {
+  tab.texts(css("{within} > :not(.tags), {within} .badge")).filter(it => it != "").join("|")
+}
+
+test "one tag covers a form letter and the same sentence elsewhere, but not a changed one" {
+  tab = open_with_form_tagged()
+  expect theme_figures(tab) == ["Parking 4/4/3", "Access 4/4/3", "Buses 0/0/0", "No theme 2/1/2"]
+  expect tab.texts(css("[data-chart=theme] .share")) == ["57%", "57%", "0%", "29%"]
+  expect tab.attribute(css("[data-chart=theme] .bar-row", showing: "Access"), "data-tip")
+    == "4 submissions: 1 support, 3 oppose"
+  expect drawn(tab, ".remark blockquote")
+    == [
+      "- Plant more trees.|Flo Gray",
+      "NOT EVERYONE CAN RIDE A BIKE!|Access|So widen the sidewalks.",
+      "Not everyone can ride a|bus|.",
+      "My business needs a loading bay.",
+      "The bus is always late.",
+    ].join("|")
+}
+
+test "a sentence can have several themes, and is untagged wherever it's shown" {
+  tab = open_with_form_tagged()
+  toggle_tag(tab, ".remark", "NOT EVERYONE CAN RIDE A BIKE!", "Parking")
+  tab.click("Read submission 4, from Cy Diaz")
+  toggle_tag(tab, "dialog", "My business needs a loading bay.", "Buses")
+  toggle_tag(tab, "dialog", "Save our parking on Alder Street.", "Parking")
+  expect drawn(tab, "dialog .sheet")
+    == [
+      "Save our parking on Alder Street.",
+      "The shops depend on people who drive here.|Parking",
+      "Not everyone can ride a bike.|Parking|Access",
+      "Think again.",
+      "My business needs a loading bay.|Buses",
+    ].join("|")
+  tab.click("Close")
+  expect theme_figures(tab) == ["Parking 5/5/4", "Access 4/4/3", "Buses 1/1/1", "No theme 2/1/2"]
+  tab.click("Campaign 1")
+  expect tab.texts(css(".wording .badge")) == ["Parking", "Parking", "Access"]
+}
+
+test "a signature can't be tagged, in a quotation or in the whole letter" {
+  tab = open_with_form_tagged()
+  expect tab.count(css(".remark:has([data-stance=mixed]) .tag-button")) == 1
+  tab.click("Read submission 7, from Flo Gray")
+  expect tab.attribute(css("dialog .tag-button"), "aria-label") == "Tag “- Plant more trees.”"
+}
+
+test "a sentence is tagged and untagged by keyboard, and the focus comes back to it" {
+  tab = open_with_form_tagged()
+  tab.focus("Quotations")
+  for key in ["tab", "enter", "space", "tab", "space", "escape"] { tab.press(key) }
+  expect tab.is_focused("Tag “- Plant more trees.”")
+  expect tab.texts(css(".remark:has([data-stance=mixed]) .badge")) == ["Parking", "Access"]
+  for key in ["enter", "space", "escape"] { tab.press(key) }
+  expect tab.texts(css(".remark:has([data-stance=mixed]) .badge")) == ["Access"]
+}
+
+test "a theme can be made beside the sentence that it's for" {
+  tab = fixture.open_seven_letters()
+  tab.click("Tag “- Plant more trees.”")
+  tab.type("Or a new theme", "Trees")
+  tab.press("enter")
+  expect tab.is_checked(role(:checkbox, "Trees"))
+  tab.press("escape")
+  expect theme_figures(tab) == ["Trees 1/1/1", "No theme 6/5/5"]
+}
+
+test "far down the quotations, the list stays where it was, on a laptop and on a phone" {
+  set_time_limit(120s)
+  tab = fixture.open_example()
+  tab.resize(each(1280, 360), 740)
+  for name in ["Noise", "W".repeat(60)] { make_theme(tab, name) }
+  before = fixture.open_picker_far_down(tab)
+  for is_tagged in [true, false] {
+    for name in ["Noise", "W".repeat(60)] { tab.click(role(:checkbox, name)) }
+    expect tab.texts(css(".tags:has([aria-expanded=true]) .badge")).has("Noise") == is_tagged
+    expect tab.bounding_box(css(".tag-button[aria-expanded=true]")) == before
+    expect not tab.overflows_horizontally(css("html"))
+      and not tab.overflows_horizontally("Quotations")
+  }
+}
