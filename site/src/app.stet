@@ -9,6 +9,7 @@ import ./views/bar_chart { NeighborhoodChart, StanceChart }
 import ./views/campaign_chart { CampaignChart }
 import ./views/date_chart { DateChart }
 import ./views/filter_bar { FilterBar }
+import ./views/finder { Finder }
 import ./views/letter_dialog { LetterDialog }
 import ./views/masthead { Masthead }
 import ./views/reader { Reader }
@@ -52,6 +53,7 @@ view Dashboard() {
   </div>
   <div class="workspace">
     <ThemeChart/>
+    <Finder/>
   </div>
   <Register/>
   if dashboard.open_row is some(row) { <LetterDialog row={row}/> }

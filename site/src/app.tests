@@ -1,5 +1,7 @@
 import test_tabs { BrowserTab, css, open_tab }
-import ./fixture { counts, open_example, open_file, open_ten_letters, status, wait_for_charts }
+import ./fixture {
+  counts, dots, open_example, open_file, open_ten_letters, status, wait_for_charts,
+}
 
 with test_tabs
 
@@ -203,14 +205,4 @@ test "nothing that someone does at random breaks the page" {
 
 fn charts(tab: BrowserTab) -> List<Text> {
   [counts(tab, "stance"), counts(tab, "neighborhood"), counts(tab, "group")]
-}
-
-fn dots(tab: BrowserTab, disc: Int, kind: Str) -> Int {
-  var total = 0
-  for nth in 1..=tab.count(css(".disc:nth-child({disc}) path")) {
-    path = css(".disc:nth-child({disc}) path.{kind}:nth-of-type({nth})")
-    if tab.count(path) == 1 { total += (tab.attribute(path, "d") else "").count("M") }
-  }
-
-  total
 }

@@ -152,6 +152,19 @@ pub fn open_with_form_tagged() -> BrowserTab {
   tab
 }
 
+pub fn tag_all(tab: BrowserTab, phrase: Str, theme: Str) {
+  tab.type("Phrase to find", phrase)
+  tab.click("Tag all")
+  tab.click(role(:menuitem, theme))
+}
+
+// Its second case: the two sentences about the bus are Buses.
+pub fn open_with_buses_tagged() -> BrowserTab {
+  tab = open_with_form_tagged()
+  tag_all(tab, "bus", "Buses")
+  tab
+}
+
 // Scrolls far down the example's quotations, presses a sentence's tag button there, and returns
 // where that is.
 pub fn open_picker_far_down(tab: BrowserTab) -> BoundingBox {
@@ -166,4 +179,14 @@ pub fn open_picker_far_down(tab: BrowserTab) -> BoundingBox {
   tab.pointer_down()
   tab.pointer_up()
   button
+}
+
+pub fn dots(tab: BrowserTab, disc: Int, kind: Str) -> Int {
+  var total = 0
+  for nth in 1..=tab.count(css(".disc:nth-child({disc}) path")) {
+    path = css(".disc:nth-child({disc}) path.{kind}:nth-of-type({nth})")
+    if tab.count(path) == 1 { total += (tab.attribute(path, "d") else "").count("M") }
+  }
+
+  total
 }

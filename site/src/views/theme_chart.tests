@@ -1,5 +1,7 @@
 import test_tabs { css, role }
-import ../fixture { make_theme, open_seven_letters, press_theme, status, theme_figures }
+import ../fixture {
+  counts, dots, make_theme, open_seven_letters, press_theme, status, theme_figures,
+}
 
 with test_tabs
 
@@ -63,4 +65,43 @@ test "deleting a theme asks first, and takes off its filter but no other" {
   }
 
   expect theme_figures(tab) == ["Trees 0/0/0", "No theme 7/6/6"]
+}
+
+test "a person is filtered by all of their letters, and the table by each letter's own" {
+  tab = fixture.open_with_buses_tagged()
+  tab.click("Count people")
+  press_theme(tab, "Buses")
+  expect status(tab) == "Counting 2 of 6 people" and counts(tab, "group") == "2 0"
+  expect counts(tab, "stance") == "0 0 0 2" and counts(tab, "neighborhood") == "2"
+  expect ["1", "2", "3", "4"].map(
+    day => tab.attribute("Mar {day}, 2026", "aria-description") else ""
+  ) == ["0 people", "1 person: 1 oppose", "1 person: 1 oppose", "0 people"]
+  expect tab.texts(css("#register tbody tr > :first-child")) == ["1", "5"]
+  expect tab.texts(css("figcaption > :first-child")) == ["Di Eze", "Ann Lee"]
+  expect [dots(tab, 1, "counted"), dots(tab, 1, "folded")] == [2, 0]
+  expect [dots(tab, 2, "counted"), dots(tab, 2, "folded")] == [0, 1]
+
+  // The chart ignores its own filter, and choosing several bars means any of them.
+  expect counts(tab, "theme") == "4 4 2 1"
+  expect tab.texts(css("[data-chart=theme] .share")) == ["67%", "67%", "33%", "17%"]
+  press_theme(tab, "Access")
+  expect tab.texts(css(".voice .total")) == ["6 submissions", "5 people", "5 distinct texts"]
+  tab.click("Clear filters")
+  press_theme(tab, "No theme")
+  expect tab.texts(css("#register tbody tr > :first-child")) == ["7"]
+}
+
+test "a later letter doesn't withdraw an issue, and no bar outgrows its chart" {
+  tab = fixture.open_with_buses_tagged()
+  tab.click("Mar 2, 2026")
+  expect theme_figures(tab) == ["Parking 2/2/1", "Access 2/2/1", "Buses 0/1/0", "No theme 0/0/0"]
+  tab.click("Count people")
+  expect tab.texts(css("[data-chart=theme] .share")) == ["100%", "100%", "50%", "0%"]
+
+  // Now the campaign has two people who raised it, but only one submission.
+  tab.click("Clear filters")
+  press_theme(tab, "Buses")
+  tab.click("Campaign 1")
+  bar = css("[data-chart=neighborhood] .bar [data-stance=oppose]")
+  expect (tab.attribute(bar, "style") else "").contains(" 100%")
 }
