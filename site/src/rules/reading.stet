@@ -5,6 +5,7 @@ import ./passages { Passage }
 import ./sentences { trim_end }
 import ./study { Letter, Study }
 import ./submission { Stance }
+import ./themes { Themes }
 import ./words
 
 // Campaigns are twins if this percentage of their phrases is the same.
@@ -33,6 +34,22 @@ pub fn quotes(letter: Letter, focus: Focus) -> List<Passage> {
   }
 
   letter.passages.filter(passage => focus.includes(passage))
+}
+
+// Returns the rows whose letters have a quoted sentence with no theme.
+pub fn untagged(study: Study, themes: Themes, rows: [Int], focus: Focus) -> List<Int> {
+  tags = themes.by_sentence()
+  rows.filter(row => has_untagged_quote(study, tags, row, focus))
+}
+
+fn has_untagged_quote(study: Study, tags: Map<Text, List<Int>>, row: Int, focus: Focus) -> Bool {
+  for at, passage in study.letters[row].passages {
+    if focus.includes(passage) and study.concordance.places[row][at] is some(place) {
+      if not tags.has(study.concordance.listings[place].key) { return true }
+    }
+  }
+
+  false
 }
 
 // A letter with something to quote, and how many times its sender sent it, however it was signed.
@@ -67,6 +84,14 @@ pub fn remarks(study: Study, rows: [Int], focus: Focus) -> List<Remark> {
     .reversed()
   prove is_permutation(newest_first, wanted)
   fold_repeats(study, newest_first)
+}
+
+// Returns where to go on reading after a list has changed: the same row if it's still there, or
+// else the next that is, or else the last.
+pub fn resume_at(row: Int, before: [Remark], now: [Remark]) -> Int? {
+  listed = Set.of(now.map(remark => remark.row))
+  at = try before.find_where(remark => remark.row == row)
+  (before[at..].first_where(remark => listed.has(remark.row)) else try now.last()).row
 }
 
 // Of the letters that repeat one another, the first in `rows` stands for all.

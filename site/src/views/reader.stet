@@ -9,14 +9,15 @@ import ./marks { StanceTag }
 import ./remark_list { RemarkList }
 
 pub view Reader() {
+  var only_untagged = false
   live group = dashboard.filters.groups.first().map(it => it)
 
   <section class="panel reader" aria-label="Reading pane" tabindex="-1">
-    <Pane key={@group else -1} group={@group}/>
+    <Pane key={@group else -1} group={@group} only_untagged={edit @only_untagged}/>
   </section>
 }
 
-view Pane(group: Int?) {
+view Pane(group: Int?, edit only_untagged: Bool) {
   var focus = Focus.everything
   live rows = dashboard.study.rows(dashboard.filters)
 
@@ -38,7 +39,7 @@ view Pane(group: Int?) {
       <Method/>
     }
   </div>
-  <RemarkList rows={@rows} group={group} focus={edit @focus}/>
+  <RemarkList rows={@rows} group={group} focus={edit @focus} only_untagged={edit @only_untagged}/>
 }
 
 view Makeup(rows: [Int]) {

@@ -1,4 +1,5 @@
 // The sentences that senders wrote themselves, quoted exactly.
+import ../codebook
 import ../dashboard
 import ../rules/passages { Passage }
 import ../rules/reading { Focus, Remark }
@@ -10,15 +11,38 @@ const tabs: List<(Focus, Text)> = [
   (:everything, "All"), (:additions, "Added"), (:changes, "Changed"),
 ]
 
-pub view RemarkList(rows: [Int], group: Int?, edit focus: Focus) {
-  live remarks = reading.remarks(dashboard.study, rows, @focus)
+pub view RemarkList(rows: [Int], group: Int?, edit focus: Focus, edit only_untagged: Bool) {
+  // These are the letter that has the keyboard's focus, and the list that it was last seen in.
+  var current: Int? = none
+  var seen = List<Remark>()
+  live wanted = if @only_untagged {
+    reading.untagged(dashboard.study, codebook.themes, rows, @focus)
+  } else {
+    rows.list()
+  }
+
+  live remarks = reading.remarks(dashboard.study, @wanted, @focus)
   live times_sent = @remarks.sum(remark => remark.times_sent)
   live is_campaign = (group else dashboard.study.singles()) != dashboard.study.singles()
 
   task back_to_top {
-    restart on dashboard.filters, @focus
+    restart on dashboard.filters, @focus, @only_untagged
 
     Window.scroll("remarks", 0, 0)
+  }
+
+  // A tag can take its own letter off the list, and then the focus goes on to the next one.
+  task keep_place {
+    restart on @remarks, dashboard.open_row
+
+    if dashboard.open_row is not none { return }
+    before = replace(edit @seen, @remarks)
+    row = @current else return
+    next = reading.resume_at(row, before, @remarks) else return
+    if next != row {
+      Window.reveal_row("remarks", "{next}")
+      Window.focus("remark-{next}")
+    }
   }
 
   <div class="own-words">
@@ -28,8 +52,12 @@ pub view RemarkList(rows: [Int], group: Int?, edit focus: Focus) {
         {@remarks.size.with_noun("letter", "letters")}
         if @times_sent > @remarks.size { ", sent {@times_sent.with_commas()} times" }
       </small>
+      <label class="end">
+        <input type="checkbox" role="switch" checked={edit @only_untagged}/>
+        "Untagged"
+      </label>
       if @is_campaign {
-        <div class="segmented end" role="group" aria-label="Sentences to quote">
+        <div class="segmented" role="group" aria-label="Sentences to quote">
           for (choice, label) in tabs key label {
             <button class="small" aria-pressed={@focus == choice} on.click={@focus = choice}>
               {label}
@@ -43,25 +71,33 @@ pub view RemarkList(rows: [Int], group: Int?, edit focus: Focus) {
         <p class="empty">
           if rows.is_empty() {
             "No submission passes these filters."
+          } else if @only_untagged {
+            "No untagged sentence of that kind is left in these letters."
           } else {
             "There's nothing of that kind to quote in these letters."
           }
         </p>
       }
       for remark in @remarks row_height 100 {
-        <RemarkCard remark={remark} focus={@focus} names_group={group is none}/>
+        <RemarkCard
+          remark={remark}
+          focus={@focus}
+          names_group={group is none}
+          on.focusin={@current = remark.row}
+          on.focusout={if dashboard.open_row is none { @current = none }}
+        />
       }
     </div>
   </div>
 }
 
-view RemarkCard(remark: Remark, focus: Focus, names_group: Bool) {
+view RemarkCard(remark: Remark, focus: Focus, names_group: Bool, ...figure) {
   letter = dashboard.study.letters[remark.row]
   entry = dashboard.study.entries[remark.row]
 
   is_single = entry.group == dashboard.study.singles()
 
-  <figure class="remark">
+  <figure class="remark" id="remark-{remark.row}" tabindex="-1" ...>
     if is_single {
       <blockquote class="written">
         <TaggedLetter passages={letter.passages} marks_own_words={false}/>
