@@ -70,7 +70,12 @@ pub fn open_ten_letters() -> BrowserTab {
 
 pub fn download(tab: BrowserTab) -> List<List<Text>> {
   tab.click("Download these")
-  csv.rows(tab.downloads()[0].text(), ',')
+  csv.rows(last_download(tab), ',')
+}
+
+// A browser's tabs share their downloads.
+pub fn last_download(tab: BrowserTab) -> Text {
+  tab.downloads().last()?.text() else panic("nothing was downloaded")
 }
 
 // Returns the figures that a chart prints beside its bars or under its discs.
@@ -162,6 +167,18 @@ pub fn tag_all(tab: BrowserTab, phrase: Str, theme: Str) {
 pub fn open_with_buses_tagged() -> BrowserTab {
   tab = open_with_form_tagged()
   tag_all(tab, "bus", "Buses")
+  tab
+}
+
+// Its fourth and fifth: Flo's sentence is Trees, Buses is renamed, and Noise has no tags.
+pub fn open_with_five_themes() -> BrowserTab {
+  tab = open_with_buses_tagged()
+  for name in ["Trees", "Noise"] { make_theme(tab, name) }
+  toggle_tag(tab, ".remark", "- Plant more trees.", "Trees")
+  tab.click("Rename or delete Buses")
+  tab.click(role(:menuitem, "Rename"))
+  tab.type("New name", "Bus service")
+  tab.press("enter")
   tab
 }
 

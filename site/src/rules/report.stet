@@ -3,27 +3,29 @@ import csv
 import ./reading
 import ./study { Study }
 import ./submission { Submission }
+import ./themes { Themes }
 
 // A file that has this heading is taken to be one of these.
 pub const own_heading = "Counts as a text"
 
 const headings: List<Text> = [
   "Number", "Name", "Email", "Neighborhood", "Date", "Stance", "Comment", "Campaign",
-  "Counts as a person", own_heading, "Added or changed",
+  "Counts as a person", own_heading, "Added or changed", "Themes",
 ]
 
 // Excel needs this to show accents.
 const byte_order_mark = "\u{feff}"
 
-pub fn write(study: Study, rows: [Int]) -> Text {
+// `themes` are those that were applied to the study.
+pub fn write(study: Study, themes: Themes, rows: [Int]) -> Text {
   // The file has a line for each row of the table, which reads back as that row's cells once any
   // marks against formulas are taken out.
   claim result.strip_prefix(byte_order_mark) is some(file)
-    and csv.is_written_table(file, table_of(study, rows), ',', true)
+    and csv.is_written_table(file, table_of(study, themes, rows), ',', true)
 
   // This kind of writer stops a spreadsheet from running a stranger's comment as a formula.
   var writer = csv.Writer.for_people(',')
-  table = table_of(study, rows)
+  table = table_of(study, themes, rows)
   for at, line in table {
     invariant writer.escapes_formulas() and writer.separator_byte() == ','
     invariant csv.is_written_table(writer.pending_text(), table[..at], ',', true)
@@ -36,7 +38,7 @@ pub fn write(study: Study, rows: [Int]) -> Text {
   "{byte_order_mark}{writer.take_text()}"
 }
 
-fn table_of(study: Study, rows: [Int]) -> List<List<Text>> {
+fn table_of(study: Study, themes: Themes, rows: [Int]) -> List<List<Text>> {
   // Under the headings, each submission that's asked for is there once, as it was sent.
   claim result.size == rows.size + 1 and result[0] == headings
   claim every line in result { line.size == headings.size }
@@ -44,7 +46,7 @@ fn table_of(study: Study, rows: [Int]) -> List<List<Text>> {
     study.letters.get(row) is some(letter) and lists(result[at + 1], row, letter.submission)
   }
 
-  [headings].list() + rows.map(row => cells(study, row))
+  [headings].list() + rows.map(row => cells(study, themes, row))
 }
 
 spec fn lists(line: [Text], row: Int, sent: Submission) -> Bool {
@@ -60,7 +62,7 @@ spec fn has_cell(line: [Text], heading: Str, value: [u8]) -> Bool {
   any at in 0..min(line.size, headings.size) { headings[at] == heading and line[at].bytes == value }
 }
 
-fn cells(study: Study, row: Int) -> List<Text> {
+fn cells(study: Study, themes: Themes, row: Int) -> List<Text> {
   claim result.size == headings.size
   claim study.letters.get(row) is some(letter) and lists(result, row, letter.submission)
 
@@ -69,6 +71,8 @@ fn cells(study: Study, row: Int) -> List<Text> {
   sent = letter.submission
   is_single = entry.group == study.singles()
   own = reading.quotes(letter, :everything).map(quote => copy quote.text)
+  raised =
+    themes.list.filter_map(it => if entry.themes.own.has(it.id) { it.name[..] } else { none })
   [
     "{row + 1}",
     sent.name,
@@ -81,6 +85,7 @@ fn cells(study: Study, row: Int) -> List<Text> {
     if entry.speaks_for_person { "yes" } else { "no" },
     if entry.speaks_for_text { "yes" } else { "no" },
     if is_single { "" } else { own.join("\n") },
+    raised.join("; "),
   ]
 }
 

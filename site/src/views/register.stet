@@ -6,6 +6,7 @@ import icons { Icon }
 import time { Date }
 import unicode
 import extra/data_table { DataTable, Query }
+import ../codebook
 import ../dashboard
 import ../rules/report
 import ../rules/study { Study }
@@ -44,7 +45,11 @@ pub view Register() {
     data_table.table(@rows, row => "{row.number}", @columns, @query, on.query: @query = value)
 
   fn download() {
-    text = report.write(dashboard.study, @table.matching_rows().map(row => row.number - 1))
+    text = report.write(
+      dashboard.study,
+      codebook.themes,
+      @table.matching_rows().map(row => row.number - 1),
+    )
     Files.download(File([text], "submissions.csv"))
   }
 

@@ -85,7 +85,7 @@ test "the download has the rows that the filters and the search leave" {
   expect rows[1..].map(row => row[..6].join(",")) == [
     "3,Cy,cy@example.org,Docks,2026-03-02,Oppose", "4,Di,di@example.org,Docks,2026-03-02,Oppose",
   ]
-  expect rows[1][7..] == ["1", "yes", "yes", fixture.addition]
+  expect rows[1][7..] == ["1", "yes", "yes", fixture.addition, ""]
 }
 
 test "the download has every submission once, whichever page of the table is showing" {
@@ -114,8 +114,20 @@ test "a signature isn't quoted, but the whole letter, the table and the download
   // A tab reads a line break as a space.
   expect column(tab, 8)[3] == signed.replace("\n", " ")
   tab.click("Download these")
-  expect csv.rows(tab.downloads()[0].text(), ',')[4][6..] == [signed, "1", "yes", "no", ""]
+  expect csv.rows(tab.downloads()[0].text(), ',')[4][6..] == [signed, "1", "yes", "no", "", ""]
   tab.click("Read submission 4, from Di Eze")
   expect tab.texts(css("dialog .sheet")) == [signed.replace("\n", " ")]
   expect tab.count(css("dialog mark")) == 0
+}
+
+test "the download ends with each submission's own themes, and its other columns don't change" {
+  before = fixture.download(fixture.open_seven_letters())
+  tab = fixture.open_with_five_themes()
+  tab.click("Count people")
+  after = fixture.download(tab)
+  expect after.map(row => copy row[11]) == [
+    "Themes", "Bus service", "Parking; Access", "Parking; Access", "Parking; Access",
+    "Parking; Bus service", "Access", "Trees",
+  ]
+  expect after.map(row => row[..11].list()) == before.map(row => row[..11].list())
 }
