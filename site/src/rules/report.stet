@@ -1,6 +1,7 @@
 // Writes submissions to a CSV file, with what was found out about each. The page can open it again.
 import csv
 import ./reading
+import ./sheets
 import ./study { Study }
 import ./submission { Submission }
 import ./themes { Themes }
@@ -13,29 +14,14 @@ const headings: List<Text> = [
   "Counts as a person", own_heading, "Added or changed", "Themes",
 ]
 
-// Excel needs this to show accents.
-const byte_order_mark = "\u{feff}"
-
 // `themes` are those that were applied to the study.
 pub fn write(study: Study, themes: Themes, rows: [Int]) -> Text {
   // The file has a line for each row of the table, which reads back as that row's cells once any
   // marks against formulas are taken out.
-  claim result.strip_prefix(byte_order_mark) is some(file)
+  claim result.strip_prefix(sheets.byte_order_mark) is some(file)
     and csv.is_written_table(file, table_of(study, themes, rows), ',', true)
 
-  // This kind of writer stops a spreadsheet from running a stranger's comment as a formula.
-  var writer = csv.Writer.for_people(',')
-  table = table_of(study, themes, rows)
-  for at, line in table {
-    invariant writer.escapes_formulas() and writer.separator_byte() == ','
-    invariant csv.is_written_table(writer.pending_text(), table[..at], ',', true)
-
-    spec before = writer.pending_text()
-    writer.write_row(line)
-    proof csv.written_table_grows(writer.pending_text(), before, table, at, writer)
-  }
-
-  "{byte_order_mark}{writer.take_text()}"
+  sheets.write(table_of(study, themes, rows))
 }
 
 fn table_of(study: Study, themes: Themes, rows: [Int]) -> List<List<Text>> {

@@ -4,6 +4,7 @@ import csv
 import time { Date, TimeOfDay }
 import zone
 import ./report
+import ./sheets { Row, any_number_of_cells }
 import ./submission { Stance, Submission }
 import ./words
 
@@ -41,11 +42,6 @@ pub data Sheet {
 
 // A column that has something in it, but plays no part. Places are numbered from 0.
 pub data UnreadColumn { place: Int, heading: Text }
-
-// The csv package reads rows of up to this many cells, which is the most that a size can be.
-const any_number_of_cells = 1 << 56
-
-data Row { number: Int, cells: List<Text> }
 
 pub fn read(file: Str) -> Sheet fails Problem {
   // Only a row with nothing in it is passed over.
@@ -171,40 +167,11 @@ fn rows_of(file: Str) -> List<Row> fails Problem {
   claim if succeeds { csv.has_same_cells(result.map(row => row.cells), table) }
   claim if csv.is_table(content, separator_of(file), any_number_of_cells) { never fails }
 
-  var reader = csv.reader(file, separator_of(file))
-  var rows = List<Row>()
-  while reader.next() catch error { fail Problem.not_csv(error.line) } {
-    invariant not reader.has_failed()
-      and reader.names.size == 0
-      and reader.max_cells == any_number_of_cells
-    invariant rows.size <= table.size
-      and csv.has_same_cells(rows.map(row => row.cells), table[..rows.size])
-    invariant table[rows.size..] == csv.table_of(reader.remaining(), reader.separator_byte())
-    invariant if csv.is_table(content, separator_of(file), any_number_of_cells) {
-      csv.is_table(reader.remaining(), reader.separator_byte(), any_number_of_cells)
-    }
-
-    rows.push(Row { number: reader.row_number, cells: reader.row })
-  }
-
-  rows
+  sheets.read(file, separator_of(file)) catch error { fail Problem.not_csv(error.line) }
 }
 
-// Punctuation in the comments can mislead a guess, so the headings have the last word.
 fn separator_of(file: Str) -> csv.Separator {
-  guess = csv.guess_separator(file)
-  choices: List<csv.Separator> = [guess, ',', ';', '\t', '|']
-  choices.first_where(separator => has_needed_columns(file, separator)) else guess
-}
-
-fn has_needed_columns(file: Str, separator: csv.Separator) -> Bool {
-  var reader = csv.reader(file, separator)
-  while reader.next() catch _ { return false } {
-    if reader.row.all(cell => cell.is_blank()) { continue }
-    return needed_columns.all(column => place_of(column, reader.row) is not none)
-  }
-
-  false
+  sheets.separator_of(file, row => needed_columns.all(column => place_of(column, row) is not none))
 }
 
 fn place_of(column: Column, headings: [Text]) -> Int? {
