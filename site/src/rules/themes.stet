@@ -56,9 +56,19 @@ pub fn Themes.make(edit self, typed: Str) -> Int fails BadName {
   claim if fails { identical(self, old self) }
   claim if succeeds { identical(@list, old @list + [Theme { id: result, name }]) }
 
-  free = @free_name(typed, none)
+  @append(@free_name(typed, none))
+}
+
+// Returns the id of the theme with this name, which is made if there's none.
+pub fn Themes.find_or_make(edit self, typed: Str) -> Int fails BadName {
+  if @place_of(unicode.trim(typed)) is some(at) { @list[at].id } else { @make(typed) }
+}
+
+fn Themes.place_of(self, name: Str) -> Int? { @list.find_where(it => is_same_name(it.name, name)) }
+
+fn Themes.append(edit self, name: Text) -> Int {
   @last_id += 1
-  @list.push(Theme { id: @last_id, name: free })
+  @list.push(Theme { id: @last_id, name })
   @last_id
 }
 
@@ -104,6 +114,14 @@ pub fn Themes.untag(edit self, id: Int, sentence: Str) {
 
   at = @list.find_where(theme => theme.id == id) else return
   @list[at].tags.swap_remove(words.sentence_key(sentence))
+}
+
+// Adds another's themes and tags. A name that's already here means that theme.
+pub fn Themes.add_all(edit self, other: Themes) {
+  for theme in other.list {
+    id = if @place_of(theme.name) is some(at) { @list[at].id } else { @append(theme.name) }
+    for _, sentence in theme.tags { @tag(id, sentence) }
+  }
 }
 
 spec fn has_same_themes(a: Themes, b: Themes) -> Bool {
