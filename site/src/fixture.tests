@@ -57,7 +57,7 @@ pub fn open_example() -> BrowserTab {
 
 pub fn open_file(tab: BrowserTab, name: Str, bytes: [u8]) {
   tab.add_file(name, "text/csv", bytes)
-  tab.type(css("input[type=file]"), name)
+  tab.type(css(".masthead input[type=file]"), name)
   wait_for_charts(tab)
 }
 
@@ -120,6 +120,19 @@ pub fn make_theme(tab: BrowserTab, name: Str) {
   tab.press_in("New theme", "enter")
 }
 
+pub fn rename_theme(tab: BrowserTab, name: Str, new_name: Str) {
+  tab.click("Rename or delete {name}")
+  tab.click(role(:menuitem, "Rename"))
+  tab.type("New name", new_name)
+  tab.press("enter")
+}
+
+pub fn delete_theme(tab: BrowserTab, name: Str) {
+  tab.click("Rename or delete {name}")
+  tab.click(role(:menuitem, "Delete"))
+  tab.click(css("dialog button", text: "Delete"))
+}
+
 pub fn press_theme(tab: BrowserTab, name: Str) {
   tab.click(css("[data-chart=theme] .label", text: name))
 }
@@ -175,10 +188,7 @@ pub fn open_with_five_themes() -> BrowserTab {
   tab = open_with_buses_tagged()
   for name in ["Trees", "Noise"] { make_theme(tab, name) }
   toggle_tag(tab, ".remark", "- Plant more trees.", "Trees")
-  tab.click("Rename or delete Buses")
-  tab.click(role(:menuitem, "Rename"))
-  tab.type("New name", "Bus service")
-  tab.press("enter")
+  rename_theme(tab, "Buses", "Bus service")
   tab
 }
 

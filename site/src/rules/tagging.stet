@@ -43,3 +43,9 @@ fn add_new(edit ids: List<Int>, more: [Int]) {
     if not ids.has(id) { ids.push(id) }
   }
 }
+
+// Counts the tagged sentences that no letter has.
+pub fn absent(study: Study, themes: Themes) -> Int {
+  tags = themes.by_sentence()
+  tags.size - study.concordance.listings.count(listing => tags.has(listing.key))
+}

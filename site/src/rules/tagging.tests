@@ -115,3 +115,8 @@ test "a person's and a text's themes come from all of their letters, and none fr
     Raised { own: [3, 1], person: [3, 1], text: [3, 1] },
   ]
 }
+
+test "a tagged sentence that no letter has is counted once, however many themes it has" {
+  study = study_of([Sent { sender: :ann, day: 1, is_for: true, lines: [:bus, :shouted] }])
+  expect absent(study, themes_of([(1, :bus), (2, :bus), (1, :trees), (2, :trees), (3, :name)])) == 2
+}

@@ -129,6 +129,20 @@ spec fn has_same_themes(a: Themes, b: Themes) -> Bool {
     and every at, theme in a.list { theme.id == b.list[at].id and theme.name == b.list[at].name }
 }
 
+// Whether they have the same names in the same order, on the same sentences.
+pub fn Themes.is_same_as(self, other: Themes) -> Bool {
+  if @list.size != other.list.size { return false }
+  for at, mine in @list {
+    theirs = other.list[at]
+    if mine.name != theirs.name or mine.tags.size != theirs.tags.size { return false }
+    if not mine.tags.all((key, _) => theirs.tags.has(key)) { return false }
+  }
+
+  true
+}
+
+pub fn Themes.tag_count(self) -> Int { @list.sum(theme => theme.tags.size) }
+
 // Returns the ids of each tagged sentence's themes, by the sentence's key.
 pub fn Themes.by_sentence(self) -> Map<Text, List<Int>> {
   var found = Map<Text, List<Int>>()

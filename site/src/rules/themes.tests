@@ -45,3 +45,13 @@ test "a theme that's made again after being deleted comes last, with no tags and
   expect themes.make("Trees") != trees
   expect names(themes) == ["Noise", "Trees"] and themes.list[1].tags.is_empty()
 }
+
+test "themes aren't the same once one tag has been swapped for another" {
+  var themes = Themes()
+  trees = themes.make("Trees")
+  themes.tag(trees, "Oaks.")
+  before = copy themes
+  themes.untag(trees, "Oaks.")
+  themes.tag(trees, "Elms.")
+  expect before.is_same_as(before) and not themes.is_same_as(before)
+}

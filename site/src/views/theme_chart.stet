@@ -9,6 +9,7 @@ import ../rules/themes { Theme, no_theme }
 import ./bar_chart { BarRow }
 import ./marks
 import ./name_form { NameForm }
+import ./theme_keeping { ThemeKeeping }
 
 pub view ThemeChart() {
   live ids = codebook.themes.list.map(theme => theme.id) + [no_theme]
@@ -41,6 +42,7 @@ pub view ThemeChart() {
       "The bars overlap, since one voice can raise several themes."
     </p>
     <NameForm label="New theme" verb="Make"/>
+    <ThemeKeeping/>
   </section>
 }
 
