@@ -18,10 +18,31 @@ pub data Concordance {
 }
 
 pub fn Concordance.new(letters: [Letter]) -> Concordance {
+  claim result.is_of(letters)
+
   var lister = Lister {}, places = List<List<Int?>>()
   for letter in letters { places.push(lister.list_all(letter.passages)) }
   uses = count_uses(places, lister.listings.size)
   Concordance { listings: lister.listings, places, uses }
+}
+
+// Whether each of the letters' sentences, and nothing else, has the place of its own key.
+pub spec fn Concordance.is_of(self, letters: [Letter]) -> Bool {
+  @places.size == letters.size
+    and every row, letter in letters { are_placed(letter.passages, @places[row], @listings) }
+}
+
+pub spec fn are_placed(passages: [Passage], places: [Int?], listings: [Listing]) -> Bool {
+  places.size == passages.size and every at, passage in passages {
+    match places[at] {
+      some(place) => passage.is_sentence() and is_listed_at(place, passage.text, listings)
+      none => not passage.is_sentence()
+    }
+  }
+}
+
+spec fn is_listed_at(place: Int, text: Str, listings: [Listing]) -> Bool {
+  0 <= place < listings.size and listings[place].key == words.sentence_key(text)
 }
 
 // Most sentences are copies, and a key is slow to work out, so spellings are remembered too.
@@ -30,8 +51,12 @@ type Lister {
   by_key: Map<Text, Int> = Map(),
   by_spelling: Map<Text, Int> = Map(),
 }
+  claim every key, place in @by_key { 0 <= place < @listings.size and @listings[place].key == key }
+  claim every text, place in @by_spelling { is_listed_at(place, text, @listings) }
 
 fn Lister.list_all(edit self, passages: [Passage]) -> List<Int?> {
+  claim are_placed(passages, result, @listings) and has_grown(@listings, old @listings)
+
   var places = List<Int?>()
   for passage in passages {
     places.push(if passage.is_sentence() { @list(passage.text) } else { none })
@@ -41,6 +66,8 @@ fn Lister.list_all(edit self, passages: [Passage]) -> List<Int?> {
 }
 
 fn Lister.list(edit self, text: Str) -> Int {
+  claim is_listed_at(result, text, @listings) and has_grown(@listings, old @listings)
+
   if @by_spelling.get(text) is some(known) { return known }
   key = words.sentence_key(text)
   place = @by_key.get(key) else @listings.size
@@ -51,6 +78,10 @@ fn Lister.list(edit self, text: Str) -> Int {
 
   @by_spelling[text] = place
   place
+}
+
+spec fn has_grown(listings: [Listing], before: [Listing]) -> Bool {
+  listings.size >= before.size and every at, listing in before { listings[at].key == listing.key }
 }
 
 fn count_uses(places: [List<Int?>], listings: Size) -> List<Int> {

@@ -38,6 +38,12 @@ pub fn quotes(letter: Letter, focus: Focus) -> List<Passage> {
 
 // Returns the rows whose letters have a quoted sentence with no theme.
 pub fn untagged(study: Study, themes: Themes, rows: [Int], focus: Focus) -> List<Int> {
+  require every row in rows { 0 <= row < study.letters.size }
+  claim result == rows.filter(row => any passage in study.letters[row].passages {
+    focus.includes(passage)
+      and every theme in themes.list { not theme.tags.has(words.sentence_key(passage.text)) }
+  })
+
   tags = themes.by_sentence()
   rows.filter(row => has_untagged_quote(study, tags, row, focus))
 }

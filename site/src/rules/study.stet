@@ -7,7 +7,7 @@ import ./grouping { Grouping }
 import ./matching
 import ./passages { Passage }
 import ./submission { Stance, Submission }
-import ./tally { Dimension, Entry, Filters, Split }
+import ./tally { Dimension, Entry, Filters, Raised, Split }
 import ./voices { Voice }
 import ./words
 
@@ -23,14 +23,15 @@ pub data Campaign { stance: Stance, form: List<Sentence> }
 
 // `letters` and `entries` have a row for each submission. The groups are the campaigns, and then
 // one more for the single voices. The entries have no themes until `tagging.apply` gives them some.
-pub data Study {
-  letters: List<Letter>,
-  entries: List<Entry>,
-  campaigns: List<Campaign>,
-  neighborhoods: List<Text>,
-  calendar: Calendar,
-  concordance: Concordance,
+pub type Study {
+  pub readonly letters: List<Letter>,
+  pub readonly entries: List<Entry>,
+  pub readonly campaigns: List<Campaign>,
+  pub readonly neighborhoods: List<Text>,
+  pub readonly calendar: Calendar,
+  pub readonly concordance: Concordance,
 }
+  claim @entries.size == @letters.size and @concordance.is_of(@letters)
 
 pub fn Study.new(submissions: [Submission]) -> Study {
   // Every submission is there, unchanged, and the charts count it under the stance that it stated.
@@ -190,6 +191,29 @@ fn number_neighborhoods(submissions: [Submission]) -> (List<Text>, List<Int>) {
   var places = Map<Text, Int>()
   for at, key in keys { places[key] = at }
   (keys.map(key => Text(spellings[key][0])), names.map(name => places[words.name_key(name)]))
+}
+
+// `raised` has each row's themes.
+pub fn Study.with_themes(self, raised: [Raised]) -> Study {
+  require raised.size == @entries.size
+  claim every row, entry in result.entries { entry.themes == raised[row] }
+  claim result.differs_only_in_themes(self)
+
+  entries = List.filled_by(@entries.size, row => Entry { ..@entries[row], themes: raised[row] })
+  Study { ..self, entries }
+}
+
+// Whether every letter, quotation and campaign is the same, and everyone's place in the other
+// charts.
+pub spec fn Study.differs_only_in_themes(self, other: Study) -> Bool {
+  identical(@letters, other.letters)
+    and identical(@campaigns, other.campaigns)
+    and identical(@neighborhoods, other.neighborhoods)
+    and identical(@calendar, other.calendar)
+    and identical(@concordance, other.concordance)
+    and every row, entry in @entries {
+      entry == Entry { ..other.entries[row], themes: entry.themes }
+    }
 }
 
 // Returns the group of those who stand alone.

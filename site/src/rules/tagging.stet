@@ -1,28 +1,72 @@
 // Gives each submission, person and distinct text the themes of its sentences.
-import ./study { Study }
-import ./tally { Entry, Raised }
+import ./study { Letter, Study }
+import ./tally { Raised }
 import ./themes { Themes }
+import ./voices { Voice }
+import ./words
 
 // Returns the study with these themes in its entries.
 pub fn apply(study: Study, themes: Themes) -> Study {
+  // A voice has a theme just if one of its letters has a sentence with that tag.
+  claim every row, entry in result.entries {
+    every voice: Voice {
+      every id: Int {
+        entry.themes.by(voice).has(id) == is_raised(study, themes, row, voice, id)
+      }
+    }
+  }
+
+  claim result.differs_only_in_themes(study)
+
   own = themes_of_letters(study, themes)
   of_people = pool(own, study.letters.map(letter => letter.person_speaker))
   of_texts = pool(own, study.letters.map(letter => letter.text_speaker))
-  entries = List.filled_by(study.entries.size, row => Entry {
-    ..study.entries[row],
-    themes: Raised { own: own[row], person: of_people[row], text: of_texts[row] },
-  })
+  study.with_themes(List.filled_by(own.size, row => {
+    Raised { own: own[row], person: of_people[row], text: of_texts[row] }
+  }))
+}
 
-  Study { ..study, entries }
+spec fn is_raised(study: Study, themes: Themes, row: Int, voice: Voice, id: Int) -> Bool {
+  any other, letter in study.letters {
+    is_same_voice = match voice {
+      :submissions => other == row
+      :people => letter.person_speaker == study.letters[row].person_speaker
+      :texts => letter.text_speaker == study.letters[row].text_speaker
+    }
+
+    is_same_voice and has_tagged_sentence(letter, themes, id)
+  }
+}
+
+spec fn has_tagged_sentence(letter: Letter, themes: Themes, id: Int) -> Bool {
+  opaque
+
+  any passage in letter.passages {
+    passage.role is not :spacing | :signature
+      and themes.has_tag(id, words.sentence_key(passage.text))
+  }
 }
 
 fn themes_of_letters(study: Study, themes: Themes) -> List<List<Int>> {
+  claim result.size == study.letters.size
+  claim every row, letter in study.letters {
+    every id: Int {
+      result[row].has(id) == has_tagged_sentence(letter, themes, id)
+    }
+  }
+
   tags = themes.by_sentence()
   of_listings = study.concordance.listings.map(listing => tags.get(listing.key) else [])
   study.concordance.places.map(places => gather(of_listings, places))
 }
 
 fn gather(of_listings: [[Int]], places: [Int?]) -> List<Int> {
+  claim every id: Int {
+    result.has(id) == any place in places {
+      place is some(at) and of_listings.get(at) is some(ids) and ids.has(id)
+    }
+  }
+
   var found = List<Int>()
   for place in places {
     if place is some(at) { add_new(edit found, of_listings[at]) }
@@ -33,12 +77,32 @@ fn gather(of_listings: [[Int]], places: [Int?]) -> List<Int> {
 
 // Returns, for each row, the themes of all the rows that have its speaker.
 fn pool(own: [List<Int>], speakers: [Int]) -> List<List<Int>> {
+  require own.size == speakers.size
+  claim result.size == speakers.size
+  claim every row, speaker in speakers {
+    every id: Int {
+      result[row].has(id)
+        == any other in 0..own.size { speakers[other] == speaker and own[other].has(id) }
+    }
+  }
+
   var pooled = List.filled(own.size, List<Int>())
-  for row, speaker in speakers { add_new(edit pooled[speaker], own[row]) }
+  for row, speaker in speakers {
+    invariant pooled.size == own.size and every at, ids in pooled {
+      every id: Int {
+        ids.has(id) == any done in 0..row { speakers[done] == at and own[done].has(id) }
+      }
+    }
+
+    add_new(edit pooled[speaker], own[row])
+  }
+
   speakers.map(speaker => copy pooled[speaker])
 }
 
 fn add_new(edit ids: List<Int>, more: [Int]) {
+  claim every id: Int { ids.has(id) == (old ids.has(id) or more.has(id)) }
+
   for id in more {
     if not ids.has(id) { ids.push(id) }
   }

@@ -237,6 +237,26 @@ pub proof fn choosing_narrows(
     == (is_heard(entry, voice, filters.choosing(dimension, [])) and entry.bin(dimension) == bin)
 }
 
+// Choosing a theme leaves just those of the voices that have it, and "No theme" those with none.
+pub proof fn choosing_a_theme_narrows(entry: Entry, voice: Voice, filters: Filters, id: Int) {
+  spec ids = entry.themes.by(voice)
+  claim is_heard(entry, voice, Filters { ..filters, themes: [id] })
+    == (is_heard(entry, voice, Filters { ..filters, themes: [] })
+      and if id == no_theme { ids.is_empty() } else { ids.has(id) })
+}
+
+// Until a theme is chosen, a voice's themes make no difference to where it's counted or listed.
+pub proof fn themes_wait_to_be_chosen(
+  entry: Entry,
+  raised: Raised,
+  voice: Voice,
+  filters: Filters,
+) {
+  require filters.themes.is_empty()
+  claim is_heard(Entry { ..entry, themes: raised }, voice, filters)
+    == is_heard(entry, voice, filters)
+}
+
 // Writes a share as a whole percentage, which is only 0% or 100% if that's exact.
 pub fn percent(part: Int, whole: Int) -> Text {
   if part == 0 { return "0%" }

@@ -14,13 +14,44 @@ pub type Problem =
   | extra_cells(row: Int)
   | bad_name(row: Int, why: BadName)
 
-pub fn write(themes: Themes) -> Text { sheets.write(table_of(themes)) }
+pub fn write(themes: Themes) -> Text {
+  claim result.strip_prefix(sheets.byte_order_mark) is some(file)
+    and csv.is_written_table(file, table_of(themes), ',', true)
+
+  sheets.write(table_of(themes))
+}
 
 fn table_of(themes: Themes) -> List<List<Text>> {
+  claim result.size > 0 and result[0] == headings and every line in result { line.size == 2 }
+
+  // Every theme and every tag has a line, and there's no other.
+  claim every theme in themes.list {
+    (if theme.tags.is_empty() { result[1..].has([theme.name, ""]) })
+      and every _, sentence in theme.tags { result[1..].has([theme.name, sentence]) }
+  }
+
+  claim every line in result[1..] {
+    any theme in themes.list { is_line_of(line, theme) }
+  }
+
   [headings].list() + themes.list.flat_map(theme => lines_of(theme))
 }
 
+spec fn is_line_of(line: [Text], theme: Theme) -> Bool {
+  line.size == 2
+    and line[0] == theme.name
+    and if theme.tags.is_empty() {
+      line[1] == ""
+    } else {
+      any _, sentence in theme.tags { line[1] == sentence }
+    }
+}
+
 fn lines_of(theme: Theme) -> List<List<Text>> {
+  claim every line in result { is_line_of(line, theme) }
+  claim if theme.tags.is_empty() { result.has([theme.name, ""]) }
+  claim every _, sentence in theme.tags { result.has([theme.name, sentence]) }
+
   if theme.tags.is_empty() { return [[theme.name, ""]] }
   theme.tags.map((_, sentence) => [theme.name, sentence])
 }

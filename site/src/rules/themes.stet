@@ -19,7 +19,7 @@ pub table BadName | reason: Str {
 // The themes are in the order in which they were made.
 pub type Themes { pub readonly list: List<Theme> = [], last_id: Int = no_theme }
   claim no_theme <= @last_id and every theme in @list { no_theme < theme.id <= @last_id }
-  claim every theme in @list { is_allowed(theme.name) }
+  claim every theme in @list { is_allowed(theme.name) and theme.is_filed_by_key() }
   claim every later in 0..@list.size {
     every earlier in 0..later {
       @list[earlier].id < @list[later].id
@@ -61,12 +61,27 @@ pub fn Themes.make(edit self, typed: Str) -> Int fails BadName {
 
 // Returns the id of the theme with this name, which is made if there's none.
 pub fn Themes.find_or_make(edit self, typed: Str) -> Int fails BadName {
+  spec wanted = words.name_key(unicode.trim(typed))
+  claim if succeeds {
+    any theme in @list { theme.id == result and words.name_key(theme.name) == wanted }
+  }
+
+  claim if succeeds {
+    every name: Text { @has_name(name) == (old @has_name(name) or name == wanted) }
+  }
+
+  claim every name: Text {
+    every key: Text { @names_tag(name, key) == old @names_tag(name, key) }
+  }
+
   if @place_of(unicode.trim(typed)) is some(at) { @list[at].id } else { @make(typed) }
 }
 
 fn Themes.place_of(self, name: Str) -> Int? { @list.find_where(it => is_same_name(it.name, name)) }
 
 fn Themes.append(edit self, name: Text) -> Int {
+  proved require is_allowed(name) and not @list.any(it => is_same_name(it.name, name))
+
   @last_id += 1
   @list.push(Theme { id: @last_id, name })
   @last_id
@@ -91,7 +106,7 @@ pub fn Themes.delete(edit self, id: Int) {
 }
 
 pub fn Themes.tag(edit self, id: Int, sentence: Str) {
-  claim has_same_themes(self, old self)
+  claim @starts_with(old self) and @list.size == old @list.size
   claim every at, theme in old @list {
     every key: Text {
       @list[at].tags.has(key)
@@ -104,7 +119,7 @@ pub fn Themes.tag(edit self, id: Int, sentence: Str) {
 }
 
 pub fn Themes.untag(edit self, id: Int, sentence: Str) {
-  claim has_same_themes(self, old self)
+  claim @starts_with(old self) and @list.size == old @list.size
   claim every at, theme in old @list {
     every key: Text {
       @list[at].tags.has(key)
@@ -118,15 +133,110 @@ pub fn Themes.untag(edit self, id: Int, sentence: Str) {
 
 // Adds another's themes and tags. A name that's already here means that theme.
 pub fn Themes.add_all(edit self, other: Themes) {
-  for theme in other.list {
-    id = if @place_of(theme.name) is some(at) { @list[at].id } else { @append(theme.name) }
-    for _, sentence in theme.tags { @tag(id, sentence) }
+  claim @starts_with(old self)
+  claim every name: Text {
+    @has_name(name) == (old @has_name(name) or other.has_name(name))
+  }
+
+  claim every name: Text {
+    every key: Text {
+      @names_tag(name, key) == (old @names_tag(name, key) or other.names_tag(name, key))
+    }
+  }
+
+  for at, theme in other.list {
+    invariant @starts_with(old self)
+    invariant every name: Text {
+      @has_name(name) == (old @has_name(name) or is_named(other.list[..at], name))
+    }
+
+    invariant every name: Text {
+      every key: Text {
+        @names_tag(name, key)
+          == (old @names_tag(name, key) or is_tagged(other.list[..at], name, key))
+      }
+    }
+
+    proof one_more_theme(other.list, at)
+    @add(theme)
   }
 }
 
-spec fn has_same_themes(a: Themes, b: Themes) -> Bool {
-  a.list.size == b.list.size
-    and every at, theme in a.list { theme.id == b.list[at].id and theme.name == b.list[at].name }
+proof fn one_more_theme(list: [Theme], at: Int) {
+  require 0 <= at < list.size
+  claim every name: Text {
+    is_named(list[..at + 1], name)
+      == (is_named(list[..at], name) or words.name_key(list[at].name) == name)
+  }
+
+  claim every name: Text {
+    every key: Text {
+      is_tagged(list[..at + 1], name, key)
+        == (is_tagged(list[..at], name, key)
+          or (words.name_key(list[at].name) == name and list[at].tags.has(key)))
+    }
+  }
+}
+
+fn Themes.add(edit self, theme: Theme) {
+  proved require is_allowed(theme.name) and theme.is_filed_by_key()
+  claim @starts_with(old self)
+  claim every name: Text {
+    @has_name(name) == (old @has_name(name) or words.name_key(theme.name) == name)
+  }
+
+  claim every name: Text {
+    every key: Text {
+      @names_tag(name, key)
+        == (old @names_tag(name, key)
+          or (words.name_key(theme.name) == name and theme.tags.has(key)))
+    }
+  }
+
+  if @place_of(theme.name) is none { _ = @append(theme.name) }
+  at = @place_of(theme.name) else panic("it was just made")
+  add_tags(edit @list[at].tags, theme.tags)
+}
+
+fn add_tags(edit tags: Map<Text, Text>, more: Map<Text, Text>) {
+  claim every key: Text {
+    tags.get(key) == if old tags.has(key) { old tags.get(key) } else { more.get(key) }
+  }
+
+  for key, sentence in more { _ = tags.get_or_insert(key, sentence) }
+}
+
+// Whether the other's themes come first here, in their order and with their spelling.
+pub spec fn Themes.starts_with(self, other: Themes) -> Bool {
+  @list.size >= other.list.size
+    and every at, theme in other.list { @list[at].id == theme.id and @list[at].name == theme.name }
+}
+
+// Here and in `names_tag`, a name is given by its key.
+pub spec fn Themes.has_name(self, name: Str) -> Bool { is_named(@list, name) }
+
+spec fn is_named(list: [Theme], name: Str) -> Bool {
+  opaque
+
+  any theme in list { words.name_key(theme.name) == name }
+}
+
+// Whether the theme with this name is on the sentence with this key.
+pub spec fn Themes.names_tag(self, name: Str, key: Str) -> Bool { is_tagged(@list, name, key) }
+
+spec fn is_tagged(list: [Theme], name: Str, key: Str) -> Bool {
+  opaque
+
+  any theme in list { words.name_key(theme.name) == name and theme.tags.has(key) }
+}
+
+spec fn Theme.is_filed_by_key(self) -> Bool {
+  every key, sentence in @tags { key == words.sentence_key(sentence) }
+}
+
+// Whether the theme with this id is on the sentence with this key.
+pub spec fn Themes.has_tag(self, id: Int, key: Str) -> Bool {
+  any theme in @list { theme.id == id and theme.tags.has(key) }
 }
 
 // Whether they have the same names in the same order, on the same sentences.
@@ -145,12 +255,58 @@ pub fn Themes.tag_count(self) -> Int { @list.sum(theme => theme.tags.size) }
 
 // Returns the ids of each tagged sentence's themes, by the sentence's key.
 pub fn Themes.by_sentence(self) -> Map<Text, List<Int>> {
+  claim every key: Text {
+    every id: Int { is_under(result, key, id) == @has_tag(id, key) }
+  }
+
+  claim every key: Text {
+    result.has(key) == any theme in @list { theme.tags.has(key) }
+  }
+
   var found = Map<Text, List<Int>>()
-  for theme in @list {
-    for key, _ in theme.tags { found.get_or_insert(key, []).push(theme.id) }
+  for at, theme in @list {
+    invariant every key: Text {
+      every id: Int {
+        is_under(found, key, id) == any done in @list[..at] { done.id == id and done.tags.has(key) }
+      }
+    }
+
+    invariant every key: Text {
+      found.has(key) == any done in @list[..at] { done.tags.has(key) }
+    }
+
+    file_under_sentences(edit found, theme)
   }
 
   found
+}
+
+fn file_under_sentences(edit found: Map<Text, List<Int>>, theme: Theme) {
+  claim every key: Text {
+    found.has(key) == (old found.has(key) or theme.tags.has(key))
+  }
+
+  claim every key: Text {
+    every id: Int {
+      is_under(found, key, id)
+        == (is_under(old found, key, id) or (id == theme.id and theme.tags.has(key)))
+    }
+  }
+
+  for sentence, _ in theme.tags {
+    invariant every key: Text {
+      is_done = theme.tags.has(key) and not _rest.has(key)
+      found.has(key) == (old found.has(key) or is_done) and every id: Int {
+        is_under(found, key, id) == (is_under(old found, key, id) or (id == theme.id and is_done))
+      }
+    }
+
+    found.get_or_insert(sentence, []).push(theme.id)
+  }
+}
+
+spec fn is_under(found: Map<Text, List<Int>>, key: Str, id: Int) -> Bool {
+  found.get(key) is some(ids) and ids.has(id)
 }
 
 // Returns the name of one of the chart's bars.
