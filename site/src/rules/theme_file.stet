@@ -1,5 +1,6 @@
 // Writes themes and their tags to a CSV file, and reads them from one, whole or not at all.
 import csv
+import unicode
 import ./sentences
 import ./sheets { Row }
 import ./themes { BadName, Theme, Themes }
@@ -58,28 +59,78 @@ fn lines_of(theme: Theme) -> List<List<Text>> {
 
 // Returns the file's themes by themselves, so that a refusal can't leave anyone's half changed.
 pub fn read(file: Str) -> Themes fails Problem {
-  separator = sheets.separator_of(file, row => headings.all(it => place_of(it, row) is not none))
-  var rows = sheets.read(file, separator) catch error { fail Problem.not_csv(error.row) }
+  var rows = sheets.read(file, separator_of(file)) catch error { fail Problem.not_csv(error.row) }
   rows.retain(row => not row.cells.all(cell => cell.is_blank()))
   first = rows.first()?.cells else []
-  names_at = place_of(headings[0], first) else fail Problem.no_column(headings[0])
-  sentences_at = place_of(headings[1], first) else fail Problem.no_column(headings[1])
+  layout = Layout {
+    names: place_of(headings[0], first) else fail Problem.no_column(headings[0]),
+    sentences: place_of(headings[1], first) else fail Problem.no_column(headings[1]),
+    width: first.size,
+  }
+
+  collect(rows[1..], layout)
+}
+
+// Where the two columns are, and how many headings there are.
+data Layout { names: Int, sentences: Int, width: Size }
+
+fn collect(rows: [Row], layout: Layout) -> Themes fails Problem {
+  // There's a theme for each name in the rows and a tag for each sentence, and there's no other.
+  claim if succeeds { are_collected(result, rows, layout) }
+
   var found = Themes()
-  for Row { number, cells } in rows[1..] {
+  for at, Row { number, cells } in rows {
+    invariant are_collected(found, rows[..at], layout)
+
     // A comma outside quotes would otherwise cut a sentence short.
-    if not cells[min(first.size, cells.size)..].all(cell => cell.is_blank()) {
+    if not cells[min(layout.width, cells.size)..].all(cell => cell.is_blank()) {
       fail Problem.extra_cells(number)
     }
 
-    id = found.find_or_make(cell_at(cells, names_at)) catch why {
+    add_line(edit found, cell_at(cells, layout.names), cell_at(cells, layout.sentences)) catch why {
       fail Problem.bad_name(number, why)
     }
-
-    sentence = cell_at(cells, sentences_at)
-    if not sentences.is_spacing(sentence) { found.tag(id, sentence) }
   }
 
   found
+}
+
+spec fn are_collected(found: Themes, rows: [Row], layout: Layout) -> Bool {
+  every name: Text {
+    found.has_name(name) == (any row in rows { is_name(cell_at(row.cells, layout.names), name) })
+      and every key: Text {
+        found.names_tag(name, key) == any row in rows {
+          is_name(cell_at(row.cells, layout.names), name)
+            and is_sentence(cell_at(row.cells, layout.sentences), key)
+        }
+      }
+  }
+}
+
+spec fn is_name(cell: Str, key: Str) -> Bool { words.name_key(unicode.trim(cell)) == key }
+
+spec fn is_sentence(cell: Str, key: Str) -> Bool {
+  not sentences.is_spacing(cell) and words.sentence_key(cell) == key
+}
+
+fn add_line(edit found: Themes, typed: Str, sentence: Str) fails BadName {
+  claim if succeeds {
+    every name: Text {
+      found.has_name(name) == (old found.has_name(name) or is_name(typed, name))
+        and every key: Text {
+          found.names_tag(name, key)
+            == (old found.names_tag(name, key)
+              or (is_name(typed, name) and is_sentence(sentence, key)))
+        }
+    }
+  }
+
+  id = found.find_or_make(typed)
+  if not sentences.is_spacing(sentence) { found.tag(id, sentence) }
+}
+
+fn separator_of(file: Str) -> csv.Separator {
+  sheets.separator_of(file, row => headings.all(heading => place_of(heading, row) is not none))
 }
 
 fn place_of(heading: Str, cells: [Text]) -> Int? {

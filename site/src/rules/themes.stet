@@ -88,9 +88,12 @@ fn Themes.append(edit self, name: Text) -> Int {
 }
 
 pub fn Themes.rename(edit self, id: Int, typed: Str) fails BadName {
+  spec wanted = unicode.trim(typed)
+  spec is_taken = old @list.any(it => it.id != id and is_same_name(it.name, wanted))
+  claim succeeds == (is_allowed(wanted) and not is_taken)
   claim if fails { identical(self, old self) }
   claim @list.size == old @list.size and every at, theme in old @list {
-    name = if succeeds and theme.id == id { unicode.trim(typed) } else { theme.name[..] }
+    name = if succeeds and theme.id == id { wanted } else { theme.name[..] }
     identical(@list[at], Theme { ..theme, name })
   }
 
