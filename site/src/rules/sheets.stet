@@ -22,9 +22,6 @@ pub fn read(file: Str, separator: csv.Separator) -> List<Row> fails NotCsv {
   var reader = csv.reader(file, separator)
   var rows = List<Row>()
   while reader.next() catch error { fail NotCsv { row: reader.row_number, line: error.line } } {
-    invariant not reader.has_failed()
-      and reader.names.size == 0
-      and reader.max_cells == any_number_of_cells
     invariant rows.size <= table.size
       and csv.has_same_cells(rows.map(row => row.cells), table[..rows.size])
     invariant table[rows.size..] == csv.table_of(reader.remaining(), reader.separator_byte())

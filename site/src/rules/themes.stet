@@ -148,7 +148,6 @@ pub fn Themes.add_all(edit self, other: Themes) {
   }
 
   for at, theme in other.list {
-    invariant @starts_with(old self)
     invariant every name: Text {
       @has_name(name) == (old @has_name(name) or is_named(other.list[..at], name))
     }
@@ -160,24 +159,7 @@ pub fn Themes.add_all(edit self, other: Themes) {
       }
     }
 
-    proof one_more_theme(other.list, at)
     @add(theme)
-  }
-}
-
-proof fn one_more_theme(list: [Theme], at: Int) {
-  require 0 <= at < list.size
-  claim every name: Text {
-    is_named(list[..at + 1], name)
-      == (is_named(list[..at], name) or words.name_key(list[at].name) == name)
-  }
-
-  claim every name: Text {
-    every key: Text {
-      is_tagged(list[..at + 1], name, key)
-        == (is_tagged(list[..at], name, key)
-          or (words.name_key(list[at].name) == name and list[at].tags.has(key)))
-    }
   }
 }
 
