@@ -71,7 +71,7 @@ h3.eyebrow { margin-block: 1.25rem 0.4rem; }
 .stance-tag::before { content: ""; display: inline-block; width: 0.6em; height: 0.6em; margin-inline-end: 0.35em; border-radius: 50%; background: var(--stance); }
 
 .alert { margin-bottom: 0.75rem; }
-.alert.warning { overflow-wrap: anywhere; }
+.alert.warning, dialog.confirm { overflow-wrap: anywhere; }
 #register { --row-background: var(--card); }
 .loading { display: flex; align-items: center; justify-content: center; gap: 0.75rem; min-height: 60vh; color: var(--muted-foreground); }
 

@@ -203,6 +203,13 @@ test "nothing that someone does at random breaks the page" {
   open_ten_letters().run_random_steps(40)
 }
 
+test "nor does it once there are themes, and one is chosen" {
+  set_time_limit(120s)
+  tab = fixture.open_with_buses_tagged()
+  fixture.press_theme(tab, "Buses")
+  tab.run_random_steps(40)
+}
+
 fn charts(tab: BrowserTab) -> List<Text> {
   [counts(tab, "stance"), counts(tab, "neighborhood"), counts(tab, "group")]
 }

@@ -22,3 +22,7 @@
 .tag-button:hover, .tag-button[aria-expanded="true"] { background: var(--accent); color: var(--foreground); }
 .tag-button :global(svg) { width: 0.85rem; height: 0.85rem; }
 label { margin: 0 0 0.5rem; overflow-wrap: anywhere; }
+.tags :global(input) { -webkit-user-select: text; user-select: text; }
+
+/* In running text, this shows which sentence a button or a theme belongs to. */
+:is(span, mark):has(+ .tags:is(:hover, :focus-within)) { text-decoration: underline dotted; text-underline-offset: 0.2em; }

@@ -85,3 +85,20 @@ test "far down the quotations, the list stays where it was, on a laptop and on a
       and not tab.overflows_horizontally("Quotations")
   }
 }
+
+test "with 30,000 letters open, one tag is counted for all that have its sentence" {
+  set_time_limit(240s)
+  var file = "name,stance,comment\n"
+  for at in 0..30_000 {
+    file.add(
+      "Sender {at / 2},no,{fixture.form} {if at % 3 == 0 { "I live at {at}." } else { "" }}\n"
+    )
+  }
+
+  tab = fixture.open_seven_letters()
+  make_theme(tab, "Access")
+  fixture.open_file(tab, "large.csv", file)
+  tab.click("Campaign 1")
+  toggle_tag(tab, ".wording", "Not everyone can ride a bike.", "Access")
+  expect theme_figures(tab) == ["Access 30,000/15,000/10,001", "No theme 0/0/0"]
+}

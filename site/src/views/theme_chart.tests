@@ -105,3 +105,16 @@ test "a later letter doesn't withdraw an issue, and no bar outgrows its chart" {
   bar = css("[data-chart=neighborhood] .bar [data-stance=oppose]")
   expect (tab.attribute(bar, "style") else "").contains(" 100%")
 }
+
+test "a long name fits a phone, and leaves its bar room" {
+  tab = open_seven_letters()
+  tab.resize(360, 740)
+  name = "W".repeat(60)
+  make_theme(tab, name)
+  fixture.tag_all(tab, "bus", name)
+  expect tab.bounding_boxes(css("[data-chart=theme] .bar")).all(box => box.width > 100.0)
+  expect not tab.overflows_horizontally(css("html"))
+  tab.click("Rename or delete {name}")
+  tab.click(role(:menuitem, "Delete"))
+  expect not tab.overflows_horizontally(css("dialog"))
+}
