@@ -18,6 +18,9 @@ It's a web page with no server, written in Stet. Stet's pages are experimental.
   slider's thumbs tell a screen reader the first and the last day that's chosen.
 - **Select a campaign** to read its common wording beside the sentences that its senders added or
   changed. A sender's name opens the whole letter.
+- **Tag a sentence with [themes](#themes)** by the button after it, or find a phrase and tag all its
+  sentences at once. The Themes chart counts who raised each, and "Untagged" shows what's left.
+  Save the themes to a file before you leave, and load it next time.
 - **Search or download** the submissions in the table at the bottom.
 - **Open or drop your own CSV.** It needs columns headed Comment and Stance (support, oppose, mixed
   or blank), and can have Name, Email, Neighborhood and Date (as 2026-03-09). It stays in the
@@ -50,10 +53,10 @@ stops.
   sentence is called added or changed, are only tested.
 - **No addition is hidden.** A passage is left unquoted only if it's blank, is the
   [signature](#signatures), or is the same sentence as one in the common wording. Of the
-  letters that pass the filters, each one with something to quote is listed once. Only repeats are
-  folded together, which have one sender, one stance and the same text, apart from a signature and
-  spacing at the end. "Sent N times" counts them. The list's order, and what its Added and Changed
-  buttons leave, are only tested.
+  letters that pass the filters, and "Untagged" if it's on, each one with something to quote is
+  listed once. Only repeats are folded together, which have one sender, one stance and the same
+  text, apart from a signature and spacing at the end. "Sent N times" counts them. The list's order,
+  and what its Added and Changed buttons leave, are only tested.
 - **A signature hides only the sender's name and address lines,** at the end of a letter, and is
   never the whole letter. That holds for the passages that the page leaves unquoted. Which spellings
   are the same name, what an address line is and how many there may be, and that a signature is
@@ -65,8 +68,9 @@ stops.
   stand-in. Which names are stand-ins, which spellings are the same name, and the warning about
   shared addresses are only tested.
 - **The charts agree.** Each bar is the number of voices that you'd get by choosing just that bar,
-  and a chart's bars add up to the voices that pass the other charts' filters. Putting a submission
-  in the right neighborhood is only tested, and that it has a bar there is checked on every call.
+  and except in the Themes chart, the bars add up to the voices that pass the other charts' filters.
+  Putting a submission in the right neighborhood is only tested, and that it has a bar there is
+  checked on every call.
 - **Each submission has one place in the date chart:** the column that has its day, "Other dates" if
   no column has, or "No date". Which days the columns cover, and so which dates are far off, and the
   columns' labels, are only tested.
@@ -74,23 +78,42 @@ stops.
   name, email, neighborhood, stance and comment, apart from the marks against formulas. The other
   columns, that the table asks for the right rows, and that the file opens here again as the same
   submissions, are only tested.
+- **A theme's bar counts a voice once if it passes the other filters and any of its letters has a
+  sentence with that tag, and otherwise never.** A signature gives no theme, and "No theme" is the
+  voices with none. The percentages, and which dots a theme's filter leaves, are only tested.
+- **Tagging changes no letter, quotation or campaign,** and until a theme is chosen, it makes no
+  difference to which voices the other charts count. Tagging or untagging a sentence changes no
+  other tag.
+- **No two themes have the same name,** and none is blank, is "No theme" or has a semicolon. Any
+  other name is accepted. Renaming keeps a theme's place and tags, and deleting leaves the others
+  alone. Which spellings are the same name, and that a deleted theme's filter goes, are only tested.
+- **"Untagged" leaves just the letters that have a quoted sentence with no theme.**
+- **A save has a line for every tag and every theme without one, and no other.** Reading such lines
+  gives just their themes and tags, and loading adds those and removes nothing. Finding the
+  separator and the columns, the order of the themes, and which files are refused are only tested.
+  So the whole trip, that saving and then loading on a fresh page gives back the same themes and
+  tags, is only tested, on generated names and sentences full of quotes, separators and formulas.
 
-Several of those rest on three judgments that are only tested: who a sender is, where a sentence
-ends, and when two sentences or texts are the same. A mistake in the last could hide an addition, so
-tests check on generated text that no word is lost, in several scripts, and that any visible
-character that's put into a sentence gets it quoted.
+Finding sentences and counting their submissions, the number of tagged sentences that aren't in the
+file, and when leaving asks first, are only tested.
+
+Several of the proved rules rest on three judgments that are only tested: who a sender is, where a
+sentence ends, and when two sentences or texts are the same. A mistake in the last could hide an
+addition, so tests check on generated text that no word is lost, in several scripts, and that any
+visible character that's put into a sentence gets it quoted.
 
 The proofs don't rule out a panic, or running out of memory. They rely on the claims of Stet's own
 libraries, such as its definition of CSV.
 
-On the page itself, it's proved only that if a file's submissions are handed on to be studied, all
-of them are, and no other file came with it. That they're handed on, that a drop passes on all its
-files, getting the study back from its worker, and all that the page draws, are only tested. Page
-tests read the figures, dots, bars and quotations back, and compare them with ten letters that were
-counted by hand. Another test checks that the seven form letters planted in the example are
-recovered word for word. That signing a letter changes no campaign, count or quoted addition is
-tested on generated signatures, and on the whole example. That capitals or spacing in a name or a
-neighborhood, or angle brackets around an address, change no count is tested on generated senders.
+On the page itself, it's proved only that a theme is deleted only after a yes, and that if a file's
+submissions are handed on to be studied, all of them are, and no other file came with it. That
+they're handed on, that a drop passes on all its files, getting the study back from its worker, and
+all that the page draws, are only tested. Page tests read the figures, dots, bars and quotations
+back, and compare them with ten letters that were counted by hand. Another test checks that the
+seven form letters planted in the example are recovered word for word. That signing a letter changes
+no campaign, count or quoted addition is tested on generated signatures, and on the whole example.
+That capitals or spacing in a name or a neighborhood, or angle brackets around an address, change no
+count is tested on generated senders.
 
 ## Signatures
 
@@ -131,6 +154,9 @@ The rule has its limits:
 - **A tag belongs to a sentence,** so it's on every submission that has the same sentence, whatever
   its campaign or stance. A sender who changed that sentence or left it out doesn't get it. A
   signature can't be tagged, and gives no theme even if its words are tagged in another letter.
+- **Themes are shown after their sentence,** in another type, and copying a quotation leaves them
+  out. A theme that's made from a sentence's button is put on that sentence. If a tag takes a letter
+  off the list of quotations, the focus goes on to the next letter.
 - **A submission has its sentences' themes.** A person or a distinct text has the themes of all its
   submissions, whatever the filters, and is otherwise charted as before. The table, the quotations,
   the download and the gray bars go by each submission's own. So under a theme's filter, a bar can
@@ -142,8 +168,8 @@ The rule has its limits:
   ignoring capitals, punctuation and the filters. The one in most submissions comes first, and each
   is spelled as it first appears. Words are those of a distinct text, so "dont" finds "don't", but
   "child" doesn't find "child's". "Tag all" tags just the sentences that are listed then.
-- **"Untagged"** leaves the letters that have a quoted sentence with no theme. With Added or Changed,
-  it has to be a sentence of that kind. It stays on from one campaign to the next.
+- **"Untagged"** leaves the letters that have a quoted sentence with no theme. With Added or
+  Changed, it has to be a sentence of that kind. It stays on from one campaign to the next.
 - **The download's last column, Themes,** has the submission's own, in the chart's order, joined by
   "; ".
 - **"Save themes"** writes a row for each tag, and one with a blank sentence for a theme that has
@@ -155,7 +181,8 @@ The rule has its limits:
 - **Themes and tags stay when another file is opened,** though filters don't. Tagged sentences that
   aren't in the open file are kept, saved and counted on the page.
 - **Leaving asks first** if the themes or tags differ from those last saved. A load that leaves just
-  what's in its file counts as a save.
+  what's in its file counts as a save. A phone's browser may not ask, and the page can't tell if a
+  save's download was canceled.
 
 ## What the brief left open
 
@@ -208,20 +235,24 @@ The rule has its limits:
   each "-" of a bulleted list. The marks are taken out if the download is opened here again, which
   is known by its column "Counts as a text".
 
-A file of 30,000 letters (15 MB) took about ten seconds to open when tried by hand.
+A file of 30,000 letters (15 MB) took about ten seconds to open when tried by hand. With 30,600
+letters and 30 themes, a tag took under 0.4 seconds to show in the chart.
 
 ## The code
 
 site/src/rules/ has the rules, as plain functions, and study.stet there puts them together. Their
-lemmas are in site/src/rules/proofs/. sample/ makes up the responses, dashboard.stet and source.stet
-hold the state, and views/ draws it.
+lemmas are in site/src/rules/proofs/. sample/ makes up the responses, dashboard.stet, source.stet and
+codebook.stet (the themes) hold the state, and views/ draws it.
 
-The page uses Stet's look, data table, diff view, dialog, tabs, tooltips, range slider,
+The page uses Stet's look, data table, diff view, dialog, menus, tabs, tooltips, range slider,
 uploads and icons. The slider can't give a thumb's value in words, so views/date_chart.stet sets
-that on its two inputs. Four parts that might have fitted were left:
+that on its two inputs. These parts might have fitted, and were left:
 
 - The list of quotations doesn't use extra/diff_view, which mixes the removed words in with the
   sender's. A quotation has to be only what they wrote. The whole letter's dialog does use it.
 - widgets/toasts can't take a warning back, and a file's warnings have to go when it does.
 - extra/panes fills a parent of fixed size, and this page scrolls and restacks on a phone.
-- widgets/menus isn't needed for the one select, whose options are plain text.
+- widgets/combobox's MultiSelect is a text field with chips, which is too large to follow every
+  sentence of a letter. It also splits a new name at a comma, which a theme's name may have.
+- The sentences that are found aren't in extra/data_table. They're a list to read and tag, like the
+  quotations, with one order and a search of their own.
