@@ -38,8 +38,8 @@ pub view RemarkList(rows: [Int], group: Int?, edit focus: Focus, edit only_untag
     if dashboard.open_row is not none { return }
     before = replace(edit @seen, @remarks)
     row = @current else return
-    next = reading.resume_at(row, before, @remarks) else return
-    if next != row {
+    @current = reading.resume_at(row, before, @remarks)
+    if @current is some(next) and next != row {
       Window.reveal_row("remarks", "{next}")
       Window.focus("remark-{next}")
     }
@@ -66,7 +66,14 @@ pub view RemarkList(rows: [Int], group: Int?, edit focus: Focus, edit only_untag
         </div>
       }
     </header>
-    <div class="scroller" id="remarks" tabindex="0" role="region" aria-label="Quotations">
+    <div
+      class="scroller"
+      id="remarks"
+      tabindex="0"
+      role="region"
+      aria-label="Quotations"
+      on.focusout={if dashboard.open_row is none { @current = none }}
+    >
       if @remarks.is_empty() {
         <p class="empty">
           if rows.is_empty() {
@@ -84,7 +91,6 @@ pub view RemarkList(rows: [Int], group: Int?, edit focus: Focus, edit only_untag
           focus={@focus}
           names_group={group is none}
           on.focusin={@current = remark.row}
-          on.focusout={if dashboard.open_row is none { @current = none }}
         />
       }
     </div>

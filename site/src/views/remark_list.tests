@@ -64,6 +64,17 @@ test "a tag that's put on elsewhere doesn't draw the focus to the quotations" {
   expect senders(tab) == "Ed Fox, Cy Diaz" and tab.is_focused("Tag all")
 }
 
+test "nor does a filter, after the last letter was tagged off the list" {
+  tab = open_with_buses_tagged()
+  tab.click("Campaign 1")
+  tab.click("Untagged")
+  toggle_tag(tab, ".remark", "My business needs a loading bay.", "Parking")
+  expect senders(tab) == "" and tab.is_focused("Quotations")
+  tab.click("Untagged")
+  fixture.press_theme(tab, "Buses")
+  expect senders(tab) == "Di Eze" and focused_sender(tab) == ""
+}
+
 test "the list stays at the next letter when a tag takes hundreds off it, above and below" {
   set_time_limit(120s)
   var file = "name,stance,comment\n" + ",no,{fixture.form}\n".repeat(400)
