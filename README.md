@@ -18,6 +18,8 @@ It's a web page with no server, written in Stet. Stet's pages are experimental.
   slider's thumbs tell a screen reader the first and the last day that's chosen.
 - **Select a campaign** to read its common wording beside the sentences that its senders added or
   changed. A sender's name opens the whole letter.
+- **[Move a single voice](#moving-a-letter-by-hand) to a campaign** from its whole letter, if you
+  can see that it came from one. "Put back" undoes that.
 - **Tag a sentence with [themes](#themes)** by the button after it, or find a phrase and tag all its
   sentences at once. The Themes chart counts who raised each, and "Untagged" shows what's left.
   Save the themes to a file before you leave, and load it next time.
@@ -155,8 +157,9 @@ The rule has its limits:
   its campaign or stance. A sender who changed that sentence or left it out doesn't get it. A
   signature can't be tagged, and gives no theme even if its words are tagged in another letter.
 - **Themes are shown after their sentence,** in another type, and copying a quotation leaves them
-  out. A theme that's made from a sentence's button is put on that sentence. If a tag takes a letter
-  off the list of quotations, the focus goes on to the next letter.
+  out. The tag button stays on the line of the sentence's last word. A theme that's made from that
+  button is put on its sentence. If a tag takes a letter off the list of quotations, the focus goes
+  on to the next letter.
 - **A submission has its sentences' themes.** A person or a distinct text has the themes of all its
   submissions, whatever the filters, and is otherwise charted as before. The table, the quotations,
   the download and the gray bars go by each submission's own. So under a theme's filter, a bar can
@@ -183,6 +186,28 @@ The rule has its limits:
 - **Leaving asks first** if the themes or tags differ from those last saved. A load that leaves just
   what's in its file counts as a save. A phone's browser may not ask, and the page can't tell if a
   save's download was canceled.
+
+## Moving a letter by hand
+
+- **"Move to a campaign"** is in a single voice's whole letter. It lists only the campaigns with the
+  letter's own stance, since stances are never merged. It isn't offered if there are none, or for a
+  blank comment.
+- **Letters that are the same distinct text move together,** and are put back together, since one
+  wording has one home. The whole letter says how many others there are. Letters that merely
+  resemble it stay where they are.
+- **The campaign's common wording is worked out again,** and all its letters are quoted against
+  that. If the quotations were narrowed to one sentence's changes, they stay with that sentence, or
+  go back to "All" if it's no longer common. The filters, themes and way of counting stay.
+- **Campaigns keep their numbers and order,** so Campaign 1 may no longer be the largest. "Read the
+  largest campaign" goes by their sizes now. The folded chart has the first seven, and any that has
+  outgrown one of those.
+- **"By hand"** follows the campaign's name in the table and the whole letter, but not in the
+  download. A selected campaign says how many submissions were moved in, and how many of those the
+  filters leave out.
+- **"Put back"** makes a moved letter a single voice again, and it can then go to another campaign.
+  A letter that the page grouped can't be moved or put back.
+- **Moves aren't saved,** and leaving doesn't ask about them. They last until you open a file, go
+  back to the example or reload. A file that's refused leaves them as they are.
 
 ## What the brief left open
 
