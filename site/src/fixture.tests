@@ -115,6 +115,32 @@ pub fn open_seven_letters() -> BrowserTab {
   tab
 }
 
+pub const buses = "Keep the buses on Alder Street. Route nine is how we get to work. "
+  + "A longer walk to the stop will hurt older riders."
+
+pub const timber = "My customers cannot carry timber home without a van."
+
+// The letters of the ticket that asked for moves. The first three are Campaign 1, the next three
+// are Campaign 2, and the rest are single voices.
+pub const nine_letters: List<(Text, Text)> = [
+  ("Ann Lee", buses),
+  ("Bo Chan", buses),
+  ("Cy Diaz", buses),
+  ("Di Eze", form),
+  ("Ed Fox", form),
+  ("Flo Gray", form.replace(" Think again.", "")),
+  ("Gus Hall", "Save our parking on Alder Street. {timber}"),
+  ("Hal Ito", "Not everyone can ride a scooter. My knees gave out years ago."),
+  ("Ivy Jones", "Leave my stop where it is."),
+]
+
+// Takes names and comments. Everyone opposes, lives in Docks and wrote on one day.
+pub fn objections(sent: [(Text, Text)]) -> Text {
+  var rows: List<List<Text>> = [["Name", "Neighborhood", "Date", "Stance", "Comment"]]
+  for (name, comment) in sent { rows.push([name, "Docks", "2026-03-02", "oppose", comment]) }
+  csv_of(rows)
+}
+
 pub fn make_theme(tab: BrowserTab, name: Str) {
   tab.type("New theme", name)
   tab.press_in("New theme", "enter")

@@ -17,6 +17,7 @@ pub data Letter {
   passages: List<Passage>,
   person_speaker: Int,
   text_speaker: Int,
+  is_moved: Bool = false,  // It stood alone until it was put in its campaign by hand.
 }
 
 pub data Campaign { stance: Stance, form: List<Sentence> }
@@ -214,6 +215,39 @@ pub spec fn Study.differs_only_in_themes(self, other: Study) -> Bool {
     and every row, entry in @entries {
       entry == Entry { ..other.entries[row], themes: entry.themes }
     }
+}
+
+// Returns the study with a text's letters taken from the single voices into a campaign, or back.
+pub fn Study.regrouped(self, text_speaker: Int, campaign: Int, is_moved: Bool) -> Study {
+  group = if is_moved { campaign } else { @singles() }
+  entries = List.filled_by(@entries.size, row => {
+    is_moving = @letters[row].text_speaker == text_speaker
+    if is_moving { Entry { ..@entries[row], group } } else { @entries[row] }
+  })
+
+  rows = List.filled_by(entries.size, row => row).filter(row => entries[row].group == campaign)
+  form = form_letter.recover(@letters.map(letter => copy letter.submission), rows)
+  var campaigns = @campaigns
+  campaigns[campaign].form = form
+
+  // Marking is slow, and one letter seldom changes the wording of a large campaign.
+  is_reworded = form != @campaigns[campaign].form
+  letters = List.filled_by(@letters.size, row => {
+    letter = @letters[row]
+    if letter.text_speaker == text_speaker {
+      Letter { ..letter.marked(if is_moved { form[..] } else { [] }), is_moved }
+    } else if is_reworded and entries[row].group == campaign {
+      letter.marked(form)
+    } else {
+      letter
+    }
+  })
+
+  Study { ..self, letters, entries, campaigns }
+}
+
+fn Letter.marked(self, form: [Sentence]) -> Letter {
+  Letter { ..self, passages: passages.mark(@submission, form) }
 }
 
 // Returns the group of those who stand alone.

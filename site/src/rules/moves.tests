@@ -1,0 +1,164 @@
+import ../fixture { form, nine_letters }
+import ./report
+import ./spreadsheet
+import ./submission { Stance, Submission }
+import ./tagging
+import ./tally { Dimension, Filters }
+import ./themes { Themes, no_theme }
+import ./voices { Voice }
+
+fn study_of(sent: [(Text, Text)]) -> Study {
+  Study(spreadsheet.read(fixture.objections(sent)).submissions)
+}
+
+fn groups(study: Study) -> List<Int> { study.entries.map(entry => entry.group) }
+
+fn wording(study: Study, campaign: Int) -> List<Text> {
+  study.campaigns[campaign].form.map(sentence => copy sentence.text)
+}
+
+fn quoted(study: Study, row: Int) -> List<Text> {
+  study.letters[row].passages.filter(it => it.is_personal()).map(it => copy it.text)
+}
+
+test "a move can change the common wording, and so what's quoted from other letters" {
+  begun = study_of(nine_letters)
+  expect groups(begun) == [0, 0, 0, 1, 1, 1, 2, 2, 2] and wording(begun, 1).join(" ") == form
+  moved = move(begun, 6, 1)
+  expect groups(moved) == [0, 0, 0, 1, 1, 1, 1, 2, 2]
+  expect wording(moved, 1).join(" ") == form.replace(" Think again.", "")
+  expect [3, 4, 5, 6].map(row => quoted(moved, row).join("|"))
+    == ["Think again.", "Think again.", "", fixture.timber]
+  expect put_back(moved, 6) == begun
+}
+
+test "only a single voice with a comment can move, and only to a campaign of its stance" {
+  var sent = spreadsheet.read(fixture.ten_letters()).submissions
+  for text in ["No.", "", " \n", "\u{a0}"] { sent.push(Submission { stance: :oppose, text }) }
+  sent.push(Submission { stance: :unstated, text: "No." })
+  study = Study(sent)
+  expect [0, 8, 9, 10, 11, 12, 13, 14].map(row => destinations(study, row))
+    == [[], [1], [], [0], [], [], [], []]
+  expect destinations(move(study, 8, 1), 8) == []
+}
+
+test "the same text moves too, however it's typed or signed, but one that's only alike stays" {
+  begun = study_of(
+    nine_letters + [
+      ("Jo Kim", "LEAVE my stop where it is!\nJo Kim"),
+      ("Ivy Jones", "Leave my stop where it is."),
+      ("Ivy Jones", "Leave my bus stop where it is."),
+    ]
+  )
+  expect [8, 9, 10, 11].map(row => companions(begun, row)) == [2, 2, 2, 0]
+  moved = move(begun, 9, 0)
+  expect groups(moved)[8..] == [0, 0, 0, 2]
+  expect put_back(moved, 10) == begun
+}
+
+const lines: List<Text> = [
+  "Save our parking on Alder Street.",
+  "The shops depend on people who drive here.",
+  "Think again.",
+  "Keep the buses running past my door.",
+  "I am 91.",
+]
+
+type Line = Int where 0 <= it < 5
+type Lines = List<Line> where it.size <= 2
+type Sender = ann | bo | cy | di | ed | flo
+data Sent { sender: Sender, is_for: Bool, lines: Lines }
+type Post = List<Sent> where it.size <= 6
+
+// Three campaigns that one more sender can reword, of which the last supports.
+fn campaign_letters() -> List<Sent> {
+  var post = List<Sent>()
+  for (is_for, first) in [(false, Line(0)), (false, Line(3)), (true, Line(1))] {
+    post.push(Sent { sender: :ann, is_for, lines: [first, 2] })
+    post.push(Sent { sender: :bo, is_for, lines: [first, 2] })
+    post.push(Sent { sender: :cy, is_for, lines: [first] })
+  }
+
+  post
+}
+
+// The rest is a slow model, from the ticket's words.
+fn common_lines(post: [Sent], homes: [Int], campaign: Int) -> Set<Text> {
+  var members = List<Sent>()
+  for row, sent in post {
+    if homes[row] == campaign { members.push(sent) }
+  }
+
+  senders = Set.of(members.map(sent => sent.sender)).size
+  Set.of(lines.filter(line => {
+    users = members.filter(sent => sent.lines.any(at => lines[at] == line))
+    Set.of(users.map(sent => sent.sender)).size * 2 > senders
+  }))
+}
+
+fn figures(study: Study, themes: Themes) -> List<List<tally.Split>> {
+  tagged = tagging.apply(study, themes)
+  Voice.all.flat_map(voice => [
+    tagged.bars(voice, Filters {}, :stance),
+    tagged.bars(voice, Filters {}, :neighborhood),
+    tagged.bars(voice, Filters {}, :period),
+    tally.theme_bars(tagged.entries, voice, Filters {}, [1, no_theme]),
+  ])
+}
+
+test "any moves agree with a plain model, and putting all back in any order undoes them" (
+  drawn: Post,
+  steps: List<(u8, u8)>,
+  first_back: u8,
+) {
+  post = campaign_letters() + drawn + [Sent { sender: :flo, is_for: false, lines: [4] }]
+  begun = Study(post.map(sent => Submission {
+    name: sent.sender.name,
+    stance: if sent.is_for { :support } else { :oppose },
+    text: sent.lines.map(at => copy lines[at]).join(" "),
+  }))
+
+  expect begun.campaigns.size >= 3
+  var themes = Themes()
+  themes.tag(themes.make("Doubt"), "Think again.")
+  alone = begun.rows(Filters { groups: [begun.singles()] })
+  var study = begun, homes = groups(begun)
+  for (letter, choice) in steps {
+    row = alone.get(Int(letter) % max(alone.size, 1)) else return
+    var home = begun.singles()
+    if homes[row] == home {
+      choices = destinations(study, row)
+      expect choices.is_empty() == post[row].lines.is_empty()
+      if choices.is_empty() { continue }
+      home = choices[Int(choice) % choices.size]
+      study = move(study, row, home)
+    } else {
+      study = put_back(study, row)
+    }
+
+    for at, sent in post {
+      if sent.is_for == post[row].is_for and sent.lines == post[row].lines { homes[at] = home }
+    }
+
+    expect groups(study) == homes and figures(study, themes) == figures(begun, themes)
+    for at, sent in post {
+      common = if homes[at] == study.singles() {
+        Set()
+      } else {
+        common_lines(post, homes, homes[at])
+      }
+
+      expect homes[at] == study.singles() or Set.of(wording(study, homes[at])) == common
+      expect quoted(study, at)
+        == sent.lines.map(it => copy lines[it]).filter(it => not common.has(it))
+      expect study.letters[at].is_moved == (homes[at] != begun.entries[at].group)
+    }
+  }
+
+  for at in 0..alone.size {
+    row = alone[(at + Int(first_back)) % alone.size]
+    if study.letters[row].is_moved { study = put_back(study, row) }
+  }
+
+  expect study == begun
+}
