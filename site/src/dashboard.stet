@@ -1,5 +1,6 @@
 // What the page knows: the consultation, what counts as a voice, and what's been chosen.
 import ./codebook
+import ./rules/moves
 import ./rules/study { Study }
 import ./rules/tagging
 import ./rules/tally { Dimension, Filters }
@@ -23,6 +24,10 @@ pub fn show(take next: Study) {
 pub fn open_letter(row: Int) { @open_row = row }
 
 pub fn close_letter() { @open_row = none }
+
+pub fn move(row: Int, campaign: Int) { @untagged = moves.move(@untagged, row, campaign) }
+
+pub fn put_back(row: Int) { @untagged = moves.put_back(@untagged, row) }
 
 pub fn count_by(chosen: Voice) { @voice = chosen }
 

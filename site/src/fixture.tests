@@ -141,6 +141,34 @@ pub fn objections(sent: [(Text, Text)]) -> Text {
   csv_of(rows)
 }
 
+pub fn open_objections(sent: [(Text, Text)]) -> BrowserTab {
+  tab = open_tab("/")
+  open_file(tab, "objections.csv", objections(sent))
+  tab
+}
+
+// Opens a letter from the table. This and the next two take numbers as the page shows them.
+pub fn open_letter(tab: BrowserTab, number: Int) {
+  tab.click(css("#register [aria-label^=\"Read submission {number},\"]"))
+}
+
+pub fn move(tab: BrowserTab, number: Int, campaign: Int) {
+  open_letter(tab, number)
+  choose_campaign(tab, campaign)
+  tab.click("Close")
+}
+
+pub fn put_back(tab: BrowserTab, number: Int) {
+  open_letter(tab, number)
+  tab.click("Put back")
+  tab.click("Close")
+}
+
+pub fn choose_campaign(tab: BrowserTab, campaign: Int) {
+  tab.click("Move to a campaign")
+  tab.click(css("[role=menuitem] b", text: "Campaign {campaign}"))
+}
+
 pub fn make_theme(tab: BrowserTab, name: Str) {
   tab.type("New theme", name)
   tab.press_in("New theme", "enter")
@@ -165,16 +193,20 @@ pub fn press_theme(tab: BrowserTab, name: Str) {
 
 // Returns each bar of the Themes chart by submissions, people and distinct texts, as "Trees 4/4/3".
 pub fn theme_figures(tab: BrowserTab) -> List<Text> {
+  counted = figures(tab, "theme")
+  names = tab.texts(css("[data-chart=theme] .label"))
+  List.filled_by(names.size, at => "{names[at]} {counted[at]}")
+}
+
+// Returns the same for any chart, without the names.
+pub fn figures(tab: BrowserTab, chart: Str) -> List<Text> {
   var by_voice = List<List<Text>>()
   for voice in ["people", "distinct texts", "submissions"] {
     tab.type("Count by", "By {voice}")
-    by_voice.push(tab.texts(css("[data-chart=theme] .count")))
+    by_voice.push(tab.texts(css("[data-chart={chart}] .count")))
   }
 
-  names = tab.texts(css("[data-chart=theme] .label"))
-  List.filled_by(names.size, at => {
-    "{names[at]} {by_voice[2][at]}/{by_voice[0][at]}/{by_voice[1][at]}"
-  })
+  List.filled_by(by_voice[0].size, at => "{by_voice[2][at]}/{by_voice[0][at]}/{by_voice[1][at]}")
 }
 
 // Ticks or unticks a theme for a sentence, in the part of the page that `within` selects.

@@ -7,6 +7,7 @@ import widgets/tabs
 import ../dashboard
 import ../rules/study { Campaign, Letter }
 import ./marks { StanceTag }
+import ./mover { Mover }
 import ./tags { TaggedLetter }
 
 table Showing | label: Str {
@@ -26,7 +27,7 @@ pub view LetterDialog(row: Int) {
     <div class="heading">
       <div>
         <p class="eyebrow">
-          "Submission {row + 1} · {marks.group_name(dashboard.study, @entry.group)}"
+          "Submission {row + 1} · {marks.home_name(dashboard.study, row)}"
         </p>
         <h2>{marks.sender(@letter.submission)}</h2>
       </div>
@@ -48,6 +49,7 @@ pub view LetterDialog(row: Int) {
         <TaggedLetter passages={@letter.passages} marks_own_words={false}/>
       </p>
     }
+    <Mover row={row}/>
     <dl class="counting">
       <Counting
         label="By people"

@@ -56,6 +56,12 @@ pub fn group_name(study: Study, group: Int) -> Text {
   if group == study.singles() { "Single voices" } else { "Campaign {group + 1}" }
 }
 
+// Names a letter's group, and says if it was moved there.
+pub fn home_name(study: Study, row: Int) -> Text {
+  name = group_name(study, study.entries[row].group)
+  if study.letters[row].is_moved { "{name}, by hand" } else { name }
+}
+
 pub fn group_headline(study: Study, group: Int) -> Text {
   campaign = study.campaigns.get(group) else return "Letters that belong to no campaign"
   headline = form_letter.headline(campaign.form) else return "Alike, but with no sentence in common"

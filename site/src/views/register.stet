@@ -34,9 +34,9 @@ pub view Register() {
     data_table.column("date", "Date", width: 125),
     data_table.column("neighborhood", "Neighborhood", width: 140),
     data_table.column("stance", "Stance", width: 115),
-    data_table.column("group", "Belongs to", width: 130),
+    data_table.column("group", "Belongs to", width: 175),
     data_table.column("counted", "Counted", width: 130, searchable: false),
-    data_table.column("letter", "Letter", sortable: false, width: 280),
+    data_table.column("letter", "Letter", sortable: false, width: 235),
   ]
   live rows = dashboard.study.rows(dashboard.filters)
     .map(row => row_at(dashboard.study, dashboard.voice, row))
@@ -98,7 +98,7 @@ fn row_at(study: Study, voice: Voice, row: Int) -> Row {
       written
     },
     stance: entry.stance,
-    group: marks.group_name(study, entry.group),
+    group: marks.home_name(study, row),
     counted: if entry.is_counted(voice) { "Yes" } else { "With no. {speaker + 1}" },
     letter: letter.submission.text,
   }

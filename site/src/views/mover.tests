@@ -1,0 +1,208 @@
+import test_tabs { BrowserTab, css, role, wait }
+import ../fixture {
+  choose_campaign, download, figures, form, move, nine_letters, open_letter, open_objections,
+  put_back, theme_figures, timber,
+}
+
+with test_tabs
+
+const parking = "Save our parking on Alder Street."
+const three_sentences = form.replace(" Think again.", "")
+
+const unsaved =
+  "Moves aren't saved. They last until you open a file, go back to the example or reload."
+
+fn heading(tab: BrowserTab) -> Text { tab.texts(css("dialog .eyebrow")).join("") }
+
+fn offered(tab: BrowserTab) -> List<Text> { tab.texts(css(".mover button")) }
+
+fn wording(tab: BrowserTab) -> Text { tab.texts(css(".wording .written > :not(.tags)")).join(" ") }
+
+fn quoted(tab: BrowserTab) -> List<Text> { tab.texts(css(".remark blockquote")) }
+
+fn senders(tab: BrowserTab) -> List<Text> { tab.texts(css("figcaption > :first-child")) }
+
+fn totals(tab: BrowserTab) -> Text { tab.texts(css(".voice strong")).join("/") }
+
+fn search(tab: BrowserTab, phrase: Str) {
+  tab.type(css("#register input[type=search]"), phrase)
+  wait(1s)
+}
+
+fn open_with_parking_tagged() -> BrowserTab {
+  tab = open_objections(nine_letters)
+  fixture.make_theme(tab, "Parking")
+  fixture.toggle_tag(tab, ".remark", parking, "Parking")
+  tab
+}
+
+test "a single voice is moved from its whole letter, which stays open" {
+  set_time_limit(120s)
+  tab = open_with_parking_tagged()
+  expect figures(tab, "group") == ["3/3/1", "3/3/2", "3/3/3"] and totals(tab) == "9/9/6"
+  expect theme_figures(tab)[0] == "Parking 4/4/3"
+  open_letter(tab, 7)
+  expect offered(tab) == ["Move to a campaign"] and tab.texts(css(".mover p")) == [unsaved]
+  tab.click("Move to a campaign")
+  expect tab.texts(role(:menuitem))
+    == ["Campaign 1 “Keep the buses on Alder Street.”", "Campaign 2 “{parking}”"]
+  tab.click(role(:menuitem, "Campaign 2 “{parking}”"))
+  expect heading(tab) == "Submission 7 · Campaign 2, by hand"
+  expect offered(tab) == ["Put back"] and tab.texts(css(".mover p")) == [unsaved]
+  expect tab.texts(css("dialog mark")) == [timber]
+  tab.click("Close")
+  expect figures(tab, "group") == ["3/3/1", "4/4/3", "2/2/2"] and totals(tab) == "9/9/6"
+  expect [1, 2, 3].map(disc => fixture.dots(tab, disc, "counted")) == [3, 4, 2]
+  expect theme_figures(tab)[0] == "Parking 4/4/3"
+  open_letter(tab, 4)
+  expect heading(tab) == "Submission 4 · Campaign 2" and offered(tab) == []
+}
+
+test "the campaign's letters are quoted against its new common wording" {
+  set_time_limit(120s)
+  tab = open_with_parking_tagged()
+  tab.click("Campaign 2")
+  expect theme_figures(tab)[0] == "Parking 3/3/2" and wording(tab) == form
+  tab.click("Clear filters")
+  move(tab, 7, 2)
+  tab.click("Campaign 2")
+  expect theme_figures(tab)[0] == "Parking 4/4/3" and wording(tab) == three_sentences
+  for kind in ["All", "Added"] {
+    tab.click(kind)
+    expect senders(tab) == ["Gus Hall", "Ed Fox", "Di Eze"]
+    expect quoted(tab) == [timber, "Think again.", "Think again."]
+  }
+}
+
+test "a letter is moved by keyboard, and the filters and the way of counting stay" {
+  set_time_limit(120s)
+  tab = open_with_parking_tagged()
+  move(tab, 7, 2)
+  tab.click("Single voices")
+  tab.click("Count people")
+  tab.focus("Quotations")
+  for key in ["tab", "tab", "tab", "tab", "tab", "enter"] { tab.press(key) }
+  expect heading(tab) == "Submission 8 · Single voices"
+  for key in ["tab", "tab", "tab", "enter", "down", "enter"] { tab.press(key) }
+  expect heading(tab) == "Submission 8 · Campaign 2, by hand" and tab.is_focused("Put back")
+  tab.press("enter")
+  expect heading(tab) == "Submission 8 · Single voices" and tab.is_focused("Move to a campaign")
+  for key in ["enter", "down", "enter", "escape"] { tab.press(key) }
+  expect tab.count(role(:dialog)) == 0 and fixture.status(tab) == "Counting 1 of 9 people"
+  expect tab.is_visible("Remove filter: Single voices") and senders(tab) == ["Ivy Jones"]
+  expect tab.is_focused(css("#remark-8"))
+
+  tab.click("Campaign 2")
+  expect figures(tab, "group")[1] == "5/5/4" and wording(tab) == three_sentences
+  tab.click("Changed")
+  expect quoted(tab) == ["Not everyone can ride a scooter."]
+  expect tab.texts(css(".original")) == ["In place of “Not everyone can ride a bike.”"]
+  tab.click("Added")
+  expect quoted(tab)[0] == "My knees gave out years ago."
+}
+
+test "the table and the download follow the moves, and putting all back undoes them" {
+  set_time_limit(120s)
+  tab = open_with_parking_tagged()
+  (begun, first_download) = (tab.screen(), download(tab))
+  for (number, campaign) in [(7, 2), (8, 2), (9, 1)] { move(tab, number, campaign) }
+  expect figures(tab, "group") == ["4/4/2", "5/5/4", "0/0/0"]
+  search(tab, "by hand")
+  expect tab.texts(css("#register tbody tr > :first-child")) == ["7", "8", "9"]
+  expect tab.texts(css("#register tbody tr > :nth-child(6)"))
+    == ["Campaign 2, by hand", "Campaign 2, by hand", "Campaign 1, by hand"]
+  search(tab, "")
+  rows = download(tab)
+  expect rows[0] == first_download[0] and rows[7][10] == timber
+  expect rows[1..].map(row => copy row[7]).join(" ") == "1 1 1 2 2 2 2 2 1"
+
+  put_back(tab, 7)
+  expect figures(tab, "group")[1] == "4/4/3"
+  expect tab.texts(css("#remark-6 blockquote > :not(.tags)")).filter(it => it != "")
+    == [parking, timber]
+  for number in [9, 8] { put_back(tab, number) }
+  expect tab.screen() == begun and download(tab) == first_download
+  tab.click("Campaign 2")
+  expect wording(tab) == form and not tab.screen().contains("by hand")
+}
+
+test "moves go when a file is opened, but not when one is refused" {
+  set_time_limit(120s)
+  tab = open_with_parking_tagged()
+  move(tab, 7, 2)
+  fixture.open_file(tab, "empty.csv", "")
+  expect fixture.counts(tab, "group") == "3 4 2"
+  fixture.open_file(tab, "objections.csv", fixture.objections(nine_letters))
+  expect fixture.counts(tab, "group") == "3 3 3" and theme_figures(tab)[0] == "Parking 4/4/3"
+  open_letter(tab, 7)
+  expect heading(tab) == "Submission 7 · Single voices"
+  tab.click("Close")
+
+  fixture.open_file(tab, "alone.csv", fixture.objections(nine_letters[6..]))
+  for number in 1..=3 {
+    open_letter(tab, number)
+    expect heading(tab) == "Submission {number} · Single voices" and offered(tab) == []
+    tab.click("Close")
+  }
+}
+
+test "leaving doesn't ask about moves" {
+  tab = open_objections(nine_letters)
+  move(tab, 7, 2)
+  tab.reload()
+  expect tab.browser_messages() == []
+}
+
+test "only campaigns of the letter's stance are offered, and none for a blank comment" {
+  tab = fixture.open_ten_letters()
+  open_letter(tab, 10)
+  expect heading(tab) == "Submission 10 · Single voices" and offered(tab) == []
+  tab.click("Close")
+  open_letter(tab, 9)
+  tab.click("Move to a campaign")
+  expect tab.texts(role(:menuitem)) == ["Campaign 2 “{parking}”"]
+  for _ in 0..2 { tab.press("escape") }
+
+  fixture.open_file(tab, "blank.csv", fixture.objections(nine_letters + [("Jo Kim", " ")]))
+  open_letter(tab, 10)
+  expect tab.is_visible("This submission has no comment.") and offered(tab) == []
+}
+
+test "the whole letter says that the same text moves with it" {
+  tab = open_objections(nine_letters + [("Jo Kim", "Leave my stop where it is!")])
+  open_letter(tab, 9)
+  expect tab.texts(css(".mover p"))
+    == ["1 other submission has the same words, and will go with it. {unsaved}"]
+  choose_campaign(tab, 1)
+  tab.click("Close")
+  expect figures(tab, "group") == ["5/5/2", "3/3/2", "2/2/2"]
+  put_back(tab, 10)
+  expect figures(tab, "group") == ["3/3/1", "3/3/2", "4/4/3"]
+}
+
+test "a letter in the example is moved, on a laptop and on a phone" {
+  set_time_limit(120s)
+  tab = fixture.open_example()
+  width = each(1280, 390)
+  tab.resize(width, 800)
+  tab.click("Campaign 1")
+  common = wording(tab)
+  expect totals(tab) == "1,086/560/52"
+  tab.click("Clear filters")
+  tab.click("Read submission 8, from Tess Petrov")
+  tab.click("Move to a campaign")
+  menu = tab.bounding_box(role(:menu))
+  expect menu.x >= 0.0 and menu.x + menu.width <= F64(width)
+  expect not tab.overflows_horizontally(role(:menu))
+  tab.click(css("[role=menuitem] b", text: "Campaign 1"))
+  expect heading(tab) == "Submission 8 · Campaign 1, by hand"
+  expect not tab.overflows_horizontally(css("html, dialog"))
+  tab.click("Close")
+  expect totals(tab) == "3,060/2,385/1,083"
+  tab.click("Single voices")
+  expect totals(tab) == "714/714/714"
+  tab.click("Campaign 1")
+  expect totals(tab) == "1,087/561/53" and wording(tab) == common
+  expect tab.texts(css(".summary")) == ["Of 1,087 submissions, 98 added or changed something."]
+  expect not tab.overflows_horizontally(css("html"))
+}
