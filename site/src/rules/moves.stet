@@ -2,6 +2,7 @@
 // letters that are one distinct text go together.
 import ./sentences
 import ./study { Study }
+import ./tally { Filters }
 
 // Returns the campaigns that a letter can be moved to. Stances are never merged, even by hand.
 pub fn destinations(study: Study, row: Int) -> List<Int> {
@@ -15,6 +16,11 @@ pub fn destinations(study: Study, row: Int) -> List<Int> {
 // Counts the other letters that move and are put back with this one.
 pub fn companions(study: Study, row: Int) -> Int {
   study.letters.count(letter => letter.text_speaker == study.letters[row].text_speaker) - 1
+}
+
+// Counts the submissions that pass the filters and were moved by hand.
+pub fn count(study: Study, filters: Filters) -> Int {
+  study.rows(filters).count(row => study.letters[row].is_moved)
 }
 
 pub fn move(study: Study, row: Int, campaign: Int) -> Study {

@@ -1,6 +1,6 @@
 // What senders did with their form letters. All of it goes by submissions, whatever counts as a
 // voice, so that the switch can never hide someone's own words.
-import ./form_letter
+import ./form_letter { Sentence }
 import ./passages { Passage }
 import ./sentences { trim_end }
 import ./study { Letter, Study }
@@ -24,6 +24,13 @@ pub fn Focus.includes(self, passage: Passage) -> Bool {
     :changes => passage.role is :changed(_)
     :rewrites_of(at) => passage.role == :changed(at)
   }
+}
+
+// Returns the focus on the same sentence once a common wording has changed, if it's still there.
+pub fn Focus.following(self, before: [Sentence], now: [Sentence]) -> Focus {
+  :rewrites_of(at) = self else return self
+  place = now.find_where(sentence => sentence.key == before[at].key) else return :everything
+  :rewrites_of(place)
 }
 
 // Returns a letter's own sentences, each exactly as it was written.

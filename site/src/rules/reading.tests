@@ -98,3 +98,10 @@ test "the figures beside the common wording count every letter once" (post: Post
     == Fate { kept: post.size - shortened, changed: 0, left_out: shortened }
   expect makeup(study, rows) == Makeup { plain: post.size - personal, personal, single: 0 }
 }
+
+test "a focus follows its sentence into a new wording, or widens if that has gone" {
+  before = ["a", "b", "c"].map(key => Sentence { text: key, key })
+  expect [Focus.rewrites_of(2), :rewrites_of(0), :changes].map(
+    it => it.following(before, before[1..])
+  ) == [:rewrites_of(1), :everything, :changes]
+}

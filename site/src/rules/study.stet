@@ -274,6 +274,17 @@ pub fn Study.bars(self, voice: Voice, filters: Filters, dimension: Dimension) ->
   tally.bars(@entries, voice, filters, dimension, @bins(dimension))
 }
 
+// Returns how many submissions each group has.
+pub fn Study.sizes(self) -> List<Int> {
+  @bars(:submissions, Filters {}, :group).map(bar => bar.total())
+}
+
+// Campaigns keep their numbers when letters are moved, so this isn't always the first.
+pub fn Study.largest_campaign(self) -> Int? {
+  sizes = @sizes()
+  List.filled_by(@campaigns.size, at => at).min_by(at => (-sizes[at], at))
+}
+
 // Returns the rows that pass the filters by their own themes, whether or not they're counted as a
 // voice.
 pub fn Study.rows(self, filters: Filters) -> List<Int> {

@@ -13,9 +13,12 @@ const largest_scale = 9.0
 pub view CampaignChart() {
   var shows_all = false
   live bars = dashboard.study.bars(dashboard.voice, dashboard.filters, :group)
-  live sizes = dashboard.study.bars(:submissions, tally.Filters {}, :group).map(bar => bar.total())
+  live sizes = dashboard.study.sizes()
   live scale = min(largest_radius / discs.radius(@sizes.max() else 0), largest_scale)
   live campaigns = dashboard.study.campaigns.size
+
+  // After moves, a campaign that's further on can be larger than one of the first.
+  live size_to_beat = @sizes[..min(campaigns_at_first, @sizes.size)].min() else 0
 
   <section class="panel" data-chart="group">
     <header>
@@ -24,7 +27,8 @@ pub view CampaignChart() {
     </header>
     <div class="discs">
       for group, split in @bars key group {
-        is_listed = group < campaigns_at_first or group == dashboard.study.singles() or @shows_all
+        is_large = group < campaigns_at_first or @sizes[group] > @size_to_beat
+        is_listed = is_large or group == dashboard.study.singles() or @shows_all
         if is_listed or dashboard.filters.groups.has(group) {
           <Disc group={group} split={split} scale={@scale}/>
         }

@@ -7,7 +7,15 @@ import ./marks
 import ./tags { Tags }
 
 pub view CommonWording(form: [Sentence], rows: [Int], edit focus: Focus) {
+  var seen = form.list()
   live makeup = reading.makeup(dashboard.study, rows)
+
+  // A move can put a sentence into the common wording or take one out, which renumbers the rest.
+  task follow_sentence {
+    restart on form
+
+    @focus = @focus.following(replace(edit @seen, form), form)
+  }
 
   <p class="summary">
     "Of {marks.counted(rows.size, :submissions)}, "

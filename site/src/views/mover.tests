@@ -63,9 +63,11 @@ test "the campaign's letters are quoted against its new common wording" {
   tab = open_with_parking_tagged()
   tab.click("Campaign 2")
   expect theme_figures(tab)[0] == "Parking 3/3/2" and wording(tab) == form
+  expect tab.count(css(".moved")) == 0
   tab.click("Clear filters")
   move(tab, 7, 2)
   tab.click("Campaign 2")
+  expect tab.texts(css(".moved")) == ["1 submission was moved in by hand."]
   expect theme_figures(tab)[0] == "Parking 4/4/3" and wording(tab) == three_sentences
   for kind in ["All", "Added"] {
     tab.click(kind)
@@ -124,6 +126,51 @@ test "the table and the download follow the moves, and putting all back undoes t
   expect tab.screen() == begun and download(tab) == first_download
   tab.click("Campaign 2")
   expect wording(tab) == form and not tab.screen().contains("by hand")
+}
+
+test "a campaign counts its own moved submissions, and those that the filters leave out" {
+  set_time_limit(120s)
+  tab = open_with_parking_tagged()
+  for (number, campaign) in [(7, 2), (8, 2), (9, 1)] { move(tab, number, campaign) }
+  tab.click("Campaign 2")
+  expect tab.texts(css(".moved")) == ["2 submissions were moved in by hand."]
+  fixture.press_theme(tab, "Parking")
+  expect tab.texts(css(".moved"))
+    == ["2 submissions were moved in by hand. The filters leave out 1."]
+}
+
+test "the quotations stay with the sentence whose changes they show, as it's renumbered" {
+  set_time_limit(120s)
+
+  // Three of the four senders open with "Think again.", and three of six aren't most.
+  opening = "Think again. {three_sentences}"
+  tab = open_objections([
+    ("Ann Lee", opening),
+    ("Bo Chan", opening),
+    ("Cy Diaz", opening.replace("bike", "bus")),
+    ("Di Eze", "Think hard again. {three_sentences}"),
+    ("Ed Fox", "Not everyone can ride a bike. I am 91."),
+    ("Flo Gray", "Not everyone can ride a bike. My knees gave out."),
+  ])
+  for number in [5, 6] { move(tab, number, 1) }
+  tab.click("Campaign 1")
+  expect wording(tab) == three_sentences
+  tab.click("1 changed it")
+  open_letter(tab, 6)
+  tab.click("Put back")
+  expect wording(tab) == opening and quoted(tab) == ["Not everyone can ride a bus."]
+  choose_campaign(tab, 1)
+  expect wording(tab) == three_sentences and quoted(tab) == ["Not everyone can ride a bus."]
+}
+
+test "the largest campaigns are those that are largest now" {
+  set_time_limit(120s)
+  plans = List.filled_by(27, at => ("Sender {at}", "Plan {at / 3} please"))
+  tab = open_objections([nine_letters[8]].list() + plans)
+  move(tab, 1, 9)
+  expect tab.texts(css(".disc small"))[6..] == ["Campaign 7", "Campaign 9", "Single voices"]
+  tab.click("Read the largest campaign")
+  expect tab.texts(css(".about h2")) == ["Campaign 9"] and totals(tab) == "4/4/2"
 }
 
 test "moves go when a file is opened, but not when one is refused" {

@@ -12,7 +12,7 @@
 .about { padding: 0.8rem 1rem; overflow-y: auto; border-inline-end: 1px solid var(--border); }
 header { display: flex; align-items: baseline; gap: 0.6rem; margin-bottom: 0.4rem; }
 .lead { margin-block: 0.75rem; color: var(--muted-foreground); }
-.twin { margin-block: 0.5rem; padding: 0.5rem 0.7rem; border-radius: 6px; background: var(--paper); font-size: 0.85rem; }
+.twin, .moved { margin-block: 0.5rem; padding: 0.5rem 0.7rem; border-radius: 6px; background: var(--paper); font-size: 0.85rem; }
 .twin button { font-size: inherit; }
 .method { margin: 0; padding-inline-start: 1.2rem; color: var(--muted-foreground); font-size: 0.88rem; }
 .method li { margin-block: 0.4rem; }

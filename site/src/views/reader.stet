@@ -3,7 +3,9 @@
 import icons { Icon }
 import ../dashboard
 import ../rules/matching
+import ../rules/moves
 import ../rules/reading { Focus }
+import ../rules/tally { Filters }
 import ./common_wording { CommonWording }
 import ./marks { StanceTag }
 import ./remark_list { RemarkList }
@@ -28,6 +30,7 @@ view Pane(group: Int?, edit only_untagged: Bool) {
         <StanceTag stance={campaign.stance}/>
       </header>
       <Twins group={at}/>
+      <MovedIn group={at}/>
       <CommonWording form={campaign.form} rows={@rows} focus={edit @focus}/>
     } else if group is not none {
       <header><h2>"Single voices"</h2></header>
@@ -53,11 +56,11 @@ view Makeup(rows: [Int]) {
     </div>
     <div><dt>"Letters that stand alone"</dt><dd>{@makeup.single.with_commas()}</dd></div>
   </dl>
-  if not dashboard.study.campaigns.is_empty() {
+  if dashboard.study.largest_campaign() is some(largest) {
     <p class="lead">
       "Select a campaign to see its common wording, and the sentences that its senders added or changed."
     </p>
-    <button on.click={dashboard.choose(:group, [0])}>
+    <button on.click={dashboard.choose(:group, [largest])}>
       "Read the largest campaign"
       <Icon name={icons.arrow_right}/>
     </button>
@@ -73,6 +76,19 @@ view Twins(group: Int) {
       ", which has much the same wording but states another stance ("
       <StanceTag stance={dashboard.study.campaigns[twin].stance}/>
       "), so it's kept apart."
+    </p>
+  }
+}
+
+// All the moved letters bear on the common wording, so they're counted whatever the filters.
+view MovedIn(group: Int) {
+  live moved = moves.count(dashboard.study, Filters { groups: [group] })
+  live left_out = @moved - moves.count(dashboard.study, dashboard.filters)
+
+  if @moved > 0 {
+    <p class="moved">
+      "{@moved.with_noun("submission was", "submissions were")} moved in by hand."
+      if @left_out > 0 { " The filters leave out {@left_out.with_commas()}." }
     </p>
   }
 }
