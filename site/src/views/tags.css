@@ -5,6 +5,12 @@
 /* Only a screen reader says this. */
 .badge::before { content: "" / "Theme: "; }
 
+/* An invisible grapheme joiner ties the button to the sentence's last character. Unlike a word
+   joiner, it also holds where a long word has to be broken. A copy never has generated content. */
+.joined { white-space: nowrap; }
+.joined::before { content: "\34f"; }
+.joined :global(.tag-picker) { white-space: normal; }
+
 .tag-button {
   display: inline-flex;
   align-items: center;

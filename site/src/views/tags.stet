@@ -12,15 +12,17 @@ pub view Tags(sentence: Str) {
   live key = words.sentence_key(sentence)
 
   <span class="tags">
-    <menus.Popover
-      class="plain tag-button"
-      aria-label="Tag “{sentence}”"
-      popup_label="Themes of this sentence"
-      popup_class="tag-picker"
-    >
-      view label() { <Icon name={icons.tag}/> }
-      <Picker sentence={sentence} sentence_key={@key}/>
-    </menus.Popover>
+    <span class="joined">
+      <menus.Popover
+        class="plain tag-button"
+        aria-label="Tag “{sentence}”"
+        popup_label="Themes of this sentence"
+        popup_class="tag-picker"
+      >
+        view label() { <Icon name={icons.tag}/> }
+        <Picker sentence={sentence} sentence_key={@key}/>
+      </menus.Popover>
+    </span>
     for theme in codebook.themes.list {
       if theme.tags.has(@key) {
         <span class="badge primary">{theme.name}</span>

@@ -86,6 +86,58 @@ test "far down the quotations, the list stays where it was, on a laptop and on a
   }
 }
 
+// Counts the tag buttons that start a line, in texts that all have one left edge.
+fn stranded(tab: BrowserTab, within: Str) -> Int {
+  edge = tab.bounding_boxes(css(within))[0].x
+  tab.bounding_boxes(css("{within} .tag-button")).count(box => box.x < edge + 2.0)
+}
+
+test "no line of the example's wording or quotations starts with a tag button, at any width" {
+  set_time_limit(240s)
+  tab = fixture.open_example()
+  tab.click("Campaign 1")
+  for width in 390..=1440 by 15 {
+    tab.resize(width, 800)
+    expect (width, stranded(tab, ".wording .written"), stranded(tab, ".remark blockquote"))
+      == (width, 0, 0)
+  }
+}
+
+test "nor does one after a word that fills its line, in any script, and themes still wrap" {
+  set_time_limit(120s)
+  var endings = List<Text>()
+  for size in 20..50 {
+    for part in ["n", "街", "n-"] { endings.push("See {part.repeat(size)}!") }
+  }
+
+  tab = fixture.open_objections([("Ann Lee", endings.join("\n"))])
+  for name in ["Street trees and shade", "Loading bays for the shops"] {
+    make_theme(tab, name)
+    fixture.tag_all(tab, "see", name)
+  }
+
+  for width in [390, 397, 1024] {
+    tab.resize(width, 800)
+    expect stranded(tab, ".remark blockquote") == 0 and stranded(tab, ".found .written") == 0
+    expect not tab.overflows_horizontally(css(".written"))
+  }
+}
+
+test "copying a quotation gives just the sender's words" {
+  set_time_limit(120s)
+  tab = open_with_form_tagged()
+  tab.point_at(css("#remark-5 blockquote"), 1.0, 10.0)
+  tab.pointer_down()
+  box = tab.bounding_box(css("#remark-5 blockquote"))
+  tab.point_at(css("#remark-5 blockquote"), box.width - 1.0, box.height - 10.0)
+  tab.pointer_up()
+  tab.press("ctrl+c")
+
+  // `copied` only knows what the page's own code has copied.
+  tab.press_in("Phrase to find", "ctrl+v")
+  expect tab.value("Phrase to find") == "NOT EVERYONE CAN RIDE A BIKE! So widen the sidewalks."
+}
+
 test "with 30,000 letters open, one tag is counted for all that have its sentence" {
   set_time_limit(240s)
   var file = "name,stance,comment\n"
