@@ -1,5 +1,4 @@
 import ../fixture { form, nine_letters }
-import ./report
 import ./spreadsheet
 import ./submission { Stance, Submission }
 import ./tagging

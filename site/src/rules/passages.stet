@@ -43,6 +43,9 @@ pub fn mark(letter: Submission, form: [Sentence]) -> List<Passage> {
   // The signature is always marked as one.
   claim letter.body() == letter.text or result.last()?.role == :signature
 
+  // The form makes no difference to where it's cut, or to what can be tagged.
+  claim is_cut_from(result, letter)
+
   body = letter.body()
   pieces = sentences.pieces(body)
   missing = left_out(pieces.map(text => Passage { text, role: role_of(text, form, []) }), form)
@@ -53,6 +56,26 @@ pub fn mark(letter: Submission, form: [Sentence]) -> List<Passage> {
   }
 
   passages
+}
+
+pub spec fn is_cut_from(passages: [Passage], letter: Submission) -> Bool {
+  pieces = sentences.pieces(letter.body())
+  passages.size == pieces.size + (if letter.body().size < letter.text.size { 1 } else { 0 })
+    and every at, passage in passages {
+      if at < pieces.size {
+        passage.text == pieces[at] and passage.is_sentence() == not sentences.is_spacing(pieces[at])
+      } else {
+        passage.role == :signature
+      }
+    }
+}
+
+// Whether two markings have the same sentences in the same places.
+pub spec fn have_same_sentences(passages: [Passage], others: [Passage]) -> Bool {
+  passages.size == others.size and every at, passage in passages {
+    passage.is_sentence() == others[at].is_sentence()
+      and if passage.is_sentence() { passage.text == others[at].text }
+  }
 }
 
 spec fn is_fair(passage: Passage, form: [Sentence]) -> Bool {
@@ -69,6 +92,7 @@ spec fn is_fair(passage: Passage, form: [Sentence]) -> Bool {
 // A sentence can only be a rewrite of one that's `missing` from its letter.
 fn role_of(text: Str, form: [Sentence], missing: [Int]) -> Role {
   claim is_fair(Passage { text, role: result }, form) and result != :signature
+  claim (result == :spacing) == sentences.is_spacing(text)
 
   if sentences.is_spacing(text) { return :spacing }
   key = words.sentence_key(text)

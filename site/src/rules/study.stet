@@ -11,6 +11,8 @@ import ./tally { Dimension, Entry, Filters, Raised, Split }
 import ./voices { Voice }
 import ./words
 
+part proofs/study
+
 // A submission, and what was found out about it. The speakers are rows.
 pub data Letter {
   submission: Submission,
@@ -33,6 +35,61 @@ pub type Study {
   pub readonly concordance: Concordance,
 }
   claim @entries.size == @letters.size and @concordance.is_of(@letters)
+  // These hold however many letters are moved by hand.
+  claim are_stances_apart(@letters, @entries, @campaigns)
+  claim has_one_home_for_each_text(@letters, @entries)
+  claim are_marked(@letters, @entries, @campaigns)
+  claim have_common_wording(@letters, @entries, @campaigns)
+
+// A letter is a single voice, or is in one campaign whose stance it shares.
+spec fn are_stances_apart(letters: [Letter], entries: [Entry], campaigns: [Campaign]) -> Bool {
+  entries.size == letters.size and every row, letter in letters {
+    group = entries[row].group
+    if group == campaigns.size {
+      not letter.is_moved
+    } else {
+      campaigns.get(group)?.stance == letter.submission.stance
+    }
+  }
+}
+
+spec fn has_one_home_for_each_text(letters: [Letter], entries: [Entry]) -> Bool {
+  opaque
+
+  entries.size == letters.size and every a, first in letters {
+    every b, second in letters {
+      is_same_text = first.text_speaker == second.text_speaker
+      is_same_text == (first.submission.wording() == second.submission.wording())
+        and if is_same_text {
+          entries[a].group == entries[b].group
+            and first.is_moved == second.is_moved
+            and first.submission.stance == second.submission.stance
+        }
+    }
+  }
+}
+
+// Each letter is marked against its own campaign's wording, and a single voice against none.
+spec fn are_marked(letters: [Letter], entries: [Entry], campaigns: [Campaign]) -> Bool {
+  opaque
+
+  entries.size == letters.size and every row, letter in letters {
+    form = if campaigns.get(entries[row].group) is some(campaign) { campaign.form[..] } else { [] }
+    passages.mark(letter.submission, form) returns _
+      and letter.passages == passages.mark(letter.submission, form)
+  }
+}
+
+// A campaign's wording depends only on who is in it now, and not on how they came there.
+spec fn have_common_wording(letters: [Letter], entries: [Entry], campaigns: [Campaign]) -> Bool {
+  opaque
+
+  sent = letters.map(letter => letter.submission)
+  entries.size == letters.size and every group, campaign in campaigns {
+    campaign.form == form_letter.recover(sent, members(entries, group))
+      and form_letter.is_common_wording(campaign.form, sent, members(entries, group))
+  }
+}
 
 pub fn Study.new(submissions: [Submission]) -> Study {
   // Every submission is there, unchanged, and the charts count it under the stance that it stated.
@@ -84,6 +141,7 @@ pub fn Study.new(submissions: [Submission]) -> Study {
     form_letter.is_common_wording(campaign.form, submissions, members(result.entries, group))
   }
 
+  claim every letter in result.letters { not letter.is_moved }
   claim counts_each_sender_once(result, submissions)
   claim counts_each_wording_once(result, submissions)
 
@@ -169,6 +227,7 @@ spec fn counts_each_wording_once(study: Study, sent: [Submission]) -> Bool {
 fn campaign_at(grouping: Grouping, at: Int) -> Campaign {
   claim result.stance == grouping.stances[at]
   claim form_letter.is_common_wording(result.form, grouping.submissions, grouping.rows_in(at))
+  claim result.form == form_letter.recover(grouping.submissions, grouping.rows_in(at))
 
   form = form_letter.recover(grouping.submissions, grouping.members(at))
   Campaign { stance: grouping.stances[at], form }
@@ -201,6 +260,12 @@ pub fn Study.with_themes(self, raised: [Raised]) -> Study {
   claim result.differs_only_in_themes(self)
 
   entries = List.filled_by(@entries.size, row => Entry { ..@entries[row], themes: raised[row] })
+  prove every group in 0..@campaigns.size {
+    members(entries, group) == members(@entries, group)
+  } by {
+    same_members(entries, @entries, group)
+  }
+
   Study { ..self, entries }
 }
 
@@ -217,16 +282,24 @@ pub spec fn Study.differs_only_in_themes(self, other: Study) -> Bool {
     }
 }
 
-// Returns the study with a text's letters taken from the single voices into a campaign, or back.
-pub fn Study.regrouped(self, text_speaker: Int, campaign: Int, is_moved: Bool) -> Study {
+// Returns the study with the chosen row's text taken from the single voices into a campaign, or
+// back.
+pub fn Study.regrouped(self, chosen: Int, campaign: Int, is_moved: Bool) -> Study {
+  require 0 <= chosen < @letters.size and 0 <= campaign < @campaigns.size
+  require @campaigns[campaign].stance == @letters[chosen].submission.stance
+  require @letters[chosen].is_moved != is_moved
+  require @entries[chosen].group == if is_moved { @singles() } else { campaign }
+  claim result.differs_only_by_moves(self)
+  claim result.has_sent(self, chosen, if is_moved { campaign } else { @singles() })
+
+  text_speaker = @letters[chosen].text_speaker
   group = if is_moved { campaign } else { @singles() }
   entries = List.filled_by(@entries.size, row => {
     is_moving = @letters[row].text_speaker == text_speaker
     if is_moving { Entry { ..@entries[row], group } } else { @entries[row] }
   })
 
-  rows = List.filled_by(entries.size, row => row).filter(row => entries[row].group == campaign)
-  form = form_letter.recover(@letters.map(letter => copy letter.submission), rows)
+  form = wording_of(@letters, entries, campaign)
   var campaigns = @campaigns
   campaigns[campaign].form = form
 
@@ -243,11 +316,102 @@ pub fn Study.regrouped(self, text_speaker: Int, campaign: Int, is_moved: Bool) -
     }
   })
 
+  prove every letter in @letters { passages.is_cut_from(letter.passages, letter.submission) }
+  prove every row, letter in letters {
+    passages.have_same_sentences(letter.passages, @letters[row].passages)
+  }
+
+  prove every letter in @letters {
+    if letter.text_speaker == text_speaker {
+      letter.submission.stance == @letters[chosen].submission.stance
+    }
+  }
+
+  proof places_still_hold(@concordance, @letters, letters)
+  prove letters.map(letter => letter.submission) == @letters.map(letter => letter.submission)
+  prove every other in 0..campaigns.size {
+    if other != campaign { members(entries, other) == members(@entries, other) }
+  } by {
+    if other != campaign { same_members(entries, @entries, other) }
+  }
+
   Study { ..self, letters, entries, campaigns }
 }
 
+fn wording_of(letters: [Letter], entries: [Entry], campaign: Int) -> List<Sentence> {
+  require letters.size == entries.size
+  spec sent = letters.map(letter => letter.submission)
+  claim result == form_letter.recover(sent, members(entries, campaign))
+  claim form_letter.is_common_wording(result, sent, members(entries, campaign))
+
+  var rows = List<Int>()
+  for row, entry in entries {
+    if entry.group == campaign { rows.push(row) }
+  }
+
+  submissions = letters.map(letter => copy letter.submission)
+  prove rows == members(entries, campaign)
+  prove identical(submissions, sent)
+  form_letter.recover(submissions, rows)
+}
+
 fn Letter.marked(self, form: [Sentence]) -> Letter {
+  claim result == Letter { ..self, passages: passages.mark(@submission, form) }
+  claim if passages.is_cut_from(@passages, @submission) {
+    passages.have_same_sentences(result.passages, @passages)
+  }
+
   Letter { ..self, passages: passages.mark(@submission, form) }
+}
+
+// Whether the letters with the chosen row's wording are now in `group`, and no other has moved.
+pub spec fn Study.has_sent(self, before: Study, chosen: Int, group: Int) -> Bool {
+  require 0 <= chosen < before.letters.size
+
+  @entries.size == before.entries.size and every row, letter in before.letters {
+    is_same_text = letter.submission.wording() == before.letters[chosen].submission.wording()
+    @entries[row].group == if is_same_text { group } else { before.entries[row].group }
+  }
+}
+
+// Whether everyone's words are the same, and their place in every chart but that of the campaigns.
+// Those keep their numbers, and all the letters that the page gave them.
+pub spec fn Study.differs_only_by_moves(self, other: Study) -> Bool {
+  @letters.size == other.letters.size
+    and @campaigns.size == other.campaigns.size
+    and identical(@neighborhoods, other.neighborhoods)
+    and identical(@calendar, other.calendar)
+    and identical(@concordance, other.concordance)
+    and (every at, campaign in @campaigns { campaign.stance == other.campaigns[at].stance })
+    and every row, letter in @letters {
+      was = other.letters[row]
+      letter == Letter { ..was, passages: letter.passages, is_moved: letter.is_moved }
+        and passages.have_same_sentences(letter.passages, was.passages)
+        and @entries[row] == Entry { ..other.entries[row], group: @entries[row].group }
+        and @found_group(row) == other.found_group(row)
+    }
+}
+
+// No move can leave a campaign with fewer than three people.
+pub proof fn campaigns_keep_their_senders(
+  begun: Study,
+  now: Study,
+  sent: [Submission],
+  group: Int,
+) {
+  require now.differs_only_by_moves(begun), 0 <= group < begun.campaigns.size
+  require every letter in begun.letters { not letter.is_moved }
+  require matching.has_three_senders(sent, members(begun.entries, group))
+  claim matching.has_three_senders(sent, members(now.entries, group))
+
+  prove every row in members(begun.entries, group) { members(now.entries, group).has(row) }
+}
+
+// Returns the group that the page gave a letter, before any move.
+spec fn Study.found_group(self, row: Int) -> Int {
+  require 0 <= row < @letters.size
+
+  if @letters[row].is_moved { @singles() } else { @entries[row].group }
 }
 
 // Returns the group of those who stand alone.

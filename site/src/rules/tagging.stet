@@ -26,6 +26,23 @@ pub fn apply(study: Study, themes: Themes) -> Study {
   }))
 }
 
+// A move changes nobody's sentences, so everyone keeps their themes.
+pub proof fn moves_change_no_themes(begun: Study, now: Study, themes: Themes, voice: Voice) {
+  require now.differs_only_by_moves(begun)
+  require apply(begun, themes) returns _, apply(now, themes) returns _
+  claim every row, entry in apply(now, themes).entries {
+    every id: Int {
+      entry.themes.by(voice).has(id) == apply(begun, themes).entries[row].themes.by(voice).has(id)
+    }
+  }
+
+  prove every row, letter in now.letters {
+    every id: Int {
+      has_tagged_sentence(letter, themes, id) == has_tagged_sentence(begun.letters[row], themes, id)
+    }
+  }
+}
+
 spec fn is_raised(study: Study, themes: Themes, row: Int, voice: Voice, id: Int) -> Bool {
   any other, letter in study.letters {
     is_same_voice = match voice {

@@ -257,6 +257,35 @@ pub proof fn themes_wait_to_be_chosen(
     == is_heard(entry, voice, filters)
 }
 
+// Until a group is chosen, it makes no difference to a count which group anyone is in.
+pub proof fn groups_wait_to_be_chosen(
+  entries: [Entry],
+  others: [Entry],
+  voice: Voice,
+  filters: Filters,
+) {
+  require filters.groups.is_empty(), entries.size == others.size
+  require every row, entry in entries {
+    entry == Entry { ..others[row], group: entry.group, themes: entry.themes }
+  }
+
+  require every row, entry in entries {
+    every id: Int {
+      entry.themes.by(voice).has(id) == others[row].themes.by(voice).has(id)
+    }
+  }
+
+  claim split(entries, voice, filters) == split(others, voice, filters)
+
+  prove every row, entry in entries {
+    is_heard(entry, voice, filters) == is_heard(others[row], voice, filters)
+  }
+
+  prove every stance: Stance {
+    split(entries, voice, filters).of(stance) == split(others, voice, filters).of(stance)
+  }
+}
+
 // Writes a share as a whole percentage, which is only 0% or 100% if that's exact.
 pub fn percent(part: Int, whole: Int) -> Text {
   if part == 0 { return "0%" }

@@ -26,9 +26,7 @@ pub view LetterDialog(row: Int) {
   >
     <div class="heading">
       <div>
-        <p class="eyebrow">
-          "Submission {row + 1} · {marks.home_name(dashboard.study, row)}"
-        </p>
+        <p class="eyebrow">"Submission {row + 1} · {marks.home_name(dashboard.study, row)}"</p>
         <h2>{marks.sender(@letter.submission)}</h2>
       </div>
       <button class="ghost icon" aria-label="Close" on.click={dashboard.close_letter()}>

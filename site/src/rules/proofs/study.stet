@@ -1,0 +1,16 @@
+part of study
+
+proof fn same_members(entries: [Entry], others: [Entry], group: Int) {
+  require entries.size == others.size
+  require every row, entry in entries { (entry.group == group) == (others[row].group == group) }
+  claim members(entries, group) == members(others, group)
+}
+
+proof fn places_still_hold(listed: Concordance, before: [Letter], now: [Letter]) {
+  require listed.is_of(before), now.size == before.size
+  require every row, letter in now {
+    passages.have_same_sentences(letter.passages, before[row].passages)
+  }
+
+  claim listed.is_of(now)
+}
