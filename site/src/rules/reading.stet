@@ -52,10 +52,24 @@ pub fn untagged(study: Study, themes: Themes, rows: [Int], focus: Focus) -> List
   })
 
   tags = themes.by_sentence()
+
+  // Without this step, the proof needs a long search.
+  prove every row in rows {
+    has_untagged_quote(study, tags, row, focus) == any passage in study.letters[row].passages {
+      focus.includes(passage)
+        and every theme in themes.list { not theme.tags.has(words.sentence_key(passage.text)) }
+    }
+  }
+
   rows.filter(row => has_untagged_quote(study, tags, row, focus))
 }
 
 fn has_untagged_quote(study: Study, tags: Map<Text, List<Int>>, row: Int, focus: Focus) -> Bool {
+  require 0 <= row < study.letters.size
+  claim result == any passage in study.letters[row].passages {
+    focus.includes(passage) and not tags.has(words.sentence_key(passage.text))
+  }
+
   for at, passage in study.letters[row].passages {
     if focus.includes(passage) and study.concordance.places[row][at] is some(place) {
       if not tags.has(study.concordance.listings[place].key) { return true }

@@ -291,6 +291,7 @@ pub fn Study.regrouped(self, chosen: Int, campaign: Int, is_moved: Bool) -> Stud
   require @entries[chosen].group == if is_moved { @singles() } else { campaign }
   claim result.differs_only_by_moves(self)
   claim result.has_sent(self, chosen, if is_moved { campaign } else { @singles() })
+  claim every letter in result.letters { letter.body() == letter.submission.body() }
 
   text_speaker = @letters[chosen].text_speaker
   group = if is_moved { campaign } else { @singles() }
@@ -351,7 +352,6 @@ fn wording_of(letters: [Letter], entries: [Entry], campaign: Int) -> List<Senten
 
   submissions = letters.map(letter => copy letter.submission)
   prove rows == members(entries, campaign)
-  prove identical(submissions, sent)
   form_letter.recover(submissions, rows)
 }
 
@@ -474,7 +474,7 @@ pub fn Study.rows(self, filters: Filters) -> List<Int> {
 pub fn Letter.has_own_words(self) -> Bool { @passages.any(passage => passage.is_personal()) }
 
 // Returns the submission's body, without searching for its signature again.
-// `Study.new` claims that it's the same.
+// `Study.new` and `Study.regrouped` claim that it's the same.
 pub fn Letter.body(self) -> Str {
   signature =
     @passages.last_where(passage => passage.role == :signature) else return @submission.text

@@ -280,10 +280,6 @@ pub proof fn groups_wait_to_be_chosen(
   prove every row, entry in entries {
     is_heard(entry, voice, filters) == is_heard(others[row], voice, filters)
   }
-
-  prove every stance: Stance {
-    split(entries, voice, filters).of(stance) == split(others, voice, filters).of(stance)
-  }
 }
 
 // Writes a share as a whole percentage, which is only 0% or 100% if that's exact.
