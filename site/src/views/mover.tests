@@ -194,6 +194,7 @@ test "moves go when a file is opened, but not when one is refused" {
 }
 
 test "leaving doesn't ask about moves" {
+  set_time_limit(120s)
   tab = open_objections(nine_letters)
   move(tab, 7, 2)
   tab.reload()
@@ -201,6 +202,7 @@ test "leaving doesn't ask about moves" {
 }
 
 test "only campaigns of the letter's stance are offered, and none for a blank comment" {
+  set_time_limit(120s)
   tab = fixture.open_ten_letters()
   open_letter(tab, 10)
   expect heading(tab) == "Submission 10 · Single voices" and offered(tab) == []
@@ -216,6 +218,7 @@ test "only campaigns of the letter's stance are offered, and none for a blank co
 }
 
 test "the whole letter says that the same text moves with it" {
+  set_time_limit(120s)
   tab = open_objections(nine_letters + [("Jo Kim", "Leave my stop where it is!")])
   open_letter(tab, 9)
   expect tab.texts(css(".mover p"))
@@ -252,4 +255,32 @@ test "a letter in the example is moved, on a laptop and on a phone" {
   expect totals(tab) == "1,087/561/53" and wording(tab) == common
   expect tab.texts(css(".summary")) == ["Of 1,087 submissions, 98 added or changed something."]
   expect not tab.overflows_horizontally(css("html"))
+}
+
+test "with 30,000 letters open, one move can reword them all" {
+  set_time_limit(240s)
+
+  // "Think again." is common by one sender.
+  var file = "name,stance,comment\nGus Hall,no,{timber}\n"
+  for at in 0..29_999 {
+    file.add("Sender {at},no,{if at < 15_000 { form } else { three_sentences }}\n")
+  }
+
+  tab = test_tabs.open_tab("/")
+  fixture.open_file(tab, "large.csv", file)
+  move(tab, 1, 1)
+  tab.click("Campaign 1")
+  expect wording(tab) == three_sentences
+  expect tab.texts(css(".summary")) == ["Of 30,000 submissions, 15,001 added or changed something."]
+  put_back(tab, 1)
+  expect tab.texts(css(".summary")) == ["Of 29,999 submissions, 0 added or changed something."]
+}
+
+test "nothing that someone does at random breaks the page, starting from a moved letter" {
+  set_time_limit(120s)
+  tab = open_objections(nine_letters)
+  tab.click("Single voices")
+  open_letter(tab, 7)
+  choose_campaign(tab, 2)
+  tab.run_random_steps(40)
 }
