@@ -95,6 +95,16 @@ stops.
   separator and the columns, the order of the themes, and which files are refused are only tested.
   So the whole trip, that saving and then loading on a fresh page gives back the same themes and
   tags, is only tested, on generated names and sentences full of quotes, separators and formulas.
+- **A move takes just the letters with the chosen one's stance and words** from the single voices to
+  the chosen campaign, and "Put back" takes just those back. The campaigns that can be chosen are
+  just those with the letter's stance, and there are none for a blank comment or a letter that's in
+  a campaign. The rules above still hold after any moves. The counts of moved letters and of those
+  that go with one, and which campaign is the largest, are only tested.
+- **Moves change nobody's words or themes, and no campaign's number.** Unless a campaign or the
+  single voices are selected, they change no count in the switch or in the other charts.
+- **Putting back every moved letter, in any order,** gives the same campaigns, quotations and
+  figures that the file opened with, and so the same download. That opening a file ends the moves,
+  and that the filters stay, are only tested.
 
 Finding sentences and counting their submissions, the number of tagged sentences that aren't in the
 file, and when leaving asks first, are only tested.
@@ -115,7 +125,8 @@ back, and compare them with ten letters that were counted by hand. Another test 
 seven form letters planted in the example are recovered word for word. That signing a letter changes
 no campaign, count or quoted addition is tested on generated signatures, and on the whole example.
 That capitals or spacing in a name or a neighborhood, or angle brackets around an address, change no
-count is tested on generated senders.
+count is tested on generated senders. Generated moves are compared with a plain model. That a tag
+button stays beside its word is tested in Chromium alone, at widths from 390 to 1,440 pixels.
 
 ## Signatures
 
@@ -203,7 +214,9 @@ The rule has its limits:
   outgrown one of those.
 - **"By hand"** follows the campaign's name in the table and the whole letter, but not in the
   download. A selected campaign says how many submissions were moved in, and how many of those the
-  filters leave out.
+  filters leave out. The table's search looks for each word by itself, so "by hand" also finds a
+  letter that has both words in it. Sorting by "Belongs to" puts a campaign's moved letters
+  together.
 - **"Put back"** makes a moved letter a single voice again, and it can then go to another campaign.
   A letter that the page grouped can't be moved or put back.
 - **Moves aren't saved,** and leaving doesn't ask about them. They last until you open a file, go
@@ -261,7 +274,9 @@ The rule has its limits:
   is known by its column "Counts as a text".
 
 A file of 30,000 letters (15 MB) took about ten seconds to open when tried by hand. With 30,600
-letters and 30 themes, a tag took under 0.4 seconds to show in the chart.
+letters and 30 themes, a tag took under 0.4 seconds to show in the chart. With 30,000
+letters, a move took 0.2 to 2 seconds, or up to 4.5 if it changed the common wording of them all.
+That was at most 60% of the time that its file took to open. The page waits meanwhile.
 
 ## The code
 
@@ -279,5 +294,7 @@ that on its two inputs. These parts might have fitted, and were left:
 - extra/panes fills a parent of fixed size, and this page scrolls and restacks on a phone.
 - widgets/combobox's MultiSelect is a text field with chips, which is too large to follow every
   sentence of a letter. It also splits a new name at a comma, which a theme's name may have.
+- Campaigns are chosen from a menu and not from widgets/combobox. There are usually only a few with
+  the letter's stance, so there's nothing to type.
 - The sentences that are found aren't in extra/data_table. They're a list to read and tag, like the
   quotations, with one order and a search of their own.
