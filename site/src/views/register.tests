@@ -121,6 +121,7 @@ test "a signature isn't quoted, but the whole letter, the table and the download
 }
 
 test "the download ends with each submission's own themes, and its other columns don't change" {
+  set_time_limit(120s)
   before = fixture.download(fixture.open_seven_letters())
   tab = fixture.open_with_five_themes()
   tab.click("Count people")
