@@ -31,44 +31,66 @@ It's a web page with no server, written in Stet. Stet's pages are experimental.
 ## The rules that it keeps
 
 These are proved for any file or list of submissions, in site/src/rules/. Each says where its proof
-stops.
+stops, and they all share these limits:
+
+- **Four judgments are only tested:** who a sender is, which spellings are the same name, where a
+  sentence ends, and when two sentences or texts are the same. The proofs take their answers on
+  trust, so a mistake there could miscount people or hide an addition.
+- **All that the page draws is only tested,** and so is handing the rules your files and choices.
+- The proofs don't rule out a panic, or running out of memory. They rely on the claims of Stet's own
+  libraries, such as its definition of CSV.
+
+[REVIEWS.md](REVIEWS.md) has the faults that have been found in the parts that are only tested.
+
+### Opening and downloading
 
 - **Each row of a file becomes one submission,** in order, with its comment, name, email and
-  neighborhood unchanged, except that this page's own download loses its marks against formulas.
-  Only blank rows are passed over. A row with more cells than the headings gets the file refused,
-  unless those are blank and every response has as many. Otherwise, valid CSV is never refused if it
-  has the two columns, a response and known stances. Finding the separator and the columns, which
-  word is which stance, and reading dates and times are only tested.
+  neighborhood unchanged. Only blank rows are passed over, and the cells that a short row lacks are
+  read as blank. This page's own download loses the `'` marks that keep a spreadsheet from running
+  formulas. Finding the separator and the right columns, which word is which stance, and reading
+  dates and times are only tested.
+- **A row with more cells than the headings gets the file refused,** unless the extra cells are
+  blank and every response has as many. Otherwise, valid CSV in UTF-8 is never refused if it has
+  Comment and Stance columns, at least one response and no unknown stance.
 - **No column is passed over unnoticed.** Whatever is written in a response is in one of the six
-  columns that are read, or in one that's listed as unread. Showing that list is only tested.
+  columns that are read, or in one that's listed as unread.
+- **A download has one row for each submission that's asked for,** with its number, name, email,
+  neighborhood, stance and comment, unchanged apart from those `'` marks. The other columns, and
+  that the file opens here again as the same submissions, are only tested.
+
+### Campaigns and quotations
+
 - **No submission is discarded or changed.** Each is in exactly one campaign, or stands alone.
-- **Stances are never merged.** Everyone in a campaign stated the same stance, whatever the matching
-  proposes.
-- **A campaign has at least three people, and one wording has one home.** Letters with the same
-  stance and words are all in one campaign, or all stand alone. That campaigns are found at all, and
-  which letters are alike enough to join one, are only tested.
+- **Stances are never merged.** Everyone in a campaign stated the same stance, however alike other
+  letters are.
+- **A campaign has at least three people, and one wording has one home.** That is, letters with the
+  same stance and words are all in one campaign, or all stand alone. It isn't proved that a
+  campaign's letters are alike: finding campaigns, keeping two form letters apart and choosing which
+  letters join are only tested.
 - **The common wording is just the sentences that more than half of the campaign's senders used.**
   Their order, and which spelling is shown, are only tested.
-- **Personal additions are exact.** A letter is cut into passages that, laid end to end, are the
-  letter byte for byte, and every quotation is one of those passages. The parts that a changed
-  sentence is drawn from are that passage, byte for byte. Which parts are highlighted, and whether a
-  sentence is called added or changed, are only tested.
+- **Personal additions are exact.** A letter is cut into passages without losing or changing a
+  character, and every quotation is one of those passages. Highlighting changes none of its
+  characters either. Which words are highlighted, and whether a sentence is called added or changed,
+  are only tested.
 - **No addition is hidden.** A passage is left unquoted only if it's blank, is the
-  [signature](#signatures), or is the same sentence as one in the common wording. Of the
-  letters that pass the filters, and "Untagged" if it's on, each one with something to quote is
-  listed once. Only repeats are folded together, which have one sender, one stance and the same
-  text, apart from a signature and spacing at the end. "Sent N times" counts them. The list's order,
-  and what its Added and Changed buttons leave, are only tested.
-- **A signature hides only the sender's name and address lines,** at the end of a letter, and is
-  never the whole letter. That holds for the passages that the page leaves unquoted. Which spellings
-  are the same name, what an address line is and how many there may be, and that a signature is
-  always found, are only tested.
+  [signature](#signatures), or is the same sentence as one in the common wording.
+- **Each letter with something to quote is listed once,** if it passes the filters, and "Untagged"
+  if that's on. One sender's letters are listed together only if they have the same stance and text,
+  apart from a signature and spacing at the end. "Sent N times" counts them. The list's order, and
+  what its Added and Changed buttons leave, are only tested.
+- **A signature hides only the sender's name and what looks like an address,** at the end of a
+  letter, and is never the whole letter. A short remark can look like one. What an address line is,
+  how many there may be, and that a signature is always found, are only tested.
+
+### Counting
+
 - **Each sender counts as one person, and each wording as one text.** If they have dates, a person
   is charted at their latest submission and a text at its first. Comparing dates and times, and
   breaking ties, are only tested.
-- **Senders with different names are never counted as one person,** unless one of the names is a
-  stand-in. Which names are stand-ins, which spellings are the same name, and the warning about
-  shared addresses are only tested.
+- **Senders with different names in the Name column are never counted as one person,** unless one of
+  the names is a stand-in, such as "Anonymous". Which names are stand-ins, and the warning about
+  shared addresses, are only tested.
 - **The charts agree.** Each bar is the number of voices that you'd get by choosing just that bar,
   and except in the Themes chart, the bars add up to the voices that pass the other charts' filters.
   Putting a submission in the right neighborhood is only tested, and that it has a bar there is
@@ -76,10 +98,9 @@ stops.
 - **Each submission has one place in the date chart:** the column that has its day, "Other dates" if
   no column has, or "No date". Which days the columns cover, and so which dates are far off, and the
   columns' labels, are only tested.
-- **A download has one line for each submission that's asked for,** which reads back as its number,
-  name, email, neighborhood, stance and comment, apart from the marks against formulas. The other
-  columns, that the table asks for the right rows, and that the file opens here again as the same
-  submissions, are only tested.
+
+### Tagging
+
 - **A theme's bar counts a voice once if it passes the other filters and any of its letters has a
   sentence with that tag, and otherwise never.** A signature gives no theme, and "No theme" is the
   voices with none. The percentages, and which dots a theme's filter leaves, are only tested.
@@ -88,45 +109,51 @@ stops.
   other tag.
 - **No two themes have the same name,** and none is blank, is "No theme" or has a semicolon. Any
   other name is accepted. Renaming keeps a theme's place and tags, and deleting leaves the others
-  alone. Which spellings are the same name, and that a deleted theme's filter goes, are only tested.
+  alone. That a deleted theme's filter goes is only tested.
 - **"Untagged" leaves just the letters that have a quoted sentence with no theme.**
-- **A save has a line for every tag and every theme without one, and no other.** Reading such lines
-  gives just their themes and tags, and loading adds those and removes nothing. Finding the
-  separator and the columns, the order of the themes, and which files are refused are only tested.
-  So the whole trip, that saving and then loading on a fresh page gives back the same themes and
-  tags, is only tested, on generated names and sentences full of quotes, separators and formulas.
-- **A move takes just the letters with the chosen one's stance and words** from the single voices to
-  the chosen campaign, and "Put back" takes just those back. The campaigns that can be chosen are
-  just those with the letter's stance, and there are none for a blank comment or a letter that's in
-  a campaign. The rules above still hold after any moves. The counts of moved letters and of those
-  that go with one, and which campaign is the largest, are only tested.
+- **"Save themes" writes every theme and every tag, and no other. Loading adds just the themes and
+  tags in the rows that it reads, and removes nothing.** Finding a file's rows and columns, the
+  order of the themes, and which files are refused are only tested. So it's only tested that saving,
+  and then loading on a fresh page, gives back the same themes and tags.
+
+Finding sentences and counting their submissions, the number of tagged sentences that aren't in the
+file, and when leaving asks first, are only tested.
+
+### Moves
+
+- **A move takes a single voice, and any other letters with the same stance and words,** to the
+  chosen campaign. No other letter moves, and "Put back" takes just those back. The rules above
+  still hold after any moves. The counts of moved letters and of those that go with one, and which
+  campaign is the largest, are only tested.
+- **A single voice can be moved to just the campaigns with its stance,** or to none if its comment
+  is blank. A letter that's in a campaign can't be moved.
 - **Moves change nobody's words or themes, and no campaign's number.** Unless a campaign or the
   single voices are selected, they change no count in the switch or in the other charts.
 - **Putting back every moved letter, in any order,** gives the same campaigns, quotations and
   figures that the file opened with, and so the same download. That opening a file ends the moves,
   and that the filters stay, are only tested.
 
-Finding sentences and counting their submissions, the number of tagged sentences that aren't in the
-file, and when leaving asks first, are only tested.
+### The page, and the tests
 
-Several of the proved rules rest on three judgments that are only tested: who a sender is, where a
-sentence ends, and when two sentences or texts are the same. A mistake in the last could hide an
-addition, so tests check on generated text that no word is lost, in several scripts, and that any
-visible character that's put into a sentence gets it quoted.
+Two things are proved of the page itself. A theme is deleted only after a yes. And a file's
+submissions are sent to be grouped either all together or not at all, and never if several files
+were handed over at once. That a drop hands over all its files, and that the grouped letters come
+back to be shown, are only tested.
 
-The proofs don't rule out a panic, or running out of memory. They rely on the claims of Stet's own
-libraries, such as its definition of CSV.
+Page tests read the figures, dots, bars and quotations back, and compare them with ten letters that
+were counted by hand. Other tests check that:
 
-On the page itself, it's proved only that a theme is deleted only after a yes, and that if a file's
-submissions are handed on to be studied, all of them are, and no other file came with it. That
-they're handed on, that a drop passes on all its files, getting the study back from its worker, and
-all that the page draws, are only tested. Page tests read the figures, dots, bars and quotations
-back, and compare them with ten letters that were counted by hand. Another test checks that the
-seven form letters planted in the example are recovered word for word. That signing a letter changes
-no campaign, count or quoted addition is tested on generated signatures, and on the whole example.
-That capitals or spacing in a name or a neighborhood, or angle brackets around an address, change no
-count is tested on generated senders. Generated moves are compared with a plain model. That a tag
-button stays beside its word is tested in Chromium alone, at widths from 390 to 1,440 pixels.
+- The seven form letters planted in the example are recovered word for word.
+- Comparing generated texts loses no word, in several scripts. Any visible character that's put
+  between a sentence's first and last characters gets it quoted.
+- Signing a letter changes no campaign, count or quoted addition, with generated signatures and in
+  the whole example.
+- Capitals or spacing in a name or a neighborhood, or angle brackets around an address, change no
+  count, with generated senders.
+- Generated themes and sentences, full of quotes, separators and formulas, are saved and loaded
+  unchanged.
+- Generated moves agree with a plain model.
+- A tag button stays beside its word, in Chromium alone, at widths from 390 to 1,440 pixels.
 
 ## Signatures
 
