@@ -118,3 +118,102 @@ I saw each one. I've left out the limits of signatures and sentences, which you'
 9. **Is half a minute acceptable for 30,000 letters that are all different?** Generated prose with
    many phrases in common took 1 second to open for 3,000 letters, 5 for 10,000 and 30 for 30,000
    (14 MB). README.md gives about ten seconds for that size.
+
+## 2027-01-09, of b6ee6fb
+
+The code hasn't changed since the review above, so I looked where that didn't, in Chromium:
+
+- **The date slider,** by pointer and keyboard: thumbs that meet, a file of one day, "No date", and
+  a browser in another time zone.
+- **Dropping:** one file, two, a folder, onto an open letter, and with the page scrolled down. Also
+  pasting, and opening a small file while a large one is being grouped.
+- **Common wording and "Compared with the form":** repeated sentences, numbered points, Japanese,
+  and five mail-merged form letters among some 650 paragraphs of real prose.
+- **The table:** searching, sorting and paging under filters. The example's download, opened again
+  shuffled, doubled and in part.
+- **At random:** 120 changes of filter or voice, with the stance, neighborhood and campaign charts
+  compared with a count of the download, and 900 presses anywhere in the dashboard.
+- **Size:** 2,000 campaigns, 10,000 neighborhoods, 50,000 tags and a letter of 3,000 sentences.
+  Nothing took more than about five seconds.
+
+I found four more bugs. No proved rule failed, but the first bug is one that a claim permits. I
+didn't try another browser or a screen reader. G and F are as above, and everyone opposes unless it
+says otherwise.
+
+### Bugs, worst first
+
+**1. A changed sentence isn't quoted if the form letter has the new sentence somewhere else.**
+
+Ann Lee, Bo Chan and Cy Diaz send the first of these, and Di Eze sends the second:
+
+    Do you want more parking? Yes. Do you want a bike lane? No. Please think about the people who work on this street every day.
+    Do you want more parking? No. Do you want a bike lane? Yes. Please think about the people who work on this street every day.
+
+- Right: Di's two answers are quoted. She reversed both, and SPEC.md says that selecting a campaign
+  shows the sentences that senders added or changed.
+- Seen: "Of 4 submissions, 0 added or changed something". Nothing is quoted, and her "Added or
+  changed" in the download is blank. Yet the switch counts 2 distinct texts, and "Compared with the
+  form" marks both changes.
+- If she changes only "No." to "Yes.", that isn't quoted either, and the page says that she left
+  "No." out. "Yes please." is quoted.
+- README.md's "No addition is hidden" still holds to the letter, since each answer is the same
+  sentence as one in the common wording.
+
+**2. The common wording can be in an order that nobody wrote.**
+
+| Name | Comment |
+|-|-|
+| Ann Lee | G F |
+| Bo Chan | G F |
+| Cy Diaz | G F I sell timber. It is heavy. |
+| Di Eze | G F Mum is 91. I drive her. |
+| Ed Fox | G F, with "scooter" for "bike", and then: My knees hurt. Winters are icy. |
+
+- Right: G F, which ends "Not everyone can ride a bike. Think again." Everyone who has both
+  sentences has them in that order, and without Ed the page does too.
+- Seen: it ends "Think again. Not everyone can ride a bike." For Ann's untouched copy, "Compared
+  with the form" then shows "Think again." as taken out in one place and added in another.
+- It's the same with 200 senders of each row. It seems to be rare, though, as none of 96 campaigns
+  that I generated at random had it.
+
+**3. A sentence that a form letter repeats is shown as each sender's own insertion.**
+
+Three people send F followed by "Save our parking on Alder Street.", so that it ends as it began.
+Open any of their letters, and choose "Compared with the form".
+
+- Right: "No changes", since all three letters are identical.
+- Seen: "1 paragraph changed", with the closing sentence marked as inserted. The common wording
+  lacks it too, although the campaign says that 0 added or changed something.
+
+**4. The table's search doesn't find the stance "Not stated".**
+
+In the example, search the table for "Not stated".
+
+- Right: the 25 submissions whose Stance column says that, as "Mixed" finds its 205.
+- Seen: "No results", even with the chart's "Not stated" bar chosen and those 25 in the table.
+  "unstated", which the table never shows, finds them. Nor does "No date" find a row whose Date
+  column says that.
+
+### For the owner to decide
+
+I saw each of these. Each follows README.md's rules or falls in a gap that it names.
+
+1. **Should a dropped file's refusal or warnings be brought into view?** Scroll down to the charts,
+   and drop a file that has the stance "maybe". The refusal is some 440 pixels above the window, and
+   nothing in view changes, so the old file's charts can pass for the new one's. The warnings of a
+   file that does open are out of view too.
+2. **Should an Email cell that's no address get a warning?** Under Name, Stance, Comment, Email, take
+   the row `Ann Lee,oppose,I like trees, but keep the parking.`, which has no quotes and leaves off
+   its email. Her letter is "I like trees", with no warning. The rest is in the download's Email
+   column, and isn't in the table or her whole letter.
+3. **Is someone who gives their email only once two people?** Ann Lee of Docks opposes with her
+   address, and four days later supports without it. By people that's one for and one against, with
+   no warning.
+4. **Should an apostrophe or a note in a name make another person?** With no email, F from "Ann
+   O'Brien", "Ann O’Brien" and "Ann OBrien" is three people and a campaign. So is F three times from
+   "Ann Lee (address withheld)". Three times from "Ann Lee", it's one person and no campaign.
+5. **Should the table's search take a campaign's name as a whole?** In the example, "Campaign 2"
+   finds 2,345 rows, which is every campaign's, and "Download these" writes them all. Campaign 2 has
+   409.
+6. **Should punctuation in a number make a distinct text?** "Score: -5" and "Score: 5" are one text,
+   and so are "Make it 1.5 m wide." and "Make it 1-5 m wide."
