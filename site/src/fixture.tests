@@ -134,6 +134,20 @@ pub const nine_letters: List<(Text, Text)> = [
   ("Ivy Jones", "Leave my stop where it is."),
 ]
 
+pub const opening = "I am writing about the plan."
+
+// Two campaigns in which no two copies are the same, and then a letter that has both forms.
+pub const pasted_letters: List<(Text, Text)> = [
+  ("Ann Lee", "{opening} {buses} I sell timber."),
+  ("Bo Chan", "{opening} {buses} My knees hurt."),
+  ("Cy Diaz", "{opening} {buses} We moved recently."),
+  ("Di Eze", "{opening} {buses} Mum is 91."),
+  ("Ed Fox", "{opening} {form} Winters are icy."),
+  ("Flo Gray", "{opening} {form} Nobody asked us."),
+  ("Gus Hall", "{opening} {form} Rents keep rising."),
+  ("Hal Ito", "{opening} {buses} {form}"),
+]
+
 // Takes names and comments. Everyone opposes, lives in Docks and wrote on one day.
 pub fn objections(sent: [(Text, Text)]) -> Text {
   var rows: List<List<Text>> = [["Name", "Neighborhood", "Date", "Stance", "Comment"]]

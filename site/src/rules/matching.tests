@@ -1,3 +1,5 @@
+import ../fixture
+
 const form = "Please keep the parking on Alder Street. Our shops depend on people who drive here. "
   + "Older residents cannot walk far with their bags. Think again before you sign this plan."
 
@@ -169,4 +171,16 @@ test "all who keep half of a form are in its one campaign, though no two copies 
   texts = edited + List.filled(copies.size + 3, run_of("form", 40))
   expect homes(List.filled_by(texts.size, at => "{texts[at]} Ref{at}"))
     == List<Int?>.filled(texts.size, 0)
+}
+
+test "a letter that pastes two form letters together joins one, wherever it is in the file" {
+  (before, after) = each(([7].list(), List<Int>()), ([], [7]))
+  rows = before + [0, 1, 2, 3, 4, 5, 6] + after
+  expect homes(rows.map(row => copy fixture.pasted_letters[row].1))
+    == rows.map(row => some(if 4 <= row <= 6 { 1 } else { 0 }))
+}
+
+test "campaigns of equal size aren't merged by a letter that pastes them together" {
+  ivy = "{fixture.opening} {fixture.form} I deliver bread."
+  expect homes(fixture.pasted_letters.map(it => copy it.1) + [ivy]) == [0, 0, 0, 0, 1, 1, 1, 0, 1]
 }

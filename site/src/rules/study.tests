@@ -1,4 +1,5 @@
 import time
+import ../fixture
 
 const form = "Keep the trees on Alder Street. They give shade to everyone who walks there."
 
@@ -25,6 +26,22 @@ test "a small consultation is grouped, placed and counted" {
   expect totals(study, :texts, :group) == [2, 1]
   expect study.letters.map(letter => letter.has_own_words()) == [false, false, true, true]
   expect study.rows(Filters { neighborhoods: [0, 2] }) == [1, 2, 3]
+}
+
+test "campaigns of 600 and 400 keep their wording when one sender pastes both" {
+  set_time_limit(120s)
+  var letters = List.filled_by(1000, at => {
+    body = if at < 600 { fixture.buses } else { fixture.form }
+    sent("{at}@x", "", "", "{fixture.opening} {body}\nSender{at} Lee, {at + 1} Elm Street")
+  })
+
+  letters.push(sent("hal@x", "", "", fixture.pasted_letters[7].1))
+  study = Study(letters)
+  expect study.sizes() == [601, 400, 0]
+  for at in 600..1000 {
+    expect study.letters[at].passages.filter(it => it.is_personal()).map(it => copy it.text)
+      == ["Sender{at} Lee, {at + 1} Elm Street"]
+  }
 }
 
 test "a far-off date still decides a person's latest letter and a text's first" {

@@ -106,3 +106,16 @@ test "a quotation keeps its sender's spaces and line breaks" {
   heights = tab.bounding_boxes(css(".remark blockquote")).map(box => box.height)
   expect heights[1] > 2.5 * heights[0]
 }
+
+test "a sender who pastes two form letters together joins one campaign, and has the other quoted" {
+  tab = fixture.open_objections(fixture.pasted_letters)
+  expect tab.texts(css(".disc .count")) == ["5", "3", "0"]
+  tab.click("Campaign 1")
+  expect tab.texts(css(".wording .written")).join(" ") == "{fixture.opening} {fixture.buses}"
+  expect quoted(tab)[..4].join(" ") == fixture.form
+  expect quoted(tab)[4..]
+    == ["Mum is 91.", "We moved recently.", "My knees hurt.", "I sell timber."]
+  tab.click("Campaign 2")
+  expect tab.texts(css(".wording .written")).join(" ") == "{fixture.opening} {fixture.form}"
+  expect quoted(tab) == ["Rents keep rising.", "Nobody asked us.", "Winters are icy."]
+}
