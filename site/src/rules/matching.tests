@@ -184,3 +184,95 @@ test "campaigns of equal size aren't merged by a letter that pastes them togethe
   ivy = "{fixture.opening} {fixture.form} I deliver bread."
   expect homes(fixture.pasted_letters.map(it => copy it.1) + [ivy]) == [0, 0, 0, 0, 1, 1, 1, 0, 1]
 }
+
+// These count words. A sender may change the one at `changed`, if their form is that long.
+data Edited { changed: Int where 0 <= it <= 120, own: Int where 1 <= it <= 30 }
+data Planted { length: Int where 32 <= it <= 70, first: [Edited; 3], others: Editors }
+type Editors = List<Edited> where it.size <= 3
+type Opening = Int where 0 <= it <= 22
+
+// A sender who pastes the forms together, in any order, and may revise what they add.
+data Paster { is_reversed: Bool, own: Int where 0 <= it <= 30, drafts: Drafts, place: u8 }
+
+// Returns the letters of each campaign in turn. No two are the same.
+fn planted_letters(
+  opening: Opening,
+  forms: [Planted],
+  share_senders: Bool,
+) -> List<List<Submission>> {
+  List.filled_by(forms.size, at => {
+    edits = forms[at].first.list() + forms[at].others
+    List.filled_by(edits.size, nth => {
+      body = "{run_of("form{at}x", forms[at].length)} ".replace(
+        "form{at}x{edits[nth].changed} ",
+        "changed{at}x{nth} ",
+      )
+      own = run_of("own{at}x{nth}x", edits[nth].own)
+      from(
+        if share_senders { nth } else { at * 10 + nth },
+        "{run_of("dear", opening)} {body} {own}",
+      )
+    })
+  })
+}
+
+test "pasting form letters together never merges, splits or loses their campaigns" (
+  opening: Opening,
+  two_forms: [Planted; 2],
+  third_form: Planted?,
+  share_senders: Bool,
+  first_paster: Paster,
+  second_paster: Paster?,
+) {
+  forms = two_forms.list() + [third_form].filter_map(it => it)
+  planted = planted_letters(opening, forms, share_senders)
+  var sent = planted.flat_map(letters => copy letters)
+  var pasted = List<Submission>()
+  for nth, paster in [first_paster].list() + [second_paster].filter_map(it => it) {
+    var bodies = List.filled_by(forms.size, at => run_of("form{at}x", forms[at].length))
+    if paster.is_reversed { bodies.reverse() }
+    for draft in 0..paster.drafts {
+      own = run_of("pasted{nth}x{draft}x", paster.own)
+      pasted.push(from(100 + nth, "{run_of("dear", opening)} {bodies.join(" ")} {own}"))
+      sent.insert(Int(paster.place) % (sent.size + 1), pasted[pasted.size - 1])
+    }
+  }
+
+  grouping = group(sent)
+  found = planted.map(letters => Set.of(letters.map(letter => home_of(letter, grouping))).keys())
+  expect grouping.stances.size == forms.size
+  expect found.sorted_by(it => it[0] else -1) == List.filled_by(forms.size, at => [some(at)].list())
+
+  // A form that's longer than the others by more than any edit is the one that they share most
+  // with.
+  longest = List.filled_by(forms.size, at => at).sorted_by(at => -forms[at].length)
+  for letter in pasted {
+    expect home_of(letter, grouping) is not none
+    if forms[longest[0]].length > forms[longest[1]].length + 9 {
+      expect [home_of(letter, grouping)] == found[longest[0]]
+    }
+  }
+}
+
+fn home_of(letter: Submission, grouping: Grouping) -> Int? {
+  grouping.campaign_of[grouping.submissions.find(letter) else panic("it was sent")]
+}
+
+test "short form letters are kept apart too, whatever their lengths and sizes" {
+  (first, second) = (each(6, 7, 12, 23), each(6, 7, 12, 23))
+  (more, fewer) = each((3, 3), (4, 3), (9, 3))
+  forms = [run_of("bus", first), run_of("park", second)]
+  texts = List.filled_by(more + fewer, at => "{forms[if at < more { 0 } else { 1 }]} Ref{at}")
+  found = homes(texts + [forms.join(" ")])
+  expect Set.of(found[..more]).size == 1 and Set.of(found[more..texts.size]).size == 1
+  expect Set.of(found[..texts.size].filter_map(it => it)).size == 2
+}
+
+test "a form letter that many sent whole stays one campaign, though others kept either half" {
+  (whole, halves) = each((3, 3), (5, 4), (1, 2))
+  texts = List.filled(whole, "{run_of("first", 30)} {run_of("second", 30)}")
+    + List.filled(halves, "{run_of("first", 30)} second0 second1")
+    + List.filled(halves, "first28 first29 {run_of("second", 30)}")
+  expect homes(List.filled_by(texts.size, at => "{texts[at]} Ref{at}"))
+    == List<Int?>.filled(texts.size, 0)
+}
