@@ -144,6 +144,7 @@ Page tests read the figures, dots, bars and quotations back, and compare them wi
 were counted by hand. Other tests check that:
 
 - The seven form letters planted in the example are recovered word for word.
+- Generated campaigns stay as they were planted when one or two senders paste their forms together.
 - Comparing generated texts loses no word, in several scripts. Any visible character that's put
   between a sentence's first and last characters gets it quoted.
 - Signing a letter changes no campaign, count or quoted addition, with generated signatures and in
@@ -255,6 +256,11 @@ The rule has its limits:
   letter's three-word phrases, and those are either 20 or more, or half of its own. Where no two
   copies are the same, the form letter is the phrases that most of its senders used. "Mixed" and
   "Not stated" are kept apart just as support and opposition are.
+- **A letter that pastes two form letters together** leaves both campaigns. It joins the one that it
+  shares most phrases with, and the rest of it is quoted. It has to match that one as any letter
+  does, so it can stand alone if both forms have fewer than 20 phrases. The two can still be taken
+  for one form letter if three people sent them together in the same words, or if as many sent them
+  together as sent either alone.
 - **The common wording** is the sentences that more than half of the campaign's senders used.
 - **No sentence ends** at "St.", "Rd.", "Ave.", "…", "।" or "؟", or after a line of 50 bytes or more
   with no stop, so that "St. Mary's" and wrapped lines stay whole. An addition there is quoted

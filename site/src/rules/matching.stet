@@ -234,25 +234,108 @@ fn choose_patterns(variants: [Variant]) -> Patterns {
     (-variant.senders.size, -variant.phrases.map(phrase => uses[phrase]).sum())
   })
 
+  var letters = Index {}
+  for variant in variants { letters.add(variant.phrases) }
+
   var patterns = Patterns {}
   for variant in ranked {
     if patterns.best_match(variant.phrases) is not none { continue }
-    shared = variant.phrases.filter(phrase => uses[phrase] >= fewest_senders)
-    if is_match(shared.size, shared.size, variant.phrases.size) { patterns.add(shared) }
+    var shared = variant.phrases.filter(phrase => uses[phrase] >= fewest_senders)
+    if not is_match(shared.size, shared.size, variant.phrases.size) { continue }
+
+    // As a pattern, two form letters that were pasted together would take the senders of both.
+    var senders = variant.senders
+    while copy_of_one_part(shared, senders, variants, letters) is some(at) {
+      shared.retain_all(variants[at].phrases)
+      senders = variants[at].senders
+    }
+
+    patterns.add(shared)
   }
 
   patterns
 }
 
-type Patterns {
-  phrases: List<Set<Text>> = [],
+// If a guess is two form letters that its senders pasted together, returns the fullest copy of just
+// one of them. That always lacks some of the guess.
+fn copy_of_one_part(
+  guess: Set<Text>,
+  senders: Set<Person>,
+  variants: [Variant],
+  letters: Index,
+) -> Int? {
+  if senders.size >= fewest_senders { return none }
+  kept = letters.overlaps(guess, (at, count) => is_match(count, count, variants[at].phrases.size))
+  kin = kept.keys()
+  followers =
+    kin.filter(at => kept[at] * 2 >= guess.size and not senders.has_all(variants[at].senders))
 
-  // For each phrase, these are the patterns that have it.
-  index: Map<Text, List<Int>> = Map(),
+  // One form would be what a typical follower has of the guess. The other would be what a letter
+  // that's unlike that has of it.
+  typical = try middle_letter(variants, followers.sorted_by(at => kept[at]))
+  first = guess.intersection(variants[typical].phrases)
+  missing = guess.difference(first)
+  if missing.is_empty() { return none }
+  unlike = kin.filter(at => not variants[at].has_half_of(first))
+  rival = try unlike.max_by(at => variants[at].count_of(missing))
+  only_second = missing.intersection(variants[rival].phrases)
+  only_first = first.difference(variants[rival].phrases)
+
+  with_first = kin.filter(at => variants[at].has_half_of(only_first))
+  with_second = kin.filter(at => variants[at].has_half_of(only_second))
+  firsts = with_first.filter(at => not variants[at].has_half_of(only_second))
+  seconds = with_second.filter(at => not variants[at].has_half_of(only_first))
+  both = with_first.filter(at => variants[at].has_half_of(only_second))
+
+  // They're two if more people sent each alone than sent them together. That matters if both are
+  // campaigns, or if one is and the guess would bring the other's senders into it.
+  (one, other) = (senders_of(variants, firsts).size, senders_of(variants, seconds).size)
+  if min(one, other) <= senders_of(variants, both).size { return none }
+  if other < fewest_senders and (one < fewest_senders or not followers.has(rival)) { return none }
+  firsts.max_by(at => kept[at])
 }
 
+// Returns the variant that's halfway along a list, counting only each person's first.
+fn middle_letter(variants: [Variant], ordered: [Int]) -> Int? {
+  var by_sender = Map<Person, Int>()
+  for at in ordered {
+    for sender in variants[at].senders { _ = by_sender.get_or_insert(sender, at) }
+  }
+
+  try by_sender.values().get((by_sender.size - 1) / 2)
+}
+
+fn Variant.count_of(self, phrases: Set<Text>) -> Int { phrases.count(it => @phrases.has(it)) }
+
+fn Variant.has_half_of(self, phrases: Set<Text>) -> Bool { @count_of(phrases) * 2 >= phrases.size }
+
+// For each phrase, this has the patterns or variants that have it, numbered as they were added.
+type Index { holders: Map<Text, List<Int>> = Map(), size: Size = 0 }
+
+fn Index.add(edit self, phrases: Set<Text>) {
+  for phrase in phrases { @holders.get_or_insert(phrase, []).push(@size) }
+  @size += 1
+}
+
+// Returns how many of these phrases each holder has, if it has any and that's enough for it.
+fn Index.overlaps(self, phrases: Set<Text>, is_enough: fn(Int, Int) -> Bool) -> Map<Int, Int> {
+  // Most letters have some phrase in common with most others, so a Map would be slow to count in.
+  var shared = List.filled(@size, u32(0)), met = List<Int>()
+  for phrase in phrases {
+    holders = @holders.get(phrase) else continue
+    for holder in holders {
+      if shared[holder] == 0 { met.push(holder) }
+      shared[holder] += 1
+    }
+  }
+
+  Map.of(met.filter(at => is_enough(at, shared[at])), at => (at, Int(shared[at])))
+}
+
+type Patterns { phrases: List<Set<Text>> = [], index: Index = Index {} }
+
 fn Patterns.add(edit self, phrases: Set<Text>) {
-  for phrase in phrases { @index.get_or_insert(phrase, []).push(@phrases.size) }
+  @index.add(phrases)
   @phrases.push(phrases)
 }
 
@@ -264,14 +347,8 @@ fn is_match(shared: Int, in_pattern: Int, in_letter: Int) -> Bool {
 
 // Returns the matching pattern that a letter shares most phrases with, or the earliest of those.
 fn Patterns.best_match(self, letter: Set<Text>) -> Int? {
-  var shared = Map<Int, Int>()
-  for phrase in letter {
-    holders = @index.get(phrase) else continue
-    for pattern in holders { shared.get_or_insert(pattern, 0) += 1 }
-  }
-
-  matches = shared.keys().filter(at => is_match(shared[at], @phrases[at].size, letter.size))
-  matches.min_by(at => (-shared[at], at))
+  shared = @index.overlaps(letter, (at, count) => is_match(count, @phrases[at].size, letter.size))
+  shared.keys().min_by(at => (-shared[at], at))
 }
 
 // Returns, for each pattern, the variants that match it best.

@@ -185,6 +185,11 @@ test "campaigns of equal size aren't merged by a letter that pastes them togethe
   expect homes(fixture.pasted_letters.map(it => copy it.1) + [ivy]) == [0, 0, 0, 0, 1, 1, 1, 0, 1]
 }
 
+test "a pasted letter doesn't bring in two people who sent only its other half" {
+  rows = [0, 1, 2, 3, 4, 5, 7]
+  expect homes(rows.map(row => copy fixture.pasted_letters[row].1)) == [0, 0, 0, 0, none, none, 0]
+}
+
 // These count words. A sender may change the one at `changed`, if their form is that long.
 data Edited { changed: Int where 0 <= it <= 120, own: Int where 1 <= it <= 30 }
 data Planted { length: Int where 32 <= it <= 70, first: [Edited; 3], others: Editors }
