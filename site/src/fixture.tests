@@ -148,6 +148,14 @@ pub const pasted_letters: List<(Text, Text)> = [
   ("Hal Ito", "{opening} {buses} {form}"),
 ]
 
+pub const plea = "Please think about the people who work on this street every day."
+
+// Returns a form letter that asks the first few of three questions, with these answers.
+pub fn answered(answers: [Text]) -> Text {
+  wishes = ["more parking", "a bike lane", "more trees"]
+  List.filled_by(answers.size, at => "Do you want {wishes[at]}? {answers[at]} ").join("") + plea
+}
+
 // Takes names and comments. Everyone opposes, lives in Docks and wrote on one day.
 pub fn objections(sent: [(Text, Text)]) -> Text {
   var rows: List<List<Text>> = [["Name", "Neighborhood", "Date", "Stance", "Comment"]]

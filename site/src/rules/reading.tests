@@ -1,4 +1,5 @@
 import time
+import ../fixture { answered, plea }
 import ./submission { Submission }
 import ./tally { Filters }
 
@@ -29,6 +30,24 @@ test "a letter that was sent again with another signature is still quoted once" 
   study = Study(endings.map(it => Submission { name: "Ann Lee", stance: :oppose, text: "No.{it}" }))
   expect remarks(study, [0, 1, 2, 3], :everything)
     == [Remark { row: 3, times_sent: 1 }, Remark { row: 2, times_sent: 3 }]
+}
+
+test "only the answer that was changed is quoted, though the form has it elsewhere too" {
+  usual = answered(["Yes.", "No.", "Yes."])
+  study = study_of(
+    List.filled(4, usual)
+      + [answered(["Yes.", "No.", "No. They block my sign."]), "{plea} {usual.trim_suffix(plea)}"]
+  )
+  expect quotes(study.letters[4], :everything) == [
+    Passage { text: "No.", role: :changed(1) },
+    Passage { text: "They block my sign.", role: :added },
+  ]
+  expect study.letters[4].passages.filter(it => it.text == "No.").map(it => it.is_personal())
+    == [false, true]
+  rows = [0, 1, 2, 3, 4, 5]
+  expect study.campaigns[0].form[1].text == "Yes."
+  expect makeup(study, rows) == Makeup { plain: 5, personal: 1, single: 0 }
+  expect fate(study, rows, 1) == Fate { kept: 5, changed: 1, left_out: 0 }
 }
 
 type Sender = ann | bo | cy

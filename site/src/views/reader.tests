@@ -119,3 +119,36 @@ test "a sender who pastes two form letters together joins one campaign, and has 
   expect tab.texts(css(".wording .written")).join(" ") == "{fixture.opening} {fixture.form}"
   expect quoted(tab) == ["Rents keep rising.", "Nobody asked us.", "Winters are icy."]
 }
+
+fn open_with_answers(changed: [Text]) -> BrowserTab {
+  usual = fixture.answered(["Yes.", "No."])
+  tab = fixture.open_objections([
+    ("Ann Lee", usual),
+    ("Bo Chan", usual),
+    ("Cy Diaz", usual),
+    ("Di Eze", fixture.answered(changed)),
+  ])
+  tab.click("Campaign 1")
+  tab
+}
+
+test "answers that were swapped are quoted as changes, and count as changes everywhere" {
+  set_time_limit(120s)
+  tab = open_with_answers(["No.", "Yes."])
+  expect tab.texts(css(".summary")) == ["Of 4 submissions, 1 added or changed something."]
+  expect quoted(tab) == ["No.", "Yes."]
+  expect tab.texts(css(".original")) == ["In place of “Yes.”", "In place of “No.”"]
+  expect fixture.download(tab)[1..].map(row => copy row[10]) == ["", "", "", "No.\nYes."]
+  tab.click("Untagged")
+  tab.click("Changed")
+  expect quoted(tab) == ["No.", "Yes."]
+  tab.click("Added")
+  expect quoted(tab).is_empty()
+}
+
+test "an answer that's given in place of another has changed it, and hasn't left it out" {
+  tab = open_with_answers(["Yes.", "Yes."])
+  expect quoted(tab) == ["Yes."] and tab.texts(css(".original")) == ["In place of “No.”"]
+  expect tab.texts(css(".fate > *")) == ["75% kept it", "1 changed it"]
+  expect tab.texts(css(".wording li:has(.fate) .written")) == ["No."]
+}
