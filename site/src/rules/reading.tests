@@ -50,6 +50,64 @@ test "only the answer that was changed is quoted, though the form has it elsewhe
   expect fate(study, rows, 1) == Fate { kept: 5, changed: 1, left_out: 0 }
 }
 
+table Question | text: Str {
+  parking      | "Do you want more parking?"
+  again        | "Would you vote for that?"
+  statement    | "The speed limit should be lower."
+}
+
+table Reply | text: Str     | retyped: Str {
+  yes       | "Yes."        | "YES!"
+  no        | "No."         | "no!!"
+  longest   | "Not at all." | "- Not at all."
+}
+
+// `swap` picks another of the form's items, whose answer one sender gives here.
+data Item { has_heading: Bool, question: Question, reply: Reply, swap: u8 }
+type Items = List<Item> where 1 <= it.size <= 6
+
+fn section(at: Int, item: Item, reply: Str) -> Text {
+  heading = if item.has_heading { "This is part {at} of the plan. " } else { "" }
+  "{heading}{item.question.text}\n{reply} "
+}
+
+test "just the answers that a sender swapped are quoted, as written, whatever the form repeats" (
+  items: Items,
+) {
+  var usual = "", swapped = "", expected = List<(Text, Text)>()
+  for at, item in items {
+    given = items[(at + Int(item.swap)) % items.size].reply
+    usual.add(section(at, item, item.reply.text))
+    swapped.add(section(at, item, given.retyped))
+    if given != item.reply { expected.push((given.retyped, item.reply.text)) }
+  }
+
+  study = study_of(List.filled(3, "{usual}{form} {plea}") + ["{swapped}{form} {plea}"])
+  expect study.sizes() == [4, 0] and not study.letters[0].has_own_words()
+  expect quotes(study.letters[3], :everything).map(quote => {
+    :changed(at) = quote.role else panic("“{quote.text}” isn't a change")
+    (copy quote.text, copy study.campaigns[0].form[at].text)
+  }) == expected
+
+  // Each letter has one fate for each sentence, however often it has that sentence.
+  for at, sentence in study.campaigns[0].form {
+    changed = if expected.any(it => it.1 == sentence.text) { 1 } else { 0 }
+    expect fate(study, [0, 1, 2, 3], at) == Fate { kept: 4 - changed, changed, left_out: 0 }
+  }
+}
+
+test "a sender who only moves or drops a form's parts has nothing quoted" (items: Items, from: u8) {
+  parts = List.filled_by(items.size, at => {
+    section(at, Item { ..items[at], has_heading: true }, items[at].reply.text)
+  })
+
+  (first, last) =
+    (parts[..Int(from) % parts.size].join(""), parts[Int(from) % parts.size..].join(""))
+  rest = "{form} {plea} {fixture.form} {fixture.buses}"
+  study = study_of(List.filled(3, "{first}{last}{rest}") + ["{rest} {last}{first}", "{last}{rest}"])
+  expect makeup(study, [0, 1, 2, 3, 4]) == Makeup { plain: 5, personal: 0, single: 0 }
+}
+
 type Sender = ann | bo | cy
 
 // What a sender did with the form letter, and the sentence that has to be quoted for it.
