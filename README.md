@@ -75,6 +75,10 @@ stops, and they all share these limits:
   are only tested.
 - **No addition is hidden.** A passage is left unquoted only if it's blank, is the
   [signature](#signatures), or is the same sentence as one in the common wording.
+- **A [swapped answer](#swapped-answers) is quoted.** Straight after a sentence that has usual
+  answers, any other of the common wording's answers is a change to one of them. No sentence of the
+  common wording is quoted anywhere else. Which sentences are answers, which answers are usual, and
+  telling apart the times that a form asks one question, are only tested.
 - **Each letter with something to quote is listed once,** if it passes the filters, and "Untagged"
   if that's on. One sender's letters are listed together only if they have the same stance and text,
   apart from a signature and spacing at the end. "Sent N times" counts them. The list's order, and
@@ -145,6 +149,7 @@ were counted by hand. Other tests check that:
 
 - The seven form letters planted in the example are recovered word for word.
 - Generated campaigns stay as they were planted when one or two senders paste their forms together.
+- Just the swapped answers are quoted, in generated forms that repeat their questions and answers.
 - Comparing generated texts loses no word, in several scripts. Any visible character that's put
   between a sentence's first and last characters gets it quoted.
 - Signing a letter changes no campaign, count or quoted addition, with generated signatures and in
@@ -186,6 +191,27 @@ The rule has its limits:
   "4 Elm St.", "Flat 2", "Springfield, IL 62704-1234" or an email address.
 - **A short remark under the name can pass for an address,** as "3 children were hurt" does without
   a full stop. It then isn't quoted as an addition.
+
+## Swapped answers
+
+- **An answer** is a sentence of at most three words. Words are those of a distinct text.
+- **Where more than half of a campaign's senders put the same answer straight after a sentence,**
+  another of the common wording's answers in that place is quoted, as a change to the usual one. It
+  counts as a change everywhere, including the download and "Untagged".
+- **Other sentences that were merely moved aren't quoted,** and nor is anything in an untouched
+  copy. If a form asks one question twice, the sentence before it tells which answer is usual. If a
+  sender rewrote that sentence, either answer may pass.
+- **The common wording lists a repeated answer once.** A letter that changed it anywhere is counted
+  under "changed it", and not under "kept it".
+
+The rule has its limits:
+
+- **A swap isn't quoted** if either answer has four words or more, if the sender reworded the
+  question or put a sentence between it and the answer, or if no answer there has a majority. What
+  they reworded or put in is quoted as usual.
+- **Any short sentence counts as an answer.** If a form ends "Act now. Thank you.", a sender who
+  drops "Act now." has "Thank you." quoted as a change to it. A question as short as "More trees?"
+  can be quoted in the same way, when the answer before it was swapped.
 
 ## Themes
 
@@ -265,6 +291,8 @@ The rule has its limits:
 - **No sentence ends** at "St.", "Rd.", "Ave.", "…", "।" or "؟", or after a line of 50 bytes or more
   with no stop, so that "St. Mary's" and wrapped lines stay whole. An addition there is quoted
   together with the form's sentence.
+- **An unchanged copy is quoted as own words** if its lines are wrapped shorter than 50 bytes, or
+  its stops have no space after them, since its sentences then end in other places.
 - **Two sentences are the same** if they differ only in capitals, spacing, a bullet, a ">" in the
   margin, the style of quotation marks and dashes, or stops at the end other than "?". So "No, more
   cars" is quoted as a change to "No more cars".

@@ -42,7 +42,9 @@ pub spec fn are_placed(passages: [Passage], places: [Int?], listings: [Listing])
 }
 
 spec fn is_listed_at(place: Int, text: Str, listings: [Listing]) -> Bool {
-  0 <= place < listings.size and listings[place].key == words.sentence_key(text)
+  0 <= place < listings.size
+    and words.sentence_key(text) returns _
+    and listings[place].key == words.sentence_key(text)
 }
 
 // Most sentences are copies, and a key is slow to work out, so spellings are remembered too.

@@ -1,11 +1,13 @@
 // Recovers a campaign's common wording from the letters that its senders sent.
+import ./answers { Answer, Outline }
 import ./sentences
 import ./submission { Person, Submission }
 import ./words
 
 part proofs/form_letter
 
-pub data Sentence { text: Text, key: Text }
+// `answers` are those that usually come straight after it.
+pub data Sentence { text: Text, key: Text, is_answer: Bool = false, answers: List<Answer> = [] }
 
 // What's known about one sentence, from the first time that each sender used it.
 data Sightings {
@@ -24,13 +26,14 @@ pub fn recover(sent: [Submission], rows: [Int]) -> List<Sentence> {
   claim is_common_wording(result, sent, rows)
 
   var seen = Map<Text, Sightings>(), senders = Set<Person>()
+  var letters = List<(Person, List<Text>)>()
   for at, row in rows {
     invariant are_senders(senders, sent, rows[..at]) and has_seen_all(seen, sent, rows[..at])
     invariant is_filed_by_key(seen)
 
     person = sent[row].person(row)
     _ = senders.add(person)
-    note_sentences(edit seen, sent[row], person)
+    letters.push((person, note_sentences(edit seen, sent[row], person)))
   }
 
   prove every key: Text {
@@ -45,7 +48,11 @@ pub fn recover(sent: [Submission], rows: [Int]) -> List<Sentence> {
   prove is_filed_by_key(seen)
   keys = seen.keys().sorted_by(key => seen[key].usual_position())
   prove every key, _ in seen { keys.has(key) }
-  form = keys.map(key => Sentence { text: seen[key].usual_spelling(), key })
+  form = with_answers(
+    keys.map(key => Sentence { text: seen[key].usual_spelling(), key }),
+    letters,
+    senders.size,
+  )
   prove every sentence in form { seen.has(sentence.key) }
   prove every sentence in form { words.sentence_key(sentence.text) == sentence.key }
   prove every key in keys {
@@ -53,6 +60,26 @@ pub fn recover(sent: [Submission], rows: [Int]) -> List<Sentence> {
   }
 
   form
+}
+
+// Each of `letters` is its sender and the keys of its sentences.
+fn with_answers(form: [Sentence], letters: [(Person, List<Text>)], senders: Int) -> List<Sentence> {
+  claim result.size == form.size
+  claim every at, sentence in form {
+    result[at].text == sentence.text and result[at].key == sentence.key
+  }
+
+  var places = Map<Text, Int>()
+  for at, sentence in form { places[sentence.key] = at }
+  outlines =
+    letters.map(((sender, keys)) => Outline { sender, places: keys.map(key => places.get(key)) })
+  are_answers = form.map(sentence => answers.is_answer(sentence.text))
+  usual = answers.find(outlines, are_answers, senders)
+  List.filled_by(form.size, at => Sentence {
+    ..form[at],
+    is_answer: are_answers[at],
+    answers: usual[at],
+  })
 }
 
 pub spec fn is_common_wording(form: [Sentence], sent: [Submission], rows: [Int]) -> Bool {
@@ -112,7 +139,12 @@ spec fn uses(letter: Submission, key: Str) -> Bool {
   }
 }
 
-fn note_sentences(edit seen: Map<Text, Sightings>, letter: Submission, sender: Person) {
+// Returns the keys of the letter's sentences.
+fn note_sentences(
+  edit seen: Map<Text, Sightings>,
+  letter: Submission,
+  sender: Person,
+) -> List<Text> {
   claim if is_filed_by_key(old seen) { is_filed_by_key(seen) }
   claim every key: Text {
     every person: Person {
@@ -122,6 +154,7 @@ fn note_sentences(edit seen: Map<Text, Sightings>, letter: Submission, sender: P
   }
 
   written = sentences.pieces(letter.body()).filter(piece => not sentences.is_spacing(piece))
+  keys = written.map(text => words.sentence_key(text))
   for at, text in written {
     invariant if is_filed_by_key(old seen) { is_filed_by_key(seen) }
     invariant every key: Text {
@@ -132,11 +165,13 @@ fn note_sentences(edit seen: Map<Text, Sightings>, letter: Submission, sender: P
       }
     }
 
-    edit sightings = seen.get_or_insert(words.sentence_key(text), Sightings {})
+    edit sightings = seen.get_or_insert(keys[at], Sightings {})
     if not sightings.senders.add(sender) { continue }
     sightings.spellings.get_or_insert(text, 0) += 1
     sightings.positions.push(F64(at) / F64(written.size))
   }
+
+  keys
 }
 
 fn Sightings.usual_position(self) -> F64 { @positions.sorted()[@positions.size / 2] }

@@ -31,6 +31,17 @@ test "a move can change the common wording, and so what's quoted from other lett
   expect put_back(moved, 6) == begun
 }
 
+test "a letter that's moved in has a swapped answer quoted too" {
+  usual = fixture.answered(["Yes.", "No."])
+  begun = study_of([
+    ("Ann Lee", usual),
+    ("Bo Chan", usual),
+    ("Cy Diaz", usual),
+    ("Di Eze", "Do you want a bike lane? Yes."),
+  ])
+  expect groups(begun) == [0, 0, 0, 1] and quoted(move(begun, 3, 0), 3) == ["Yes."]
+}
+
 test "only a single voice with a comment can move, and only to a campaign of its stance" {
   var sent = spreadsheet.read(fixture.ten_letters()).submissions
   for text in ["No.", "", " \n", "\u{a0}"] { sent.push(Submission { stance: :oppose, text }) }
@@ -82,17 +93,28 @@ fn campaign_letters() -> List<Sent> {
 }
 
 // The rest is a slow model, from the ticket's words.
-fn common_lines(post: [Sent], homes: [Int], campaign: Int) -> Set<Text> {
+fn is_usual(post: [Sent], homes: [Int], campaign: Int, is_wanted: fn([Line]) -> Bool) -> Bool {
   var members = List<Sent>()
   for row, sent in post {
     if homes[row] == campaign { members.push(sent) }
   }
 
-  senders = Set.of(members.map(sent => sent.sender)).size
-  Set.of(lines.filter(line => {
-    users = members.filter(sent => sent.lines.any(at => lines[at] == line))
-    Set.of(users.map(sent => sent.sender)).size * 2 > senders
-  }))
+  users = members.filter(sent => is_wanted(sent.lines))
+  Set.of(users.map(sent => sent.sender)).size * 2 > Set.of(members.map(sent => sent.sender)).size
+}
+
+fn common_lines(post: [Sent], homes: [Int], campaign: Int) -> Set<Text> {
+  Set.of(
+    lines.filter(line => is_usual(post, homes, campaign, it => it.any(at => lines[at] == line)))
+  )
+}
+
+// Only two of the lines are short enough to be answers, and only a second line follows another.
+fn has_swapped(post: [Sent], homes: [Int], row: Int) -> Bool {
+  [question, given] = post[row].lines else return false
+  usual =
+    [Line(2), 4].filter(answer => is_usual(post, homes, homes[row], it => it == [question, answer]))
+  given is 2 | 4 and not usual.is_empty() and not usual.has(given)
 }
 
 fn figures(study: Study, themes: Themes) -> List<List<tally.Split>> {
@@ -148,8 +170,14 @@ test "any moves agree with a plain model, and putting all back in any order undo
       }
 
       expect homes[at] == study.singles() or Set.of(wording(study, homes[at])) == common
-      expect quoted(study, at)
-        == sent.lines.map(it => copy lines[it]).filter(it => not common.has(it))
+      var own = List<Text>()
+      for nth, line in sent.lines {
+        if not common.has(lines[line]) or (nth == 1 and has_swapped(post, homes, at)) {
+          own.push(lines[line])
+        }
+      }
+
+      expect quoted(study, at) == own
       expect study.letters[at].is_moved == (homes[at] != begun.entries[at].group)
     }
   }

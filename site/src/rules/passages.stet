@@ -1,4 +1,5 @@
 // Marks which parts of a letter came from its campaign, and which are the sender's own.
+import ./answers { Answer }
 import ./form_letter { Sentence }
 import ./sentences
 import ./submission { Submission }
@@ -27,8 +28,15 @@ pub fn mark(letter: Submission, form: [Sentence]) -> List<Passage> {
   // Laid end to end, the passages are the letter exactly as it was written.
   claim result.flat_map(passage => passage.text.bytes) == letter.text.bytes
 
-  // Nothing personal is passed off as the campaign's, and nothing of the campaign's as personal.
-  claim every passage in result { is_fair(passage, form) }
+  // Nothing personal is passed off as the campaign's. Nothing of the campaign's is called personal,
+  // unless it's an answer that stands in place of another, and then it always is.
+  spec texts = sentences.pieces(letter.body())
+  claim every at, passage in result {
+    if at < texts.size {
+      is_judged_fairly(passage, answers_after(texts[..at], form), form)
+    }
+  }
+
   claim every passage in result {
     if passage.role == :signature { letter.body() + passage.text == letter.text }
   }
@@ -48,8 +56,9 @@ pub fn mark(letter: Submission, form: [Sentence]) -> List<Passage> {
 
   body = letter.body()
   pieces = sentences.pieces(body)
-  missing = left_out(pieces.map(text => Passage { text, role: role_of(text, form, []) }), form)
-  var passages = pieces.map(text => Passage { text, role: role_of(text, form, missing) })
+  found = match_up(pieces, form)
+  missing = left_out(found, form)
+  var passages = found.map(passage => as_rewrite(passage, form, missing))
   proof flat_map_same(pieces, piece => piece.bytes.list(), passages, it => it.text.bytes.list())
   if body.size < letter.text.size {
     passages.push(Passage { text: letter.text[body.size..], role: :signature })
@@ -89,15 +98,83 @@ spec fn is_fair(passage: Passage, form: [Sentence]) -> Bool {
   }
 }
 
-// A sentence can only be a rewrite of one that's `missing` from its letter.
-fn role_of(text: Str, form: [Sentence], missing: [Int]) -> Role {
-  claim is_fair(Passage { text, role: result }, form) and result != :signature
-  claim (result == :spacing) == sentences.is_spacing(text)
+// `usual` are the answers that usually stand where the passage does.
+spec fn is_judged_fairly(passage: Passage, usual: [Answer], form: [Sentence]) -> Bool {
+  given = place_of(passage.text, form)
+  if passage.role == :spacing
+      or not (given is some(at) and form[at].is_answer)
+      or usual.is_empty() {
+    return is_fair(passage, form)
+  }
 
+  is_swapped = any answer in usual {
+    answer.place != given and passage.role == :changed(answer.place)
+  }
+
+  // Where a form asks a question twice, an answer that's usual at one turn may be a swap at the
+  // other.
+  is_swapped or (is_fair(passage, form) and any answer in usual { answer.place == given })
+}
+
+// Returns the usual answers to the last sentence in these pieces.
+spec fn answers_after(pieces: [Text], form: [Sentence]) -> [Answer] {
+  last = pieces.last_where(piece => not sentences.is_spacing(piece)) else return []
+  if place_of(last, form) is some(at) { form[at].answers[..] } else { [] }
+}
+
+spec fn place_of(text: Str, form: [Sentence]) -> Int? {
+  form.find_where(sentence => sentence.key == words.sentence_key(text))
+}
+
+// Marks the form's sentences, and any of its answers that stands in place of another as a change to
+// that. All the rest are taken as added.
+fn match_up(pieces: [Text], form: [Sentence]) -> List<Passage> {
+  claim result.size == pieces.size
+  claim every at, passage in result { is_matched(passage, pieces, at, form) }
+
+  var passages = List<Passage>(), before = List<Int>()
+  var usual: [Answer] = []
+  for at, text in pieces {
+    invariant passages.size == at and usual == answers_after(pieces[..at], form)
+    invariant every done, passage in passages { is_matched(passage, pieces, done, form) }
+
+    var role = role_of(text, form)
+    if role == :added { usual = [] }
+    if role is :common(given) {
+      replaced = if form[given].is_answer { answers.replaced(given, usual, before) } else { none }
+      if replaced is some(place) { role = :changed(place) }
+      before.push(replaced else given)
+      usual = form[given].answers
+    }
+
+    passages.push(Passage { text, role })
+  }
+
+  passages
+}
+
+spec fn is_matched(passage: Passage, pieces: [Text], at: Int, form: [Sentence]) -> Bool {
+  0 <= at < pieces.size
+    and passage.text == pieces[at]
+    and passage.role != :signature
+    and (passage.role == :spacing) == sentences.is_spacing(pieces[at])
+    and is_judged_fairly(passage, answers_after(pieces[..at], form), form)
+}
+
+fn role_of(text: Str, form: [Sentence]) -> Role {
   if sentences.is_spacing(text) { return :spacing }
   key = words.sentence_key(text)
-  if form.find_where(sentence => sentence.key == key) is some(at) { return :common(at) }
-  if closest(text, form, missing) is some(at) { :changed(at) } else { :added }
+  if form.find_where(sentence => sentence.key == key) is some(at) { :common(at) } else { :added }
+}
+
+// A sentence can only be a rewrite of one that's `missing` from its letter.
+fn as_rewrite(passage: Passage, form: [Sentence], missing: [Int]) -> Passage {
+  claim result.text == passage.text
+  claim result.role == passage.role or (passage.role == :added and result.role is :changed(_))
+
+  if passage.role != :added { return passage }
+  at = closest(passage.text, form, missing) else return passage
+  Passage { ..passage, role: :changed(at) }
 }
 
 // Returns the places of the common sentences that a letter neither keeps nor rewrites.

@@ -87,3 +87,41 @@ test "the way that a sentence is typed or laid out isn't a change" {
   letter = Submission { stance: :oppose, text: common.replace(from, to) }
   expect mark(letter, wording) == [Passage { text: letter.text, role: :common(0) }]
 }
+
+// Marks the last letter against the wording of them all. Each is a sender and what they wrote.
+fn own_words_of_last(sent: [(Text, Text)]) -> List<Text> {
+  letters = sent.map(((name, text)) => Submission { name, stance: :oppose, text })
+  wording = form_letter.recover(letters, List.filled_by(letters.size, row => row))
+  mark(letters[letters.size - 1], wording).filter(it => it.is_personal()).map(it => copy it.text)
+}
+
+fn quoted_after_three(usual: Str, changed: Str) -> Text {
+  own_words_of_last([("Ann", usual), ("Bo", usual), ("Cy", usual), ("Di", changed)]).join("|")
+}
+
+// These are the rule for answers, and the limits that README.md gives for it.
+test quoted_after_three {
+  "Shall we dig? Not at all. Is it safe? Yes.", "Shall we dig? Yes. Is it safe? Not at all." => "Yes.|Not at all."
+  "Shall we dig? Not now or ever. Yes.", "Shall we dig? Yes. Not now or ever."     => ""
+  "Shall we dig? Yes. Not now or ever.", "Shall we dig? Not now or ever. Yes."     => ""
+  "Shall we dig here? Yes. No.", "Shall we dig here? Hmm. No."                     => "Hmm."
+  "Shall we dig here? Yes. No.", "Shall we dig there? No."                         => "Shall we dig there?"
+  "We need more trees. Act now. Thank you.", "We need more trees. Thank you."      => "Thank you."
+  "Cars. Agreed? Yes. Bikes. Agreed? No.", "Cars. Agreed? No. Bikes. Agreed? Yes." => "No.|Yes."
+  "Cars. Agreed? Yes. Bikes. Agreed? No.", "Bikes. Agreed? No. Cars. Agreed? Yes." => ""
+  "A? Yes. B? No. C? Yes.", "A? No. B? No. C? Yes."                                => "No.|B?"
+}
+
+test "an answer is usual only if more than half of the people gave it, however often they wrote" {
+  (yes, no) = ("Shall we dig here? Yes. Is it safe enough? No.", "Shall we dig here? No. Yes.")
+  expect own_words_of_last([("Ann", yes), ("Bo", yes), ("Cy", no)]) == ["No."]
+  expect own_words_of_last([("Ann", yes), ("Ann", yes), ("Bo", yes), ("Cy", no), ("Di", no)])
+    .is_empty()
+}
+
+test "an unchanged copy is quoted if its lines are short, or its stops have no space after them" {
+  usual = "Keep the trees. They give shade to the whole street."
+  expect quoted_after_three(usual, usual.replace("to the", "to\nthe"))
+    == "They give shade to|the whole street."
+  expect quoted_after_three(usual, usual.replace(". ", ".")) == usual.replace(". ", ".")
+}

@@ -171,10 +171,12 @@ spec fn are_repeats(study: Study, row: Int, other: Int) -> Bool {
 // What became of one sentence of the common wording, in a number of letters.
 pub data Fate { kept: Int, changed: Int, left_out: Int }
 
+// A form can repeat an answer. A letter that changed it anywhere hasn't kept it.
 pub fn fate(study: Study, rows: [Int], sentence: Int) -> Fate {
-  kept = rows.count(row => study.letters[row].passages.any(it => it.role == :common(sentence)))
-  changed = rows.count(row => study.letters[row].passages.any(it => it.role == :changed(sentence)))
-  Fate { kept, changed, left_out: rows.size - kept - changed }
+  others =
+    rows.filter(row => not study.letters[row].passages.any(it => it.role == :changed(sentence)))
+  kept = others.count(row => study.letters[row].passages.any(it => it.role == :common(sentence)))
+  Fate { kept, changed: rows.size - others.size, left_out: others.size - kept }
 }
 
 // How many submissions are form letters with nothing personal, form letters with something, and
