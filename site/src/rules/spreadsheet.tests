@@ -218,3 +218,18 @@ test "an address isn't shared if it's a stand-in, or if it has only one person" 
   senders: List<Text> = ["Ann,noreply@x", "Bo,noreply@x", "Cy,", "Di,", ",a@x", "Anonymous,a@x"]
   expect warnings_about(senders).is_empty()
 }
+
+test "a column of numbers headed “Comment #” isn't read as the comments" {
+  rows = "1,Ann Lee,oppose,Keep the parking.\n2,Bo Chan,oppose,Keep the parking.\n"
+  sheet = read("Comment #,Name,Stance,{each("Comment", "Comments")}\n{rows}")
+  expect sheet.submissions.map(it => copy it.text) == ["Keep the parking.", "Keep the parking."]
+  expect sheet.warnings() == ["This column wasn't read: “Comment #”."]
+  expect read("Comment #,Name,Stance,Your views\n{rows}") fails Problem.no_column(:text)
+}
+
+test "a plain heading is read before one with punctuation, which is read if it's alone" {
+  sheet = read("Name,Email?,Email,Stance,Comment:\nAnn Lee,yes,ann@x.org,oppose,No.")
+  expect sheet.submissions
+    == [Submission { name: "Ann Lee", email: "ann@x.org", stance: :oppose, text: "No." }]
+  expect sheet.warnings() == ["This column wasn't read: “Email?”."]
+}

@@ -84,3 +84,7 @@ test "saving, and then loading on a fresh page, gives back the same themes and t
   fresh.add_all(read(write(themes)))
   expect fresh.list == themes.list and write(fresh) == write(themes)
 }
+
+test "a column of numbers headed “Theme #” isn't read as the themes" {
+  expect listed(read("Theme #,Sentence?,Theme,Sentence\n1,yes,Cars,No vans.")) == ["Cars: No vans."]
+}
