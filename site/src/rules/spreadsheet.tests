@@ -233,3 +233,46 @@ test "a plain heading is read before one with punctuation, which is read if it's
     == [Submission { name: "Ann Lee", email: "ann@x.org", stance: :oppose, text: "No." }]
   expect sheet.warnings() == ["This column wasn't read: “Email?”."]
 }
+
+table Mark | before: Str | after: Str {
+  asked    | ""          | "?"
+  starred  | "*"         | ""
+  labeled  | ""          | " :"
+  dashed   | ""          | " -"
+  wrapped  | "("         | ")"
+  numbered | ""          | " #"
+  hashed   | "#"         | ""
+}
+
+// A column that isn't to be read, whose heading is another's with a mark on it.
+data Decoy { column: Column, mark: Mark, place: u8 }
+
+test "columns with marked headings change nothing that's read, wherever they stand" (
+  decoys: List<Decoy>,
+) {
+  plain = each(
+    "Comment,Stance,Name,Email,Neighborhood,Date",
+    "Comments,Position,Full name,E-mail,Ward,Received",
+  )
+    .split_text(",")
+    .map(it => Text(it))
+  row = "No.,oppose,Ann,a@x,Hill,2026-03-09"
+  var headings = copy plain, cells = row.split_text(",").map(it => Text(it))
+  for Decoy { column, mark, place } in decoys {
+    // A number's heading is passed over even if it has the column's preferred name.
+    is_number = mark is :numbered | :hashed
+    name = if is_number { column.headings.cut(',').0 } else { plain[Int(column)][..] }
+    at = Int(place) % (headings.size + 1)
+    headings.insert(at, "{mark.before}{name}{mark.after}")
+    cells.insert(at, "1")
+  }
+
+  sheet = read("{headings.join(",")}\n{cells.join(",")}")
+  expect sheet.submissions == read("{plain.join(",")}\n{row}").submissions
+  expect sheet.unread_columns.map(it => copy it.heading) == headings.filter(it => not plain.has(it))
+}
+
+test "a marked heading by itself is read, unless it has a “#”" (mark: Mark) {
+  sheet = read("Stance,Comment,{mark.before}Name{mark.after}\nno,No.,Ann")
+  expect sheet.submissions[0].name == if mark is :numbered | :hashed { "" } else { "Ann" }
+}
