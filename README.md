@@ -324,6 +324,9 @@ The rule has its limits:
 - **A file is opened whole or refused whole,** with the row at fault. An unknown stance is refused
   and not guessed. A comma outside quotes can't be noticed if it leaves its row no longer than the
   headings, or than every other response.
+- **A heading's capitals and punctuation are ignored,** so "Comment:" and "Name*" are read. But one
+  with "#" in it never is, and of two that differ only in punctuation, the plainer is read, wherever
+  it stands. A themes file's headings go by the same rule.
 - **Other columns aren't read,** and nor is a second column of comments. The page names each one
   that has something in it.
 - **A date or a time that can't be read is left out,** with a warning, and its row is kept. A time

@@ -1,5 +1,7 @@
 // Reads and writes the rows of a CSV file, for the responses and for the themes alike.
 import csv
+import unicode
+import ./words
 
 // Rows are numbered as a spreadsheet shows them.
 pub data Row { number: Int, cells: List<Text> }
@@ -33,6 +35,23 @@ pub fn read(file: Str, separator: csv.Separator) -> List<Row> fails NotCsv {
   }
 
   rows
+}
+
+// Returns the column whose heading is one of `names`, apart from capitals and punctuation. The names
+// are in lower case, and the earlier ones are preferred.
+pub fn place_of(names: [Str], headings: [Text]) -> Int? {
+  // A column headed "Comment #" has numbers in it.
+  keys = headings.map(heading => if heading.has('#') { "" } else { words.key(heading) })
+  name = try names.first_where(name => keys.any(key => key == name))
+
+  // Of those that differ only in punctuation, such as "Email?" and "E-mail", the plainest is meant.
+  List
+    .filled_by(headings.size, place => place)
+    .filter(place => names.has(keys[place]) and keys[place].replace(" ", "") == name.replace(" ", ""))
+    .min_by(place => {
+      marks = headings[place].chars.list().count(c => not unicode.is_word_char(c) and not c.is_space())
+      (marks - headings[place].count("-"), marks, keys[place] != name)
+    })
 }
 
 // Punctuation in the cells can mislead a guess, so the headings have the last word.

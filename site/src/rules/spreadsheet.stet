@@ -175,8 +175,7 @@ fn separator_of(file: Str) -> csv.Separator {
 }
 
 fn place_of(column: Column, headings: [Text]) -> Int? {
-  keys = headings.map(heading => words.key(heading))
-  column.headings.split_text(", ").filter_map(heading => keys.find(heading)).first()
+  sheets.place_of(column.headings.split_text(", "), headings)
 }
 
 // A file that was downloaded from this page has marks against formulas, which no sender wrote.

@@ -276,3 +276,13 @@ test "a marked heading by itself is read, unless it has a “#”" (mark: Mark) 
   sheet = read("Stance,Comment,{mark.before}Name{mark.after}\nno,No.,Ann")
   expect sheet.submissions[0].name == if mark is :numbered | :hashed { "" } else { "Ann" }
 }
+
+test "punctuation decides only between headings that are otherwise the same" {
+  (read_one, other) = each(
+    ("E-mail", "Email?"),
+    ("Email", "E-mail"),
+    ("Email", "E mail"),
+    ("Email:", "Email address"),
+  )
+  expect place_of(:email, [other, read_one]) == 1 and place_of(:email, [read_one, other]) == 0
+}

@@ -133,9 +133,7 @@ fn separator_of(file: Str) -> csv.Separator {
   sheets.separator_of(file, row => headings.all(heading => place_of(heading, row) is not none))
 }
 
-fn place_of(heading: Str, cells: [Text]) -> Int? {
-  cells.find_where(cell => words.key(cell) == words.key(heading))
-}
+fn place_of(heading: Str, cells: [Text]) -> Int? { sheets.place_of([words.key(heading)], cells) }
 
 // A row may leave off its last cells.
 fn cell_at(cells: [Text], place: Int) -> Text { csv.unescape_formula(cells.get(place) else "") }
