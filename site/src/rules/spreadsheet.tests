@@ -1,3 +1,5 @@
+import ./study { Study }
+import ./themes { Themes }
 import ./voices
 
 test "columns are found by their headings, in any order" {
@@ -159,6 +161,21 @@ test "someone who changed their mind is counted by their later letter, however t
   expect voices.speakers_for_people(sheet.submissions) == [0, 0]
 }
 
+test "a stop after PM, or an offset after UTC or GMT, doesn't make a later letter the earlier" {
+  (earlier, later, downloaded) = each(
+    ("9:00 am.", "2:05 pm.", "09:00:00 14:05:00"),
+    ("14:05 UTC+02:00", "13:00 UTC+00:00", "14:05:00+02:00 13:00:00"),
+    ("2:05 PM GMT+2", "1:00 PM GMT", "14:05:00+02:00 13:00:00"),
+    ("2:05 PM EST", "14:06 Europe/London", "14:05:00 14:06:00"),
+  )
+  sheet = read(
+    "name,stance,comment,date\nAnn Lee,oppose,No,2026-03-09 {earlier}\nAnn Lee,support,Yes,2026-03-09 {later}"
+  )
+  expect voices.speakers_for_people(sheet.submissions) == [1, 1] and sheet.warnings().is_empty()
+  rows = csv.rows(report.write(Study(sheet.submissions), Themes(), [0, 1]), ',')
+  expect rows[1..].map(row => row[4].trim_prefix("2026-03-09 ")).join(" ") == downloaded
+}
+
 type Notation = iso | utc | zoned | spreadsheet | twelve_hour | dotted | named_zone
 
 test "an arrival is read as the moment that it was, in any usual notation" (
@@ -188,7 +205,18 @@ test "an arrival is read as the moment that it was, in any usual notation" (
 }
 
 test "a time of day that can't be read isn't guessed, and the date is kept" {
-  written = each(" noon", " 25:00", " 14.05", "T14:05+99:00", "T14:05+24:00", " 9:05-2400", "1")
+  written = each(
+    " noon",
+    " 25:00",
+    " 14.05",
+    "T14:05+99:00",
+    "T14:05+24:00",
+    " 9:05-2400",
+    "1",
+    " 2:05 P",
+    " 2:05 下午",
+    " 2:05 afternoon",
+  )
   sheet = read("comment,stance,date\nNo,no,2026-03-09{written}\nNo,no,2026-03-09")
   expect sheet.submissions[0] == sheet.submissions[1]
   expect sheet.warnings()
