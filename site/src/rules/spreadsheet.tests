@@ -204,6 +204,71 @@ test "an arrival is read as the moment that it was, in any usual notation" (
     == date.at(at).ms() / 1000 - if notation == :zoned { offset * 60 } else { 0 }
 }
 
+table HalfDay | am: Str | pm: Str {
+  capitals    | " AM"   | " PM"
+  joined      | "am"    | "pm"
+  stopped     | " am."  | " pm."
+  dotted      | " A.M." | " P.M."
+  half_dotted | " a.m"  | " p.m"
+}
+
+table OffsetStyle | prefix: Str {
+  bare            | " "
+  utc             | " UTC"
+  gmt             | " GMT"
+  spaced          | " UTC "
+}
+
+type Digits = with_colon | four | fewest
+data WrittenOffset { minutes: time.Offset, is_whole: Bool, style: OffsetStyle, digits: Digits }
+
+// Returns the offset's minutes, and how it's written.
+fn WrittenOffset.spelled(self) -> (Int, Text) {
+  (hours, rest) = (@minutes.abs() / 60, if @is_whole { 0 } else { @minutes.abs() % 60 })
+  digits = match @digits {
+    :four => "{hours.zero_pad(2)}{rest.zero_pad(2)}"
+    :fewest if @style != :bare => if rest == 0 { "{hours}" } else { "{hours}:{rest.zero_pad(2)}" }
+    else => "{hours.zero_pad(2)}:{rest.zero_pad(2)}"
+  }
+
+  (sign, factor) = if @minutes < 0 { ("-", -1) } else { ("+", 1) }
+  (factor * (hours * 60 + rest), "{@style.prefix}{sign}{digits}")
+}
+
+const zone_names: List<Text> = [
+  "", "ET", "UTC", "GMT", "CEST", "ACWST", "Europe/London", "America/Argentina/Buenos_Aires",
+  "America/Port-au-Prince", "US/Eastern",
+]
+
+const other_words: List<Text> = [
+  "P", "est", "Est", "ABCDEF", "(EST)", "afternoon", "下午", "AM/PM", "and/or", "Europe/", "+2",
+  "−02:00", "EST+2", "UTC+", "UTC+24", "UTC+123", "UTC+02:60", "UTC+é", "Etc/GMT+2", "+02:00 PM",
+  "EST PM", "AM PM", "PM AM", "+01:00 UTC+02:00",
+]
+
+test "a time is read as written, apart from a zone's name, or left out with a warning" (
+  drawn: TimeOfDay,
+  half_day: HalfDay?,
+  offset: WrittenOffset?,
+  has_t: Bool,
+) {
+  at = TimeOfDay { ..drawn, second: 0, ms: 0 }
+  clock = if half_day is some(half) {
+    " {(at.hour + 11) % 12 + 1}:{at.minute.zero_pad(2)}{if at.hour < 12 { half.am } else { half.pm }}"
+  } else {
+    "{if has_t { "T" } else { " " }}{at.hour.zero_pad(2)}:{at.minute.zero_pad(2)}"
+  }
+
+  (minutes, ahead) = offset.map(it => it.spelled()) else (0, "")
+  for word in zone_names + other_words {
+    sheet = read("comment,stance,date\nNo,no,2026-03-09{clock}{ahead} {word}")
+    sent = sheet.submissions[0]
+    expect sent.date == Date.parse("2026-03-09")
+    expect (word, sent.time_of_day, Int(sent.utc_offset), sheet.unread_times)
+      == if zone_names.has(word) { (word, some(at), minutes, 0) } else { (word, none, 0, 1) }
+  }
+}
+
 test "a time of day that can't be read isn't guessed, and the date is kept" {
   written = each(
     " noon",
