@@ -150,6 +150,7 @@ were counted by hand. Other tests check that:
 - The seven form letters planted in the example are recovered word for word.
 - Generated campaigns stay as they were planted when one or two senders paste their forms together.
 - Just the swapped answers are quoted, in generated forms that repeat their questions and answers.
+- A generated time is read as written or warned of, with each kind of PM, offset and last word.
 - Comparing generated texts loses no word, in several scripts. Any visible character that's put
   between a sentence's first and last characters gets it quoted.
 - Signing a letter changes no campaign, count or quoted addition, with generated signatures and in
@@ -330,8 +331,11 @@ The rule has its limits:
 - **Other columns aren't read,** and nor is a second column of comments. The page names each one
   that has something in it.
 - **A date or a time that can't be read is left out,** with a warning, and its row is kept. A time
-  can follow the date, as 14:05, 2:05 PM or 14:05+01:00. An offset decides which letter came later,
-  but a letter is charted on the day that's written. A zone's name, such as EST, is ignored.
+  can follow the date, as 14:05, 2:05 PM or 2:05 p.m., and AM and PM may have a final stop. An offset
+  can follow that, as Z or +01:00, or after UTC or GMT as +02:00, +0200 or +2. It decides which
+  letter came later, but a letter is charted on the day that's written.
+- **A zone's name after a time is ignored.** That's two to five capitals other than AM and PM, or a
+  place such as Europe/London. With any other word there, the time is left out, with the warning.
 - **In a download,** a cell that a spreadsheet would run as a formula gets a `'` before it. So does
   a sign such as `-` or `=` after a comma or a line break inside a cell, so Excel shows a `'` before
   each "-" of a bulleted list. The marks are taken out if the download is opened here again, which

@@ -32,6 +32,12 @@ const timestamp_patterns: List<Text> = [
   "%F %H:%M", "%F %H:%M:%S%.f", "%F %H:%M %p", "%F %H:%M:%S%.f %p",
 ]
 
+// A zone that's named for a place starts with one of these, as "Europe/London" does.
+const zone_areas: List<Text> = [
+  "africa", "america", "antarctica", "arctic", "asia", "atlantic", "australia", "brazil", "canada",
+  "chile", "etc", "europe", "indian", "mexico", "pacific", "us",
+]
+
 // A row whose date or time of day can't be read is kept without it, and is counted here.
 pub data Sheet {
   submissions: List<Submission> = [],
@@ -227,19 +233,42 @@ fn Sheet.add(edit self, row: Int, cells: [Text]) fails Problem {
   })
 }
 
-// Reads "2026-03-09T14:05:59+01:00" or "2026-03-09 2:05 PM". A zone's name, such as "EST", can mean
-// several offsets, so it's passed over.
+// Reads "2026-03-09T14:05:59+01:00" or "2026-03-09 2:05 PM GMT+1". A zone's name, such as "EST",
+// can mean several offsets, so it's passed over. Nothing else is.
 fn parse_timestamp(written: Str) -> zone.ParsedTime? {
   if zone.parse_iso8601(written) is some(parsed) { return parsed }
-  plain = written.upper_ascii().replace(".M.", "M").replace(".M", "M")
-  for text in [plain[..], plain.cut_last(' ').0] {
-    for pattern in timestamp_patterns {
-      if zone.parse(pattern, text) is some(parsed) { return parsed }
-      if zone.parse("{pattern} %z", text) is some(parsed) { return parsed }
-    }
+  (rest, last) = written.cut_last(' ')
+  timed = if last is some(word) and is_zone_name(word) { rest.trim() } else { written }
+  if not timed.has(':') { return none }
+  plain = with_plain_offset(timed.upper_ascii().replace(".M", "M").replace("M.", "M"))
+  for pattern in timestamp_patterns {
+    if zone.parse(pattern, plain) is some(parsed) { return parsed }
+    if zone.parse("{pattern} %z", plain) is some(parsed) { return parsed }
   }
 
-  none
+  zone.parse_iso8601(plain)
+}
+
+fn is_zone_name(word: Str) -> Bool {
+  (area, some(place)) = word.cut('/')
+    else return 2 <= word.size <= 5
+      and word.bytes.all(c => c is 'A'..='Z')
+      and word is not "AM" | "PM"
+
+  // A place has no digits, since "Etc/GMT+2" is an offset.
+  zone_areas.has(area.lower_ascii())
+    and not place.is_empty()
+    and place.lower_ascii().bytes.all(c => c is 'a'..='z' | '_' | '-' | '/')
+}
+
+// Turns "14:05 UTC+2" into "14:05 +02".
+fn with_plain_offset(timestamp: Str) -> Text {
+  named = timestamp.replace("GMT", "UTC")
+  (clock, some(after)) = named.cut_text("UTC") else return timestamp
+  offset = after.trim()
+  if not (offset.starts_with("+") or offset.starts_with("-")) { return timestamp }
+  has_one_digit = offset.cut(':').0.size == 2
+  "{clock.trim()} {if has_one_digit { offset.replace("+", "+0").replace("-", "-0") } else { offset }}"
 }
 
 // A word that isn't known here is never taken as "not stated". If it were, "pour" and "contre"

@@ -281,6 +281,10 @@ test "a time of day that can't be read isn't guessed, and the date is kept" {
     " 2:05 P",
     " 2:05 下午",
     " 2:05 afternoon",
+    " NOON",
+    " UTC+02:00",
+    " 2:05 UTC PM",
+    " 14:05 UTC 30",
   )
   sheet = read("comment,stance,date\nNo,no,2026-03-09{written}\nNo,no,2026-03-09")
   expect sheet.submissions[0] == sheet.submissions[1]
