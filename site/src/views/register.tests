@@ -132,3 +132,56 @@ test "the download ends with each submission's own themes, and its other columns
   ]
   expect after.map(row => row[..11].list()) == before.map(row => row[..11].list())
 }
+
+fn search(tab: BrowserTab, typed: Str) {
+  tab.type(css("#register input[type=search]"), typed)
+  wait(1s)
+}
+
+// Letters 1 to 3 are Campaign 1, and letter 4 is moved to it.
+fn open_labeled_letters() -> BrowserTab {
+  tab = open_ten_letters()
+  open_file(tab, "labels.csv", fixture.csv_of([
+    ["Name", "Date", "Stance", "Comment"],
+    ["Ann Lee", "2026-03-02", "oppose", form],
+    ["Bo Chan", "2026-03-02", "oppose", form],
+    ["Cy Diaz", "2026-03-02", "oppose", form],
+    ["Di Eze", "", "oppose", "My van needs a space."],
+    ["Ed Fox", "2026-03-02", "oppose", "We need handicapped parking nearby."],
+    ["Flo Gray", "2026-03-02", "", "When does it start?"],
+    ["Gus Hall", "2026-03-02", "support", "The cost is not stated, and no date is given."],
+  ]))
+  fixture.move(tab, 4, 1)
+  tab
+}
+
+test "a search for a label finds just the rows that show it, and other searches go word by word" {
+  set_time_limit(120s)
+  tab = open_labeled_letters()
+  for (typed, found) in [
+    ("by hand", "4"), ("No date", "4"), ("Not stated", "6"), ("Campaign 1", "1 2 3 4"),
+    ("Campaign 2", ""), ("handicapped", "5"), ("cost stated", "7"), ("hand by", "4 5"),
+    ("", "1 2 3 4 5 6 7"),
+  ] {
+    search(tab, typed)
+    expect (typed, numbers(tab).join(" ")) == (typed, Text(found))
+  }
+}
+
+fn numbers(tab: BrowserTab) -> List<Text> {
+  tab.texts(css("#register tbody tr:has(button.link) > :first-child"))
+}
+
+test "in the example, a label's rows can be downloaded, and the filters still apply" {
+  set_time_limit(120s)
+  tab = fixture.open_example()
+  for (typed, nth, cell, count) in [
+    ("campaign 2", 7, "2", 409), ("Mixed", 5, "Mixed", 205), ("Not stated", 5, "Not stated", 25),
+  ] {
+    search(tab, typed)
+    expect fixture.download(tab)[1..].map(row => copy row[nth]) == List.filled(count, Text(cell))
+  }
+
+  tab.click(css(".bar-row .label", text: "Support"))
+  expect numbers(tab).is_empty() and tab.is_disabled("Download these")
+}
