@@ -185,3 +185,47 @@ test "in the example, a label's rows can be downloaded, and the filters still ap
   tab.click(css(".bar-row .label", text: "Support"))
   expect numbers(tab).is_empty() and tab.is_disabled("Download these")
 }
+
+// Returns the number, date, stance and home that each row shows, on every page of the table.
+fn shown_rows(tab: BrowserTab) -> List<List<Text>> {
+  var rows = List<List<Text>>()
+  if numbers(tab).is_empty() { return rows }
+  loop {
+    columns = [1, 3, 5, 6].map(nth => column(tab, nth))
+    rows.extend(List.filled_by(columns[0].size, at => columns.map(it => copy it[at]).list()))
+    if not tab.is_visible("Next page") or tab.is_disabled("Next page") { return rows }
+    tab.click("Next page")
+  }
+}
+
+test "every label finds just the rows whose cells show it, whatever the letters say" {
+  set_time_limit(240s)
+
+  // There are eleven campaigns and four single voices, and every sender is named with all the
+  // labels.
+  var file = "name,date,stance,comment\n"
+  for row in 0..37 {
+    topic = if row < 33 { row / 3 } else { row }
+    date = if row % 4 == 1 { "" } else { "2026-03-12" }
+    stance = if topic % 3 == 0 { "" } else { "oppose" }
+    file.add("Not stated No date by hand Campaign {row},{date},{stance},Plan{topic} is bad.\n")
+  }
+
+  tab = open_ten_letters()
+  open_file(tab, "labels.csv", file)
+  for _ in 0..3 { tab.click("Next page") }
+  fixture.move(tab, 34, 1)
+  fixture.move(tab, 35, 5)
+  for _ in 0..3 { tab.click("Previous page") }
+  all = shown_rows(tab)
+  expect all.size == 37
+  campaigns = [1, 2, 5, 11, 12].map(number => "Campaign {number}")
+  for label in campaigns.list() + ["Not stated", "No date", "by hand"] {
+    expected = all.filter(cells => cells.any(cell => cell.split_text(", ").has(label)))
+    expect expected.is_empty() == (label == "Campaign 12")
+    for typed in [copy label, " {label.upper_ascii().replace(" ", " \u{a0} ")} "] {
+      search(tab, typed)
+      expect shown_rows(tab) == expected
+    }
+  }
+}
