@@ -23,7 +23,10 @@ It's a web page with no server, written in Stet. Stet's pages are experimental.
 - **Tag a sentence with [themes](#themes)** by the button after it, or find a phrase and tag all its
   sentences at once. The Themes chart counts who raised each, and "Untagged" shows what's left.
   Save the themes to a file before you leave, and load it next time.
-- **Search or download** the submissions in the table at the bottom.
+- **Search or download** the submissions in the table at the bottom. If the whole search is "Not
+  stated", "No date", "by hand" or a campaign, such as "Campaign 2", it finds just the rows that show
+  that label, whatever the capitals or extra spaces. Any other search looks for each word by itself.
+  The filters apply to both.
 - **Open or drop your own CSV.** It needs columns headed Comment and Stance (support, oppose, mixed
   or blank), and can have Name, Email, Neighborhood and Date (as 2026-03-09). It stays in the
   browser, and isn't kept after a reload. Files open one at a time, so a drop of several is refused.
@@ -269,9 +272,7 @@ The rule has its limits:
   outgrown one of those.
 - **"By hand"** follows the campaign's name in the table and the whole letter, but not in the
   download. A selected campaign says how many submissions were moved in, and how many of those the
-  filters leave out. The table's search looks for each word by itself, so "by hand" also finds a
-  letter that has both words in it. Sorting by "Belongs to" puts a campaign's moved letters
-  together.
+  filters leave out. Sorting by "Belongs to" puts a campaign's moved letters together.
 - **"Put back"** makes a moved letter a single voice again, and it can then go to another campaign.
   A letter that the page grouped can't be moved or put back.
 - **Moves aren't saved,** and leaving doesn't ask about them. They last until you open a file, go

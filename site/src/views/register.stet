@@ -5,7 +5,7 @@ import fields
 import icons { Icon }
 import time { Date }
 import unicode
-import extra/data_table { DataTable, Query }
+import extra/data_table { Column, DataTable, Query }
 import ../codebook
 import ../dashboard
 import ../rules/report
@@ -23,13 +23,19 @@ data Row {
   group: Text,
   counted: Text,
   letter: Text,
+  label: Text,  // This is the label that's being searched for, if the row shows it.
 }
 
 Row is fields.Fields
 
 pub view Register() {
+  var query = Query { page_size: 10 }
+  live label = label_in(@query)
+
+  // The table looks for each word by itself. So to find a label, it's given only `label` to look
+  // in.
   live columns = [
-    data_table.column("number", "No.", width: 72),
+    data_table.column("number", "No.", width: 72, also_shows: ["label"]),
     data_table.column("sender", "Sender", width: 170),
     data_table.column("date", "Date", width: 125),
     data_table.column("neighborhood", "Neighborhood", width: 140),
@@ -37,10 +43,13 @@ pub view Register() {
     data_table.column("group", "Belongs to", width: 175),
     data_table.column("counted", "Counted", width: 130, searchable: false),
     data_table.column("letter", "Letter", sortable: false, width: 235),
-  ]
+  ].map(it => Column {
+    ..it,
+    searchable: it.searchable and (@label is none or it.field == "number"),
+  })
+
   live rows = dashboard.study.rows(dashboard.filters)
-    .map(row => row_at(dashboard.study, dashboard.voice, row))
-  var query = Query { page_size: 10 }
+    .map(row => row_at(dashboard.study, dashboard.voice, row, @label))
   live table =
     data_table.table(@rows, row => "{row.number}", @columns, @query, on.query: @query = value)
 
@@ -83,7 +92,24 @@ pub view Register() {
   </section>
 }
 
-fn row_at(study: Study, voice: Voice, row: Int) -> Row {
+// Returns the search in lower case, if the whole of it is one of the table's own labels.
+fn label_in(query: Query) -> Text? {
+  search = unicode.words(query.search).join(" ").lower_ascii()
+  is_campaign = search.strip_prefix("campaign ")?.parse_digits(10) is not none
+  if is_campaign or search is "not stated" | "no date" | "by hand" { search } else { none }
+}
+
+fn shows(study: Study, row: Int, label: Str) -> Bool {
+  letter = study.letters[row]
+  match label {
+    "not stated" => letter.submission.stance == :unstated
+    "no date" => letter.submission.date is none
+    "by hand" => letter.is_moved
+    else => marks.group_name(study, study.entries[row].group).lower_ascii() == label
+  }
+}
+
+fn row_at(study: Study, voice: Voice, row: Int, label: Text?) -> Row {
   letter = study.letters[row]
   entry = study.entries[row]
   speaker = if voice == :people { letter.person_speaker } else { letter.text_speaker }
@@ -101,5 +127,6 @@ fn row_at(study: Study, voice: Voice, row: Int) -> Row {
     group: marks.home_name(study, row),
     counted: if entry.is_counted(voice) { "Yes" } else { "With no. {speaker + 1}" },
     letter: letter.submission.text,
+    label: if label is some(wanted) and shows(study, row, wanted) { wanted } else { "" },
   }
 }
