@@ -154,7 +154,7 @@ fn find_campaigns(variants: [Variant]) -> List<List<Int>> {
 
   // A pattern was a guess from one letter, additions and all. So each campaign now goes by what
   // most of its senders wrote, and the letters that are left over get another chance to match.
-  var patterns = Patterns {}, campaigns = List<List<Int>>()
+  var patterns = Index {}, campaigns = List<List<Int>>()
   for at, guessed in following {
     invariant are_disjoint(campaigns)
     invariant every campaign in campaigns {
@@ -162,9 +162,10 @@ fn find_campaigns(variants: [Variant]) -> List<List<Int>> {
     }
 
     if senders_of(variants, guessed).size < fewest_senders { break }
-    followers = not_taken_by(patterns, variants, guessed)
+    usual = usual_phrases(variants, guessed)
+    followers = not_taken_by(patterns, variants, guessed, usual)
     if senders_of(variants, followers).size < fewest_senders { continue }
-    patterns.add(usual_phrases(variants, followers))
+    patterns.add(if followers == guessed { usual } else { usual_phrases(variants, followers) })
     campaigns.push(followers)
   }
 
@@ -173,10 +174,15 @@ fn find_campaigns(variants: [Variant]) -> List<List<Int>> {
 }
 
 // If these followers' form letter turns out to be a larger campaign's, that takes all that it can.
-fn not_taken_by(larger: Patterns, variants: [Variant], followers: [Int]) -> List<Int> {
+fn not_taken_by(
+  larger: Index,
+  variants: [Variant],
+  followers: [Int],
+  form: Set<Text>,
+) -> List<Int> {
   claim every at in result { followers.has(at) }
 
-  if larger.best_match(usual_phrases(variants, followers)) is none { return followers }
+  if larger.best_match(form) is none { return followers }
   followers.filter(at => larger.best_match(variants[at].phrases) is none)
 }
 
@@ -195,18 +201,21 @@ fn people_using(variants: [Variant], among: [Int]) -> Map<Text, Int> {
     for sender in variants[at].senders { sent_by.get_or_insert(sender, []).push(at) }
   }
 
-  // Those who sent the same variants are counted together, since most of a campaign did.
+  // Those who sent the same variants are counted together, since most of a campaign did. Most
+  // sent only one, so the first's phrases aren't gathered into another set.
   var uses = Map<Text, Int>()
   for sent, people in sent_by.values().group_by(sent => copy sent) {
-    phrases = Set.of(sent.flat_map(at => variants[at].phrases.keys()))
-    for phrase in phrases { uses.get_or_insert(phrase, 0) += people.size }
+    first = variants[sent[0]].phrases
+    others = Set.of(sent[1..].flat_map(at => variants[at].phrases.keys())).difference(first)
+    for phrase in first { uses.get_or_insert(phrase, 0) += people.size }
+    for phrase in others { uses.get_or_insert(phrase, 0) += people.size }
   }
 
   uses
 }
 
 // Adds each variant that isn't in a campaign to the one that it matches best, if there's any.
-fn place_strays(edit campaigns: List<List<Int>>, patterns: Patterns, variants: [Variant]) {
+fn place_strays(edit campaigns: List<List<Int>>, patterns: Index, variants: [Variant]) {
   proved require are_disjoint(campaigns)
   claim are_disjoint(campaigns) and have_grown(old campaigns, campaigns, variants.size)
 
@@ -226,7 +235,7 @@ fn senders_of(variants: [Variant], followers: [Int]) -> Set<Person> {
   Set.of(followers.flat_map(follower => variants[follower].senders.keys()))
 }
 
-fn choose_patterns(variants: [Variant]) -> Patterns {
+fn choose_patterns(variants: [Variant]) -> Index {
   uses = people_using(variants, List.filled_by(variants.size, at => at))
 
   // Where nobody sent a form letter unchanged, the copy with most of its phrases stands in for it.
@@ -237,7 +246,7 @@ fn choose_patterns(variants: [Variant]) -> Patterns {
   var letters = Index {}
   for variant in variants { letters.add(variant.phrases) }
 
-  var patterns = Patterns {}
+  var patterns = Index {}
   for variant in ranked {
     if patterns.best_match(variant.phrases) is not none { continue }
     var shared = variant.phrases.filter(phrase => uses[phrase] >= fewest_senders)
@@ -265,7 +274,7 @@ fn copy_of_one_part(
   letters: Index,
 ) -> Int? {
   if senders.size >= fewest_senders { return none }
-  kept = letters.overlaps(guess, (at, count) => is_match(count, count, variants[at].phrases.size))
+  kept = letters.overlaps(guess, (count, size) => is_match(count, count, size))
   kin = kept.keys()
   followers =
     kin.filter(at => kept[at] * 2 >= guess.size and not senders.has_all(variants[at].senders))
@@ -309,18 +318,24 @@ fn Variant.count_of(self, phrases: Set<Text>) -> Int { phrases.count(it => @phra
 
 fn Variant.has_half_of(self, phrases: Set<Text>) -> Bool { @count_of(phrases) * 2 >= phrases.size }
 
-// For each phrase, this has the patterns or variants that have it, numbered as they were added.
-type Index { holders: Map<Text, List<Int>> = Map(), size: Size = 0 }
+// Index or variants, numbered as they were added.
+type Index {
+  // For each of them, this is how many phrases it has.
+  sizes: List<Int> = [],
 
-fn Index.add(edit self, phrases: Set<Text>) {
-  for phrase in phrases { @holders.get_or_insert(phrase, []).push(@size) }
-  @size += 1
+  // For each phrase, these are the ones that have it.
+  holders: Map<Text, List<Int>> = Map(),
 }
 
-// Returns how many of these phrases each holder has, if it has any and that's enough for it.
-fn Index.overlaps(self, phrases: Set<Text>, is_enough: fn(Int, Int) -> Bool) -> Map<Int, Int> {
-  // Most letters have some phrase in common with most others, so a Map would be slow to count in.
-  var shared = List.filled(@size, u32(0)), met = List<Int>()
+fn Index.add(edit self, phrases: Set<Text>) {
+  for phrase in phrases { @holders.get_or_insert(phrase, []).push(@sizes.size) }
+  @sizes.push(phrases.size)
+}
+
+// Returns how many of these phrases each holder has, if it has any and they're enough for its size.
+fn Index.overlaps(self, phrases: Set<Text>, are_enough: fn(Int, Int) -> Bool) -> Map<Int, Int> {
+  // Most letters have some phrase in common with many others, so a Map would be slow to count in.
+  var shared = List.filled(@sizes.size, u32(0)), met = List<Int>()
   for phrase in phrases {
     holders = @holders.get(phrase) else continue
     for holder in holders {
@@ -329,14 +344,7 @@ fn Index.overlaps(self, phrases: Set<Text>, is_enough: fn(Int, Int) -> Bool) -> 
     }
   }
 
-  Map.of(met.filter(at => is_enough(at, shared[at])), at => (at, Int(shared[at])))
-}
-
-type Patterns { phrases: List<Set<Text>> = [], index: Index = Index {} }
-
-fn Patterns.add(edit self, phrases: Set<Text>) {
-  @index.add(phrases)
-  @phrases.push(phrases)
+  Map.of(met.filter(at => are_enough(shared[at], @sizes[at])), at => (at, Int(shared[at])))
 }
 
 // A letter has to keep at least half of a pattern's phrases.
@@ -346,20 +354,20 @@ fn is_match(shared: Int, in_pattern: Int, in_letter: Int) -> Bool {
 }
 
 // Returns the matching pattern that a letter shares most phrases with, or the earliest of those.
-fn Patterns.best_match(self, letter: Set<Text>) -> Int? {
-  shared = @index.overlaps(letter, (at, count) => is_match(count, @phrases[at].size, letter.size))
+fn Index.best_match(self, letter: Set<Text>) -> Int? {
+  shared = @overlaps(letter, (count, size) => is_match(count, size, letter.size))
   shared.keys().min_by(at => (-shared[at], at))
 }
 
 // Returns, for each pattern, the variants that match it best.
-fn Patterns.followers(self, variants: [Variant]) -> List<List<Int>> {
+fn Index.followers(self, variants: [Variant]) -> List<List<Int>> {
   claim every followers in result {
     every at in followers { 0 <= at < variants.size }
   }
 
   claim are_disjoint(result)
 
-  var found = List.filled(@phrases.size, List<Int>())
+  var found = List.filled(@sizes.size, List<Int>())
   for at, variant in variants {
     if @best_match(variant.phrases) is some(pattern) { found[pattern].push(at) }
   }

@@ -37,8 +37,8 @@ pub fn read(file: Str, separator: csv.Separator) -> List<Row> fails NotCsv {
   rows
 }
 
-// Returns the column whose heading is one of `names`, apart from capitals and punctuation. The names
-// are in lower case, and the earlier ones are preferred.
+// Returns the column whose heading is one of `names`, apart from capitals and punctuation. The
+// names are in lower case, and the earlier ones are preferred.
 pub fn place_of(names: [Str], headings: [Text]) -> Int? {
   // A column headed "Comment #" has numbers in it.
   keys = headings.map(heading => if heading.has('#') { "" } else { words.key(heading) })
@@ -47,9 +47,12 @@ pub fn place_of(names: [Str], headings: [Text]) -> Int? {
   // Of those that differ only in punctuation, such as "Email?" and "E-mail", the plainest is meant.
   List
     .filled_by(headings.size, place => place)
-    .filter(place => names.has(keys[place]) and keys[place].replace(" ", "") == name.replace(" ", ""))
+    .filter(
+      place => names.has(keys[place]) and keys[place].replace(" ", "") == name.replace(" ", "")
+    )
     .min_by(place => {
-      marks = headings[place].chars.list().count(c => not unicode.is_word_char(c) and not c.is_space())
+      marks =
+        headings[place].chars.list().count(c => not unicode.is_word_char(c) and not c.is_space())
       (marks - headings[place].count("-"), marks, keys[place] != name)
     })
 }
