@@ -185,6 +185,19 @@ test "campaigns of equal size aren't merged by a letter that pastes them togethe
   expect homes(fixture.pasted_letters.map(it => copy it.1) + [ivy]) == [0, 0, 0, 0, 1, 1, 1, 0, 1]
 }
 
+test "several who paste don't merge two campaigns, so long as more people sent each form alone" {
+  (buses, parking, pasters) = each((4, 4, 3), (30, 20, 19), (6, 30, 5))
+  texts = List.filled(buses, "{fixture.opening} {fixture.buses}")
+    + List.filled(parking, "{fixture.opening} {fixture.form}")
+    + List.filled(pasters, "{fixture.opening} {fixture.buses} {fixture.form}")
+  found = homes(List.filled_by(texts.size, at => "{texts[at]} Ref{at}"))
+  expect found[0] != found[buses] and not found.has(none)
+  expect found
+    == List.filled(buses, found[0])
+      + List.filled(parking, found[buses])
+      + List.filled(pasters, found[0])
+}
+
 test "a pasted letter doesn't bring in two people who sent only its other half" {
   rows = [0, 1, 2, 3, 4, 5, 7]
   expect homes(rows.map(row => copy fixture.pasted_letters[row].1)) == [0, 0, 0, 0, none, none, 0]
