@@ -24,9 +24,9 @@ It's a web page with no server, written in Stet. Stet's pages are experimental.
   sentences at once. The Themes chart counts who raised each, and "Untagged" shows what's left.
   Save the themes to a file before you leave, and load it next time.
 - **Search or download** the submissions in the table at the bottom. If the whole search is "Not
-  stated", "No date", "by hand" or a campaign, such as "Campaign 2", it finds just the rows that show
-  that label, whatever the capitals or extra spaces. Any other search looks for each word by itself.
-  The filters apply to both.
+  stated", "No date", "by hand" or a campaign, such as "Campaign 2", it finds just the rows that
+  show that label, whatever the capitals or extra spaces. Any other search looks for each word by
+  itself. The filters apply to both.
 - **Open or drop your own CSV.** It needs columns headed Comment and Stance (support, oppose, mixed
   or blank), and can have Name, Email, Neighborhood and Date (as 2026-03-09). It stays in the
   browser, and isn't kept after a reload. Files open one at a time, so a drop of several is refused.
@@ -43,7 +43,8 @@ stops, and they all share these limits:
 - The proofs don't rule out a panic, or running out of memory. They rely on the claims of Stet's own
   libraries, such as its definition of CSV.
 
-[REVIEWS.md](REVIEWS.md) has the faults that have been found in the parts that are only tested.
+[REVIEWS.md](REVIEWS.md) has the faults that have been found in the parts that are only tested,
+including those that have since been fixed.
 
 ### Opening and downloading
 
@@ -288,7 +289,8 @@ The rule has its limits:
   shares most phrases with, and the rest of it is quoted. It has to match that one as any letter
   does, so it can stand alone if both forms have fewer than 20 phrases. The two can still be taken
   for one form letter if three people sent them together in the same words, or if as many sent them
-  together as sent either alone.
+  together as sent one of them alone. And a campaign of only three or four people, who all edited it
+  heavily, can be lost when any further letter has its phrases, pasted or not.
 - **The common wording** is the sentences that more than half of the campaign's senders used.
 - **No sentence ends** at "St.", "Rd.", "Ave.", "…", "।" or "؟", or after a line of 50 bytes or more
   with no stop, so that "St. Mary's" and wrapped lines stay whole. An addition there is quoted
@@ -332,9 +334,9 @@ The rule has its limits:
 - **Other columns aren't read,** and nor is a second column of comments. The page names each one
   that has something in it.
 - **A date or a time that can't be read is left out,** with a warning, and its row is kept. A time
-  can follow the date, as 14:05, 2:05 PM or 2:05 p.m., and AM and PM may have a final stop. An offset
-  can follow that, as Z or +01:00, or after UTC or GMT as +02:00, +0200 or +2. It decides which
-  letter came later, but a letter is charted on the day that's written.
+  can follow the date, as 14:05, 2:05 PM or 2:05 p.m., and AM and PM may have a final stop. An
+  offset can follow that, as Z or +01:00, or after UTC or GMT as +02:00, +0200 or +2. It decides
+  which letter came later, but a letter is charted on the day that's written.
 - **A zone's name after a time is ignored.** That's two to five capitals other than AM and PM, or a
   place such as Europe/London. With any other word there, the time is left out, with the warning.
 - **In a download,** a cell that a spreadsheet would run as a formula gets a `'` before it. So does

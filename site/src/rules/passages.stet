@@ -29,7 +29,7 @@ pub fn mark(letter: Submission, form: [Sentence]) -> List<Passage> {
   claim result.flat_map(passage => passage.text.bytes) == letter.text.bytes
 
   // Nothing personal is passed off as the campaign's. Nothing of the campaign's is called personal,
-  // unless it's an answer that stands in place of another, and then it always is.
+  // unless it's an answer that stands in place of another. One that's never usual there always is.
   spec texts = sentences.pieces(letter.body())
   claim every at, passage in result {
     if at < texts.size {

@@ -250,10 +250,9 @@ fn parse_timestamp(written: Str) -> zone.ParsedTime? {
 }
 
 fn is_zone_name(word: Str) -> Bool {
-  (area, some(place)) = word.cut('/')
-    else return 2 <= word.size <= 5
-      and word.bytes.all(c => c is 'A'..='Z')
-      and word is not "AM" | "PM"
+  if word is "AM" | "PM" { return false }
+  if 2 <= word.size <= 5 and word.bytes.all(c => c is 'A'..='Z') { return true }
+  (area, some(place)) = word.cut('/') else return false
 
   // A place has no digits, since "Etc/GMT+2" is an offset.
   zone_areas.has(area.lower_ascii())
@@ -267,8 +266,8 @@ fn with_plain_offset(timestamp: Str) -> Text {
   (clock, some(after)) = named.cut_text("UTC") else return timestamp
   offset = after.trim()
   if not (offset.starts_with("+") or offset.starts_with("-")) { return timestamp }
-  has_one_digit = offset.cut(':').0.size == 2
-  "{clock.trim()} {if has_one_digit { offset.replace("+", "+0").replace("-", "-0") } else { offset }}"
+  zero = if offset.cut(':').0.size == 2 { "0" } else { "" }
+  "{clock.trim()} {offset[..1]}{zero}{offset[1..]}"
 }
 
 // A word that isn't known here is never taken as "not stated". If it were, "pour" and "contre"
