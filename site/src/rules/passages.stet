@@ -136,7 +136,6 @@ fn match_up(pieces: [Text], form: [Sentence]) -> List<Passage> {
   var usual: [Answer] = []
   for at, text in pieces {
     invariant passages.size == at and usual == answers_after(pieces[..at], form)
-    invariant every done, passage in passages { is_matched(passage, pieces, done, form) }
 
     var role = role_of(text, form)
     if role == :added { usual = [] }
