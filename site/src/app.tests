@@ -98,6 +98,28 @@ test "the page names each column that it didn't read" {
   expect tab.screen().contains("These columns weren't read: “Message”, column 5.")
 }
 
+test "a file with every kind of warning opens, and has them in order" {
+  file = """
+    Name|Email|Date|Stance|Comment|Phone
+    Ann Lee|lees@x.org|2026-03-09 11:30 p.m. GMT-3:30|oppose|No, thanks.|555
+    Bo Lee|lees@x.org|9/3/26|support|Yes; do it.|
+    Cy Diaz||2026-03-10 noon|mixed|Maybe.|
+    """
+  tab = open_tab("/")
+  open_file(tab, "bars.csv", file)
+  expect fixture.download(tab)[1..].map(row => "{row[4]}|{row[6]}")
+    == ["2026-03-09 23:30:00-03:30|No, thanks.", "|Yes; do it.", "2026-03-10|Maybe."]
+  expect tab.attribute("Mar 9, 2026", "aria-description") == "1 submission: 1 oppose"
+  expect tab.attribute("Mar 10, 2026", "aria-description") == "1 submission: 1 mixed"
+  expect tab.is_visible("No date: 1")
+  expect tab.texts(css(".alert.warning")) == [
+    "This column wasn't read: “Phone”.",
+    "1 date isn't written like 2026-03-09. Look under “No date”.",
+    "1 time of day isn't written like 14:05 or 2:05 PM, so only the date was read.",
+    "1 email address is shared: lees@x.org, by 2 people.",
+  ]
+}
+
 test "a warning goes when its file does" {
   tab = open_tab("/")
   open_file(tab, "us.csv", "stance,comment,date\nfor,Yes,3/4/26")

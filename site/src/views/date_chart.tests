@@ -74,6 +74,16 @@ test "a file with no dates, or with dates centuries apart, still has a chart" {
   expect tab.count(css(".column")) == 70 and not tab.is_visible("No date: 0")
 }
 
+test "seventy days have a column each, and seventy-one have a column for every two" {
+  tab = open_tab("/")
+  open_file(tab, "70.csv", "stance,comment,date\nno,No,2026-01-01\nno,No,2026-03-11")
+  expect tab.count(css(".column")) == 70 and tab.is_visible("submissions a day")
+  open_file(tab, "71.csv", "stance,comment,date\nno,No,2026-01-01\nno,No,2026-03-12")
+  expect tab.count(css(".column")) == 36 and tab.is_visible("submissions every 2 days")
+  expect tab.attribute(css(".column:first-of-type"), "aria-label") == "Jan 1, 2026 to Jan 2, 2026"
+  expect tab.attribute(css(".column:last-of-type"), "aria-label") == "Mar 12, 2026"
+}
+
 // Some write on March 1, one gives no date, and Di writes on her own day.
 fn open_with_di(on_march_1: Int, day_of_di: Str) -> BrowserTab {
   rows = List.filled_by(on_march_1, at => "Sender {at},Docks,2026-03-01,oppose,No.\n").join("")

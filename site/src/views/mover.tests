@@ -76,6 +76,33 @@ test "the campaign's letters are quoted against its new common wording" {
   }
 }
 
+test "a move can leave a question with no usual answer, until the letter is put back" {
+  set_time_limit(120s)
+  (usual, own) = (fixture.answered(["Yes.", "No."]), "Keep the parking, please.")
+  tab = open_objections([
+    ("Ann Lee", usual),
+    ("Bo Chan", usual),
+    ("Cy Diaz", usual),
+    ("Di Eze", fixture.answered(["No.", "Yes."])),
+    ("Ed Fox", fixture.answered(["No.", "No."])),
+    ("Flo Gray", own),
+  ])
+  expect fixture.counts(tab, "group") == "5 1"
+  at_first = (senders(tab), quoted(tab))
+  expect at_first == (["Flo Gray", "Ed Fox", "Di Eze"], [own, "No.", "No.", "Yes."])
+  expect tab.texts(css(".original")) == ["Yes.", "Yes.", "No."].map(it => "In place of “{it}”")
+
+  move(tab, 6, 1)
+  tab.click("Campaign 1")
+  expect wording(tab) == usual and tab.count(css(".wording li")) == 5
+  expect senders(tab) == ["Flo Gray", "Di Eze"] and quoted(tab) == [own, "Yes."]
+  expect tab.texts(css(".summary")) == ["Of 6 submissions, 2 added or changed something."]
+
+  put_back(tab, 6)
+  tab.click("Clear filters")
+  expect (senders(tab), quoted(tab)) == at_first
+}
+
 test "a letter is moved by keyboard, and the filters and the way of counting stay" {
   set_time_limit(120s)
   tab = open_with_parking_tagged()

@@ -120,6 +120,26 @@ test "a sender who pastes two form letters together joins one campaign, and has 
   expect quoted(tab) == ["Rents keep rising.", "Nobody asked us.", "Winters are icy."]
 }
 
+test "a pasted letter stands alone if no campaign has its stance, and isn't offered a move" {
+  file = fixture.objections(fixture.pasted_letters)
+    .replace("Hal Ito,Docks,2026-03-02,oppose", "Hal Ito,Docks,2026-03-02,support")
+  tab = test_tabs.open_tab("/")
+  open_file(tab, "pasted.csv", file)
+  expect fixture.counts(tab, "group") == "4 3 1"
+  fixture.open_letter(tab, 8)
+  expect tab.texts(css("dialog .eyebrow")) == ["Submission 8 · Single voices"]
+  expect tab.count(css(".mover")) == 0
+}
+
+test "a pasted letter that's someone's second takes them to the campaign that it joins" {
+  set_time_limit(120s)
+  tab = fixture.open_objections(
+    fixture.pasted_letters[..7].list() + [("Ed Fox", fixture.pasted_letters[7].1)]
+  )
+  expect tab.texts(css(".voice .total")) == ["8 submissions", "7 people", "8 distinct texts"]
+  expect fixture.figures(tab, "group") == ["5/5/5", "3/2/3", "0/0/0"]
+}
+
 fn open_with_answers(changed: [Text]) -> BrowserTab {
   usual = fixture.answered(["Yes.", "No."])
   tab = fixture.open_objections([
@@ -151,4 +171,16 @@ test "an answer that's given in place of another has changed it, and hasn't left
   expect quoted(tab) == ["Yes."] and tab.texts(css(".original")) == ["In place of “No.”"]
   expect tab.texts(css(".fate > *")) == ["75% kept it", "1 changed it"]
   expect tab.texts(css(".wording li:has(.fate) .written")) == ["No."]
+}
+
+test "a tag on an answer is on all who gave it anywhere, and Untagged waits for each swapped one" {
+  set_time_limit(120s)
+  tab = open_with_answers(["No.", "Yes."])
+  tab.click("Untagged")
+  fixture.make_theme(tab, "Answers")
+  fixture.toggle_tag(tab, ".remark", "No.", "Answers")
+  expect fixture.counts(tab, "theme") == "4 0"
+  expect tab.texts(css("figcaption > :first-child")) == ["Di Eze"]
+  fixture.toggle_tag(tab, ".remark", "Yes.", "Answers")
+  expect tab.texts(css("figcaption > :first-child")).is_empty()
 }

@@ -172,6 +172,26 @@ fn numbers(tab: BrowserTab) -> List<Text> {
   tab.texts(css("#register tbody tr:has(button.link) > :first-child"))
 }
 
+test "a letter that's put back leaves the search for “by hand” at once" {
+  set_time_limit(120s)
+  tab = fixture.open_objections([
+    ("Ann Lee", form),
+    ("Bo Chan", form),
+    ("Cy Diaz", form),
+    ("Di Eze", "My van needs a space."),
+    ("Ed Fox", "We need handicapped parking nearby."),
+  ])
+  fixture.move(tab, 4, 1)
+  search(tab, "by hand")
+  expect numbers(tab) == ["4"]
+  fixture.put_back(tab, 4)
+  expect numbers(tab).is_empty() and tab.is_visible("Try other words, or fewer filters.")
+  search(tab, "Campaign 1")
+  expect numbers(tab) == ["1", "2", "3"]
+  search(tab, "Single voices")
+  expect numbers(tab) == ["4", "5"]
+}
+
 test "in the example, a label's rows can be downloaded, and the filters still apply" {
   set_time_limit(120s)
   tab = fixture.open_example()

@@ -61,6 +61,32 @@ test "saved themes come back on a fresh page, and loading them again changes not
   expect not asks_at_reload(tab) and tab.stored_keys(:local).is_empty()
 }
 
+fn as_themes(responses: Str) -> Text {
+  responses.replace("Stance,Comment", "Theme,Sentence").replace("oppose", "Cars")
+}
+
+test "a stray quotation mark is placed by its line among responses, and by its row among themes" {
+  file = "Stance,Comment\noppose,\"One.\nTwo.\"\noppose,\"Three.\n"
+  tab = fixture.open_seven_letters()
+  fixture.open_file(tab, "stray.csv", file)
+  load(tab, as_themes(file))
+  expect tab.texts(css(".alert span")) == [
+    "stray.csv wasn't opened. Line 4 isn't valid CSV. Look there for a stray quotation mark.",
+    "themes.csv wasn't loaded. Row 3 isn't valid CSV. Look there for a stray quotation mark.",
+  ]
+}
+
+test "one row with a blank cell too many is refused among responses, but not among themes" {
+  file = "Stance,Comment\noppose,One.\noppose,Two.,\n"
+  tab = fixture.open_seven_letters()
+  fixture.open_file(tab, "long.csv", file)
+  load(tab, as_themes(file))
+  expect tab.texts(css(".alert span")) == [
+    "long.csv wasn't opened. Row 3 has more cells than there are headings. Put its comment in quotes.",
+  ]
+  expect notes(tab)[0] == "themes.csv added 1 theme and 2 tags."
+}
+
 type Change = nothing | undone | made | renamed | deleted | tagged | untagged | merged
 
 test "leaving asks first just if the themes or tags differ from those that were saved" {
