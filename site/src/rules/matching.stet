@@ -4,6 +4,7 @@
 // most with. Letters are compared only with patterns and never with each other, so a chain of small
 // edits can't join two campaigns together.
 import ./grouping { Grouping, Proposal }
+import ./phrase_index { PhraseIndex }
 import ./submission { Person, Stance, Submission, Wording }
 import ./words
 
@@ -11,10 +12,6 @@ part proofs/matching
 
 // It takes this many different people to make a campaign.
 pub const fewest_senders = 3
-
-// A letter that shares this many phrases with a pattern can add any amount of its own. One that
-// shares fewer has to be half made of them, or quoting a slogan would be joining a campaign.
-const long_passage = 20
 
 // All the submissions that have one wording.
 data Variant { phrases: Set<Text>, rows: List<Int> = [], senders: Set<Person> = Set() }
@@ -149,12 +146,12 @@ fn find_campaigns(variants: [Variant]) -> List<List<Int>> {
 
   claim are_disjoint(result)
 
-  var following = choose_patterns(variants).followers(variants)
+  var following = followers_of(choose_patterns(variants), variants)
   following.sort_by(followers => -senders_of(variants, followers).size)
 
   // A pattern was a guess from one letter, additions and all. So each campaign now goes by what
   // most of its senders wrote, and the letters that are left over get another chance to match.
-  var patterns = Index {}, campaigns = List<List<Int>>()
+  var patterns = PhraseIndex(), campaigns = List<List<Int>>()
   for at, guessed in following {
     invariant are_disjoint(campaigns)
     invariant every campaign in campaigns {
@@ -175,7 +172,7 @@ fn find_campaigns(variants: [Variant]) -> List<List<Int>> {
 
 // If these followers' form letter turns out to be a larger campaign's, that takes all that it can.
 fn not_taken_by(
-  larger: Index,
+  larger: PhraseIndex,
   variants: [Variant],
   followers: [Int],
   form: Set<Text>,
@@ -215,7 +212,7 @@ fn people_using(variants: [Variant], among: [Int]) -> Map<Text, Int> {
 }
 
 // Adds each variant that isn't in a campaign to the one that it matches best, if there's any.
-fn place_strays(edit campaigns: List<List<Int>>, patterns: Index, variants: [Variant]) {
+fn place_strays(edit campaigns: List<List<Int>>, patterns: PhraseIndex, variants: [Variant]) {
   proved require are_disjoint(campaigns)
   claim are_disjoint(campaigns) and have_grown(old campaigns, campaigns, variants.size)
 
@@ -235,7 +232,7 @@ fn senders_of(variants: [Variant], followers: [Int]) -> Set<Person> {
   Set.of(followers.flat_map(follower => variants[follower].senders.keys()))
 }
 
-fn choose_patterns(variants: [Variant]) -> Index {
+fn choose_patterns(variants: [Variant]) -> PhraseIndex {
   uses = people_using(variants, List.filled_by(variants.size, at => at))
 
   // Where nobody sent a form letter unchanged, the copy with most of its phrases stands in for it.
@@ -243,14 +240,14 @@ fn choose_patterns(variants: [Variant]) -> Index {
     (-variant.senders.size, -variant.phrases.map(phrase => uses[phrase]).sum())
   })
 
-  var letters = Index {}
+  var letters = PhraseIndex()
   for variant in variants { letters.add(variant.phrases) }
 
-  var patterns = Index {}
+  var patterns = PhraseIndex()
   for variant in ranked {
     if patterns.best_match(variant.phrases) is not none { continue }
     var shared = variant.phrases.filter(phrase => uses[phrase] >= fewest_senders)
-    if not is_match(shared.size, shared.size, variant.phrases.size) { continue }
+    if not phrase_index.is_real_part(shared.size, variant.phrases.size) { continue }
 
     // As a pattern, two form letters that were pasted together would take the senders of both.
     var senders = variant.senders
@@ -271,10 +268,10 @@ fn copy_of_one_part(
   guess: Set<Text>,
   senders: Set<Person>,
   variants: [Variant],
-  letters: Index,
+  letters: PhraseIndex,
 ) -> Int? {
   if senders.size >= fewest_senders { return none }
-  kept = letters.overlaps(guess, (count, size) => is_match(count, count, size))
+  kept = letters.borrowers(guess)
   kin = kept.keys()
   followers =
     kin.filter(at => kept[at] * 2 >= guess.size and not senders.has_all(variants[at].senders))
@@ -318,58 +315,17 @@ fn Variant.count_of(self, phrases: Set<Text>) -> Int { phrases.count(it => @phra
 
 fn Variant.has_half_of(self, phrases: Set<Text>) -> Bool { @count_of(phrases) * 2 >= phrases.size }
 
-// Index or variants, numbered as they were added.
-type Index {
-  // For each of them, this is how many phrases it has.
-  sizes: List<Int> = [],
-
-  // For each phrase, these are the ones that have it.
-  holders: Map<Text, List<Int>> = Map(),
-}
-
-fn Index.add(edit self, phrases: Set<Text>) {
-  for phrase in phrases { @holders.get_or_insert(phrase, []).push(@sizes.size) }
-  @sizes.push(phrases.size)
-}
-
-// Returns how many of these phrases each holder has, if it has any and they're enough for its size.
-fn Index.overlaps(self, phrases: Set<Text>, are_enough: fn(Int, Int) -> Bool) -> Map<Int, Int> {
-  // Most letters have some phrase in common with many others, so a Map would be slow to count in.
-  var shared = List.filled(@sizes.size, u32(0)), met = List<Int>()
-  for phrase in phrases {
-    holders = @holders.get(phrase) else continue
-    for holder in holders {
-      if shared[holder] == 0 { met.push(holder) }
-      shared[holder] += 1
-    }
-  }
-
-  Map.of(met.filter(at => are_enough(shared[at], @sizes[at])), at => (at, Int(shared[at])))
-}
-
-// A letter has to keep at least half of a pattern's phrases.
-fn is_match(shared: Int, in_pattern: Int, in_letter: Int) -> Bool {
-  keeps_enough = shared > 0 and shared * 2 >= in_pattern
-  keeps_enough and (shared >= long_passage or shared * 2 >= in_letter)
-}
-
-// Returns the matching pattern that a letter shares most phrases with, or the earliest of those.
-fn Index.best_match(self, letter: Set<Text>) -> Int? {
-  shared = @overlaps(letter, (count, size) => is_match(count, size, letter.size))
-  shared.keys().min_by(at => (-shared[at], at))
-}
-
 // Returns, for each pattern, the variants that match it best.
-fn Index.followers(self, variants: [Variant]) -> List<List<Int>> {
+fn followers_of(patterns: PhraseIndex, variants: [Variant]) -> List<List<Int>> {
   claim every followers in result {
     every at in followers { 0 <= at < variants.size }
   }
 
   claim are_disjoint(result)
 
-  var found = List.filled(@sizes.size, List<Int>())
+  var found = List.filled(patterns.size(), List<Int>())
   for at, variant in variants {
-    if @best_match(variant.phrases) is some(pattern) { found[pattern].push(at) }
+    if patterns.best_match(variant.phrases) is some(pattern) { found[pattern].push(at) }
   }
 
   found
