@@ -2,6 +2,9 @@
 // rules that are claimed here.
 import ./submission { Stance, Submission }
 
+// It takes this many different people to make a campaign.
+pub const fewest_senders = 3
+
 pub type Grouping {
   pub readonly submissions: List<Submission>,
 

@@ -1,20 +1,16 @@
 // Finds the letters that began as the same form letter, by the phrases that they share.
 //
 // The most widely sent letters become patterns, and each letter joins the pattern that it shares
-// most with. Letters are compared only with patterns and never with each other, so a chain of small
-// edits can't join two campaigns together.
-import ./grouping { Grouping, Proposal }
+// most with. No letter joins by being like another member, so a chain of small edits can't link two
+// campaigns. Letters are compared with each other only to check a pattern, in pasting.stet.
+import ./grouping { Grouping, Proposal, fewest_senders }
+import ./pasting
 import ./phrase_index { PhraseIndex }
 import ./submission { Person, Stance, Submission, Wording }
+import ./variant { Variant, has_sent_one, people_using, senders_of, usual_phrases }
 import ./words
 
 part proofs/matching
-
-// It takes this many different people to make a campaign.
-pub const fewest_senders = 3
-
-// All the submissions that have one wording.
-data Variant { phrases: Set<Text>, rows: List<Int> = [], senders: Set<Person> = Set() }
 
 // Groups the submissions into campaigns, with the largest first.
 pub fn group(take submissions: List<Submission>) -> Grouping {
@@ -183,34 +179,6 @@ fn not_taken_by(
   followers.filter(at => larger.best_match(variants[at].phrases) is none)
 }
 
-// Returns the phrases that more than half of these variants' senders used.
-fn usual_phrases(variants: [Variant], followers: [Int]) -> Set<Text> {
-  senders = senders_of(variants, followers).size
-  var uses = people_using(variants, followers)
-  uses.retain((_, people) => people * 2 > senders)
-  Set.of(uses.keys())
-}
-
-// Counts the people who used each phrase in these variants, however many each of them sent.
-fn people_using(variants: [Variant], among: [Int]) -> Map<Text, Int> {
-  var sent_by = Map<Person, List<Int>>()
-  for at in among {
-    for sender in variants[at].senders { sent_by.get_or_insert(sender, []).push(at) }
-  }
-
-  // Those who sent the same variants are counted together, since most of a campaign did. Most
-  // sent only one, so the first's phrases aren't gathered into another set.
-  var uses = Map<Text, Int>()
-  for sent, people in sent_by.values().group_by(sent => copy sent) {
-    first = variants[sent[0]].phrases
-    others = Set.of(sent[1..].flat_map(at => variants[at].phrases.keys())).difference(first)
-    for phrase in first { uses.get_or_insert(phrase, 0) += people.size }
-    for phrase in others { uses.get_or_insert(phrase, 0) += people.size }
-  }
-
-  uses
-}
-
 // Adds each variant that isn't in a campaign to the one that it matches best, if there's any.
 fn place_strays(edit campaigns: List<List<Int>>, patterns: PhraseIndex, variants: [Variant]) {
   proved require are_disjoint(campaigns)
@@ -226,12 +194,7 @@ fn place_strays(edit campaigns: List<List<Int>>, patterns: PhraseIndex, variants
   }
 }
 
-fn senders_of(variants: [Variant], followers: [Int]) -> Set<Person> {
-  claim every person in result { follows(person, variants, followers) }
-
-  Set.of(followers.flat_map(follower => variants[follower].senders.keys()))
-}
-
+// Guesses at the form letters, taking each from a letter that matches none of the earlier guesses.
 fn choose_patterns(variants: [Variant]) -> PhraseIndex {
   uses = people_using(variants, List.filled_by(variants.size, at => at))
 
@@ -246,74 +209,16 @@ fn choose_patterns(variants: [Variant]) -> PhraseIndex {
   var patterns = PhraseIndex()
   for variant in ranked {
     if patterns.best_match(variant.phrases) is not none { continue }
-    var shared = variant.phrases.filter(phrase => uses[phrase] >= fewest_senders)
-    if not phrase_index.is_real_part(shared.size, variant.phrases.size) { continue }
 
-    // As a pattern, two form letters that were pasted together would take the senders of both.
-    var senders = variant.senders
-    while copy_of_one_part(shared, senders, variants, letters) is some(at) {
-      shared.retain_all(variants[at].phrases)
-      senders = variants[at].senders
-    }
-
-    patterns.add(shared)
+    // Phrases that too few people used are taken to be the sender's own.
+    var guess = variant.phrases.filter(phrase => uses[phrase] >= fewest_senders)
+    if not phrase_index.is_real_part(guess.size, variant.phrases.size) { continue }
+    pasting.keep_one_form(edit guess, variant, variants, letters)
+    patterns.add(guess)
   }
 
   patterns
 }
-
-// If a guess is two form letters that its senders pasted together, returns the fullest copy of just
-// one of them. That always lacks some of the guess.
-fn copy_of_one_part(
-  guess: Set<Text>,
-  senders: Set<Person>,
-  variants: [Variant],
-  letters: PhraseIndex,
-) -> Int? {
-  if senders.size >= fewest_senders { return none }
-  kept = letters.borrowers(guess)
-  kin = kept.keys()
-  followers =
-    kin.filter(at => kept[at] * 2 >= guess.size and not senders.has_all(variants[at].senders))
-
-  // One form would be what a typical follower has of the guess. The other would be what a letter
-  // that's unlike that has of it.
-  typical = try middle_letter(variants, followers.sorted_by(at => kept[at]))
-  first = guess.intersection(variants[typical].phrases)
-  missing = guess.difference(first)
-  if missing.is_empty() { return none }
-  unlike = kin.filter(at => not variants[at].has_half_of(first))
-  rival = try unlike.max_by(at => variants[at].count_of(missing))
-  only_second = missing.intersection(variants[rival].phrases)
-  only_first = first.difference(variants[rival].phrases)
-
-  with_first = kin.filter(at => variants[at].has_half_of(only_first))
-  with_second = kin.filter(at => variants[at].has_half_of(only_second))
-  firsts = with_first.filter(at => not variants[at].has_half_of(only_second))
-  seconds = with_second.filter(at => not variants[at].has_half_of(only_first))
-  both = with_first.filter(at => variants[at].has_half_of(only_second))
-
-  // They're two if more people sent each alone than sent them together. That matters if both are
-  // campaigns, or if one is and the guess would bring the other's senders into it.
-  (one, other) = (senders_of(variants, firsts).size, senders_of(variants, seconds).size)
-  if min(one, other) <= senders_of(variants, both).size { return none }
-  if other < fewest_senders and (one < fewest_senders or not followers.has(rival)) { return none }
-  firsts.max_by(at => kept[at])
-}
-
-// Returns the variant that's halfway along a list, counting only each person's first.
-fn middle_letter(variants: [Variant], ordered: [Int]) -> Int? {
-  var by_sender = Map<Person, Int>()
-  for at in ordered {
-    for sender in variants[at].senders { _ = by_sender.get_or_insert(sender, at) }
-  }
-
-  try by_sender.values().get((by_sender.size - 1) / 2)
-}
-
-fn Variant.count_of(self, phrases: Set<Text>) -> Int { phrases.count(it => @phrases.has(it)) }
-
-fn Variant.has_half_of(self, phrases: Set<Text>) -> Bool { @count_of(phrases) * 2 >= phrases.size }
 
 // Returns, for each pattern, the variants that match it best.
 fn followers_of(patterns: PhraseIndex, variants: [Variant]) -> List<List<Int>> {

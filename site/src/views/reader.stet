@@ -2,7 +2,7 @@
 // campaign is selected.
 import icons { Icon }
 import ../dashboard
-import ../rules/matching
+import ../rules/grouping
 import ../rules/moves
 import ../rules/reading { Focus }
 import ../rules/tally { Filters }
@@ -98,7 +98,7 @@ view Method() {
   <ol class="method">
     <li>
       "A letter joins a campaign if it keeps half of the form letter's three-word phrases. It takes "
-      "{matching.fewest_senders} different people to make a campaign."
+      "{grouping.fewest_senders} different people to make a campaign."
     </li>
     <li>"Letters that state different stances are never merged, however alike they are."</li>
     <li>

@@ -25,15 +25,9 @@ spec fn have_no_overlap(these: [Int], those: [Int]) -> Bool {
   every item in these { not those.has(item) }
 }
 
-spec fn follows(person: Person, variants: [Variant], followers: [Int]) -> Bool {
-  any at in followers {
-    variants.get(at) is some(variant) and variant.senders.has(person)
-  }
-}
-
 spec fn has_enough_senders(variants: [Variant], followers: [Int]) -> Bool {
   any senders: Set<Person> {
-    senders.size >= 3 and every person in senders { follows(person, variants, followers) }
+    senders.size >= 3 and every person in senders { has_sent_one(person, variants, followers) }
   }
 }
 
