@@ -25,13 +25,15 @@ pub fn open_letter(row: Int) { @open_row = row }
 
 pub fn close_letter() { @open_row = none }
 
-pub fn move(row: Int, campaign: Int) { @untagged = moves.move(@untagged, row, campaign) }
+pub fn move(row: Int, campaign: Size) { @untagged = moves.move(@untagged, row, campaign) }
 
 pub fn put_back(row: Int) { @untagged = moves.put_back(@untagged, row) }
 
 pub fn count_by(chosen: Voice) { @voice = chosen }
 
 pub fn choose(dimension: Dimension, bins: [Int]) { @filters = @filters.choosing(dimension, bins) }
+
+pub fn select(campaign: Size) { choose(:group, [tally.bin_of(campaign)]) }
 
 // Adds a bin to those that are chosen, or takes it out again.
 pub fn toggle(dimension: Dimension, bin: Int) {

@@ -9,7 +9,7 @@ pub type Grouping {
   pub readonly submissions: List<Submission>,
 
   // For each submission, this is its campaign's place in `stances`, or none if it stands alone.
-  pub readonly campaign_of: List<Int?>,
+  pub readonly campaign_of: List<Size?>,
   pub readonly stances: List<Stance>,
 }
   claim @campaign_of.size == @submissions.size
@@ -40,7 +40,7 @@ pub fn Grouping.new(take submissions: List<Submission>, proposals: [Proposal]) -
     }
   }
 
-  var campaign_of = List<Int?>.filled(submissions.size, none)
+  var campaign_of = List<Size?>.filled(submissions.size, none)
   for campaign, proposal in proposals {
     for row in proposal.rows {
       if submissions[row].stance == proposal.stance and campaign_of[row] is none {
@@ -53,7 +53,7 @@ pub fn Grouping.new(take submissions: List<Submission>, proposals: [Proposal]) -
 }
 
 // Returns the rows in a campaign, or for none, those that stand alone.
-pub fn Grouping.members(self, campaign: Int?) -> List<Int> {
+pub fn Grouping.members(self, campaign: Size?) -> List<Int> {
   claim every row in result {
     0 <= row < @submissions.size and @campaign_of[row] == campaign
   }
@@ -74,14 +74,14 @@ pub fn Grouping.members(self, campaign: Int?) -> List<Int> {
 }
 
 // This is `members`, for claims.
-pub spec fn Grouping.rows_in(self, campaign: Int?) -> [Int] {
+pub spec fn Grouping.rows_in(self, campaign: Size?) -> [Int] {
   range_list(0, @submissions.size).filter(row => @campaign_of[row] == campaign)
 }
 
 // Every submission belongs to exactly one campaign or stands alone.
-pub proof fn has_one_home(grouping: Grouping, row: Int, group: Int?) {
+pub proof fn has_one_home(grouping: Grouping, row: Int, campaign: Size?) {
   require 0 <= row < grouping.submissions.size
-  claim grouping.members(group).has(row) == (group == grouping.campaign_of[row])
+  claim grouping.members(campaign).has(row) == (campaign == grouping.campaign_of[row])
 }
 
 // A supporter is never counted into an objector's campaign, or the other way round.

@@ -10,7 +10,7 @@ fn letters(texts: [Text], stance: Stance = :oppose) -> List<Submission> {
   texts.map(text => Submission { stance, text })
 }
 
-fn homes(texts: [Text]) -> List<Int?> { group(letters(texts)).campaign_of }
+fn homes(texts: [Text]) -> List<Size?> { group(letters(texts)).campaign_of }
 
 expect homes([]).is_empty()
 
@@ -138,7 +138,7 @@ test "a paragraph that a few senders share doesn't split their campaign in two" 
   texts = List.filled(10, Text(form))
     + List.filled(3, "{form} {run_of("shared", 24)}")
     + List.filled(3, Text(form.first_bytes(112)))
-  expect homes(List.filled_by(16, at => "{texts[at]} Ref{at}")) == List<Int?>.filled(16, 0)
+  expect homes(List.filled_by(16, at => "{texts[at]} Ref{at}")) == List<Size?>.filled(16, 0)
 }
 
 type Drafts = Int where 1 <= it <= 4
@@ -152,7 +152,7 @@ test "three people who send one form are a campaign, whatever each adds and revi
     sent.extend(List.filled_by(drafts, draft => from(sender, "{form} {own} Ref{sender}x{draft}")))
   }
 
-  expect group(sent).campaign_of == List<Int?>.filled(sent.size, 0)
+  expect group(sent).campaign_of == List<Size?>.filled(sent.size, 0)
 }
 
 // These count words. `shared` is how many came from a paragraph that others may have added too.
@@ -170,14 +170,14 @@ test "all who keep half of a form are in its one campaign, though no two copies 
 
   texts = edited + List.filled(copies.size + 3, run_of("form", 40))
   expect homes(List.filled_by(texts.size, at => "{texts[at]} Ref{at}"))
-    == List<Int?>.filled(texts.size, 0)
+    == List<Size?>.filled(texts.size, 0)
 }
 
 test "a letter that pastes two form letters together joins one, wherever it is in the file" {
   (before, after) = each(([7].list(), List<Int>()), ([], [7]))
   rows = before + [0, 1, 2, 3, 4, 5, 6] + after
   expect homes(rows.map(row => copy fixture.pasted_letters[row].1))
-    == rows.map(row => some(if 4 <= row <= 6 { 1 } else { 0 }))
+    == rows.map(row => some(Size(if 4 <= row <= 6 { 1 } else { 0 })))
 }
 
 test "campaigns of equal size aren't merged by a letter that pastes them together" {
@@ -259,7 +259,8 @@ test "pasting form letters together never merges, splits or loses their campaign
   grouping = group(sent)
   found = planted.map(letters => Set.of(letters.map(letter => home_of(letter, grouping))).keys())
   expect grouping.stances.size == forms.size
-  expect found.sorted_by(it => it[0] else -1) == List.filled_by(forms.size, at => [some(at)].list())
+  expect found.sorted_by(it => it[0] else -1)
+    == List.filled_by(forms.size, at => [some(Size(at))].list())
 
   // A form that's longer than the others by more than any edit is the one that they share most
   // with.
@@ -272,7 +273,7 @@ test "pasting form letters together never merges, splits or loses their campaign
   }
 }
 
-fn home_of(letter: Submission, grouping: Grouping) -> Int? {
+fn home_of(letter: Submission, grouping: Grouping) -> Size? {
   grouping.campaign_of[grouping.submissions.find(letter) else panic("it was sent")]
 }
 
@@ -292,5 +293,5 @@ test "a form letter that many sent whole stays one campaign, though others kept 
     + List.filled(halves, "{run_of("first", 30)} second0 second1")
     + List.filled(halves, "first28 first29 {run_of("second", 30)}")
   expect homes(List.filled_by(texts.size, at => "{texts[at]} Ref{at}"))
-    == List<Int?>.filled(texts.size, 0)
+    == List<Size?>.filled(texts.size, 0)
 }

@@ -8,20 +8,20 @@ import ./themes { Themes }
 import ./voices { Voice }
 
 // Returns the campaigns that a letter can be moved to. Stances are never merged, even by hand.
-pub fn destinations(study: Study, row: Int) -> List<Int> {
+pub fn destinations(study: Study, row: Int) -> List<Size> {
   require 0 <= row < study.letters.size
-  claim every campaign: Int { result.has(campaign) == can_move(study, row, campaign) }
+  claim every campaign: Size { result.has(campaign) == can_move(study, row, campaign) }
 
   sent = study.letters[row].submission
-  if study.entries[row].group != study.singles() or sentences.is_spacing(sent.text) { return [] }
+  if study.entries[row].campaign is not none or sentences.is_spacing(sent.text) { return [] }
   List
-    .filled_by(study.campaigns.size, at => at)
+    .filled_by(study.campaigns.size, at => Size(at))
     .filter(at => study.campaigns[at].stance == sent.stance)
 }
 
 spec fn can_move(study: Study, row: Int, campaign: Int) -> Bool {
   study.letters.get(row) is some(letter)
-    and study.entries[row].group == study.singles()
+    and study.entries[row].campaign is none
     and not sentences.is_spacing(letter.submission.text)
     and study.campaigns.get(campaign)?.stance == letter.submission.stance
 }
@@ -36,7 +36,7 @@ pub fn count(study: Study, filters: Filters) -> Int {
   study.rows(filters).count(row => study.letters[row].is_moved)
 }
 
-pub fn move(study: Study, row: Int, campaign: Int) -> Study {
+pub fn move(study: Study, row: Int, campaign: Size) -> Study {
   require 0 <= row < study.letters.size and destinations(study, row).has(campaign)
   claim result.has_sent(study, row, campaign) and result.letters[row].is_moved
   claim result.differs_only_by_moves(study)
@@ -46,10 +46,11 @@ pub fn move(study: Study, row: Int, campaign: Int) -> Study {
 
 pub fn put_back(study: Study, row: Int) -> Study {
   require 0 <= row < study.letters.size and study.letters[row].is_moved
-  claim result.has_sent(study, row, study.singles()) and not result.letters[row].is_moved
+  claim result.has_sent(study, row, none) and not result.letters[row].is_moved
   claim result.differs_only_by_moves(study)
 
-  study.regrouped(row, study.entries[row].group, false)
+  campaign = study.entries[row].campaign else panic("a moved letter is in a campaign")
+  study.regrouped(row, campaign, false)
 }
 
 // What holds of one move holds of any number, so the rules below do too.

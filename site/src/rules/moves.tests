@@ -10,7 +10,7 @@ fn study_of(sent: [(Text, Text)]) -> Study {
   Study(spreadsheet.read(fixture.objections(sent)).submissions)
 }
 
-fn groups(study: Study) -> List<Int> { study.entries.map(entry => entry.group) }
+fn groups(study: Study) -> List<Size?> { study.entries.map(entry => entry.campaign) }
 
 fn wording(study: Study, campaign: Int) -> List<Text> {
   study.campaigns[campaign].form.map(sentence => copy sentence.text)
@@ -22,9 +22,10 @@ fn quoted(study: Study, row: Int) -> List<Text> {
 
 test "a move can change the common wording, and so what's quoted from other letters" {
   begun = study_of(nine_letters)
-  expect groups(begun) == [0, 0, 0, 1, 1, 1, 2, 2, 2] and wording(begun, 1).join(" ") == form
+  expect groups(begun) == [0, 0, 0, 1, 1, 1, none, none, none]
+    and wording(begun, 1).join(" ") == form
   moved = move(begun, 6, 1)
-  expect groups(moved) == [0, 0, 0, 1, 1, 1, 1, 2, 2]
+  expect groups(moved) == [0, 0, 0, 1, 1, 1, 1, none, none]
   expect wording(moved, 1).join(" ") == form.replace(" Think again.", "")
   expect [3, 4, 5, 6].map(row => quoted(moved, row).join("|"))
     == ["Think again.", "Think again.", "", fixture.timber]
@@ -39,7 +40,7 @@ test "a letter that's moved in has a swapped answer quoted too" {
     ("Cy Diaz", usual),
     ("Di Eze", "Do you want a bike lane? Yes."),
   ])
-  expect groups(begun) == [0, 0, 0, 1] and quoted(move(begun, 3, 0), 3) == ["Yes."]
+  expect groups(begun) == [0, 0, 0, none] and quoted(move(begun, 3, 0), 3) == ["Yes."]
 }
 
 test "only a single voice with a comment can move, and only to a campaign of its stance" {
@@ -62,7 +63,7 @@ test "the same text moves too, however it's typed or signed, but one that's only
   )
   expect [8, 9, 10, 11].map(row => companions(begun, row)) == [2, 2, 2, 0]
   moved = move(begun, 9, 0)
-  expect groups(moved)[8..] == [0, 0, 0, 2]
+  expect groups(moved)[8..] == [0, 0, 0, none]
   expect put_back(moved, 10) == begun
 }
 
@@ -93,7 +94,7 @@ fn campaign_letters() -> List<Sent> {
 }
 
 // The rest is a slow model, from the ticket's words.
-fn is_usual(post: [Sent], homes: [Int], campaign: Int, is_wanted: fn([Line]) -> Bool) -> Bool {
+fn is_usual(post: [Sent], homes: [Size?], campaign: Size?, is_wanted: fn([Line]) -> Bool) -> Bool {
   var members = List<Sent>()
   for row, sent in post {
     if homes[row] == campaign { members.push(sent) }
@@ -103,14 +104,14 @@ fn is_usual(post: [Sent], homes: [Int], campaign: Int, is_wanted: fn([Line]) -> 
   Set.of(users.map(sent => sent.sender)).size * 2 > Set.of(members.map(sent => sent.sender)).size
 }
 
-fn common_lines(post: [Sent], homes: [Int], campaign: Int) -> Set<Text> {
+fn common_lines(post: [Sent], homes: [Size?], campaign: Size?) -> Set<Text> {
   Set.of(
     lines.filter(line => is_usual(post, homes, campaign, it => it.any(at => lines[at] == line)))
   )
 }
 
 // Only two of the lines are short enough to be answers, and only a second line follows another.
-fn has_swapped(post: [Sent], homes: [Int], row: Int) -> Bool {
+fn has_swapped(post: [Sent], homes: [Size?], row: Int) -> Bool {
   [question, given] = post[row].lines else return false
   usual =
     [Line(2), 4].filter(answer => is_usual(post, homes, homes[row], it => it == [question, answer]))
@@ -142,17 +143,17 @@ test "any moves agree with a plain model, and putting all back in any order undo
   expect begun.campaigns.size >= 3
   var themes = Themes()
   themes.tag(themes.make("Doubt"), "Think again.")
-  alone = begun.rows(Filters { groups: [begun.singles()] })
+  alone = begun.rows(Filters.only(none))
   var study = begun, homes = groups(begun)
   for (letter, choice) in steps {
     row = alone.get(Int(letter) % max(alone.size, 1)) else return
-    var home = begun.singles()
-    if homes[row] == home {
+    var home: Size? = none
+    if homes[row] is none {
       choices = destinations(study, row)
       expect choices.is_empty() == post[row].lines.is_empty()
       if choices.is_empty() { continue }
-      home = choices[Int(choice) % choices.size]
-      study = move(study, row, home)
+      campaign = choices[Int(choice) % choices.size]
+      (study, home) = (move(study, row, campaign), campaign)
     } else {
       study = put_back(study, row)
     }
@@ -163,13 +164,8 @@ test "any moves agree with a plain model, and putting all back in any order undo
 
     expect groups(study) == homes and figures(study, themes) == figures(begun, themes)
     for at, sent in post {
-      common = if homes[at] == study.singles() {
-        Set()
-      } else {
-        common_lines(post, homes, homes[at])
-      }
-
-      expect homes[at] == study.singles() or Set.of(wording(study, homes[at])) == common
+      common = if homes[at] is none { Set() } else { common_lines(post, homes, homes[at]) }
+      if homes[at] is some(campaign) { expect Set.of(wording(study, campaign)) == common }
       var own = List<Text>()
       for nth, line in sent.lines {
         if not common.has(lines[line]) or (nth == 1 and has_swapped(post, homes, at)) {
@@ -178,7 +174,7 @@ test "any moves agree with a plain model, and putting all back in any order undo
       }
 
       expect quoted(study, at) == own
-      expect study.letters[at].is_moved == (homes[at] != begun.entries[at].group)
+      expect study.letters[at].is_moved == (homes[at] != begun.entries[at].campaign)
     }
   }
 

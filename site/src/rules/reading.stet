@@ -184,16 +184,16 @@ pub fn fate(study: Study, rows: [Int], sentence: Int) -> Fate {
 pub data Makeup { plain: Int, personal: Int, single: Int }
 
 pub fn makeup(study: Study, rows: [Int]) -> Makeup {
-  in_campaigns = rows.filter(row => study.entries[row].group != study.singles())
+  in_campaigns = rows.filter(row => study.entries[row].campaign is not none)
   personal = in_campaigns.count(row => study.letters[row].has_own_words())
   Makeup { plain: in_campaigns.size - personal, personal, single: rows.size - in_campaigns.size }
 }
 
 // Returns the campaigns that have much the same wording as this one, but another stance.
-pub fn twins(study: Study, group: Int) -> List<Int> {
-  campaign = study.campaigns[group]
+pub fn twins(study: Study, chosen: Int) -> List<Size> {
+  campaign = study.campaigns[chosen]
   phrases = form_letter.phrases(campaign.form)
-  var found = List<Int>()
+  var found = List<Size>()
   for at, other in study.campaigns {
     likeness = words.percent_alike(phrases, form_letter.phrases(other.form))
     if other.stance != campaign.stance and likeness >= least_likeness_of_twins { found.push(at) }

@@ -83,7 +83,7 @@ test "just the answers that a sender swapped are quoted, as written, whatever th
   }
 
   study = study_of(List.filled(3, "{usual}{form} {plea}") + ["{swapped}{form} {plea}"])
-  expect study.sizes() == [4, 0] and not study.letters[0].has_own_words()
+  expect study.sizes() == [0, 4] and not study.letters[0].has_own_words()
   expect quotes(study.letters[3], :everything).map(quote => {
     :changed(at) = quote.role else panic("“{quote.text}” isn't a change")
     (copy quote.text, copy study.campaigns[0].form[at].text)

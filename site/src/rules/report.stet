@@ -55,7 +55,6 @@ fn cells(study: Study, themes: Themes, row: Int) -> List<Text> {
   letter = study.letters[row]
   entry = study.entries[row]
   sent = letter.submission
-  is_single = entry.group == study.singles()
   own = reading.quotes(letter, :everything).map(quote => copy quote.text)
   raised =
     themes.list.filter_map(it => if entry.themes.own.has(it.id) { it.name[..] } else { none })
@@ -67,10 +66,10 @@ fn cells(study: Study, themes: Themes, row: Int) -> List<Text> {
     arrival(sent),
     sent.stance.label,
     sent.text,
-    if is_single { "" } else { "{entry.group + 1}" },
+    if entry.campaign is some(at) { "{at + 1}" } else { "" },
     if entry.speaks_for_person { "yes" } else { "no" },
     if entry.speaks_for_text { "yes" } else { "no" },
-    if is_single { "" } else { own.join("\n") },
+    if entry.campaign is none { "" } else { own.join("\n") },
     raised.join("; "),
   ]
 }

@@ -17,7 +17,7 @@ fn three_and_di(lines: [Text]) -> List<Submission> {
 fn expect_one_campaign(submissions: [Submission], texts: Int = 1, quoted: [Text] = []) {
   study = Study(submissions)
   expect study.campaigns.size == 1
-  expect study.entries.all(entry => entry.group == 0 and entry.speaks_for_person)
+  expect study.entries.all(entry => entry.campaign == 0 and entry.speaks_for_person)
   expect study.entries.count(entry => entry.speaks_for_text) == texts
   quotes = study.letters.flat_map(letter => reading.quotes(letter, :everything))
   expect quotes.map(quote => copy quote.text) == quoted

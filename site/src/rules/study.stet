@@ -24,8 +24,8 @@ pub data Letter {
 
 pub data Campaign { stance: Stance, form: List<Sentence> }
 
-// `letters` and `entries` have a row for each submission. The groups are the campaigns, and then
-// one more for the single voices. The entries have no themes until `tagging.apply` gives them some.
+// `letters` and `entries` have a row for each submission. The entries have no themes until
+// `tagging.apply` gives them some.
 pub type Study {
   pub readonly letters: List<Letter>,
   pub readonly entries: List<Entry>,
@@ -44,11 +44,9 @@ pub type Study {
 // A letter is a single voice, or is in one campaign whose stance it shares.
 spec fn are_stances_apart(letters: [Letter], entries: [Entry], campaigns: [Campaign]) -> Bool {
   entries.size == letters.size and every row, letter in letters {
-    group = entries[row].group
-    if group == campaigns.size {
-      not letter.is_moved
-    } else {
-      campaigns.get(group)?.stance == letter.submission.stance
+    match entries[row].campaign {
+      some(at) => campaigns.get(at)?.stance == letter.submission.stance
+      none => not letter.is_moved
     }
   }
 }
@@ -61,7 +59,7 @@ spec fn has_one_home_for_each_text(letters: [Letter], entries: [Entry]) -> Bool 
       is_same_text = first.text_speaker == second.text_speaker
       is_same_text == (first.submission.wording() == second.submission.wording())
         and if is_same_text {
-          entries[a].group == entries[b].group
+          entries[a].campaign == entries[b].campaign
             and first.is_moved == second.is_moved
             and first.submission.stance == second.submission.stance
         }
@@ -74,7 +72,7 @@ spec fn are_marked(letters: [Letter], entries: [Entry], campaigns: [Campaign]) -
   opaque
 
   entries.size == letters.size and every row, letter in letters {
-    form = if campaigns.get(entries[row].group) is some(campaign) { campaign.form[..] } else { [] }
+    form = if entries[row].campaign is some(at) { campaigns.get(at)?.form[..] else [] } else { [] }
     passages.mark(letter.submission, form) returns _
       and letter.passages == passages.mark(letter.submission, form)
   }
@@ -85,9 +83,9 @@ spec fn have_common_wording(letters: [Letter], entries: [Entry], campaigns: [Cam
   opaque
 
   sent = letters.map(letter => letter.submission)
-  entries.size == letters.size and every group, campaign in campaigns {
-    campaign.form == form_letter.recover(sent, members(entries, group))
-      and form_letter.is_common_wording(campaign.form, sent, members(entries, group))
+  entries.size == letters.size and every at, campaign in campaigns {
+    campaign.form == form_letter.recover(sent, members(entries, at))
+      and form_letter.is_common_wording(campaign.form, sent, members(entries, at))
   }
 }
 
@@ -99,26 +97,15 @@ pub fn Study.new(submissions: [Submission]) -> Study {
       and result.entries[row].stance == submissions[row].stance
   }
 
-  // It's either a single voice or in one campaign, whose stance it shares.
-  claim every entry in result.entries {
-    entry.group == result.singles() or result.campaigns.get(entry.group)?.stance == entry.stance
-  }
-
   // The date chart has it in its day's column, or under "Other dates" or "No date".
   claim every row, entry in result.entries {
     result.calendar.is_place_for(submissions[row].date, entry.period)
       and 0 <= entry.period < result.bins(:period)
   }
 
-  // A campaign has at least three people, and one wording has one home.
-  claim every group in 0..result.campaigns.size {
-    matching.has_three_senders(submissions, members(result.entries, group))
-  }
-
-  claim every a, first in submissions {
-    every b, second in submissions {
-      if first.wording() == second.wording() { result.entries[a].group == result.entries[b].group }
-    }
+  // A campaign has at least three people.
+  claim every at in 0..result.campaigns.size {
+    matching.has_three_senders(submissions, members(result.entries, at))
   }
 
   // What the page quotes from is the letter exactly as it was written.
@@ -126,20 +113,8 @@ pub fn Study.new(submissions: [Submission]) -> Study {
     letter.passages.flat_map(passage => passage.text.bytes) == letter.submission.text.bytes
   }
 
-  // Each letter is marked against its own campaign's wording, and a single voice against none.
-  claim every row in 0..submissions.size {
-    group = result.entries[row].group
-    form = if group == result.singles() { [] } else { result.campaigns[group].form[..] }
-    result.letters[row].passages == passages.mark(submissions[row], form)
-  }
-
   // Repeats are folded together by the same body that was cut into passages.
   claim every letter in result.letters { letter.body() == letter.submission.body() }
-
-  // A campaign's common wording is the sentences that most of its own senders used.
-  claim every group, campaign in result.campaigns {
-    form_letter.is_common_wording(campaign.form, submissions, members(result.entries, group))
-  }
 
   claim every letter in result.letters { not letter.is_moved }
   claim counts_each_sender_once(result, submissions)
@@ -180,7 +155,7 @@ pub fn Study.new(submissions: [Submission]) -> Study {
     stance: submissions[row].stance,
     neighborhood: neighborhood_of[row],
     period: calendar.period_of(submissions[row].date),
-    group: grouping.campaign_of[row] else campaigns.size,
+    campaign: grouping.campaign_of[row],
     speaks_for_person: people[row] == row,
     speaks_for_text: texts[row] == row,
   })
@@ -189,8 +164,8 @@ pub fn Study.new(submissions: [Submission]) -> Study {
   Study { letters, entries, campaigns, neighborhoods, calendar, concordance }
 }
 
-spec fn members(entries: [Entry], group: Int) -> [Int] {
-  range_list(0, entries.size).filter(row => entries[row].group == group)
+spec fn members(entries: [Entry], campaign: Int) -> [Int] {
+  range_list(0, entries.size).filter(row => entries[row].campaign == campaign)
 }
 
 // Every sender is counted as a person, and none is counted twice.
@@ -233,7 +208,7 @@ fn campaign_at(grouping: Grouping, at: Int) -> Campaign {
   Campaign { stance: grouping.stances[at], form }
 }
 
-fn form_of(campaigns: [Campaign], campaign: Int?) -> [Sentence] {
+fn form_of(campaigns: [Campaign], campaign: Size?) -> [Sentence] {
   if campaign is some(at) { campaigns[at].form } else { [] }
 }
 
@@ -260,10 +235,8 @@ pub fn Study.with_themes(self, raised: [Raised]) -> Study {
   claim result.differs_only_in_themes(self)
 
   entries = List.filled_by(@entries.size, row => Entry { ..@entries[row], themes: raised[row] })
-  prove every group in 0..@campaigns.size {
-    members(entries, group) == members(@entries, group)
-  } by {
-    same_members(entries, @entries, group)
+  prove every at in 0..@campaigns.size { members(entries, at) == members(@entries, at) } by {
+    same_members(entries, @entries, at)
   }
 
   Study { ..self, entries }
@@ -284,20 +257,20 @@ pub spec fn Study.differs_only_in_themes(self, other: Study) -> Bool {
 
 // Returns the study with the chosen row's text taken from the single voices into a campaign, or
 // back.
-pub fn Study.regrouped(self, chosen: Int, campaign: Int, is_moved: Bool) -> Study {
+pub fn Study.regrouped(self, chosen: Int, campaign: Size, is_moved: Bool) -> Study {
   require 0 <= chosen < @letters.size and 0 <= campaign < @campaigns.size
   require @campaigns[campaign].stance == @letters[chosen].submission.stance
   require @letters[chosen].is_moved != is_moved
-  require @entries[chosen].group == if is_moved { @singles() } else { campaign }
+  require @entries[chosen].campaign == if is_moved { none } else { some(campaign) }
   claim result.differs_only_by_moves(self)
-  claim result.has_sent(self, chosen, if is_moved { campaign } else { @singles() })
+  claim result.has_sent(self, chosen, if is_moved { some(campaign) } else { none })
   claim every letter in result.letters { letter.body() == letter.submission.body() }
 
   text_speaker = @letters[chosen].text_speaker
-  group = if is_moved { campaign } else { @singles() }
+  home = if is_moved { some(campaign) } else { none }
   entries = List.filled_by(@entries.size, row => {
     is_moving = @letters[row].text_speaker == text_speaker
-    if is_moving { Entry { ..@entries[row], group } } else { @entries[row] }
+    if is_moving { Entry { ..@entries[row], campaign: home } } else { @entries[row] }
   })
 
   form = wording_of(@letters, entries, campaign)
@@ -310,7 +283,7 @@ pub fn Study.regrouped(self, chosen: Int, campaign: Int, is_moved: Bool) -> Stud
     letter = @letters[row]
     if letter.text_speaker == text_speaker {
       Letter { ..letter.marked(if is_moved { form[..] } else { [] }), is_moved }
-    } else if is_reworded and entries[row].group == campaign {
+    } else if is_reworded and entries[row].campaign == campaign {
       letter.marked(form)
     } else {
       letter
@@ -347,7 +320,7 @@ fn wording_of(letters: [Letter], entries: [Entry], campaign: Int) -> List<Senten
 
   var rows = List<Int>()
   for row, entry in entries {
-    if entry.group == campaign { rows.push(row) }
+    if entry.campaign == campaign { rows.push(row) }
   }
 
   submissions = letters.map(letter => copy letter.submission)
@@ -364,13 +337,13 @@ fn Letter.marked(self, form: [Sentence]) -> Letter {
   Letter { ..self, passages: passages.mark(@submission, form) }
 }
 
-// Whether the letters with the chosen row's wording are now in `group`, and no other has moved.
-pub spec fn Study.has_sent(self, before: Study, chosen: Int, group: Int) -> Bool {
+// Whether the letters with the chosen row's wording are now in `campaign`, and no other has moved.
+pub spec fn Study.has_sent(self, before: Study, chosen: Int, campaign: Size?) -> Bool {
   require 0 <= chosen < before.letters.size
 
   @entries.size == before.entries.size and every row, letter in before.letters {
     is_same_text = letter.submission.wording() == before.letters[chosen].submission.wording()
-    @entries[row].group == if is_same_text { group } else { before.entries[row].group }
+    @entries[row].campaign == if is_same_text { campaign } else { before.entries[row].campaign }
   }
 }
 
@@ -387,8 +360,8 @@ pub spec fn Study.differs_only_by_moves(self, other: Study) -> Bool {
       was = other.letters[row]
       letter == Letter { ..was, passages: letter.passages, is_moved: letter.is_moved }
         and passages.have_same_sentences(letter.passages, was.passages)
-        and @entries[row] == Entry { ..other.entries[row], group: @entries[row].group }
-        and @found_group(row) == other.found_group(row)
+        and @entries[row] == Entry { ..other.entries[row], campaign: @entries[row].campaign }
+        and @found_campaign(row) == other.found_campaign(row)
     }
 }
 
@@ -397,32 +370,29 @@ pub proof fn campaigns_keep_their_senders(
   begun: Study,
   now: Study,
   sent: [Submission],
-  group: Int,
+  campaign: Int,
 ) {
-  require now.differs_only_by_moves(begun), 0 <= group < begun.campaigns.size
+  require now.differs_only_by_moves(begun), 0 <= campaign < begun.campaigns.size
   require every letter in begun.letters { not letter.is_moved }
-  require matching.has_three_senders(sent, members(begun.entries, group))
-  claim matching.has_three_senders(sent, members(now.entries, group))
+  require matching.has_three_senders(sent, members(begun.entries, campaign))
+  claim matching.has_three_senders(sent, members(now.entries, campaign))
 
-  prove every row in members(begun.entries, group) { members(now.entries, group).has(row) }
+  prove every row in members(begun.entries, campaign) { members(now.entries, campaign).has(row) }
 }
 
-// Returns the group that the page gave a letter, before any move.
-spec fn Study.found_group(self, row: Int) -> Int {
+// Returns the campaign that the page gave a letter, before any move.
+spec fn Study.found_campaign(self, row: Int) -> Size? {
   require 0 <= row < @letters.size
 
-  if @letters[row].is_moved { @singles() } else { @entries[row].group }
+  if @letters[row].is_moved { none } else { @entries[row].campaign }
 }
-
-// Returns the group of those who stand alone.
-pub fn Study.singles(self) -> Int { @campaigns.size }
 
 pub fn Study.bins(self, dimension: Dimension) -> Int {
   match dimension {
     :stance => Stance.all.size
     :neighborhood => @neighborhoods.size
     :period => @calendar.other_dates() + 1
-    :group => @singles() + 1
+    :group => @campaigns.size + 1
   }
 }
 
@@ -438,15 +408,15 @@ pub fn Study.bars(self, voice: Voice, filters: Filters, dimension: Dimension) ->
   tally.bars(@entries, voice, filters, dimension, @bins(dimension))
 }
 
-// Returns how many submissions each group has.
+// Returns how many submissions are in each bin of the chart of groups.
 pub fn Study.sizes(self) -> List<Int> {
   @bars(:submissions, Filters {}, :group).map(bar => bar.total())
 }
 
 // Campaigns keep their numbers when letters are moved, so this isn't always the first.
-pub fn Study.largest_campaign(self) -> Int? {
+pub fn Study.largest_campaign(self) -> Size? {
   sizes = @sizes()
-  List.filled_by(@campaigns.size, at => at).min_by(at => (-sizes[at], at))
+  List.filled_by(@campaigns.size, at => Size(at)).min_by(at => (-sizes[tally.bin_of(at)], at))
 }
 
 // Returns the rows that pass the filters by their own themes, whether or not they're counted as a

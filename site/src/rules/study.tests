@@ -21,9 +21,9 @@ test "a small consultation is grouped, placed and counted" {
   expect study.neighborhoods == ["Docks", "Hill", "Not given"]
   expect totals(study, :submissions, :neighborhood) == [2, 1, 1]
   expect totals(study, :submissions, :period) == [1, 0, 2, 1, 0]
-  expect totals(study, :submissions, :group) == [3, 1]
-  expect totals(study, :people, :group) == [3, 0]
-  expect totals(study, :texts, :group) == [2, 1]
+  expect totals(study, :submissions, :group) == [1, 3]
+  expect totals(study, :people, :group) == [0, 3]
+  expect totals(study, :texts, :group) == [1, 2]
   expect study.letters.map(letter => letter.has_own_words()) == [false, false, true, true]
   expect study.rows(Filters { neighborhoods: [0, 2] }) == [1, 2, 3]
 }
@@ -37,7 +37,7 @@ test "campaigns of 600 and 400 keep their wording when one sender pastes both" {
 
   letters.push(sent("hal@x", "", "", fixture.pasted_letters[7].1))
   study = Study(letters)
-  expect study.sizes() == [601, 400, 0]
+  expect study.sizes() == [0, 601, 400]
   for at in 600..1000 {
     expect study.letters[at].passages.filter(it => it.is_personal()).map(it => copy it.text)
       == ["Sender{at} Lee, {at + 1} Elm Street"]

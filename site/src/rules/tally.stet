@@ -12,7 +12,7 @@ pub data Entry {
   stance: Stance,
   neighborhood: Int,
   period: Int,
-  group: Int,
+  campaign: Size?,  // This is none for a single voice.
   speaks_for_person: Bool,
   speaks_for_text: Bool,
   themes: Raised = Raised {},
@@ -39,8 +39,19 @@ pub fn Entry.bin(self, dimension: Dimension) -> Int {
     :stance => Int(@stance)
     :neighborhood => @neighborhood
     :period => @period
-    :group => @group
+    :group => bin_of(@campaign)
   }
+}
+
+// The chart of groups has the single voices in its first bin, and then the campaigns.
+pub fn bin_of(campaign: Size?) -> Int {
+  if campaign is some(at) { Int(at) + 1 } else { 0 }
+}
+
+pub fn campaign_in(bin: Int) -> Size? {
+  claim bin_of(result) == bin
+
+  if bin == 0 { none } else { Size(bin - 1) }
 }
 
 pub fn Entry.is_counted(self, voice: Voice) -> Bool {
@@ -59,6 +70,9 @@ pub data Filters {
   groups: List<Int> = [],
   themes: List<Int> = [],
 }
+
+// Returns the filters that leave just one campaign, or for none, just the single voices.
+pub fn Filters.only(campaign: Size?) -> Filters { Filters { groups: [bin_of(campaign)] } }
 
 pub fn Filters.chosen(self, dimension: Dimension) -> [Int] {
   match dimension {
@@ -97,7 +111,7 @@ pub fn Filters.admits(self, entry: Entry, voice: Voice) -> Bool {
   @allows(:stance, Int(entry.stance))
     and @allows(:neighborhood, entry.neighborhood)
     and @allows(:period, entry.period)
-    and @allows(:group, entry.group)
+    and @allows(:group, bin_of(entry.campaign))
     and (@themes.is_empty() or @themes.any(id => entry.has_theme(voice, id)))
 }
 
@@ -266,7 +280,7 @@ pub proof fn groups_wait_to_be_chosen(
 ) {
   require filters.groups.is_empty(), entries.size == others.size
   require every row, entry in entries {
-    entry == Entry { ..others[row], group: entry.group, themes: entry.themes }
+    entry == Entry { ..others[row], campaign: entry.campaign, themes: entry.themes }
   }
 
   require every row, entry in entries {

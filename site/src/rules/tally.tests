@@ -3,7 +3,7 @@ fn entry(stance: Stance, neighborhood: Int, period: Int, is_repeat: Bool = false
     stance,
     neighborhood,
     period,
-    group: 0,
+    campaign: 0,
     speaks_for_person: not is_repeat,
     speaks_for_text: true,
   }

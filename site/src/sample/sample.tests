@@ -11,10 +11,10 @@ test "the form letters that were planted are the ones that are found, word for w
     group = study.campaigns.find_where(it => it.form.map(sentence => copy sentence.text) == planted)
       else panic("“{planted[1]}” wasn't recovered")
     expect study.campaigns[group].stance == plan.stance
-    expect study.entries.count(it => it.group == group and it.speaks_for_person) == plan.senders
+    expect study.entries.count(it => it.campaign == group and it.speaks_for_person) == plan.senders
   }
 
-  expect study.entries.count(entry => entry.group == study.singles()) == 715
+  expect study.entries.count(entry => entry.campaign is none) == 715
 }
 
 test "signing every letter with a name and a street changes none of the example's figures" {

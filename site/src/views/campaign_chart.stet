@@ -1,6 +1,6 @@
 // The chart of campaigns, in which every submission is a dot. Pressing a disc selects its campaign.
 import ../dashboard
-import ../rules/tally { Split }
+import ../rules/tally { Split, bin_of }
 import ./discs
 import ./marks
 
@@ -18,7 +18,8 @@ pub view CampaignChart() {
   live campaigns = dashboard.study.campaigns.size
 
   // After moves, a campaign that's further on can be larger than one of the first.
-  live size_to_beat = @sizes[..min(campaigns_at_first, @sizes.size)].min() else 0
+  live size_to_beat =
+    List.filled_by(min(campaigns_at_first, @campaigns), at => @sizes[bin_of(at)]).min() else 0
 
   <section class="panel" data-chart="group">
     <header>
@@ -26,13 +27,14 @@ pub view CampaignChart() {
       <Legend/>
     </header>
     <div class="discs">
-      for group, split in @bars key group {
-        is_large = group < campaigns_at_first or @sizes[group] > @size_to_beat
-        is_listed = is_large or group == dashboard.study.singles() or @shows_all
-        if is_listed or dashboard.filters.groups.has(group) {
-          <Disc group={group} split={split} scale={@scale}/>
+      for at in 0..@campaigns {
+        bin = bin_of(at)
+        is_large = at < campaigns_at_first or @sizes[bin] > @size_to_beat
+        if is_large or @shows_all or dashboard.filters.groups.has(bin) {
+          <Disc campaign={at} split={@bars[bin]} scale={@scale}/>
         }
       }
+      <Disc campaign={none} split={@bars[bin_of(none)]} scale={@scale}/>
     </div>
     if @campaigns > campaigns_at_first {
       <button class="link" on.click={@shows_all = not @shows_all}>
@@ -54,27 +56,29 @@ view Legend() {
   </ul>
 }
 
-view Disc(group: Int, split: Split, scale: F64) {
+view Disc(campaign: Size?, split: Split, scale: F64) {
+  live bin = bin_of(campaign)
+
   <button
     class="plain disc"
-    class.faded={not dashboard.filters.allows(:group, group)}
-    aria-label={marks.group_name(dashboard.study, group)}
+    class.faded={not dashboard.filters.allows(:group, @bin)}
+    aria-label={marks.group_name(campaign)}
     aria-description={marks.describe(split, dashboard.voice)}
-    aria-pressed={dashboard.filters.groups.has(group)}
+    aria-pressed={dashboard.filters.groups.has(@bin)}
     data-tip={marks.describe(split, dashboard.voice)}
-    on.click={dashboard.toggle_only(:group, group)}
+    on.click={dashboard.toggle_only(:group, @bin)}
   >
-    <Dots group={group} scale={scale}/>
+    <Dots campaign={campaign} scale={scale}/>
     <span class="caption">
       <b class="count">{split.total().with_commas()}</b>
-      <small>{marks.group_name(dashboard.study, group)}</small>
+      <small>{marks.group_name(campaign)}</small>
     </span>
-    <span class="headline">{marks.group_headline(dashboard.study, group)}</span>
+    <span class="headline">{marks.group_headline(dashboard.study, campaign)}</span>
   </button>
 }
 
-view Dots(group: Int, scale: F64) {
-  live dots = discs.place(dashboard.study, group)
+view Dots(campaign: Size?, scale: F64) {
+  live dots = discs.place(dashboard.study, campaign)
   live others = dashboard.filters.choosing(:group, [])
   live shown = discs.passing(dashboard.study, @dots, dashboard.voice, @others)
   live personal = @shown.filter(dot => dashboard.study.letters[dot.row].has_own_words())
@@ -87,7 +91,7 @@ view Dots(group: Int, scale: F64) {
     aria-hidden="true"
   >
     <circle r={@radius - 0.2}/>
-    if group != dashboard.study.singles() { <path class="own" d={discs.path(@personal)}/> }
+    if campaign is not none { <path class="own" d={discs.path(@personal)}/> }
     for layer in @layers key layer.kind {
       <path
         class={if layer.kind.is_counted(dashboard.voice) { "counted" } else { "folded" }}

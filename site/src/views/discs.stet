@@ -16,11 +16,11 @@ pub fn radius(dots: Int) -> F64 { F64(dots).sqrt() + 1.5 }
 
 // A campaign has its distinct texts in the middle and its repeats round the edge, so it shrinks as
 // the counting gets stricter. The single voices are in a wedge for each stance.
-pub fn place(study: Study, group: Int) -> List<Dot> {
-  var rows = study.rows(Filters { groups: [group] })
+pub fn place(study: Study, campaign: Size?) -> List<Dot> {
+  var rows = study.rows(Filters.only(campaign))
   var spots = List.filled_by(rows.size, at => spot(at))
   rows.sort_by(row => depth(study, row))
-  if group == study.singles() { spots.sort_by(((x, y)) => x.atan2(y)) }
+  if campaign is none { spots.sort_by(((x, y)) => x.atan2(y)) }
   List.filled_by(rows.size, at => Dot { row: rows[at], x: spots[at].0, y: spots[at].1 })
 }
 

@@ -21,7 +21,7 @@ pub view FilterBar() {
       </p>
       for bin in dashboard.filters.groups {
         <Chip
-          label={marks.group_name(dashboard.study, bin)}
+          label={marks.group_name(tally.campaign_in(bin))}
           on.remove={dashboard.toggle(:group, bin)}
         />
       }

@@ -38,8 +38,8 @@ pub view LetterDialog(row: Int) {
       <span>{dashboard.study.neighborhoods[@entry.neighborhood]}</span>
       <span>{marks.day(@letter.submission.date)}</span>
     </p>
-    if dashboard.study.campaigns.get(@entry.group) is some(campaign) {
-      <CampaignLetter letter={@letter} campaign={campaign}/>
+    if @entry.campaign is some(at) {
+      <CampaignLetter letter={@letter} campaign={dashboard.study.campaigns[at]}/>
     } else if @letter.submission.text.is_blank() {
       <p class="empty">"This submission has no comment."</p>
     } else {

@@ -52,19 +52,19 @@ pub view StanceTag(stance: Stance) {
   <span class="stance-tag" data-stance={stance.name}>{stance.label}</span>
 }
 
-pub fn group_name(study: Study, group: Int) -> Text {
-  if group == study.singles() { "Single voices" } else { "Campaign {group + 1}" }
+pub fn group_name(campaign: Size?) -> Text {
+  if campaign is some(at) { "Campaign {at + 1}" } else { "Single voices" }
 }
 
 // Names a letter's group, and says if it was moved there.
 pub fn home_name(study: Study, row: Int) -> Text {
-  name = group_name(study, study.entries[row].group)
+  name = group_name(study.entries[row].campaign)
   if study.letters[row].is_moved { "{name}, by hand" } else { name }
 }
 
-pub fn group_headline(study: Study, group: Int) -> Text {
-  campaign = study.campaigns.get(group) else return "Letters that belong to no campaign"
-  headline = form_letter.headline(campaign.form) else return "Alike, but with no sentence in common"
+pub fn group_headline(study: Study, campaign: Size?) -> Text {
+  at = campaign else return "Letters that belong to no campaign"
+  headline = form_letter.headline(study.campaigns[at].form) else return "Alike, but with no sentence in common"
   "“{headline}”"
 }
 

@@ -11,7 +11,7 @@ pub view Mover(row: Int) {
   live companions = moves.companions(dashboard.study, row)
 
   // Each button takes the other's place, so it takes the focus too.
-  fn move(campaign: Int) {
+  fn move(campaign: Size) {
     dashboard.move(row, campaign)
     Window.focus("put-back")
   }
@@ -31,7 +31,7 @@ pub view Mover(row: Int) {
           for campaign in @destinations {
             <menus.MenuItem on.click={move(campaign)}>
               <span class="destination">
-                <b>{marks.group_name(dashboard.study, campaign)}</b>
+                <b>{marks.group_name(campaign)}</b>
                 " {marks.group_headline(dashboard.study, campaign)}"
               </span>
             </menus.MenuItem>

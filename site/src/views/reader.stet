@@ -12,28 +12,31 @@ import ./remark_list { RemarkList }
 
 pub view Reader() {
   var only_untagged = false
-  live group = dashboard.filters.groups.first().map(it => it)
+  live bin = dashboard.filters.groups.first().map(it => it)
 
   <section class="panel reader" aria-label="Reading pane" tabindex="-1">
-    <Pane key={@group else -1} group={@group} only_untagged={edit @only_untagged}/>
+    <Pane key={@bin else -1} bin={@bin} only_untagged={edit @only_untagged}/>
   </section>
 }
 
-view Pane(group: Int?, edit only_untagged: Bool) {
+// `bin` is the one that's chosen in the chart of groups.
+view Pane(bin: Int?, edit only_untagged: Bool) {
   var focus = Focus.everything
   live rows = dashboard.study.rows(dashboard.filters)
+  live selected = if bin is some(chosen) { tally.campaign_in(chosen) } else { none }
 
   <div class="about">
-    if group is some(at) and dashboard.study.campaigns.get(at) is some(campaign) {
+    if @selected is some(at) {
+      campaign = dashboard.study.campaigns[at]
       <header>
-        <h2>{marks.group_name(dashboard.study, at)}</h2>
+        <h2>{marks.group_name(at)}</h2>
         <StanceTag stance={campaign.stance}/>
       </header>
-      <Twins group={at}/>
-      <MovedIn group={at}/>
+      <Twins campaign={at}/>
+      <MovedIn campaign={at}/>
       <CommonWording form={campaign.form} rows={@rows} focus={edit @focus}/>
-    } else if group is not none {
-      <header><h2>"Single voices"</h2></header>
+    } else if bin is not none {
+      <header><h2>{marks.group_name(none)}</h2></header>
       <p class="lead">"These letters belong to no campaign, so each is quoted whole."</p>
       <Method/>
     } else {
@@ -42,7 +45,13 @@ view Pane(group: Int?, edit only_untagged: Bool) {
       <Method/>
     }
   </div>
-  <RemarkList rows={@rows} group={group} focus={edit @focus} only_untagged={edit @only_untagged}/>
+  <RemarkList
+    rows={@rows}
+    is_campaign={@selected is not none}
+    names_groups={bin is none}
+    focus={edit @focus}
+    only_untagged={edit @only_untagged}
+  />
 }
 
 view Makeup(rows: [Int]) {
@@ -60,19 +69,17 @@ view Makeup(rows: [Int]) {
     <p class="lead">
       "Select a campaign to see its common wording, and the sentences that its senders added or changed."
     </p>
-    <button on.click={dashboard.choose(:group, [largest])}>
+    <button on.click={dashboard.select(largest)}>
       "Read the largest campaign"
       <Icon name={icons.arrow_right}/>
     </button>
   }
 }
 
-view Twins(group: Int) {
-  for twin in reading.twins(dashboard.study, group) {
+view Twins(campaign: Size) {
+  for twin in reading.twins(dashboard.study, campaign) {
     <p class="twin">
-      <button class="link" on.click={dashboard.choose(:group, [twin])}>
-        "See {marks.group_name(dashboard.study, twin)}"
-      </button>
+      <button class="link" on.click={dashboard.select(twin)}>"See {marks.group_name(twin)}"</button>
       ", which has much the same wording but states another stance ("
       <StanceTag stance={dashboard.study.campaigns[twin].stance}/>
       "), so it's kept apart."
@@ -81,8 +88,8 @@ view Twins(group: Int) {
 }
 
 // All the moved letters bear on the common wording, so they're counted whatever the filters.
-view MovedIn(group: Int) {
-  live moved = moves.count(dashboard.study, Filters { groups: [group] })
+view MovedIn(campaign: Size) {
+  live moved = moves.count(dashboard.study, Filters.only(campaign))
   live left_out = @moved - moves.count(dashboard.study, dashboard.filters)
 
   if @moved > 0 {

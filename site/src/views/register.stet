@@ -105,7 +105,7 @@ fn shows(study: Study, row: Int, label: Str) -> Bool {
     "not stated" => letter.submission.stance == :unstated
     "no date" => letter.submission.date is none
     "by hand" => letter.is_moved
-    else => marks.group_name(study, study.entries[row].group).lower_ascii() == label
+    else => marks.group_name(study.entries[row].campaign).lower_ascii() == label
   }
 }
 

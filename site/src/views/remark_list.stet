@@ -11,7 +11,13 @@ const tabs: List<(Focus, Text)> = [
   (:everything, "All"), (:additions, "Added"), (:changes, "Changed"),
 ]
 
-pub view RemarkList(rows: [Int], group: Int?, edit focus: Focus, edit only_untagged: Bool) {
+pub view RemarkList(
+  rows: [Int],
+  is_campaign: Bool,
+  names_groups: Bool,
+  edit focus: Focus,
+  edit only_untagged: Bool,
+) {
   // These are the letter that has the keyboard's focus, and the list that it was last seen in.
   var current: Int? = none
   var seen = List<Remark>()
@@ -23,7 +29,6 @@ pub view RemarkList(rows: [Int], group: Int?, edit focus: Focus, edit only_untag
 
   live remarks = reading.remarks(dashboard.study, @wanted, @focus)
   live times_sent = @remarks.sum(remark => remark.times_sent)
-  live is_campaign = (group else dashboard.study.singles()) != dashboard.study.singles()
 
   task back_to_top {
     restart on dashboard.filters, @focus, @only_untagged
@@ -56,7 +61,7 @@ pub view RemarkList(rows: [Int], group: Int?, edit focus: Focus, edit only_untag
         <input type="checkbox" role="switch" checked={edit @only_untagged}/>
         "Untagged"
       </label>
-      if @is_campaign {
+      if is_campaign {
         <div class="segmented" role="group" aria-label="Sentences to quote">
           for (choice, label) in tabs key label {
             <button class="small" aria-pressed={@focus == choice} on.click={@focus = choice}>
@@ -89,7 +94,7 @@ pub view RemarkList(rows: [Int], group: Int?, edit focus: Focus, edit only_untag
         <RemarkCard
           remark={remark}
           focus={@focus}
-          names_group={group is none}
+          names_group={names_groups}
           on.focusin={@current = remark.row}
         />
       }
@@ -101,17 +106,15 @@ view RemarkCard(remark: Remark, focus: Focus, names_group: Bool, ...figure) {
   letter = dashboard.study.letters[remark.row]
   entry = dashboard.study.entries[remark.row]
 
-  is_single = entry.group == dashboard.study.singles()
-
   <figure class="remark" id="remark-{remark.row}" tabindex="-1" ...>
-    if is_single {
+    if entry.campaign is some(campaign) {
+      for at, quote in reading.quotes(letter, focus) key at {
+        <Quote quote={quote} campaign={campaign}/>
+      }
+    } else {
       <blockquote class="written">
         <TaggedLetter passages={letter.passages} marks_own_words={false}/>
       </blockquote>
-    } else {
-      for at, quote in reading.quotes(letter, focus) key at {
-        <Quote quote={quote} group={entry.group}/>
-      }
     }
     <figcaption>
       <button
@@ -124,18 +127,18 @@ view RemarkCard(remark: Remark, focus: Focus, names_group: Bool, ...figure) {
       <span>{dashboard.study.neighborhoods[entry.neighborhood]}</span>
       <span>{marks.day(letter.submission.date)}</span>
       if remark.times_sent > 1 { <span>"Sent {remark.times_sent.with_commas()} times"</span> }
-      if is_single or names_group { <StanceTag stance={entry.stance}/> }
-      if names_group and not is_single {
-        <span>{marks.group_name(dashboard.study, entry.group)}</span>
+      if entry.campaign is none or names_group { <StanceTag stance={entry.stance}/> }
+      if names_group and entry.campaign is not none {
+        <span>{marks.group_name(entry.campaign)}</span>
       }
     </figcaption>
   </figure>
 }
 
 // An added sentence is highlighted whole, and a changed one only where it differs.
-view Quote(quote: Passage, group: Int) {
+view Quote(quote: Passage, campaign: Int) {
   if quote.role is :changed(at) {
-    original = dashboard.study.campaigns[group].form[at].text
+    original = dashboard.study.campaigns[campaign].form[at].text
     <blockquote class="written">
       for index, part in rewrite.parts(quote.text, original) key index {
         if part.is_new { <mark>{part.text}</mark> } else { <span>{part.text}</span> }

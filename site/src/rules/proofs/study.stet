@@ -1,9 +1,12 @@
 part of study
 
-proof fn same_members(entries: [Entry], others: [Entry], group: Int) {
+proof fn same_members(entries: [Entry], others: [Entry], campaign: Int) {
   require entries.size == others.size
-  require every row, entry in entries { (entry.group == group) == (others[row].group == group) }
-  claim members(entries, group) == members(others, group)
+  require every row, entry in entries {
+    (entry.campaign == campaign) == (others[row].campaign == campaign)
+  }
+
+  claim members(entries, campaign) == members(others, campaign)
 }
 
 proof fn places_still_hold(listed: Concordance, before: [Letter], now: [Letter]) {
