@@ -1,11 +1,18 @@
 // Moves a single voice into a campaign by hand, and puts it back. One wording has one home, so the
 // letters that are one distinct text go together.
+import ./concordance { Concordance }
+import ./form_letter { Sentence }
+import ./matching
+import ./passages
 import ./sentences
-import ./study { Study }
+import ./study { Letter, Study, members, same_members }
+import ./submission { Submission }
 import ./tagging
-import ./tally { Filters }
+import ./tally { Entry, Filters }
 import ./themes { Themes }
 import ./voices { Voice }
+
+part proofs/moves
 
 // Returns the campaigns that a letter can be moved to. Stances are never merged, even by hand.
 pub fn destinations(study: Study, row: Int) -> List<Size> {
@@ -38,51 +45,134 @@ pub fn count(study: Study, filters: Filters) -> Int {
 
 pub fn move(study: Study, row: Int, campaign: Size) -> Study {
   require 0 <= row < study.letters.size and destinations(study, row).has(campaign)
-  claim result.has_sent(study, row, campaign) and result.letters[row].is_moved
-  claim result.differs_only_by_moves(study)
+  claim has_sent(result, study, row, campaign) and result.letters[row].is_moved
+  claim differ_only_by_moves(result, study)
 
-  study.regrouped(row, campaign, true)
+  send(study, row, campaign)
 }
 
 pub fn put_back(study: Study, row: Int) -> Study {
   require 0 <= row < study.letters.size and study.letters[row].is_moved
-  claim result.has_sent(study, row, none) and not result.letters[row].is_moved
-  claim result.differs_only_by_moves(study)
+  claim has_sent(result, study, row, none) and not result.letters[row].is_moved
+  claim differ_only_by_moves(result, study)
 
-  campaign = study.entries[row].campaign else panic("a moved letter is in a campaign")
-  study.regrouped(row, campaign, false)
+  send(study, row, none)
 }
 
-// What holds of one move holds of any number, so the rules below do too.
-pub proof fn moves_add_up(begun: Study, earlier: Study, now: Study) {
-  require earlier.differs_only_by_moves(begun), now.differs_only_by_moves(earlier)
-  claim now.differs_only_by_moves(begun)
+// Gives the chosen row's text a new home, and works out again the campaign that it joins or leaves.
+fn send(study: Study, chosen: Int, home: Size?) -> Study {
+  require 0 <= chosen < study.letters.size
+  proved require match home {
+    some(campaign) => can_move(study, chosen, campaign)
+    none => study.letters[chosen].is_moved
+  }
+
+  claim differ_only_by_moves(result, study) and has_sent(result, study, chosen, home)
+  claim every letter in result.letters { letter.body() == letter.submission.body() }
+
+  affected = (home else study.entries[chosen].campaign) else panic("a moved letter has a campaign")
+  text_speaker = study.letters[chosen].text_speaker
+  entries = List.filled_by(study.entries.size, row => {
+    is_moving = study.letters[row].text_speaker == text_speaker
+    if is_moving { Entry { ..study.entries[row], campaign: home } } else { study.entries[row] }
+  })
+
+  form = common_wording(study.letters, entries, affected)
+  var campaigns = study.campaigns
+  campaigns[affected].form = form
+
+  // Marking is slow, and one letter seldom changes the wording of a large campaign.
+  is_reworded = form != study.campaigns[affected].form
+  letters = List.filled_by(study.letters.size, row => {
+    letter = study.letters[row]
+    if letter.text_speaker == text_speaker {
+      is_moved = home is not none
+      Letter { ..marked(letter, if is_moved { form[..] } else { [] }), is_moved }
+    } else if is_reworded and entries[row].campaign == affected {
+      marked(letter, form)
+    } else {
+      letter
+    }
+  })
+
+  prove every letter in study.letters { passages.is_cut_from(letter.passages, letter.submission) }
+  prove every row, letter in letters {
+    passages.have_same_sentences(letter.passages, study.letters[row].passages)
+  }
+
+  prove every letter in study.letters {
+    if letter.text_speaker == text_speaker {
+      letter.submission.stance == study.letters[chosen].submission.stance
+    }
+  }
+
+  proof places_still_hold(study.concordance, study.letters, letters)
+  prove letters.map(letter => letter.submission) == study.letters.map(letter => letter.submission)
+  prove every other in 0..campaigns.size {
+    if other != affected { members(entries, other) == members(study.entries, other) }
+  } by {
+    if other != affected { same_members(entries, study.entries, other) }
+  }
+
+  study.revised(letters, entries, campaigns)
 }
 
-// Putting back every moved letter, in any order, gives the study that there was at first.
-pub proof fn putting_all_back_undoes_them(begun: Study, now: Study) {
-  require now.differs_only_by_moves(begun)
-  require every letter in begun.letters { not letter.is_moved }
-  require every letter in now.letters { not letter.is_moved }
-  claim identical(now, begun)
+fn common_wording(letters: [Letter], entries: [Entry], campaign: Int) -> List<Sentence> {
+  require letters.size == entries.size
+  spec sent = letters.map(letter => letter.submission)
+  claim result == form_letter.recover(sent, members(entries, campaign))
+  claim form_letter.is_common_wording(result, sent, members(entries, campaign))
+
+  var rows = List<Int>()
+  for row, entry in entries {
+    if entry.campaign == campaign { rows.push(row) }
+  }
+
+  submissions = letters.map(letter => copy letter.submission)
+  prove rows == members(entries, campaign)
+  form_letter.recover(submissions, rows)
 }
 
-// Unless a campaign or the single voices are chosen, moves change no count in the switch or in
-// another chart, each of whose bars is such a count.
-pub proof fn other_figures_stay(
-  begun: Study,
-  now: Study,
-  themes: Themes,
-  voice: Voice,
-  filters: Filters,
-) {
-  require now.differs_only_by_moves(begun), filters.groups.is_empty()
-  require tagging.apply(begun, themes) returns _, tagging.apply(now, themes) returns _
+fn marked(letter: Letter, form: [Sentence]) -> Letter {
+  claim result == Letter { ..letter, passages: passages.mark(letter.submission, form) }
+  claim if passages.is_cut_from(letter.passages, letter.submission) {
+    passages.have_same_sentences(result.passages, letter.passages)
+  }
 
-  spec before = tagging.apply(begun, themes).entries
-  spec after = tagging.apply(now, themes).entries
-  claim tally.split(after, voice, filters) == tally.split(before, voice, filters)
+  Letter { ..letter, passages: passages.mark(letter.submission, form) }
+}
 
-  tagging.moves_change_no_themes(begun, now, themes, voice)
-  tally.groups_wait_to_be_chosen(after, before, voice, filters)
+// Whether the letters with the chosen row's wording are now in `campaign`, and no other has moved.
+spec fn has_sent(now: Study, before: Study, chosen: Int, campaign: Size?) -> Bool {
+  require 0 <= chosen < before.letters.size
+
+  now.entries.size == before.entries.size and every row, letter in before.letters {
+    is_same_text = letter.submission.wording() == before.letters[chosen].submission.wording()
+    now.entries[row].campaign == if is_same_text { campaign } else { before.entries[row].campaign }
+  }
+}
+
+// Whether everyone's words are the same, and their place in every chart but that of the campaigns.
+// Those keep their numbers, and all the letters that the page gave them.
+pub spec fn differ_only_by_moves(now: Study, before: Study) -> Bool {
+  now.letters.size == before.letters.size
+    and now.campaigns.size == before.campaigns.size
+    and identical(now.neighborhoods, before.neighborhoods)
+    and identical(now.calendar, before.calendar)
+    and identical(now.concordance, before.concordance)
+    and (every at, campaign in now.campaigns { campaign.stance == before.campaigns[at].stance })
+    and every row, letter in now.letters {
+      was = before.letters[row]
+      letter == Letter { ..was, passages: letter.passages, is_moved: letter.is_moved }
+        and passages.have_same_sentences(letter.passages, was.passages)
+        and now.entries[row] == Entry { ..before.entries[row], campaign: now.entries[row].campaign }
+        and found_campaign(now, row) == found_campaign(before, row)
+    }
+}
+
+// Returns the campaign that the page gave a letter, before any move.
+spec fn found_campaign(study: Study, row: Int) -> Size? {
+  require 0 <= row < study.letters.size
+
+  if study.letters[row].is_moved { none } else { study.entries[row].campaign }
 }

@@ -1,10 +1,6 @@
 import ../fixture { form, nine_letters }
 import ./spreadsheet
-import ./submission { Stance, Submission }
-import ./tagging
-import ./tally { Dimension, Filters }
-import ./themes { Themes, no_theme }
-import ./voices { Voice }
+import ./themes { no_theme }
 
 fn study_of(sent: [(Text, Text)]) -> Study {
   Study(spreadsheet.read(fixture.objections(sent)).submissions)

@@ -7,11 +7,9 @@ import ./grouping { Grouping }
 import ./matching
 import ./passages { Passage }
 import ./submission { Stance, Submission }
-import ./tally { Dimension, Entry, Filters, Raised, Split }
+import ./tally { Dimension, Entry, Filters, Split }
 import ./voices { Voice }
 import ./words
-
-part proofs/study
 
 // A submission, and what was found out about it. The speakers are rows.
 pub data Letter {
@@ -35,11 +33,15 @@ pub type Study {
   pub readonly concordance: Concordance,
 }
   claim @entries.size == @letters.size and @concordance.is_of(@letters)
-  // These hold however many letters are moved by hand.
-  claim are_stances_apart(@letters, @entries, @campaigns)
-  claim has_one_home_for_each_text(@letters, @entries)
-  claim are_marked(@letters, @entries, @campaigns)
-  claim have_common_wording(@letters, @entries, @campaigns)
+  claim keep_the_rules(@letters, @entries, @campaigns)
+
+// These hold of every study, however many letters are tagged or moved by hand.
+spec fn keep_the_rules(letters: [Letter], entries: [Entry], campaigns: [Campaign]) -> Bool {
+  are_stances_apart(letters, entries, campaigns)
+    and has_one_home_for_each_text(letters, entries)
+    and are_marked(letters, entries, campaigns)
+    and have_common_wording(letters, entries, campaigns)
+}
 
 // A letter is a single voice, or is in one campaign whose stance it shares.
 spec fn are_stances_apart(letters: [Letter], entries: [Entry], campaigns: [Campaign]) -> Bool {
@@ -164,8 +166,17 @@ pub fn Study.new(submissions: [Submission]) -> Study {
   Study { letters, entries, campaigns, neighborhoods, calendar, concordance }
 }
 
-spec fn members(entries: [Entry], campaign: Int) -> [Int] {
+pub spec fn members(entries: [Entry], campaign: Int) -> [Int] {
   range_list(0, entries.size).filter(row => entries[row].campaign == campaign)
+}
+
+pub proof fn same_members(entries: [Entry], others: [Entry], campaign: Int) {
+  require entries.size == others.size
+  require every row, entry in entries {
+    (entry.campaign == campaign) == (others[row].campaign == campaign)
+  }
+
+  claim members(entries, campaign) == members(others, campaign)
 }
 
 // Every sender is counted as a person, and none is counted twice.
@@ -228,163 +239,16 @@ fn number_neighborhoods(submissions: [Submission]) -> (List<Text>, List<Int>) {
   (keys.map(key => Text(spellings[key][0])), names.map(name => places[words.name_key(name)]))
 }
 
-// `raised` has each row's themes.
-pub fn Study.with_themes(self, raised: [Raised]) -> Study {
-  require raised.size == @entries.size
-  claim every row, entry in result.entries { entry.themes == raised[row] }
-  claim result.differs_only_in_themes(self)
-
-  entries = List.filled_by(@entries.size, row => Entry { ..@entries[row], themes: raised[row] })
-  prove every at in 0..@campaigns.size { members(entries, at) == members(@entries, at) } by {
-    same_members(entries, @entries, at)
-  }
-
-  Study { ..self, entries }
-}
-
-// Whether every letter, quotation and campaign is the same, and everyone's place in the other
-// charts.
-pub spec fn Study.differs_only_in_themes(self, other: Study) -> Bool {
-  identical(@letters, other.letters)
-    and identical(@campaigns, other.campaigns)
-    and identical(@neighborhoods, other.neighborhoods)
-    and identical(@calendar, other.calendar)
-    and identical(@concordance, other.concordance)
-    and every row, entry in @entries {
-      entry == Entry { ..other.entries[row], themes: entry.themes }
-    }
-}
-
-// Returns the study with the chosen row's text taken from the single voices into a campaign, or
-// back.
-pub fn Study.regrouped(self, chosen: Int, campaign: Size, is_moved: Bool) -> Study {
-  require 0 <= chosen < @letters.size and 0 <= campaign < @campaigns.size
-  require @campaigns[campaign].stance == @letters[chosen].submission.stance
-  require @letters[chosen].is_moved != is_moved
-  require @entries[chosen].campaign == if is_moved { none } else { some(campaign) }
-  claim result.differs_only_by_moves(self)
-  claim result.has_sent(self, chosen, if is_moved { some(campaign) } else { none })
-  claim every letter in result.letters { letter.body() == letter.submission.body() }
-
-  text_speaker = @letters[chosen].text_speaker
-  home = if is_moved { some(campaign) } else { none }
-  entries = List.filled_by(@entries.size, row => {
-    is_moving = @letters[row].text_speaker == text_speaker
-    if is_moving { Entry { ..@entries[row], campaign: home } } else { @entries[row] }
-  })
-
-  form = wording_of(@letters, entries, campaign)
-  var campaigns = @campaigns
-  campaigns[campaign].form = form
-
-  // Marking is slow, and one letter seldom changes the wording of a large campaign.
-  is_reworded = form != @campaigns[campaign].form
-  letters = List.filled_by(@letters.size, row => {
-    letter = @letters[row]
-    if letter.text_speaker == text_speaker {
-      Letter { ..letter.marked(if is_moved { form[..] } else { [] }), is_moved }
-    } else if is_reworded and entries[row].campaign == campaign {
-      letter.marked(form)
-    } else {
-      letter
-    }
-  })
-
-  prove every letter in @letters { passages.is_cut_from(letter.passages, letter.submission) }
-  prove every row, letter in letters {
-    passages.have_same_sentences(letter.passages, @letters[row].passages)
-  }
-
-  prove every letter in @letters {
-    if letter.text_speaker == text_speaker {
-      letter.submission.stance == @letters[chosen].submission.stance
-    }
-  }
-
-  proof places_still_hold(@concordance, @letters, letters)
-  prove letters.map(letter => letter.submission) == @letters.map(letter => letter.submission)
-  prove every other in 0..campaigns.size {
-    if other != campaign { members(entries, other) == members(@entries, other) }
-  } by {
-    if other != campaign { same_members(entries, @entries, other) }
-  }
+// This is the only way to change a study. It's for tagging.stet and moves.stet.
+internal fn Study.revised(
+  self,
+  take letters: List<Letter>,
+  take entries: List<Entry>,
+  take campaigns: List<Campaign>,
+) -> Study {
+  proved require keep_the_rules(letters, entries, campaigns) and @concordance.is_of(letters)
 
   Study { ..self, letters, entries, campaigns }
-}
-
-fn wording_of(letters: [Letter], entries: [Entry], campaign: Int) -> List<Sentence> {
-  require letters.size == entries.size
-  spec sent = letters.map(letter => letter.submission)
-  claim result == form_letter.recover(sent, members(entries, campaign))
-  claim form_letter.is_common_wording(result, sent, members(entries, campaign))
-
-  var rows = List<Int>()
-  for row, entry in entries {
-    if entry.campaign == campaign { rows.push(row) }
-  }
-
-  submissions = letters.map(letter => copy letter.submission)
-  prove rows == members(entries, campaign)
-  form_letter.recover(submissions, rows)
-}
-
-fn Letter.marked(self, form: [Sentence]) -> Letter {
-  claim result == Letter { ..self, passages: passages.mark(@submission, form) }
-  claim if passages.is_cut_from(@passages, @submission) {
-    passages.have_same_sentences(result.passages, @passages)
-  }
-
-  Letter { ..self, passages: passages.mark(@submission, form) }
-}
-
-// Whether the letters with the chosen row's wording are now in `campaign`, and no other has moved.
-pub spec fn Study.has_sent(self, before: Study, chosen: Int, campaign: Size?) -> Bool {
-  require 0 <= chosen < before.letters.size
-
-  @entries.size == before.entries.size and every row, letter in before.letters {
-    is_same_text = letter.submission.wording() == before.letters[chosen].submission.wording()
-    @entries[row].campaign == if is_same_text { campaign } else { before.entries[row].campaign }
-  }
-}
-
-// Whether everyone's words are the same, and their place in every chart but that of the campaigns.
-// Those keep their numbers, and all the letters that the page gave them.
-pub spec fn Study.differs_only_by_moves(self, other: Study) -> Bool {
-  @letters.size == other.letters.size
-    and @campaigns.size == other.campaigns.size
-    and identical(@neighborhoods, other.neighborhoods)
-    and identical(@calendar, other.calendar)
-    and identical(@concordance, other.concordance)
-    and (every at, campaign in @campaigns { campaign.stance == other.campaigns[at].stance })
-    and every row, letter in @letters {
-      was = other.letters[row]
-      letter == Letter { ..was, passages: letter.passages, is_moved: letter.is_moved }
-        and passages.have_same_sentences(letter.passages, was.passages)
-        and @entries[row] == Entry { ..other.entries[row], campaign: @entries[row].campaign }
-        and @found_campaign(row) == other.found_campaign(row)
-    }
-}
-
-// No move can leave a campaign with fewer than three people.
-pub proof fn campaigns_keep_their_senders(
-  begun: Study,
-  now: Study,
-  sent: [Submission],
-  campaign: Int,
-) {
-  require now.differs_only_by_moves(begun), 0 <= campaign < begun.campaigns.size
-  require every letter in begun.letters { not letter.is_moved }
-  require matching.has_three_senders(sent, members(begun.entries, campaign))
-  claim matching.has_three_senders(sent, members(now.entries, campaign))
-
-  prove every row in members(begun.entries, campaign) { members(now.entries, campaign).has(row) }
-}
-
-// Returns the campaign that the page gave a letter, before any move.
-spec fn Study.found_campaign(self, row: Int) -> Size? {
-  require 0 <= row < @letters.size
-
-  if @letters[row].is_moved { none } else { @entries[row].campaign }
 }
 
 pub fn Study.bins(self, dimension: Dimension) -> Int {
@@ -444,7 +308,7 @@ pub fn Study.rows(self, filters: Filters) -> List<Int> {
 pub fn Letter.has_own_words(self) -> Bool { @passages.any(passage => passage.is_personal()) }
 
 // Returns the submission's body, without searching for its signature again.
-// `Study.new` and `Study.regrouped` claim that it's the same.
+// `Study.new` and a move claim that it's the same.
 pub fn Letter.body(self) -> Str {
   signature =
     @passages.last_where(passage => passage.role == :signature) else return @submission.text

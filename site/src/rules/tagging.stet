@@ -1,6 +1,7 @@
 // Gives each submission, person and distinct text the themes of its sentences.
-import ./study { Letter, Study }
-import ./tally { Raised }
+import ./moves
+import ./study { Letter, Study, members, same_members }
+import ./tally { Entry, Raised }
 import ./themes { Themes }
 import ./voices { Voice }
 import ./words
@@ -16,19 +17,49 @@ pub fn apply(study: Study, themes: Themes) -> Study {
     }
   }
 
-  claim result.differs_only_in_themes(study)
+  claim differ_only_in_themes(result, study)
 
   own = themes_of_letters(study, themes)
   of_people = pool(own, study.letters.map(letter => letter.person_speaker))
   of_texts = pool(own, study.letters.map(letter => letter.text_speaker))
-  study.with_themes(List.filled_by(own.size, row => {
+  with_themes(study, List.filled_by(own.size, row => {
     Raised { own: own[row], person: of_people[row], text: of_texts[row] }
   }))
 }
 
+// `raised` has each row's themes.
+fn with_themes(study: Study, raised: [Raised]) -> Study {
+  require raised.size == study.entries.size
+  claim every row, entry in result.entries { entry.themes == raised[row] }
+  claim differ_only_in_themes(result, study)
+
+  entries =
+    List.filled_by(study.entries.size, row => Entry { ..study.entries[row], themes: raised[row] })
+  prove every at in 0..study.campaigns.size {
+    members(entries, at) == members(study.entries, at)
+  } by {
+    same_members(entries, study.entries, at)
+  }
+
+  study.revised(study.letters, entries, study.campaigns)
+}
+
+// Whether every letter, quotation and campaign is the same, and everyone's place in the other
+// charts.
+spec fn differ_only_in_themes(study: Study, other: Study) -> Bool {
+  identical(study.letters, other.letters)
+    and identical(study.campaigns, other.campaigns)
+    and identical(study.neighborhoods, other.neighborhoods)
+    and identical(study.calendar, other.calendar)
+    and identical(study.concordance, other.concordance)
+    and every row, entry in study.entries {
+      entry == Entry { ..other.entries[row], themes: entry.themes }
+    }
+}
+
 // A move changes nobody's sentences, so everyone keeps their themes.
 pub proof fn moves_change_no_themes(begun: Study, now: Study, themes: Themes, voice: Voice) {
-  require now.differs_only_by_moves(begun)
+  require moves.differ_only_by_moves(now, begun)
   require apply(begun, themes) returns _, apply(now, themes) returns _
   claim every row, entry in apply(now, themes).entries {
     every id: Int {
