@@ -1,6 +1,7 @@
 // Moves a single voice into a campaign by hand, and puts it back. One wording has one home, so the
 // letters that are one distinct text go together.
 import ./concordance { Concordance }
+import ./counting
 import ./form_letter { Sentence }
 import ./matching
 import ./passages
@@ -40,7 +41,7 @@ pub fn companions(study: Study, row: Int) -> Int {
 
 // Counts the submissions that pass the filters and were moved by hand.
 pub fn count(study: Study, filters: Filters) -> Int {
-  study.rows(filters).count(row => study.letters[row].is_moved)
+  counting.rows(study, filters).count(row => study.letters[row].is_moved)
 }
 
 pub fn move(study: Study, row: Int, campaign: Size) -> Study {
@@ -96,13 +97,15 @@ fn send(study: Study, chosen: Int, home: Size?) -> Study {
   })
 
   prove every letter in study.letters { passages.is_cut_from(letter.passages, letter.submission) }
+  prove every letter in study.letters { letter.body() == letter.submission.body() }
   prove every row, letter in letters {
     passages.have_same_sentences(letter.passages, study.letters[row].passages)
   }
 
-  prove every letter in study.letters {
+  prove every row, letter in study.letters {
     if letter.text_speaker == text_speaker {
       letter.submission.stance == study.letters[chosen].submission.stance
+        and study.entries[row].campaign == study.entries[chosen].campaign
     }
   }
 
@@ -135,6 +138,7 @@ fn common_wording(letters: [Letter], entries: [Entry], campaign: Int) -> List<Se
 
 fn marked(letter: Letter, form: [Sentence]) -> Letter {
   claim result == Letter { ..letter, passages: passages.mark(letter.submission, form) }
+  claim result.body() == letter.submission.body()
   claim if passages.is_cut_from(letter.passages, letter.submission) {
     passages.have_same_sentences(result.passages, letter.passages)
   }

@@ -117,9 +117,9 @@ fn has_swapped(post: [Sent], homes: [Size?], row: Int) -> Bool {
 fn figures(study: Study, themes: Themes) -> List<List<tally.Split>> {
   tagged = tagging.apply(study, themes)
   Voice.all.flat_map(voice => [
-    tagged.bars(voice, Filters {}, :stance),
-    tagged.bars(voice, Filters {}, :neighborhood),
-    tagged.bars(voice, Filters {}, :period),
+    counting.bars(tagged, voice, Filters {}, :stance),
+    counting.bars(tagged, voice, Filters {}, :neighborhood),
+    counting.bars(tagged, voice, Filters {}, :period),
     tally.theme_bars(tagged.entries, voice, Filters {}, [1, no_theme]),
   ])
 }
@@ -139,7 +139,7 @@ test "any moves agree with a plain model, and putting all back in any order undo
   expect begun.campaigns.size >= 3
   var themes = Themes()
   themes.tag(themes.make("Doubt"), "Think again.")
-  alone = begun.rows(Filters.only(none))
+  alone = counting.rows(begun, Filters.only(none))
   var study = begun, homes = groups(begun)
   for (letter, choice) in steps {
     row = alone.get(Int(letter) % max(alone.size, 1)) else return

@@ -1,5 +1,6 @@
 import time
 import ../fixture { answered, plea }
+import ./counting
 import ./submission { Submission }
 import ./tally { Filters }
 
@@ -83,7 +84,7 @@ test "just the answers that a sender swapped are quoted, as written, whatever th
   }
 
   study = study_of(List.filled(3, "{usual}{form} {plea}") + ["{swapped}{form} {plea}"])
-  expect study.sizes() == [0, 4] and not study.letters[0].has_own_words()
+  expect counting.sizes(study) == [0, 4] and not study.letters[0].has_own_words()
   expect quotes(study.letters[3], :everything).map(quote => {
     :changed(at) = quote.role else panic("“{quote.text}” isn't a change")
     (copy quote.text, copy study.campaigns[0].form[at].text)
@@ -157,7 +158,7 @@ test "the list has each sender's own words once, newest first" (post: Post) {
   }
 
   study = study_with(post)
-  expect remarks(study, study.rows(Filters {}), :everything) == expected
+  expect remarks(study, counting.rows(study, Filters {}), :everything) == expected
   for row, sent in post {
     expect quotes(study.letters[row], :everything).map(it => copy it.text).join("|")
       == sent.draft.quote

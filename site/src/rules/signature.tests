@@ -1,4 +1,5 @@
 import ../fixture { form }
+import ./counting
 import ./reading
 import ./study { Study }
 import ./submission { Submission }
@@ -169,7 +170,7 @@ test "signing letters changes no campaign, count or quotation" (post: Post) {
   others = Sender.all.map(sender => drafted(sender, :plain)) + post.map(it => drafted(it.0, it.1))
   unsigned = Study(others + post.map(it => drafted(it.0, it.1)))
   signed = Study(others + post.map(it => drafted(it.0, it.1, signature_of(it.0, it.2))))
-  rows = signed.rows(Filters {})
+  rows = counting.rows(signed, Filters {})
   expect signed.entries == unsigned.entries and signed.campaigns == unsigned.campaigns
   expect reading.makeup(signed, rows) == reading.makeup(unsigned, rows)
   expect signed.letters.map(letter => reading.quotes(letter, :everything))

@@ -7,8 +7,8 @@ import ./grouping { Grouping }
 import ./matching
 import ./passages { Passage }
 import ./submission { Stance, Submission }
-import ./tally { Dimension, Entry, Filters, Split }
-import ./voices { Voice }
+import ./tally { Dimension, Entry }
+import ./voices
 import ./words
 
 // A submission, and what was found out about it. The speakers are rows.
@@ -33,15 +33,11 @@ pub type Study {
   pub readonly concordance: Concordance,
 }
   claim @entries.size == @letters.size and @concordance.is_of(@letters)
-  claim keep_the_rules(@letters, @entries, @campaigns)
-
-// These hold of every study, however many letters are tagged or moved by hand.
-spec fn keep_the_rules(letters: [Letter], entries: [Entry], campaigns: [Campaign]) -> Bool {
-  are_stances_apart(letters, entries, campaigns)
-    and has_one_home_for_each_text(letters, entries)
-    and are_marked(letters, entries, campaigns)
-    and have_common_wording(letters, entries, campaigns)
-}
+  // These hold however many letters are tagged, or moved by hand.
+  claim are_stances_apart(@letters, @entries, @campaigns)
+  claim has_one_home_for_each_text(@letters, @entries)
+  claim are_marked(@letters, @entries, @campaigns)
+  claim have_common_wording(@letters, @entries, @campaigns)
 
 // A letter is a single voice, or is in one campaign whose stance it shares.
 spec fn are_stances_apart(letters: [Letter], entries: [Entry], campaigns: [Campaign]) -> Bool {
@@ -239,18 +235,23 @@ fn number_neighborhoods(submissions: [Submission]) -> (List<Text>, List<Int>) {
   (keys.map(key => Text(spellings[key][0])), names.map(name => places[words.name_key(name)]))
 }
 
-// This is the only way to change a study. It's for tagging.stet and moves.stet.
+// This is the only way to change a study, so tagging and moves have to prove the type's claims.
 internal fn Study.revised(
   self,
   take letters: List<Letter>,
   take entries: List<Entry>,
   take campaigns: List<Campaign>,
 ) -> Study {
-  proved require keep_the_rules(letters, entries, campaigns) and @concordance.is_of(letters)
+  proved require @concordance.is_of(letters)
+  proved require are_stances_apart(letters, entries, campaigns)
+  proved require has_one_home_for_each_text(letters, entries)
+  proved require are_marked(letters, entries, campaigns)
+  proved require have_common_wording(letters, entries, campaigns)
 
   Study { ..self, letters, entries, campaigns }
 }
 
+// Returns how many bins a chart has.
 pub fn Study.bins(self, dimension: Dimension) -> Int {
   match dimension {
     :stance => Stance.all.size
@@ -258,50 +259,6 @@ pub fn Study.bins(self, dimension: Dimension) -> Int {
     :period => @calendar.other_dates() + 1
     :group => @campaigns.size + 1
   }
-}
-
-pub fn Study.bars(self, voice: Voice, filters: Filters, dimension: Dimension) -> List<Split> {
-  // Each bar is what the page would count if just that bar were chosen.
-  claim result.size == @bins(dimension)
-  claim every bin, bar in result {
-    every stance: Stance {
-      bar.of(stance) == tally.split(@entries, voice, filters.choosing(dimension, [bin])).of(stance)
-    }
-  }
-
-  tally.bars(@entries, voice, filters, dimension, @bins(dimension))
-}
-
-// Returns how many submissions are in each bin of the chart of groups.
-pub fn Study.sizes(self) -> List<Int> {
-  @bars(:submissions, Filters {}, :group).map(bar => bar.total())
-}
-
-// Campaigns keep their numbers when letters are moved, so this isn't always the first.
-pub fn Study.largest_campaign(self) -> Size? {
-  sizes = @sizes()
-  List.filled_by(@campaigns.size, at => Size(at)).min_by(at => (-sizes[tally.bin_of(at)], at))
-}
-
-// Returns the rows that pass the filters by their own themes, whether or not they're counted as a
-// voice.
-pub fn Study.rows(self, filters: Filters) -> List<Int> {
-  claim every row in result {
-    0 <= row < @entries.size and filters.admits(@entries[row], :submissions)
-  }
-
-  claim every row in 0..@entries.size {
-    if filters.admits(@entries[row], :submissions) { result.has(row) }
-  }
-
-  claim every at in 1..result.size { result[at - 1] < result[at] }
-
-  var rows = List<Int>()
-  for row, entry in @entries {
-    if filters.admits(entry, :submissions) { rows.push(row) }
-  }
-
-  rows
 }
 
 // Whether a letter has a sentence that isn't in its campaign's common wording.

@@ -1,5 +1,8 @@
 import time
 import ../fixture
+import ./counting
+import ./tally { Filters }
+import ./voices { Voice }
 
 const form = "Keep the trees on Alder Street. They give shade to everyone who walks there."
 
@@ -8,7 +11,7 @@ fn sent(email: Str, neighborhood: Str, date: Str, text: Str) -> Submission {
 }
 
 fn totals(study: Study, voice: Voice, dimension: Dimension) -> List<Int> {
-  study.bars(voice, Filters {}, dimension).map(bar => bar.total())
+  counting.bars(study, voice, Filters {}, dimension).map(bar => bar.total())
 }
 
 test "a small consultation is grouped, placed and counted" {
@@ -25,7 +28,7 @@ test "a small consultation is grouped, placed and counted" {
   expect totals(study, :people, :group) == [0, 3]
   expect totals(study, :texts, :group) == [1, 2]
   expect study.letters.map(letter => letter.has_own_words()) == [false, false, true, true]
-  expect study.rows(Filters { neighborhoods: [0, 2] }) == [1, 2, 3]
+  expect counting.rows(study, Filters { neighborhoods: [0, 2] }) == [1, 2, 3]
 }
 
 test "campaigns of 600 and 400 keep their wording when one sender pastes both" {
@@ -37,7 +40,7 @@ test "campaigns of 600 and 400 keep their wording when one sender pastes both" {
 
   letters.push(sent("hal@x", "", "", fixture.pasted_letters[7].1))
   study = Study(letters)
-  expect study.sizes() == [0, 601, 400]
+  expect counting.sizes(study) == [0, 601, 400]
   for at in 600..1000 {
     expect study.letters[at].passages.filter(it => it.is_personal()).map(it => copy it.text)
       == ["Sender{at} Lee, {at + 1} Elm Street"]

@@ -1,4 +1,5 @@
 import time
+import ./counting
 import ./submission { Stance, Submission }
 import ./tally { Filters, Split }
 import ./themes { no_theme }
@@ -82,7 +83,7 @@ test "the Themes chart and its filter agree with a plain count" (
   others = Filters { periods }
   filters = Filters { periods, themes: chosen.map(it => Int(it)) }
   for voice in Voice.all {
-    heard = plain.rows(others).filter(row => plain.entries[row].is_counted(voice))
+    heard = counting.rows(plain, others).filter(row => plain.entries[row].is_counted(voice))
     expect tally.theme_bars(study.entries, voice, filters, [1, 2, 3, no_theme])
       == [1, 2, 3, no_theme].map(bar => {
         split_of(post, heard.filter(row => is_in_bar(letters_of(post, row, voice), tags, bar)))
@@ -93,10 +94,11 @@ test "the Themes chart and its filter agree with a plain count" (
     })
 
     expect tally.split(study.entries, voice, filters) == split_of(post, kept)
-    expect study.bars(voice, filters, :stance)[Int(Stance.oppose)].total()
+    expect counting.bars(study, voice, filters, :stance)[Int(Stance.oppose)].total()
       == split_of(post, kept).oppose
-    if voice == :submissions { expect study.rows(filters) == kept }
-    expect study.bars(voice, others, :group) == plain.bars(voice, others, :group)
+    if voice == :submissions { expect counting.rows(study, filters) == kept }
+    expect counting.bars(study, voice, others, :group)
+      == counting.bars(plain, voice, others, :group)
   }
 }
 

@@ -1,3 +1,4 @@
+import ../rules/counting
 import ../rules/matching
 import ../rules/reading
 import ../rules/study { Study }
@@ -30,7 +31,7 @@ test "signing every letter with a name and a street changes none of the example'
   expect study.entries.size == 3060 and study.entries.count(it => it.speaks_for_person) == 2385
   expect study.entries.count(it => it.speaks_for_text) == 1083
   expect study.entries == unsigned.entries and study.campaigns == unsigned.campaigns
-  rows = study.rows(Filters {})
+  rows = counting.rows(study, Filters {})
   expect reading.makeup(study, rows) == reading.Makeup { plain: 1913, personal: 432, single: 715 }
   expect reading.remarks(study, rows, :everything) == reading.remarks(unsigned, rows, :everything)
 }

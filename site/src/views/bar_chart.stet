@@ -1,5 +1,6 @@
 // The charts of stance and neighborhood. Pressing a bar filters the other charts by it.
 import ../dashboard
+import ../rules/counting
 import ../rules/submission { Stance }
 import ../rules/tally { Dimension, Split }
 import ./marks { Bar }
@@ -16,8 +17,8 @@ pub view NeighborhoodChart() {
 
 view BarChart(title: Str, dimension: Dimension, labels: [Text]) {
   var shows_all = false
-  live bars = dashboard.study.bars(dashboard.voice, dashboard.filters, dimension)
-  live sent = dashboard.study.bars(:submissions, dashboard.filters, dimension)
+  live bars = counting.bars(dashboard.study, dashboard.voice, dashboard.filters, dimension)
+  live sent = counting.bars(dashboard.study, :submissions, dashboard.filters, dimension)
   live longest = marks.longest(@bars, @sent)
   live total = @bars.sum(bar => bar.total())
 

@@ -1,5 +1,6 @@
 // The chart of campaigns, in which every submission is a dot. Pressing a disc selects its campaign.
 import ../dashboard
+import ../rules/counting
 import ../rules/tally { Split, bin_of }
 import ./discs
 import ./marks
@@ -12,8 +13,8 @@ const largest_scale = 9.0
 
 pub view CampaignChart() {
   var shows_all = false
-  live bars = dashboard.study.bars(dashboard.voice, dashboard.filters, :group)
-  live sizes = dashboard.study.sizes()
+  live bars = counting.bars(dashboard.study, dashboard.voice, dashboard.filters, :group)
+  live sizes = counting.sizes(dashboard.study)
   live scale = min(largest_radius / discs.radius(@sizes.max() else 0), largest_scale)
   live campaigns = dashboard.study.campaigns.size
 

@@ -2,13 +2,14 @@
 import browser
 import widgets/range_slider { Range }
 import ../dashboard
+import ../rules/counting
 import ../rules/tally { Split }
 import ./marks { Bar }
 
 pub view DateChart() {
   live calendar = dashboard.study.calendar
-  live bars = dashboard.study.bars(dashboard.voice, dashboard.filters, :period)
-  live sent = dashboard.study.bars(:submissions, dashboard.filters, :period)
+  live bars = counting.bars(dashboard.study, dashboard.voice, dashboard.filters, :period)
+  live sent = counting.bars(dashboard.study, :submissions, dashboard.filters, :period)
   live tallest = marks.longest(@bars[..@calendar.periods], @sent[..@calendar.periods])
   live per = if @calendar.days_each == 1 {
     " a day"

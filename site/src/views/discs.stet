@@ -1,4 +1,5 @@
 // Lays out a group as a disc, with a dot for each submission. Dots are about 1.7 units apart.
+import ../rules/counting
 import ../rules/study { Study }
 import ../rules/tally { Entry, Filters, Raised }
 import ../rules/voices { Voice }
@@ -17,7 +18,7 @@ pub fn radius(dots: Int) -> F64 { F64(dots).sqrt() + 1.5 }
 // A campaign has its distinct texts in the middle and its repeats round the edge, so it shrinks as
 // the counting gets stricter. The single voices are in a wedge for each stance.
 pub fn place(study: Study, campaign: Size?) -> List<Dot> {
-  var rows = study.rows(Filters.only(campaign))
+  var rows = counting.rows(study, Filters.only(campaign))
   var spots = List.filled_by(rows.size, at => spot(at))
   rows.sort_by(row => depth(study, row))
   if campaign is none { spots.sort_by(((x, y)) => x.atan2(y)) }

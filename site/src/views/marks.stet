@@ -64,7 +64,8 @@ pub fn home_name(study: Study, row: Int) -> Text {
 
 pub fn group_headline(study: Study, campaign: Size?) -> Text {
   at = campaign else return "Letters that belong to no campaign"
-  headline = form_letter.headline(study.campaigns[at].form) else return "Alike, but with no sentence in common"
+  headline = form_letter.headline(study.campaigns[at].form)
+    else return "Alike, but with no sentence in common"
   "“{headline}”"
 }
 

@@ -2,6 +2,7 @@
 // campaign is selected.
 import icons { Icon }
 import ../dashboard
+import ../rules/counting
 import ../rules/grouping
 import ../rules/moves
 import ../rules/reading { Focus }
@@ -22,7 +23,7 @@ pub view Reader() {
 // `bin` is the one that's chosen in the chart of groups.
 view Pane(bin: Int?, edit only_untagged: Bool) {
   var focus = Focus.everything
-  live rows = dashboard.study.rows(dashboard.filters)
+  live rows = counting.rows(dashboard.study, dashboard.filters)
   live selected = if bin is some(chosen) { tally.campaign_in(chosen) } else { none }
 
   <div class="about">
@@ -65,7 +66,7 @@ view Makeup(rows: [Int]) {
     </div>
     <div><dt>"Letters that stand alone"</dt><dd>{@makeup.single.with_commas()}</dd></div>
   </dl>
-  if dashboard.study.largest_campaign() is some(largest) {
+  if counting.largest_campaign(dashboard.study) is some(largest) {
     <p class="lead">
       "Select a campaign to see its common wording, and the sentences that its senders added or changed."
     </p>

@@ -8,6 +8,7 @@ import unicode
 import extra/data_table { Column, DataTable, Query }
 import ../codebook
 import ../dashboard
+import ../rules/counting
 import ../rules/report
 import ../rules/study { Study }
 import ../rules/submission { Stance }
@@ -48,7 +49,7 @@ pub view Register() {
     searchable: it.searchable and (@label is none or it.field == "number"),
   })
 
-  live rows = dashboard.study.rows(dashboard.filters)
+  live rows = counting.rows(dashboard.study, dashboard.filters)
     .map(row => row_at(dashboard.study, dashboard.voice, row, @label))
   live table =
     data_table.table(@rows, row => "{row.number}", @columns, @query, on.query: @query = value)
