@@ -14,24 +14,25 @@
 import csv
 import test_tabs { BoundingBox, BrowserTab, becomes_true, css, open_tab, role, wait }
 
-pub const form = "Save our parking on Alder Street. The shops depend on people who drive here. "
-  + "Not everyone can ride a bike. Think again."
+pub const parking_form =
+  "Save our parking on Alder Street. The shops depend on people who drive here. "
+    + "Not everyone can ride a bike. Think again."
 
 pub const addition = "my  MOTHER is 91 & can't walk <b>far</b> 😡"
 pub const change = "Not everyone can ride a bike in January."
 
 pub fn ten_letters() -> Text {
-  rewritten = form.replace("Not everyone can ride a bike. Think again.", change)
+  rewritten = parking_form.replace("Not everyone can ride a bike. Think again.", change)
   rows: List<List<Text>> = [
     ["Name", "Email", "Neighborhood", "Date", "Stance", "Comment"],
-    ["Ann", "ann@example.org", "Hill", "2026-03-01", "oppose", form],
-    ["Bo", "bo@example.org", "Hill", "2026-03-01", "oppose", "{form}\nBo"],
-    ["Cy", "cy@example.org", "Docks", "2026-03-02", "oppose", "{form} {addition}"],
+    ["Ann", "ann@example.org", "Hill", "2026-03-01", "oppose", parking_form],
+    ["Bo", "bo@example.org", "Hill", "2026-03-01", "oppose", "{parking_form}\nBo"],
+    ["Cy", "cy@example.org", "Docks", "2026-03-02", "oppose", "{parking_form} {addition}"],
     ["Di", "di@example.org", "Docks", "2026-03-02", "oppose", rewritten],
-    ["Ann", "ANN@example.org", "Hill", "2026-03-04", "oppose", form],
-    ["Ed", "ed@example.org", "Docks", "2026-03-02", "support", form],
-    ["Flo", "flo@example.org", "Docks", "2026-03-03", "support", form],
-    ["Gus", "gus@example.org", "Hill", "2026-03-03", "support", form],
+    ["Ann", "ANN@example.org", "Hill", "2026-03-04", "oppose", parking_form],
+    ["Ed", "ed@example.org", "Docks", "2026-03-02", "support", parking_form],
+    ["Flo", "flo@example.org", "Docks", "2026-03-03", "support", parking_form],
+    ["Gus", "gus@example.org", "Hill", "2026-03-03", "support", parking_form],
     ["Ann", "ann@example.org", "Hill", "2026-03-05", "support", "I was wrong. Plant the trees."],
     ["", "", "", "", "mixed", "What will it cost?"],
   ]
@@ -99,10 +100,10 @@ pub fn seven_letters() -> Text {
   sent: List<List<Text>> = [
     ["Name", "Date", "Stance", "Comment"],
     ["Ann Lee", "2026-03-01", "oppose", "The bus is always late."],
-    ["Ann Lee", "2026-03-02", "oppose", form],
-    ["Bo Chan", "2026-03-02", "oppose", form],
-    ["Cy Diaz", "2026-03-03", "oppose", "{form} My business needs a loading bay."],
-    ["Di Eze", "2026-03-03", "oppose", form.replace("bike", "bus")],
+    ["Ann Lee", "2026-03-02", "oppose", parking_form],
+    ["Bo Chan", "2026-03-02", "oppose", parking_form],
+    ["Cy Diaz", "2026-03-03", "oppose", "{parking_form} My business needs a loading bay."],
+    ["Di Eze", "2026-03-03", "oppose", parking_form.replace("bike", "bus")],
     ["Ed Fox", "2026-03-04", "support", "NOT EVERYONE CAN RIDE A BIKE! So widen the sidewalks."],
     ["Flo Gray", "2026-03-04", "mixed", "- Plant more trees.\nFlo Gray"],
   ]
@@ -115,7 +116,7 @@ pub fn open_seven_letters() -> BrowserTab {
   tab
 }
 
-pub const buses = "Keep the buses on Alder Street. Route nine is how we get to work. "
+pub const buses_form = "Keep the buses on Alder Street. Route nine is how we get to work. "
   + "A longer walk to the stop will hurt older riders."
 
 pub const timber = "My customers cannot carry timber home without a van."
@@ -123,12 +124,12 @@ pub const timber = "My customers cannot carry timber home without a van."
 // The letters of the ticket that asked for moves. The first three are Campaign 1, the next three
 // are Campaign 2, and the rest are single voices.
 pub const nine_letters: List<(Text, Text)> = [
-  ("Ann Lee", buses),
-  ("Bo Chan", buses),
-  ("Cy Diaz", buses),
-  ("Di Eze", form),
-  ("Ed Fox", form),
-  ("Flo Gray", form.replace(" Think again.", "")),
+  ("Ann Lee", buses_form),
+  ("Bo Chan", buses_form),
+  ("Cy Diaz", buses_form),
+  ("Di Eze", parking_form),
+  ("Ed Fox", parking_form),
+  ("Flo Gray", parking_form.replace(" Think again.", "")),
   ("Gus Hall", "Save our parking on Alder Street. {timber}"),
   ("Hal Ito", "Not everyone can ride a scooter. My knees gave out years ago."),
   ("Ivy Jones", "Leave my stop where it is."),
@@ -138,14 +139,14 @@ pub const opening = "I am writing about the plan."
 
 // Two campaigns in which no two copies are the same, and then a letter that has both forms.
 pub const pasted_letters: List<(Text, Text)> = [
-  ("Ann Lee", "{opening} {buses} I sell timber."),
-  ("Bo Chan", "{opening} {buses} My knees hurt."),
-  ("Cy Diaz", "{opening} {buses} We moved recently."),
-  ("Di Eze", "{opening} {buses} Mum is 91."),
-  ("Ed Fox", "{opening} {form} Winters are icy."),
-  ("Flo Gray", "{opening} {form} Nobody asked us."),
-  ("Gus Hall", "{opening} {form} Rents keep rising."),
-  ("Hal Ito", "{opening} {buses} {form}"),
+  ("Ann Lee", "{opening} {buses_form} I sell timber."),
+  ("Bo Chan", "{opening} {buses_form} My knees hurt."),
+  ("Cy Diaz", "{opening} {buses_form} We moved recently."),
+  ("Di Eze", "{opening} {buses_form} Mum is 91."),
+  ("Ed Fox", "{opening} {parking_form} Winters are icy."),
+  ("Flo Gray", "{opening} {parking_form} Nobody asked us."),
+  ("Gus Hall", "{opening} {parking_form} Rents keep rising."),
+  ("Hal Ito", "{opening} {buses_form} {parking_form}"),
 ]
 
 pub const plea = "Please think about the people who work on this street every day."

@@ -1,6 +1,6 @@
 // Who the page counts as one person.
 import test_tabs { BrowserTab, css, open_tab }
-import ./fixture { counts, download, form, open_file }
+import ./fixture { counts, download, parking_form, open_file }
 
 with test_tabs
 
@@ -21,9 +21,9 @@ fn shares_of_people(tab: BrowserTab) -> Text { tab.texts(css(".shares span"))[2.
 test "one sender can't make a campaign by typing her name and address in several ways" {
   tab = open_rows([
     "name,email,neighborhood,stance,comment",
-    "Ann Lee,ann@x.org,Docks,oppose,{form}",
-    "Ann  Lee,Ann Lee <ANN@x.org>,Docks,oppose,{form}",
-    "ann lee,<ann@x.org>,Docks,oppose,{form}",
+    "Ann Lee,ann@x.org,Docks,oppose,{parking_form}",
+    "Ann  Lee,Ann Lee <ANN@x.org>,Docks,oppose,{parking_form}",
+    "ann lee,<ann@x.org>,Docks,oppose,{parking_form}",
   ])
   expect totals(tab) == "3 submissions, 1 person, 1 distinct text"
   expect counts(tab, "group") == "3" and not tab.is_visible("Campaign 1")
@@ -35,9 +35,9 @@ test "one sender can't make a campaign by typing her name and address in several
 test "spacing makes no new person or bar, and nor does a stand-in in angle brackets" {
   tab = open_rows([
     "name,email,neighborhood,stance,comment",
-    "Ann Lee,,Old Town,oppose,{form}",
-    "Ann  Lee,,old  town,oppose,{form}",
-    "Ann Lee,Save Our Street <noreply@x.org>,Old Town,oppose,{form}",
+    "Ann Lee,,Old Town,oppose,{parking_form}",
+    "Ann  Lee,,old  town,oppose,{parking_form}",
+    "Ann Lee,Save Our Street <noreply@x.org>,Old Town,oppose,{parking_form}",
   ])
   expect totals(tab) == "3 submissions, 1 person, 1 distinct text"
   expect counts(tab, "group") == "3" and not tab.is_visible("Campaign 1")
@@ -72,7 +72,7 @@ test "a couple at one address are two people, and the page says so while their f
 
 test "those who write from a campaign's address are people, and the nameless there are one more" {
   names = ["Ann Lee", "Bo Chan", "Cy Diaz", "", "Anonymous"]
-  letters = names.map(name => "{name},{website},Docks,oppose,{form}")
+  letters = names.map(name => "{name},{website},Docks,oppose,{parking_form}")
   tab = open_rows(["name,email,neighborhood,stance,comment", letters.join("\n")])
   expect totals(tab) == "5 submissions, 4 people, 1 distinct text"
   expect counts(tab, "group") == "5 0"

@@ -1,9 +1,10 @@
 import ../fixture
 
-const form = "Please keep the parking on Alder Street. Our shops depend on people who drive here. "
-  + "Older residents cannot walk far with their bags. Think again before you sign this plan."
+const shops_form =
+  "Please keep the parking on Alder Street. Our shops depend on people who drive here. "
+    + "Older residents cannot walk far with their bags. Think again before you sign this plan."
 
-const other_form =
+const lanes_form =
   "Build the bike lanes now. Children deserve a safe way to get to school each day."
 
 fn letters(texts: [Text], stance: Stance = :oppose) -> List<Submission> {
@@ -16,33 +17,42 @@ expect homes([]).is_empty()
 
 test "edited copies join their campaign, the largest comes first, and the rest stand alone" {
   texts: List<Text> = [
-    other_form,
-    form,
-    "{form} My knees are bad.",
-    other_form,
+    lanes_form,
+    shops_form,
+    "{shops_form} My knees are bad.",
+    lanes_form,
     "Trees drop leaves.",
-    form.replace("Our shops", "Local traders"),
-    other_form,
-    form.upper_ascii(),
+    shops_form.replace("Our shops", "Local traders"),
+    lanes_form,
+    shops_form.upper_ascii(),
   ]
   expect homes(texts) == [1, 0, 0, 1, none, 0, 1, 0]
 }
 
 test "the same letter with opposite stances makes two campaigns" {
-  sent = letters([form, form, form, form]) + letters([form, form, form], stance: :support)
+  sent = letters([shops_form, shops_form, shops_form, shops_form])
+    + letters([shops_form, shops_form, shops_form], stance: :support)
   grouping = group(sent)
   expect grouping.campaign_of == [0, 0, 0, 0, 1, 1, 1]
   expect grouping.stances == [:oppose, :support]
 }
 
 test "two people aren't a campaign, however often they write" {
-  sent =
-    List.filled_by(9, i => Submission { email: "{i % 2}@example.org", stance: :oppose, text: form })
+  sent = List.filled_by(9, i => Submission {
+    email: "{i % 2}@example.org",
+    stance: :oppose,
+    text: shops_form,
+  })
+
   expect group(sent).members(none).size == 9
 }
 
 test "a campaign is found even if every sender added to it" {
-  texts: List<Text> = ["{form} I am a baker.", "My mother is ill. {form}", "{form} Thank you all."]
+  texts: List<Text> = [
+    "{shops_form} I am a baker.",
+    "My mother is ill. {shops_form}",
+    "{shops_form} Thank you all.",
+  ]
   expect homes(texts) == [0, 0, 0]
 }
 
@@ -50,10 +60,10 @@ test "a long addition doesn't hide a form letter, but quoting a slogan isn't sen
   essay = List.filled_by(200, i => "word{i}").join(" ")
   slogan = "Save our street from this plan."
   texts: List<Text> = [
-    form,
-    form,
-    form,
-    "{form} {essay}",
+    shops_form,
+    shops_form,
+    shops_form,
+    "{shops_form} {essay}",
     slogan,
     slogan,
     slogan,
@@ -77,16 +87,17 @@ test "the phrases that a letter keeps have to be twenty, or half of its own" {
 }
 
 test "a letter that matches two campaigns joins the one that it shares more with" {
-  rival = "{other_form} Every street should be one where a child can cycle alone."
-  expect homes([rival, rival, rival, form, form, form, "{rival} {form}"]) == [1, 1, 1, 0, 0, 0, 0]
+  rival = "{lanes_form} Every street should be one where a child can cycle alone."
+  expect homes([rival, rival, rival, shops_form, shops_form, shops_form, "{rival} {shops_form}"])
+    == [1, 1, 1, 0, 0, 0, 0]
 }
 
 test "a letter that best matches what only two people sent still joins a campaign that it matches" {
   essay = List.filled_by(60, i => "word{i}").join(" ")
-  sent = letters([form, form, form]) + [
+  sent = letters([shops_form, shops_form, shops_form]) + [
     Submission { email: "ann@example.org", stance: :oppose, text: essay },
     Submission { email: "ann@example.org", stance: :oppose, text: "{essay} Again." },
-    Submission { email: "bo@example.org", stance: :oppose, text: "{form} {essay}" },
+    Submission { email: "bo@example.org", stance: :oppose, text: "{shops_form} {essay}" },
   ]
   expect group(sent).campaign_of == [0, 0, 0, none, none, 0]
 }
@@ -96,7 +107,7 @@ test "blank letters stand alone" { expect homes(["", " ", "", ""]) == [none, non
 data Sent { sender: u8, stance: Stance, parts: List<u8> }
 
 test "every campaign has enough senders, and identical letters stay together" (sent: List<Sent>) {
-  parts = form.split_text(". ")
+  parts = shops_form.split_text(". ")
   submissions = sent.map(letter => Submission {
     email: "{letter.sender % 6}@example.org",
     stance: letter.stance,
@@ -128,16 +139,16 @@ fn from(sender: Int, text: Str) -> Submission {
 }
 
 test "a sender who revises a long addition doesn't break up the campaign" {
-  drafts = List.filled_by(3, draft => from(0, "{form} {run_of("own", 60)} Draft {draft}."))
-  sent = drafts + [from(1, "{form} I am a baker."), from(2, "{form} My mother is ill.")]
+  drafts = List.filled_by(3, draft => from(0, "{shops_form} {run_of("own", 60)} Draft {draft}."))
+  sent = drafts + [from(1, "{shops_form} I am a baker."), from(2, "{shops_form} My mother is ill.")]
   expect group(sent).campaign_of == [0, 0, 0, 0, 0]
 }
 
 test "a paragraph that a few senders share doesn't split their campaign in two" {
   // A reference number makes each letter a wording of its own.
-  texts = List.filled(10, Text(form))
-    + List.filled(3, "{form} {run_of("shared", 24)}")
-    + List.filled(3, Text(form.first_bytes(112)))
+  texts = List.filled(10, Text(shops_form))
+    + List.filled(3, "{shops_form} {run_of("shared", 24)}")
+    + List.filled(3, Text(shops_form.first_bytes(112)))
   expect homes(List.filled_by(16, at => "{texts[at]} Ref{at}")) == List<Size?>.filled(16, 0)
 }
 
@@ -149,7 +160,9 @@ test "three people who send one form are a campaign, whatever each adds and revi
   var sent = List<Submission>()
   for sender, (added, drafts) in senders {
     own = run_of("own{sender}x", added)
-    sent.extend(List.filled_by(drafts, draft => from(sender, "{form} {own} Ref{sender}x{draft}")))
+    sent.extend(
+      List.filled_by(drafts, draft => from(sender, "{shops_form} {own} Ref{sender}x{draft}"))
+    )
   }
 
   expect group(sent).campaign_of == List<Size?>.filled(sent.size, 0)
@@ -181,15 +194,15 @@ test "a letter that pastes two form letters together joins one, wherever it is i
 }
 
 test "campaigns of equal size aren't merged by a letter that pastes them together" {
-  ivy = "{fixture.opening} {fixture.form} I deliver bread."
+  ivy = "{fixture.opening} {fixture.parking_form} I deliver bread."
   expect homes(fixture.pasted_letters.map(it => copy it.1) + [ivy]) == [0, 0, 0, 0, 1, 1, 1, 0, 1]
 }
 
 test "several who paste don't merge two campaigns, so long as more people sent each form alone" {
   (buses, parking, pasters) = each((4, 4, 3), (30, 20, 19), (6, 30, 5))
-  texts = List.filled(buses, "{fixture.opening} {fixture.buses}")
-    + List.filled(parking, "{fixture.opening} {fixture.form}")
-    + List.filled(pasters, "{fixture.opening} {fixture.buses} {fixture.form}")
+  texts = List.filled(buses, "{fixture.opening} {fixture.buses_form}")
+    + List.filled(parking, "{fixture.opening} {fixture.parking_form}")
+    + List.filled(pasters, "{fixture.opening} {fixture.buses_form} {fixture.parking_form}")
   found = homes(List.filled_by(texts.size, at => "{texts[at]} Ref{at}"))
   expect found[0] != found[buses] and not found.has(none)
   expect found

@@ -1,4 +1,4 @@
-import ../fixture { form, nine_letters }
+import ../fixture { parking_form, nine_letters }
 import ./spreadsheet
 import ./themes { no_theme }
 
@@ -19,10 +19,10 @@ fn quoted(study: Study, row: Int) -> List<Text> {
 test "a move can change the common wording, and so what's quoted from other letters" {
   begun = study_of(nine_letters)
   expect groups(begun) == [0, 0, 0, 1, 1, 1, none, none, none]
-    and wording(begun, 1).join(" ") == form
+    and wording(begun, 1).join(" ") == parking_form
   moved = move(begun, 6, 1)
   expect groups(moved) == [0, 0, 0, 1, 1, 1, 1, none, none]
-  expect wording(moved, 1).join(" ") == form.replace(" Think again.", "")
+  expect wording(moved, 1).join(" ") == parking_form.replace(" Think again.", "")
   expect [3, 4, 5, 6].map(row => quoted(moved, row).join("|"))
     == ["Think again.", "Think again.", "", fixture.timber]
   expect put_back(moved, 6) == begun

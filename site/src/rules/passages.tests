@@ -1,12 +1,12 @@
 import unicode
 
-fn form() -> List<Sentence> {
+fn trees_wording() -> List<Sentence> {
   text = "Keep the trees. They give shade to the whole street. Birds nest there."
   form_letter.recover([Submission { stance: :oppose, text }], [0])
 }
 
 fn marked(text: Str, name: Str = "") -> List<Passage> {
-  mark(Submission { name, stance: :oppose, text }, form())
+  mark(Submission { name, stance: :oppose, text }, trees_wording())
 }
 
 fn roles(text: Str, name: Str = "") -> List<Role> {
@@ -16,7 +16,7 @@ fn roles(text: Str, name: Str = "") -> List<Role> {
 test "sentences are kept, changed, added or left out" {
   text = "KEEP THE TREES!! They give shade to my whole house. i  planted one, <b>myself</b> 🌳"
   expect roles(text) == [:common(0), :changed(1), :added]
-  expect left_out(marked(text), form()) == [2]
+  expect left_out(marked(text), trees_wording()) == [2]
   expect marked(text).filter(it => it.is_personal()).map(it => copy it.text)
     == ["They give shade to my whole house.", "i  planted one, <b>myself</b> 🌳"]
 }

@@ -4,7 +4,7 @@ import ./counting
 import ./submission { Submission }
 import ./tally { Filters }
 
-const form =
+const trees_form =
   "Keep the old trees. They give shade to the whole street. Birds nest in them each year."
 
 fn study_of(texts: [Text]) -> Study {
@@ -12,7 +12,13 @@ fn study_of(texts: [Text]) -> Study {
 }
 
 test "a sentence's rewrites are told from another's" {
-  study = study_of([form, form, form, form.replace("old", "oak"), form.replace("Birds", "Bats")])
+  study = study_of([
+    trees_form,
+    trees_form,
+    trees_form,
+    trees_form.replace("old", "oak"),
+    trees_form.replace("Birds", "Bats"),
+  ])
   rows = [0, 1, 2, 3, 4]
   expect remarks(study, rows, :rewrites_of(0)).map(remark => remark.row) == [3]
   expect remarks(study, rows, :rewrites_of(2)).map(remark => remark.row) == [4]
@@ -22,7 +28,8 @@ test "a sentence's rewrites are told from another's" {
 
 test "campaigns of opposite stances aren't twins unless their wording is alike" {
   other = Submission { stance: :support, text: "Fell the old trees, and build the lanes." }
-  study = Study(List.filled(3, Submission { stance: :oppose, text: form }) + List.filled(3, other))
+  study =
+    Study(List.filled(3, Submission { stance: :oppose, text: trees_form }) + List.filled(3, other))
   expect study.campaigns.size == 2 and twins(study, 0).is_empty()
 }
 
@@ -83,7 +90,7 @@ test "just the answers that a sender swapped are quoted, as written, whatever th
     if given != item.reply { expected.push((given.retyped, item.reply.text)) }
   }
 
-  study = study_of(List.filled(3, "{usual}{form} {plea}") + ["{swapped}{form} {plea}"])
+  study = study_of(List.filled(3, "{usual}{trees_form} {plea}") + ["{swapped}{trees_form} {plea}"])
   expect counting.sizes(study) == [0, 4] and not study.letters[0].has_own_words()
   expect quotes(study.letters[3], :everything).map(quote => {
     :changed(at) = quote.role else panic("“{quote.text}” isn't a change")
@@ -104,7 +111,7 @@ test "a sender who only moves or drops a form's parts has nothing quoted" (items
 
   (first, last) =
     (parts[..Int(from) % parts.size].join(""), parts[Int(from) % parts.size..].join(""))
-  rest = "{form} {plea} {fixture.form} {fixture.buses}"
+  rest = "{trees_form} {plea} {fixture.parking_form} {fixture.buses_form}"
   study = study_of(List.filled(3, "{first}{last}{rest}") + ["{rest} {last}{first}", "{last}{rest}"])
   expect makeup(study, [0, 1, 2, 3, 4]) == Makeup { plain: 5, personal: 0, single: 0 }
 }
@@ -137,11 +144,13 @@ fn study_with(post: [Sent]) -> Study {
     email: "{sent.sender.name}@example.org",
     date: time.Date.parse(sent.day.written),
     stance: if sent.is_for { :support } else { :oppose },
-    text: form.replace(sent.draft.from, sent.draft.to),
+    text: trees_form.replace(sent.draft.from, sent.draft.to),
   })
 
   stances: List<Stance> = [:support, :oppose]
-  Study(letters + List.filled_by(30, at => Submission { stance: stances[at % 2], text: form }))
+  Study(
+    letters + List.filled_by(30, at => Submission { stance: stances[at % 2], text: trees_form })
+  )
 }
 
 test "the list has each sender's own words once, newest first" (post: Post) {

@@ -43,8 +43,8 @@ test "each line says where its submission belongs, how it's counted and what it 
 }
 
 test "a letter's additions are all in its line, one under another" {
-  sent = List.filled(4, Submission { stance: :oppose, text: fixture.form })
-    + [Submission { stance: :oppose, text: "I am 91. {fixture.form} I can't walk." }]
+  sent = List.filled(4, Submission { stance: :oppose, text: fixture.parking_form })
+    + [Submission { stance: :oppose, text: "I am 91. {fixture.parking_form} I can't walk." }]
   expect csv.rows(write(Study(sent), Themes(), [4]), ',')[1][10] == "I am 91.\nI can't walk."
 }
 

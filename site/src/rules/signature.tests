@@ -1,4 +1,4 @@
-import ../fixture { form }
+import ../fixture { parking_form }
 import ./counting
 import ./reading
 import ./study { Study }
@@ -7,7 +7,7 @@ import ./tally { Filters }
 
 // Returns the form letter with these lines after it.
 fn sent(name: Str, lines: [Text]) -> Submission {
-  text = form + lines.map(line => "\n{line}").join("")
+  text = parking_form + lines.map(line => "\n{line}").join("")
   Submission { name, email: "{name}@example.org", neighborhood: "Docks", stance: :oppose, text }
 }
 
@@ -159,7 +159,7 @@ fn signature_of(sender: Sender, how: Signing) -> Text {
 }
 
 fn drafted(sender: Sender, draft: Draft, ending: Str = "") -> Submission {
-  text = "{draft.before}{if draft.has_form { form } else { "" }}{draft.after}{ending}"
+  text = "{draft.before}{if draft.has_form { parking_form } else { "" }}{draft.after}{ending}"
   Submission { name: sender.whole, neighborhood: sender.home, stance: :oppose, text }
 }
 

@@ -4,7 +4,7 @@ import ./counting
 import ./tally { Filters }
 import ./voices { Voice }
 
-const form = "Keep the trees on Alder Street. They give shade to everyone who walks there."
+const shade_form = "Keep the trees on Alder Street. They give shade to everyone who walks there."
 
 fn sent(email: Str, neighborhood: Str, date: Str, text: Str) -> Submission {
   Submission { email, neighborhood, date: time.Date.parse(date), stance: :oppose, text }
@@ -16,9 +16,9 @@ fn totals(study: Study, voice: Voice, dimension: Dimension) -> List<Int> {
 
 test "a small consultation is grouped, placed and counted" {
   study = Study([
-    sent("a@x", "Hill", "2026-03-01", form),
-    sent("b@x", "Docks", "2026-03-03", form),
-    sent("c@x", " docks", "2026-03-03", "{form} I planted one."),
+    sent("a@x", "Hill", "2026-03-01", shade_form),
+    sent("b@x", "Docks", "2026-03-03", shade_form),
+    sent("c@x", " docks", "2026-03-03", "{shade_form} I planted one."),
     sent("a@x", "", "", "Please fix the drains."),
   ])
   expect study.neighborhoods == ["Docks", "Hill", "Not given"]
@@ -34,7 +34,7 @@ test "a small consultation is grouped, placed and counted" {
 test "campaigns of 600 and 400 keep their wording when one sender pastes both" {
   set_time_limit(120s)
   var letters = List.filled_by(1000, at => {
-    body = if at < 600 { fixture.buses } else { fixture.form }
+    body = if at < 600 { fixture.buses_form } else { fixture.parking_form }
     sent("{at}@x", "", "", "{fixture.opening} {body}\nSender{at} Lee, {at + 1} Elm Street")
   })
 
@@ -50,9 +50,9 @@ test "campaigns of 600 and 400 keep their wording when one sender pastes both" {
 test "a far-off date still decides a person's latest letter and a text's first" {
   far_off: List<Submission> = [
     sent("a@x", "Hill", "2062-03-01", "No."),
-    sent("b@x", "Hill", "2006-03-01", form),
+    sent("b@x", "Hill", "2006-03-01", shade_form),
   ]
-  study = Study(far_off + List.filled(18, sent("a@x", "Hill", "2026-03-01", form)))
+  study = Study(far_off + List.filled(18, sent("a@x", "Hill", "2026-03-01", shade_form)))
 
   // These are March 1, "No date" and "Other dates".
   expect totals(study, :submissions, :period) == [18, 0, 2]
@@ -140,7 +140,7 @@ fn Typing.of(self, cell: Str) -> Text {
 }
 
 fn Sender.letter(self) -> Submission {
-  Submission { ..sent(@email, @home, "", "{form}\n{@name}\n{@home}"), name: @name }
+  Submission { ..sent(@email, @home, "", "{shade_form}\n{@name}\n{@home}"), name: @name }
 }
 
 fn Retyping.of(self, letter: Submission) -> Submission {

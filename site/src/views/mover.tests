@@ -1,13 +1,13 @@
 import test_tabs { BrowserTab, css, role, wait }
 import ../fixture {
-  choose_campaign, download, figures, form, move, nine_letters, open_letter, open_objections,
-  put_back, theme_figures, timber,
+  choose_campaign, download, figures, parking_form, move, nine_letters, open_letter,
+  open_objections, put_back, theme_figures, timber,
 }
 
 with test_tabs
 
 const parking = "Save our parking on Alder Street."
-const three_sentences = form.replace(" Think again.", "")
+const three_sentences = parking_form.replace(" Think again.", "")
 
 const unsaved =
   "Moves aren't saved. They last until you open a file, go back to the example or reload."
@@ -62,7 +62,7 @@ test "the campaign's letters are quoted against its new common wording" {
   set_time_limit(120s)
   tab = open_with_parking_tagged()
   tab.click("Campaign 2")
-  expect theme_figures(tab)[0] == "Parking 3/3/2" and wording(tab) == form
+  expect theme_figures(tab)[0] == "Parking 3/3/2" and wording(tab) == parking_form
   expect tab.count(css(".moved")) == 0
   tab.click("Clear filters")
   move(tab, 7, 2)
@@ -152,7 +152,7 @@ test "the table and the download follow the moves, and putting all back undoes t
   for number in [9, 8] { put_back(tab, number) }
   expect tab.screen() == begun and download(tab) == first_download
   tab.click("Campaign 2")
-  expect wording(tab) == form and not tab.screen().contains("by hand")
+  expect wording(tab) == parking_form and not tab.screen().contains("by hand")
 }
 
 test "a campaign counts its own moved submissions, and those that the filters leave out" {
@@ -290,7 +290,7 @@ test "with 30,000 letters open, one move can reword them all" {
   // "Think again." is common by one sender.
   var file = "name,stance,comment\nGus Hall,no,{timber}\n"
   for at in 0..29_999 {
-    file.add("Sender {at},no,{if at < 15_000 { form } else { three_sentences }}\n")
+    file.add("Sender {at},no,{if at < 15_000 { parking_form } else { three_sentences }}\n")
   }
 
   tab = test_tabs.open_tab("/")

@@ -22,7 +22,7 @@ test "a campaign shows its common wording, and what became of each sentence" {
   tab = open_ten_letters()
   tab.click("Read the largest campaign")
   expect tab.texts(css(".summary")) == ["Of 5 submissions, 2 added or changed something."]
-  expect tab.texts(css(".wording .written")).join(" ") == fixture.form
+  expect tab.texts(css(".wording .written")).join(" ") == fixture.parking_form
   expect tab.texts(css(".fate > *"))
     == ["80% kept it", "1 changed it", "80% kept it", "1 left it out"]
   expect quoted(tab) == [change, addition]
@@ -32,8 +32,8 @@ test "a campaign shows its common wording, and what became of each sentence" {
 
 test "a changed sentence is drawn as it was written, with none of the words that it replaced" {
   changed = "The SHOPS depend on cyclists, who <b>ride</b> here?!"
-  letter = fixture.form.replace("The shops depend on people who drive here.", changed)
-  var file = "stance,comment\n" + "no,{fixture.form}\n".repeat(3)
+  letter = fixture.parking_form.replace("The shops depend on people who drive here.", changed)
+  var file = "stance,comment\n" + "no,{fixture.parking_form}\n".repeat(3)
   file.add("no,\"{letter}\"")
   tab = open_ten_letters()
   open_file(tab, "changed.csv", file)
@@ -111,12 +111,12 @@ test "a sender who pastes two form letters together joins one campaign, and has 
   tab = fixture.open_objections(fixture.pasted_letters)
   expect tab.texts(css(".disc .count")) == ["5", "3", "0"]
   tab.click("Campaign 1")
-  expect tab.texts(css(".wording .written")).join(" ") == "{fixture.opening} {fixture.buses}"
-  expect quoted(tab)[..4].join(" ") == fixture.form
+  expect tab.texts(css(".wording .written")).join(" ") == "{fixture.opening} {fixture.buses_form}"
+  expect quoted(tab)[..4].join(" ") == fixture.parking_form
   expect quoted(tab)[4..]
     == ["Mum is 91.", "We moved recently.", "My knees hurt.", "I sell timber."]
   tab.click("Campaign 2")
-  expect tab.texts(css(".wording .written")).join(" ") == "{fixture.opening} {fixture.form}"
+  expect tab.texts(css(".wording .written")).join(" ") == "{fixture.opening} {fixture.parking_form}"
   expect quoted(tab) == ["Rents keep rising.", "Nobody asked us.", "Winters are icy."]
 }
 

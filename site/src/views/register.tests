@@ -1,6 +1,6 @@
 import csv
 import test_tabs { BrowserTab, css, role, wait }
-import ../fixture { form, open_file, open_ten_letters }
+import ../fixture { parking_form, open_file, open_ten_letters }
 
 with test_tabs
 
@@ -102,9 +102,9 @@ test "the download has every submission once, whichever page of the table is sho
 }
 
 test "a signature isn't quoted, but the whole letter, the table and the download show it" {
-  signed = "{form}\nDi Eze\n4 Elm Road\nDocks\nSpringfield, IL 62704"
+  signed = "{parking_form}\nDi Eze\n4 Elm Road\nDocks\nSpringfield, IL 62704"
   var file = "name,neighborhood,stance,comment\n"
-  for name in ["Ann Lee", "Bo Chan", "Cy Diaz"] { file.add("{name},Docks,oppose,{form}\n") }
+  for name in ["Ann Lee", "Bo Chan", "Cy Diaz"] { file.add("{name},Docks,oppose,{parking_form}\n") }
   file.add("Di Eze,Docks,oppose,\"{signed}\"")
   tab = open_ten_letters()
   open_file(tab, "signed.csv", file)
@@ -143,9 +143,9 @@ fn open_labeled_letters() -> BrowserTab {
   tab = open_ten_letters()
   open_file(tab, "labels.csv", fixture.csv_of([
     ["Name", "Date", "Stance", "Comment"],
-    ["Ann Lee", "2026-03-02", "oppose", form],
-    ["Bo Chan", "2026-03-02", "oppose", form],
-    ["Cy Diaz", "2026-03-02", "oppose", form],
+    ["Ann Lee", "2026-03-02", "oppose", parking_form],
+    ["Bo Chan", "2026-03-02", "oppose", parking_form],
+    ["Cy Diaz", "2026-03-02", "oppose", parking_form],
     ["Di Eze", "", "oppose", "My van needs a space."],
     ["Ed Fox", "2026-03-02", "oppose", "We need handicapped parking nearby."],
     ["Flo Gray", "2026-03-02", "", "When does it start?"],
@@ -175,9 +175,9 @@ fn numbers(tab: BrowserTab) -> List<Text> {
 test "a letter that's put back leaves the search for “by hand” at once" {
   set_time_limit(120s)
   tab = fixture.open_objections([
-    ("Ann Lee", form),
-    ("Bo Chan", form),
-    ("Cy Diaz", form),
+    ("Ann Lee", parking_form),
+    ("Bo Chan", parking_form),
+    ("Cy Diaz", parking_form),
     ("Di Eze", "My van needs a space."),
     ("Ed Fox", "We need handicapped parking nearby."),
   ])

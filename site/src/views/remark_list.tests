@@ -32,12 +32,12 @@ test "Untagged leaves the letters with something left to tag, with Added and Cha
 }
 
 test "under Changed, an untagged addition doesn't keep its letter listed" {
-  both = "{fixture.form.replace("bike", "bus")} I am 91."
+  both = "{fixture.parking_form.replace("bike", "bus")} I am 91."
   tab = open_with_buses_tagged()
   fixture.open_file(
     tab,
     "both.csv",
-    "stance,comment\n" + "no,{fixture.form}\n".repeat(3) + "no,{both}",
+    "stance,comment\n" + "no,{fixture.parking_form}\n".repeat(3) + "no,{both}",
   )
   tab.click("Campaign 1")
   tab.click("Untagged")
@@ -77,9 +77,11 @@ test "nor does a filter, after the last letter was tagged off the list" {
 
 test "the list stays at the next letter when a tag takes hundreds off it, above and below" {
   set_time_limit(120s)
-  var file = "name,stance,comment\n" + ",no,{fixture.form}\n".repeat(400)
+  var file = "name,stance,comment\n" + ",no,{fixture.parking_form}\n".repeat(400)
   for at in 0..900 {
-    file.add("{at},no,{fixture.form} {if at % 3 == 0 { "Reason {at}." } else { "Too loud." }}\n")
+    file.add(
+      "{at},no,{fixture.parking_form} {if at % 3 == 0 { "Reason {at}." } else { "Too loud." }}\n"
+    )
   }
 
   tab = fixture.open_seven_letters()

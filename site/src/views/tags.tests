@@ -143,7 +143,7 @@ test "with 30,000 letters open, one tag is counted for all that have its sentenc
   var file = "name,stance,comment\n"
   for at in 0..30_000 {
     file.add(
-      "Sender {at / 2},no,{fixture.form} {if at % 3 == 0 { "I live at {at}." } else { "" }}\n"
+      "Sender {at / 2},no,{fixture.parking_form} {if at % 3 == 0 { "I live at {at}." } else { "" }}\n"
     )
   }
 
