@@ -1,7 +1,9 @@
 import test_tabs { BrowserTab, css, open_tab }
-import ./fixture {
-  counts, dots, open_example, open_file, open_ten_letters, status, wait_for_charts,
+import ./testing/fixtures
+import ./testing/page {
+  counts, dots, download, open_example, open_file, press_theme, status, wait_for_charts,
 }
+import ./testing/scenes { open_ten_letters, open_with_buses_tagged }
 
 with test_tabs
 
@@ -33,7 +35,7 @@ test "a dropped file takes the example's place, and filters don't carry over in 
   set_time_limit(120s)
   tab = open_example()
   tab.click("Campaign 7")
-  tab.add_file("ten.csv", "text/csv", fixture.ten_letters().bytes)
+  tab.add_file("ten.csv", "text/csv", fixtures.ten_letters().bytes)
   tab.drop_files(css("h1"), ["ten.csv"])
   wait_for_charts(tab)
   expect tab.texts(css("h1")) == ["ten.csv"]
@@ -47,7 +49,7 @@ test "a dropped file takes the example's place, and filters don't carry over in 
 test "two files that are dropped together are refused, and then one of them opens alone" {
   set_time_limit(120s)
   tab = open_example()
-  tab.add_file("ten.csv", "text/csv", fixture.ten_letters().bytes)
+  tab.add_file("ten.csv", "text/csv", fixtures.ten_letters().bytes)
   tab.add_file("late.csv", "text/csv", "stance,comment\nfor,Yes")
   tab.drop_files(css("h1"), ["ten.csv", "late.csv"])
   wait_for_charts(tab)
@@ -107,7 +109,7 @@ test "a file with every kind of warning opens, and has them in order" {
     """
   tab = open_tab("/")
   open_file(tab, "bars.csv", file)
-  expect fixture.download(tab)[1..].map(row => "{row[4]}|{row[6]}")
+  expect download(tab)[1..].map(row => "{row[4]}|{row[6]}")
     == ["2026-03-09 23:30:00-03:30|No, thanks.", "|Yes; do it.", "2026-03-10|Maybe."]
   expect tab.attribute("Mar 9, 2026", "aria-description") == "1 submission: 1 oppose"
   expect tab.attribute("Mar 10, 2026", "aria-description") == "1 submission: 1 mixed"
@@ -227,8 +229,8 @@ test "nothing that someone does at random breaks the page" {
 
 test "nor does it once there are themes, and one is chosen" {
   set_time_limit(120s)
-  tab = fixture.open_with_buses_tagged()
-  fixture.press_theme(tab, "Buses")
+  tab = open_with_buses_tagged()
+  press_theme(tab, "Buses")
   tab.run_random_steps(40)
 }
 

@@ -1,6 +1,7 @@
 // Who the page counts as one person.
 import test_tabs { BrowserTab, css, open_tab }
-import ./fixture { counts, download, parking_form, open_file }
+import ./testing/fixtures { parking_form }
+import ./testing/page { counts, download, open_example, open_file, wait_for_charts }
 
 with test_tabs
 
@@ -66,7 +67,7 @@ test "a couple at one address are two people, and the page says so while their f
   expect counts(tab, "neighborhood") == "1 1"
   expect warnings(tab) == ["1 email address is shared: lees@x.org, by 2 people."]
   tab.click("Back to the example")
-  fixture.wait_for_charts(tab)
+  wait_for_charts(tab)
   expect warnings(tab).is_empty()
 }
 
@@ -81,14 +82,14 @@ test "those who write from a campaign's address are people, and the nameless the
 
 test "the example's largest campaign is still there if all of it comes from one address" {
   set_time_limit(120s)
-  tab = fixture.open_example()
+  tab = open_example()
   var rows = download(tab)
   expect rows.count(row => row[7] == "1") == 1086
   for edit row in rows {
     if row[7] == "1" { row[2] = website }
   }
 
-  open_file(tab, "website.csv", fixture.csv_of(rows))
+  open_file(tab, "website.csv", fixtures.csv_of(rows))
   expect totals(tab) == "3,060 submissions, 2,318 people, 1,083 distinct texts"
   expect shares_of_people(tab) == "43% support, 47% oppose"
   expect counts(tab, "group") == "1,086 409 349 230 119 95 57 715"

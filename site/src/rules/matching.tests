@@ -1,4 +1,4 @@
-import ../fixture
+import ../testing/fixtures
 
 const shops_form =
   "Please keep the parking on Alder Street. Our shops depend on people who drive here. "
@@ -189,20 +189,20 @@ test "all who keep half of a form are in its one campaign, though no two copies 
 test "a letter that pastes two form letters together joins one, wherever it is in the file" {
   (before, after) = each(([7].list(), List<Int>()), ([], [7]))
   rows = before + [0, 1, 2, 3, 4, 5, 6] + after
-  expect homes(rows.map(row => copy fixture.pasted_letters[row].1))
+  expect homes(rows.map(row => copy fixtures.pasted_letters[row].1))
     == rows.map(row => some(Size(if 4 <= row <= 6 { 1 } else { 0 })))
 }
 
 test "campaigns of equal size aren't merged by a letter that pastes them together" {
-  ivy = "{fixture.opening} {fixture.parking_form} I deliver bread."
-  expect homes(fixture.pasted_letters.map(it => copy it.1) + [ivy]) == [0, 0, 0, 0, 1, 1, 1, 0, 1]
+  ivy = "{fixtures.opening} {fixtures.parking_form} I deliver bread."
+  expect homes(fixtures.pasted_letters.map(it => copy it.1) + [ivy]) == [0, 0, 0, 0, 1, 1, 1, 0, 1]
 }
 
 test "several who paste don't merge two campaigns, so long as more people sent each form alone" {
   (buses, parking, pasters) = each((4, 4, 3), (30, 20, 19), (6, 30, 5))
-  texts = List.filled(buses, "{fixture.opening} {fixture.buses_form}")
-    + List.filled(parking, "{fixture.opening} {fixture.parking_form}")
-    + List.filled(pasters, "{fixture.opening} {fixture.buses_form} {fixture.parking_form}")
+  texts = List.filled(buses, "{fixtures.opening} {fixtures.buses_form}")
+    + List.filled(parking, "{fixtures.opening} {fixtures.parking_form}")
+    + List.filled(pasters, "{fixtures.opening} {fixtures.buses_form} {fixtures.parking_form}")
   found = homes(List.filled_by(texts.size, at => "{texts[at]} Ref{at}"))
   expect found[0] != found[buses] and not found.has(none)
   expect found
@@ -213,7 +213,7 @@ test "several who paste don't merge two campaigns, so long as more people sent e
 
 test "a pasted letter doesn't bring in two people who sent only its other half" {
   rows = [0, 1, 2, 3, 4, 5, 7]
-  expect homes(rows.map(row => copy fixture.pasted_letters[row].1)) == [0, 0, 0, 0, none, none, 0]
+  expect homes(rows.map(row => copy fixtures.pasted_letters[row].1)) == [0, 0, 0, 0, none, none, 0]
 }
 
 // These count words. A sender may change the one at `changed`, if their form is that long.

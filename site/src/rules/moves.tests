@@ -1,9 +1,9 @@
-import ../fixture { parking_form, nine_letters }
+import ../testing/fixtures { nine_letters, parking_form }
 import ./spreadsheet
 import ./themes { no_theme }
 
 fn study_of(sent: [(Text, Text)]) -> Study {
-  Study(spreadsheet.read(fixture.objections(sent)).submissions)
+  Study(spreadsheet.read(fixtures.objections(sent)).submissions)
 }
 
 fn groups(study: Study) -> List<Size?> { study.entries.map(entry => entry.campaign) }
@@ -24,12 +24,12 @@ test "a move can change the common wording, and so what's quoted from other lett
   expect groups(moved) == [0, 0, 0, 1, 1, 1, 1, none, none]
   expect wording(moved, 1).join(" ") == parking_form.replace(" Think again.", "")
   expect [3, 4, 5, 6].map(row => quoted(moved, row).join("|"))
-    == ["Think again.", "Think again.", "", fixture.timber]
+    == ["Think again.", "Think again.", "", fixtures.timber]
   expect put_back(moved, 6) == begun
 }
 
 test "a letter that's moved in has a swapped answer quoted too" {
-  usual = fixture.answered(["Yes.", "No."])
+  usual = fixtures.answered(["Yes.", "No."])
   begun = study_of([
     ("Ann Lee", usual),
     ("Bo Chan", usual),
@@ -40,7 +40,7 @@ test "a letter that's moved in has a swapped answer quoted too" {
 }
 
 test "only a single voice with a comment can move, and only to a campaign of its stance" {
-  var sent = spreadsheet.read(fixture.ten_letters()).submissions
+  var sent = spreadsheet.read(fixtures.ten_letters()).submissions
   for text in ["No.", "", " \n", "\u{a0}"] { sent.push(Submission { stance: :oppose, text }) }
   sent.push(Submission { stance: :unstated, text: "No." })
   study = Study(sent)

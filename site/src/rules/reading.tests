@@ -1,5 +1,5 @@
 import time
-import ../fixture { answered, plea }
+import ../testing/fixtures { answered, plea }
 import ./counting
 import ./submission { Submission }
 import ./tally { Filters }
@@ -111,7 +111,7 @@ test "a sender who only moves or drops a form's parts has nothing quoted" (items
 
   (first, last) =
     (parts[..Int(from) % parts.size].join(""), parts[Int(from) % parts.size..].join(""))
-  rest = "{trees_form} {plea} {fixture.parking_form} {fixture.buses_form}"
+  rest = "{trees_form} {plea} {fixtures.parking_form} {fixtures.buses_form}"
   study = study_of(List.filled(3, "{first}{last}{rest}") + ["{rest} {last}{first}", "{last}{rest}"])
   expect makeup(study, [0, 1, 2, 3, 4]) == Makeup { plain: 5, personal: 0, single: 0 }
 }

@@ -1,4 +1,4 @@
-import ../fixture
+import ../testing/fixtures
 import ../sample/sample
 import ./spreadsheet
 import ./tagging
@@ -29,22 +29,22 @@ test "an apostrophe in any other file is the sender's own" {
 }
 
 test "each line says where its submission belongs, how it's counted and what it added" {
-  study = Study(spreadsheet.read(fixture.ten_letters()).submissions)
+  study = Study(spreadsheet.read(fixtures.ten_letters()).submissions)
   lines = csv.rows(write(study, Themes(), [9, 0, 1, 3, 4, 6]), ',')
   expect lines.map(line => "{line[0]}|{line[4]}|{line[7..].join("|")}") == [
     "Number|Date|Campaign|Counts as a person|Counts as a text|Added or changed|Themes",
     "10|||yes|yes||",
     "1|2026-03-01|1|no|yes||",
     "2|2026-03-01|1|yes|no||",
-    "4|2026-03-02|1|yes|yes|{fixture.change}|",
+    "4|2026-03-02|1|yes|yes|{fixtures.change}|",
     "5|2026-03-04|1|no|no||",
     "7|2026-03-03|2|yes|no||",
   ]
 }
 
 test "a letter's additions are all in its line, one under another" {
-  sent = List.filled(4, Submission { stance: :oppose, text: fixture.parking_form })
-    + [Submission { stance: :oppose, text: "I am 91. {fixture.parking_form} I can't walk." }]
+  sent = List.filled(4, Submission { stance: :oppose, text: fixtures.parking_form })
+    + [Submission { stance: :oppose, text: "I am 91. {fixtures.parking_form} I can't walk." }]
   expect csv.rows(write(Study(sent), Themes(), [4]), ',')[1][10] == "I am 91.\nI can't walk."
 }
 

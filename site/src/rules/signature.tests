@@ -1,4 +1,4 @@
-import ../fixture { parking_form }
+import ../testing/fixtures { parking_form }
 import ./counting
 import ./reading
 import ./study { Study }

@@ -1,5 +1,5 @@
 import time
-import ../fixture
+import ../testing/fixtures
 import ./counting
 import ./tally { Filters }
 import ./voices { Voice }
@@ -34,11 +34,11 @@ test "a small consultation is grouped, placed and counted" {
 test "campaigns of 600 and 400 keep their wording when one sender pastes both" {
   set_time_limit(120s)
   var letters = List.filled_by(1000, at => {
-    body = if at < 600 { fixture.buses_form } else { fixture.parking_form }
-    sent("{at}@x", "", "", "{fixture.opening} {body}\nSender{at} Lee, {at + 1} Elm Street")
+    body = if at < 600 { fixtures.buses_form } else { fixtures.parking_form }
+    sent("{at}@x", "", "", "{fixtures.opening} {body}\nSender{at} Lee, {at + 1} Elm Street")
   })
 
-  letters.push(sent("hal@x", "", "", fixture.pasted_letters[7].1))
+  letters.push(sent("hal@x", "", "", fixtures.pasted_letters[7].1))
   study = Study(letters)
   expect counting.sizes(study) == [0, 601, 400]
   for at in 600..1000 {

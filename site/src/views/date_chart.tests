@@ -1,6 +1,8 @@
 import random
 import test_tabs { BrowserTab, css, open_tab }
-import ../fixture { counts, open_file, open_ten_letters, status }
+import ../testing/fixtures
+import ../testing/page { counts, download, open_example, open_file, status }
+import ../testing/scenes { open_ten_letters }
 
 with test_tabs
 
@@ -134,11 +136,11 @@ test "the columns reach a date that's just 180 days off, or that's more than a t
 
 test "one mistyped year leaves the example with a column for each day, which the slider announces" {
   set_time_limit(120s)
-  tab = fixture.open_example()
+  tab = open_example()
   expect beside_columns(tab).is_empty()
-  var rows = fixture.download(tab)
+  var rows = download(tab)
   rows[1][4] = rows[1][4].replace("2026", "2062")
-  open_file(tab, "typo.csv", fixture.csv_of(rows))
+  open_file(tab, "typo.csv", fixtures.csv_of(rows))
   expect tab.count(css(".column")) == 42 and axis(tab) == "Sep 14, 2026 to Oct 25, 2026"
   expect (tab.attribute("Sep 14, 2026", "aria-description") else "").starts_with("13 submissions:")
   expect beside_columns(tab) == ["Other dates: 1"]

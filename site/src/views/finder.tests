@@ -1,5 +1,6 @@
 import test_tabs { BrowserTab, css }
-import ../fixture { open_with_form_tagged, tag_all, theme_figures, toggle_tag }
+import ../testing/page { open_file, tag_all, theme_figures, toggle_tag }
+import ../testing/scenes { open_with_form_tagged }
 
 with test_tabs
 
@@ -36,10 +37,6 @@ test "the sentences that are found can be tagged one at a time, or all at once" 
 test "tagging them all isn't a standing search, though the tags stay for the next file" {
   tab = open_with_form_tagged()
   tag_all(tab, "bus", "Buses")
-  fixture.open_file(
-    tab,
-    "next.csv",
-    "stance,comment\nno,THE BUS IS ALWAYS LATE\nno,The bus is full.",
-  )
+  open_file(tab, "next.csv", "stance,comment\nno,THE BUS IS ALWAYS LATE\nno,The bus is full.")
   expect theme_figures(tab) == ["Parking 0/0/0", "Access 0/0/0", "Buses 1/1/1", "No theme 1/1/1"]
 }

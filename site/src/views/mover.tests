@@ -1,8 +1,10 @@
 import test_tabs { BrowserTab, css, role, wait }
-import ../fixture {
-  choose_campaign, download, figures, parking_form, move, nine_letters, open_letter,
-  open_objections, put_back, theme_figures, timber,
+import ../testing/fixtures { nine_letters, parking_form, timber }
+import ../testing/page {
+  choose_campaign, counts, dots, download, figures, make_theme, move, open_example, open_file,
+  open_letter, press_theme, put_back, status, theme_figures, toggle_tag,
 }
+import ../testing/scenes { open_objections, open_ten_letters }
 
 with test_tabs
 
@@ -31,8 +33,8 @@ fn search(tab: BrowserTab, phrase: Str) {
 
 fn open_with_parking_tagged() -> BrowserTab {
   tab = open_objections(nine_letters)
-  fixture.make_theme(tab, "Parking")
-  fixture.toggle_tag(tab, ".remark", parking, "Parking")
+  make_theme(tab, "Parking")
+  toggle_tag(tab, ".remark", parking, "Parking")
   tab
 }
 
@@ -52,7 +54,7 @@ test "a single voice is moved from its whole letter, which stays open" {
   expect tab.texts(css("dialog mark")) == [timber]
   tab.click("Close")
   expect figures(tab, "group") == ["3/3/1", "4/4/3", "2/2/2"] and totals(tab) == "9/9/6"
-  expect [1, 2, 3].map(disc => fixture.dots(tab, disc, "counted")) == [3, 4, 2]
+  expect [1, 2, 3].map(disc => dots(tab, disc, "counted")) == [3, 4, 2]
   expect theme_figures(tab)[0] == "Parking 4/4/3"
   open_letter(tab, 4)
   expect heading(tab) == "Submission 4 · Campaign 2" and offered(tab) == []
@@ -78,16 +80,16 @@ test "the campaign's letters are quoted against its new common wording" {
 
 test "a move can leave a question with no usual answer, until the letter is put back" {
   set_time_limit(120s)
-  (usual, own) = (fixture.answered(["Yes.", "No."]), "Keep the parking, please.")
+  (usual, own) = (fixtures.answered(["Yes.", "No."]), "Keep the parking, please.")
   tab = open_objections([
     ("Ann Lee", usual),
     ("Bo Chan", usual),
     ("Cy Diaz", usual),
-    ("Di Eze", fixture.answered(["No.", "Yes."])),
-    ("Ed Fox", fixture.answered(["No.", "No."])),
+    ("Di Eze", fixtures.answered(["No.", "Yes."])),
+    ("Ed Fox", fixtures.answered(["No.", "No."])),
     ("Flo Gray", own),
   ])
-  expect fixture.counts(tab, "group") == "5 1"
+  expect counts(tab, "group") == "5 1"
   at_first = (senders(tab), quoted(tab))
   expect at_first == (["Flo Gray", "Ed Fox", "Di Eze"], [own, "No.", "No.", "Yes."])
   expect tab.texts(css(".original")) == ["Yes.", "Yes.", "No."].map(it => "In place of “{it}”")
@@ -117,7 +119,7 @@ test "a letter is moved by keyboard, and the filters and the way of counting sta
   tab.press("enter")
   expect heading(tab) == "Submission 8 · Single voices" and tab.is_focused("Move to a campaign")
   for key in ["enter", "down", "enter", "escape"] { tab.press(key) }
-  expect tab.count(role(:dialog)) == 0 and fixture.status(tab) == "Counting 1 of 9 people"
+  expect tab.count(role(:dialog)) == 0 and status(tab) == "Counting 1 of 9 people"
   expect tab.is_visible("Remove filter: Single voices") and senders(tab) == ["Ivy Jones"]
   expect tab.is_focused(css("#remark-8"))
 
@@ -161,7 +163,7 @@ test "a campaign counts its own moved submissions, and those that the filters le
   for (number, campaign) in [(7, 2), (8, 2), (9, 1)] { move(tab, number, campaign) }
   tab.click("Campaign 2")
   expect tab.texts(css(".moved")) == ["2 submissions were moved in by hand."]
-  fixture.press_theme(tab, "Parking")
+  press_theme(tab, "Parking")
   expect tab.texts(css(".moved"))
     == ["2 submissions were moved in by hand. The filters leave out 1."]
 }
@@ -204,15 +206,15 @@ test "moves go when a file is opened, but not when one is refused" {
   set_time_limit(120s)
   tab = open_with_parking_tagged()
   move(tab, 7, 2)
-  fixture.open_file(tab, "empty.csv", "")
-  expect fixture.counts(tab, "group") == "3 4 2"
-  fixture.open_file(tab, "objections.csv", fixture.objections(nine_letters))
-  expect fixture.counts(tab, "group") == "3 3 3" and theme_figures(tab)[0] == "Parking 4/4/3"
+  open_file(tab, "empty.csv", "")
+  expect counts(tab, "group") == "3 4 2"
+  open_file(tab, "objections.csv", fixtures.objections(nine_letters))
+  expect counts(tab, "group") == "3 3 3" and theme_figures(tab)[0] == "Parking 4/4/3"
   open_letter(tab, 7)
   expect heading(tab) == "Submission 7 · Single voices"
   tab.click("Close")
 
-  fixture.open_file(tab, "alone.csv", fixture.objections(nine_letters[6..]))
+  open_file(tab, "alone.csv", fixtures.objections(nine_letters[6..]))
   for number in 1..=3 {
     open_letter(tab, number)
     expect heading(tab) == "Submission {number} · Single voices" and offered(tab) == []
@@ -230,7 +232,7 @@ test "leaving doesn't ask about moves" {
 
 test "only campaigns of the letter's stance are offered, and none for a blank comment" {
   set_time_limit(120s)
-  tab = fixture.open_ten_letters()
+  tab = open_ten_letters()
   open_letter(tab, 10)
   expect heading(tab) == "Submission 10 · Single voices" and offered(tab) == []
   tab.click("Close")
@@ -239,7 +241,7 @@ test "only campaigns of the letter's stance are offered, and none for a blank co
   expect tab.texts(role(:menuitem)) == ["Campaign 2 “{parking}”"]
   for _ in 0..2 { tab.press("escape") }
 
-  fixture.open_file(tab, "blank.csv", fixture.objections(nine_letters + [("Jo Kim", " ")]))
+  open_file(tab, "blank.csv", fixtures.objections(nine_letters + [("Jo Kim", " ")]))
   open_letter(tab, 10)
   expect tab.is_visible("This submission has no comment.") and offered(tab) == []
 }
@@ -259,7 +261,7 @@ test "the whole letter says that the same text moves with it" {
 
 test "a letter in the example is moved, on a laptop and on a phone" {
   set_time_limit(120s)
-  tab = fixture.open_example()
+  tab = open_example()
   width = each(1280, 390)
   tab.resize(width, 800)
   tab.click("Campaign 1")
@@ -294,7 +296,7 @@ test "with 30,000 letters open, one move can reword them all" {
   }
 
   tab = test_tabs.open_tab("/")
-  fixture.open_file(tab, "large.csv", file)
+  open_file(tab, "large.csv", file)
   move(tab, 1, 1)
   tab.click("Campaign 1")
   expect wording(tab) == three_sentences

@@ -1,10 +1,12 @@
 import test_tabs { BrowserTab, css }
-import ../fixture { change, open_file, open_ten_letters }
+import ../testing/fixtures { change }
+import ../testing/page { counts, download, figures, make_theme, open_file, open_letter, toggle_tag }
+import ../testing/scenes { open_objections, open_ten_letters }
 
 with test_tabs
 
 // A tab reads each run of spaces as one, so the last test here measures that spacing is drawn.
-const addition = fixture.addition.replace("  ", " ")
+const addition = fixtures.addition.replace("  ", " ")
 
 fn quoted(tab: BrowserTab) -> List<Text> { tab.texts(css(".remark blockquote")) }
 
@@ -22,7 +24,7 @@ test "a campaign shows its common wording, and what became of each sentence" {
   tab = open_ten_letters()
   tab.click("Read the largest campaign")
   expect tab.texts(css(".summary")) == ["Of 5 submissions, 2 added or changed something."]
-  expect tab.texts(css(".wording .written")).join(" ") == fixture.parking_form
+  expect tab.texts(css(".wording .written")).join(" ") == fixtures.parking_form
   expect tab.texts(css(".fate > *"))
     == ["80% kept it", "1 changed it", "80% kept it", "1 left it out"]
   expect quoted(tab) == [change, addition]
@@ -32,8 +34,8 @@ test "a campaign shows its common wording, and what became of each sentence" {
 
 test "a changed sentence is drawn as it was written, with none of the words that it replaced" {
   changed = "The SHOPS depend on cyclists, who <b>ride</b> here?!"
-  letter = fixture.parking_form.replace("The shops depend on people who drive here.", changed)
-  var file = "stance,comment\n" + "no,{fixture.parking_form}\n".repeat(3)
+  letter = fixtures.parking_form.replace("The shops depend on people who drive here.", changed)
+  var file = "stance,comment\n" + "no,{fixtures.parking_form}\n".repeat(3)
   file.add("no,\"{letter}\"")
   tab = open_ten_letters()
   open_file(tab, "changed.csv", file)
@@ -108,45 +110,46 @@ test "a quotation keeps its sender's spaces and line breaks" {
 }
 
 test "a sender who pastes two form letters together joins one campaign, and has the other quoted" {
-  tab = fixture.open_objections(fixture.pasted_letters)
+  tab = open_objections(fixtures.pasted_letters)
   expect tab.texts(css(".disc .count")) == ["5", "3", "0"]
   tab.click("Campaign 1")
-  expect tab.texts(css(".wording .written")).join(" ") == "{fixture.opening} {fixture.buses_form}"
-  expect quoted(tab)[..4].join(" ") == fixture.parking_form
+  expect tab.texts(css(".wording .written")).join(" ") == "{fixtures.opening} {fixtures.buses_form}"
+  expect quoted(tab)[..4].join(" ") == fixtures.parking_form
   expect quoted(tab)[4..]
     == ["Mum is 91.", "We moved recently.", "My knees hurt.", "I sell timber."]
   tab.click("Campaign 2")
-  expect tab.texts(css(".wording .written")).join(" ") == "{fixture.opening} {fixture.parking_form}"
+  expect tab.texts(css(".wording .written")).join(" ")
+    == "{fixtures.opening} {fixtures.parking_form}"
   expect quoted(tab) == ["Rents keep rising.", "Nobody asked us.", "Winters are icy."]
 }
 
 test "a pasted letter stands alone if no campaign has its stance, and isn't offered a move" {
-  file = fixture.objections(fixture.pasted_letters)
+  file = fixtures.objections(fixtures.pasted_letters)
     .replace("Hal Ito,Docks,2026-03-02,oppose", "Hal Ito,Docks,2026-03-02,support")
   tab = test_tabs.open_tab("/")
   open_file(tab, "pasted.csv", file)
-  expect fixture.counts(tab, "group") == "4 3 1"
-  fixture.open_letter(tab, 8)
+  expect counts(tab, "group") == "4 3 1"
+  open_letter(tab, 8)
   expect tab.texts(css("dialog .eyebrow")) == ["Submission 8 · Single voices"]
   expect tab.count(css(".mover")) == 0
 }
 
 test "a pasted letter that's someone's second takes them to the campaign that it joins" {
   set_time_limit(120s)
-  tab = fixture.open_objections(
-    fixture.pasted_letters[..7].list() + [("Ed Fox", fixture.pasted_letters[7].1)]
+  tab = open_objections(
+    fixtures.pasted_letters[..7].list() + [("Ed Fox", fixtures.pasted_letters[7].1)]
   )
   expect tab.texts(css(".voice .total")) == ["8 submissions", "7 people", "8 distinct texts"]
-  expect fixture.figures(tab, "group") == ["5/5/5", "3/2/3", "0/0/0"]
+  expect figures(tab, "group") == ["5/5/5", "3/2/3", "0/0/0"]
 }
 
 fn open_with_answers(changed: [Text]) -> BrowserTab {
-  usual = fixture.answered(["Yes.", "No."])
-  tab = fixture.open_objections([
+  usual = fixtures.answered(["Yes.", "No."])
+  tab = open_objections([
     ("Ann Lee", usual),
     ("Bo Chan", usual),
     ("Cy Diaz", usual),
-    ("Di Eze", fixture.answered(changed)),
+    ("Di Eze", fixtures.answered(changed)),
   ])
   tab.click("Campaign 1")
   tab
@@ -158,7 +161,7 @@ test "answers that were swapped are quoted as changes, and count as changes ever
   expect tab.texts(css(".summary")) == ["Of 4 submissions, 1 added or changed something."]
   expect quoted(tab) == ["No.", "Yes."]
   expect tab.texts(css(".original")) == ["In place of “Yes.”", "In place of “No.”"]
-  expect fixture.download(tab)[1..].map(row => copy row[10]) == ["", "", "", "No.\nYes."]
+  expect download(tab)[1..].map(row => copy row[10]) == ["", "", "", "No.\nYes."]
   tab.click("Untagged")
   tab.click("Changed")
   expect quoted(tab) == ["No.", "Yes."]
@@ -177,10 +180,10 @@ test "a tag on an answer is on all who gave it anywhere, and Untagged waits for 
   set_time_limit(120s)
   tab = open_with_answers(["No.", "Yes."])
   tab.click("Untagged")
-  fixture.make_theme(tab, "Answers")
-  fixture.toggle_tag(tab, ".remark", "No.", "Answers")
-  expect fixture.counts(tab, "theme") == "4 0"
+  make_theme(tab, "Answers")
+  toggle_tag(tab, ".remark", "No.", "Answers")
+  expect counts(tab, "theme") == "4 0"
   expect tab.texts(css("figcaption > :first-child")) == ["Di Eze"]
-  fixture.toggle_tag(tab, ".remark", "Yes.", "Answers")
+  toggle_tag(tab, ".remark", "Yes.", "Answers")
   expect tab.texts(css("figcaption > :first-child")).is_empty()
 }

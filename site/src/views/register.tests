@@ -1,6 +1,10 @@
 import csv
 import test_tabs { BrowserTab, css, role, wait }
-import ../fixture { parking_form, open_file, open_ten_letters }
+import ../testing/fixtures { parking_form }
+import ../testing/page { counts, download, move, open_example, open_file, put_back }
+import ../testing/scenes {
+  open_objections, open_seven_letters, open_ten_letters, open_with_five_themes,
+}
 
 with test_tabs
 
@@ -34,7 +38,7 @@ test "every submission is listed once, with its home and how it's counted" {
 test "a submission with no comment is still counted and listed" {
   tab = open_ten_letters()
   open_file(tab, "blank.csv", "email,stance,comment\nann@example.org,no,")
-  expect fixture.counts(tab, "stance") == "0 0 0 1"
+  expect counts(tab, "stance") == "0 0 0 1"
   tab.click("Read submission 1, from ann@example.org")
   expect tab.is_visible("This submission has no comment.")
 }
@@ -50,10 +54,10 @@ test "a letter opens whole, with its own words marked, and can be compared with 
   tab = open_ten_letters()
   tab.click(css("figcaption button", text: "Di"))
   expect tab.texts(css("dialog .sheet")) == [
-    "Save our parking on Alder Street. The shops depend on people who drive here. {fixture.change}",
+    "Save our parking on Alder Street. The shops depend on people who drive here. {fixtures.change}",
   ]
   expect tab.texts(css("dialog .facts > *")) == ["Oppose", "Docks", "Mar 2, 2026"]
-  expect tab.texts(css("dialog mark")) == [fixture.change]
+  expect tab.texts(css("dialog mark")) == [fixtures.change]
   tab.click("Compared with the form")
   expect tab.has_text(css("dialog del"), "Think again.")
     and tab.has_text(css("dialog ins"), "January")
@@ -85,7 +89,7 @@ test "the download has the rows that the filters and the search leave" {
   expect rows[1..].map(row => row[..6].join(",")) == [
     "3,Cy,cy@example.org,Docks,2026-03-02,Oppose", "4,Di,di@example.org,Docks,2026-03-02,Oppose",
   ]
-  expect rows[1][7..] == ["1", "yes", "yes", fixture.addition, ""]
+  expect rows[1][7..] == ["1", "yes", "yes", fixtures.addition, ""]
 }
 
 test "the download has every submission once, whichever page of the table is showing" {
@@ -122,10 +126,10 @@ test "a signature isn't quoted, but the whole letter, the table and the download
 
 test "the download ends with each submission's own themes, and its other columns don't change" {
   set_time_limit(120s)
-  before = fixture.download(fixture.open_seven_letters())
-  tab = fixture.open_with_five_themes()
+  before = download(open_seven_letters())
+  tab = open_with_five_themes()
   tab.click("Count people")
-  after = fixture.download(tab)
+  after = download(tab)
   expect after.map(row => copy row[11]) == [
     "Themes", "Bus service", "Parking; Access", "Parking; Access", "Parking; Access",
     "Parking; Bus service", "Access", "Trees",
@@ -141,7 +145,7 @@ fn search(tab: BrowserTab, typed: Str) {
 // Letters 1 to 3 are Campaign 1, and letter 4 is moved to it.
 fn open_labeled_letters() -> BrowserTab {
   tab = open_ten_letters()
-  open_file(tab, "labels.csv", fixture.csv_of([
+  open_file(tab, "labels.csv", fixtures.csv_of([
     ["Name", "Date", "Stance", "Comment"],
     ["Ann Lee", "2026-03-02", "oppose", parking_form],
     ["Bo Chan", "2026-03-02", "oppose", parking_form],
@@ -151,7 +155,7 @@ fn open_labeled_letters() -> BrowserTab {
     ["Flo Gray", "2026-03-02", "", "When does it start?"],
     ["Gus Hall", "2026-03-02", "support", "The cost is not stated, and no date is given."],
   ]))
-  fixture.move(tab, 4, 1)
+  move(tab, 4, 1)
   tab
 }
 
@@ -174,17 +178,17 @@ fn numbers(tab: BrowserTab) -> List<Text> {
 
 test "a letter that's put back leaves the search for “by hand” at once" {
   set_time_limit(120s)
-  tab = fixture.open_objections([
+  tab = open_objections([
     ("Ann Lee", parking_form),
     ("Bo Chan", parking_form),
     ("Cy Diaz", parking_form),
     ("Di Eze", "My van needs a space."),
     ("Ed Fox", "We need handicapped parking nearby."),
   ])
-  fixture.move(tab, 4, 1)
+  move(tab, 4, 1)
   search(tab, "by hand")
   expect numbers(tab) == ["4"]
-  fixture.put_back(tab, 4)
+  put_back(tab, 4)
   expect numbers(tab).is_empty() and tab.is_visible("Try other words, or fewer filters.")
   search(tab, "Campaign 1")
   expect numbers(tab) == ["1", "2", "3"]
@@ -194,12 +198,12 @@ test "a letter that's put back leaves the search for “by hand” at once" {
 
 test "in the example, a label's rows can be downloaded, and the filters still apply" {
   set_time_limit(120s)
-  tab = fixture.open_example()
+  tab = open_example()
   for (typed, nth, cell, count) in [
     ("campaign 2", 7, "2", 409), ("Mixed", 5, "Mixed", 205), ("Not stated", 5, "Not stated", 25),
   ] {
     search(tab, typed)
-    expect fixture.download(tab)[1..].map(row => copy row[nth]) == List.filled(count, Text(cell))
+    expect download(tab)[1..].map(row => copy row[nth]) == List.filled(count, Text(cell))
   }
 
   tab.click(css(".bar-row .label", text: "Support"))
@@ -234,8 +238,8 @@ test "every label finds just the rows whose cells show it, whatever the letters 
   tab = open_ten_letters()
   open_file(tab, "labels.csv", file)
   for _ in 0..3 { tab.click("Next page") }
-  fixture.move(tab, 34, 1)
-  fixture.move(tab, 35, 5)
+  move(tab, 34, 1)
+  move(tab, 35, 5)
   for _ in 0..3 { tab.click("Previous page") }
   all = shown_rows(tab)
   expect all.size == 37

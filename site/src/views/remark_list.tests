@@ -1,5 +1,7 @@
 import test_tabs { BrowserTab, css, role, wait }
-import ../fixture { make_theme, open_with_buses_tagged, theme_figures, toggle_tag }
+import ../testing/fixtures
+import ../testing/page { make_theme, open_file, press_theme, tag_all, theme_figures, toggle_tag }
+import ../testing/scenes { open_seven_letters, open_with_buses_tagged }
 
 with test_tabs
 
@@ -32,12 +34,12 @@ test "Untagged leaves the letters with something left to tag, with Added and Cha
 }
 
 test "under Changed, an untagged addition doesn't keep its letter listed" {
-  both = "{fixture.parking_form.replace("bike", "bus")} I am 91."
+  both = "{fixtures.parking_form.replace("bike", "bus")} I am 91."
   tab = open_with_buses_tagged()
-  fixture.open_file(
+  open_file(
     tab,
     "both.csv",
-    "stance,comment\n" + "no,{fixture.parking_form}\n".repeat(3) + "no,{both}",
+    "stance,comment\n" + "no,{fixtures.parking_form}\n".repeat(3) + "no,{both}",
   )
   tab.click("Campaign 1")
   tab.click("Untagged")
@@ -60,7 +62,7 @@ test "a tag that's put on elsewhere doesn't draw the focus to the quotations" {
   tab = open_with_buses_tagged()
   tab.click("Untagged")
   tab.focus("Tag “- Plant more trees.”")
-  fixture.tag_all(tab, "trees", "Access")
+  tag_all(tab, "trees", "Access")
   expect senders(tab) == "Ed Fox, Cy Diaz" and tab.is_focused("Tag all")
 }
 
@@ -71,21 +73,21 @@ test "nor does a filter, after the last letter was tagged off the list" {
   toggle_tag(tab, ".remark", "My business needs a loading bay.", "Parking")
   expect senders(tab) == "" and tab.is_focused("Quotations")
   tab.click("Untagged")
-  fixture.press_theme(tab, "Buses")
+  press_theme(tab, "Buses")
   expect senders(tab) == "Di Eze" and focused_sender(tab) == ""
 }
 
 test "the list stays at the next letter when a tag takes hundreds off it, above and below" {
   set_time_limit(120s)
-  var file = "name,stance,comment\n" + ",no,{fixture.parking_form}\n".repeat(400)
+  var file = "name,stance,comment\n" + ",no,{fixtures.parking_form}\n".repeat(400)
   for at in 0..900 {
     file.add(
-      "{at},no,{fixture.parking_form} {if at % 3 == 0 { "Reason {at}." } else { "Too loud." }}\n"
+      "{at},no,{fixtures.parking_form} {if at % 3 == 0 { "Reason {at}." } else { "Too loud." }}\n"
     )
   }
 
-  tab = fixture.open_seven_letters()
-  fixture.open_file(tab, "many.csv", file)
+  tab = open_seven_letters()
+  open_file(tab, "many.csv", file)
   make_theme(tab, "Noise")
   tab.click("Untagged")
   tab.focus("Quotations")

@@ -1,5 +1,7 @@
-import test_tabs { BrowserTab, css, role }
-import ../fixture { make_theme, open_with_form_tagged, theme_figures, toggle_tag }
+import test_tabs { BoundingBox, BrowserTab, css, role, wait }
+import ../testing/fixtures
+import ../testing/page { make_theme, open_example, open_file, tag_all, theme_figures, toggle_tag }
+import ../testing/scenes { open_objections, open_seven_letters, open_with_form_tagged }
 
 with test_tabs
 
@@ -62,7 +64,7 @@ test "a sentence is tagged and untagged by keyboard, and the focus comes back to
 }
 
 test "a theme can be made beside the sentence that it's for" {
-  tab = fixture.open_seven_letters()
+  tab = open_seven_letters()
   tab.click("Tag “- Plant more trees.”")
   tab.type("Or a new theme", "Trees")
   tab.press("enter")
@@ -71,12 +73,28 @@ test "a theme can be made beside the sentence that it's for" {
   expect theme_figures(tab) == ["Trees 1/1/1", "No theme 6/5/5"]
 }
 
+// Scrolls far down the example's quotations, presses a sentence's tag button there, and returns
+// where that is.
+fn open_picker_far_down(tab: BrowserTab) -> BoundingBox {
+  tab.focus("Quotations")
+  tab.scroll_by("Quotations", 0.0, 40_000.0)
+  wait(1s)
+  expect not tab.has_text("Quotations", "Kwame Thorne")
+  list = tab.bounding_box("Quotations")
+  button = tab.bounding_boxes(css(".remark .tag-button")).first_where(box => box.y > list.y + 150.0)
+    else panic("the list is full of sentences")
+  tab.point_at("Quotations", button.x - list.x + 5.0, button.y - list.y + 5.0)
+  tab.pointer_down()
+  tab.pointer_up()
+  button
+}
+
 test "far down the quotations, the list stays where it was, on a laptop and on a phone" {
   set_time_limit(120s)
-  tab = fixture.open_example()
+  tab = open_example()
   tab.resize(each(1280, 360), 740)
   for name in ["Noise", "W".repeat(60)] { make_theme(tab, name) }
-  before = fixture.open_picker_far_down(tab)
+  before = open_picker_far_down(tab)
   for is_tagged in [true, false] {
     for name in ["Noise", "W".repeat(60)] { tab.click(role(:checkbox, name)) }
     expect tab.texts(css(".tags:has([aria-expanded=true]) .badge")).has("Noise") == is_tagged
@@ -94,7 +112,7 @@ fn stranded(tab: BrowserTab, within: Str) -> Int {
 
 test "no line of the example's wording or quotations starts with a tag button, at any width" {
   set_time_limit(240s)
-  tab = fixture.open_example()
+  tab = open_example()
   tab.click("Campaign 1")
   for width in 390..=1440 by 15 {
     tab.resize(width, 800)
@@ -110,10 +128,10 @@ test "nor does one after a word that fills its line, in any script, and themes s
     for part in ["n", "街", "n-"] { endings.push("See {part.repeat(size)}!") }
   }
 
-  tab = fixture.open_objections([("Ann Lee", endings.join("\n"))])
+  tab = open_objections([("Ann Lee", endings.join("\n"))])
   for name in ["Street trees and shade", "Loading bays for the shops"] {
     make_theme(tab, name)
-    fixture.tag_all(tab, "see", name)
+    tag_all(tab, "see", name)
   }
 
   for width in [390, 397, 1024] {
@@ -143,13 +161,13 @@ test "with 30,000 letters open, one tag is counted for all that have its sentenc
   var file = "name,stance,comment\n"
   for at in 0..30_000 {
     file.add(
-      "Sender {at / 2},no,{fixture.parking_form} {if at % 3 == 0 { "I live at {at}." } else { "" }}\n"
+      "Sender {at / 2},no,{fixtures.parking_form} {if at % 3 == 0 { "I live at {at}." } else { "" }}\n"
     )
   }
 
-  tab = fixture.open_seven_letters()
+  tab = open_seven_letters()
   make_theme(tab, "Access")
-  fixture.open_file(tab, "large.csv", file)
+  open_file(tab, "large.csv", file)
   tab.click("Campaign 1")
   toggle_tag(tab, ".wording", "Not everyone can ride a bike.", "Access")
   expect theme_figures(tab) == ["Access 30,000/15,000/10,001", "No theme 0/0/0"]

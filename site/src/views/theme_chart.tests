@@ -1,7 +1,6 @@
 import test_tabs { css, role }
-import ../fixture {
-  counts, dots, make_theme, open_seven_letters, press_theme, status, theme_figures,
-}
+import ../testing/page { counts, dots, make_theme, press_theme, status, tag_all, theme_figures }
+import ../testing/scenes { open_seven_letters, open_with_buses_tagged }
 
 with test_tabs
 
@@ -68,7 +67,7 @@ test "deleting a theme asks first, and takes off its filter but no other" {
 }
 
 test "a person is filtered by all of their letters, and the table by each letter's own" {
-  tab = fixture.open_with_buses_tagged()
+  tab = open_with_buses_tagged()
   tab.click("Count people")
   press_theme(tab, "Buses")
   expect status(tab) == "Counting 2 of 6 people" and counts(tab, "group") == "2 0"
@@ -92,7 +91,7 @@ test "a person is filtered by all of their letters, and the table by each letter
 }
 
 test "a later letter doesn't withdraw an issue, and no bar outgrows its chart" {
-  tab = fixture.open_with_buses_tagged()
+  tab = open_with_buses_tagged()
   tab.click("Mar 2, 2026")
   expect theme_figures(tab) == ["Parking 2/2/1", "Access 2/2/1", "Buses 0/1/0", "No theme 0/0/0"]
   tab.click("Count people")
@@ -111,7 +110,7 @@ test "a long name fits a phone, and leaves its bar room" {
   tab.resize(360, 740)
   name = "W".repeat(60)
   make_theme(tab, name)
-  fixture.tag_all(tab, "bus", name)
+  tag_all(tab, "bus", name)
   expect tab.bounding_boxes(css("[data-chart=theme] .bar")).all(box => box.width > 100.0)
   expect not tab.overflows_horizontally(css("html"))
   tab.click("Rename or delete {name}")

@@ -1,6 +1,11 @@
 import csv
 import test_tabs { BrowserTab, css, role }
-import ../fixture { last_download, make_theme, open_with_five_themes, theme_figures, toggle_tag }
+import ../testing/fixtures
+import ../testing/page {
+  delete_theme, last_download, make_theme, open_file, press_theme, rename_theme, status, tag_all,
+  theme_figures, toggle_tag, wait_for_charts,
+}
+import ../testing/scenes { open_seven_letters, open_with_five_themes }
 
 with test_tabs
 
@@ -44,7 +49,7 @@ test "saved themes come back on a fresh page, and loading them again changes not
     "Noise|",
   ]
   expect not asks_at_reload(tab)
-  fixture.open_file(tab, "seven.csv", fixture.seven_letters())
+  open_file(tab, "seven.csv", fixtures.seven_letters())
   expect theme_figures(tab) == ["No theme 7/6/6"]
   for added in ["5 themes and 6 tags", "0 themes and 0 tags"] {
     load(tab, file)
@@ -67,8 +72,8 @@ fn as_themes(responses: Str) -> Text {
 
 test "a stray quotation mark is placed by its line among responses, and by its row among themes" {
   file = "Stance,Comment\noppose,\"One.\nTwo.\"\noppose,\"Three.\n"
-  tab = fixture.open_seven_letters()
-  fixture.open_file(tab, "stray.csv", file)
+  tab = open_seven_letters()
+  open_file(tab, "stray.csv", file)
   load(tab, as_themes(file))
   expect tab.texts(css(".alert span")) == [
     "stray.csv wasn't opened. Line 4 isn't valid CSV. Look there for a stray quotation mark.",
@@ -78,8 +83,8 @@ test "a stray quotation mark is placed by its line among responses, and by its r
 
 test "one row with a blank cell too many is refused among responses, but not among themes" {
   file = "Stance,Comment\noppose,One.\noppose,Two.,\n"
-  tab = fixture.open_seven_letters()
-  fixture.open_file(tab, "long.csv", file)
+  tab = open_seven_letters()
+  open_file(tab, "long.csv", file)
   load(tab, as_themes(file))
   expect tab.texts(css(".alert span")) == [
     "long.csv wasn't opened. Row 3 has more cells than there are headings. Put its comment in quotes.",
@@ -92,14 +97,14 @@ type Change = nothing | undone | made | renamed | deleted | tagged | untagged | 
 test "leaving asks first just if the themes or tags differ from those that were saved" {
   set_time_limit(120s)
   change = each(Change.all)
-  tab = fixture.open_seven_letters()
+  tab = open_seven_letters()
   load(tab, "Theme,Sentence\nTrees,Plant more trees")
   match change {
     :nothing => {}
     :undone => for _ in 0..2 { toggle_tag(tab, ".remark", "- Plant more trees.", "Trees") }
     :made => make_theme(tab, "Noise")
-    :renamed => fixture.rename_theme(tab, "Trees", "TREES")
-    :deleted => fixture.delete_theme(tab, "Trees")
+    :renamed => rename_theme(tab, "Trees", "TREES")
+    :deleted => delete_theme(tab, "Trees")
     :tagged => toggle_tag(tab, ".remark", "So widen the sidewalks.", "Trees")
     :untagged => toggle_tag(tab, ".remark", "- Plant more trees.", "Trees")
     :merged => load(tab, "Theme,Sentence\nNoise,")
@@ -112,9 +117,9 @@ test "leaving asks first just if the themes or tags differ from those that were 
 test "themes stay for the example, with the sentences that aren't in it" {
   set_time_limit(120s)
   tab = open_with_five_themes()
-  fixture.press_theme(tab, "Trees")
+  press_theme(tab, "Trees")
   tab.click("Back to the example")
-  fixture.wait_for_charts(tab)
+  wait_for_charts(tab)
   figures = theme_figures(tab)
   expect figures[0] == "Parking 1,086/560/52" and figures[5] == "No theme 1,974/1,825/1,031"
   expect notes(tab) == ["5 tagged sentences aren't in this file. They're still kept and saved."]
@@ -124,7 +129,7 @@ test "themes stay for the example, with the sentences that aren't in it" {
   spaces = "The redesign would remove 84 spaces that residents and visitors use every day."
   toggle_tag(tab, ".wording", spaces, "Parking")
   tab.click("Clear filters")
-  fixture.tag_all(tab, "rain gardens", "Trees")
+  tag_all(tab, "rain gardens", "Trees")
   expect tab.is_visible("64 sentences")
   tagged = theme_figures(tab)
   expect tagged[0] == "Parking 1,143/615/58" and tagged[3] == "Trees 69/67/67"
@@ -132,11 +137,11 @@ test "themes stay for the example, with the sentences that aren't in it" {
   expect theme_figures(tab)[0] == "Parking 57/55/6"
 
   tab.click("Clear filters")
-  fixture.press_theme(tab, "Trees")
-  expect fixture.status(tab) == "Counting 69 of 3,060 submissions"
+  press_theme(tab, "Trees")
+  expect status(tab) == "Counting 69 of 3,060 submissions"
   expect tab.count(css(".badge", text: "Trees")) > 0
-  fixture.delete_theme(tab, "Trees")
-  expect fixture.status(tab) == "Counting all 3,060 submissions"
+  delete_theme(tab, "Trees")
+  expect status(tab) == "Counting all 3,060 submissions"
   expect tab.texts(css("[data-chart=theme] .label"))
     == ["Parking", "Access", "Bus service", "Noise", "No theme"]
   expect tab.count(css(".badge", text: "Trees")) == 0 and not save(tab).contains("Trees")
