@@ -1,7 +1,7 @@
 import test_tabs { BrowserTab, css, open_tab }
 import ./testing/fixtures
 import ./testing/page {
-  counts, dots, download, open_example, open_file, press_theme, status, wait_for_charts,
+  counts, dots, download, open_example, open_file, press_theme, status, totals, wait_for_charts,
 }
 import ./testing/scenes { open_ten_letters, open_with_buses_tagged }
 
@@ -10,8 +10,7 @@ with test_tabs
 test "the made-up consultation opposes by submissions, and supports by distinct texts" {
   set_time_limit(120s)
   tab = open_example()
-  expect tab.texts(css(".voice .total"))
-    == ["3,060 submissions", "2,385 people", "1,083 distinct texts"]
+  expect totals(tab) == "3,060 submissions, 2,385 people, 1,083 distinct texts"
   expect tab.texts(css(".shares span"))
     == ["34% support", "59% oppose", "42% support", "49% oppose", "55% support", "29% oppose"]
   tab.click("Count people")
@@ -133,7 +132,7 @@ test "a warning goes when its file does" {
 
 test "each way of counting redraws every chart" {
   tab = open_ten_letters()
-  expect tab.texts(css(".voice .total")) == ["10 submissions", "8 people", "6 distinct texts"]
+  expect totals(tab) == "10 submissions, 8 people, 6 distinct texts"
   expect charts(tab) == ["4 1 0 5", "5 4 1", "5 3 2"]
   tab.click("Count people")
   expect charts(tab) == ["4 1 0 3", "3 4 1", "3 3 2"]
@@ -152,7 +151,7 @@ test "the charts filter one another, and each keeps its own bars" {
   tab.click("Campaign 2")
   expect status(tab) == "Counting 0 of 10 submissions"
   tab.click("Remove filter: Oppose")
-  expect tab.texts(css(".voice .total")) == ["2 submissions", "2 people", "1 distinct text"]
+  expect totals(tab) == "2 submissions, 2 people, 1 distinct text"
   tab.click("Campaign 2")
   expect status(tab) == "Counting 5 of 10 submissions"
   tab.click("Clear filters")

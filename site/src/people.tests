@@ -1,7 +1,7 @@
 // Who the page counts as one person.
 import test_tabs { BrowserTab, css, open_tab }
 import ./testing/fixtures { parking_form }
-import ./testing/page { counts, download, open_example, open_file, wait_for_charts }
+import ./testing/page { counts, download, open_example, open_file, totals, wait_for_charts }
 
 with test_tabs
 
@@ -12,8 +12,6 @@ fn open_rows(rows: [Text]) -> BrowserTab {
   open_file(tab, "people.csv", rows.join("\n"))
   tab
 }
-
-fn totals(tab: BrowserTab) -> Text { tab.texts(css(".voice .total")).join(", ") }
 
 fn warnings(tab: BrowserTab) -> List<Text> { tab.texts(css(".alert.warning")) }
 

@@ -1,6 +1,6 @@
 // Drives the page as a user would, and reads back what it shows.
 import csv
-import test_tabs { BrowserTab, becomes_true, css, open_tab, role }
+import test_tabs { BrowserTab, becomes_true, css, open_tab, role, wait }
 
 // The letters are grouped in a worker, which takes a moment.
 pub fn wait_for_charts(tab: BrowserTab) {
@@ -38,6 +38,9 @@ pub fn last_download(tab: BrowserTab) -> Text {
 
 pub fn status(tab: BrowserTab) -> Text { tab.texts(css(".filter-bar [role=status]")).join("") }
 
+// Returns the switch's figures, as "3 submissions, 1 person, 1 distinct text".
+pub fn totals(tab: BrowserTab) -> Text { tab.texts(css(".voice .total")).join(", ") }
+
 // Returns the figures that a chart prints beside its bars or under its discs.
 pub fn counts(tab: BrowserTab, chart: Str) -> Text {
   tab.texts(css("[data-chart={chart}] .count")).join(" ")
@@ -70,6 +73,26 @@ pub fn dots(tab: BrowserTab, disc: Int, kind: Str) -> Int {
   }
 
   total
+}
+
+pub fn common_wording(tab: BrowserTab) -> Text {
+  tab.texts(css(".wording .written > :not(.tags)")).join(" ")
+}
+
+pub fn quoted(tab: BrowserTab) -> List<Text> { tab.texts(css(".remark blockquote")) }
+
+// Returns who is quoted, in the order of the list.
+pub fn senders(tab: BrowserTab) -> List<Text> { tab.texts(css("figcaption > :first-child")) }
+
+// The table waits a moment for typing to stop.
+pub fn search(tab: BrowserTab, typed: Str) {
+  tab.type(css("#register input[type=search]"), typed)
+  wait(1s)
+}
+
+// Returns the numbers of the submissions on the table's current page.
+pub fn numbers(tab: BrowserTab) -> List<Text> {
+  tab.texts(css("#register tbody tr:has(button.link) > :first-child"))
 }
 
 // Opens a letter from the table. This and the next two take numbers as the page shows them.

@@ -1,8 +1,9 @@
-import test_tabs { BrowserTab, css, role, wait }
+import test_tabs { BrowserTab, css, role }
 import ../testing/fixtures { nine_letters, parking_form, timber }
 import ../testing/page {
-  choose_campaign, counts, dots, download, figures, make_theme, move, open_example, open_file,
-  open_letter, press_theme, put_back, status, theme_figures, toggle_tag,
+  choose_campaign, common_wording, counts, dots, download, figures, make_theme, move, numbers,
+  open_example, open_file, open_letter, press_theme, put_back, quoted, search, senders, status,
+  theme_figures, toggle_tag, totals,
 }
 import ../testing/scenes { open_objections, open_ten_letters }
 
@@ -18,19 +19,6 @@ fn heading(tab: BrowserTab) -> Text { tab.texts(css("dialog .eyebrow")).join("")
 
 fn offered(tab: BrowserTab) -> List<Text> { tab.texts(css(".mover button")) }
 
-fn wording(tab: BrowserTab) -> Text { tab.texts(css(".wording .written > :not(.tags)")).join(" ") }
-
-fn quoted(tab: BrowserTab) -> List<Text> { tab.texts(css(".remark blockquote")) }
-
-fn senders(tab: BrowserTab) -> List<Text> { tab.texts(css("figcaption > :first-child")) }
-
-fn totals(tab: BrowserTab) -> Text { tab.texts(css(".voice strong")).join("/") }
-
-fn search(tab: BrowserTab, phrase: Str) {
-  tab.type(css("#register input[type=search]"), phrase)
-  wait(1s)
-}
-
 fn open_with_parking_tagged() -> BrowserTab {
   tab = open_objections(nine_letters)
   make_theme(tab, "Parking")
@@ -41,7 +29,8 @@ fn open_with_parking_tagged() -> BrowserTab {
 test "a single voice is moved from its whole letter, which stays open" {
   set_time_limit(120s)
   tab = open_with_parking_tagged()
-  expect figures(tab, "group") == ["3/3/1", "3/3/2", "3/3/3"] and totals(tab) == "9/9/6"
+  expect figures(tab, "group") == ["3/3/1", "3/3/2", "3/3/3"]
+    and totals(tab) == "9 submissions, 9 people, 6 distinct texts"
   expect theme_figures(tab)[0] == "Parking 4/4/3"
   open_letter(tab, 7)
   expect offered(tab) == ["Move to a campaign"] and tab.texts(css(".mover p")) == [unsaved]
@@ -53,7 +42,8 @@ test "a single voice is moved from its whole letter, which stays open" {
   expect offered(tab) == ["Put back"] and tab.texts(css(".mover p")) == [unsaved]
   expect tab.texts(css("dialog mark")) == [timber]
   tab.click("Close")
-  expect figures(tab, "group") == ["3/3/1", "4/4/3", "2/2/2"] and totals(tab) == "9/9/6"
+  expect figures(tab, "group") == ["3/3/1", "4/4/3", "2/2/2"]
+    and totals(tab) == "9 submissions, 9 people, 6 distinct texts"
   expect [1, 2, 3].map(disc => dots(tab, disc, "counted")) == [3, 4, 2]
   expect theme_figures(tab)[0] == "Parking 4/4/3"
   open_letter(tab, 4)
@@ -64,13 +54,13 @@ test "the campaign's letters are quoted against its new common wording" {
   set_time_limit(120s)
   tab = open_with_parking_tagged()
   tab.click("Campaign 2")
-  expect theme_figures(tab)[0] == "Parking 3/3/2" and wording(tab) == parking_form
+  expect theme_figures(tab)[0] == "Parking 3/3/2" and common_wording(tab) == parking_form
   expect tab.count(css(".moved")) == 0
   tab.click("Clear filters")
   move(tab, 7, 2)
   tab.click("Campaign 2")
   expect tab.texts(css(".moved")) == ["1 submission was moved in by hand."]
-  expect theme_figures(tab)[0] == "Parking 4/4/3" and wording(tab) == three_sentences
+  expect theme_figures(tab)[0] == "Parking 4/4/3" and common_wording(tab) == three_sentences
   for kind in ["All", "Added"] {
     tab.click(kind)
     expect senders(tab) == ["Gus Hall", "Ed Fox", "Di Eze"]
@@ -96,7 +86,7 @@ test "a move can leave a question with no usual answer, until the letter is put 
 
   move(tab, 6, 1)
   tab.click("Campaign 1")
-  expect wording(tab) == usual and tab.count(css(".wording li")) == 5
+  expect common_wording(tab) == usual and tab.count(css(".wording li")) == 5
   expect senders(tab) == ["Flo Gray", "Di Eze"] and quoted(tab) == [own, "Yes."]
   expect tab.texts(css(".summary")) == ["Of 6 submissions, 2 added or changed something."]
 
@@ -124,7 +114,7 @@ test "a letter is moved by keyboard, and the filters and the way of counting sta
   expect tab.is_focused(css("#remark-8"))
 
   tab.click("Campaign 2")
-  expect figures(tab, "group")[1] == "5/5/4" and wording(tab) == three_sentences
+  expect figures(tab, "group")[1] == "5/5/4" and common_wording(tab) == three_sentences
   tab.click("Changed")
   expect quoted(tab) == ["Not everyone can ride a scooter."]
   expect tab.texts(css(".original")) == ["In place of “Not everyone can ride a bike.”"]
@@ -139,7 +129,7 @@ test "the table and the download follow the moves, and putting all back undoes t
   for (number, campaign) in [(7, 2), (8, 2), (9, 1)] { move(tab, number, campaign) }
   expect figures(tab, "group") == ["4/4/2", "5/5/4", "0/0/0"]
   search(tab, "by hand")
-  expect tab.texts(css("#register tbody tr > :first-child")) == ["7", "8", "9"]
+  expect numbers(tab) == ["7", "8", "9"]
   expect tab.texts(css("#register tbody tr > :nth-child(6)"))
     == ["Campaign 2, by hand", "Campaign 2, by hand", "Campaign 1, by hand"]
   search(tab, "")
@@ -154,7 +144,7 @@ test "the table and the download follow the moves, and putting all back undoes t
   for number in [9, 8] { put_back(tab, number) }
   expect tab.screen() == begun and download(tab) == first_download
   tab.click("Campaign 2")
-  expect wording(tab) == parking_form and not tab.screen().contains("by hand")
+  expect common_wording(tab) == parking_form and not tab.screen().contains("by hand")
 }
 
 test "a campaign counts its own moved submissions, and those that the filters leave out" {
@@ -183,13 +173,13 @@ test "the quotations stay with the sentence whose changes they show, as it's ren
   ])
   for number in [5, 6] { move(tab, number, 1) }
   tab.click("Campaign 1")
-  expect wording(tab) == three_sentences
+  expect common_wording(tab) == three_sentences
   tab.click("1 changed it")
   open_letter(tab, 6)
   tab.click("Put back")
-  expect wording(tab) == opening and quoted(tab) == ["Not everyone can ride a bus."]
+  expect common_wording(tab) == opening and quoted(tab) == ["Not everyone can ride a bus."]
   choose_campaign(tab, 1)
-  expect wording(tab) == three_sentences and quoted(tab) == ["Not everyone can ride a bus."]
+  expect common_wording(tab) == three_sentences and quoted(tab) == ["Not everyone can ride a bus."]
 }
 
 test "the largest campaigns are those that are largest now" {
@@ -199,7 +189,8 @@ test "the largest campaigns are those that are largest now" {
   move(tab, 1, 9)
   expect tab.texts(css(".disc small"))[6..] == ["Campaign 7", "Campaign 9", "Single voices"]
   tab.click("Read the largest campaign")
-  expect tab.texts(css(".about h2")) == ["Campaign 9"] and totals(tab) == "4/4/2"
+  expect tab.texts(css(".about h2")) == ["Campaign 9"]
+    and totals(tab) == "4 submissions, 4 people, 2 distinct texts"
 }
 
 test "moves go when a file is opened, but not when one is refused" {
@@ -265,8 +256,8 @@ test "a letter in the example is moved, on a laptop and on a phone" {
   width = each(1280, 390)
   tab.resize(width, 800)
   tab.click("Campaign 1")
-  common = wording(tab)
-  expect totals(tab) == "1,086/560/52"
+  common = common_wording(tab)
+  expect totals(tab) == "1,086 submissions, 560 people, 52 distinct texts"
   tab.click("Clear filters")
   tab.click("Read submission 8, from Tess Petrov")
   tab.click("Move to a campaign")
@@ -277,11 +268,12 @@ test "a letter in the example is moved, on a laptop and on a phone" {
   expect heading(tab) == "Submission 8 · Campaign 1, by hand"
   expect not tab.overflows_horizontally(css("html, dialog"))
   tab.click("Close")
-  expect totals(tab) == "3,060/2,385/1,083"
+  expect totals(tab) == "3,060 submissions, 2,385 people, 1,083 distinct texts"
   tab.click("Single voices")
-  expect totals(tab) == "714/714/714"
+  expect totals(tab) == "714 submissions, 714 people, 714 distinct texts"
   tab.click("Campaign 1")
-  expect totals(tab) == "1,087/561/53" and wording(tab) == common
+  expect totals(tab) == "1,087 submissions, 561 people, 53 distinct texts"
+    and common_wording(tab) == common
   expect tab.texts(css(".summary")) == ["Of 1,087 submissions, 98 added or changed something."]
   expect not tab.overflows_horizontally(css("html"))
 }
@@ -299,7 +291,7 @@ test "with 30,000 letters open, one move can reword them all" {
   open_file(tab, "large.csv", file)
   move(tab, 1, 1)
   tab.click("Campaign 1")
-  expect wording(tab) == three_sentences
+  expect common_wording(tab) == three_sentences
   expect tab.texts(css(".summary")) == ["Of 30,000 submissions, 15,001 added or changed something."]
   put_back(tab, 1)
   expect tab.texts(css(".summary")) == ["Of 29,999 submissions, 0 added or changed something."]

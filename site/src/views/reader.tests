@@ -1,14 +1,15 @@
 import test_tabs { BrowserTab, css }
 import ../testing/fixtures { change }
-import ../testing/page { counts, download, figures, make_theme, open_file, open_letter, toggle_tag }
+import ../testing/page {
+  common_wording, counts, download, figures, make_theme, open_file, open_letter, quoted, senders,
+  toggle_tag, totals,
+}
 import ../testing/scenes { open_objections, open_ten_letters }
 
 with test_tabs
 
 // A tab reads each run of spaces as one, so the last test here measures that spacing is drawn.
 const addition = fixtures.addition.replace("  ", " ")
-
-fn quoted(tab: BrowserTab) -> List<Text> { tab.texts(css(".remark blockquote")) }
 
 test "before a campaign is selected, everyone's own words are there, newest first" {
   tab = open_ten_letters()
@@ -24,7 +25,7 @@ test "a campaign shows its common wording, and what became of each sentence" {
   tab = open_ten_letters()
   tab.click("Read the largest campaign")
   expect tab.texts(css(".summary")) == ["Of 5 submissions, 2 added or changed something."]
-  expect tab.texts(css(".wording .written")).join(" ") == fixtures.parking_form
+  expect common_wording(tab) == fixtures.parking_form
   expect tab.texts(css(".fate > *"))
     == ["80% kept it", "1 changed it", "80% kept it", "1 left it out"]
   expect quoted(tab) == [change, addition]
@@ -98,7 +99,7 @@ test "a letter that one person sent twice is quoted once, and two people's are b
     "twice.csv",
     "name,stance,comment\nAnn,for,Yes please\nAnn,for,Yes please\nBo,for,Yes please",
   )
-  expect tab.texts(css("figcaption > :first-child")) == ["Bo", "Ann"]
+  expect senders(tab) == ["Bo", "Ann"]
   expect tab.is_visible("Sent 2 times") and tab.texts(css(".tally")) == ["2 letters, sent 3 times"]
 }
 
@@ -113,13 +114,12 @@ test "a sender who pastes two form letters together joins one campaign, and has 
   tab = open_objections(fixtures.pasted_letters)
   expect tab.texts(css(".disc .count")) == ["5", "3", "0"]
   tab.click("Campaign 1")
-  expect tab.texts(css(".wording .written")).join(" ") == "{fixtures.opening} {fixtures.buses_form}"
+  expect common_wording(tab) == "{fixtures.opening} {fixtures.buses_form}"
   expect quoted(tab)[..4].join(" ") == fixtures.parking_form
   expect quoted(tab)[4..]
     == ["Mum is 91.", "We moved recently.", "My knees hurt.", "I sell timber."]
   tab.click("Campaign 2")
-  expect tab.texts(css(".wording .written")).join(" ")
-    == "{fixtures.opening} {fixtures.parking_form}"
+  expect common_wording(tab) == "{fixtures.opening} {fixtures.parking_form}"
   expect quoted(tab) == ["Rents keep rising.", "Nobody asked us.", "Winters are icy."]
 }
 
@@ -139,7 +139,7 @@ test "a pasted letter that's someone's second takes them to the campaign that it
   tab = open_objections(
     fixtures.pasted_letters[..7].list() + [("Ed Fox", fixtures.pasted_letters[7].1)]
   )
-  expect tab.texts(css(".voice .total")) == ["8 submissions", "7 people", "8 distinct texts"]
+  expect totals(tab) == "8 submissions, 7 people, 8 distinct texts"
   expect figures(tab, "group") == ["5/5/5", "3/2/3", "0/0/0"]
 }
 
@@ -183,7 +183,7 @@ test "a tag on an answer is on all who gave it anywhere, and Untagged waits for 
   make_theme(tab, "Answers")
   toggle_tag(tab, ".remark", "No.", "Answers")
   expect counts(tab, "theme") == "4 0"
-  expect tab.texts(css("figcaption > :first-child")) == ["Di Eze"]
+  expect senders(tab) == ["Di Eze"]
   toggle_tag(tab, ".remark", "Yes.", "Answers")
-  expect tab.texts(css("figcaption > :first-child")).is_empty()
+  expect senders(tab).is_empty()
 }

@@ -1,7 +1,8 @@
-import csv
-import test_tabs { BrowserTab, css, role, wait }
+import test_tabs { BrowserTab, css, role }
 import ../testing/fixtures { parking_form }
-import ../testing/page { counts, download, move, open_example, open_file, put_back }
+import ../testing/page {
+  counts, download, move, numbers, open_example, open_file, put_back, search, totals,
+}
 import ../testing/scenes {
   open_objections, open_seven_letters, open_ten_letters, open_with_five_themes,
 }
@@ -45,8 +46,7 @@ test "a submission with no comment is still counted and listed" {
 
 test "the table finds a word anywhere in a letter" {
   tab = open_ten_letters()
-  tab.type(css("#register input[type=search]"), "mother")
-  wait(1s)
+  search(tab, "mother")
   expect column(tab, 2) == ["Cy"]
 }
 
@@ -82,10 +82,8 @@ test "a letter that isn't counted leads to the one that is" {
 test "the download has the rows that the filters and the search leave" {
   tab = open_ten_letters()
   tab.click("Campaign 1")
-  tab.type(css("#register input[type=search]"), "docks")
-  wait(1s)
-  tab.click("Download these")
-  rows = csv.rows(tab.downloads()[0].text(), ',')
+  search(tab, "docks")
+  rows = download(tab)
   expect rows[1..].map(row => row[..6].join(",")) == [
     "3,Cy,cy@example.org,Docks,2026-03-02,Oppose", "4,Di,di@example.org,Docks,2026-03-02,Oppose",
   ]
@@ -99,8 +97,7 @@ test "the download has every submission once, whichever page of the table is sho
   tab.click("Count distinct texts")
   tab.click("Next page")
   expect column(tab, 1)[0] == "11"
-  tab.click("Download these")
-  rows = csv.rows(tab.downloads()[0].text(), ',')[1..].list()
+  rows = download(tab)[1..].list()
   expect rows.map(row => copy row[0]) == List.filled_by(25, at => "{at + 1}")
   expect rows.map(row => copy row[6]) == comments
 }
@@ -112,13 +109,12 @@ test "a signature isn't quoted, but the whole letter, the table and the download
   file.add("Di Eze,Docks,oppose,\"{signed}\"")
   tab = open_ten_letters()
   open_file(tab, "signed.csv", file)
-  expect tab.texts(css(".voice .total")) == ["4 submissions", "4 people", "1 distinct text"]
+  expect totals(tab) == "4 submissions, 4 people, 1 distinct text"
   expect tab.texts(css(".makeup dd")) == ["4", "0", "0"] and tab.count(css(".remark")) == 0
 
   // A tab reads a line break as a space.
   expect column(tab, 8)[3] == signed.replace("\n", " ")
-  tab.click("Download these")
-  expect csv.rows(tab.downloads()[0].text(), ',')[4][6..] == [signed, "1", "yes", "no", "", ""]
+  expect download(tab)[4][6..] == [signed, "1", "yes", "no", "", ""]
   tab.click("Read submission 4, from Di Eze")
   expect tab.texts(css("dialog .sheet")) == [signed.replace("\n", " ")]
   expect tab.count(css("dialog mark")) == 0
@@ -135,11 +131,6 @@ test "the download ends with each submission's own themes, and its other columns
     "Parking; Bus service", "Access", "Trees",
   ]
   expect after.map(row => row[..11].list()) == before.map(row => row[..11].list())
-}
-
-fn search(tab: BrowserTab, typed: Str) {
-  tab.type(css("#register input[type=search]"), typed)
-  wait(1s)
 }
 
 // Letters 1 to 3 are Campaign 1, and letter 4 is moved to it.
@@ -170,10 +161,6 @@ test "a search for a label finds just the rows that show it, and other searches 
     search(tab, typed)
     expect (typed, numbers(tab).join(" ")) == (typed, Text(found))
   }
-}
-
-fn numbers(tab: BrowserTab) -> List<Text> {
-  tab.texts(css("#register tbody tr:has(button.link) > :first-child"))
 }
 
 test "a letter that's put back leaves the search for “by hand” at once" {

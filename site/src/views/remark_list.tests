@@ -1,11 +1,11 @@
-import test_tabs { BrowserTab, css, role, wait }
+import test_tabs { BrowserTab, css, wait }
 import ../testing/fixtures
-import ../testing/page { make_theme, open_file, press_theme, tag_all, theme_figures, toggle_tag }
+import ../testing/page {
+  make_theme, open_file, press_theme, senders, tag_all, theme_figures, toggle_tag,
+}
 import ../testing/scenes { open_seven_letters, open_with_buses_tagged }
 
 with test_tabs
-
-fn senders(tab: BrowserTab) -> Text { tab.texts(css("figcaption > :first-child")).join(", ") }
 
 fn focused_sender(tab: BrowserTab) -> Text {
   tab.texts(css(".remark:focus-within figcaption > :first-child")).join("")
@@ -13,24 +13,24 @@ fn focused_sender(tab: BrowserTab) -> Text {
 
 test "Untagged leaves the letters with something left to tag, with Added and Changed too" {
   tab = open_with_buses_tagged()
-  expect senders(tab) == "Flo Gray, Ed Fox, Di Eze, Cy Diaz, Ann Lee"
+  expect senders(tab) == ["Flo Gray", "Ed Fox", "Di Eze", "Cy Diaz", "Ann Lee"]
   tab.click("Untagged")
-  expect senders(tab) == "Flo Gray, Ed Fox, Cy Diaz"
+  expect senders(tab) == ["Flo Gray", "Ed Fox", "Cy Diaz"]
   make_theme(tab, "Trees")
   tab.focus("Quotations")
   for key in ["tab", "enter", "tab", "tab", "tab", "space"] { tab.press(key) }
-  expect senders(tab) == "Ed Fox, Cy Diaz" and focused_sender(tab) == "Ed Fox"
+  expect senders(tab) == ["Ed Fox", "Cy Diaz"] and focused_sender(tab) == "Ed Fox"
   tab.press("tab")
   expect tab.is_focused("Tag “NOT EVERYONE CAN RIDE A BIKE!”")
   expect theme_figures(tab)[3..] == ["Trees 1/1/1", "No theme 0/0/0"]
   tab.click("Campaign 1")
   tab.click("Added")
-  expect senders(tab) == "Cy Diaz"
+  expect senders(tab) == ["Cy Diaz"]
   tab.click("Changed")
-  expect senders(tab) == ""
+  expect senders(tab) == []
   expect tab.is_visible("No untagged sentence of that kind is left in these letters.")
   tab.click("Untagged")
-  expect senders(tab) == "Di Eze"
+  expect senders(tab) == ["Di Eze"]
 }
 
 test "under Changed, an untagged addition doesn't keep its letter listed" {
@@ -55,7 +55,7 @@ test "a letter that's finished in its dialog hands the focus on when that closes
   tab.click(css("figcaption button", text: "Cy Diaz"))
   toggle_tag(tab, "dialog", "My business needs a loading bay.", "Parking")
   tab.press("escape")
-  expect senders(tab) == "Flo Gray, Ed Fox" and focused_sender(tab) == "Ed Fox"
+  expect senders(tab) == ["Flo Gray", "Ed Fox"] and focused_sender(tab) == "Ed Fox"
 }
 
 test "a tag that's put on elsewhere doesn't draw the focus to the quotations" {
@@ -63,7 +63,7 @@ test "a tag that's put on elsewhere doesn't draw the focus to the quotations" {
   tab.click("Untagged")
   tab.focus("Tag “- Plant more trees.”")
   tag_all(tab, "trees", "Access")
-  expect senders(tab) == "Ed Fox, Cy Diaz" and tab.is_focused("Tag all")
+  expect senders(tab) == ["Ed Fox", "Cy Diaz"] and tab.is_focused("Tag all")
 }
 
 test "nor does a filter, after the last letter was tagged off the list" {
@@ -71,10 +71,10 @@ test "nor does a filter, after the last letter was tagged off the list" {
   tab.click("Campaign 1")
   tab.click("Untagged")
   toggle_tag(tab, ".remark", "My business needs a loading bay.", "Parking")
-  expect senders(tab) == "" and tab.is_focused("Quotations")
+  expect senders(tab) == [] and tab.is_focused("Quotations")
   tab.click("Untagged")
   press_theme(tab, "Buses")
-  expect senders(tab) == "Di Eze" and focused_sender(tab) == ""
+  expect senders(tab) == ["Di Eze"] and focused_sender(tab) == ""
 }
 
 test "the list stays at the next letter when a tag takes hundreds off it, above and below" {
@@ -93,9 +93,7 @@ test "the list stays at the next letter when a tag takes hundreds off it, above 
   tab.focus("Quotations")
   tab.scroll_by("Quotations", 0.0, 30_000.0)
   wait(1s)
-  loud = tab.texts(css("figcaption > :first-child"))
-    .filter_map(it => it.to_int())
-    .filter(it => it % 3 == 2)
+  loud = senders(tab).filter_map(it => it.to_int()).filter(it => it % 3 == 2)
   sender = loud[loud.size / 2]
   expect 200 < sender < 700
   toggle_tag(tab, "#remark-{400 + sender}", "Too loud.", "Noise")

@@ -1,5 +1,7 @@
 import test_tabs { css, role }
-import ../testing/page { counts, dots, make_theme, press_theme, status, tag_all, theme_figures }
+import ../testing/page {
+  counts, dots, make_theme, numbers, press_theme, senders, status, tag_all, theme_figures, totals,
+}
 import ../testing/scenes { open_seven_letters, open_with_buses_tagged }
 
 with test_tabs
@@ -75,8 +77,8 @@ test "a person is filtered by all of their letters, and the table by each letter
   expect ["1", "2", "3", "4"].map(
     day => tab.attribute("Mar {day}, 2026", "aria-description") else ""
   ) == ["0 people", "1 person: 1 oppose", "1 person: 1 oppose", "0 people"]
-  expect tab.texts(css("#register tbody tr > :first-child")) == ["1", "5"]
-  expect tab.texts(css("figcaption > :first-child")) == ["Di Eze", "Ann Lee"]
+  expect numbers(tab) == ["1", "5"]
+  expect senders(tab) == ["Di Eze", "Ann Lee"]
   expect [dots(tab, 1, "counted"), dots(tab, 1, "folded")] == [2, 0]
   expect [dots(tab, 2, "counted"), dots(tab, 2, "folded")] == [0, 1]
 
@@ -84,10 +86,10 @@ test "a person is filtered by all of their letters, and the table by each letter
   expect counts(tab, "theme") == "4 4 2 1"
   expect tab.texts(css("[data-chart=theme] .share")) == ["67%", "67%", "33%", "17%"]
   press_theme(tab, "Access")
-  expect tab.texts(css(".voice .total")) == ["6 submissions", "5 people", "5 distinct texts"]
+  expect totals(tab) == "6 submissions, 5 people, 5 distinct texts"
   tab.click("Clear filters")
   press_theme(tab, "No theme")
-  expect tab.texts(css("#register tbody tr > :first-child")) == ["7"]
+  expect numbers(tab) == ["7"]
 }
 
 test "a later letter doesn't withdraw an issue, and no bar outgrows its chart" {

@@ -1,5 +1,5 @@
 import csv
-import test_tabs { BrowserTab, css, role }
+import test_tabs { BrowserTab, css }
 import ../testing/fixtures
 import ../testing/page {
   delete_theme, last_download, make_theme, open_file, press_theme, rename_theme, status, tag_all,
