@@ -1,7 +1,8 @@
 import test_tabs { BrowserTab, css, open_tab }
 import ./testing/fixtures
 import ./testing/page {
-  counts, dots, download, open_example, open_file, press_theme, status, totals, wait_for_charts,
+  counts, dots, download, open_csv, open_example, open_file, press_theme, status, totals,
+  wait_for_charts,
 }
 import ./testing/scenes { open_ten_letters, open_with_buses_tagged }
 
@@ -94,8 +95,7 @@ test "rows whose dates can't be read are kept, and the page says so" {
 }
 
 test "the page names each column that it didn't read" {
-  tab = open_tab("/")
-  open_file(tab, "two.csv", "stance,comment,Message,Phone,\nno,Save it.,I am 91.,,and I walk")
+  tab = open_csv("stance,comment,Message,Phone,\nno,Save it.,I am 91.,,and I walk")
   expect tab.screen().contains("These columns weren't read: “Message”, column 5.")
 }
 
@@ -106,8 +106,7 @@ test "a file with every kind of warning opens, and has them in order" {
     Bo Lee|lees@x.org|9/3/26|support|Yes; do it.|
     Cy Diaz||2026-03-10 noon|mixed|Maybe.|
     """
-  tab = open_tab("/")
-  open_file(tab, "bars.csv", file)
+  tab = open_csv(file)
   expect download(tab)[1..].map(row => "{row[4]}|{row[6]}")
     == ["2026-03-09 23:30:00-03:30|No, thanks.", "|Yes; do it.", "2026-03-10|Maybe."]
   expect tab.attribute("Mar 9, 2026", "aria-description") == "1 submission: 1 oppose"
@@ -122,8 +121,7 @@ test "a file with every kind of warning opens, and has them in order" {
 }
 
 test "a warning goes when its file does" {
-  tab = open_tab("/")
-  open_file(tab, "us.csv", "stance,comment,date\nfor,Yes,3/4/26")
+  tab = open_csv("stance,comment,date\nfor,Yes,3/4/26")
   open_file(tab, "empty.csv", "")
   expect tab.screen().contains("1 date isn't written")
   open_file(tab, "iso.csv", "stance,comment,date\nfor,Yes,2026-03-04")
@@ -187,8 +185,7 @@ test "the two switches agree" {
 
 test "a long list of campaigns or neighborhoods is folded, but what's chosen stays in view" {
   rows = List.filled_by(30, i => "for,Ward {i / 3},Plan {i / 3} please")
-  tab = open_ten_letters()
-  open_file(tab, "many.csv", "stance,ward,comment\n{rows.join("\n")}")
+  tab = open_csv("stance,ward,comment\n{rows.join("\n")}")
   expect counts(tab, "group") == "3 3 3 3 3 3 3 0"
     and counts(tab, "neighborhood") == "3 3 3 3 3 3 3 3"
   tab.click("Show all 10 campaigns")

@@ -1,17 +1,15 @@
 // Who the page counts as one person.
-import test_tabs { BrowserTab, css, open_tab }
+import test_tabs { BrowserTab, css }
 import ./testing/fixtures { parking_form }
-import ./testing/page { counts, download, open_example, open_file, totals, wait_for_charts }
+import ./testing/page {
+  counts, download, open_csv, open_example, open_file, totals, wait_for_charts,
+}
 
 with test_tabs
 
 const website = "action@saveourstreet.example"
 
-fn open_rows(rows: [Text]) -> BrowserTab {
-  tab = open_tab("/")
-  open_file(tab, "people.csv", rows.join("\n"))
-  tab
-}
+fn open_rows(rows: [Text]) -> BrowserTab { open_csv(rows.join("\n")) }
 
 fn warnings(tab: BrowserTab) -> List<Text> { tab.texts(css(".alert.warning")) }
 

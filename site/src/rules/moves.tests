@@ -89,7 +89,7 @@ fn campaign_letters() -> List<Sent> {
   post
 }
 
-// The rest is a slow model, from the ticket's words.
+// The rest is a slow model, written from README.md's rules and not from the code.
 fn is_usual(post: [Sent], homes: [Size?], campaign: Size?, is_wanted: fn([Line]) -> Bool) -> Bool {
   var members = List<Sent>()
   for row, sent in post {

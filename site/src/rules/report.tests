@@ -1,5 +1,6 @@
-import ../testing/fixtures
 import ../sample/sample
+import ../testing/fixtures
+import ../testing/scraps { Scrap, spelled }
 import ./spreadsheet
 import ./tagging
 
@@ -48,27 +49,11 @@ test "a letter's additions are all in its line, one under another" {
   expect csv.rows(write(Study(sent), Themes(), [4]), ',')[1][10] == "I am 91.\nI can't walk."
 }
 
-table Scrap | text: Str {
-  word      | "Trees"
-  number    | "007"
-  equals    | "="
-  dash      | "-"
-  plus      | "+"
-  at        | "@"
-  mark      | "'"
-  quote     | "\""
-  comma     | ","
-  semicolon | ";"
-  space     | " "
-  tab       | "\t"
-  new_line  | "\r\n"
-}
-
 test "whatever was sent, a download opens again as just that" (
   drawn: Submission,
   cells: [List<Scrap>; 4],
 ) {
-  typed = cells.map(cell => cell.map(scrap => Text(scrap.text)).join(""))
+  typed = cells.map(cell => spelled(cell))
 
   // No file gives a time without a date, or an offset without a time.
   has_time = drawn.date is not none and drawn.time_of_day is not none

@@ -1,3 +1,4 @@
+import ../testing/scraps { Scrap, spelled }
 import ./study { Study }
 import ./themes { Themes }
 import ./voices
@@ -94,24 +95,11 @@ test "commas in a file that's separated by semicolons don't get it refused" {
   expect read(each("", ";;\n") + file).submissions.map(it => copy it.text) == [",", "", ","]
 }
 
-// The claims take `place_of` and `separator_of` on trust, so this tries those.
-table Scrap | text: Str {
-  word      | "Trees"
-  space     | " "
-  comma     | ","
-  semicolon | ";"
-  tab       | "\t"
-  bar       | "|"
-  quote     | "\""
-  new_line  | "\r\n"
-}
-
 type Cell = List<Scrap> where it.size <= 6
 
 data Typed { name: Cell, email: Cell, neighborhood: Cell, stance: Stance, comment: Cell }
 
-fn spelled(cell: [Scrap]) -> Text { cell.map(scrap => Text(scrap.text)).join("") }
-
+// The claims take `place_of` and `separator_of` on trust, so this tries those.
 test "every row comes back as it was typed, whatever the separator and the order of the columns" (
   first: Typed,
   others: List<Typed>,

@@ -46,7 +46,7 @@ fn themes_of(tags: [(Id, Line)]) -> Themes {
   made
 }
 
-// The rest is a slow model, from the ticket's words.
+// The rest is a slow model, written from README.md's rules and not from the code.
 fn letters_of(post: [Sent], row: Int, voice: Voice) -> List<Sent> {
   own = post[row]
   match voice {

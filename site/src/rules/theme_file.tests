@@ -1,3 +1,5 @@
+import ../testing/scraps { Scrap, spelled }
+
 fn listed(themes: Themes) -> List<Text> {
   themes.list.map(theme => "{theme.name}: {theme.tags.values().join("|")}")
 }
@@ -43,34 +45,13 @@ test "loading adds to the themes of the same name, puts new ones last, and remov
   }
 }
 
-table Scrap | text: Str {
-  word      | "Trees"
-  heading   | "Theme"
-  number    | "007"
-  equals    | "="
-  dash      | "-"
-  at        | "@"
-  mark      | "'"
-  quote     | "\""
-  comma     | ","
-  semicolon | ";"
-  bar       | "|"
-  space     | " "
-  tab       | "\t"
-  new_line  | "\n"
-  old_line  | "\r"
-  invisible | "\u{feff}"
-}
-
-fn typed(scraps: [Scrap]) -> Text { scraps.map(scrap => Text(scrap.text)).join("") }
-
 test "saving, and then loading on a fresh page, gives back the same themes and tags" (
   drawn: List<(List<Scrap>, List<List<Scrap>>)>,
   any_name: Text,
   any_letter: Text,
 ) {
   var themes = Themes()
-  made = drawn.map(((name, letters)) => (typed(name), letters.map(it => typed(it))))
+  made = drawn.map(((name, letters)) => (spelled(name), letters.map(it => spelled(it))))
   for (name, letters) in made + [(any_name, [any_letter])] {
     id = themes.make(name) catch _ { continue }
     for letter in letters {

@@ -1,7 +1,7 @@
 import random
-import test_tabs { BrowserTab, css, open_tab }
+import test_tabs { BrowserTab, css }
 import ../testing/fixtures
-import ../testing/page { counts, download, open_example, open_file, status }
+import ../testing/page { counts, download, open_csv, open_example, open_file, status }
 import ../testing/scenes { open_ten_letters }
 
 with test_tabs
@@ -69,16 +69,14 @@ test "thumbs that are pushed together still choose a day" {
 }
 
 test "a file with no dates, or with dates centuries apart, still has a chart" {
-  tab = open_ten_letters()
-  open_file(tab, "undated.csv", "stance,comment\nfor,Yes")
+  tab = open_csv("stance,comment\nfor,Yes")
   expect tab.count(css(".column")) == 0 and tab.is_visible("No date: 1")
   open_file(tab, "typo.csv", "stance,comment,date\nfor,Yes,2026-03-01\nno,No,9999-12-31")
   expect tab.count(css(".column")) == 70 and not tab.is_visible("No date: 0")
 }
 
 test "seventy days have a column each, and seventy-one have a column for every two" {
-  tab = open_tab("/")
-  open_file(tab, "70.csv", "stance,comment,date\nno,No,2026-01-01\nno,No,2026-03-11")
+  tab = open_csv("stance,comment,date\nno,No,2026-01-01\nno,No,2026-03-11")
   expect tab.count(css(".column")) == 70 and tab.is_visible("submissions a day")
   open_file(tab, "71.csv", "stance,comment,date\nno,No,2026-01-01\nno,No,2026-03-12")
   expect tab.count(css(".column")) == 36 and tab.is_visible("submissions every 2 days")
@@ -91,9 +89,7 @@ fn open_with_di(on_march_1: Int, day_of_di: Str) -> BrowserTab {
   rows = List.filled_by(on_march_1, at => "Sender {at},Docks,2026-03-01,oppose,No.\n").join("")
   file = "name,neighborhood,date,stance,comment\n{rows}"
     + "Ed Fox,Docks,,oppose,No.\nDi Eze,Docks,{day_of_di},oppose,Never."
-  tab = open_tab("/")
-  open_file(tab, "dates.csv", file)
-  tab
+  open_csv(file)
 }
 
 fn axis(tab: BrowserTab) -> Text { tab.texts(css(".axis small")).join(" to ") }
@@ -157,8 +153,7 @@ test "however days are chosen, the thumbs announce the first and the last of the
   set_time_limit(120s)
 
   // There are three days to a column, apart from the 48th, which has only two.
-  tab = open_tab("/")
-  open_file(tab, "long.csv", "stance,comment,date\nno,No,2026-03-01\nno,No,2026-07-21\nno,No,")
+  tab = open_csv("stance,comment,date\nno,No,2026-03-01\nno,No,2026-07-21\nno,No,")
   var rng = random.new(1)
   for _ in 0..80 {
     // The filter bar names the days that are chosen, as one day or as a range.

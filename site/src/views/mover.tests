@@ -2,8 +2,8 @@ import test_tabs { BrowserTab, css, role }
 import ../testing/fixtures { nine_letters, parking_form, timber }
 import ../testing/page {
   choose_campaign, common_wording, counts, dots, download, figures, make_theme, move, numbers,
-  open_example, open_file, open_letter, press_theme, put_back, quoted, search, senders, status,
-  theme_figures, toggle_tag, totals,
+  open_csv, open_example, open_file, open_letter, press_theme, put_back, quoted, search, senders,
+  status, theme_figures, toggle_tag, totals,
 }
 import ../testing/scenes { open_objections, open_ten_letters }
 
@@ -287,8 +287,7 @@ test "with 30,000 letters open, one move can reword them all" {
     file.add("Sender {at},no,{if at < 15_000 { parking_form } else { three_sentences }}\n")
   }
 
-  tab = test_tabs.open_tab("/")
-  open_file(tab, "large.csv", file)
+  tab = open_csv(file)
   move(tab, 1, 1)
   tab.click("Campaign 1")
   expect common_wording(tab) == three_sentences

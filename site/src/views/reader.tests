@@ -1,14 +1,15 @@
 import test_tabs { BrowserTab, css }
 import ../testing/fixtures { change }
 import ../testing/page {
-  common_wording, counts, download, figures, make_theme, open_file, open_letter, quoted, senders,
+  common_wording, counts, download, figures, make_theme, open_csv, open_letter, quoted, senders,
   toggle_tag, totals,
 }
 import ../testing/scenes { open_objections, open_ten_letters }
 
 with test_tabs
 
-// A tab reads each run of spaces as one, so the last test here measures that spacing is drawn.
+// A tab reads each run of spaces as one, so it takes a test of heights to show that a quotation
+// keeps its spacing.
 const addition = fixtures.addition.replace("  ", " ")
 
 test "before a campaign is selected, everyone's own words are there, newest first" {
@@ -38,8 +39,7 @@ test "a changed sentence is drawn as it was written, with none of the words that
   letter = fixtures.parking_form.replace("The shops depend on people who drive here.", changed)
   var file = "stance,comment\n" + "no,{fixtures.parking_form}\n".repeat(3)
   file.add("no,\"{letter}\"")
-  tab = open_ten_letters()
-  open_file(tab, "changed.csv", file)
+  tab = open_csv(file)
   expect quoted(tab) == [changed]
   expect tab.texts(css(".original")) == ["In place of “The shops depend on people who drive here.”"]
 }
@@ -47,8 +47,7 @@ test "a changed sentence is drawn as it was written, with none of the words that
 test "a campaign with no sentence in common has each of its letters quoted in full" {
   letters =
     ["baker", "nurse", "pupil"].map(job => "Please keep all the old trees here, says a {job}")
-  tab = open_ten_letters()
-  open_file(tab, "alike.csv", "stance,comment\n" + letters.map(it => "no,\"{it}\"\n").join(""))
+  tab = open_csv("stance,comment\n" + letters.map(it => "no,\"{it}\"\n").join(""))
   tab.click("Campaign 1")
   expect tab.has_text(css(".about"), "No whole sentence is shared by most of the senders")
   expect quoted(tab) == letters.reversed()
@@ -93,19 +92,13 @@ test "the same letter with the opposite stance is pointed out, and not merged" {
 }
 
 test "a letter that one person sent twice is quoted once, and two people's are both quoted" {
-  tab = open_ten_letters()
-  open_file(
-    tab,
-    "twice.csv",
-    "name,stance,comment\nAnn,for,Yes please\nAnn,for,Yes please\nBo,for,Yes please",
-  )
+  tab = open_csv("name,stance,comment\nAnn,for,Yes please\nAnn,for,Yes please\nBo,for,Yes please")
   expect senders(tab) == ["Bo", "Ann"]
   expect tab.is_visible("Sent 2 times") and tab.texts(css(".tally")) == ["2 letters, sent 3 times"]
 }
 
 test "a quotation keeps its sender's spaces and line breaks" {
-  tab = open_ten_letters()
-  open_file(tab, "poem.csv", "stance,comment\nfor,\"Slow\n\ncars\"\nfor,Slow cars")
+  tab = open_csv("stance,comment\nfor,\"Slow\n\ncars\"\nfor,Slow cars")
   heights = tab.bounding_boxes(css(".remark blockquote")).map(box => box.height)
   expect heights[1] > 2.5 * heights[0]
 }
@@ -126,8 +119,7 @@ test "a sender who pastes two form letters together joins one campaign, and has 
 test "a pasted letter stands alone if no campaign has its stance, and isn't offered a move" {
   file = fixtures.objections(fixtures.pasted_letters)
     .replace("Hal Ito,Docks,2026-03-02,oppose", "Hal Ito,Docks,2026-03-02,support")
-  tab = test_tabs.open_tab("/")
-  open_file(tab, "pasted.csv", file)
+  tab = open_csv(file)
   expect counts(tab, "group") == "4 3 1"
   open_letter(tab, 8)
   expect tab.texts(css("dialog .eyebrow")) == ["Submission 8 · Single voices"]

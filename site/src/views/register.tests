@@ -1,7 +1,7 @@
 import test_tabs { BrowserTab, css, role }
 import ../testing/fixtures { parking_form }
 import ../testing/page {
-  counts, download, move, numbers, open_example, open_file, put_back, search, totals,
+  counts, download, move, numbers, open_csv, open_example, put_back, search, totals,
 }
 import ../testing/scenes {
   open_objections, open_seven_letters, open_ten_letters, open_with_five_themes,
@@ -37,8 +37,7 @@ test "every submission is listed once, with its home and how it's counted" {
 }
 
 test "a submission with no comment is still counted and listed" {
-  tab = open_ten_letters()
-  open_file(tab, "blank.csv", "email,stance,comment\nann@example.org,no,")
+  tab = open_csv("email,stance,comment\nann@example.org,no,")
   expect counts(tab, "stance") == "0 0 0 1"
   tab.click("Read submission 1, from ann@example.org")
   expect tab.is_visible("This submission has no comment.")
@@ -92,8 +91,7 @@ test "the download has the rows that the filters and the search leave" {
 
 test "the download has every submission once, whichever page of the table is showing" {
   comments = List.filled_by(25, at => "Plan {at / 4} please")
-  tab = open_ten_letters()
-  open_file(tab, "many.csv", "stance,comment\n" + comments.map(it => "for,{it}\n").join(""))
+  tab = open_csv("stance,comment\n" + comments.map(it => "for,{it}\n").join(""))
   tab.click("Count distinct texts")
   tab.click("Next page")
   expect column(tab, 1)[0] == "11"
@@ -107,8 +105,7 @@ test "a signature isn't quoted, but the whole letter, the table and the download
   var file = "name,neighborhood,stance,comment\n"
   for name in ["Ann Lee", "Bo Chan", "Cy Diaz"] { file.add("{name},Docks,oppose,{parking_form}\n") }
   file.add("Di Eze,Docks,oppose,\"{signed}\"")
-  tab = open_ten_letters()
-  open_file(tab, "signed.csv", file)
+  tab = open_csv(file)
   expect totals(tab) == "4 submissions, 4 people, 1 distinct text"
   expect tab.texts(css(".makeup dd")) == ["4", "0", "0"] and tab.count(css(".remark")) == 0
 
@@ -135,8 +132,7 @@ test "the download ends with each submission's own themes, and its other columns
 
 // Letters 1 to 3 are Campaign 1, and letter 4 is moved to it.
 fn open_labeled_letters() -> BrowserTab {
-  tab = open_ten_letters()
-  open_file(tab, "labels.csv", fixtures.csv_of([
+  tab = open_csv(fixtures.csv_of([
     ["Name", "Date", "Stance", "Comment"],
     ["Ann Lee", "2026-03-02", "oppose", parking_form],
     ["Bo Chan", "2026-03-02", "oppose", parking_form],
@@ -222,8 +218,7 @@ test "every label finds just the rows whose cells show it, whatever the letters 
     file.add("Not stated No date by hand Campaign {row},{date},{stance},Plan{topic} is bad.\n")
   }
 
-  tab = open_ten_letters()
-  open_file(tab, "labels.csv", file)
+  tab = open_csv(file)
   for _ in 0..3 { tab.click("Next page") }
   move(tab, 34, 1)
   move(tab, 35, 5)

@@ -1,9 +1,9 @@
 import test_tabs { BrowserTab, css, wait }
 import ../testing/fixtures
 import ../testing/page {
-  make_theme, open_file, press_theme, senders, tag_all, theme_figures, toggle_tag,
+  make_theme, open_csv, open_file, press_theme, senders, tag_all, theme_figures, toggle_tag,
 }
-import ../testing/scenes { open_seven_letters, open_with_buses_tagged }
+import ../testing/scenes { open_with_buses_tagged }
 
 with test_tabs
 
@@ -86,8 +86,7 @@ test "the list stays at the next letter when a tag takes hundreds off it, above 
     )
   }
 
-  tab = open_seven_letters()
-  open_file(tab, "many.csv", file)
+  tab = open_csv(file)
   make_theme(tab, "Noise")
   tab.click("Untagged")
   tab.focus("Quotations")
