@@ -1,7 +1,7 @@
 // Where the responses come from: the made-up consultation, or a file that's opened in its place.
 import worker
 import ./dashboard
-import ./rules/spreadsheet
+import ./rules/response_file
 import ./rules/study { Study }
 import ./rules/submission { Submission }
 import ./sample/sample
@@ -28,7 +28,7 @@ pub action open_files(files: List<File>) {
 
   // What's studied is all that was read from the file.
   claim before load(submissions, _, _) {
-    any spreadsheet.read(_) returned sheet { sheet.submissions == submissions }
+    any response_file.read(_) returned responses { responses.submissions == submissions }
   }
 
   // No other file came with it, so the charts never show just a part of what was handed over.
@@ -48,12 +48,12 @@ pub action open_files(files: List<File>) {
     return
   }
 
-  sheet = spreadsheet.read(text) catch problem {
+  responses = response_file.read(text) catch problem {
     @problem = "{name} wasn't opened. {problem.explain()}"
     return
   }
 
-  load(sheet.submissions, name, sheet.warnings())
+  load(responses.submissions, name, responses.warnings())
 }
 
 action load(submissions: List<Submission>, file_name: Text?, warnings: List<Text>) {

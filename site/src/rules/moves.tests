@@ -1,9 +1,9 @@
 import ../testing/fixtures { nine_letters, parking_form }
-import ./spreadsheet
+import ./response_file
 import ./themes { no_theme }
 
 fn study_of(sent: [(Text, Text)]) -> Study {
-  Study(spreadsheet.read(fixtures.objections(sent)).submissions)
+  Study(response_file.read(fixtures.objections(sent)).submissions)
 }
 
 fn groups(study: Study) -> List<Size?> { study.entries.map(entry => entry.campaign) }
@@ -40,7 +40,7 @@ test "a letter that's moved in has a swapped answer quoted too" {
 }
 
 test "only a single voice with a comment can move, and only to a campaign of its stance" {
-  var sent = spreadsheet.read(fixtures.ten_letters()).submissions
+  var sent = response_file.read(fixtures.ten_letters()).submissions
   for text in ["No.", "", " \n", "\u{a0}"] { sent.push(Submission { stance: :oppose, text }) }
   sent.push(Submission { stance: :unstated, text: "No." })
   study = Study(sent)

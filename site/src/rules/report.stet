@@ -1,7 +1,7 @@
 // Writes submissions to a CSV file, with what was found out about each. The page can open it again.
 import csv
 import ./reading
-import ./sheets
+import ./csv_file
 import ./study { Study }
 import ./submission { Submission }
 import ./themes { Themes }
@@ -18,10 +18,10 @@ const headings: List<Text> = [
 pub fn write(study: Study, themes: Themes, rows: [Int]) -> Text {
   // The file has a line for each row of the table, which reads back as that row's cells once any
   // marks against formulas are taken out.
-  claim result.strip_prefix(sheets.byte_order_mark) is some(file)
+  claim result.strip_prefix(csv_file.byte_order_mark) is some(file)
     and csv.is_written_table(file, table_of(study, themes, rows), ',', true)
 
-  sheets.write(table_of(study, themes, rows))
+  csv_file.write(table_of(study, themes, rows))
 }
 
 fn table_of(study: Study, themes: Themes, rows: [Int]) -> List<List<Text>> {

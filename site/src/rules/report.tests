@@ -1,36 +1,36 @@
 import ../sample/sample
 import ../testing/fixtures
 import ../testing/scraps { Scrap, spelled }
-import ./spreadsheet
+import ./response_file
 import ./tagging
 
 test "a report opens again as the same submissions" {
   submissions = sample.submissions()
   study = Study(submissions)
   file = write(study, Themes(), List.filled_by(submissions.size, row => row))
-  expect spreadsheet.read(file).submissions == submissions
+  expect response_file.read(file).submissions == submissions
 }
 
 test "a time of day is kept, and a comment can't run as a formula" {
-  sheet = spreadsheet.read("stance,comment,date\nfor,=1+1,2026-03-09 14:05")
-  file = write(Study(sheet.submissions), Themes(), [0])
+  responses = response_file.read("stance,comment,date\nfor,=1+1,2026-03-09 14:05")
+  file = write(Study(responses.submissions), Themes(), [0])
   expect csv.rows(file, ',')[1][6] == "'=1+1"
-  expect spreadsheet.read(file).submissions == sheet.submissions
+  expect response_file.read(file).submissions == responses.submissions
 }
 
 test "a sign that could start a formula is marked inside a cell too, but not when it's opened here" {
   text = "Two things:\n- trees\n- lights"
   file = write(Study([Submission { stance: :support, text }]), Themes(), [0])
   expect csv.rows(file, ',')[1][6] == "Two things:\n'- trees\n'- lights"
-  expect spreadsheet.read(file).submissions[0].text == text
+  expect response_file.read(file).submissions[0].text == text
 }
 
 test "an apostrophe in any other file is the sender's own" {
-  expect spreadsheet.read("stance,comment\nfor,'=1+1").submissions[0].text == "'=1+1"
+  expect response_file.read("stance,comment\nfor,'=1+1").submissions[0].text == "'=1+1"
 }
 
 test "each line says where its submission belongs, how it's counted and what it added" {
-  study = Study(spreadsheet.read(fixtures.ten_letters()).submissions)
+  study = Study(response_file.read(fixtures.ten_letters()).submissions)
   lines = csv.rows(write(study, Themes(), [9, 0, 1, 3, 4, 6]), ',')
   expect lines.map(line => "{line[0]}|{line[4]}|{line[7..].join("|")}") == [
     "Number|Date|Campaign|Counts as a person|Counts as a text|Added or changed|Themes",
@@ -62,7 +62,7 @@ test "whatever was sent, a download opens again as just that" (
     dated,
     Submission { ..dated, name: typed[0], email: typed[1], neighborhood: typed[2], text: typed[3] },
   ]
-  expect spreadsheet.read(write(Study(sent), Themes(), [0, 1])).submissions == sent
+  expect response_file.read(write(Study(sent), Themes(), [0, 1])).submissions == sent
 }
 
 test "themes are in the chart's order and not the letter's, and can't run as a formula" {

@@ -2,7 +2,7 @@
 import csv
 import unicode
 import ./sentences
-import ./sheets { Row }
+import ./csv_file { Row }
 import ./themes { BadName, Theme, Themes }
 import ./words
 
@@ -16,10 +16,10 @@ pub type Problem =
   | bad_name(row: Int, why: BadName)
 
 pub fn write(themes: Themes) -> Text {
-  claim result.strip_prefix(sheets.byte_order_mark) is some(file)
+  claim result.strip_prefix(csv_file.byte_order_mark) is some(file)
     and csv.is_written_table(file, table_of(themes), ',', true)
 
-  sheets.write(table_of(themes))
+  csv_file.write(table_of(themes))
 }
 
 fn table_of(themes: Themes) -> List<List<Text>> {
@@ -59,7 +59,7 @@ fn lines_of(theme: Theme) -> List<List<Text>> {
 
 // Returns the file's themes by themselves, so that a refusal can't leave anyone's half changed.
 pub fn read(file: Str) -> Themes fails Problem {
-  var rows = sheets.read(file, separator_of(file)) catch error { fail Problem.not_csv(error.row) }
+  var rows = csv_file.read(file, separator_of(file)) catch error { fail Problem.not_csv(error.row) }
   rows.retain(row => not row.cells.all(cell => cell.is_blank()))
   first = rows.first()?.cells else []
   layout = Layout {
@@ -130,10 +130,10 @@ fn add_line(edit found: Themes, typed: Str, sentence: Str) fails BadName {
 }
 
 fn separator_of(file: Str) -> csv.Separator {
-  sheets.separator_of(file, row => headings.all(heading => place_of(heading, row) is not none))
+  csv_file.separator_of(file, row => headings.all(heading => place_of(heading, row) is not none))
 }
 
-fn place_of(heading: Str, cells: [Text]) -> Int? { sheets.place_of([words.key(heading)], cells) }
+fn place_of(heading: Str, cells: [Text]) -> Int? { csv_file.place_of([words.key(heading)], cells) }
 
 // A row may leave off its last cells.
 fn cell_at(cells: [Text], place: Int) -> Text { csv.unescape_formula(cells.get(place) else "") }

@@ -4,9 +4,9 @@ import ./themes { Themes }
 import ./voices
 
 test "columns are found by their headings, in any order" {
-  sheet =
+  responses =
     read("Ward;E-mail;Position;Comments;Received\nHill;a@x;Strongly agree;Yes, do;2026-03-09 14:05")
-  expect sheet.submissions == [
+  expect responses.submissions == [
     Submission {
       email: "a@x",
       neighborhood: "Hill",
@@ -40,12 +40,12 @@ test "a column can go by any of its usual headings" {
 }
 
 test "a row is kept even with no comment, no stance or a date that can't be read" {
-  sheet =
+  responses =
     read("comment,stance,date\n,oppose,3/4/26\nHello\n,,\nNo,against,2026-03-09T10:00:59+01:00\n")
-  expect sheet.submissions.map(it => it.stance) == [:oppose, :unstated, :oppose]
-  expect sheet.submissions.map(it => it.date is none) == [true, true, false]
-  expect sheet.submissions[2].time_of_day == TimeOfDay.parse("10:00:59")
-  expect sheet.unread_dates == 1
+  expect responses.submissions.map(it => it.stance) == [:oppose, :unstated, :oppose]
+  expect responses.submissions.map(it => it.date is none) == [true, true, false]
+  expect responses.submissions[2].time_of_day == TimeOfDay.parse("10:00:59")
+  expect responses.unread_dates == 1
 }
 
 test "a file that would be misread is refused, with the row at fault" {
@@ -127,8 +127,8 @@ test "a comma outside quotes doesn't cut a comment short, even if the row ends i
 }
 
 test "a file can have a separator at the end of every response" {
-  sheet = read("stance,comment,name\nfor,Fine,Ann,\nno,Never,,\n")
-  expect sheet.submissions.map(it => copy it.text) == ["Fine", "Never"]
+  responses = read("stance,comment,name\nfor,Fine,Ann,\nno,Never,,\n")
+  expect responses.submissions.map(it => copy it.text) == ["Fine", "Never"]
 }
 
 test "only a column that has something in it, and isn't read, is warned of" {
@@ -145,8 +145,8 @@ test "someone who changed their mind is counted by their later letter, however t
     ("2026-03-10T01:00:00Z", "2026-03-09T23:00:00-05:00"),
     ("2026-03-09 12:00", "2026-03-09 9:05 -05:00"),
   )
-  sheet = read("name,comment,stance,date\nAnn,Yes,for,{later}\nAnn,No,against,{earlier}")
-  expect voices.speakers_for_people(sheet.submissions) == [0, 0]
+  responses = read("name,comment,stance,date\nAnn,Yes,for,{later}\nAnn,No,against,{earlier}")
+  expect voices.speakers_for_people(responses.submissions) == [0, 0]
 }
 
 test "a stop after PM, or an offset after UTC or GMT, doesn't make a later letter the earlier" {
@@ -156,11 +156,12 @@ test "a stop after PM, or an offset after UTC or GMT, doesn't make a later lette
     ("2:05 PM GMT+2", "1:00 PM GMT", "14:05:00+02:00 13:00:00"),
     ("2:05 PM EST", "14:06 Europe/London", "14:05:00 14:06:00"),
   )
-  sheet = read(
+  responses = read(
     "name,stance,comment,date\nAnn Lee,oppose,No,2026-03-09 {earlier}\nAnn Lee,support,Yes,2026-03-09 {later}"
   )
-  expect voices.speakers_for_people(sheet.submissions) == [1, 1] and sheet.warnings().is_empty()
-  rows = csv.rows(report.write(Study(sheet.submissions), Themes(), [0, 1]), ',')
+  expect voices.speakers_for_people(responses.submissions) == [1, 1]
+    and responses.warnings().is_empty()
+  rows = csv.rows(report.write(Study(responses.submissions), Themes(), [0, 1]), ',')
   expect rows[1..].map(row => row[4].trim_prefix("2026-03-09 ")).join(" ") == downloaded
 }
 
@@ -249,10 +250,10 @@ test "a time is read as written, apart from a zone's name, or left out with a wa
 
   (minutes, ahead) = offset.map(it => it.spelled()) else (0, "")
   for word in zone_names + other_words {
-    sheet = read("comment,stance,date\nNo,no,2026-03-09{clock}{ahead} {word}")
-    sent = sheet.submissions[0]
+    responses = read("comment,stance,date\nNo,no,2026-03-09{clock}{ahead} {word}")
+    sent = responses.submissions[0]
     expect sent.date == Date.parse("2026-03-09")
-    expect (word, sent.time_of_day, Int(sent.utc_offset), sheet.unread_times)
+    expect (word, sent.time_of_day, Int(sent.utc_offset), responses.unread_times)
       == if zone_names.has(word) { (word, some(at), minutes, 0) } else { (word, none, 0, 1) }
   }
 }
@@ -274,15 +275,15 @@ test "a time of day that can't be read isn't guessed, and the date is kept" {
     " 2:05 UTC PM",
     " 14:05 UTC 30",
   )
-  sheet = read("comment,stance,date\nNo,no,2026-03-09{written}\nNo,no,2026-03-09")
-  expect sheet.submissions[0] == sheet.submissions[1]
-  expect sheet.warnings()
+  responses = read("comment,stance,date\nNo,no,2026-03-09{written}\nNo,no,2026-03-09")
+  expect responses.submissions[0] == responses.submissions[1]
+  expect responses.warnings()
     == ["1 time of day isn't written like 14:05 or 2:05 PM, so only the date was read."]
 }
 
 test "the end of a day is the start of the next, and the last day doesn't overflow" {
-  sheet = read("comment,stance,date\nNo,no,2026-03-09T24:00\nNo,no,9999-12-31T24:00")
-  expect sheet.submissions.map(it => it.date)
+  responses = read("comment,stance,date\nNo,no,2026-03-09T24:00\nNo,no,9999-12-31T24:00")
+  expect responses.submissions.map(it => it.date)
     == [Date.parse("2026-03-10"), Date.parse("9999-12-31")]
 }
 
@@ -306,17 +307,17 @@ test "an address isn't shared if it's a stand-in, or if it has only one person" 
 
 test "a column of numbers headed “Comment #” isn't read as the comments" {
   rows = "1,Ann Lee,oppose,Keep the parking.\n2,Bo Chan,oppose,Keep the parking.\n"
-  sheet = read("Comment #,Name,Stance,{each("Comment", "Comments")}\n{rows}")
-  expect sheet.submissions.map(it => copy it.text) == ["Keep the parking.", "Keep the parking."]
-  expect sheet.warnings() == ["This column wasn't read: “Comment #”."]
+  responses = read("Comment #,Name,Stance,{each("Comment", "Comments")}\n{rows}")
+  expect responses.submissions.map(it => copy it.text) == ["Keep the parking.", "Keep the parking."]
+  expect responses.warnings() == ["This column wasn't read: “Comment #”."]
   expect read("Comment #,Name,Stance,Your views\n{rows}") fails Problem.no_column(:text)
 }
 
 test "a plain heading is read before one with punctuation, which is read if it's alone" {
-  sheet = read("Name,Email?,Email,Stance,Comment:\nAnn Lee,yes,ann@x.org,oppose,No.")
-  expect sheet.submissions
+  responses = read("Name,Email?,Email,Stance,Comment:\nAnn Lee,yes,ann@x.org,oppose,No.")
+  expect responses.submissions
     == [Submission { name: "Ann Lee", email: "ann@x.org", stance: :oppose, text: "No." }]
-  expect sheet.warnings() == ["This column wasn't read: “Email?”."]
+  expect responses.warnings() == ["This column wasn't read: “Email?”."]
 }
 
 table Mark | before: Str | after: Str {
@@ -352,14 +353,15 @@ test "columns with marked headings change nothing that's read, wherever they sta
     cells.insert(at, "1")
   }
 
-  sheet = read("{headings.join(",")}\n{cells.join(",")}")
-  expect sheet.submissions == read("{plain.join(",")}\n{row}").submissions
-  expect sheet.unread_columns.map(it => copy it.heading) == headings.filter(it => not plain.has(it))
+  responses = read("{headings.join(",")}\n{cells.join(",")}")
+  expect responses.submissions == read("{plain.join(",")}\n{row}").submissions
+  expect responses.unread_columns.map(it => copy it.heading)
+    == headings.filter(it => not plain.has(it))
 }
 
 test "a marked heading by itself is read, unless it has a “#”" (mark: Mark) {
-  sheet = read("Stance,Comment,{mark.before}Name{mark.after}\nno,No.,Ann")
-  expect sheet.submissions[0].name == if mark is :numbered | :hashed { "" } else { "Ann" }
+  responses = read("Stance,Comment,{mark.before}Name{mark.after}\nno,No.,Ann")
+  expect responses.submissions[0].name == if mark is :numbered | :hashed { "" } else { "Ann" }
 }
 
 test "punctuation decides only between headings that are otherwise the same" {

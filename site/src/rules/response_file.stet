@@ -4,7 +4,7 @@ import csv
 import time { Date, TimeOfDay }
 import zone
 import ./report
-import ./sheets { Row, any_number_of_cells }
+import ./csv_file { Row, any_number_of_cells }
 import ./submission { Stance, Submission }
 import ./words
 
@@ -39,7 +39,7 @@ const zone_areas: List<Text> = [
 ]
 
 // A row whose date or time of day can't be read is kept without it, and is counted here.
-pub data Sheet {
+pub data Responses {
   submissions: List<Submission> = [],
   unread_dates: Int = 0,
   unread_times: Int = 0,
@@ -49,10 +49,10 @@ pub data Sheet {
 // A column that has something in it, but plays no part. Places are numbered from 0.
 pub data UnreadColumn { place: Int, heading: Text }
 
-pub fn read(file: Str) -> Sheet fails Problem {
+pub fn read(file: Str) -> Responses fails Problem {
   // Only a row with nothing in it is passed over.
   claim if succeeds {
-    rows_of(file) returns rows and is_sheet_of(result, filled(rows))
+    rows_of(file) returns rows and is_made_of(result, filled(rows))
   }
 
   // Whatever is written in a response is either read, or in a column that's listed as unread.
@@ -78,10 +78,10 @@ pub fn read(file: Str) -> Sheet fails Problem {
 
   if rows.size == 1 { fail Problem.no_rows }
   shortest = rows[1..].map(row => row.cells.size).min() else panic("there's a response")
-  var sheet = Sheet { unread_columns: unread_columns(rows) }
+  var responses = Responses { unread_columns: unread_columns(rows) }
   for at, Row { number, cells } in rows[1..] {
-    invariant sheet.submissions.size == at and sheet.unread_columns == unread_columns(rows)
-    invariant every done, submission in sheet.submissions {
+    invariant responses.submissions.size == at and responses.unread_columns == unread_columns(rows)
+    invariant every done, submission in responses.submissions {
       is_read_from(submission, headings, rows[done + 1].cells)
     }
 
@@ -94,18 +94,18 @@ pub fn read(file: Str) -> Sheet fails Problem {
       fail Problem.extra_cells(number)
     }
 
-    sheet.add(
+    responses.add(
       number,
       places.map(place => as_sent(cells.get(place else cells.size) else "", headings)),
     )
   }
 
-  sheet
+  responses
 }
 
 // Whether each row under the headings became one submission, in the same order.
-spec fn is_sheet_of(sheet: Sheet, rows: [Row]) -> Bool {
-  sheet.submissions.size == rows.size - 1 and every at, submission in sheet.submissions {
+spec fn is_made_of(responses: Responses, rows: [Row]) -> Bool {
+  responses.submissions.size == rows.size - 1 and every at, submission in responses.submissions {
     is_read_from(submission, rows[0].cells, rows[at + 1].cells)
   }
 }
@@ -173,15 +173,18 @@ fn rows_of(file: Str) -> List<Row> fails Problem {
   claim if succeeds { csv.has_same_cells(result.map(row => row.cells), table) }
   claim if csv.is_table(content, separator_of(file), any_number_of_cells) { never fails }
 
-  sheets.read(file, separator_of(file)) catch error { fail Problem.not_csv(error.line) }
+  csv_file.read(file, separator_of(file)) catch error { fail Problem.not_csv(error.line) }
 }
 
 fn separator_of(file: Str) -> csv.Separator {
-  sheets.separator_of(file, row => needed_columns.all(column => place_of(column, row) is not none))
+  csv_file.separator_of(
+    file,
+    row => needed_columns.all(column => place_of(column, row) is not none),
+  )
 }
 
 fn place_of(column: Column, headings: [Text]) -> Int? {
-  sheets.place_of(column.headings.split_text(", "), headings)
+  csv_file.place_of(column.headings.split_text(", "), headings)
 }
 
 // A file that was downloaded from this page has marks against formulas, which no sender wrote.
@@ -213,7 +216,7 @@ fn is_filled(rows: [Row], place: Int) -> Bool {
 }
 
 // `cells` are in the order of Column.
-fn Sheet.add(edit self, row: Int, cells: [Text]) fails Problem {
+fn Responses.add(edit self, row: Int, cells: [Text]) fails Problem {
   stated = cells[Int(Column.stance)]
   written_date = cells[Int(Column.date)].trim()
   date = Date.parse(written_date.first_bytes(10))
@@ -283,7 +286,7 @@ fn stance_from(written: Str) -> Stance? {
 }
 
 // Returns a warning for each kind of thing in the file that wasn't read, and for shared addresses.
-pub fn Sheet.warnings(self) -> List<Text> {
+pub fn Responses.warnings(self) -> List<Text> {
   var found = List<Text>()
   if not @unread_columns.is_empty() {
     these = if @unread_columns.size == 1 { "This column wasn't" } else { "These columns weren't" }
