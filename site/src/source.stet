@@ -1,6 +1,7 @@
 // Where the responses come from: the made-up consultation, or a file that's opened in its place.
 import worker
 import ./dashboard
+import ./rules/file_warnings
 import ./rules/response_file
 import ./rules/study { Study }
 import ./rules/submission { Submission }
@@ -53,7 +54,7 @@ pub action open_files(files: List<File>) {
     return
   }
 
-  load(responses.submissions, name, responses.warnings())
+  load(responses.submissions, name, file_warnings.of(responses))
 }
 
 action load(submissions: List<Submission>, file_name: Text?, warnings: List<Text>) {

@@ -1,12 +1,11 @@
 // Reads submissions from a CSV file. A file is taken whole or refused whole, so that no row is ever
 // dropped or misread without anyone knowing.
 import csv
-import time { Date, TimeOfDay }
-import zone
-import ./report
 import ./csv_file { Row, any_number_of_cells }
-import ./submission { Stance, Submission }
-import ./words
+import ./report
+import ./stance_words
+import ./submission { Submission }
+import ./timestamps
 
 // Rows are numbered as a spreadsheet shows them.
 pub type Problem =
@@ -27,16 +26,6 @@ pub table Column | headings: Str {
 }
 
 const needed_columns = [Column.text, Column.stance]
-
-const timestamp_patterns: List<Text> = [
-  "%F %H:%M", "%F %H:%M:%S%.f", "%F %H:%M %p", "%F %H:%M:%S%.f %p",
-]
-
-// A zone that's named for a place starts with one of these, as "Europe/London" does.
-const zone_areas: List<Text> = [
-  "africa", "america", "antarctica", "arctic", "asia", "atlantic", "australia", "brazil", "canada",
-  "chile", "etc", "europe", "indian", "mexico", "pacific", "us",
-]
 
 // A row whose date or time of day can't be read is kept without it, and is counted here.
 pub data Responses {
@@ -115,7 +104,7 @@ spec fn is_read_from(submission: Submission, headings: [Text], cells: [Text]) ->
     and submission.name == cell_in(:sender, headings, cells)
     and submission.email == cell_in(:email, headings, cells)
     and submission.neighborhood == cell_in(:neighborhood, headings, cells)
-    and submission.stance == stance_from(cell_in(:stance, headings, cells))
+    and submission.stance == stance_words.read(cell_in(:stance, headings, cells))
     and fits(headings, cells)
 }
 
@@ -136,7 +125,7 @@ spec fn is_readable(rows: [Row]) -> Bool {
     and place_of(:stance, rows[0].cells) is not none
     and every at in 1..rows.size {
       fits(rows[0].cells, rows[at].cells)
-        and stance_from(cell_in(:stance, rows[0].cells, rows[at].cells)) is not none
+        and stance_words.read(cell_in(:stance, rows[0].cells, rows[at].cells)) is not none
     }
 }
 
@@ -218,104 +207,19 @@ fn is_filled(rows: [Row], place: Int) -> Bool {
 // `cells` are in the order of Column.
 fn Responses.add(edit self, row: Int, cells: [Text]) fails Problem {
   stated = cells[Int(Column.stance)]
-  written_date = cells[Int(Column.date)].trim()
-  date = Date.parse(written_date.first_bytes(10))
-  if date is none and not written_date.is_empty() { @unread_dates += 1 }
-  has_time = date is not none and written_date.size > 10
-  timestamp = if has_time { parse_timestamp(written_date) } else { none }
-  if has_time and timestamp is none { @unread_times += 1 }
+  arrival = timestamps.read(cells[Int(Column.date)])
+  if arrival.unread == :date { @unread_dates += 1 }
+  if arrival.unread == :time_of_day { @unread_times += 1 }
   @submissions.push(Submission {
     name: cells[Int(Column.sender)],
     email: cells[Int(Column.email)],
     neighborhood: cells[Int(Column.neighborhood)],
-    date: if timestamp is some(parsed) { parsed.local_time().date } else { date },
-    time_of_day: timestamp.map(parsed => parsed.local_time().time),
-    utc_offset: if timestamp is some(parsed) { (parsed.offset else 0) / 60 } else { 0 },
-    stance: stance_from(stated) else fail Problem.unknown_stance(row, stated),
+    date: arrival.date,
+    time_of_day: arrival.time_of_day,
+    utc_offset: arrival.utc_offset,
+    stance: stance_words.read(stated) else fail Problem.unknown_stance(row, stated),
     text: cells[Int(Column.text)],
   })
-}
-
-// Reads "2026-03-09T14:05:59+01:00" or "2026-03-09 2:05 PM GMT+1". A zone's name, such as "EST",
-// can mean several offsets, so it's passed over. Nothing else is.
-fn parse_timestamp(written: Str) -> zone.ParsedTime? {
-  if zone.parse_iso8601(written) is some(parsed) { return parsed }
-  (rest, last) = written.cut_last(' ')
-  timed = if last is some(word) and is_zone_name(word) { rest.trim() } else { written }
-  if not timed.has(':') { return none }
-  plain = with_plain_offset(timed.upper_ascii().replace(".M", "M").replace("M.", "M"))
-  for pattern in timestamp_patterns {
-    if zone.parse(pattern, plain) is some(parsed) { return parsed }
-    if zone.parse("{pattern} %z", plain) is some(parsed) { return parsed }
-  }
-
-  zone.parse_iso8601(plain)
-}
-
-fn is_zone_name(word: Str) -> Bool {
-  if word is "AM" | "PM" { return false }
-  if 2 <= word.size <= 5 and word.bytes.all(c => c is 'A'..='Z') { return true }
-  (area, some(place)) = word.cut('/') else return false
-
-  // A place has no digits, since "Etc/GMT+2" is an offset.
-  zone_areas.has(area.lower_ascii())
-    and not place.is_empty()
-    and place.lower_ascii().bytes.all(c => c is 'a'..='z' | '_' | '-' | '/')
-}
-
-// Turns "14:05 UTC+2" into "14:05 +02".
-fn with_plain_offset(timestamp: Str) -> Text {
-  named = timestamp.replace("GMT", "UTC")
-  (clock, some(after)) = named.cut_text("UTC") else return timestamp
-  offset = after.trim()
-  if not (offset.starts_with("+") or offset.starts_with("-")) { return timestamp }
-  zero = if offset.cut(':').0.size == 2 { "0" } else { "" }
-  "{clock.trim()} {offset[..1]}{zero}{offset[1..]}"
-}
-
-// A word that isn't known here is never taken as "not stated". If it were, "pour" and "contre"
-// would be one stance, and their letters could be merged.
-fn stance_from(written: Str) -> Stance? {
-  match words.key(written).trim_prefix("strongly ") {
-    "support" | "supports" | "for" | "yes" | "agree" | "in favor" | "in favour" => :support
-    "oppose" | "opposes" | "opposed" | "against" | "no" | "disagree" | "object" => :oppose
-    "mixed" | "neutral" | "unsure" | "not sure" | "undecided" => :mixed
-    "" | "not stated" | "unstated" | "n a" => :unstated
-    else => none
-  }
-}
-
-// Returns a warning for each kind of thing in the file that wasn't read, and for shared addresses.
-pub fn Responses.warnings(self) -> List<Text> {
-  var found = List<Text>()
-  if not @unread_columns.is_empty() {
-    these = if @unread_columns.size == 1 { "This column wasn't" } else { "These columns weren't" }
-    found.push("{these} read: {@unread_columns.map(column => column.name()).join(", ")}.")
-  }
-
-  if @unread_dates > 0 {
-    dates = @unread_dates.with_noun("date isn't", "dates aren't")
-    found.push("{dates} written like 2026-03-09. Look under “No date”.")
-  }
-
-  if @unread_times > 0 {
-    times = @unread_times.with_noun("time of day isn't", "times of day aren't")
-    found.push("{times} written like 14:05 or 2:05 PM, so only the date was read.")
-  }
-
-  shared = submission.shared_addresses(@submissions)
-  if shared.max_by(it => it.people.size) is some(most) {
-    addresses = shared.size.with_noun("email address is", "email addresses are")
-    which = if shared.size == 1 { ":" } else { ". The most shared is" }
-    people = most.people.size.with_noun("person", "people")
-    found.push("{addresses} shared{which} {most.address}, by {people}.")
-  }
-
-  found
-}
-
-fn UnreadColumn.name(self) -> Text {
-  if @heading.is_blank() { "column {@place + 1}" } else { "“{@heading.first_chars(40)}”" }
 }
 
 pub fn Problem.explain(self) -> Text {
