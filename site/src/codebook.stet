@@ -1,6 +1,7 @@
 // The officer's themes and tags, which stay when another file is opened.
 import browser
 import router
+import ./rules/csv_file
 import ./rules/theme_file
 import ./rules/themes { BadName, Themes }
 
@@ -43,7 +44,7 @@ pub action load(file: File) {
   (@loaded, @problem) = (none, none)
   name = Files.name(file)
   text = await Files.read_text(file) else {
-    @problem = "{name} wasn't loaded. It isn't UTF-8 text. In Excel, save it as “CSV UTF-8”."
+    @problem = "{name} wasn't loaded. {csv_file.not_utf8}"
     return
   }
 

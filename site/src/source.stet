@@ -1,6 +1,7 @@
 // Where the responses come from: the made-up consultation, or a file that's opened in its place.
 import worker
 import ./dashboard
+import ./rules/csv_file
 import ./rules/file_warnings
 import ./rules/response_file
 import ./rules/study { Study }
@@ -45,7 +46,7 @@ pub action open_files(files: List<File>) {
   @problem = none
   name = Files.name(file)
   text = await Files.read_text(file) else {
-    @problem = "{name} wasn't opened. It isn't UTF-8 text. In Excel, save it as “CSV UTF-8”."
+    @problem = "{name} wasn't opened. {csv_file.not_utf8}"
     return
   }
 

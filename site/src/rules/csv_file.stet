@@ -1,7 +1,5 @@
 // Reads and writes the rows of a CSV file, for the responses and for the themes alike.
 import csv
-import unicode
-import ./words
 
 // Rows are numbered as a spreadsheet shows them.
 pub data Row { number: Int, cells: List<Text> }
@@ -10,6 +8,9 @@ pub data NotCsv { row: Int, line: Int }
 
 // The csv package reads rows of up to this many cells, which is the most that a size can be.
 pub const any_number_of_cells = 1 << 56
+
+// This is why a file is refused before it gets as far as `read`.
+pub const not_utf8 = "It isn't UTF-8 text. In Excel, save it as “CSV UTF-8”."
 
 // Excel needs this to show accents.
 pub const byte_order_mark = "\u{feff}"
@@ -37,25 +38,14 @@ pub fn read(file: Str, separator: csv.Separator) -> List<Row> fails NotCsv {
   rows
 }
 
-// Returns the column whose heading is one of `names`, apart from capitals and punctuation. The
-// names are in lower case, and the earlier ones are preferred.
-pub fn place_of(names: [Str], headings: [Text]) -> Int? {
-  // A column headed "Comment #" has numbers in it.
-  keys = headings.map(heading => if heading.has('#') { "" } else { words.key(heading) })
-  name = try names.first_where(name => keys.any(key => key == name))
+pub fn drop_blank_rows(edit rows: List<Row>) { rows.retain(row => not are_blank(row.cells)) }
 
-  // Of those that differ only in punctuation, such as "Email?" and "E-mail", the plainest is meant.
-  List
-    .filled_by(headings.size, place => place)
-    .filter(
-      place => names.has(keys[place]) and keys[place].replace(" ", "") == name.replace(" ", "")
-    )
-    .min_by(place => {
-      marks =
-        headings[place].chars.list().count(c => not unicode.is_word_char(c) and not c.is_space())
-      (marks - headings[place].count("-"), marks, keys[place] != name)
-    })
+// A comma outside quotes would cut a cell short, and push something past the last heading.
+pub fn Row.runs_past(self, headings: Size) -> Bool {
+  not are_blank(@cells[min(headings, @cells.size)..])
 }
+
+fn are_blank(cells: [Text]) -> Bool { cells.all(cell => cell.is_blank()) }
 
 // Punctuation in the cells can mislead a guess, so the headings have the last word.
 pub fn separator_of(file: Str, are_headings: fn([Text]) -> Bool) -> csv.Separator {
@@ -68,7 +58,7 @@ pub fn separator_of(file: Str, are_headings: fn([Text]) -> Bool) -> csv.Separato
 fn first_row(file: Str, separator: csv.Separator) -> List<Text> {
   var reader = csv.reader(file, separator)
   while reader.next() catch _ { return [] } {
-    if not reader.row.all(cell => cell.is_blank()) { return reader.row }
+    if not are_blank(reader.row) { return reader.row }
   }
 
   []

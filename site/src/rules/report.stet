@@ -1,7 +1,7 @@
 // Writes submissions to a CSV file, with what was found out about each. The page can open it again.
 import csv
-import ./reading
 import ./csv_file
+import ./reading
 import ./study { Study }
 import ./submission { Submission }
 import ./themes { Themes }

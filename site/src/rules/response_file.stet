@@ -1,6 +1,7 @@
 // Reads submissions from a CSV file. A file is taken whole or refused whole, so that no row is ever
 // dropped or misread without anyone knowing.
 import csv
+import ./columns
 import ./csv_file { Row, any_number_of_cells }
 import ./report
 import ./stance_words
@@ -57,7 +58,7 @@ pub fn read(file: Str) -> Responses fails Problem {
 
   var rows = rows_of(file)
   spec all = rows
-  rows.retain(row => not row.cells.all(cell => cell.is_blank()))
+  csv_file.drop_blank_rows(edit rows)
   prove identical(rows, filled(all))
   headings = rows.first()?.cells else fail Problem.no_rows
   places = Column.all.map(column => place_of(column, headings))
@@ -68,7 +69,7 @@ pub fn read(file: Str) -> Responses fails Problem {
   if rows.size == 1 { fail Problem.no_rows }
   shortest = rows[1..].map(row => row.cells.size).min() else panic("there's a response")
   var responses = Responses { unread_columns: unread_columns(rows) }
-  for at, Row { number, cells } in rows[1..] {
+  for at, row in rows[1..] {
     invariant responses.submissions.size == at and responses.unread_columns == unread_columns(rows)
     invariant every done, submission in responses.submissions {
       is_read_from(submission, headings, rows[done + 1].cells)
@@ -76,17 +77,14 @@ pub fn read(file: Str) -> Responses fails Problem {
 
     invariant every done in 0..at { rows[done + 1].cells.size <= max(headings.size, shortest) }
 
-    // A comma outside quotes would otherwise cut a comment short. Blank cells at the end are let
-    // pass only if every response has them.
-    extra = cells[min(headings.size, cells.size)..]
-    if cells.size > max(headings.size, shortest) or not extra.all(cell => cell.is_blank()) {
-      fail Problem.extra_cells(number)
+    // Unlike in a themes file, even blank cells past the headings are taken as a stray comma's
+    // work, unless every response has them.
+    if row.runs_past(headings.size) or row.cells.size > max(headings.size, shortest) {
+      fail Problem.extra_cells(row.number)
     }
 
-    responses.add(
-      number,
-      places.map(place => as_sent(cells.get(place else cells.size) else "", headings)),
-    )
+    cells = places.map(place => as_sent(row.cells.get(place else row.cells.size) else "", headings))
+    responses.add(row.number, cells)
   }
 
   responses
@@ -173,7 +171,7 @@ fn separator_of(file: Str) -> csv.Separator {
 }
 
 fn place_of(column: Column, headings: [Text]) -> Int? {
-  csv_file.place_of(column.headings.split_text(", "), headings)
+  columns.find(column.headings.split_text(", "), headings)
 }
 
 // A file that was downloaded from this page has marks against formulas, which no sender wrote.

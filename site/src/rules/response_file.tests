@@ -178,6 +178,7 @@ test "punctuation decides only between headings that are otherwise the same" {
     ("E-mail", "Email?"),
     ("Email", "E-mail"),
     ("Email", "E mail"),
+    ("E mail", "E-mail"),
     ("Email:", "Email address"),
   )
   expect place_of(:email, [other, read_one]) == 1 and place_of(:email, [read_one, other]) == 0

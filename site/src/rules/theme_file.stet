@@ -1,8 +1,9 @@
 // Writes themes and their tags to a CSV file, and reads them from one, whole or not at all.
 import csv
 import unicode
-import ./sentences
+import ./columns
 import ./csv_file { Row }
+import ./sentences
 import ./themes { BadName, Theme, Themes }
 import ./words
 
@@ -60,7 +61,7 @@ fn lines_of(theme: Theme) -> List<List<Text>> {
 // Returns the file's themes by themselves, so that a refusal can't leave anyone's half changed.
 pub fn read(file: Str) -> Themes fails Problem {
   var rows = csv_file.read(file, separator_of(file)) catch error { fail Problem.not_csv(error.row) }
-  rows.retain(row => not row.cells.all(cell => cell.is_blank()))
+  csv_file.drop_blank_rows(edit rows)
   first = rows.first()?.cells else []
   layout = Layout {
     names: place_of(headings[0], first) else fail Problem.no_column(headings[0]),
@@ -79,17 +80,12 @@ fn collect(rows: [Row], layout: Layout) -> Themes fails Problem {
   claim if succeeds { are_collected(result, rows, layout) }
 
   var found = Themes()
-  for at, Row { number, cells } in rows {
+  for at, row in rows {
     invariant are_collected(found, rows[..at], layout)
 
-    // A comma outside quotes would otherwise cut a sentence short.
-    if not cells[min(layout.width, cells.size)..].all(cell => cell.is_blank()) {
-      fail Problem.extra_cells(number)
-    }
-
-    add_line(edit found, cell_at(cells, layout.names), cell_at(cells, layout.sentences)) catch why {
-      fail Problem.bad_name(number, why)
-    }
+    if row.runs_past(layout.width) { fail Problem.extra_cells(row.number) }
+    (name, sentence) = (cell_at(row.cells, layout.names), cell_at(row.cells, layout.sentences))
+    add_line(edit found, name, sentence) catch why { fail Problem.bad_name(row.number, why) }
   }
 
   found
@@ -133,7 +129,7 @@ fn separator_of(file: Str) -> csv.Separator {
   csv_file.separator_of(file, row => headings.all(heading => place_of(heading, row) is not none))
 }
 
-fn place_of(heading: Str, cells: [Text]) -> Int? { csv_file.place_of([words.key(heading)], cells) }
+fn place_of(heading: Str, cells: [Text]) -> Int? { columns.find([words.key(heading)], cells) }
 
 // A row may leave off its last cells.
 fn cell_at(cells: [Text], place: Int) -> Text { csv.unescape_formula(cells.get(place) else "") }

@@ -3,6 +3,7 @@ import icons { Icon }
 import uploads
 import ../sample/sample
 import ../source
+import ./refusal { Refusal }
 
 pub view Masthead() {
   <header class="masthead">
@@ -33,10 +34,7 @@ pub view Masthead() {
     </div>
   </header>
   if source.problem is some(problem) {
-    <div class="alert danger row" role="alert">
-      <span>{problem}</span>
-      <button class="small end" on.click={source.dismiss_problem()}>"Dismiss"</button>
-    </div>
+    <Refusal message={problem} on.dismiss={source.dismiss_problem()}/>
   }
   <div role="status">
     for warning in source.warnings { <p class="alert warning">{warning}</p> }

@@ -1,4 +1,4 @@
 .keeping { margin-top: 0.75rem; padding-top: 0.75rem; border-top: 1px solid var(--border); overflow-wrap: anywhere; }
-.alert { margin-block: 0.5rem 0; }
+.keeping :global(.alert) { margin-block: 0.5rem 0; }
 .unsaved, p { color: var(--muted-foreground); font-size: 0.85rem; }
 p { margin-block: 0.5rem 0; }

@@ -4,6 +4,7 @@ import uploads
 import ../codebook
 import ../dashboard
 import ../rules/tagging
+import ./refusal { Refusal }
 
 pub view ThemeKeeping() {
   live absent = tagging.absent(dashboard.study, codebook.themes)
@@ -22,10 +23,7 @@ pub view ThemeKeeping() {
       if codebook.has_unsaved_changes { <small class="unsaved">"Unsaved changes"</small> }
     </div>
     if codebook.problem is some(problem) {
-      <div class="alert danger row" role="alert">
-        <span>{problem}</span>
-        <button class="small end" on.click={codebook.dismiss_problem()}>"Dismiss"</button>
-      </div>
+      <Refusal message={problem} on.dismiss={codebook.dismiss_problem()}/>
     }
     <div role="status">
       if codebook.loaded is some(outcome) { <p>{outcome}</p> }
