@@ -1,13 +1,13 @@
 // Recovers a campaign's common wording from the letters that its senders sent.
-import ./answers { Answer, Outline }
+import ./answers { Outline, Usual }
 import ./sentences
 import ./submission { Person, Submission }
 import ./words
 
 part proofs/form_letter
 
-// `answers` are those that usually come straight after it.
-pub data Sentence { text: Text, key: Text, is_answer: Bool = false, answers: List<Answer> = [] }
+// `usual` has the answers that usually come straight after it.
+pub data Sentence { text: Text, key: Text, is_answer: Bool, usual: Usual }
 
 // What's known about one sentence, from the first time that each sender used it.
 data Sightings {
@@ -26,14 +26,14 @@ pub fn recover(sent: [Submission], rows: [Int]) -> List<Sentence> {
   claim is_common_wording(result, sent, rows)
 
   var seen = Map<Text, Sightings>(), senders = Set<Person>()
-  var letters = List<(Person, List<Text>)>()
+  var outlines = List<Outline>()
   for at, row in rows {
     invariant are_senders(senders, sent, rows[..at]) and has_seen_all(seen, sent, rows[..at])
     invariant is_filed_by_key(seen)
 
     person = sent[row].person(row)
     _ = senders.add(person)
-    letters.push((person, note_sentences(edit seen, sent[row], person)))
+    outlines.push(Outline { sender: person, keys: note_sentences(edit seen, sent[row], person) })
   }
 
   prove every key: Text {
@@ -48,11 +48,13 @@ pub fn recover(sent: [Submission], rows: [Int]) -> List<Sentence> {
   prove is_filed_by_key(seen)
   keys = seen.keys().sorted_by(key => seen[key].usual_position())
   prove every key, _ in seen { keys.has(key) }
-  form = with_answers(
-    keys.map(key => Sentence { text: seen[key].usual_spelling(), key }),
-    letters,
-    senders.size,
-  )
+  texts = keys.map(key => seen[key].usual_spelling())
+  are_answers = texts.map(text => answers.is_answer(text))
+  usual = answers.find_usual(keys, are_answers, outlines, senders.size)
+  form = List.filled_by(keys.size, at => {
+    Sentence { text: texts[at], key: keys[at], is_answer: are_answers[at], usual: usual[at] }
+  })
+
   prove every sentence in form { seen.has(sentence.key) }
   prove every sentence in form { words.sentence_key(sentence.text) == sentence.key }
   prove every key in keys {
@@ -60,26 +62,6 @@ pub fn recover(sent: [Submission], rows: [Int]) -> List<Sentence> {
   }
 
   form
-}
-
-// Each of `letters` is its sender and the keys of its sentences.
-fn with_answers(form: [Sentence], letters: [(Person, List<Text>)], senders: Int) -> List<Sentence> {
-  claim result.size == form.size
-  claim every at, sentence in form {
-    result[at].text == sentence.text and result[at].key == sentence.key
-  }
-
-  var places = Map<Text, Int>()
-  for at, sentence in form { places[sentence.key] = at }
-  outlines =
-    letters.map(((sender, keys)) => Outline { sender, places: keys.map(key => places.get(key)) })
-  are_answers = form.map(sentence => answers.is_answer(sentence.text))
-  usual = answers.find(outlines, are_answers, senders)
-  List.filled_by(form.size, at => Sentence {
-    ..form[at],
-    is_answer: are_answers[at],
-    answers: usual[at],
-  })
 }
 
 pub spec fn is_common_wording(form: [Sentence], sent: [Submission], rows: [Int]) -> Bool {

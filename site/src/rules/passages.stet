@@ -1,5 +1,5 @@
 // Marks which parts of a letter came from its campaign, and which are the sender's own.
-import ./answers { Answer }
+import ./answers
 import ./form_letter { Sentence }
 import ./sentences
 import ./submission { Submission }
@@ -33,7 +33,7 @@ pub fn mark(letter: Submission, form: [Sentence]) -> List<Passage> {
   spec texts = sentences.pieces(letter.body())
   claim every at, passage in result {
     if at < texts.size {
-      is_judged_fairly(passage, answers_after(texts[..at], form), form)
+      answers.is_right_in_its_place(passage, answers.question_ending(texts[..at], form), form)
     }
   }
 
@@ -56,7 +56,8 @@ pub fn mark(letter: Submission, form: [Sentence]) -> List<Passage> {
 
   body = letter.body()
   pieces = sentences.pieces(body)
-  found = match_up(pieces, form)
+  var found = pieces.map(text => Passage { text, role: role_of(text, form) })
+  answers.mark_swaps(edit found, form)
   missing = left_out(found, form)
   var passages = found.map(passage => as_rewrite(passage, form, missing))
   proof flat_map_same(pieces, piece => piece.bytes.list(), passages, it => it.text.bytes.list())
@@ -87,7 +88,8 @@ pub spec fn have_same_sentences(passages: [Passage], others: [Passage]) -> Bool 
   }
 }
 
-spec fn is_fair(passage: Passage, form: [Sentence]) -> Bool {
+// Whether a passage's role is right by its words alone, wherever in the letter it stands.
+pub spec fn is_right_by_its_words(passage: Passage, form: [Sentence]) -> Bool {
   match passage.role {
     :spacing => sentences.is_spacing(passage.text)
     :common(at) => 0 <= at < form.size and form[at].key == words.sentence_key(passage.text)
@@ -98,69 +100,8 @@ spec fn is_fair(passage: Passage, form: [Sentence]) -> Bool {
   }
 }
 
-// `usual` are the answers that usually stand where the passage does.
-spec fn is_judged_fairly(passage: Passage, usual: [Answer], form: [Sentence]) -> Bool {
-  given = place_of(passage.text, form)
-  if passage.role == :spacing
-      or not (given is some(at) and form[at].is_answer)
-      or usual.is_empty() {
-    return is_fair(passage, form)
-  }
-
-  is_swapped = any answer in usual {
-    answer.place != given and passage.role == :changed(answer.place)
-  }
-
-  // Where a form asks a question twice, an answer that's usual at one turn may be a swap at the
-  // other.
-  is_swapped or (is_fair(passage, form) and any answer in usual { answer.place == given })
-}
-
-// Returns the usual answers to the last sentence in these pieces.
-spec fn answers_after(pieces: [Text], form: [Sentence]) -> [Answer] {
-  last = pieces.last_where(piece => not sentences.is_spacing(piece)) else return []
-  if place_of(last, form) is some(at) { form[at].answers[..] } else { [] }
-}
-
-spec fn place_of(text: Str, form: [Sentence]) -> Int? {
-  form.find_where(sentence => sentence.key == words.sentence_key(text))
-}
-
-// Marks the form's sentences, and any of its answers that stands in place of another as a change to
-// that. All the rest are taken as added.
-fn match_up(pieces: [Text], form: [Sentence]) -> List<Passage> {
-  claim result.size == pieces.size
-  claim every at, passage in result { is_matched(passage, pieces, at, form) }
-
-  var passages = List<Passage>(), before = List<Int>()
-  var usual: [Answer] = []
-  for at, text in pieces {
-    invariant passages.size == at and usual == answers_after(pieces[..at], form)
-
-    var role = role_of(text, form)
-    if role == :added { usual = [] }
-    if role is :common(given) {
-      replaced = if form[given].is_answer { answers.replaced(given, usual, before) } else { none }
-      if replaced is some(place) { role = :changed(place) }
-      before.push(replaced else given)
-      usual = form[given].answers
-    }
-
-    passages.push(Passage { text, role })
-  }
-
-  passages
-}
-
-spec fn is_matched(passage: Passage, pieces: [Text], at: Int, form: [Sentence]) -> Bool {
-  0 <= at < pieces.size
-    and passage.text == pieces[at]
-    and passage.role != :signature
-    and (passage.role == :spacing) == sentences.is_spacing(pieces[at])
-    and is_judged_fairly(passage, answers_after(pieces[..at], form), form)
-}
-
-fn role_of(text: Str, form: [Sentence]) -> Role {
+// Goes by the words alone, and takes any sentence that isn't the form's as added.
+pub fn role_of(text: Str, form: [Sentence]) -> Role {
   if sentences.is_spacing(text) { return :spacing }
   key = words.sentence_key(text)
   if form.find_where(sentence => sentence.key == key) is some(at) { :common(at) } else { :added }

@@ -1,5 +1,6 @@
 import time
 import ../testing/fixtures { answered, plea }
+import ./answers { Usual }
 import ./counting
 import ./submission { Submission }
 import ./tally { Filters }
@@ -187,7 +188,8 @@ test "the figures beside the common wording count every letter once" (post: Post
 }
 
 test "a focus follows its sentence into a new wording, or widens if that has gone" {
-  before = ["a", "b", "c"].map(key => Sentence { text: key, key })
+  before =
+    ["a", "b", "c"].map(key => Sentence { text: key, key, is_answer: false, usual: Usual {} })
   expect [Focus.rewrites_of(2), :rewrites_of(0), :changes].map(
     it => it.following(before, before[1..])
   ) == [:rewrites_of(1), :everything, :changes]

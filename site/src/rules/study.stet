@@ -261,7 +261,8 @@ pub fn Study.bins(self, dimension: Dimension) -> Int {
   }
 }
 
-// Whether a letter has a sentence that isn't in its campaign's common wording.
+// Whether a letter has something to quote. That's a sentence that its sender added or changed,
+// which may be one of the form's own answers in place of another.
 pub fn Letter.has_own_words(self) -> Bool { @passages.any(passage => passage.is_personal()) }
 
 // Returns the submission's body, without searching for its signature again.
