@@ -4,8 +4,8 @@ import ./passages { Passage }
 import ./study { Letter }
 import ./words
 
-// `text` is the sentence as it first appears, and `wording` is its words, as `spaced` gives them.
-pub data Listing { key: Text, text: Text, wording: Text }
+// `text` is the sentence as it first appears, and `spaced_words` is what a phrase is looked for in.
+pub data Listing { key: Text, text: Text, spaced_words: Text }
 
 pub data Concordance {
   listings: List<Listing>,
@@ -74,7 +74,7 @@ fn Lister.list(edit self, text: Str) -> Int {
   key = words.sentence_key(text)
   place = @by_key.get(key) else @listings.size
   if place == @listings.size {
-    @listings.push(Listing { key, text, wording: spaced(words.of(text)) })
+    @listings.push(Listing { key, text, spaced_words: spaced(words.of(text)) })
     @by_key[key] = place
   }
 
@@ -107,7 +107,7 @@ pub fn Concordance.find(self, phrase: Str) -> List<Found> {
   wanted = spaced(parts)
   var found = List<Found>()
   for place, listing in @listings {
-    if listing.wording.contains(wanted) {
+    if listing.spaced_words.contains(wanted) {
       found.push(Found { place, text: listing.text, submissions: @uses[place] })
     }
   }

@@ -6,7 +6,7 @@
 import ./grouping { Grouping, Proposal, fewest_senders }
 import ./pasting
 import ./phrase_index { PhraseIndex }
-import ./submission { Person, Stance, Submission, Wording }
+import ./submission { Person, Stance, Submission, DistinctText }
 import ./variant { Variant, has_sent_one, people_using, senders_of, usual_phrases }
 import ./words
 
@@ -19,10 +19,12 @@ pub fn group(take submissions: List<Submission>) -> Grouping {
     has_three_senders(result.submissions, result.rows_in(campaign))
   }
 
-  // Letters with one wording are all in one campaign, or all stand alone.
+  // Letters that are one distinct text are all in one campaign, or all stand alone.
   claim every a, first in result.submissions {
     every b, second in result.submissions {
-      if first.wording() returns this and second.wording() returns that and this == that {
+      if first.distinct_text() returns this
+          and second.distinct_text() returns that
+          and this == that {
         result.campaign_of[a] == result.campaign_of[b]
       }
     }
@@ -102,17 +104,19 @@ fn variants_of(submissions: [Submission], stance: Stance) -> List<Variant> {
     every b, second in result { a == b or have_no_overlap(first.rows, second.rows) }
   }
 
-  var variants = Map<Wording, Variant>()
+  var variants = Map<DistinctText, Variant>()
   for row, submission in submissions {
-    invariant every wording, variant in variants {
+    invariant every text, variant in variants {
       every it in variant.rows {
-        0 <= it < row and submissions[it].stance == stance and submissions[it].wording() == wording
+        0 <= it < row
+          and submissions[it].stance == stance
+          and submissions[it].distinct_text() == text
       }
     }
 
     invariant every done in 0..row {
       if submissions[done].stance == stance {
-        variants.get(submissions[done].wording()) is some(variant) and variant.rows.has(done)
+        variants.get(submissions[done].distinct_text()) is some(variant) and variant.rows.has(done)
       }
     }
 
@@ -121,13 +125,13 @@ fn variants_of(submissions: [Submission], stance: Stance) -> List<Variant> {
     }
 
     if submission.stance != stance { continue }
-    wording = submission.wording()
-    if not variants.has(wording) {
-      variants[wording] = Variant { phrases: words.phrases(wording.key) }
+    text = submission.distinct_text()
+    if not variants.has(text) {
+      variants[text] = Variant { phrases: words.phrases(text.key) }
     }
 
-    variants[wording].rows.push(row)
-    _ = variants[wording].senders.add(submission.person(row))
+    variants[text].rows.push(row)
+    _ = variants[text].senders.add(submission.person(row))
   }
 
   variants.values()

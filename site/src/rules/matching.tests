@@ -145,7 +145,7 @@ test "a sender who revises a long addition doesn't break up the campaign" {
 }
 
 test "a paragraph that a few senders share doesn't split their campaign in two" {
-  // A reference number makes each letter a wording of its own.
+  // A reference number makes each letter a distinct text of its own.
   texts = List.filled(10, Text(shops_form))
     + List.filled(3, "{shops_form} {run_of("shared", 24)}")
     + List.filled(3, Text(shops_form.first_bytes(112)))

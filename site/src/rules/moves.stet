@@ -1,5 +1,5 @@
-// Moves a single voice into a campaign by hand, and puts it back. One wording has one home, so the
-// letters that are one distinct text go together.
+// Moves a single voice into a campaign by hand, and puts it back. A distinct text has one home, so
+// all its letters go together.
 import ./concordance { Concordance }
 import ./counting
 import ./form_letter { Sentence }
@@ -146,12 +146,13 @@ fn marked(letter: Letter, form: [Sentence]) -> Letter {
   Letter { ..letter, passages: passages.mark(letter.submission, form) }
 }
 
-// Whether the letters with the chosen row's wording are now in `campaign`, and no other has moved.
+// Whether the chosen row's distinct text is now in `campaign`, and no other letter has moved.
 spec fn has_sent(now: Study, before: Study, chosen: Int, campaign: Size?) -> Bool {
   require 0 <= chosen < before.letters.size
 
   now.entries.size == before.entries.size and every row, letter in before.letters {
-    is_same_text = letter.submission.wording() == before.letters[chosen].submission.wording()
+    is_same_text =
+      letter.submission.distinct_text() == before.letters[chosen].submission.distinct_text()
     now.entries[row].campaign == if is_same_text { campaign } else { before.entries[row].campaign }
   }
 }

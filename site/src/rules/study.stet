@@ -55,7 +55,7 @@ spec fn has_one_home_for_each_text(letters: [Letter], entries: [Entry]) -> Bool 
   entries.size == letters.size and every a, first in letters {
     every b, second in letters {
       is_same_text = first.text_speaker == second.text_speaker
-      is_same_text == (first.submission.wording() == second.submission.wording())
+      is_same_text == (first.submission.distinct_text() == second.submission.distinct_text())
         and if is_same_text {
           entries[a].campaign == entries[b].campaign
             and first.is_moved == second.is_moved
@@ -116,7 +116,7 @@ pub fn Study.new(submissions: [Submission]) -> Study {
 
   claim every letter in result.letters { not letter.is_moved }
   claim counts_each_sender_once(result, submissions)
-  claim counts_each_wording_once(result, submissions)
+  claim counts_each_text_once(result, submissions)
 
   // Senders with different names are never counted as one person, whatever else they share.
   claim every first in result.letters {
@@ -191,15 +191,16 @@ spec fn counts_each_sender_once(study: Study, sent: [Submission]) -> Bool {
   }
 }
 
-// Every wording is counted as a text, and none is counted twice.
-spec fn counts_each_wording_once(study: Study, sent: [Submission]) -> Bool {
+// Every distinct text is counted, and none is counted twice.
+spec fn counts_each_text_once(study: Study, sent: [Submission]) -> Bool {
   every row in 0..sent.size {
     speaker = study.letters[row].text_speaker
     0 <= speaker < sent.size
       and study.entries[speaker].speaks_for_text
-      and sent[speaker].wording() == sent[row].wording()
+      and sent[speaker].distinct_text() == sent[row].distinct_text()
       and every other in 0..sent.size {
-        if study.entries[other].speaks_for_text and sent[other].wording() == sent[row].wording() {
+        if study.entries[other].speaks_for_text
+            and sent[other].distinct_text() == sent[row].distinct_text() {
           other == speaker
         }
       }

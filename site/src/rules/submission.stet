@@ -32,7 +32,7 @@ pub type Person =
   | anonymous(row: Int)
 
 // Letters that state different stances are different texts, even if every word is the same.
-pub data Wording { stance: Stance, key: Text }
+pub data DistinctText { stance: Stance, key: Text }
 
 // A name with one of these words in it is nobody's, and so is one that's just one of the others.
 const words_for_nobody: List<Text> = ["anonymous", "redacted", "withheld"]
@@ -94,7 +94,9 @@ pub spec fn Submission.is_named_apart_from(self, other: Submission) -> Bool {
     and words.name_key(@name) != words.name_key(other.name)
 }
 
-pub fn Submission.wording(self) -> Wording { Wording { stance: @stance, key: words.key(@body()) } }
+pub fn Submission.distinct_text(self) -> DistinctText {
+  DistinctText { stance: @stance, key: words.key(@body()) }
+}
 
 // Returns the letter without its signature, since signing a form letter doesn't make it a new text.
 pub fn Submission.body(self) -> Str {

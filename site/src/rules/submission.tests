@@ -91,9 +91,10 @@ test "two submissions are one person's just if a real name or address says so" (
   }
 }
 
-test "a signature isn't part of the wording" {
+test "a signature isn't part of a distinct text" {
   expect sent_by("Ann Lee", text: "Build it.\nYours, Ann Lee\n").body() == "Build it.\nYours, "
-  expect sent_by("Bo", text: "Build it.\nBo").wording() == sent_by("", text: "build it").wording()
+  expect sent_by("Bo", text: "Build it.\nBo").distinct_text()
+    == sent_by("", text: "build it").distinct_text()
   expect sent_by("Park", text: "Keep the Park").body() == "Keep the Park"
 }
 

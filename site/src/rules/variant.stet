@@ -1,7 +1,7 @@
 // The letters as the matching sees them. Lists of numbers here are places in a list of variants.
 import ./submission { Person }
 
-// All the submissions that have one wording.
+// All the submissions that are one distinct text.
 pub data Variant { phrases: Set<Text>, rows: List<Int> = [], senders: Set<Person> = Set() }
 
 pub fn Variant.count_of(self, phrases: Set<Text>) -> Int { phrases.count(it => @phrases.has(it)) }

@@ -41,7 +41,7 @@ pub fn speakers_for_texts(submissions: [Submission]) -> List<Int> {
   // Two submissions have the same speaker just if they have the same words and the same stance.
   claim every a in 0..result.size {
     every b in 0..result.size {
-      (result[a] == result[b]) == (submissions[a].wording() == submissions[b].wording())
+      (result[a] == result[b]) == (submissions[a].distinct_text() == submissions[b].distinct_text())
     }
   }
 
@@ -53,7 +53,7 @@ pub fn speakers_for_texts(submissions: [Submission]) -> List<Int> {
     }
   }
 
-  keys = submissions.map(submission => submission.wording())
+  keys = submissions.map(submission => submission.distinct_text())
   ranks = submissions.map(submission => submission.seconds().map(at => -at) else Int.min_value())
   speakers(keys, ranks, later_wins_ties: false)
 }

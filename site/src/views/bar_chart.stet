@@ -3,7 +3,8 @@ import ../dashboard
 import ../rules/counting
 import ../rules/submission { Stance }
 import ../rules/tally { Dimension, Split }
-import ./marks { Bar }
+import ./names
+import ./stance_bar { Bar }
 
 const rows_at_first = 8
 
@@ -19,11 +20,11 @@ view BarChart(title: Str, dimension: Dimension, labels: [Text]) {
   var shows_all = false
   live bars = counting.bars(dashboard.study, dashboard.voice, dashboard.filters, dimension)
   live sent = counting.bars(dashboard.study, :submissions, dashboard.filters, dimension)
-  live longest = marks.longest(@bars, @sent)
+  live longest = stance_bar.longest(@bars, @sent)
   live total = @bars.sum(bar => bar.total())
 
   <section class="panel" data-chart={dimension.name}>
-    <header><h2>{title}</h2><small>{marks.unit(dashboard.voice)}</small></header>
+    <header><h2>{title}</h2><small>{names.unit(dashboard.voice)}</small></header>
     for bin, bar in @bars key bin {
       is_chosen = dashboard.filters.chosen(dimension).has(bin)
       if bin >= rows_at_first and not @shows_all and not is_chosen { continue }
@@ -61,7 +62,7 @@ pub view BarRow(
     class="plain bar-row"
     class.faded={is_faded}
     aria-pressed={is_chosen}
-    data-tip={marks.describe(split, dashboard.voice)}
+    data-tip={names.describe(split, dashboard.voice)}
     on.click={on.press()}
   >
     <span class="label">{label}</span>

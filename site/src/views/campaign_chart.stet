@@ -3,7 +3,7 @@ import ../dashboard
 import ../rules/counting
 import ../rules/tally { Split, bin_of }
 import ./discs
-import ./marks
+import ./names
 
 const campaigns_at_first = 7
 
@@ -63,18 +63,18 @@ view Disc(campaign: Size?, split: Split, scale: F64) {
   <button
     class="plain disc"
     class.faded={not dashboard.filters.allows(:group, @bin)}
-    aria-label={marks.group_name(campaign)}
-    aria-description={marks.describe(split, dashboard.voice)}
+    aria-label={names.group_name(campaign)}
+    aria-description={names.describe(split, dashboard.voice)}
     aria-pressed={dashboard.filters.groups.has(@bin)}
-    data-tip={marks.describe(split, dashboard.voice)}
+    data-tip={names.describe(split, dashboard.voice)}
     on.click={dashboard.toggle_only(:group, @bin)}
   >
     <Dots campaign={campaign} scale={scale}/>
     <span class="caption">
       <b class="count">{split.total().with_commas()}</b>
-      <small>{marks.group_name(campaign)}</small>
+      <small>{names.group_name(campaign)}</small>
     </span>
-    <span class="headline">{marks.group_headline(dashboard.study, campaign)}</span>
+    <span class="headline">{names.group_headline(dashboard.study, campaign)}</span>
   </button>
 }
 

@@ -3,7 +3,7 @@ import ../dashboard
 import ../rules/form_letter { Sentence }
 import ../rules/reading { Focus }
 import ../rules/tally
-import ./marks
+import ./names
 import ./tags { Tags }
 
 pub view CommonWording(form: [Sentence], rows: [Int], edit focus: Focus) {
@@ -18,7 +18,7 @@ pub view CommonWording(form: [Sentence], rows: [Int], edit focus: Focus) {
   }
 
   <p class="summary">
-    "Of {marks.counted(rows.size, :submissions)}, "
+    "Of {names.counted(rows.size, :submissions)}, "
     <mark>"{@makeup.personal.with_commas()} added or changed something"</mark>
     "."
   </p>

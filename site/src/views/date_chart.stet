@@ -4,13 +4,14 @@ import widgets/range_slider { Range }
 import ../dashboard
 import ../rules/counting
 import ../rules/tally { Split }
-import ./marks { Bar }
+import ./names
+import ./stance_bar { Bar }
 
 pub view DateChart() {
   live calendar = dashboard.study.calendar
   live bars = counting.bars(dashboard.study, dashboard.voice, dashboard.filters, :period)
   live sent = counting.bars(dashboard.study, :submissions, dashboard.filters, :period)
-  live tallest = marks.longest(@bars[..@calendar.periods], @sent[..@calendar.periods])
+  live tallest = stance_bar.longest(@bars[..@calendar.periods], @sent[..@calendar.periods])
   live per = if @calendar.days_each == 1 {
     " a day"
   } else {
@@ -18,7 +19,7 @@ pub view DateChart() {
   }
 
   <section class="panel" data-chart="period">
-    <header><h2>"Date"</h2><small>{marks.unit(dashboard.voice, per: @per)}</small></header>
+    <header><h2>"Date"</h2><small>{names.unit(dashboard.voice, per: @per)}</small></header>
     if @calendar.periods > 0 {
       <div class="plot">
         <small class="top">{@tallest.with_commas()}</small>
@@ -33,8 +34,8 @@ pub view DateChart() {
       </div>
       <PeriodSlider periods={@calendar.periods}/>
       <div class="axis">
-        <small>{marks.day(@calendar.start_of(0))}</small>
-        <small>{marks.day(@calendar.end_of(@calendar.periods - 1))}</small>
+        <small>{names.day(@calendar.start_of(0))}</small>
+        <small>{names.day(@calendar.end_of(@calendar.periods - 1))}</small>
       </div>
     }
     for period in [@calendar.other_dates(), @calendar.undated()] {
@@ -53,23 +54,23 @@ view OutsideColumns(period: Int, split: Split) {
       aria-pressed={dashboard.filters.periods.has(period)}
       on.click={dashboard.toggle_only(:period, period)}
     >
-      "{marks.periods_name(dashboard.study.calendar, [period])}: {split.total().with_commas()}"
+      "{names.periods_name(dashboard.study.calendar, [period])}: {split.total().with_commas()}"
     </button>
   }
 }
 
 // The Tab key skips the columns, since there are dozens and the slider does all that they do.
 view Column(period: Int, split: Split, sent: Int, tallest: Int) {
-  live dates = marks.periods_name(dashboard.study.calendar, [period])
+  live dates = names.periods_name(dashboard.study.calendar, [period])
 
   <button
     class="plain column"
     class.faded={not dashboard.filters.allows(:period, period)}
     tabindex="-1"
     aria-label={@dates}
-    aria-description={marks.describe(split, dashboard.voice)}
+    aria-description={names.describe(split, dashboard.voice)}
     aria-pressed={dashboard.filters.periods.has(period)}
-    data-tip="{@dates} · {marks.describe(split, dashboard.voice)}"
+    data-tip="{@dates} · {names.describe(split, dashboard.voice)}"
     on.click={dashboard.toggle_only(:period, period)}
   >
     <Bar split={split} submissions={sent} longest={tallest}/>
@@ -83,8 +84,8 @@ view PeriodSlider(periods: Int) {
   live dated = dashboard.filters.periods.filter(period => period < periods)
   live first = @dated.min() else 0
   live last = @dated.max() else periods - 1
-  live first_day = marks.day(dashboard.study.calendar.start_of(@first))
-  live last_day = marks.day(dashboard.study.calendar.end_of(@last))
+  live first_day = names.day(dashboard.study.calendar.start_of(@first))
+  live last_day = names.day(dashboard.study.calendar.end_of(@last))
 
   task follow_filter {
     restart on dashboard.filters.periods

@@ -5,7 +5,7 @@ import ../dashboard
 import ../rules/submission { Stance }
 import ../rules/tally { Filters }
 import ../rules/voices { Voice }
-import ./marks
+import ./names
 
 pub view FilterBar() {
   live shown = tally.split(dashboard.study.entries, dashboard.voice, dashboard.filters).total()
@@ -13,15 +13,15 @@ pub view FilterBar() {
 
   <div class="filter-bar" tabindex="-1">
     if dashboard.filters == Filters {} {
-      <p role="status">"Counting " <b>"all {marks.counted(@all, dashboard.voice)}"</b></p>
+      <p role="status">"Counting " <b>"all {names.counted(@all, dashboard.voice)}"</b></p>
       <p class="muted">"Press any part of a chart to filter the others."</p>
     } else {
       <p role="status">
-        "Counting " <b>"{@shown.with_commas()} of {marks.counted(@all, dashboard.voice)}"</b>
+        "Counting " <b>"{@shown.with_commas()} of {names.counted(@all, dashboard.voice)}"</b>
       </p>
       for bin in dashboard.filters.groups {
         <Chip
-          label={marks.group_name(tally.campaign_in(bin))}
+          label={names.group_name(tally.campaign_in(bin))}
           on.remove={dashboard.toggle(:group, bin)}
         />
       }
@@ -36,7 +36,7 @@ pub view FilterBar() {
       }
       if not dashboard.filters.periods.is_empty() {
         <Chip
-          label={marks.periods_name(dashboard.study.calendar, dashboard.filters.periods)}
+          label={names.periods_name(dashboard.study.calendar, dashboard.filters.periods)}
           on.remove={dashboard.choose(:period, [])}
         />
       }

@@ -3,7 +3,7 @@ import icons { Icon }
 import widgets/menus
 import ../codebook
 import ../dashboard
-import ./marks
+import ./names
 import ./tags { Tags }
 
 pub view Finder() {
@@ -52,7 +52,7 @@ pub view Finder() {
       for sentence in @found row_height 40 {
         <div class="found">
           <p class="written"><span>{sentence.text}</span><Tags sentence={sentence.text}/></p>
-          <small>{marks.counted(sentence.submissions, :submissions)}</small>
+          <small>{names.counted(sentence.submissions, :submissions)}</small>
         </div>
       }
     </div>

@@ -6,8 +6,9 @@ import widgets/dialog
 import widgets/tabs
 import ../dashboard
 import ../rules/study { Campaign, Letter }
-import ./marks { StanceTag }
 import ./mover { Mover }
+import ./names
+import ./stance_tag { StanceTag }
 import ./tags { TaggedLetter }
 
 table Showing | label: Str {
@@ -26,8 +27,8 @@ pub view LetterDialog(row: Int) {
   >
     <div class="heading">
       <div>
-        <p class="eyebrow">"Submission {row + 1} · {marks.home_name(dashboard.study, row)}"</p>
-        <h2>{marks.sender(@letter.submission)}</h2>
+        <p class="eyebrow">"Submission {row + 1} · {names.home_name(dashboard.study, row)}"</p>
+        <h2>{names.sender(@letter.submission)}</h2>
       </div>
       <button class="ghost icon" aria-label="Close" on.click={dashboard.close_letter()}>
         <Icon name={icons.x}/>
@@ -36,7 +37,7 @@ pub view LetterDialog(row: Int) {
     <p class="facts">
       <StanceTag stance={@entry.stance}/>
       <span>{dashboard.study.neighborhoods[@entry.neighborhood]}</span>
-      <span>{marks.day(@letter.submission.date)}</span>
+      <span>{names.day(@letter.submission.date)}</span>
     </p>
     if @entry.campaign is some(at) {
       <CampaignLetter letter={@letter} campaign={dashboard.study.campaigns[at]}/>

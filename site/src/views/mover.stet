@@ -3,7 +3,7 @@ import icons { Icon }
 import widgets/menus
 import ../dashboard
 import ../rules/moves
-import ./marks
+import ./names
 
 pub view Mover(row: Int) {
   live is_moved = dashboard.study.letters[row].is_moved
@@ -31,8 +31,8 @@ pub view Mover(row: Int) {
           for campaign in @destinations {
             <menus.MenuItem on.click={move(campaign)}>
               <span class="destination">
-                <b>{marks.group_name(campaign)}</b>
-                " {marks.group_headline(dashboard.study, campaign)}"
+                <b>{names.group_name(campaign)}</b>
+                " {names.group_headline(dashboard.study, campaign)}"
               </span>
             </menus.MenuItem>
           }

@@ -8,8 +8,9 @@ import ../rules/moves
 import ../rules/reading { Focus }
 import ../rules/tally { Filters }
 import ./common_wording { CommonWording }
-import ./marks { StanceTag }
+import ./names
 import ./remark_list { RemarkList }
+import ./stance_tag { StanceTag }
 
 pub view Reader() {
   var only_untagged = false
@@ -30,14 +31,14 @@ view Pane(bin: Int?, edit only_untagged: Bool) {
     if @selected is some(at) {
       campaign = dashboard.study.campaigns[at]
       <header>
-        <h2>{marks.group_name(at)}</h2>
+        <h2>{names.group_name(at)}</h2>
         <StanceTag stance={campaign.stance}/>
       </header>
       <Twins campaign={at}/>
       <MovedIn campaign={at}/>
       <CommonWording form={campaign.form} rows={@rows} focus={edit @focus}/>
     } else if bin is not none {
-      <header><h2>{marks.group_name(none)}</h2></header>
+      <header><h2>{names.group_name(none)}</h2></header>
       <p class="lead">"These letters belong to no campaign, so each is quoted whole."</p>
       <Method/>
     } else {
@@ -80,7 +81,7 @@ view Makeup(rows: [Int]) {
 view Twins(campaign: Size) {
   for twin in reading.twins(dashboard.study, campaign) {
     <p class="twin">
-      <button class="link" on.click={dashboard.select(twin)}>"See {marks.group_name(twin)}"</button>
+      <button class="link" on.click={dashboard.select(twin)}>"See {names.group_name(twin)}"</button>
       ", which has much the same wording but states another stance ("
       <StanceTag stance={dashboard.study.campaigns[twin].stance}/>
       "), so it's kept apart."

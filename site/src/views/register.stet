@@ -13,7 +13,8 @@ import ../rules/report
 import ../rules/study { Study }
 import ../rules/submission { Stance }
 import ../rules/voices { Voice }
-import ./marks { StanceTag }
+import ./names
+import ./stance_tag { StanceTag }
 
 data Row {
   number: Int,
@@ -84,7 +85,7 @@ pub view Register() {
           >
             {row.sender}
           </button>
-          "date" => "{marks.day(row.date)}"
+          "date" => "{names.day(row.date)}"
           "stance" => <StanceTag stance={row.stance}/>
           else => "{@table.cell_text(row, field)}"
         }
@@ -106,7 +107,7 @@ fn shows(study: Study, row: Int, label: Str) -> Bool {
     "not stated" => letter.submission.stance == :unstated
     "no date" => letter.submission.date is none
     "by hand" => letter.is_moved
-    else => marks.group_name(study.entries[row].campaign).lower_ascii() == label
+    else => names.group_name(study.entries[row].campaign).lower_ascii() == label
   }
 }
 
@@ -117,7 +118,7 @@ fn row_at(study: Study, voice: Voice, row: Int, label: Text?) -> Row {
   written = unicode.trim(letter.submission.neighborhood)
   Row {
     number: row + 1,
-    sender: marks.sender(letter.submission),
+    sender: names.sender(letter.submission),
     date: letter.submission.date,
     neighborhood: if written.is_empty() {
       study.neighborhoods[entry.neighborhood]
@@ -125,7 +126,7 @@ fn row_at(study: Study, voice: Voice, row: Int, label: Text?) -> Row {
       written
     },
     stance: entry.stance,
-    group: marks.home_name(study, row),
+    group: names.home_name(study, row),
     counted: if entry.is_counted(voice) { "Yes" } else { "With no. {speaker + 1}" },
     letter: letter.submission.text,
     label: if label is some(wanted) and shows(study, row, wanted) { wanted } else { "" },

@@ -4,7 +4,8 @@ import ../dashboard
 import ../rules/passages { Passage }
 import ../rules/reading { Focus, Remark }
 import ../rules/rewrite
-import ./marks { StanceTag }
+import ./names
+import ./stance_tag { StanceTag }
 import ./tags { TaggedLetter, Tags }
 
 const tabs: List<(Focus, Text)> = [
@@ -122,14 +123,14 @@ view RemarkCard(remark: Remark, focus: Focus, names_group: Bool, ...figure) {
         data-tip="Read the whole letter"
         on.click={dashboard.open_letter(remark.row)}
       >
-        {marks.sender(letter.submission)}
+        {names.sender(letter.submission)}
       </button>
       <span>{dashboard.study.neighborhoods[entry.neighborhood]}</span>
-      <span>{marks.day(letter.submission.date)}</span>
+      <span>{names.day(letter.submission.date)}</span>
       if remark.times_sent > 1 { <span>"Sent {remark.times_sent.with_commas()} times"</span> }
       if entry.campaign is none or names_group { <StanceTag stance={entry.stance}/> }
       if names_group and entry.campaign is not none {
-        <span>{marks.group_name(entry.campaign)}</span>
+        <span>{names.group_name(entry.campaign)}</span>
       }
     </figcaption>
   </figure>

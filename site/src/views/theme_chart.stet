@@ -7,20 +7,21 @@ import ../dashboard
 import ../rules/tally { Filters }
 import ../rules/themes { Theme, no_theme }
 import ./bar_chart { BarRow }
-import ./marks
 import ./name_form { NameForm }
+import ./names
+import ./stance_bar
 import ./theme_keeping { ThemeKeeping }
 
 pub view ThemeChart() {
   live ids = codebook.themes.list.map(theme => theme.id) + [no_theme]
   live bars = tally.theme_bars(dashboard.study.entries, dashboard.voice, dashboard.filters, @ids)
   live sent = tally.theme_bars(dashboard.study.entries, :submissions, dashboard.filters, @ids)
-  live longest = marks.longest(@bars, @sent)
+  live longest = stance_bar.longest(@bars, @sent)
   live others = Filters { ..dashboard.filters, themes: [] }
   live total = tally.split(dashboard.study.entries, dashboard.voice, @others).total()
 
   <section class="panel" data-chart="theme" tabindex="-1">
-    <header><h2>"Themes"</h2><small>{marks.unit(dashboard.voice)}</small></header>
+    <header><h2>"Themes"</h2><small>{names.unit(dashboard.voice)}</small></header>
     for at, id in @ids key id {
       is_chosen = dashboard.filters.themes.has(id)
       <div class="theme">

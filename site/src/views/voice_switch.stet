@@ -4,7 +4,7 @@ import ../dashboard
 import ../rules/submission { Stance }
 import ../rules/tally
 import ../rules/voices { Voice }
-import ./marks { Bar }
+import ./stance_bar { Bar }
 
 table explanation(voice: Voice) -> Str {
   :submissions => "Everything that arrived counts, repeats and all."

@@ -4,11 +4,11 @@ spec fn is_sound(proposal: Proposal, sent: [Submission]) -> Bool {
   is_whole(proposal.rows, proposal.stance, sent) and has_three_senders(sent, proposal.rows)
 }
 
-// Whether these rows have this stance, and leave out no other row with one of their wordings.
+// Whether these rows have this stance, and leave out no other row of the same distinct text.
 spec fn is_whole(rows: [Int], stance: Stance, sent: [Submission]) -> Bool {
   every row in rows {
     0 <= row < sent.size and sent[row].stance == stance and every other in 0..sent.size {
-      if sent[other].stance == stance and sent[other].wording() == sent[row].wording() {
+      if sent[other].stance == stance and sent[other].distinct_text() == sent[row].distinct_text() {
         rows.has(other)
       }
     }

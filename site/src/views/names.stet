@@ -1,4 +1,4 @@
-// The small pieces that several charts are drawn with.
+// What the page calls things, so that every view uses the same words.
 import locale
 import time { Date }
 import ../rules/calendar { Calendar }
@@ -27,29 +27,6 @@ pub fn describe(split: Split, voice: Voice) -> Text {
 // Says what a chart's bars measure.
 pub fn unit(voice: Voice, per: Str = "") -> Text {
   "{voice.many}{per}{if voice == :submissions { "" } else { ", with submissions in gray" }}"
-}
-
-// Returns a length as a percentage of its chart's, to two decimal places.
-pub fn length(count: Int, longest: Int) -> F64 { F64(count * 10_000 / max(longest, 1)) / 100.0 }
-
-// Returns the length that fills a chart. A person has the themes of letters that are charted
-// elsewhere, so where themes count, a bar can have more voices than submissions.
-pub fn longest(bars: [Split], sent: [Split]) -> Int {
-  (bars.list() + sent).map(bar => bar.total()).max() else 0
-}
-
-// A bar with a part for each stance, which would fill its box at `longest`. The pale bar behind it
-// is the number of submissions, so that it shows how many have been folded into other voices.
-pub view Bar(split: Split, submissions: Int, longest: Int) {
-  <span class="bar" aria-hidden="true" style.--ghost="{length(submissions, longest)}%">
-    for stance in Stance.all {
-      <span data-stance={stance.name} style.--length="{length(split.of(stance), longest)}%"></span>
-    }
-  </span>
-}
-
-pub view StanceTag(stance: Stance) {
-  <span class="stance-tag" data-stance={stance.name}>{stance.label}</span>
 }
 
 pub fn group_name(campaign: Size?) -> Text {
