@@ -7,6 +7,8 @@ const most_periods = 70
 // A date that's more than this many days from the middle one is far off.
 const most_days_from_middle = 180
 
+pub const no_date_label = "No date"
+
 // The periods are numbered from 0. The number after the last is for undated submissions, and the
 // next is for dates that no period covers.
 pub type Calendar {

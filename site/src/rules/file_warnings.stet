@@ -1,4 +1,5 @@
 // What the page says about a file that did open, for as long as it's showing.
+import ./calendar
 import ./response_file { Responses, UnreadColumn }
 import ./submission { Submission }
 
@@ -25,7 +26,7 @@ fn name_of(column: UnreadColumn) -> Text {
 fn about_dates(unread: Int) -> Text? {
   if unread == 0 { return none }
   dates = unread.with_noun("date isn't", "dates aren't")
-  "{dates} written like 2026-03-09. Look under “No date”."
+  "{dates} written like 2026-03-09. Look under “{calendar.no_date_label}”."
 }
 
 fn about_times(unread: Int) -> Text? {

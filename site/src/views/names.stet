@@ -1,12 +1,17 @@
 // What the page calls things, so that every view uses the same words.
 import locale
 import time { Date }
-import ../rules/calendar { Calendar }
+import ../rules/calendar { Calendar, no_date_label }
 import ../rules/form_letter
 import ../rules/study { Study }
 import ../rules/submission { Stance, Submission }
 import ../rules/tally { Split }
 import ../rules/voices { Voice }
+
+pub const by_hand_label = "by hand"
+
+// A campaign's number follows this.
+pub const campaign_prefix = "Campaign "
 
 // Returns words such as "1 person" or "2,385 people".
 pub fn counted(count: Int, voice: Voice) -> Text {
@@ -30,13 +35,13 @@ pub fn unit(voice: Voice, per: Str = "") -> Text {
 }
 
 pub fn group_name(campaign: Size?) -> Text {
-  if campaign is some(at) { "Campaign {at + 1}" } else { "Single voices" }
+  if campaign is some(at) { "{campaign_prefix}{at + 1}" } else { "Single voices" }
 }
 
 // Names a letter's group, and says if it was moved there.
 pub fn home_name(study: Study, row: Int) -> Text {
   name = group_name(study.entries[row].campaign)
-  if study.letters[row].is_moved { "{name}, by hand" } else { name }
+  if study.letters[row].is_moved { "{name}, {by_hand_label}" } else { name }
 }
 
 pub fn group_headline(study: Study, campaign: Size?) -> Text {
@@ -47,12 +52,12 @@ pub fn group_headline(study: Study, campaign: Size?) -> Text {
 }
 
 pub fn day(date: Date?) -> Text {
-  if date is some(known) { locale.date(known) } else { "No date" }
+  if date is some(known) { locale.date(known) } else { no_date_label }
 }
 
 // Names a run of the date chart's periods, which has to have at least one.
 pub fn periods_name(calendar: Calendar, periods: [Int]) -> Text {
-  if periods.has(calendar.undated()) { return day(none) }
+  if periods.has(calendar.undated()) { return no_date_label }
   if periods.has(calendar.other_dates()) { return "Other dates" }
   (start, end) = (calendar.start_of(periods[0]), calendar.end_of(periods[periods.size - 1]))
   if start == end { day(start) } else { "{day(start)} to {day(end)}" }

@@ -5,14 +5,16 @@ import fields
 import icons { Icon }
 import time { Date }
 import unicode
-import extra/data_table { Column, DataTable, Query }
+import extra/data_table { DataTable, Query }
 import ../codebook
 import ../dashboard
+import ../rules/calendar { no_date_label }
 import ../rules/counting
 import ../rules/report
 import ../rules/study { Study }
 import ../rules/submission { Stance }
 import ../rules/voices { Voice }
+import ./labels { Label }
 import ./names
 import ./stance_tag { StanceTag }
 
@@ -20,38 +22,37 @@ data Row {
   number: Int,
   sender: Text,
   date: Date?,
+  date_label: Text,  // This is what's drawn in place of a date, if there's none.
   neighborhood: Text,
   stance: Stance,
+  stance_label: Text,
   group: Text,
   counted: Text,
   letter: Text,
-  label: Text,  // This is the label that's being searched for, if the row shows it.
 }
 
 Row is fields.Fields
 
 pub view Register() {
   var query = Query { page_size: 10 }
-  live label = label_in(@query)
+  live label = labels.read(@query.search)
 
-  // The table looks for each word by itself. So to find a label, it's given only `label` to look
-  // in.
+  // The table goes on to look for a label's words in the rows that it's given. It reads a date and
+  // a stance as values, so for a label it also has to read what those two columns draw.
   live columns = [
-    data_table.column("number", "No.", width: 72, also_shows: ["label"]),
+    data_table.column("number", "No.", width: 72),
     data_table.column("sender", "Sender", width: 170),
-    data_table.column("date", "Date", width: 125),
+    data_table.column("date", "Date", width: 125, also_shows: if_label(@label, "date_label")),
     data_table.column("neighborhood", "Neighborhood", width: 140),
-    data_table.column("stance", "Stance", width: 115),
+    data_table.column("stance", "Stance", width: 115, also_shows: if_label(@label, "stance_label")),
     data_table.column("group", "Belongs to", width: 175),
     data_table.column("counted", "Counted", width: 130, searchable: false),
     data_table.column("letter", "Letter", sortable: false, width: 235),
-  ].map(it => Column {
-    ..it,
-    searchable: it.searchable and (@label is none or it.field == "number"),
-  })
+  ]
 
   live rows = counting.rows(dashboard.study, dashboard.filters)
-    .map(row => row_at(dashboard.study, dashboard.voice, row, @label))
+    .filter(row => if @label is some(wanted) { wanted.is_on(dashboard.study, row) } else { true })
+    .map(row => row_at(dashboard.study, dashboard.voice, row))
   live table =
     data_table.table(@rows, row => "{row.number}", @columns, @query, on.query: @query = value)
 
@@ -94,24 +95,11 @@ pub view Register() {
   </section>
 }
 
-// Returns the search in lower case, if the whole of it is one of the table's own labels.
-fn label_in(query: Query) -> Text? {
-  search = unicode.words(query.search).join(" ").lower_ascii()
-  is_campaign = search.strip_prefix("campaign ")?.parse_digits(10) is not none
-  if is_campaign or search is "not stated" | "no date" | "by hand" { search } else { none }
+fn if_label(label: Label?, field: Str) -> List<Text> {
+  if label is none { [] } else { [field] }
 }
 
-fn shows(study: Study, row: Int, label: Str) -> Bool {
-  letter = study.letters[row]
-  match label {
-    "not stated" => letter.submission.stance == :unstated
-    "no date" => letter.submission.date is none
-    "by hand" => letter.is_moved
-    else => names.group_name(study.entries[row].campaign).lower_ascii() == label
-  }
-}
-
-fn row_at(study: Study, voice: Voice, row: Int, label: Text?) -> Row {
+fn row_at(study: Study, voice: Voice, row: Int) -> Row {
   letter = study.letters[row]
   entry = study.entries[row]
   speaker = if voice == :people { letter.person_speaker } else { letter.text_speaker }
@@ -120,15 +108,16 @@ fn row_at(study: Study, voice: Voice, row: Int, label: Text?) -> Row {
     number: row + 1,
     sender: names.sender(letter.submission),
     date: letter.submission.date,
+    date_label: if letter.submission.date is none { no_date_label } else { "" },
     neighborhood: if written.is_empty() {
       study.neighborhoods[entry.neighborhood]
     } else {
       written
     },
     stance: entry.stance,
+    stance_label: entry.stance.label,
     group: names.home_name(study, row),
     counted: if entry.is_counted(voice) { "Yes" } else { "With no. {speaker + 1}" },
     letter: letter.submission.text,
-    label: if label is some(wanted) and shows(study, row, wanted) { wanted } else { "" },
   }
 }

@@ -152,6 +152,7 @@ test "a search for a label finds just the rows that show it, and other searches 
   for (typed, found) in [
     ("by hand", "4"), ("No date", "4"), ("Not stated", "6"), ("Campaign 1", "1 2 3 4"),
     ("Campaign 2", ""), ("handicapped", "5"), ("cost stated", "7"), ("hand by", "4 5"),
+    ("date", "7"), ("stated not", "6 7"), ("Campaign 01", ""),
     ("", "1 2 3 4 5 6 7"),
   ] {
     search(tab, typed)
