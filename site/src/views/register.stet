@@ -13,6 +13,7 @@ import ../rules/counting
 import ../rules/report
 import ../rules/study { Study }
 import ../rules/submission { Stance }
+import ../rules/tally { Filters }
 import ../rules/voices { Voice }
 import ./labels { Label }
 import ./names
@@ -37,8 +38,8 @@ pub view Register() {
   var query = Query { page_size: 10 }
   live label = labels.read(@query.search)
 
-  // The table goes on to look for a label's words in the rows that it's given. It reads a date and
-  // a stance as values, so for a label it also has to read what those two columns draw.
+  // For a label, the table is given just the rows that show it, but still looks for its words in
+  // them. It reads a date and a stance as values, so it then needs what those two columns draw.
   live columns = [
     data_table.column("number", "No.", width: 72),
     data_table.column("sender", "Sender", width: 170),
@@ -50,9 +51,7 @@ pub view Register() {
     data_table.column("letter", "Letter", sortable: false, width: 235),
   ]
 
-  live rows = counting.rows(dashboard.study, dashboard.filters)
-    .filter(row => if @label is some(wanted) { wanted.is_on(dashboard.study, row) } else { true })
-    .map(row => row_at(dashboard.study, dashboard.voice, row))
+  live rows = rows_for(dashboard.study, dashboard.voice, dashboard.filters, @label)
   live table =
     data_table.table(@rows, row => "{row.number}", @columns, @query, on.query: @query = value)
 
@@ -97,6 +96,12 @@ pub view Register() {
 
 fn if_label(label: Label?, field: Str) -> List<Text> {
   if label is none { [] } else { [field] }
+}
+
+fn rows_for(study: Study, voice: Voice, filters: Filters, label: Label?) -> List<Row> {
+  var rows = counting.rows(study, filters)
+  if label is some(wanted) { rows.retain(row => wanted.is_on(study, row)) }
+  rows.map(row => row_at(study, voice, row))
 }
 
 fn row_at(study: Study, voice: Voice, row: Int) -> Row {
