@@ -1,359 +1,403 @@
 # Campaign Letters and Single Voices
 
-A dashboard for a public consultation in which many comments began as the same form letter. It finds
-the campaigns, recovers their common wording, and redraws opinion by submissions, by people or by
-distinct texts. It opens on 3,060 made-up responses to a street redesign, where 59% of submissions
-oppose the plan and 55% of distinct texts support it.
+This page is for an officer who has to report on a public consultation in which many comments began
+as the same form letter. It finds those campaigns, shows how opinion changes with what counts as one
+voice, and quotes what each sender added. It runs in the browser with no server, so your file isn't
+sent anywhere or kept after a reload.
 
-It's a web page with no server, written in Stet. Stet's pages are experimental.
+## Try it
 
-    stet run --watch    # serves it at http://127.0.0.1:8080
-    stet test           # most page tests need Chromium
-    stet prove
+Run `stet run --watch`, and go to http://127.0.0.1:8080. The page opens on 3,060 made-up responses,
+where 59% of submissions oppose a street redesign and 55% of distinct texts support it.
 
-## Using it
+Save this as a CSV file, and press "Open a CSV" or drop it on the page:
 
-- **Choose what counts as one voice** at the top, and every chart is redrawn.
-- **Press a disc, a bar or a day,** or drag the date slider, to filter the other charts. The
-  slider's thumbs tell a screen reader the first and the last day that's chosen.
-- **Select a campaign** to read its common wording beside the sentences that its senders added or
-  changed. A sender's name opens the whole letter.
-- **[Move a single voice](#moving-a-letter-by-hand) to a campaign** from its whole letter, if you
-  can see that it came from one. "Put back" undoes that.
-- **Tag a sentence with [themes](#themes)** by the button after it, or find a phrase and tag all its
-  sentences at once. The Themes chart counts who raised each, and "Untagged" shows what's left.
-  Save the themes to a file before you leave, and load it next time.
-- **Search or download** the submissions in the table at the bottom. If the whole search is "Not
-  stated", "No date", "by hand" or a campaign, such as "Campaign 2", it finds just the rows that
-  show that label, whatever the capitals or extra spaces. Any other search looks for each word by
-  itself. The filters apply to both.
-- **Open or drop your own CSV.** It needs columns headed Comment and Stance (support, oppose, mixed
-  or blank), and can have Name, Email, Neighborhood and Date (as 2026-03-09). It stays in the
-  browser, and isn't kept after a reload. Files open one at a time, so a drop of several is refused.
+```csv
+Name,Date,Stance,Comment
+Ann Lee,2026-03-02,oppose,Save our parking. The shops depend on it.
+Ann Lee,2026-03-03,oppose,Save our parking. The shops depend on it.
+Bo Chan,2026-03-03,oppose,Save our parking. The shops depend on it.
+Cy Diaz,2026-03-04,oppose,Save our parking. The shops depend on it. My van needs a space.
+Di Eze,2026-03-04,support,Build the bike lanes.
+Ed Fox,2026-03-05,support,My children could walk to school.
+Flo Gray,2026-03-05,support,We need more trees.
+```
 
-## The rules that it keeps
+The switch at the top then has these figures, since Ann wrote twice and three letters are the same:
 
-These are proved for any file or list of submissions, in site/src/rules/. Each says where its proof
-stops, and they all share these limits:
+| One voice | Support | Oppose |
+|-|-|-|
+| 7 submissions | 43% support | 57% oppose |
+| 6 people | 50% support | 50% oppose |
+| 5 distinct texts | 60% support | 40% oppose |
 
-- **Four judgments are only tested:** who a sender is, which spellings are the same name, where a
-  sentence ends, and when two sentences or texts are the same. The proofs take their answers on
-  trust, so a mistake there could miscount people or hide an addition.
-- **All that the page draws is only tested,** and so is handing the rules your files and choices.
-- The proofs don't rule out a panic, or running out of memory. They rely on the claims of Stet's own
-  libraries, such as its definition of CSV.
+Press "Campaign 1". The page says "Of 4 submissions, 1 added or changed something." The common
+wording is "Save our parking. The shops depend on it.", and the one quotation is Cy's "My van needs
+a space." The other three letters are single voices.
 
-[REVIEWS.md](REVIEWS.md) has the faults that have been found in the parts that are only tested,
-including those that have since been fixed.
+## Reading your own consultation
 
-### Opening and downloading
+1. Open your file. It needs columns headed Comment and Stance (support, oppose, mixed or blank), and
+   can have Name, Email, Neighborhood and Date (as 2026-03-09). Read any warnings at the top.
+2. Choose what counts as one voice. Press a disc, a bar or a day, or drag the date slider, to filter
+   the other charts.
+3. Select a campaign to read its common wording beside its senders' own words. A sender's name opens
+   the whole letter, where you can [move](#moves) a single voice to a campaign.
+4. Tag sentences with [themes](#themes), by the button after each or by finding a phrase. Save the
+   themes to a file before you leave, and load it next time.
+5. Search or download the submissions in the table at the bottom.
 
-- **Each row of a file becomes one submission,** in order, with its comment, name, email and
-  neighborhood unchanged. Only blank rows are passed over, and the cells that a short row lacks are
-  read as blank. This page's own download loses the `'` marks that keep a spreadsheet from running
-  formulas. Finding the separator and the right columns, which word is which stance, and reading
-  dates and times are only tested.
-- **A row with more cells than the headings gets the file refused,** unless the extra cells are
-  blank and every response has as many. Otherwise, valid CSV in UTF-8 is never refused if it has
-  Comment and Stance columns, at least one response and no unknown stance.
-- **No column is passed over unnoticed.** Whatever is written in a response is in one of the six
-  columns that are read, or in one that's listed as unread.
-- **A download has one row for each submission that's asked for,** with its number, name, email,
-  neighborhood, stance and comment, unchanged apart from those `'` marks. The other columns, and
-  that the file opens here again as the same submissions, are only tested.
+Before you report a figure, read the limits under [files](#files), [people](#people-and-texts),
+[campaigns](#campaigns) and [quotations](#common-wording-and-quotations).
 
-### Campaigns and quotations
+## What is proved, and what is only tested
 
-- **No submission is discarded or changed.** Each is in exactly one campaign, or stands alone.
-- **Stances are never merged.** Everyone in a campaign stated the same stance, however alike other
-  letters are.
-- **A campaign has at least three people, and one wording has one home.** That is, letters with the
-  same stance and words are all in one campaign, or all stand alone. It isn't proved that a
-  campaign's letters are alike: finding campaigns, keeping two form letters apart and choosing which
-  letters join are only tested.
-- **The common wording is just the sentences that more than half of the campaign's senders used.**
-  Their order, and which spelling is shown, are only tested.
-- **Personal additions are exact.** A letter is cut into passages without losing or changing a
-  character, and every quotation is one of those passages. Highlighting changes none of its
-  characters either. Which words are highlighted, and whether a sentence is called added or changed,
-  are only tested.
-- **No addition is hidden.** A passage is left unquoted only if it's blank, is the
-  [signature](#signatures), or is the same sentence as one in the common wording.
-- **A [swapped answer](#swapped-answers) is quoted.** Straight after a sentence that has usual
-  answers, any other of the common wording's answers is a change to one of them. No sentence of the
-  common wording is quoted anywhere else. Which sentences are answers, which answers are usual, and
-  telling apart the times that a form asks one question, are only tested.
-- **Each letter with something to quote is listed once,** if it passes the filters, and "Untagged"
-  if that's on. One sender's letters are listed together only if they have the same stance and text,
-  apart from a signature and spacing at the end. "Sent N times" counts them. The list's order, and
-  what its Added and Changed buttons leave, are only tested.
-- **A signature hides only the sender's name and what looks like an address,** at the end of a
-  letter, and is never the whole letter. A short remark can look like one. What an address line is,
-  how many there may be, and that a signature is always found, are only tested.
+It's proved, for every file, that no submission is lost or changed, that stances are never merged,
+that quotations are exact, and that the charts' figures agree. Each topic below begins with just
+what is proved about it. Every other rule is only tested.
 
-### Counting
+The proofs take four judgments on trust: who a sender is, which spellings are one name, where a
+sentence ends, and when two sentences or texts are the same. Those are only tested, and a mistake
+there could miscount people or hide an addition. So is all that the page draws, and how it hands
+your files and choices to the rules. The proofs don't rule out a panic or running out of memory, and
+they rely on the claims of Stet's own libraries, such as its definition of CSV.
 
-- **Each sender counts as one person, and each wording as one text.** If they have dates, a person
-  is charted at their latest submission and a text at its first. Comparing dates and times, and
-  breaking ties, are only tested.
-- **Senders with different names in the Name column are never counted as one person,** unless one of
-  the names is a stand-in, such as "Anonymous". Which names are stand-ins, and the warning about
-  shared addresses, are only tested.
-- **The charts agree.** Each bar is the number of voices that you'd get by choosing just that bar,
-  and except in the Themes chart, the bars add up to the voices that pass the other charts' filters.
-  Putting a submission in the right neighborhood is only tested, and that it has a bar there is
-  checked on every call.
-- **Each submission has one place in the date chart:** the column that has its day, "Other dates" if
-  no column has, or "No date". Which days the columns cover, and so which dates are far off, and the
-  columns' labels, are only tested.
+The page's tests read its figures, dots, bars and quotations back, and compare them with letters
+that were counted by hand. The example's seven form letters have to be recovered word for word.
+Other tests generate campaigns, answers, times, signatures, senders, themes and moves, and compare
+the results with what was planted or with a plain model. Layout is tested in Chromium alone, at
+widths from a phone's to 1,440 pixels.
 
-### Tagging
+## The rules
 
-- **A theme's bar counts a voice once if it passes the other filters and any of its letters has a
-  sentence with that tag, and otherwise never.** A signature gives no theme, and "No theme" is the
-  voices with none. The percentages, and which dots a theme's filter leaves, are only tested.
-- **Tagging changes no letter, quotation or campaign,** and until a theme is chosen, it makes no
-  difference to which voices the other charts count. Tagging or untagging a sentence changes no
-  other tag.
-- **No two themes have the same name,** and none is blank, is "No theme" or has a semicolon. Any
-  other name is accepted. Renaming keeps a theme's place and tags, and deleting leaves the others
-  alone. That a deleted theme's filter goes is only tested.
-- **"Untagged" leaves just the letters that have a quoted sentence with no theme.**
-- **"Save themes" writes every theme and every tag, and no other. Loading adds just the themes and
-  tags in the rows that it reads, and removes nothing.** Finding a file's rows and columns, the
-  order of the themes, and which files are refused are only tested. So it's only tested that saving,
-  and then loading on a fresh page, gives back the same themes and tags.
+### Files
 
-Finding sentences and counting their submissions, the number of tagged sentences that aren't in the
-file, and when leaving asks first, are only tested.
+These are proved:
 
-### Moves
+- Each row becomes one submission, in order, with its comment, name, email and neighborhood
+  unchanged, apart from the marks in [this page's own download](#the-table-and-the-download). Only
+  blank rows are passed over, and the cells that a short row lacks are read as blank.
+- A row with more cells than the headings gets the file refused, unless the extra cells are blank
+  and every response has as many. Otherwise, valid CSV in UTF-8 is never refused if it has Comment
+  and Stance columns, at least one response and no unknown stance.
+- Whatever is written in a response is in one of the six columns that are read, or in one that's
+  listed as unread.
+- A file's submissions are sent to be grouped all together or not at all, and never if several files
+  were handed over at once.
 
-- **A move takes a single voice, and any other letters with the same stance and words,** to the
-  chosen campaign. No other letter moves, and "Put back" takes just those back. The rules above
-  still hold after any moves. The counts of moved letters and of those that go with one, and which
-  campaign is the largest, are only tested.
-- **A single voice can be moved to just the campaigns with its stance,** or to none if its comment
-  is blank. A letter that's in a campaign can't be moved.
-- **Moves change nobody's words or themes, and no campaign's number.** Unless a campaign or the
-  single voices are selected, they change no count in the switch or in the other charts.
-- **Putting back every moved letter, in any order,** gives the same campaigns, quotations and
-  figures that the file opened with, and so the same download. That opening a file ends the moves,
-  and that the filters stay, are only tested.
+Finding the separator, the columns and which word is which stance is only tested, and so are these:
 
-### The page, and the tests
+- A refusal names the row or line at fault. An unknown stance is refused, and not guessed. Files
+  open one at a time, so a drop of several is refused.
+- A heading's capitals and punctuation are ignored, so "Comment:" and "Name*" are read, but one with
+  "#" never is. Of two that differ only in punctuation, the plainer is read, wherever it stands.
+- Other columns aren't read, and nor is a second column of comments. A warning names each one that
+  has something in it.
 
-Two things are proved of the page itself. A theme is deleted only after a yes. And a file's
-submissions are sent to be grouped either all together or not at all, and never if several files
-were handed over at once. That a drop hands over all its files, and that the grouped letters come
-back to be shown, are only tested.
+These are the limits:
 
-Page tests read the figures, dots, bars and quotations back, and compare them with ten letters that
-were counted by hand. Other tests check that:
+- A short row gets no warning. If a comment has a line break and no quotes, its second line becomes
+  another submission. A file that's cut off opens with its last letter shortened.
+- Nor is there a warning for rows that are swallowed between two stray quotation marks. They become
+  part of one comment, and aren't counted.
+- A comma outside quotes isn't noticed if it leaves its row no longer than the headings, or than
+  every other response. The rest of the comment can land in the Email column with no warning.
+- A dropped file's refusal or warnings are out of view if the page is scrolled down, so the old
+  file's charts can pass for the new one's.
+- A file of 30,000 letters (15 MB) opens in about ten seconds, but different letters that share many
+  phrases open slowly. Letters made from 400 stock phrases took 13 seconds for 10,000, and 77 for
+  30,000.
 
-- The seven form letters planted in the example are recovered word for word.
-- Generated campaigns stay as they were planted when one or two senders paste their forms together.
-- Just the swapped answers are quoted, in generated forms that repeat their questions and answers.
-- A generated time is read as written or warned of, with each kind of PM, offset and last word.
-- Comparing generated texts loses no word, in several scripts. Any visible character that's put
-  between a sentence's first and last characters gets it quoted.
-- Signing a letter changes no campaign, count or quoted addition, with generated signatures and in
-  the whole example.
-- Capitals or spacing in a name or a neighborhood, or angle brackets around an address, change no
-  count, with generated senders.
-- Generated themes and sentences, full of quotes, separators and formulas, are saved and loaded
-  unchanged.
-- Generated moves agree with a plain model.
-- A tag button stays beside its word, in Chromium alone, at widths from 390 to 1,440 pixels.
+### People and texts
 
-## Signatures
+These are proved:
 
-Where a signature starts is a guess, so the page goes by one rule:
+- Each sender counts as one person, and each distinct text counts once. If they have dates, a person
+  is charted at their latest submission, and a text at its first.
+- Senders with different names in the Name column are never one person, unless one of the names is a
+  stand-in.
 
-- **A signature** is the sender's name, then up to three address lines, then the end of the letter.
-  Blank lines don't count. Some of the letter must come before it.
-- **The name** is the sender's whole name, at the start of a line or after a comma, a dash, ".", "!"
-  or "?". Or it's the name's first word, alone on a line. Capitals, spacing and a final full stop or
-  comma make no difference.
-- **An address line** has at most six words and doesn't end in ".", "!" or "?". It starts with a
-  digit, or ends in five digits, or is the sender's neighborhood, ignoring capitals and spacing.
-- **If anything else follows the name,** none of it is a signature.
+Who is who, and comparing dates and times, are only tested:
 
-Words here are what spaces separate, so "Mary-Jo" and "12-14" are one each. Spacing is ignored
-altogether, so "J.R. Ray" is "J. R. Ray", even if it's wrapped over two lines.
+- A person is an email address and a name together, whatever the neighborhood. An address's letters
+  that have no name are together one person. Without an address, a person is a name in a
+  neighborhood, and each anonymous submission is a person of its own.
+- A stand-in such as "Anonymous", "[Redacted]", "Name withheld" or a noreply address counts as no
+  name or no address.
+- An email address is the first one in angle brackets, as in `Ann Lee <ann@x.org>`, or else the
+  whole cell. Its capitals make no difference.
+- Names and neighborhoods are compared ignoring capitals and spacing. Capitals are paired as in
+  English, so the Turkish "IŞIK" isn't "Işık".
+- A couple who share an address are two people. A warning stays with the file, says how many
+  addresses are shared, and names the one with most people, or on a tie the first in the file.
+- A distinct text is a stance and a run of words, ignoring capitals, spacing, punctuation and the
+  signature. So a form letter with an addition is a text of its own.
 
-A signature plays no part in grouping, common wording or distinct texts, or in how many times
-someone sent a letter, and isn't quoted as an addition. The table, the download's Comment column and
-the whole letter still show it, as does the quotation of a single voice, which is their whole
-letter.
+These are the limits:
 
-The rule has its limits:
+- Letters from "A resident" or "Prefer not to say" in one neighborhood, with no email, are one
+  person. So are nameless letters from a campaign's website, with no warning. "First name" and "Last
+  name" columns aren't read, so a couple at one address are then one person too.
+- If a person's letters have one date and no time, the lower row is the latest. An export that lists
+  the newest first then counts a stance that was withdrawn.
+- One sender can be several people, and even a campaign. "Ann Lee" and "A. Lee" are two, as are
+  "O'Brien" and "O’Brien", and so is someone who gives their email only once. With no email, each
+  letter from "Ann Lee (address withheld)" is another person.
+- Punctuation alone makes no new text, even in a number, so "Score: -5" and "Score: 5" are one.
 
-- **These count as the sender's words:** a closing such as "Sincerely," or a dash before the name
-  (unless it's common wording); a nickname, initials or a title that the Name column doesn't have;
-  and any sign-off if that column is blank.
-- **So does the whole sign-off** if the address is on the name's line, or if it has a line such as
+### Campaigns
+
+These are proved:
+
+- No submission is discarded or changed. Each is in exactly one campaign, or stands alone.
+- Everyone in a campaign stated the same stance, however alike other letters are. "Mixed" and "Not
+  stated" are kept apart just as support and opposition are.
+- A campaign has at least three people. Letters that are one distinct text are all in one campaign,
+  or all stand alone.
+
+It isn't proved that a campaign's letters are alike. Finding them is only tested:
+
+- A letter joins a campaign if it keeps half of the form letter's three-word phrases, and those are
+  either 20 or more, or half of its own. Where no two copies are the same, the form letter is the
+  phrases that most of its senders used.
+- A letter that pastes two form letters together leaves both campaigns standing. It joins the one
+  that it shares most phrases with, and the rest of it is quoted.
+
+These are the limits:
+
+- A shared email footer can make a campaign of unrelated letters, or merge two campaigns. Short
+  comments such as "I oppose this." and "I oppose this plan." can make one too.
+- A form letter that contains a more popular one joins that campaign, and the rest of it is quoted
+  as each sender's own words.
+- Two forms can be taken for one if three people pasted them together in the same words, or if as
+  many pasted them as sent one of them alone. A pasted letter can stand alone if both forms have
+  fewer than 20 phrases.
+- A campaign of three or four people, who all edited it heavily, can be lost when any further letter
+  has its phrases.
+
+### Common wording and quotations
+
+These are proved:
+
+- The common wording is just the sentences that more than half of the campaign's senders used.
+- A letter is cut into passages without losing or changing a character, and every quotation is one
+  of those passages. Highlighting changes none of its characters either.
+- A passage is left unquoted only if it's blank, is the signature, or is the same sentence as one in
+  the common wording. A sentence of the common wording is quoted only as a
+  [swapped answer](#swapped-answers).
+- Each letter with something to quote is listed once, if it passes the filters, and "Untagged" if
+  that's on. One sender's letters are listed together only if they have the same stance and text,
+  apart from a signature and spacing at the end. "Sent N times" counts them.
+
+The order and spelling of the common wording, the order of the list, which words are highlighted and
+whether a sentence is called added or changed are only tested. So is this:
+
+- Two sentences are the same if they differ only in capitals, spacing, a bullet, a ">" in the
+  margin, the style of quotation marks and dashes, or stops at the end other than "?". So "No, more
+  cars" is quoted as a change to "No more cars", though it's the same distinct text.
+
+These are the limits:
+
+- A ">" that starts a sentence in mid-line is taken for a margin, so ">50% will close." isn't quoted
+  as a change to "50% will close."
+- The common wording can be in an order that nobody wrote, and it has a repeated sentence only once.
+  So "Compared with the form" can mark an untouched copy.
+- No sentence ends at "St.", "Rd.", "Ave.", "…", "।" or "؟", or after a line of 50 bytes or more
+  with no stop. That keeps "St. Mary's" and wrapped lines whole, but an addition there is quoted
+  together with the form's sentence.
+- An unchanged copy is quoted as its sender's own words if its lines are wrapped shorter than 50
+  bytes, or its stops have no space after them.
+
+### Swapped answers
+
+It's proved that straight after a sentence that has usual answers, any other of the common wording's
+answers is quoted as a change to one of them. Which sentences those are is only tested:
+
+- An answer is a sentence of at most three words, counted as in a distinct text. It's usual where
+  more than half of the campaign's senders put it straight after the same sentence.
+- If a form asks one question twice, the sentence before it tells which answer is usual. If a sender
+  rewrote that sentence, either answer may pass.
+- A swap counts as a change everywhere, including the download and "Untagged". A letter that changed
+  a repeated answer anywhere is counted under "changed it", and not under "kept it".
+- Other sentences that were merely moved aren't quoted, and nor is anything in an untouched copy.
+
+These are the limits:
+
+- A swap isn't quoted if either answer has four words or more, if no answer there has a majority, or
+  if the sender reworded the question or put a sentence before the answer. What they reworded or put
+  in is quoted as usual.
+- Any short sentence counts as an answer. If a form ends "Act now. Thank you.", a sender who drops
+  "Act now." has "Thank you." quoted as a change to it. A question as short as "More trees?" can be
+  quoted in the same way, when the answer before it was swapped.
+
+### Signatures
+
+It's proved that a signature hides only the sender's name and what looks like an address, at the end
+of a letter, and is never the whole letter. The details, and that one is always found, are only
+tested:
+
+- A signature is the name and then up to three address lines, not counting blank ones. If anything
+  else follows the name, none of it is a signature.
+- The name is the sender's whole name, at the start of a line or after a comma, a dash, ".", "!" or
+  "?". Or it's the name's first word, alone on a line. Capitals, spacing and a final full stop or
+  comma make no difference, so "J.R. Ray" is "J. R. Ray", even over two lines.
+- An address line has at most six words, and doesn't end in ".", "!" or "?". It starts with a digit,
+  ends in five digits, or is the sender's neighborhood. Words here are what spaces separate, so
+  "Mary-Jo" and "12-14" are one each.
+- A signature plays no part in grouping or the common wording. The table, the download's Comment
+  column and the whole letter still show it, and so does a single voice's quotation, which is their
+  whole letter.
+
+These are the limits:
+
+- A closing such as "Sincerely," or a dash before the name counts as the sender's words, unless it's
+  common wording. So does a nickname, initials or a title that the Name column doesn't have, and any
+  sign-off if that column is blank.
+- So does the whole sign-off, if the address is on the name's line, or if it has a line such as
   "4 Elm St.", "Flat 2", "Springfield, IL 62704-1234" or an email address.
-- **A short remark under the name can pass for an address,** as "3 children were hurt" does without
-  a full stop. It then isn't quoted as an addition.
+- A short remark under the name can pass for an address and go unquoted, as "3 children were hurt"
+  does without a full stop.
 
-## Swapped answers
+### Charts
 
-- **An answer** is a sentence of at most three words. Words are those of a distinct text.
-- **Where more than half of a campaign's senders put the same answer straight after a sentence,**
-  another of the common wording's answers in that place is quoted, as a change to the usual one. It
-  counts as a change everywhere, including the download and "Untagged".
-- **Other sentences that were merely moved aren't quoted,** and nor is anything in an untouched
-  copy. If a form asks one question twice, the sentence before it tells which answer is usual. If a
-  sender rewrote that sentence, either answer may pass.
-- **The common wording lists a repeated answer once.** A letter that changed it anywhere is counted
-  under "changed it", and not under "kept it".
+It's proved that each bar is the number of voices that you'd get by choosing just that bar. Except
+in the Themes chart, the bars add up to the voices that pass the other charts' filters. That every
+submission has a bar for its neighborhood is checked on every call. These are only tested:
 
-The rule has its limits:
+- A submission is in the right neighborhood's bar, which has the first spelling. The table and the
+  download have each sender's own.
+- The quotations and the table follow the filters, but the switch never removes anything from them.
+- Opening another file clears the filters.
 
-- **A swap isn't quoted** if either answer has four words or more, if the sender reworded the
-  question or put a sentence between it and the answer, or if no answer there has a majority. What
-  they reworded or put in is quoted as usual.
-- **Any short sentence counts as an answer.** If a form ends "Act now. Thank you.", a sender who
-  drops "Act now." has "Thank you." quoted as a change to it. A question as short as "More trees?"
-  can be quoted in the same way, when the answer before it was swapped.
+### Dates
 
-## Themes
+It's proved that each submission has one place in the date chart: the column that has its day,
+"Other dates" if no column has, or "No date". Reading dates and choosing the columns are only
+tested:
 
-- **A theme's name** is kept as typed, without the spaces at its ends. It can't be blank, be another
-  theme's or "No theme", or have a semicolon. Names are compared ignoring capitals and spacing.
-  Deleting a theme asks first, and takes its tags and its filter with it.
-- **A tag belongs to a sentence,** so it's on every submission that has the same sentence, whatever
-  its campaign or stance. A sender who changed that sentence or left it out doesn't get it. A
-  signature can't be tagged, and gives no theme even if its words are tagged in another letter.
-- **Themes are shown after their sentence,** in another type, and copying a quotation leaves them
-  out. The tag button stays on the line of the sentence's last word. A theme that's made from that
-  button is put on its sentence. If a tag takes a letter off the list of quotations, the focus goes
-  on to the next letter.
-- **A submission has its sentences' themes.** A person or a distinct text has the themes of all its
-  submissions, whatever the filters, and is otherwise charted as before. The table, the quotations,
-  the download and the gray bars go by each submission's own. So under a theme's filter, a bar can
-  have more people than submissions.
-- **The Themes chart** has a bar for each theme, in the order made, and then "No theme". Its bars
-  overlap, and choosing several means any of them. A percentage is of the voices that pass the other
-  filters.
-- **Finding** lists each different sentence in the file that has a phrase's whole words in a row,
-  ignoring capitals, punctuation and the filters. The one in most submissions comes first, and each
-  is spelled as it first appears. Words are those of a distinct text, so "dont" finds "don't", but
-  "child" doesn't find "child's". "Tag all" tags just the sentences that are listed then.
-- **"Untagged"** leaves the letters that have a quoted sentence with no theme. With Added or
-  Changed, it has to be a sentence of that kind. It stays on from one campaign to the next.
-- **The download's last column, Themes,** has the submission's own, in the chart's order, joined by
-  "; ".
-- **"Save themes"** writes a row for each tag, and one with a blank sentence for a theme that has
-  none, with the same marks against formulas as the other download.
-- **"Load themes"** adds a file's themes and tags, and removes nothing. A name that's already there
-  means that theme, which keeps its spelling. A file is refused whole for a missing column, or for a
-  row that isn't valid CSV, has more cells than the headings, or has a name that no theme may have.
-  Other columns are ignored. A cell is taken as one sentence, so a cell with two matches no letter.
-- **Themes and tags stay when another file is opened,** though filters don't. Tagged sentences that
-  aren't in the open file are kept, saved and counted on the page.
-- **Leaving asks first** if the themes or tags differ from those last saved. A load that leaves just
+- A date or a time that can't be read is left out, with a warning, and its row is kept.
+- A time can follow the date, as 14:05, 2:05 PM or 2:05 p.m., and AM and PM may have a final stop.
+  An offset can follow that, as Z or +01:00, or after UTC or GMT as +02:00, +0200 or +2. It decides
+  which letter came later, but a letter is charted on the day that's written.
+- A zone's name after a time is ignored. That's two to five capitals other than AM and PM, or a
+  place such as Europe/London. With any other word there, the time can't be read.
+- A submission is far off if its day is more than 180 days from the middle one of all that are
+  dated, or from the earlier of two. If at most a tenth are far off, they go under "Other dates".
+  Otherwise the columns cover every date, so a mistyped year still stretches a chart of fewer than
+  ten dates.
+- "Other dates" counts and filters as "No date" does, and shows only if the file has any. The
+  filters and the switch never change which are far off. Those dates stay as written everywhere
+  else, and still decide a person's latest letter and a text's first.
+- The slider's thumbs tell a screen reader the first and the last day that's chosen.
+
+### Themes
+
+These are proved:
+
+- A tag belongs to a sentence, whatever its letter's campaign or stance. A theme's bar counts a
+  voice once if it passes the other filters and any of its letters has a sentence with that tag, and
+  otherwise never. A signature gives no theme, and "No theme" is the voices with none.
+- Tagging or untagging changes no letter, quotation, campaign or other tag. Until a theme is chosen,
+  it makes no difference to which voices the other charts count.
+- A theme's name can't be blank, be another theme's or "No theme", or have a semicolon. Any other is
+  accepted. Renaming keeps a theme's place and tags. A theme is deleted only after a yes, and that
+  leaves the others alone.
+- "Untagged" leaves just the letters that have a quoted sentence with no theme.
+- "Save themes" writes a row for every tag, one with a blank sentence for each theme that has none,
+  and no other. Loading adds just the themes and tags in the rows that it reads, and removes
+  nothing.
+
+These are only tested:
+
+- A name is kept as typed, without the spaces at its ends, and is compared ignoring capitals and
+  spacing. Deleting a theme takes its tags and its filter with it.
+- The chart has the themes in the order made, and then "No theme". Its bars overlap, and choosing
+  several means any of them. A percentage is of the voices that pass the other filters.
+- A person or a text has the themes of all its submissions, whatever the filters. The table, the
+  quotations, the download and the gray bars go by each submission's own. So under a theme's filter,
+  a bar can have more people than submissions.
+- Themes are shown after their sentence in another type, and copying a quotation leaves them out.
+  The tag button stays on the line of the last word, and a signature has none. A theme that's made
+  from that button is put on its sentence.
+- With Added or Changed, "Untagged" looks only at sentences of that kind. It stays on from one
+  campaign to the next. If a tag takes a letter off the list, the focus goes on to the next.
+- Finding lists each different sentence in the file that has a phrase's whole words in a row,
+  whatever the filters. Words are those of a distinct text, so "dont" finds "don't", but "child"
+  doesn't find "child's". The one in most submissions comes first, and each is spelled as it first
+  appears. "Tag all" tags just those that are listed then.
+- Saving, and then loading on a fresh page, gives back the same themes and tags. The file has the
+  same marks against formulas as the download, and the same rule for headings as any other file.
+- In a file that's loaded, a name that's already there means that theme, which keeps its spelling.
+  Other columns are ignored, and a cell with two sentences matches no letter. The file is refused
+  whole for a missing column, or for a row that isn't valid CSV, has something past the last
+  heading, or has a name that no theme may have.
+- Themes and tags stay when another file is opened. Tagged sentences that aren't in it are kept,
+  saved and counted on the page.
+- Leaving asks first if the themes or tags differ from those last saved. A load that leaves just
   what's in its file counts as a save. A phone's browser may not ask, and the page can't tell if a
   save's download was canceled.
 
-## Moving a letter by hand
+With 30,600 letters and 30 themes, a tag took under 0.4 seconds to show in the chart.
 
-- **"Move to a campaign"** is in a single voice's whole letter. It lists only the campaigns with the
-  letter's own stance, since stances are never merged. It isn't offered if there are none, or for a
-  blank comment.
-- **Letters that are the same distinct text move together,** and are put back together, since one
-  wording has one home. The whole letter says how many others there are. Letters that merely
-  resemble it stay where they are.
-- **The campaign's common wording is worked out again,** and all its letters are quoted against
-  that. If the quotations were narrowed to one sentence's changes, they stay with that sentence, or
-  go back to "All" if it's no longer common. The filters, themes and way of counting stay.
-- **Campaigns keep their numbers and order,** so Campaign 1 may no longer be the largest. "Read the
-  largest campaign" goes by their sizes now. The folded chart has the first seven, and any that has
-  outgrown one of those.
-- **"By hand"** follows the campaign's name in the table and the whole letter, but not in the
-  download. A selected campaign says how many submissions were moved in, and how many of those the
-  filters leave out. Sorting by "Belongs to" puts a campaign's moved letters together.
-- **"Put back"** makes a moved letter a single voice again, and it can then go to another campaign.
-  A letter that the page grouped can't be moved or put back.
-- **Moves aren't saved,** and leaving doesn't ask about them. They last until you open a file, go
-  back to the example or reload. A file that's refused leaves them as they are.
+### Moves
 
-## What the brief left open
+These are proved:
 
-- **A campaign** takes three different people. A letter joins one if it keeps half of the form
-  letter's three-word phrases, and those are either 20 or more, or half of its own. Where no two
-  copies are the same, the form letter is the phrases that most of its senders used. "Mixed" and
-  "Not stated" are kept apart just as support and opposition are.
-- **A letter that pastes two form letters together** leaves both campaigns. It joins the one that it
-  shares most phrases with, and the rest of it is quoted. It has to match that one as any letter
-  does, so it can stand alone if both forms have fewer than 20 phrases. The two can still be taken
-  for one form letter if three people sent them together in the same words, or if as many sent them
-  together as sent one of them alone. And a campaign of only three or four people, who all edited it
-  heavily, can be lost when any further letter has its phrases, pasted or not.
-- **The common wording** is the sentences that more than half of the campaign's senders used.
-- **No sentence ends** at "St.", "Rd.", "Ave.", "…", "।" or "؟", or after a line of 50 bytes or more
-  with no stop, so that "St. Mary's" and wrapped lines stay whole. An addition there is quoted
-  together with the form's sentence.
-- **An unchanged copy is quoted as own words** if its lines are wrapped shorter than 50 bytes, or
-  its stops have no space after them, since its sentences then end in other places.
-- **Two sentences are the same** if they differ only in capitals, spacing, a bullet, a ">" in the
-  margin, the style of quotation marks and dashes, or stops at the end other than "?". So "No, more
-  cars" is quoted as a change to "No more cars".
-- **A person** is an email address and a name together, whatever the neighborhood. So a couple who
-  share an address are two people, but so are "Ann Lee" and "A. Lee" at one address. An address's
-  letters that have no name are together one person. Without an address, a person is a name in a
-  neighborhood, and each anonymous submission is a person of its own. A stand-in such as
-  "[Redacted]", "Name withheld" or a noreply address counts as no name or no address.
-- **If several people share an address,** a warning stays with the file. It says how many addresses
-  are shared, and names the one with most people, or on a tie the first in the file.
-- **Names and neighborhoods are compared ignoring capitals and spacing,** as in signatures. Capitals
-  are paired as in English, so the Turkish "IŞIK" isn't "Işık". A bar has its neighborhood's first
-  spelling. The table and the download have each sender's own.
-- **An email address** is the first one in angle brackets, if the cell has any, as in
-  `Ann Lee <ann@x.org>`. Otherwise it's the whole cell. Capitals make no difference.
-- **A distinct text** is a stance and a run of words, ignoring capitals, spacing, punctuation and
-  the sender's signature. So a form letter with an addition is a text of its own. Punctuation alone
-  makes none: "No, more cars" is quoted as a change, but is the same text as "No more cars".
-- **A voice is charted at one submission:** a person's latest, or a text's first. That's why all the
-  charts have the same total. The quotations and the table follow the filters, but the switch never
-  removes anything from them.
-- **A few far-off dates are charted under "Other dates".** Take the middle date of all the file's
-  dated submissions, or the earlier of two. A submission is far off if its day is more than 180 days
-  from that. If at most a tenth of the dated submissions are far off, they're left out of the
-  columns. Otherwise the columns cover every date, so a mistyped year still stretches the chart of a
-  file with fewer than ten dates. "Other dates" counts and filters as "No date" does, and shows only
-  if the file has any. The filters and the switch never change which are far off. Their dates stay
-  as written everywhere else, and still decide a person's latest letter and a text's first.
-- **A file is opened whole or refused whole,** with the row at fault. An unknown stance is refused
-  and not guessed. A comma outside quotes can't be noticed if it leaves its row no longer than the
-  headings, or than every other response.
-- **A heading's capitals and punctuation are ignored,** so "Comment:" and "Name*" are read. But one
-  with "#" in it never is, and of two that differ only in punctuation, the plainer is read, wherever
-  it stands. A themes file's headings go by the same rule.
-- **Other columns aren't read,** and nor is a second column of comments. The page names each one
-  that has something in it.
-- **A date or a time that can't be read is left out,** with a warning, and its row is kept. A time
-  can follow the date, as 14:05, 2:05 PM or 2:05 p.m., and AM and PM may have a final stop. An
-  offset can follow that, as Z or +01:00, or after UTC or GMT as +02:00, +0200 or +2. It decides
-  which letter came later, but a letter is charted on the day that's written.
-- **A zone's name after a time is ignored.** That's two to five capitals other than AM and PM, or a
-  place such as Europe/London. With any other word there, the time is left out, with the warning.
-- **In a download,** a cell that a spreadsheet would run as a formula gets a `'` before it. So does
-  a sign such as `-` or `=` after a comma or a line break inside a cell, so Excel shows a `'` before
-  each "-" of a bulleted list. The marks are taken out if the download is opened here again, which
-  is known by its column "Counts as a text".
+- A single voice can be moved to just the campaigns with its stance, or to none if its comment is
+  blank. A letter that the page grouped can't be moved or put back.
+- A move takes all the letters of that distinct text and no other, and "Put back" makes just those
+  single voices again. The campaign's common wording is worked out again, and its letters are quoted
+  against that. All the proved rules above still hold.
+- Moves change nobody's words or themes, and no campaign's number. Unless a campaign or the single
+  voices are selected, they change no count in the switch or in the other charts.
+- Putting back every moved letter, in any order, gives the same campaigns, quotations and figures
+  that the file opened with, and so the same download.
 
-A file of 30,000 letters (15 MB) took about ten seconds to open when tried by hand. With 30,600
-letters and 30 themes, a tag took under 0.4 seconds to show in the chart. With 30,000
-letters, a move took 0.2 to 2 seconds, or up to 4.5 if it changed the common wording of them all.
-That was at most 60% of the time that its file took to open. The page waits meanwhile.
+These are only tested:
+
+- "Move to a campaign" is offered only if there's one to move to, and the whole letter says how many
+  others will go with it.
+- The filters, themes and way of counting stay. If the quotations were narrowed to one sentence's
+  changes, they stay with that sentence, or go back to "All" if it's no longer common.
+- Campaigns keep their order, so Campaign 1 may no longer be the largest. "Read the largest
+  campaign" goes by their sizes now. The folded chart has the first seven, and any that has outgrown
+  one of those.
+- "By hand" follows the campaign's name in the table and the whole letter, but not in the download.
+  Sorting by "Belongs to" puts a campaign's moved letters together. A selected campaign says how
+  many were moved in, and how many of those the filters leave out.
+- Moves aren't saved, and leaving doesn't ask about them. They last until you open a file, go back
+  to the example or reload. A file that's refused leaves them as they are.
+
+With 30,000 letters, the page waits 0.2 to 2 seconds for a move, or up to 4.5 if that changes the
+common wording of them all.
+
+### The table and the download
+
+It's proved that a download has one row for each submission that's asked for, with its number, name,
+email, neighborhood, stance and comment, unchanged apart from marks against formulas. The other
+columns are only tested, and so are these:
+
+- If the whole search is "Not stated", "No date", "by hand" or a campaign such as "Campaign 2", it
+  finds just the rows that show that label, whatever the capitals or extra spaces. Any other search
+  looks for each word by itself. The filters apply to both.
+- The download's last column, Themes, has them in the chart's order, joined by "; ".
+- A cell that a spreadsheet would run as a formula gets a `'` before it. So does a sign such as `-`
+  or `=` after a comma or a line break inside a cell, so Excel shows a `'` before each "-" of a
+  bulleted list.
+- A download opens here again as the same submissions, without those marks. It's known by its column
+  "Counts as a text".
 
 ## The code
 
-site/src/rules/ has the rules, as plain functions, and study.stet there puts them together. Their
-lemmas are in site/src/rules/proofs/. sample/ makes up the responses, dashboard.stet, source.stet and
-codebook.stet (the themes) hold the state, and views/ draws it.
+The page is written in Stet, whose pages are experimental. `stet prove` checks the proofs, and
+`stet test` runs the tests. Most page tests need Chromium. Everything is in site/src/:
+
+- rules/ has the rules as plain functions, with their lemmas in rules/proofs/. A file goes through
+  response_file.stet and then study.stet, which uses matching.stet to find the campaigns,
+  form_letter.stet for their wording and passages.stet for the quotations. counting.stet,
+  tagging.stet and moves.stet then work on that study.
+- dashboard.stet, source.stet and codebook.stet (the themes) hold the state, and views/ draws it.
+- sample/ makes up the example, and testing/ has the letters and page steps that tests share.
 
 The page uses Stet's look, data table, diff view, dialog, menus, tabs, tooltips, range slider,
 uploads and icons. The slider can't give a thumb's value in words, so views/date_chart.stet sets
@@ -363,9 +407,8 @@ that on its two inputs. These parts might have fitted, and were left:
   sender's. A quotation has to be only what they wrote. The whole letter's dialog does use it.
 - widgets/toasts can't take a warning back, and a file's warnings have to go when it does.
 - extra/panes fills a parent of fixed size, and this page scrolls and restacks on a phone.
-- widgets/combobox's MultiSelect is a text field with chips, which is too large to follow every
-  sentence of a letter. It also splits a new name at a comma, which a theme's name may have.
-- Campaigns are chosen from a menu and not from widgets/combobox. There are usually only a few with
-  the letter's stance, so there's nothing to type.
+- widgets/combobox's MultiSelect is too large to follow every sentence of a letter, and it splits a
+  new name at a comma, which a theme's name may have. Campaigns are chosen from a menu, since there
+  are usually only a few with the letter's stance.
 - The sentences that are found aren't in extra/data_table. They're a list to read and tag, like the
   quotations, with one order and a search of their own.

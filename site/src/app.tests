@@ -1,8 +1,8 @@
 import test_tabs { BrowserTab, css, open_tab }
 import ./testing/fixtures
 import ./testing/page {
-  counts, dots, download, open_csv, open_example, open_file, press_theme, status, totals,
-  wait_for_charts,
+  common_wording, counts, dots, download, open_csv, open_example, open_file, press_theme, quoted,
+  senders, status, totals, wait_for_charts,
 }
 import ./testing/scenes { open_ten_letters, open_with_buses_tagged }
 
@@ -18,6 +18,21 @@ test "the made-up consultation opposes by submissions, and supports by distinct 
   expect tab.texts(css("[data-chart=stance] .count")) == ["995", "205", "25", "1,160"]
   tab.click(css(".bar-row .label", text: "Oppose"))
   expect tab.texts(css(".filter-bar [role=status]")) == ["Counting 1,160 of 2,385 people"]
+}
+
+const readme: [u8] = embed "../../README.md"
+
+test "the file in the README opens with the figures and the quotation that it gives" {
+  (_, some(rest)) = readme.cut_bytes("```csv\n") else panic("the README has a file to try")
+  tab = open_csv(rest.cut_bytes("```").0.utf8_lossy())
+  expect totals(tab) == "7 submissions, 6 people, 5 distinct texts"
+  expect tab.texts(css(".shares span"))
+    == ["43% support", "57% oppose", "50% support", "50% oppose", "60% support", "40% oppose"]
+  expect counts(tab, "group") == "4 3" and tab.count(css(".alert")) == 0
+  tab.click("Campaign 1")
+  expect tab.texts(css(".summary")) == ["Of 4 submissions, 1 added or changed something."]
+  expect common_wording(tab) == "Save our parking. The shops depend on it."
+  expect quoted(tab) == ["My van needs a space."] and senders(tab) == ["Cy Diaz"]
 }
 
 test "a campaign's disc shrinks to its distinct texts, and pressing it filters the rest" {
