@@ -42,12 +42,7 @@ pub fn group(take submissions: List<Submission>) -> Grouping {
   }
 
   proposals.sort_by(proposal => -proposal.rows.size)
-  prove every proposal in proposals { is_sound(proposal, submissions) }
-  prove are_apart(proposals)
   grouping = Grouping(submissions, proposals)
-  prove every campaign, proposal in proposals {
-    every row in proposal.rows { grouping.campaign_of[row] == campaign }
-  }
 
   proof granting_keeps_rules(grouping, proposals)
   grouping

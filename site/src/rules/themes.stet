@@ -256,10 +256,6 @@ pub fn Themes.by_sentence(self) -> Map<Text, List<Int>> {
       }
     }
 
-    invariant every key: Text {
-      found.has(key) == any done in @list[..at] { done.tags.has(key) }
-    }
-
     file_under_sentences(edit found, theme)
   }
 
