@@ -6,7 +6,7 @@
 import ./grouping { Grouping, Proposal, fewest_senders }
 import ./pasting
 import ./phrase_index { PhraseIndex }
-import ./submission { Person, Stance, Submission, DistinctText }
+import ./submission { DistinctText, Person, Stance, Submission }
 import ./variant { Variant, has_sent_one, people_using, senders_of, usual_phrases }
 import ./words
 

@@ -2,7 +2,8 @@
 // it is, such a guess would match the senders of both, and merge their campaigns.
 //
 // The rule is that a guess is two forms if too few people for a campaign sent it in those words,
-// and more people sent each of its two parts alone than sent them together.
+// and more people sent each of its two parts alone than sent them together. It's then cut down to
+// one of them, if that makes a difference to a campaign.
 import ./grouping { fewest_senders }
 import ./phrase_index { PhraseIndex }
 import ./submission { Person }
